@@ -1,0 +1,24 @@
+# Notes
+
+## Open questions
+Each has been given an answer, which the owner may want to change.
+
+- **Whose is "its author"?** The objection's. A proposal's author can't clear an objection to it.
+- **Who makes a ruling?** A steward who wrote neither the proposal nor the objection. So a forum
+  needs a second steward before it can rule on the first one's proposals.
+- **What is a substantive edit?** Any change to the words, even a corrected typo. Only a change of
+  spacing isn't. If authors could call an edit minor, they could slip a change past its readers.
+- **Does an author count as a reader?** No. A group with too few other members holds the proposal
+  up until it has enough.
+- **When does someone's silence count?** When the proposal can first be adopted, which is when the
+  last affected group's hours end, since anyone can object until then.
+
+## Rules that must always hold
+1. Nothing is adopted until every affected group has had its full working hours and its minimum
+   number of readers.
+2. Only a real chance to respond is counted: never our nights or holidays, nor time when the
+   proposal was paused or the forum was down.
+3. Nothing is adopted over my objection, and only I or a recorded ruling can clear it.
+4. A substantive edit restarts the clock, and the count of readers, for the groups that it affects.
+5. Once a proposal is decided, its text and the record of who had seen it never change.
+6. My inbox puts first the proposals where my silence is about to count.
