@@ -1,0 +1,19 @@
+// A group of volunteers, such as a region's team, and what it's owed before its silence counts.
+import json { Json }
+
+const name_bytes = ascii_set("abcdefghijklmnopqrstuvwxyz0123456789-")
+
+// The name of a group or of a part of the project. Each has only one spelling, so that a proposal
+// about "Billing" can't miss the group that follows "billing".
+pub type Name = Text
+  where 1 <= it.size <= 64 and it.skip(0, name_bytes) == it.size,
+    "must be 1 to 64 lower-case letters, digits and hyphens"
+
+pub type Interests = Set<Name> where it.size <= 200, "can have at most 200 parts"
+pub type WorkingHours = Int where 1 <= it <= 500
+pub type ReaderCount = Int where 1 <= it <= 100
+
+// What a group has to have had before a proposal that affects it is adopted.
+pub data Terms is Json { working_hours: WorkingHours, min_readers: ReaderCount }
+
+pub data Group { interests: Interests, terms: Terms }

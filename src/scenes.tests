@@ -1,0 +1,27 @@
+// Steps for the tests that run the real server on a simulated network, disk and clock. Each scene
+// begins just after 09:00 UTC on Monday 2027-03-01.
+import json
+import server/scenarios { TestClient, anonymous, as_user }
+import ./main
+
+pub fn with_server(scene: fn()) {
+  scenarios.run(main.main, settings: ["OWNER_NAME=olga", "OWNER_PASSWORD=olga password"], scene)
+}
+
+pub fn sign_up(name: Str) -> TestClient {
+  as_user(name).with_login(anonymous().post("/join", "name={name}&password={name}+password", :form))
+}
+
+pub fn log_in(name: Str) -> TestClient {
+  as_user(name)
+    .with_login(anonymous().post("/login", "name={name}&password={name}+password", :form))
+}
+
+// The body that creates a group which follows one part.
+pub fn group_json(name: Str, part: Str, hours: Int = 2, readers: Int = 1) -> Text {
+  json.object()
+    .put("name", name)
+    .put("interests", [part])
+    .object("terms", json.object().put("working_hours", hours).put("min_readers", readers))
+    .finish()
+}
