@@ -1,11 +1,14 @@
-// Signing up, logging in and logging out.
-import server/http { Anyone, NoLimit, Request, Response, SignedIn }
+// Accounts, and appointing stewards.
+import error
+import server/http { Anyone, NoLimit, Request, Response, SignedIn, Staff }
 import server/members
 import server/verbs { Verbs }
-import ./state { database }
+import ./state { database, owner_role, steward_role }
 
 pub fn add_routes(edit router: http.Router<Text>) {
   router.write("POST /logout", log_out)
+  router.write("PUT /stewards/:name", appoint_steward)
+  router.write("DELETE /stewards/:name", dismiss_steward)
 
   // These hash a password, so they get a longer time limit.
   router.with(members.slow, group => {
@@ -25,4 +28,24 @@ fn log_in(_: Anyone<NoLimit>, request: Request) -> Response {
 
 fn log_out(caller: SignedIn<Text>, request: Request) -> Response {
   members.log_out(request, caller, database)
+}
+
+fn appoint_steward(caller: Staff<Text>, request: Request, name: Str) -> Response {
+  set_role(caller, request, name, steward_role)
+}
+
+fn dismiss_steward(caller: Staff<Text>, request: Request, name: Str) -> Response {
+  set_role(caller, request, name, 0)
+}
+
+fn set_role(caller: Staff<Text>, request: Request, name: Str, role: Int) -> Response {
+  if caller.role < owner_role {
+    fail error.forbidden("only the owner can do that", code: "not_owner")
+  }
+
+  database.write(request, caller, (_, tx) => {
+    account = error.found(tx.members.by_name(name))
+    members.set_role(edit tx, account.id, role, members.as_staff(caller), database)
+    http.empty(204)
+  })
 }

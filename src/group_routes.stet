@@ -1,14 +1,48 @@
-// The routes that set up groups.
+// The routes for groups. Stewards decide who is in one and what its terms are, and its members
+// record the rest.
 import error
 import json { Json }
-import server/http { Created, Reply, Request, Response, Staff }
+import server/http { Created, Reply, Request, Response, SignedIn, Staff }
+import server/saved_state { Tx }
 import server/verbs { Verbs }
+import ./access
 import ./group { Group, Interests, Name, Terms }
-import ./state { database }
+import ./state { Seat, State, database }
 
 const max_groups = 100
 
-pub fn add_routes(edit router: http.Router<Text>) { router.write("POST /groups", create) }
+pub fn add_routes(edit router: http.Router<Text>) {
+  router.read("GET /groups", list)
+  router.write("POST /groups", create)
+  router.read("GET /groups/:group", show)
+  router.write("PUT /groups/:group/terms", set_terms)
+  router.write("PUT /groups/:group/interests", set_interests)
+  router.write("PUT /groups/:group/members/:name", add_member)
+  router.write("DELETE /groups/:group/members/:name", remove_member)
+}
+
+data GroupNames is Json { groups: List<Text> }
+data GroupView is Json { name: Text, interests: Interests, terms: Terms, members: List<Text> }
+
+fn view(state: State, name: Str) -> GroupView {
+  Group { interests, terms } = error.found(state.groups.get(name))
+  members = state.seats.all().under(name).values().map(seat => seat.member_name)
+  GroupView { name, interests, terms, members: members.sorted() }
+}
+
+fn list(caller: SignedIn<Text>, request: Request) -> GroupNames {
+  database.read(request, state => {
+    _ = access.reader(state, caller)
+    GroupNames { groups: state.groups.all().keys() }
+  })
+}
+
+fn show(caller: SignedIn<Text>, request: Request, group: Str) -> GroupView {
+  database.read(request, state => {
+    _ = access.reader(state, caller)
+    view(state, group)
+  })
+}
 
 data NewGroup is Json { name: Name, interests: Interests, terms: Terms }
 
@@ -20,6 +54,52 @@ fn create(caller: Staff<Text>, request: Request, new: NewGroup) -> Response {
     }
 
     state.groups.insert(new.name, Group { interests: new.interests, terms: new.terms })
-    Created(new).respond()
+    Created(view(state, new.name)).respond()
+  })
+}
+
+fn set_terms(caller: Staff<Text>, request: Request, group: Str, terms: Terms) -> Response {
+  database.write(request, caller, (state, tx) => {
+    change_group(edit state, tx, group, changed => { changed.terms = terms })
+  })
+}
+
+data NewInterests is Json { interests: Interests }
+
+fn set_interests(
+  caller: SignedIn<Text>,
+  request: Request,
+  group: Str,
+  new: NewInterests,
+) -> Response {
+  database.write(request, caller, (state, tx) => {
+    change_group(edit state, tx, group, changed => { changed.interests = new.interests })
+  })
+}
+
+fn change_group(edit state: State, tx: Tx, name: Str, change: fn(edit Group)) -> Response {
+  member = access.writer(state, tx)
+  var group = error.found(state.groups.get(name))
+  member.check_speaks_for(name)
+  change(edit group)
+  state.groups.put(name, group)
+  http.json_of(200, view(state, name))
+}
+
+fn add_member(caller: Staff<Text>, request: Request, group: Str, name: Str) -> Response {
+  database.write(request, caller, (state, tx) => {
+    account = error.found(tx.members.by_name(name))
+    if not state.groups.has(group) { fail error.not_found() }
+    state.seats.put((group, account.id), Seat { member_name: account.name })
+    http.empty(204)
+  })
+}
+
+fn remove_member(caller: Staff<Text>, request: Request, group: Str, name: Str) -> Response {
+  database.write(request, caller, (state, tx) => {
+    account = error.found(tx.members.by_name(name))
+    if not state.seats.has((group, account.id)) { fail error.not_found() }
+    state.seats.remove((group, account.id))
+    http.empty(204)
   })
 }

@@ -1,5 +1,5 @@
 import server/scenarios { anonymous, kill, start }
-import ./scenes { group_json, log_in, sign_up, with_server }
+import ./scenes { group_json, log_in, seated, sign_up, with_server }
 
 with scenarios
 
@@ -34,5 +34,52 @@ test "the forum has at most 100 groups" {
     }
 
     expect olga.post("/groups", group_json("more", "labs")).text_at("error") == "too_many_groups"
+  })
+}
+
+test "an account can use the forum only while it has a seat" {
+  with_server(() => {
+    (olga, ann) = (log_in("olga"), sign_up("ann"))
+    _ = olga.post("/groups", group_json("nairobi", "billing"))
+    expect ann.get("/groups").text_at("error") == "not_a_member"
+    expect ann.put("/groups/nairobi/members/ann", "").status() == 403
+    expect olga.put("/groups/nairobi/members/nobody", "").status() == 404
+    expect olga.put("/groups/nowhere/members/ann", "").status() == 404
+
+    expect olga.put("/groups/nairobi/members/ann", "").status() == 204
+    expect ann.get("/groups").json_at("groups") == `["nairobi"]`
+    expect ann.get("/groups/nairobi").json_at("members") == `["ann"]`
+
+    expect olga.delete("/groups/nairobi/members/ann").status() == 204
+    expect ann.get("/groups/nairobi").status() == 403
+  })
+}
+
+test "a group records its own interests, and a steward sets its terms" {
+  with_server(() => {
+    olga = log_in("olga")
+    for name in ["nairobi", "lima"] { _ = olga.post("/groups", group_json(name, "billing")) }
+
+    (ann, bo) = (seated(olga, "ann", "nairobi"), seated(olga, "bo", "lima"))
+    interests = `{"interests":["labs"]}`
+    expect bo.put("/groups/nairobi/interests", interests).text_at("error") == "not_in_group"
+    expect ann.put("/groups/nairobi/interests", interests).json_at("interests") == `["labs"]`
+
+    terms = `{"working_hours":1,"min_readers":3}`
+    expect ann.put("/groups/nairobi/terms", terms).status() == 403
+    expect olga.put("/groups/nairobi/terms", terms).json_at("terms") == terms
+  })
+}
+
+test "only the owner appoints and dismisses stewards" {
+  with_server(() => {
+    (olga, sam, _) = (log_in("olga"), sign_up("sam"), sign_up("ann"))
+    expect olga.put("/stewards/sam", "").status() == 204
+    expect sam.post("/groups", group_json("lima", "labs")).status() == 201
+    expect sam.put("/stewards/ann", "").text_at("error") == "not_owner"
+    expect olga.delete("/stewards/olga").status() == 403
+
+    expect olga.delete("/stewards/sam").status() == 204
+    expect sam.post("/groups", group_json("oslo", "labs")).status() == 403
   })
 }

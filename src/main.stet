@@ -11,7 +11,7 @@ import server/members
 import server/saved_state
 import ./accounts
 import ./group_routes
-import ./state { database, steward_role }
+import ./state { database, owner_role, steward_role }
 
 fn add_routes(edit router: http.Router<Text>) {
   accounts.add_routes(edit router)
@@ -36,7 +36,7 @@ pub fn main() {
   // Check the settings first, since opening the data may upgrade it, and that can't be undone.
   http_config.validate(host)
   with saved_state.Store = database.open() {
-    members.add_admin_from_env("OWNER_NAME", "OWNER_PASSWORD", database, role: steward_role)
+    members.add_admin_from_env("OWNER_NAME", "OWNER_PASSWORD", database, role: owner_role)
     cores.each(config.core_count(port), _ => {
       http.serve(
         host,

@@ -1,15 +1,34 @@
-// Tests that find every route by themselves.
+// Tests that find every route by themselves. If one can't make a route work, send that route a
+// request in the set-up.
 import server/access_test { Customer }
 import server/request_search
 import server/scenarios
-import ./scenes { group_json, log_in, sign_up, with_server }
+import ./scenes { group_json, log_in, seated, sign_up, with_server }
 
 with scenarios
 
+// Sets up a group with a member, and an account that has no seat.
 fn set_up_team(name: Str) -> Customer {
   olga = log_in("olga")
   expect olga.post("/groups", group_json(name, "billing")).status() == 201
-  Customer { people: [olga, sign_up(name)] }
+  (member, outsider) = (seated(olga, name, name), sign_up("{name}-outsider"))
+  expect olga.put("/stewards/{name}-outsider", "").status() == 204
+  expect olga.delete("/stewards/{name}-outsider").status() == 204
+  _ = seated(olga, "{name}-leaver", name)
+  expect olga.delete("/groups/{name}/members/{name}-leaver").status() == 204
+
+  Customer {
+    people: [member, outsider],
+    staff: [olga],
+    staff_only: ["POST /groups", "/groups/:group/terms", "/groups/:group/members/*", "/stewards/*"],
+    refused: [(outsider, "/* except /join /login /logout /healthz")],
+  }
+}
+
+// Members share everything, so this tests the roles.
+test "each route refuses those who may not use it" {
+  set_time_limit(5m)
+  access_test.run(with_server, set_up_team, [:shared("/*")])
 }
 
 test "no sequence of requests breaks a rule" (seed: request_search.Seed) {

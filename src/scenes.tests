@@ -25,3 +25,10 @@ pub fn group_json(name: Str, part: Str, hours: Int = 2, readers: Int = 1) -> Tex
     .object("terms", json.object().put("working_hours", hours).put("min_readers", readers))
     .finish()
 }
+
+// Signs someone up, and gives them a seat in a group.
+pub fn seated(steward: TestClient, name: Str, group: Str) -> TestClient {
+  member = sign_up(name)
+  expect steward.put("/groups/{group}/members/{name}", "").status() == 204
+  member
+}

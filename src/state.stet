@@ -3,11 +3,31 @@ import server/saved_state { Tx }
 import server/store
 import ./group { Group }
 
-// The role of those who run the forum.
+// Stewards run the forum, and its owner is the steward who appoints the others.
 pub const steward_role = 1
+pub const owner_role = 2
 
-pub type State { pub groups: store.Table<Text, Group> = store.Table() }
+// A member's place in a group. Accounts are never renamed, so rows can keep their names.
+pub data Seat { member_name: Text }
+
+pub data SeatIndexes { member: store.Index<Text> }
+
+pub SeatIndexes is store.Indexes<(Text, Text), Seat> {
+  fn add_keys(edit self, key: (Text, Text), _seat: Seat) { @member.add(key.1) }
+}
+
+pub type State {
+  // By name.
+  pub groups: store.Table<Text, Group> = store.Table(),
+  // By group and member id.
+  pub seats: store.Table<(Text, Text), Seat, store.InMemory, SeatIndexes> = store.Table(),
+}
+
 pub State is store.Tables
+
+pub fn State.groups_of(self, member_id: Str) -> Set<Text> {
+  Set.of(@seats.all_with_key(it => it.member, member_id).keys().map(((group, _)) => group))
+}
 
 pub const database = saved_state.Database<State>.new()
 
@@ -15,12 +35,19 @@ pub State is saved_state.Stored {
   keeps_members = true
 
   fn rules(before: State, after: State, edit tx: Tx) {
-    State { groups } = after  // A new table won't compile until it's listed here.
+    // A new table won't compile until it's listed here.
+    State { groups, seats } = after
+    is_steward = tx.role >= steward_role
 
-    stewards_set_terms = groups.all_changes(before.groups, (_, was, group) => {
-      tx.role >= steward_role or was?.terms == group?.terms
-    })
-
+    stewards_set_terms =
+      is_steward or groups.all_changes(before.groups, (_, was, group) => was?.terms == group?.terms)
     tx.guard_rule("only a steward sets a group's terms", stewards_set_terms)
+
+    groups_speak_for_themselves = is_steward
+      or groups.all_changes(before.groups, (name, _, _) => before.seats.has((name, tx.user_id)))
+    tx.guard_rule("only its members or a steward change a group", groups_speak_for_themselves)
+
+    stewards_give_seats = is_steward or seats.all_changes(before.seats, (_, _, _) => false)
+    tx.guard_rule("only a steward decides who is in a group", stewards_give_seats)
   }
 }

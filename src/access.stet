@@ -1,0 +1,30 @@
+// Who may do what. Anyone can make an account, but only members can use the forum. A member is a
+// steward, or someone whom a steward has given a seat in a group.
+import error
+import server/http { SignedIn }
+import server/saved_state { Tx }
+import ./state { State, steward_role }
+
+// Someone who was a member when this was made. It can't be saved, so each request makes its own.
+pub check Member { pub readonly id: Text, pub readonly groups: Set<Text>, is_steward: Bool }
+
+pub fn reader(state: State, caller: SignedIn<Text>) -> Member {
+  admit(state, caller.id, caller.role)
+}
+
+pub fn writer(state: State, tx: Tx) -> Member { admit(state, tx.user_id, tx.role) }
+
+fn admit(state: State, id: Str, role: Int) -> Member {
+  (groups, is_steward) = (state.groups_of(id), role >= steward_role)
+  if groups.is_empty() and not is_steward {
+    fail error.forbidden("ask a steward to add you to a group", code: "not_a_member")
+  }
+
+  Member { id, groups, is_steward }
+}
+
+pub fn Member.check_speaks_for(self, group: Str) {
+  if not @is_steward and not @groups.has(group) {
+    fail error.forbidden("only the group's members and stewards can do that", code: "not_in_group")
+  }
+}

@@ -1,0 +1,45 @@
+// These tests break each rule in `State.rules` on purpose. The routes never do, so nothing else
+// would notice if one were weakened.
+import ./group { Terms }
+
+// Ann is in Nairobi, which follows billing.
+fn forum() -> State {
+  var state = State {}
+  terms = Terms { working_hours: 2, min_readers: 1 }
+  state.groups.put("nairobi", Group { interests: Set.of(["billing"]), terms })
+  state.seats.put(("nairobi", "ann"), Seat { member_name: "ann" })
+  state
+}
+
+// Returns the name of the rule that this edit breaks, or "" if it's allowed. Only Sam is a steward.
+fn broken_by(user_id: Str, before: State, make_edit: fn(edit State)) -> Text {
+  role = if user_id == "sam" { steward_role } else { 0 }
+  var after = copy before, tx = saved_state.fake_tx(user_id, Moment.epoch(), role)
+  make_edit(edit after)
+  saved_state.run_rules(before, after, edit tx)
+  if tx.broken_rule is some(broken) { "{broken.text()}" } else { "" }
+}
+
+fn shorten_terms(edit state: State) {
+  _ = state.groups.update("nairobi", group => { group.terms.working_hours = 1 })
+}
+
+fn drop_interests(edit state: State) {
+  _ = state.groups.update("nairobi", group => { group.interests = Set() })
+}
+
+test "only a steward sets a group's terms" {
+  expect broken_by("sam", forum(), shorten_terms) == ""
+  expect broken_by("ann", forum(), shorten_terms) == "only a steward sets a group's terms"
+}
+
+test "only its members or a steward change a group" {
+  expect broken_by(each("ann", "sam"), forum(), drop_interests) == ""
+  expect broken_by("bo", forum(), drop_interests) == "only its members or a steward change a group"
+}
+
+test "only a steward decides who is in a group" {
+  expect broken_by("sam", forum(), state => state.seats.remove(("nairobi", "ann"))) == ""
+  expect broken_by("ann", forum(), state => state.seats.remove(("nairobi", "ann")))
+    == "only a steward decides who is in a group"
+}
