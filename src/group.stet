@@ -1,5 +1,6 @@
 // A group of volunteers, such as a region's team, and what it's owed before its silence counts.
 import json { Json }
+import ./calendar { Calendar }
 
 const name_bytes = ascii_set("abcdefghijklmnopqrstuvwxyz0123456789-")
 
@@ -16,4 +17,4 @@ pub type ReaderCount = Int where 1 <= it <= 100
 // What a group has to have had before a proposal that affects it is adopted.
 pub data Terms is Json { working_hours: WorkingHours, min_readers: ReaderCount }
 
-pub data Group { interests: Interests, terms: Terms }
+pub data Group { calendar: Calendar, interests: Interests, terms: Terms }

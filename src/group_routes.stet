@@ -6,6 +6,7 @@ import server/http { Created, Reply, Request, Response, SignedIn, Staff }
 import server/saved_state { Tx }
 import server/verbs { Verbs }
 import ./access
+import ./calendar { Calendar }
 import ./group { Group, Interests, Name, Terms }
 import ./state { Seat, State, database }
 
@@ -16,18 +17,26 @@ pub fn add_routes(edit router: http.Router<Text>) {
   router.write("POST /groups", create)
   router.read("GET /groups/:group", show)
   router.write("PUT /groups/:group/terms", set_terms)
+  router.write("PUT /groups/:group/calendar", set_calendar)
   router.write("PUT /groups/:group/interests", set_interests)
   router.write("PUT /groups/:group/members/:name", add_member)
   router.write("DELETE /groups/:group/members/:name", remove_member)
 }
 
 data GroupNames is Json { groups: List<Text> }
-data GroupView is Json { name: Text, interests: Interests, terms: Terms, members: List<Text> }
+
+data GroupView is Json {
+  name: Text,
+  calendar: Calendar,
+  interests: Interests,
+  terms: Terms,
+  members: List<Text>,
+}
 
 fn view(state: State, name: Str) -> GroupView {
-  Group { interests, terms } = error.found(state.groups.get(name))
+  Group { calendar, interests, terms } = error.found(state.groups.get(name))
   members = state.seats.all().under(name).values().map(seat => seat.member_name)
-  GroupView { name, interests, terms, members: members.sorted() }
+  GroupView { name, calendar, interests, terms, members: members.sorted() }
 }
 
 fn list(caller: SignedIn<Text>, request: Request) -> GroupNames {
@@ -44,7 +53,7 @@ fn show(caller: SignedIn<Text>, request: Request, group: Str) -> GroupView {
   })
 }
 
-data NewGroup is Json { name: Name, interests: Interests, terms: Terms }
+data NewGroup is Json { name: Name, calendar: Calendar, interests: Interests, terms: Terms }
 
 fn create(caller: Staff<Text>, request: Request, new: NewGroup) -> Response {
   database.write(request, caller, (state, _) => {
@@ -53,7 +62,8 @@ fn create(caller: Staff<Text>, request: Request, new: NewGroup) -> Response {
       fail error.conflict("the forum can have {max_groups} groups", code: "too_many_groups")
     }
 
-    state.groups.insert(new.name, Group { interests: new.interests, terms: new.terms })
+    group = Group { calendar: new.calendar, interests: new.interests, terms: new.terms }
+    state.groups.insert(new.name, group)
     Created(view(state, new.name)).respond()
   })
 }
@@ -61,6 +71,17 @@ fn create(caller: Staff<Text>, request: Request, new: NewGroup) -> Response {
 fn set_terms(caller: Staff<Text>, request: Request, group: Str, terms: Terms) -> Response {
   database.write(request, caller, (state, tx) => {
     change_group(edit state, tx, group, changed => { changed.terms = terms })
+  })
+}
+
+fn set_calendar(
+  caller: SignedIn<Text>,
+  request: Request,
+  group: Str,
+  calendar: Calendar,
+) -> Response {
+  database.write(request, caller, (state, tx) => {
+    change_group(edit state, tx, group, changed => { changed.calendar = calendar })
   })
 }
 

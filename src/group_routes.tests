@@ -1,4 +1,6 @@
+import json
 import server/scenarios { anonymous, kill, start }
+import ./samples { office_hours }
 import ./scenes { group_json, log_in, seated, sign_up, with_server }
 
 with scenarios
@@ -81,5 +83,19 @@ test "only the owner appoints and dismisses stewards" {
 
     expect olga.delete("/stewards/sam").status() == 204
     expect sam.post("/groups", group_json("oslo", "labs")).status() == 403
+  })
+}
+
+test "a group records its own working hours" {
+  with_server(() => {
+    olga = log_in("olga")
+    for name in ["nairobi", "lima"] { _ = olga.post("/groups", group_json(name, "billing")) }
+
+    (ann, bo) = (seated(olga, "ann", "nairobi"), seated(olga, "bo", "lima"))
+    calendar = json.encode(office_hours("Africa/Nairobi"))
+    expect bo.put("/groups/nairobi/calendar", calendar).status() == 403
+    expect ann.put("/groups/nairobi/calendar", calendar.replace("Nairobi", "X")).status() == 400
+    expect ann.put("/groups/nairobi/calendar", calendar).status() == 200
+    expect bo.get("/groups/nairobi").json_at("calendar") == calendar
   })
 }

@@ -1,8 +1,10 @@
 // Tests that find every route by themselves. If one can't make a route work, send that route a
 // request in the set-up.
+import json
 import server/access_test { Customer }
 import server/request_search
 import server/scenarios
+import ./samples { office_hours }
 import ./scenes { group_json, log_in, seated, sign_up, with_server }
 
 with scenarios
@@ -12,6 +14,7 @@ fn set_up_team(name: Str) -> Customer {
   olga = log_in("olga")
   expect olga.post("/groups", group_json(name, "billing")).status() == 201
   (member, outsider) = (seated(olga, name, name), sign_up("{name}-outsider"))
+  expect member.put("/groups/{name}/calendar", json.encode(office_hours("UTC"))).status() == 200
   expect olga.put("/stewards/{name}-outsider", "").status() == 204
   expect olga.delete("/stewards/{name}-outsider").status() == 204
   _ = seated(olga, "{name}-leaver", name)

@@ -3,6 +3,7 @@
 import json
 import server/scenarios { TestClient, anonymous, as_user }
 import ./main
+import ./samples { office_hours }
 
 pub fn with_server(scene: fn()) {
   scenarios.run(main.main, settings: ["OWNER_NAME=olga", "OWNER_PASSWORD=olga password"], scene)
@@ -17,10 +18,17 @@ pub fn log_in(name: Str) -> TestClient {
     .with_login(anonymous().post("/login", "name={name}&password={name}+password", :form))
 }
 
-// The body that creates a group which follows one part.
-pub fn group_json(name: Str, part: Str, hours: Int = 2, readers: Int = 1) -> Text {
+// The body that creates a group which follows one part, and keeps office hours.
+pub fn group_json(
+  name: Str,
+  part: Str,
+  hours: Int = 2,
+  readers: Int = 1,
+  zone: Str = "UTC",
+) -> Text {
   json.object()
     .put("name", name)
+    .put("calendar", office_hours(zone))
     .put("interests", [part])
     .object("terms", json.object().put("working_hours", hours).put("min_readers", readers))
     .finish()

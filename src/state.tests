@@ -1,12 +1,18 @@
 // These tests break each rule in `State.rules` on purpose. The routes never do, so nothing else
 // would notice if one were weakened.
 import ./group { Terms }
+import ./samples { office_hours }
 
 // Ann is in Nairobi, which follows billing.
 fn forum() -> State {
   var state = State {}
   terms = Terms { working_hours: 2, min_readers: 1 }
-  state.groups.put("nairobi", Group { interests: Set.of(["billing"]), terms })
+  state.groups.put("nairobi", Group {
+    calendar: office_hours("UTC"),
+    interests: Set.of(["billing"]),
+    terms,
+  })
+
   state.seats.put(("nairobi", "ann"), Seat { member_name: "ann" })
   state
 }

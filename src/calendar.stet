@@ -1,0 +1,97 @@
+// When a group is at work: its weekly hours and its holidays, by the clocks of its own time zone.
+import json { Json }
+import time
+import tzdata
+import zone
+
+pub type Weekday = mon | tue | wed | thu | fri | sat | sun
+
+pub type ZoneName = Text
+  where tzdata.load(it) is not none, "must be a time zone, such as Africa/Nairobi"
+
+pub type ClockTime = Text where since_midnight(it) is not none, "must be a time from 00:00 to 24:00"
+
+// Hours that pass midnight are written as two shifts. If one could wrap around, 09:00 to 05:00
+// written for 9 to 5 would count the group's whole night.
+pub data Shift is Json { days: Set<Weekday>, from: ClockTime, to: ClockTime }
+  where not days.is_empty() and from < to, "needs a day, and has to end after it starts"
+
+// Whole local days, including both ends.
+pub data Holiday is Json { first: time.Date, last: time.Date }
+  where first <= last, "can't end before it starts"
+
+pub type Shifts = List<Shift> where 1 <= it.size <= 50, "must have 1 to 50 shifts"
+pub type Holidays = List<Holiday> where it.size <= 200, "can have at most 200 holidays"
+
+// Shifts and holidays may overlap, and may come in any order.
+pub data Calendar is Json { zone: ZoneName, hours: Shifts, holidays: Holidays = [] }
+
+// Reads HH:MM.
+fn since_midnight(text: Str) -> Duration? {
+  if text == "24:00" { return 24h }
+  if text.size != 5 { return none }
+  Duration.from_ms((try time.TimeOfDay.parse("{text}:00")).ms_since_midnight())
+}
+
+// A shift on one day, measured from midnight.
+data Hours { from: Duration, to: Duration }
+
+// A calendar that's ready for looking up many times. `week` has each day's hours, from Monday.
+pub type Schedule { zone: zone.Zone, week: List<List<Hours>>, holidays: List<Holiday> }
+
+pub fn Schedule.new(calendar: Calendar) -> Schedule {
+  var week = List.filled(7, List<Hours>())
+  for shift in calendar.hours {
+    from = since_midnight(shift.from) else panic("a ClockTime can be read")
+    to = since_midnight(shift.to) else panic("a ClockTime can be read")
+    for day in shift.days { week[Int(day)].push(Hours { from, to }) }
+  }
+
+  zone = tzdata.load(calendar.zone) else panic("a ZoneName names a zone")
+  Schedule { zone, week, holidays: calendar.holidays }
+}
+
+// A time throughout which the group is at work, or throughout which it isn't.
+data Stretch { is_working: Bool, length: Duration }
+
+// Returns the stretch that begins at `start`. It's cut short at midnight and where the zone's
+// clocks change, so that local time passes evenly within it.
+fn Schedule.stretch_from(self, start: Moment) -> Stretch {
+  local = @zone.to_local(start)
+  time_of_day = Duration.from_ms(local.time.ms_since_midnight())
+  var is_working = false, end = 24h
+  if not @holidays.any(holiday => holiday.first <= local.date <= holiday.last) {
+    for hours in @week[local.date.weekday() - 1] {
+      if hours.from <= time_of_day < hours.to {
+        is_working = true
+        end = hours.to
+        break
+      }
+
+      if time_of_day < hours.from { end = min(end, hours.from) }
+    }
+  }
+
+  var length = end - time_of_day
+  if @zone.next_change(start) is some(change) { length = min(length, change - start) }
+  Stretch { is_working, length }
+}
+
+// Returns how much of the time from `start` to `end` the group is at work.
+pub fn Schedule.working_time(self, start: Moment, end: Moment) -> Duration {
+  require start <= end
+  claim 0s <= result <= end - start
+
+  var worked = 0s, at = start
+  while at < end {
+    invariant start <= at <= end and 0s <= worked <= at - start
+
+    stretch = @stretch_from(at)
+    if stretch.length <= 0s { panic("a stretch ends after it starts") }
+    length = min(stretch.length, end - at)
+    if stretch.is_working { worked += length }
+    at += length
+  }
+
+  worked
+}

@@ -1,0 +1,11 @@
+// Values that several files' tests use.
+import time
+import ./calendar { Calendar, Shift, Weekday }
+
+// Reads a time in UTC, such as 2027-03-01T09:00. That day is a Monday.
+pub fn at(text: Str) -> Moment { time.parse("{text}:00Z") else panic("that isn't a time") }
+
+// From 09:00 to 17:00, Monday to Friday.
+pub fn office_hours(zone: Str) -> Calendar {
+  Calendar { zone, hours: [Shift { days: Set.of(Weekday.all[..5]), from: "09:00", to: "17:00" }] }
+}
