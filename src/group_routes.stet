@@ -31,12 +31,20 @@ data GroupView is Json {
   interests: Interests,
   terms: Terms,
   members: List<Text>,
+  working_minutes_so_far: Int,
 }
 
 fn view(state: State, name: Str) -> GroupView {
   Group { calendar, interests, terms } = error.found(state.groups.get(name))
   members = state.seats.all().under(name).values().map(seat => seat.member_name)
-  GroupView { name, calendar, interests, terms, members: members.sorted() }
+  GroupView {
+    name,
+    calendar,
+    interests,
+    terms,
+    members: members.sorted(),
+    working_minutes_so_far: state.timesheet.worked(name) / 1m,
+  }
 }
 
 fn list(caller: SignedIn<Text>, request: Request) -> GroupNames {
@@ -56,13 +64,14 @@ fn show(caller: SignedIn<Text>, request: Request, group: Str) -> GroupView {
 data NewGroup is Json { name: Name, calendar: Calendar, interests: Interests, terms: Terms }
 
 fn create(caller: Staff<Text>, request: Request, new: NewGroup) -> Response {
-  database.write(request, caller, (state, _) => {
+  database.write(request, caller, (state, tx) => {
     if state.groups.has(new.name) { fail error.conflict("that name is in use", code: "taken") }
     if state.groups.size() >= max_groups {
       fail error.conflict("the forum can have {max_groups} groups", code: "too_many_groups")
     }
 
     group = Group { calendar: new.calendar, interests: new.interests, terms: new.terms }
+    state.catch_up(tx.now)
     state.groups.insert(new.name, group)
     Created(view(state, new.name)).respond()
   })
@@ -103,6 +112,7 @@ fn change_group(edit state: State, tx: Tx, name: Str, change: fn(edit Group)) ->
   var group = error.found(state.groups.get(name))
   member.check_speaks_for(name)
   change(edit group)
+  state.catch_up(tx.now)
   state.groups.put(name, group)
   http.json_of(200, view(state, name))
 }

@@ -1,7 +1,7 @@
 import json
-import server/scenarios { anonymous, kill, start }
+import server/scenarios { TestClient, anonymous, kill, move_clock, start, wait }
 import ./samples { office_hours }
-import ./scenes { group_json, log_in, seated, sign_up, with_server }
+import ./scenes { group_json, log_in, pass, seated, sign_up, with_server }
 
 with scenarios
 
@@ -97,5 +97,49 @@ test "a group records its own working hours" {
     expect ann.put("/groups/nairobi/calendar", calendar.replace("Nairobi", "X")).status() == 400
     expect ann.put("/groups/nairobi/calendar", calendar).status() == 200
     expect bo.get("/groups/nairobi").json_at("calendar") == calendar
+  })
+}
+
+fn minutes_worked(client: TestClient, group: Str) -> Int {
+  client.get("/groups/{group}").int_at("working_minutes_so_far")
+}
+
+test "working time is counted only while the forum is up" {
+  with_server(() => {
+    olga = log_in("olga")
+    _ = olga.post("/groups", group_json("london", "labs"))
+    pass(61m)
+    expect minutes_worked(olga, "london") == 60
+
+    kill()
+    wait(2h)
+    start([])
+    wait(3m)
+    expect minutes_worked(olga, "london") == 63
+  })
+}
+
+test "a wrong date on the machine neither adds time nor stops the count for good" {
+  with_server(() => {
+    olga = log_in("olga")
+    _ = olga.post("/groups", group_json("london", "labs"))
+    for jump in [24h * 7, -24h * 7] {
+      move_clock(jump)
+      wait(5m)
+    }
+
+    expect minutes_worked(olga, "london") == 8
+  })
+}
+
+test "a new calendar applies from when it's recorded" {
+  with_server(() => {
+    olga = log_in("olga")
+    _ = olga.post("/groups", group_json("lima", "labs", zone: "America/Lima"))
+    pass(1h)
+    _ = olga.put("/groups/lima/calendar", json.encode(office_hours("UTC")))
+    expect minutes_worked(olga, "lima") == 0
+    pass(31m)
+    expect minutes_worked(olga, "lima") == 30
   })
 }

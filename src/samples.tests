@@ -1,6 +1,7 @@
 // Values that several files' tests use.
 import time
 import ./calendar { Calendar, Shift, Weekday }
+import ./group { Group, Name, ReaderCount, Terms, WorkingHours }
 
 // Reads a time in UTC, such as 2027-03-01T09:00. That day is a Monday.
 pub fn at(text: Str) -> Moment { time.parse("{text}:00Z") else panic("that isn't a time") }
@@ -8,4 +9,14 @@ pub fn at(text: Str) -> Moment { time.parse("{text}:00Z") else panic("that isn't
 // From 09:00 to 17:00, Monday to Friday.
 pub fn office_hours(zone: Str) -> Calendar {
   Calendar { zone, hours: [Shift { days: Set.of(Weekday.all[..5]), from: "09:00", to: "17:00" }] }
+}
+
+pub fn group_of(
+  parts: [Name],
+  hours: WorkingHours = 2,
+  readers: ReaderCount = 1,
+  zone: Str = "UTC",
+) -> Group {
+  terms = Terms { working_hours: hours, min_readers: readers }
+  Group { calendar: office_hours(zone), interests: Set.of(parts), terms }
 }

@@ -1,7 +1,7 @@
 // Steps for the tests that run the real server on a simulated network, disk and clock. Each scene
 // begins just after 09:00 UTC on Monday 2027-03-01.
 import json
-import server/scenarios { TestClient, anonymous, as_user }
+import server/scenarios { TestClient, anonymous, as_user, wait }
 import ./main
 import ./samples { office_hours }
 
@@ -40,3 +40,7 @@ pub fn seated(steward: TestClient, name: Str, group: Str) -> TestClient {
   expect steward.put("/groups/{group}/members/{name}", "").status() == 204
   member
 }
+
+// Lets time pass with the server running. A plain `wait` takes jumps so long that they'd be
+// outages.
+pub fn pass(time: Duration) { wait(time, jumps: time / 4m + 1) }

@@ -2,6 +2,7 @@
 import server/saved_state { Tx }
 import server/store
 import ./group { Group }
+import ./timesheet { Timesheet }
 
 // Stewards run the forum, and its owner is the steward who appoints the others.
 pub const steward_role = 1
@@ -21,6 +22,7 @@ pub type State {
   pub groups: store.Table<Text, Group> = store.Table(),
   // By group and member id.
   pub seats: store.Table<(Text, Text), Seat, store.InMemory, SeatIndexes> = store.Table(),
+  pub readonly timesheet: Timesheet = Timesheet(),
 }
 
 pub State is store.Tables
@@ -29,14 +31,18 @@ pub fn State.groups_of(self, member_id: Str) -> Set<Text> {
   Set.of(@seats.all_with_key(it => it.member, member_id).keys().map(((group, _)) => group))
 }
 
+// Call this before changing a calendar, so that the time until now is counted by the old one.
+pub fn State.catch_up(edit self, now: Moment) { @timesheet.advance(@groups.all().to_map(), now) }
+
 pub const database = saved_state.Database<State>.new()
 
 pub State is saved_state.Stored {
   keeps_members = true
+  keeps_jobs = true
 
   fn rules(before: State, after: State, edit tx: Tx) {
     // A new table won't compile until it's listed here.
-    State { groups, seats } = after
+    State { groups, seats, timesheet } = after
     is_steward = tx.role >= steward_role
 
     stewards_set_terms =
@@ -49,5 +55,8 @@ pub State is saved_state.Stored {
 
     stewards_give_seats = is_steward or seats.all_changes(before.seats, (_, _, _) => false)
     tx.guard_rule("only a steward decides who is in a group", stewards_give_seats)
+
+    is_caught_up = timesheet.at == tx.now or groups.all_changes(before.groups, (_, _, _) => false)
+    tx.guard_rule("time is counted before anything that it depends on changes", is_caught_up)
   }
 }

@@ -1,18 +1,11 @@
 // These tests break each rule in `State.rules` on purpose. The routes never do, so nothing else
 // would notice if one were weakened.
-import ./group { Terms }
-import ./samples { office_hours }
+import ./samples { group_of }
 
 // Ann is in Nairobi, which follows billing.
 fn forum() -> State {
   var state = State {}
-  terms = Terms { working_hours: 2, min_readers: 1 }
-  state.groups.put("nairobi", Group {
-    calendar: office_hours("UTC"),
-    interests: Set.of(["billing"]),
-    terms,
-  })
-
+  state.groups.put("nairobi", group_of(["billing"]))
   state.seats.put(("nairobi", "ann"), Seat { member_name: "ann" })
   state
 }
@@ -48,4 +41,11 @@ test "only a steward decides who is in a group" {
   expect broken_by("sam", forum(), state => state.seats.remove(("nairobi", "ann"))) == ""
   expect broken_by("ann", forum(), state => state.seats.remove(("nairobi", "ann")))
     == "only a steward decides who is in a group"
+}
+
+test "time is counted before anything that it depends on changes" {
+  var stale = forum()
+  stale.catch_up(Moment.epoch() - 1m)
+  expect broken_by("sam", stale, drop_interests)
+    == "time is counted before anything that it depends on changes"
 }

@@ -1,0 +1,52 @@
+// Counts the working time that each group has had while the forum was up.
+//
+// The totals only grow, like an odometer's, and a proposal's clocks are differences between two
+// readings. So a change of calendar applies from then on, and can't rewrite what was counted.
+import server/store
+import ./calendar { Schedule }
+import ./group { Group }
+
+// How often the server advances the timesheet when nothing else does.
+pub const tick = 1m
+
+// A longer gap means that the forum was down, or that the machine's date was changed. Either way
+// nobody had a chance to respond, so none of it is counted.
+pub const longest_gap = 5m
+
+pub type Timesheet {
+  pub readonly at: Moment = Moment.epoch(),  // when it was last advanced
+  totals: Map<Text, Duration> = Map(),       // by group
+}
+
+pub Timesheet is store.Row
+pub Timesheet is Equal
+
+pub fn Timesheet.new() -> Timesheet { Timesheet {} }
+
+pub fn Timesheet.worked(self, group: Str) -> Duration { @totals.get(group) else 0s }
+
+pub fn Timesheet.advance(edit self, groups: Map<Text, Group>, now: Moment) {
+  // No group is credited with more time than has passed, or with any of an outage.
+  claim every name: Text {
+    if 0s <= now - old @at <= 5m {
+      (old self).worked(name) <= @worked(name) <= (old self).worked(name) + (now - old @at)
+    } else {
+      @worked(name) == (old self).worked(name)
+    }
+  }
+
+  claim @at == now
+
+  since = replace(edit @at, now)
+  if now <= since or now - since > longest_gap { return }
+
+  for name, group in groups {
+    invariant @at == now
+    invariant every other: Text {
+      credit = @worked(other) - (old self).worked(other)
+      0s <= credit <= if _rest.has(other) { 0s } else { now - since }
+    }
+
+    @totals[name] = @worked(name) + Schedule(group.calendar).working_time(since, now)
+  }
+}
