@@ -3,6 +3,7 @@
 import error
 import server/http { SignedIn }
 import server/saved_state { Tx }
+import ./proposal { Signature }
 import ./state { State, steward_role }
 
 // Someone who was a member when this was made. It can't be saved, so each request makes its own.
@@ -27,4 +28,9 @@ pub fn Member.check_speaks_for(self, group: Str) {
   if not @is_steward and not @groups.has(group) {
     fail error.forbidden("only the group's members and stewards can do that", code: "not_in_group")
   }
+}
+
+pub fn Member.sign(self, tx: Tx) -> Signature {
+  account = tx.members.get(@id) else panic("accounts are never removed")
+  Signature { id: @id, name: account.name, at: tx.now }
 }

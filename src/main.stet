@@ -12,12 +12,14 @@ import server/members
 import server/saved_state
 import ./accounts
 import ./group_routes
+import ./proposal_routes
 import ./state { database, owner_role, steward_role }
 import ./timesheet
 
 fn add_routes(edit router: http.Router<Text>) {
   accounts.add_routes(edit router)
   group_routes.add_routes(edit router)
+  proposal_routes.add_routes(edit router)
   router.health("/healthz", () => true)
   router.background(
     () => jobs.every(database, "tick", timesheet.tick, (state, tx) => state.catch_up(tx.now))

@@ -2,6 +2,8 @@
 import time
 import ./calendar { Calendar, Shift, Weekday }
 import ./group { Group, Name, ReaderCount, Terms, WorkingHours }
+import ./proposal { Signature }
+import ./wording { Wording }
 
 // Reads a time in UTC, such as 2027-03-01T09:00. That day is a Monday.
 pub fn at(text: Str) -> Moment { time.parse("{text}:00Z") else panic("that isn't a time") }
@@ -19,4 +21,14 @@ pub fn group_of(
 ) -> Group {
   terms = Terms { working_hours: hours, min_readers: readers }
   Group { calendar: office_hours(zone), interests: Set.of(parts), terms }
+}
+
+pub fn signed(name: Str) -> Signature { Signature { id: name, name, at: Moment.epoch() } }
+
+pub fn wording_of(parts: [Name]) -> Wording {
+  Wording {
+    title: "Use metric units",
+    text: "Doses go in mg.",
+    parts: Map.of(parts, part => (part, "Change {part}.")),
+  }
 }

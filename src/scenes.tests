@@ -44,3 +44,34 @@ pub fn seated(steward: TestClient, name: Str, group: Str) -> TestClient {
 // Lets time pass with the server running. A plain `wait` takes jumps so long that they'd be
 // outages.
 pub fn pass(time: Duration) { wait(time, jumps: time / 4m + 1) }
+
+// Olga is the owner. Ann and Bo are in London, which follows labs and is at work from 09:00 UTC.
+// Cruz is in Lima, which follows billing and is at work from 14:00 UTC. Each group is owed two
+// working hours and one reader.
+pub data Forum { olga: TestClient, ann: TestClient, bo: TestClient, cruz: TestClient }
+
+pub fn with_forum(scene: fn(Forum)) {
+  with_server(() => {
+    olga = log_in("olga")
+    expect olga.post("/groups", group_json("london", "labs")).status() == 201
+    expect olga.post("/groups", group_json("lima", "billing", zone: "America/Lima")).status() == 201
+    (ann, bo) = (seated(olga, "ann", "london"), seated(olga, "bo", "london"))
+    scene(Forum { olga, ann, bo, cruz: seated(olga, "cruz", "lima") })
+  })
+}
+
+pub fn wording_json(parts: [Str]) -> Text {
+  var sections = json.object()
+  for part in parts { sections = sections.put(part, "Change {part}.") }
+
+  json.object()
+    .put("title", "Use metric units")
+    .put("text", "Doses go in mg.")
+    .object("parts", sections)
+    .finish()
+}
+
+// Posts a proposal, and returns its path.
+pub fn propose(author: TestClient, parts: [Str]) -> Text {
+  "/proposals/{author.post("/proposals", wording_json(parts)).text_at("id")}"
+}

@@ -2,7 +2,9 @@
 import server/saved_state { Tx }
 import server/store
 import ./group { Group }
+import ./proposal { Proposal }
 import ./timesheet { Timesheet }
+import ./wording { Wording }
 
 // Stewards run the forum, and its owner is the steward who appoints the others.
 pub const steward_role = 1
@@ -17,11 +19,26 @@ pub SeatIndexes is store.Indexes<(Text, Text), Seat> {
   fn add_keys(edit self, key: (Text, Text), _seat: Seat) { @member.add(key.1) }
 }
 
+pub data ProposalIndexes { status: store.Index<Text>, open_by_author: store.Index<Text> }
+
+pub ProposalIndexes is store.Indexes<Text, Proposal> {
+  fn add_keys(edit self, _id: Text, proposal: Proposal) {
+    @status.add(proposal.status.name)
+    if proposal.status is :open { @open_by_author.add(proposal.author.id) }
+  }
+}
+
+pub data Version { wording: Wording, at: Moment }
+
 pub type State {
   // By name.
   pub groups: store.Table<Text, Group> = store.Table(),
   // By group and member id.
   pub seats: store.Table<(Text, Text), Seat, store.InMemory, SeatIndexes> = store.Table(),
+  // By id.
+  pub proposals: store.Table<Text, Proposal, store.InMemory, ProposalIndexes> = store.Table(),
+  // By proposal id and version number.
+  pub versions: store.Table<(Text, Int), Version> = store.Table(),
   pub readonly timesheet: Timesheet = Timesheet(),
 }
 
@@ -31,8 +48,15 @@ pub fn State.groups_of(self, member_id: Str) -> Set<Text> {
   Set.of(@seats.all_with_key(it => it.member, member_id).keys().map(((group, _)) => group))
 }
 
-// Call this before changing a calendar, so that the time until now is counted by the old one.
-pub fn State.catch_up(edit self, now: Moment) { @timesheet.advance(@groups.all().to_map(), now) }
+pub fn State.all_groups(self) -> Map<Text, Group> { @groups.all().to_map() }
+
+pub fn State.wording(self, id: Str, version: Int) -> Wording {
+  @versions.get((id, version))?.wording else panic("each version of a proposal is saved")
+}
+
+// Call this before changing a group or a proposal, so that the time until now is counted as things
+// stood.
+pub fn State.catch_up(edit self, now: Moment) { @timesheet.advance(@all_groups(), now) }
 
 pub const database = saved_state.Database<State>.new()
 
@@ -42,7 +66,7 @@ pub State is saved_state.Stored {
 
   fn rules(before: State, after: State, edit tx: Tx) {
     // A new table won't compile until it's listed here.
-    State { groups, seats, timesheet } = after
+    State { groups, seats, proposals, versions, timesheet } = after
     is_steward = tx.role >= steward_role
 
     stewards_set_terms =
@@ -56,7 +80,14 @@ pub State is saved_state.Stored {
     stewards_give_seats = is_steward or seats.all_changes(before.seats, (_, _, _) => false)
     tx.guard_rule("only a steward decides who is in a group", stewards_give_seats)
 
-    is_caught_up = timesheet.at == tx.now or groups.all_changes(before.groups, (_, _, _) => false)
+    is_caught_up = timesheet.at == tx.now
+      or (groups.all_changes(before.groups, (_, _, _) => false)
+        and proposals.all_changes(before.proposals, (_, _, _) => false))
     tx.guard_rule("time is counted before anything that it depends on changes", is_caught_up)
+
+    tx.guard_rule(
+      "a version is never rewritten",
+      versions.all_old_rows(before.versions, _ => false),
+    )
   }
 }

@@ -1,12 +1,17 @@
 // These tests break each rule in `State.rules` on purpose. The routes never do, so nothing else
 // would notice if one were weakened.
-import ./samples { group_of }
+import ./samples { group_of, signed, wording_of }
 
-// Ann is in Nairobi, which follows billing.
+// Ann is in Nairobi, which follows billing. Bo has posted "p" about billing.
 fn forum() -> State {
   var state = State {}
   state.groups.put("nairobi", group_of(["billing"]))
   state.seats.put(("nairobi", "ann"), Seat { member_name: "ann" })
+  state.proposals.put(
+    "p",
+    Proposal(signed("bo"), Set.of(["billing"]), state.all_groups(), state.timesheet),
+  )
+  state.versions.put(("p", 1), Version { wording: wording_of(["billing"]), at: Moment.epoch() })
   state
 }
 
@@ -48,4 +53,10 @@ test "time is counted before anything that it depends on changes" {
   stale.catch_up(Moment.epoch() - 1m)
   expect broken_by("sam", stale, drop_interests)
     == "time is counted before anything that it depends on changes"
+}
+
+test "a version is never rewritten" {
+  expect broken_by("bo", forum(), state => {
+    _ = state.versions.update(("p", 1), version => { version.wording.text = "Something else." })
+  }) == "a version is never rewritten"
 }

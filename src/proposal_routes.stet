@@ -1,0 +1,78 @@
+// The routes for posting and reading proposals.
+import error
+import json { Json }
+import server/http { Created, Reply, Request, Response, SignedIn }
+import server/verbs { Verbs }
+import ./access
+import ./proposal { Proposal, Status }
+import ./proposal_view { ProposalView, Summary, summary, view }
+import ./state { State, Version, database }
+import ./wording { Wording }
+
+const max_open = 500
+const max_open_per_author = 25
+
+pub fn add_routes(edit router: http.Router<Text>) {
+  router.read("GET /proposals", list)
+  router.write("POST /proposals", post)
+  router.read("GET /proposals/:id", show)
+}
+
+type PageSize = Int where 1 <= it <= 200
+data Wanted is http.Query { status: Status = :open, from: Text = "", limit: PageSize = 50 }
+
+data ProposalPage { proposals: List<Summary>, next: Text? }
+ProposalPage is Json { writes_null = true }
+
+fn list(caller: SignedIn<Text>, request: Request, wanted: Wanted) -> ProposalPage {
+  database.read(request, state => {
+    _ = access.reader(state, caller)
+    newest_first = state.proposals.all_with_key(it => it.status, wanted.status.name).reversed()
+    page =
+      newest_first.page(wanted.from, wanted.limit, (id, proposal) => summary(state, id, proposal))
+    ProposalPage { proposals: page.items, next: page.next }
+  })
+}
+
+fn show(caller: SignedIn<Text>, request: Request, id: Str) -> ProposalView {
+  database.read(request, state => {
+    _ = access.reader(state, caller)
+    view(state, id)
+  })
+}
+
+fn post(caller: SignedIn<Text>, request: Request, wording: Wording) -> Response {
+  database.write(request, caller, (state, tx) => {
+    author = access.writer(state, tx).sign(tx)
+    check_room(state, author.id)
+    check_followed(state, wording.part_names())
+
+    state.catch_up(tx.now)
+    id = tx.new_id()
+    proposal = Proposal(author, wording.part_names(), state.all_groups(), state.timesheet)
+    state.versions.insert((id, proposal.version), Version { wording, at: tx.now })
+    state.proposals.insert(id, proposal)
+    Created(view(state, id)).respond()
+  })
+}
+
+fn check_room(state: State, author_id: Str) {
+  if state.proposals.count_by(it => it.open_by_author, author_id) >= max_open_per_author {
+    fail error.conflict("you can have {max_open_per_author} open proposals", code: "too_many_open")
+  }
+
+  if state.proposals.count_by(it => it.status, Status.open.name) >= max_open {
+    fail error.conflict("the forum can have {max_open} open proposals", code: "too_many_open")
+  }
+}
+
+// A part that nobody follows is probably misspelled, and a change to it would pass unseen.
+fn check_followed(state: State, parts: Set<Text>) {
+  groups = state.groups.all().values()
+  for part in parts {
+    if not groups.any(group => group.interests.has(part)) {
+      unknown = error.new(422, "no group follows that part", code: "unknown_part")
+      fail error.with_field(unknown, "parts.{part}")
+    }
+  }
+}

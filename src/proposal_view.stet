@@ -1,0 +1,66 @@
+// A proposal as the API shows it.
+import error
+import json { Json }
+import ./group { Terms }
+import ./proposal { Proposal, Status }
+import ./state { State }
+import ./wording { Wording }
+
+pub data Summary is Json {
+  id: Text,
+  title: Text,
+  author: Text,
+  posted_at: Moment,
+  status: Status,
+  version: Int,
+}
+
+pub fn summary(state: State, id: Str, proposal: Proposal) -> Summary {
+  title = state.versions.read((id, proposal.version), version => version.wording.title)
+    else panic("each version of a proposal is saved")
+
+  Summary {
+    id,
+    title,
+    author: proposal.author.name,
+    posted_at: proposal.author.at,
+    status: proposal.status,
+    version: proposal.version,
+  }
+}
+
+data ReviewView { terms: Terms, since_version: Int, minutes_counted: Int }
+
+pub data ProposalView {
+  id: Text,
+  author: Text,
+  posted_at: Moment,
+  status: Status,
+  version: Int,
+  wording: Wording,
+  groups: Map<Text, ReviewView>,
+}
+
+pub ProposalView is Json { writes_null = true }
+
+pub fn view(state: State, id: Str) -> ProposalView {
+  proposal = error.found(state.proposals.get(id))
+  var groups = Map<Text, ReviewView>()
+  for name, review in proposal.reviews {
+    groups[name] = ReviewView {
+      terms: review.terms,
+      since_version: review.since_version,
+      minutes_counted: proposal.time_had(name, state.timesheet) / 1m,
+    }
+  }
+
+  ProposalView {
+    id,
+    author: proposal.author.name,
+    posted_at: proposal.author.at,
+    status: proposal.status,
+    version: proposal.version,
+    wording: state.wording(id, proposal.version),
+    groups,
+  }
+}
