@@ -10,6 +10,8 @@ Each has been given an answer, which the owner may want to change.
   spacing isn't. If authors could call an edit minor, they could slip a change past its readers.
 - **Does an author count as a reader?** No. A group with too few other members holds the proposal
   up until it has enough.
+- **Does the last reader get time to object after confirming?** No. If the hours are already over,
+  the proposal is adopted within a minute, so someone who disagrees should object first.
 - **When does someone's silence count?** When the proposal can first be adopted, which is when the
   last affected group's hours end, since anyone can object until then.
 

@@ -22,7 +22,7 @@ fn add_routes(edit router: http.Router<Text>) {
   proposal_routes.add_routes(edit router)
   router.health("/healthz", () => true)
   router.background(
-    () => jobs.every(database, "tick", timesheet.tick, (state, tx) => state.catch_up(tx.now))
+    () => jobs.every(database, "tick", timesheet.tick, (state, tx) => state.tick(tx.now))
   )
 }
 

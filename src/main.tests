@@ -5,7 +5,7 @@ import server/access_test { Customer }
 import server/request_search
 import server/scenarios
 import ./samples { office_hours }
-import ./scenes { group_json, log_in, propose, seated, sign_up, with_server }
+import ./scenes { confirm, group_json, log_in, propose, seated, sign_up, with_server }
 
 with scenarios
 
@@ -19,7 +19,8 @@ fn set_up_team(name: Str) -> Customer {
   expect olga.delete("/stewards/{name}-outsider").status() == 204
   _ = seated(olga, "{name}-leaver", name)
   expect olga.delete("/groups/{name}/members/{name}-leaver").status() == 204
-  _ = propose(member, ["billing"])
+  path = propose(olga, ["billing"])
+  expect confirm(member, path).status() == 204
 
   Customer {
     people: [member, outsider],

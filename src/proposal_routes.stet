@@ -1,4 +1,4 @@
-// The routes for posting and reading proposals.
+// The routes for posting proposals, reading them and saying so.
 import error
 import json { Json }
 import server/http { Created, Reply, Request, Response, SignedIn }
@@ -6,7 +6,7 @@ import server/verbs { Verbs }
 import ./access
 import ./proposal { Proposal, Status }
 import ./proposal_view { ProposalView, Summary, summary, view }
-import ./state { State, Version, database }
+import ./state { Reading, State, Version, database }
 import ./wording { Wording }
 
 const max_open = 500
@@ -16,6 +16,7 @@ pub fn add_routes(edit router: http.Router<Text>) {
   router.read("GET /proposals", list)
   router.write("POST /proposals", post)
   router.read("GET /proposals/:id", show)
+  router.write("POST /proposals/:id/readers", add_reader)
 }
 
 type PageSize = Int where 1 <= it <= 200
@@ -75,4 +76,22 @@ fn check_followed(state: State, parts: Set<Text>) {
       fail error.with_field(unknown, "parts.{part}")
     }
   }
+}
+
+// A reader names the version that they read, so that an edit in the meantime isn't taken as read.
+data Confirmation is Json { version: Int }
+
+fn add_reader(caller: SignedIn<Text>, request: Request, id: Str, read: Confirmation) -> Response {
+  database.write(request, caller, (state, tx) => {
+    member = access.writer(state, tx)
+    var proposal = error.found(state.proposals.get(id))
+    state.catch_up(tx.now)
+    proposal.confirm(member.id, member.groups, read.version)
+    state.proposals.put(id, proposal)
+    if state.readings.get((id, member.id))?.version != read.version {
+      state.readings.put((id, member.id), Reading { by: member.sign(tx), version: read.version })
+    }
+
+    http.empty(204)
+  })
 }

@@ -1,5 +1,5 @@
-import server/scenarios { kill, start }
-import ./scenes { pass, propose, seated, with_forum, wording_json }
+import server/scenarios { kill, start, wait }
+import ./scenes { confirm, pass, propose, seated, with_forum, wording_json }
 
 with scenarios
 
@@ -50,5 +50,66 @@ test "an author has at most 25 open proposals, and the forum 500" {
     }
 
     expect forum.ann.post("/proposals", wording_json(["labs"])).contains("500 open proposals")
+  })
+}
+
+test "nothing is adopted while one region is asleep, and then it shows who had seen it" {
+  with_forum(forum => {
+    path = propose(forum.ann, ["labs", "billing"])
+    expect confirm(forum.bo, path).status() == 204
+    pass(1m)
+    expect confirm(forum.cruz, path).status() == 204
+
+    pass(6h + 58m)  // London's hours ended long ago, and Lima's end in a minute.
+    expect forum.status_of(path) == "open"
+    pass(2m)
+    adopted = forum.ann.get(path)
+    expect adopted.text_at("status") == "adopted"
+    expect adopted.text_at("decided_at").starts_with("2027-03-01T16:0")
+    expect adopted.json_at("groups.london.readers") == `["bo"]`
+    expect adopted.json_at("groups.lima.readers") == `["cruz"]`
+    expect adopted.int_at("seen_by.size") == 2 and adopted.text_at("seen_by.1.name") == "cruz"
+
+    // The record is final.
+    expect confirm(forum.olga, path).text_at("error") == "decided"
+    expect forum.olga.delete("/groups/lima/members/cruz").status() == 204
+    pass(1h)
+    expect forum.ann.get(path).body == adopted.body
+  })
+}
+
+test "silence isn't consent until enough different members of the group have read it" {
+  with_forum(forum => {
+    _ = forum.olga.put("/groups/london/terms", `{"working_hours":1,"min_readers":2}`)
+    path = propose(forum.ann, ["labs"])
+    expect confirm(forum.ann, path).text_at("error") == "own_proposal"
+    for reader in [forum.bo, forum.bo, forum.cruz, forum.olga] {
+      expect confirm(reader, path).status() == 204
+    }
+
+    dee = seated(forum.olga, "dee", "london")
+    _ = dee.get(path)
+    expect confirm(dee, path, version: 2).text_at("error") == "wrong_version"
+    pass(3h)
+    expect forum.status_of(path) == "open"
+
+    expect confirm(dee, path).status() == 204
+    pass(1m)
+    expect forum.status_of(path) == "adopted"
+    expect forum.ann.get(path).int_at("seen_by.size") == 4
+  })
+}
+
+test "nothing is adopted for hours that passed while the forum was down" {
+  with_forum(forum => {
+    path = propose(forum.ann, ["labs"])
+    _ = confirm(forum.bo, path)
+    kill()
+    wait(3h)
+    start([])
+    pass(1h + 55m)
+    expect forum.status_of(path) == "open"
+    pass(10m)
+    expect forum.status_of(path) == "adopted"
   })
 }

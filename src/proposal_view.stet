@@ -29,28 +29,33 @@ pub fn summary(state: State, id: Str, proposal: Proposal) -> Summary {
   }
 }
 
-data ReviewView { terms: Terms, since_version: Int, minutes_counted: Int }
+data ReviewView { terms: Terms, since_version: Int, minutes_counted: Int, readers: List<Text> }
+data ReadingView { name: Text, version: Int, at: Moment }
 
 pub data ProposalView {
   id: Text,
   author: Text,
   posted_at: Moment,
   status: Status,
+  decided_at: Moment?,
   version: Int,
   wording: Wording,
   groups: Map<Text, ReviewView>,
+  seen_by: List<ReadingView>,
 }
 
 pub ProposalView is Json { writes_null = true }
 
 pub fn view(state: State, id: Str) -> ProposalView {
   proposal = error.found(state.proposals.get(id))
+  readings = Map.of(state.readings.all().under(id).values(), reading => (reading.by.id, reading))
   var groups = Map<Text, ReviewView>()
   for name, review in proposal.reviews {
     groups[name] = ReviewView {
       terms: review.terms,
       since_version: review.since_version,
       minutes_counted: proposal.time_had(name, state.timesheet) / 1m,
+      readers: review.readers.map(reader => readings[reader].by.name),
     }
   }
 
@@ -59,8 +64,16 @@ pub fn view(state: State, id: Str) -> ProposalView {
     author: proposal.author.name,
     posted_at: proposal.author.at,
     status: proposal.status,
+    decided_at: proposal.decided_at,
     version: proposal.version,
     wording: state.wording(id, proposal.version),
     groups,
+    seen_by: readings
+      .map((_, reading) => ReadingView {
+        name: reading.by.name,
+        version: reading.version,
+        at: reading.by.at,
+      })
+      .sorted_by(seen => seen.at),
   }
 }

@@ -1,7 +1,7 @@
 // Steps for the tests that run the real server on a simulated network, disk and clock. Each scene
 // begins just after 09:00 UTC on Monday 2027-03-01.
 import json
-import server/scenarios { TestClient, anonymous, as_user, wait }
+import server/scenarios { Reply, TestClient, anonymous, as_user, wait }
 import ./main
 import ./samples { office_hours }
 
@@ -75,3 +75,9 @@ pub fn wording_json(parts: [Str]) -> Text {
 pub fn propose(author: TestClient, parts: [Str]) -> Text {
   "/proposals/{author.post("/proposals", wording_json(parts)).text_at("id")}"
 }
+
+pub fn confirm(reader: TestClient, proposal: Str, version: Int = 1) -> Reply {
+  reader.post("{proposal}/readers", json.object().put("version", version).finish())
+}
+
+pub fn Forum.status_of(self, proposal: Str) -> Text { @olga.get(proposal).text_at("status") }

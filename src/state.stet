@@ -2,7 +2,7 @@
 import server/saved_state { Tx }
 import server/store
 import ./group { Group }
-import ./proposal { Proposal }
+import ./proposal { Proposal, Signature, Status }
 import ./timesheet { Timesheet }
 import ./wording { Wording }
 
@@ -30,6 +30,9 @@ pub ProposalIndexes is store.Indexes<Text, Proposal> {
 
 pub data Version { wording: Wording, at: Moment }
 
+// The latest version that a member has confirmed reading.
+pub data Reading { by: Signature, version: Int }
+
 pub type State {
   // By name.
   pub groups: store.Table<Text, Group> = store.Table(),
@@ -39,6 +42,8 @@ pub type State {
   pub proposals: store.Table<Text, Proposal, store.InMemory, ProposalIndexes> = store.Table(),
   // By proposal id and version number.
   pub versions: store.Table<(Text, Int), Version> = store.Table(),
+  // By proposal id and member id.
+  pub readings: store.Table<(Text, Text), Reading> = store.Table(),
   pub readonly timesheet: Timesheet = Timesheet(),
 }
 
@@ -58,6 +63,20 @@ pub fn State.wording(self, id: Str, version: Int) -> Wording {
 // stood.
 pub fn State.catch_up(edit self, now: Moment) { @timesheet.advance(@all_groups(), now) }
 
+pub fn State.open_proposal_ids(self) -> List<Text> {
+  @proposals.all_with_key(it => it.status, Status.open.name).keys()
+}
+
+// Counts the time that has passed, and adopts what's ready. Nothing else adopts a proposal.
+pub fn State.tick(edit self, now: Moment) {
+  @catch_up(now)
+  for id in @open_proposal_ids() {
+    if @proposals.read(id, proposal => proposal.is_ready(@timesheet)) == true {
+      _ = @proposals.update(id, proposal => proposal.adopt(@timesheet))
+    }
+  }
+}
+
 pub const database = saved_state.Database<State>.new()
 
 pub State is saved_state.Stored {
@@ -66,7 +85,7 @@ pub State is saved_state.Stored {
 
   fn rules(before: State, after: State, edit tx: Tx) {
     // A new table won't compile until it's listed here.
-    State { groups, seats, proposals, versions, timesheet } = after
+    State { groups, seats, proposals, versions, readings, timesheet } = after
     is_steward = tx.role >= steward_role
 
     stewards_set_terms =
@@ -89,5 +108,38 @@ pub State is saved_state.Stored {
       "a version is never rewritten",
       versions.all_old_rows(before.versions, _ => false),
     )
+
+    adopted_fairly = proposals.all_changes(before.proposals, (_, _, changed) => {
+      changed is not some(proposal)
+        or proposal.status is not :adopted
+        or after.every_group_was_heard(proposal)
+    })
+
+    tx.guard_rule("every affected group is heard before adoption", adopted_fairly)
+
+    decisions_are_final = proposals.all_changes(before.proposals, (_, was, proposal) => {
+      proposal is not none and (was is none or was?.status == :open)
+    })
+
+    tx.guard_rule("a proposal is never removed, or changed once it's decided", decisions_are_final)
+
+    readings_are_true = readings.all_changes(before.readings, ((id, member_id), _, reading) => {
+      member_id == tx.user_id
+        and proposals.get(id) is some(proposal)
+        and proposal.status is :open
+        and reading?.version == proposal.version
+    })
+
+    tx.guard_rule("only a member says that they've read an open proposal", readings_are_true)
   }
+}
+
+// A Proposal only knows of the groups that it has been told about, so this starts from all of them.
+fn State.every_group_was_heard(self, proposal: Proposal) -> Bool {
+  @all_groups().all((name, group) => {
+    if not proposal.parts.any(part => group.interests.has(part)) { return true }
+    review = proposal.reviews.get(name) else return false
+    review.counted >= 1h * group.terms.working_hours
+      and review.readers.size >= group.terms.min_readers
+  })
 }

@@ -1,6 +1,6 @@
 // These tests break each rule in `State.rules` on purpose. The routes never do, so nothing else
 // would notice if one were weakened.
-import ./samples { group_of, signed, wording_of }
+import ./samples { at, group_of, signed, wording_of }
 
 // Ann is in Nairobi, which follows billing. Bo has posted "p" about billing.
 fn forum() -> State {
@@ -59,4 +59,55 @@ test "a version is never rewritten" {
   expect broken_by("bo", forum(), state => {
     _ = state.versions.update(("p", 1), version => { version.wording.text = "Something else." })
   }) == "a version is never rewritten"
+}
+
+// Returns the forum once Ann has read the proposal and Nairobi has had its hours, at 11:00.
+fn ready_forum() -> State {
+  var state = forum()
+  _ = state.proposals.update("p", proposal => proposal.confirm("ann", Set.of(["nairobi"]), 1))
+  for minute in 0..=120 { state.catch_up(at("2027-03-01T09:00") + 1m * minute) }
+
+  state
+}
+
+fn adopted_forum() -> State {
+  var state = ready_forum()
+  state.tick(state.timesheet.at)
+  state
+}
+
+fn tick(edit state: State) { state.tick(Moment.epoch()) }
+
+test "every affected group is heard before adoption" {
+  expect broken_by("", ready_forum(), tick) == ""
+
+  var missed = ready_forum()
+  (name, group) = each(
+    ("lima", group_of(["billing"])),
+    ("nairobi", group_of(["billing"], hours: 3)),
+    ("nairobi", group_of(["billing"], readers: 2)),
+  )
+  missed.groups.put(name, group)
+  expect broken_by("", missed, tick) == "every affected group is heard before adoption"
+}
+
+test "a proposal is never removed, or changed once it's decided" {
+  rule = "a proposal is never removed, or changed once it's decided"
+  expect broken_by("sam", forum(), state => state.proposals.remove("p")) == rule
+  expect broken_by("sam", adopted_forum(), state => {
+    tick(edit state)
+    state.proposals.put("p", forum().proposals.get("p") else panic("it's there"))
+  }) == rule
+}
+
+fn add_reading(edit state: State, version: Int) {
+  state.readings.put(("p", "ann"), Reading { by: signed("ann"), version })
+}
+
+test "only a member says that they've read an open proposal" {
+  rule = "only a member says that they've read an open proposal"
+  expect broken_by("ann", forum(), state => add_reading(edit state, 1)) == ""
+  expect broken_by("sam", forum(), state => add_reading(edit state, 1)) == rule
+  expect broken_by("ann", forum(), state => add_reading(edit state, 2)) == rule
+  expect broken_by("ann", adopted_forum(), state => add_reading(edit state, 1)) == rule
 }
