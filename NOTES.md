@@ -24,3 +24,13 @@ Each has been given an answer, which the owner may want to change.
 4. A substantive edit restarts the clock, and the count of readers, for the groups that it affects.
 5. Once a proposal is decided, its text and the record of who had seen it never change.
 6. My inbox puts first the proposals where my silence is about to count.
+
+## Other rules
+- A group that takes an interest in a part of an open proposal gets its full hours from then, even
+  if it was already reviewing another part.
+- Dropping an interest or lowering a group's terms applies only to later proposals. Raising its
+  terms applies to open ones too.
+- A change of calendar applies from when it's recorded. A holiday recorded afterward doesn't take
+  back hours that were counted.
+- A reader counts for each affected group that they're in when they confirm, and still counts if
+  they later leave it.

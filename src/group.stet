@@ -17,4 +17,11 @@ pub type ReaderCount = Int where 1 <= it <= 100
 // What a group has to have had before a proposal that affects it is adopted.
 pub data Terms is Json { working_hours: WorkingHours, min_readers: ReaderCount }
 
+pub fn Terms.stricter(self, other: Terms) -> Terms {
+  Terms {
+    working_hours: max(@working_hours, other.working_hours),
+    min_readers: max(@min_readers, other.min_readers),
+  }
+}
+
 pub data Group { calendar: Calendar, interests: Interests, terms: Terms }

@@ -71,8 +71,7 @@ fn create(caller: Staff<Text>, request: Request, new: NewGroup) -> Response {
     }
 
     group = Group { calendar: new.calendar, interests: new.interests, terms: new.terms }
-    state.catch_up(tx.now)
-    state.groups.insert(new.name, group)
+    state.save_group(new.name, group, tx.now)
     Created(view(state, new.name)).respond()
   })
 }
@@ -112,8 +111,7 @@ fn change_group(edit state: State, tx: Tx, name: Str, change: fn(edit Group)) ->
   var group = error.found(state.groups.get(name))
   member.check_speaks_for(name)
   change(edit group)
-  state.catch_up(tx.now)
-  state.groups.put(name, group)
+  state.save_group(name, group, tx.now)
   http.json_of(200, view(state, name))
 }
 

@@ -22,6 +22,10 @@ pub data Review {
   readers: Set<Text> = Set(),  // member ids
 }
 
+fn Review.restart(edit self, since_version: Int, mark: Duration) {
+  self = Review { parts: @parts, terms: @terms, since_version, mark }
+}
+
 pub type Proposal {
   pub readonly author: Signature,
   pub readonly version: Int = 1,
@@ -55,17 +59,25 @@ pub fn Proposal.new(
   proposal
 }
 
-// Starts a group's clock if it follows any of the proposal's parts.
-fn Proposal.involve(edit self, name: Str, group: Group, sheet: Timesheet) {
+// Takes account of a group as it is now. If it follows a part that it wasn't yet reviewing, its
+// clock starts afresh. Nothing that a group changes can hurry the proposal, so it keeps reviewing
+// parts that it no longer follows, and keeps the stricter of its old and new terms.
+pub fn Proposal.involve(edit self, name: Str, group: Group, sheet: Timesheet) {
   require @status is :open
 
-  parts = @parts.filter(part => group.interests.has(part))
-  if parts.is_empty() { return }
-  @reviews[name] = Review {
-    parts,
-    terms: group.terms,
-    since_version: @version,
-    mark: sheet.worked(name),
+  followed = @parts.filter(part => group.interests.has(part))
+  if edit @reviews.get(name) is some(review) {
+    review.terms = review.terms.stricter(group.terms)
+    if review.parts.has_all(followed) { return }
+    review.parts.add_all(followed)
+    review.restart(@version, sheet.worked(name))
+  } else if not followed.is_empty() {
+    @reviews[name] = Review {
+      parts: followed,
+      terms: group.terms,
+      since_version: @version,
+      mark: sheet.worked(name),
+    }
   }
 }
 

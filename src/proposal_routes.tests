@@ -1,5 +1,9 @@
+import json
+import time
 import server/scenarios { kill, start, wait }
-import ./scenes { confirm, pass, propose, seated, with_forum, wording_json }
+import ./calendar { Holiday }
+import ./samples { at, office_hours }
+import ./scenes { confirm, group_json, pass, propose, seated, with_forum, wording_json }
 
 with scenarios
 
@@ -110,6 +114,60 @@ test "nothing is adopted for hours that passed while the forum was down" {
     pass(1h + 55m)
     expect forum.status_of(path) == "open"
     pass(10m)
+    expect forum.status_of(path) == "adopted"
+  })
+}
+
+test "a group that takes an interest in an open proposal gets its full hours" {
+  with_forum(forum => {
+    path = propose(forum.ann, ["labs"])
+    _ = confirm(forum.bo, path)
+    pass(1h + 30m)
+    _ = forum.olga.post("/groups", group_json("accra", "labs"))
+    _ = confirm(seated(forum.olga, "esi", "accra"), path)
+    pass(1h + 59m)
+    expect forum.status_of(path) == "open"
+    pass(2m)
+    expect forum.status_of(path) == "adopted"
+  })
+}
+
+test "a group that takes up another of a proposal's parts starts again" {
+  with_forum(forum => {
+    path = propose(forum.ann, ["labs", "billing"])
+    _ = confirm(forum.bo, path)
+    pass(31m)
+    _ = forum.bo.put("/groups/london/interests", `{"interests":["labs","pharmacy"]}`)
+    expect forum.bo.get(path).int_at("groups.london.minutes_counted") == 31
+
+    _ = forum.bo.put("/groups/london/interests", `{"interests":["labs","billing"]}`)
+    expect forum.bo.get(path).int_at("groups.london.minutes_counted") == 0
+    expect forum.bo.get(path).json_at("groups.london.readers") == "[]"
+  })
+}
+
+test "dropping an interest or easing terms doesn't hurry an open proposal" {
+  with_forum(forum => {
+    path = propose(forum.ann, ["labs", "billing"])
+    _ = forum.cruz.put("/groups/lima/interests", `{"interests":[]}`)
+    _ = forum.olga.put("/groups/lima/terms", `{"working_hours":1,"min_readers":3}`)
+    expect forum.ann.get(path).json_at("groups.lima.terms") == `{"working_hours":2,"min_readers":3}`
+  })
+}
+
+test "a holiday that's recorded during a review stops the group's clock" {
+  with_forum(forum => {
+    path = propose(forum.ann, ["labs"])
+    _ = confirm(forum.bo, path)
+    pass(1h)
+    var calendar = office_hours("UTC")
+    today = time.date(at("2027-03-01T10:00"))
+    calendar.holidays = [Holiday { first: today, last: today }]
+    expect forum.bo.put("/groups/london/calendar", json.encode(calendar)).status() == 200
+
+    pass(23h + 58m)
+    expect forum.status_of(path) == "open"
+    pass(4m)
     expect forum.status_of(path) == "adopted"
   })
 }

@@ -67,6 +67,18 @@ pub fn State.open_proposal_ids(self) -> List<Text> {
   @proposals.all_with_key(it => it.status, Status.open.name).keys()
 }
 
+// Saves a new or changed group, and brings it into the open proposals that affect it.
+pub fn State.save_group(edit self, name: Str, group: Group, now: Moment) {
+  @catch_up(now)
+  @groups.put(name, group)
+  for id in @open_proposal_ids() {
+    was = @proposals.get(id) else panic("it was just listed")
+    var proposal = copy was
+    proposal.involve(name, group, @timesheet)
+    if proposal != was { @proposals.put(id, proposal) }
+  }
+}
+
 // Counts the time that has passed, and adopts what's ready. Nothing else adopts a proposal.
 pub fn State.tick(edit self, now: Moment) {
   @catch_up(now)
