@@ -34,3 +34,5 @@ Each has been given an answer, which the owner may want to change.
   back hours that were counted.
 - A reader counts for each affected group that they're in when they confirm, and still counts if
   they later leave it.
+- Any member may object, even from a group that isn't affected, and may object again after being
+  overruled. An objection outlasts edits, and its author's leaving.

@@ -30,6 +30,18 @@ pub fn Member.check_speaks_for(self, group: Str) {
   }
 }
 
+pub fn Member.check_wrote(self, author: Signature) {
+  if @id != author.id {
+    fail error.forbidden("only its author can do that", code: "not_author")
+  }
+}
+
+pub fn Member.check_may_rule(self, proposer: Signature, objector: Signature) {
+  if not @is_steward or @id == proposer.id or @id == objector.id {
+    fail error.forbidden("a ruling needs a steward who isn't a party to it", code: "own_case")
+  }
+}
+
 pub fn Member.sign(self, tx: Tx) -> Signature {
   account = tx.members.get(@id) else panic("accounts are never removed")
   Signature { id: @id, name: account.name, at: tx.now }

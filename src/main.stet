@@ -12,6 +12,7 @@ import server/members
 import server/saved_state
 import ./accounts
 import ./group_routes
+import ./objection_routes
 import ./proposal_routes
 import ./state { database, owner_role, steward_role }
 import ./timesheet
@@ -20,6 +21,7 @@ fn add_routes(edit router: http.Router<Text>) {
   accounts.add_routes(edit router)
   group_routes.add_routes(edit router)
   proposal_routes.add_routes(edit router)
+  objection_routes.add_routes(edit router)
   router.health("/healthz", () => true)
   router.background(
     () => jobs.every(database, "tick", timesheet.tick, (state, tx) => state.tick(tx.now))
@@ -37,7 +39,7 @@ pub fn main() {
   http_config = http.Config {
     max_body: 65_536,
     staff_role: steward_role,
-    logged_params: ["id", "group"],
+    logged_params: ["id", "objection_id", "group"],
   }
 
   // Check the settings first, since opening the data may upgrade it, and that can't be undone.

@@ -5,7 +5,9 @@ import server/access_test { Customer }
 import server/request_search
 import server/scenarios
 import ./samples { office_hours }
-import ./scenes { confirm, group_json, log_in, propose, seated, sign_up, with_server }
+import ./scenes {
+  confirm, group_json, log_in, object_to, propose, rule_on, seated, sign_up, with_server,
+}
 
 with scenarios
 
@@ -21,11 +23,18 @@ fn set_up_team(name: Str) -> Customer {
   expect olga.delete("/groups/{name}/members/{name}-leaver").status() == 204
   path = propose(olga, ["billing"])
   expect confirm(member, path).status() == 204
+  expect member.post("{object_to(member, path)}/withdrawal", "").status() == 200
+  own = propose(member, ["billing"])
+  expect rule_on(olga, object_to(member, own), "overruled").status() == 200
+  _ = object_to(member, own)
 
   Customer {
     people: [member, outsider],
     staff: [olga],
-    staff_only: ["POST /groups", "/groups/:group/terms", "/groups/:group/members/*", "/stewards/*"],
+    staff_only: [
+      "POST /groups", "/groups/:group/terms", "/groups/:group/members/*", "/stewards/*",
+      "/proposals/:id/objections/:objection_id/ruling",
+    ],
     refused: [(outsider, "/* except /join /login /logout /healthz")],
   }
 }

@@ -31,6 +31,7 @@ pub type Proposal {
   pub readonly version: Int = 1,
   pub readonly parts: Set<Text>,
   pub readonly reviews: Map<Text, Review> = Map(),  // by group
+  pub readonly objections: Set<Text> = Set(),       // the ids of those that stand
   pub readonly status: Status = :open,
   pub readonly decided_at: Moment? = none,
 }
@@ -41,6 +42,8 @@ pub type Proposal {
         and review.readers.size >= review.terms.min_readers
     }
   }
+  // Nothing is adopted over an objection.
+  claim if @status is :adopted { @objections.is_empty() }
   // An author is never counted as a reader.
   claim every _, review in @reviews { not review.readers.has(@author.id) }
 
@@ -81,7 +84,7 @@ pub fn Proposal.involve(edit self, name: Str, group: Group, sheet: Timesheet) {
   }
 }
 
-pub fn Proposal.is_running(self) -> Bool { @status is :open }
+pub fn Proposal.is_running(self) -> Bool { @status is :open and @objections.is_empty() }
 
 // The working time that an affected group has had to respond.
 pub fn Proposal.time_had(self, group: Str, sheet: Timesheet) -> Duration {
@@ -122,6 +125,18 @@ pub fn Proposal.confirm(edit self, member_id: Str, groups: Set<Text>, version: I
   }
 }
 
+pub fn Proposal.add_objection(edit self, id: Str, sheet: Timesheet) {
+  @check_open()
+  @settle(sheet)
+  @objections.add(id)
+}
+
+pub fn Proposal.remove_objection(edit self, id: Str, sheet: Timesheet) {
+  @check_open()
+  @settle(sheet)
+  @objections.swap_remove(id)
+}
+
 pub fn Proposal.is_ready(self, sheet: Timesheet) -> Bool {
   @is_running() and not @reviews.is_empty() and @reviews.all((name, review) => {
     @time_had(name, sheet) >= 1h * review.terms.working_hours
@@ -134,5 +149,12 @@ pub fn Proposal.adopt(edit self, sheet: Timesheet) {
 
   @settle(sheet)
   @status = :adopted
+  @decided_at = sheet.at
+}
+
+pub fn Proposal.reject(edit self, sheet: Timesheet) {
+  @check_open()
+  @settle(sheet)
+  @status = :rejected
   @decided_at = sheet.at
 }

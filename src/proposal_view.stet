@@ -38,6 +38,7 @@ pub data ProposalView {
   posted_at: Moment,
   status: Status,
   decided_at: Moment?,
+  standing_objections: Int,
   version: Int,
   wording: Wording,
   groups: Map<Text, ReviewView>,
@@ -65,6 +66,7 @@ pub fn view(state: State, id: Str) -> ProposalView {
     posted_at: proposal.author.at,
     status: proposal.status,
     decided_at: proposal.decided_at,
+    standing_objections: proposal.objections.size,
     version: proposal.version,
     wording: state.wording(id, proposal.version),
     groups,

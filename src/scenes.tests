@@ -81,3 +81,14 @@ pub fn confirm(reader: TestClient, proposal: Str, version: Int = 1) -> Reply {
 }
 
 pub fn Forum.status_of(self, proposal: Str) -> Text { @olga.get(proposal).text_at("status") }
+
+// Objects to a proposal, and returns the objection's path.
+pub fn object_to(objector: TestClient, proposal: Str) -> Text {
+  id = objector.post("{proposal}/objections", `{"reason":"Our scales show pounds."}`).text_at("id")
+  "{proposal}/objections/{id}"
+}
+
+pub fn rule_on(steward: TestClient, objection: Str, decision: Str) -> Reply {
+  body = json.object().put("decision", decision).put("reason", "We discussed it.").finish()
+  steward.post("{objection}/ruling", body)
+}

@@ -2,6 +2,7 @@
 import server/saved_state { Tx }
 import server/store
 import ./group { Group }
+import ./objection { Objection }
 import ./proposal { Proposal, Signature, Status }
 import ./timesheet { Timesheet }
 import ./wording { Wording }
@@ -33,6 +34,14 @@ pub data Version { wording: Wording, at: Moment }
 // The latest version that a member has confirmed reading.
 pub data Reading { by: Signature, version: Int }
 
+pub data ObjectionIndexes { objector: store.Index<(Text, Text)> }  // by proposal id and member id
+
+pub ObjectionIndexes is store.Indexes<(Text, Text), Objection> {
+  fn add_keys(edit self, key: (Text, Text), objection: Objection) {
+    @objector.add((key.0, objection.by.id))
+  }
+}
+
 pub type State {
   // By name.
   pub groups: store.Table<Text, Group> = store.Table(),
@@ -44,6 +53,9 @@ pub type State {
   pub versions: store.Table<(Text, Int), Version> = store.Table(),
   // By proposal id and member id.
   pub readings: store.Table<(Text, Text), Reading> = store.Table(),
+  // By proposal id and objection id.
+  pub objections: store.Table<(Text, Text), Objection, store.InMemory, ObjectionIndexes> =
+    store.Table(),
   pub readonly timesheet: Timesheet = Timesheet(),
 }
 
@@ -97,7 +109,7 @@ pub State is saved_state.Stored {
 
   fn rules(before: State, after: State, edit tx: Tx) {
     // A new table won't compile until it's listed here.
-    State { groups, seats, proposals, versions, readings, timesheet } = after
+    State { groups, seats, proposals, versions, readings, objections, timesheet } = after
     is_steward = tx.role >= steward_role
 
     stewards_set_terms =
@@ -143,6 +155,19 @@ pub State is saved_state.Stored {
     })
 
     tx.guard_rule("only a member says that they've read an open proposal", readings_are_true)
+
+    cleared_rightly = objections.all_changes(before.objections, ((id, _), was, objection) => {
+      before.may_change_objection(tx, id, was, objection)
+    })
+
+    tx.guard_rule("only its author or a recorded ruling clears an objection", cleared_rightly)
+
+    none_stands = proposals.all_changes(before.proposals, (id, _, proposal) => {
+      proposal?.status != :adopted
+        or objections.all().under(id).values().all(objection => objection.is_cleared())
+    })
+
+    tx.guard_rule("nothing is adopted over an objection", none_stands)
   }
 }
 
@@ -154,4 +179,27 @@ fn State.every_group_was_heard(self, proposal: Proposal) -> Bool {
     review.counted >= 1h * group.terms.working_hours
       and review.readers.size >= group.terms.min_readers
   })
+}
+
+fn State.may_change_objection(
+  self,
+  tx: Tx,
+  proposal_id: Str,
+  was: Objection?,
+  changed: Objection?,
+) -> Bool {
+  proposal = @proposals.get(proposal_id) else return false
+  objection = changed else return false
+  if proposal.status is not :open { return false }
+  if was is some(earlier) and earlier != Objection { ..objection, outcome: :standing } {
+    return false
+  }
+
+  match objection.outcome {
+    :standing | :withdrawn(_) => tx.user_id == objection.by.id
+    :ruled(ruling) => tx.role >= steward_role
+      and ruling.by.id == tx.user_id
+      and tx.user_id != objection.by.id
+      and tx.user_id != proposal.author.id
+  }
 }

@@ -1,5 +1,6 @@
 // These tests break each rule in `State.rules` on purpose. The routes never do, so nothing else
 // would notice if one were weakened.
+import ./objection { Outcome, Ruling }
 import ./samples { at, group_of, signed, wording_of }
 
 // Ann is in Nairobi, which follows billing. Bo has posted "p" about billing.
@@ -110,4 +111,36 @@ test "only a member says that they've read an open proposal" {
   expect broken_by("sam", forum(), state => add_reading(edit state, 1)) == rule
   expect broken_by("ann", forum(), state => add_reading(edit state, 2)) == rule
   expect broken_by("ann", adopted_forum(), state => add_reading(edit state, 1)) == rule
+}
+
+fn put_objection(edit state: State, by: Str, outcome: Outcome) {
+  state.objections.put(("p", "o"), Objection { by: signed(by), version: 1, reason: "No.", outcome })
+}
+
+fn overruled_by(name: Str) -> Outcome {
+  :ruled(Ruling { by: signed(name), decision: :overruled, reason: "Yes." })
+}
+
+test "only its author or a recorded ruling clears an objection" {
+  rule = "only its author or a recorded ruling clears an objection"
+  withdrawn = Outcome.withdrawn(Moment.epoch())
+  var objected = forum()
+  put_objection(edit objected, "ann", :standing)
+  expect broken_by("ann", objected, state => put_objection(edit state, "ann", withdrawn)) == ""
+  expect broken_by("sam", objected, state => put_objection(edit state, "ann", overruled_by("sam")))
+    == ""
+
+  expect broken_by("sam", objected, state => put_objection(edit state, "ann", withdrawn)) == rule
+  expect broken_by("bo", objected, state => put_objection(edit state, "bo", withdrawn)) == rule
+  expect broken_by("cy", objected, state => put_objection(edit state, "ann", overruled_by("cy")))
+    == rule
+  expect broken_by("sam", objected, state => put_objection(edit state, "ann", overruled_by("cy")))
+    == rule
+  expect broken_by("sam", objected, state => state.objections.remove(("p", "o"))) == rule
+}
+
+test "nothing is adopted over an objection" {
+  var objected = ready_forum()
+  put_objection(edit objected, "ann", :standing)
+  expect broken_by("", objected, tick) == "nothing is adopted over an objection"
 }

@@ -1,0 +1,24 @@
+// An objection to a proposal, and what became of it.
+import unicode
+import ./proposal { Signature }
+
+pub type Reason = Text
+  where not unicode.trim(it).is_empty() and it.char_count() <= 4_000,
+    "must have 1 to 4,000 characters"
+
+// Overruling an objection clears it, and upholding one rejects the proposal.
+pub type Decision = overruled | upheld
+
+pub data Ruling { by: Signature, decision: Decision, reason: Reason }
+
+pub type Outcome = standing | withdrawn(Moment) | ruled(Ruling)
+
+pub data Objection { by: Signature, version: Int, reason: Reason, outcome: Outcome = :standing }
+
+pub fn Objection.is_cleared(self) -> Bool {
+  match @outcome {
+    :standing => false
+    :withdrawn(_) => true
+    :ruled(ruling) => ruling.decision is :overruled
+  }
+}

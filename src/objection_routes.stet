@@ -1,0 +1,153 @@
+// The routes for objections and rulings.
+import error
+import json { Json }
+import server/http { Created, Reply, Request, Response, SignedIn, Staff }
+import server/verbs { Verbs }
+import ./access
+import ./objection { Decision, Objection, Reason, Ruling }
+import ./state { State, database }
+
+// This is for each member, so that nobody can use up someone else's right to object.
+const max_objections_per_proposal = 100
+
+pub fn add_routes(edit router: http.Router<Text>) {
+  router.read("GET /proposals/:id/objections", list)
+  router.write("POST /proposals/:id/objections", object)
+  router.write("POST /proposals/:id/objections/:objection_id/withdrawal", withdraw)
+  router.write("POST /proposals/:id/objections/:objection_id/ruling", rule)
+}
+
+data RulingView { by: Text, at: Moment, decision: Decision, reason: Text }
+
+data ObjectionView {
+  id: Text,
+  by: Text,
+  at: Moment,
+  version: Int,
+  reason: Text,
+  withdrawn_at: Moment?,
+  ruling: RulingView?,
+}
+
+ObjectionView is Json { writes_null = true }
+
+fn view(id: Str, objection: Objection) -> ObjectionView {
+  Objection { by, version, reason, outcome } = objection
+  var shown = ObjectionView {
+    id,
+    by: by.name,
+    at: by.at,
+    version,
+    reason,
+    withdrawn_at: none,
+    ruling: none,
+  }
+
+  match outcome {
+    :standing => {}
+    :withdrawn(at) => shown.withdrawn_at = at
+    :ruled(ruling) => shown.ruling = RulingView {
+      by: ruling.by.name,
+      at: ruling.by.at,
+      decision: ruling.decision,
+      reason: ruling.reason,
+    }
+  }
+
+  shown
+}
+
+data Wanted is http.Query { from: Text = "" }
+
+data ObjectionPage { objections: List<ObjectionView>, next: Text? }
+ObjectionPage is Json { writes_null = true }
+
+fn list(caller: SignedIn<Text>, request: Request, id: Str, wanted: Wanted) -> ObjectionPage {
+  database.read(request, state => {
+    _ = access.reader(state, caller)
+    if not state.proposals.has(id) { fail error.not_found() }
+    page = state.objections.all()
+      .under(id)
+      .page(wanted.from, 100, (key, objection) => view(key.1, objection))
+    ObjectionPage { objections: page.items, next: page.next }
+  })
+}
+
+data NewObjection is Json { reason: Reason }
+
+fn object(caller: SignedIn<Text>, request: Request, id: Str, new: NewObjection) -> Response {
+  database.write(request, caller, (state, tx) => {
+    by = access.writer(state, tx).sign(tx)
+    var proposal = error.found(state.proposals.get(id))
+    if state.objections.count_by(it => it.objector, (id, by.id)) >= max_objections_per_proposal {
+      fail error.conflict(
+        "you can object to a proposal {max_objections_per_proposal} times",
+        code: "too_many_objections",
+      )
+    }
+
+    // The clocks keep running while the store is nearly full, so objections have to get through.
+    tx.allow_when_full()
+    state.catch_up(tx.now)
+    objection_id = tx.new_id()
+    objection = Objection { by, version: proposal.version, reason: new.reason }
+    proposal.add_objection(objection_id, state.timesheet)
+    state.proposals.put(id, proposal)
+    state.objections.insert((id, objection_id), objection)
+    Created(view(objection_id, objection)).respond()
+  })
+}
+
+fn withdraw(caller: SignedIn<Text>, request: Request, id: Str, objection_id: Str) -> Response {
+  database.write(request, caller, (state, tx) => {
+    member = access.writer(state, tx)
+    var objection = error.found(state.objections.get((id, objection_id)))
+    member.check_wrote(objection.by)
+    check_standing(objection)
+    objection.outcome = :withdrawn(tx.now)
+    save_outcome(edit state, id, objection_id, objection, tx.now)
+  })
+}
+
+data NewRuling is Json { decision: Decision, reason: Reason }
+
+fn rule(
+  caller: Staff<Text>,
+  request: Request,
+  id: Str,
+  objection_id: Str,
+  new: NewRuling,
+) -> Response {
+  database.write(request, caller, (state, tx) => {
+    member = access.writer(state, tx)
+    proposal = error.found(state.proposals.get(id))
+    var objection = error.found(state.objections.get((id, objection_id)))
+    member.check_may_rule(proposal.author, objection.by)
+    check_standing(objection)
+    objection.outcome =
+      :ruled(Ruling { by: member.sign(tx), decision: new.decision, reason: new.reason })
+    save_outcome(edit state, id, objection_id, objection, tx.now)
+  })
+}
+
+fn check_standing(objection: Objection) {
+  if objection.outcome is not :standing {
+    fail error.conflict("that objection no longer stands", code: "not_standing")
+  }
+}
+
+fn save_outcome(
+  edit state: State,
+  id: Str,
+  objection_id: Str,
+  objection: Objection,
+  now: Moment,
+) -> Response {
+  var proposal = error.found(state.proposals.get(id))
+  state.catch_up(now)
+  proposal.remove_objection(objection_id, state.timesheet)
+  if not objection.is_cleared() { proposal.reject(state.timesheet) }
+  state.proposals.put(id, proposal)
+  state.objections.put((id, objection_id), objection)
+  http.json_of(200, view(objection_id, objection))
+}
