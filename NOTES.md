@@ -36,3 +36,4 @@ Each has been given an answer, which the owner may want to change.
   they later leave it.
 - Any member may object, even from a group that isn't affected, and may object again after being
   overruled. An objection outlasts edits, and its author's leaving.
+- A group stays in the review when an edit removes its part, and its clock restarts.

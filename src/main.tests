@@ -7,6 +7,7 @@ import server/scenarios
 import ./samples { office_hours }
 import ./scenes {
   confirm, group_json, log_in, object_to, propose, rule_on, seated, sign_up, with_server,
+  wording_json,
 }
 
 with scenarios
@@ -27,6 +28,9 @@ fn set_up_team(name: Str) -> Customer {
   own = propose(member, ["billing"])
   expect rule_on(olga, object_to(member, own), "overruled").status() == 200
   _ = object_to(member, own)
+  expect member.put(own, wording_json(["billing"]).replace("mg", "g")).status() == 200
+  expect member.get("{own}/versions/1").status() == 200
+  expect member.post("{propose(member, ["billing"])}/withdrawal", "").status() == 200
 
   Customer {
     people: [member, outsider],

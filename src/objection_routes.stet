@@ -146,7 +146,7 @@ fn save_outcome(
   var proposal = error.found(state.proposals.get(id))
   state.catch_up(now)
   proposal.remove_objection(objection_id, state.timesheet)
-  if not objection.is_cleared() { proposal.reject(state.timesheet) }
+  if not objection.is_cleared() { proposal.abandon(:rejected, state.timesheet) }
   state.proposals.put(id, proposal)
   state.objections.put((id, objection_id), objection)
   http.json_of(200, view(objection_id, objection))

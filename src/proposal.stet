@@ -5,6 +5,7 @@ import error
 import server/store
 import ./group { Group, Terms }
 import ./timesheet { Timesheet }
+import ./wording { Change }
 
 // Who did something, and when.
 pub data Signature { id: Text, name: Text, at: Moment }
@@ -103,7 +104,7 @@ fn Proposal.settle(edit self, sheet: Timesheet) {
   }
 }
 
-fn Proposal.check_open(self) {
+pub fn Proposal.check_open(self) {
   if @status is not :open {
     fail error.conflict("the proposal was {@status}", code: "decided")
   }
@@ -123,6 +124,27 @@ pub fn Proposal.confirm(edit self, member_id: Str, groups: Set<Text>, version: I
   for name, edit review in @reviews {
     if groups.has(name) { review.readers.add(member_id) }
   }
+}
+
+// Moves on to a new version, which names `parts`. A group whose part is removed stays in the
+// review, since what's left may still affect it.
+pub fn Proposal.revise(
+  edit self,
+  parts: Set<Text>,
+  change: Change,
+  groups: Map<Text, Group>,
+  sheet: Timesheet,
+) {
+  @check_open()
+  @version += 1
+  @parts = parts
+  for name, edit review in @reviews {
+    if change.is_general or review.parts.has_any(change.parts) {
+      review.restart(@version, sheet.worked(name))
+    }
+  }
+
+  for name, group in groups { @involve(name, group, sheet) }
 }
 
 pub fn Proposal.add_objection(edit self, id: Str, sheet: Timesheet) {
@@ -152,9 +174,11 @@ pub fn Proposal.adopt(edit self, sheet: Timesheet) {
   @decided_at = sheet.at
 }
 
-pub fn Proposal.reject(edit self, sheet: Timesheet) {
+pub fn Proposal.abandon(edit self, status: Status, sheet: Timesheet) {
+  require status is :withdrawn | :rejected
+
   @check_open()
   @settle(sheet)
-  @status = :rejected
+  @status = status
   @decided_at = sheet.at
 }

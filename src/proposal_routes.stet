@@ -1,4 +1,4 @@
-// The routes for posting proposals, reading them and saying so.
+// The routes for posting and editing proposals, reading them and saying so.
 import error
 import json { Json }
 import server/http { Created, Reply, Request, Response, SignedIn }
@@ -11,11 +11,15 @@ import ./wording { Wording }
 
 const max_open = 500
 const max_open_per_author = 25
+const max_versions = 100
 
 pub fn add_routes(edit router: http.Router<Text>) {
   router.read("GET /proposals", list)
   router.write("POST /proposals", post)
   router.read("GET /proposals/:id", show)
+  router.write("PUT /proposals/:id", revise)
+  router.read("GET /proposals/:id/versions/:number", show_version)
+  router.write("POST /proposals/:id/withdrawal", withdraw)
   router.write("POST /proposals/:id/readers", add_reader)
 }
 
@@ -51,9 +55,67 @@ fn post(caller: SignedIn<Text>, request: Request, wording: Wording) -> Response 
     state.catch_up(tx.now)
     id = tx.new_id()
     proposal = Proposal(author, wording.part_names(), state.all_groups(), state.timesheet)
-    state.versions.insert((id, proposal.version), Version { wording, at: tx.now })
+    add_version(edit state, id, proposal, wording)
     state.proposals.insert(id, proposal)
     Created(view(state, id)).respond()
+  })
+}
+
+fn revise(caller: SignedIn<Text>, request: Request, id: Str, wording: Wording) -> Response {
+  database.write(request, caller, (state, tx) => {
+    member = access.writer(state, tx)
+    var proposal = error.found(state.proposals.get(id))
+    member.check_wrote(proposal.author)
+    proposal.check_open()
+    current = state.wording(id, proposal.version)
+    if wording == current { return http.json_of(200, view(state, id)) }
+    if proposal.version >= max_versions {
+      fail error.conflict("a proposal can have {max_versions} versions", code: "too_many_versions")
+    }
+
+    check_followed(state, wording.part_names().difference(proposal.parts))
+    state.catch_up(tx.now)
+    proposal.revise(
+      wording.part_names(),
+      current.change_to(wording),
+      state.all_groups(),
+      state.timesheet,
+    )
+    add_version(edit state, id, proposal, wording)
+    state.proposals.put(id, proposal)
+    http.json_of(200, view(state, id))
+  })
+}
+
+fn add_version(edit state: State, id: Str, proposal: Proposal, wording: Wording) {
+  clocks_started =
+    proposal.reviews.filter((_, review) => review.since_version == proposal.version).keys()
+  state.versions.insert((id, proposal.version), Version {
+    wording,
+    at: state.timesheet.at,
+    clocks_started,
+  })
+}
+
+data VersionView is Json { version: Int, at: Moment, wording: Wording, clocks_started: List<Text> }
+
+fn show_version(caller: SignedIn<Text>, request: Request, id: Str, number: Int) -> VersionView {
+  database.read(request, state => {
+    _ = access.reader(state, caller)
+    Version { wording, at, clocks_started } = error.found(state.versions.get((id, number)))
+    VersionView { version: number, at, wording, clocks_started }
+  })
+}
+
+fn withdraw(caller: SignedIn<Text>, request: Request, id: Str) -> Response {
+  database.write(request, caller, (state, tx) => {
+    member = access.writer(state, tx)
+    var proposal = error.found(state.proposals.get(id))
+    member.check_wrote(proposal.author)
+    state.catch_up(tx.now)
+    proposal.abandon(:withdrawn, state.timesheet)
+    state.proposals.put(id, proposal)
+    http.json_of(200, view(state, id))
   })
 }
 

@@ -3,7 +3,7 @@ import time
 import server/scenarios { kill, start, wait }
 import ./calendar { Holiday }
 import ./samples { at, office_hours }
-import ./scenes { confirm, group_json, pass, propose, seated, with_forum, wording_json }
+import ./scenes { confirm, group_json, object_to, pass, propose, seated, with_forum, wording_json }
 
 with scenarios
 
@@ -169,5 +169,91 @@ test "a holiday that's recorded during a review stops the group's clock" {
     expect forum.status_of(path) == "open"
     pass(4m)
     expect forum.status_of(path) == "adopted"
+  })
+}
+
+test "an edit restarts the clocks and readers of just the groups that it affects" {
+  (was, now, restarted) = each(
+    ("Change labs.", "Drop labs.", ["london"]),
+    ("Change billing.", "Drop billing.", ["lima"]),
+    (`,"billing":"Change billing."`, "", ["lima"]),
+    ("in mg", "in g", ["lima", "london"]),
+    ("metric", "imperial", ["lima", "london"]),
+    ("go in", "go  in", List<Text>()),
+  )
+  with_forum(forum => {
+    _ = forum.olga.put("/groups/lima/calendar", json.encode(office_hours("UTC")))
+    path = propose(forum.ann, ["labs", "billing"])
+    for reader in [forum.bo, forum.cruz] { _ = confirm(reader, path) }
+
+    pass(31m)
+    edited = forum.ann.put(path, wording_json(["labs", "billing"]).replace(was, now))
+    for group in ["lima", "london"] {
+      expect edited.int_at("groups.{group}.minutes_counted")
+        == if restarted.has(group) { 0 } else { 31 }
+      expect edited.int_at("groups.{group}.readers.size")
+        == if restarted.has(group) { 0 } else { 1 }
+    }
+
+    expect forum.bo.get("{path}/versions/2").json_at("clocks_started") == json.encode(restarted)
+    expect forum.bo.get("{path}/versions/1").json_at("wording") == wording_json(["labs", "billing"])
+  })
+}
+
+test "a last-minute edit has to be read again, and gets the full hours" {
+  with_forum(forum => {
+    path = propose(forum.ann, ["labs"])
+    _ = confirm(forum.bo, path)
+    pass(1h + 59m)
+    expect forum.ann.put(path, wording_json(["labs"]).replace("mg", "g")).int_at("version") == 2
+    expect confirm(forum.bo, path, version: 1).text_at("error") == "wrong_version"
+    expect forum.ann.get(path).int_at("seen_by.0.version") == 1
+    expect confirm(forum.bo, path, version: 2).status() == 204
+
+    pass(1h + 59m)
+    expect forum.status_of(path) == "open"
+    pass(2m)
+    expect forum.status_of(path) == "adopted"
+    expect forum.ann.put(path, wording_json(["labs"])).text_at("error") == "decided"
+  })
+}
+
+test "an edit that adds a part brings in its groups, and clears no objection" {
+  with_forum(forum => {
+    path = propose(forum.ann, ["labs"])
+    pass(31m)
+    _ = object_to(forum.bo, path)
+    expect forum.ann.put(path, wording_json(["labs", "biling"])).status() == 422
+    edited = forum.ann.put(path, wording_json(["labs", "billing"]))
+    expect edited.int_at("groups.lima.since_version") == 2
+    expect edited.int_at("groups.london.minutes_counted") == 31
+    expect edited.int_at("standing_objections") == 1
+  })
+}
+
+test "only its author edits or withdraws a proposal" {
+  with_forum(forum => {
+    path = propose(forum.ann, ["labs"])
+    _ = confirm(forum.bo, path)
+    for other in [forum.bo, forum.olga] {
+      expect other.put(path, wording_json(["billing"])).text_at("error") == "not_author"
+      expect other.post("{path}/withdrawal", "").text_at("error") == "not_author"
+    }
+
+    expect forum.ann.post("{path}/withdrawal", "").status() == 200
+    pass(3h)
+    expect forum.status_of(path) == "withdrawn"
+  })
+}
+
+test "a proposal has at most 100 versions, and the same wording isn't a new one" {
+  with_forum(forum => {
+    path = propose(forum.ann, ["labs"])
+    expect forum.ann.put(path, wording_json(["labs"])).int_at("version") == 1
+    for i in 2..=100 {
+      expect forum.ann.put(path, wording_json(["labs"]).replace("mg", "{i}")).int_at("version") == i
+    }
+
+    expect forum.ann.put(path, wording_json(["labs"])).text_at("error") == "too_many_versions"
   })
 }

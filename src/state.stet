@@ -29,7 +29,8 @@ pub ProposalIndexes is store.Indexes<Text, Proposal> {
   }
 }
 
-pub data Version { wording: Wording, at: Moment }
+// `clocks_started` names the groups whose clocks this version started or restarted.
+pub data Version { wording: Wording, at: Moment, clocks_started: List<Text> }
 
 // The latest version that a member has confirmed reading.
 pub data Reading { by: Signature, version: Int }
@@ -146,6 +147,15 @@ pub State is saved_state.Stored {
     })
 
     tx.guard_rule("a proposal is never removed, or changed once it's decided", decisions_are_final)
+
+    authors_edit = versions.all_changes(before.versions, ((id, number), _, _) => {
+      proposals.get(id) is some(proposal)
+        and proposal.status is :open
+        and proposal.version == number
+        and proposal.author.id == tx.user_id
+    })
+
+    tx.guard_rule("only its author adds a version to an open proposal", authors_edit)
 
     readings_are_true = readings.all_changes(before.readings, ((id, member_id), _, reading) => {
       member_id == tx.user_id

@@ -1,5 +1,6 @@
 // These tests break each rule in `State.rules` on purpose. The routes never do, so nothing else
 // would notice if one were weakened.
+import error
 import ./objection { Outcome, Ruling }
 import ./samples { at, group_of, signed, wording_of }
 
@@ -12,12 +13,17 @@ fn forum() -> State {
     "p",
     Proposal(signed("bo"), Set.of(["billing"]), state.all_groups(), state.timesheet),
   )
-  state.versions.put(("p", 1), Version { wording: wording_of(["billing"]), at: Moment.epoch() })
+  state.versions.put(("p", 1), Version {
+    wording: wording_of(["billing"]),
+    at: Moment.epoch(),
+    clocks_started: ["nairobi"],
+  })
+
   state
 }
 
 // Returns the name of the rule that this edit breaks, or "" if it's allowed. Only Sam is a steward.
-fn broken_by(user_id: Str, before: State, make_edit: fn(edit State)) -> Text {
+fn broken_by(user_id: Str, before: State, make_edit: fn(edit State) fails error.Error) -> Text {
   role = if user_id == "sam" { steward_role } else { 0 }
   var after = copy before, tx = saved_state.fake_tx(user_id, Moment.epoch(), role)
   make_edit(edit after)
@@ -60,6 +66,22 @@ test "a version is never rewritten" {
   expect broken_by("bo", forum(), state => {
     _ = state.versions.update(("p", 1), version => { version.wording.text = "Something else." })
   }) == "a version is never rewritten"
+}
+
+fn add_second_version(edit state: State) {
+  wording = wording_of(["billing"])
+  change = wording.change_to(wording)
+  _ = state.proposals.update(
+    "p",
+    proposal => proposal.revise(wording.part_names(), change, Map(), Timesheet()),
+  )
+  state.versions.put(("p", 2), Version { wording, at: Moment.epoch(), clocks_started: [] })
+}
+
+test "only its author adds a version to an open proposal" {
+  expect broken_by("bo", forum(), add_second_version) == ""
+  expect broken_by("sam", forum(), add_second_version)
+    == "only its author adds a version to an open proposal"
 }
 
 // Returns the forum once Ann has read the proposal and Nairobi has had its hours, at 11:00.

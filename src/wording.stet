@@ -13,3 +13,19 @@ pub type Sections = Map<Name, Text> where 1 <= it.size <= 50, "must name 1 to 50
 pub data Wording is Json { title: Title, text: Text, parts: Sections }
 
 pub fn Wording.part_names(self) -> Set<Text> { Set.of(@parts.map((name, _) => name)) }
+
+// What an edit changes in substance. `parts` has those that it adds, removes or rewords.
+pub data Change { is_general: Bool, parts: Set<Text> }
+
+pub fn Wording.change_to(self, new: Wording) -> Change {
+  parts = @part_names().union(new.part_names()).filter(name => {
+    not (@parts.get(name) is some(was)
+      and new.parts.get(name) is some(text)
+      and same_words(was, text))
+  })
+
+  Change { is_general: not same_words(@title, new.title) or not same_words(@text, new.text), parts }
+}
+
+// Only spacing is ignored, since a comma or a capital letter can change a dose.
+fn same_words(a: Str, b: Str) -> Bool { a.words().list() == b.words().list() }
