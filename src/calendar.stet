@@ -57,6 +57,8 @@ data Stretch { is_working: Bool, length: Duration }
 // Returns the stretch that begins at `start`. It's cut short at midnight and where the zone's
 // clocks change, so that local time passes evenly within it.
 fn Schedule.stretch_from(self, start: Moment) -> Stretch {
+  claim result.length > 0s
+
   local = @zone.to_local(start)
   time_of_day = Duration.from_ms(local.time.ms_since_midnight())
   var is_working = false, end = 24h
@@ -74,6 +76,7 @@ fn Schedule.stretch_from(self, start: Moment) -> Stretch {
 
   var length = end - time_of_day
   if @zone.next_change(start) is some(change) { length = min(length, change - start) }
+  if length <= 0s { panic("a stretch ends after it starts") }
   Stretch { is_working, length }
 }
 
@@ -87,11 +90,43 @@ pub fn Schedule.working_time(self, start: Moment, end: Moment) -> Duration {
     invariant start <= at <= end and 0s <= worked <= at - start
 
     stretch = @stretch_from(at)
-    if stretch.length <= 0s { panic("a stretch ends after it starts") }
     length = min(stretch.length, end - at)
     if stretch.is_working { worked += length }
     at += length
   }
 
   worked
+}
+
+// How far ahead an Outlook goes.
+const horizon = 24h * 730
+
+// The end of a stretch of work, and the working time from the outlook's start until then.
+data Milestone { at: Moment, worked: Duration }
+
+// A group's working time from some moment on.
+pub type Outlook { milestones: List<Milestone> }
+
+// Looks ahead from `start` until the group has worked for `enough`.
+pub fn Schedule.outlook(self, start: Moment, enough: Duration) -> Outlook {
+  var milestones: List<Milestone> = [Milestone { at: start, worked: 0s }], worked = 0s, at = start
+  while worked < enough and at < start + horizon {
+    stretch = @stretch_from(at)
+    at += stretch.length
+    if stretch.is_working {
+      worked += stretch.length
+      milestones.push(Milestone { at, worked })
+    }
+  }
+
+  Outlook { milestones }
+}
+
+// Returns when the group will first have worked this long, or none if that's beyond the outlook.
+pub fn Outlook.end_of(self, working_time: Duration) -> Moment? {
+  require working_time >= 0s
+
+  reached =
+    try @milestones.get(@milestones.partition_point(milestone => milestone.worked < working_time))
+  reached.at - (reached.worked - working_time)
 }

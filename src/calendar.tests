@@ -121,3 +121,23 @@ test "working time agrees with a count of each minute" (
   expect Schedule(calendar).working_time(start, start + 1m * minutes)
     == 1m * minutes_at_work(calendar, start, minutes)
 }
+
+test "an outlook gives the first moment by which that much has been worked" (
+  place: Place,
+  shifts: List<(Weekday, HalfHour, HalfHour)>,
+  days_off: List<DayIndex>,
+  offset: MinuteIndex,
+  minutes: MinuteIndex,
+) {
+  schedule = Schedule(generated(place, shifts, days_off))
+  (start, wanted) = (at(place.first_day) + 1m * offset, 1m * minutes)
+  end = schedule.outlook(start, wanted).end_of(wanted) else panic("it works every Sunday")
+  expect schedule.working_time(start, end) == wanted
+  expect end == start or schedule.working_time(start, end - 1ms) < wanted
+}
+
+test "an outlook gives up on a group that's away for years" {
+  var away = office_hours("UTC")
+  away.holidays = [json.decode<Holiday>(`{"first":"2027-01-01","last":"9999-12-31"}`)]
+  expect Schedule(away).outlook(at("2027-03-01T09:00"), 1h).end_of(1h) is none
+}

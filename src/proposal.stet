@@ -95,6 +95,12 @@ pub fn Proposal.time_had(self, group: Str, sheet: Timesheet) -> Duration {
   if @is_running() { review.counted + (sheet.worked(group) - review.mark) } else { review.counted }
 }
 
+pub fn Proposal.time_left(self, group: Str, sheet: Timesheet) -> Duration {
+  require @reviews.has(group)
+
+  max(1h * @reviews[group].terms.working_hours - @time_had(group, sheet), 0s)
+}
+
 // Moves the time that has run into `counted`. Do this before the clocks stop or start.
 fn Proposal.settle(edit self, sheet: Timesheet) {
   is_running = @is_running()

@@ -257,3 +257,18 @@ test "a proposal has at most 100 versions, and the same wording isn't a new one"
     expect forum.ann.put(path, wording_json(["labs"])).text_at("error") == "too_many_versions"
   })
 }
+
+test "a proposal says when each group's hours will end, unless it's paused" {
+  with_forum(forum => {
+    _ = forum.olga.put("/groups/london/terms", `{"working_hours":41,"min_readers":1}`)
+    path = propose(forum.ann, ["labs", "billing"])
+    pass(1h)
+    shown = forum.bo.get(path)
+    expect shown.text_at("groups.lima.hours_end_at") == "2027-03-01T16:00:00.000Z"
+    expect shown.text_at("groups.london.hours_end_at").starts_with("2027-03-08T10:00")
+    expect shown.text_at("earliest_adoption") == shown.text_at("groups.london.hours_end_at")
+
+    _ = object_to(forum.bo, path)
+    expect forum.bo.get(path).json_at("earliest_adoption") == "null"
+  })
+}

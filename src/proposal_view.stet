@@ -1,6 +1,7 @@
 // A proposal as the API shows it.
 import error
 import json { Json }
+import ./forecast { Forecast }
 import ./group { Terms }
 import ./proposal { Proposal, Status }
 import ./state { State }
@@ -29,7 +30,16 @@ pub fn summary(state: State, id: Str, proposal: Proposal) -> Summary {
   }
 }
 
-data ReviewView { terms: Terms, since_version: Int, minutes_counted: Int, readers: List<Text> }
+data ReviewView {
+  terms: Terms,
+  since_version: Int,
+  minutes_counted: Int,
+  hours_end_at: Moment?,
+  readers: List<Text>,
+}
+
+ReviewView is Json { writes_null = true }
+
 data ReadingView { name: Text, version: Int, at: Moment }
 
 pub data ProposalView {
@@ -38,6 +48,7 @@ pub data ProposalView {
   posted_at: Moment,
   status: Status,
   decided_at: Moment?,
+  earliest_adoption: Moment?,
   standing_objections: Int,
   version: Int,
   wording: Wording,
@@ -50,12 +61,14 @@ pub ProposalView is Json { writes_null = true }
 pub fn view(state: State, id: Str) -> ProposalView {
   proposal = error.found(state.proposals.get(id))
   readings = Map.of(state.readings.all().under(id).values(), reading => (reading.by.id, reading))
+  forecast = Forecast(state, [proposal])
   var groups = Map<Text, ReviewView>()
   for name, review in proposal.reviews {
     groups[name] = ReviewView {
       terms: review.terms,
       since_version: review.since_version,
       minutes_counted: proposal.time_had(name, state.timesheet) / 1m,
+      hours_end_at: forecast.hours_end(proposal, name),
       readers: review.readers.map(reader => readings[reader].by.name),
     }
   }
@@ -66,6 +79,7 @@ pub fn view(state: State, id: Str) -> ProposalView {
     posted_at: proposal.author.at,
     status: proposal.status,
     decided_at: proposal.decided_at,
+    earliest_adoption: forecast.earliest_adoption(proposal),
     standing_objections: proposal.objections.size,
     version: proposal.version,
     wording: state.wording(id, proposal.version),

@@ -1,0 +1,42 @@
+// Says when groups' hours will end, if no proposal or calendar changes. This is only shown to
+// people. Adoption goes by the time that was really counted.
+import ./calendar { Outlook, Schedule }
+import ./proposal { Proposal }
+import ./state { State }
+import ./timesheet { Timesheet }
+
+pub type Forecast { sheet: read Timesheet, outlooks: Map<Text, Outlook> }
+
+// Makes a forecast for these proposals, which goes through each group's calendar only once.
+pub fn Forecast.new(state: State, proposals: [Proposal]) -> Forecast {
+  var longest = Map<Text, Duration>()
+  for proposal in proposals {
+    if not proposal.is_running() { continue }
+    for name, _ in proposal.reviews {
+      longest[name] = max(longest.get(name) else 0s, proposal.time_left(name, state.timesheet))
+    }
+  }
+
+  var outlooks = Map<Text, Outlook>()
+  for name, time_left in longest {
+    group = state.groups.get(name) else panic("groups are never removed")
+    outlooks[name] = Schedule(group.calendar).outlook(state.timesheet.at, time_left)
+  }
+
+  Forecast { sheet: state.timesheet, outlooks }
+}
+
+// Returns the present if the group's hours are already over, and none if its clock is stopped or
+// the end is too far off to say.
+pub fn Forecast.hours_end(self, proposal: Proposal, group: Str) -> Moment? {
+  if not proposal.is_running() { return none }
+  @outlooks[group].end_of(proposal.time_left(group, @sheet))
+}
+
+// The same for the last of the affected groups.
+pub fn Forecast.earliest_adoption(self, proposal: Proposal) -> Moment? {
+  var latest = @sheet.at
+  for name, _ in proposal.reviews { latest = max(latest, try @hours_end(proposal, name)) }
+
+  latest
+}
