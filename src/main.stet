@@ -12,6 +12,7 @@ import server/members
 import server/saved_state
 import ./accounts
 import ./group_routes
+import ./inbox
 import ./objection_routes
 import ./proposal_routes
 import ./state { database, owner_role, steward_role }
@@ -22,6 +23,7 @@ fn add_routes(edit router: http.Router<Text>) {
   group_routes.add_routes(edit router)
   proposal_routes.add_routes(edit router)
   objection_routes.add_routes(edit router)
+  inbox.add_routes(edit router)
   router.health("/healthz", () => true)
   router.background(
     () => jobs.every(database, "tick", timesheet.tick, (state, tx) => state.tick(tx.now))
