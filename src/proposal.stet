@@ -47,9 +47,56 @@ pub type Proposal {
   claim if @status is :adopted { @objections.is_empty() }
   // An author is never counted as a reader.
   claim every _, review in @reviews { not review.readers.has(@author.id) }
+  // A decision is final.
+  claim every method {
+    if (old @status) is not :open { identical(self, old self) }
+  }
+  // Nothing else, such as an edit, makes an objection go away.
+  claim every method except [remove_objection] { @objections.has_all(old @objections) }
+  // No group is dropped from a review, or has its terms eased.
+  claim every method {
+    every name, review in old @reviews { @owes(name, review.terms) }
+  }
 
 pub Proposal is store.Row
 pub Proposal is Equal
+
+// ## Terms for claims
+
+// Whether the group is in the review, on at least these terms.
+spec fn Proposal.owes(self, group: Str, terms: Terms) -> Bool {
+  @reviews.get(group) is some(review)
+    and review.terms.working_hours >= terms.working_hours
+    and review.terms.min_readers >= terms.min_readers
+}
+
+// Whether the group is reviewing each of the proposal's parts that it follows, on its terms.
+spec fn Proposal.involves(self, name: Str, group: Group) -> Bool {
+  every part in @parts {
+    if group.interests.has(part) { @owes(name, group.terms) and @reviews[name].parts.has(part) }
+  }
+}
+
+spec fn is_affected(review: Review, change: Change) -> Bool {
+  change.is_general or any part in change.parts { review.parts.has(part) }
+}
+
+// Whether the group has had no time and no readers, as of this timesheet.
+spec fn Proposal.is_fresh_for(self, group: Str, sheet: Timesheet) -> Bool {
+  @reviews.get(group) is some(review)
+    and review.counted == 0s
+    and review.mark == sheet.worked(group)
+    and review.readers.is_empty()
+}
+
+// Whether every group has had just as much time as in `earlier`, as of this timesheet.
+spec fn Proposal.has_clocks_of(self, earlier: Proposal, sheet: Timesheet) -> Bool {
+  every name, _ in earlier.reviews {
+    @reviews.has(name) and @time_had(name, sheet) == earlier.time_had(name, sheet)
+  }
+}
+
+// ## Changes
 
 pub fn Proposal.new(
   author: Signature,
@@ -57,10 +104,26 @@ pub fn Proposal.new(
   groups: Map<Text, Group>,
   sheet: Timesheet,
 ) -> Proposal {
-  var proposal = Proposal { author, parts }
-  for name, group in groups { proposal.involve(name, group, sheet) }
+  claim every name, group in groups { result.involves(name, group) }
 
+  claim every name, _ in result.reviews { result.is_fresh_for(name, sheet) }
+  claim result.parts == parts and result.is_running()
+
+  var proposal = Proposal { author, parts }
+  proposal.involve_all(groups, sheet)
   proposal
+}
+
+fn Proposal.involve_all(edit self, groups: Map<Text, Group>, sheet: Timesheet) {
+  require @status is :open
+  claim every name, group in groups { @involves(name, group) }
+  claim every name: Text {
+    if (old self).is_fresh_for(name, sheet) { @is_fresh_for(name, sheet) }
+  }
+
+  claim every name, _ in @reviews { (old @reviews).has(name) or @is_fresh_for(name, sheet) }
+
+  for name, group in groups { @involve(name, group, sheet) }
 }
 
 // Takes account of a group as it is now. If it follows a part that it wasn't yet reviewing, its
@@ -68,6 +131,17 @@ pub fn Proposal.new(
 // parts that it no longer follows, and keeps the stricter of its old and new terms.
 pub fn Proposal.involve(edit self, name: Str, group: Group, sheet: Timesheet) {
   require @status is :open
+  claim @involves(name, group)
+  claim every other: Text {
+    identical(@reviews.get(other), (old @reviews).get(other)) or other == name
+  }
+
+  // The group's clock and readers are either started afresh or left alone.
+  claim if @reviews.has(name) {
+    @is_fresh_for(name, sheet)
+      or ((old @reviews).get(name) is some(was)
+        and identical(@reviews[name], Review { ..was, terms: @reviews[name].terms }))
+  }
 
   followed = @parts.filter(part => group.interests.has(part))
   if edit @reviews.get(name) is some(review) {
@@ -95,6 +169,22 @@ pub fn Proposal.time_had(self, group: Str, sheet: Timesheet) -> Duration {
   if @is_running() { review.counted + (sheet.worked(group) - review.mark) } else { review.counted }
 }
 
+// While an objection stands, no amount of working time moves a clock. Otherwise a clock never gains
+// more than its own group has worked.
+pub proof fn clocks_count_only_unpaused_work(
+  proposal: Proposal,
+  group: Text,
+  earlier: Timesheet,
+  later: Timesheet,
+) {
+  require proposal.reviews.has(group), earlier.worked(group) <= later.worked(group)
+
+  claim proposal.objections.is_empty()
+    or proposal.time_had(group, later) == proposal.time_had(group, earlier)
+  claim proposal.time_had(group, later) - proposal.time_had(group, earlier)
+    <= later.worked(group) - earlier.worked(group)
+}
+
 pub fn Proposal.time_left(self, group: Str, sheet: Timesheet) -> Duration {
   require @reviews.has(group)
 
@@ -103,6 +193,10 @@ pub fn Proposal.time_left(self, group: Str, sheet: Timesheet) -> Duration {
 
 // Moves the time that has run into `counted`. Do this before the clocks stop or start.
 fn Proposal.settle(edit self, sheet: Timesheet) {
+  require @status is :open
+  claim @has_clocks_of(old self, sheet)
+  claim every name, review in @reviews { review.mark == sheet.worked(name) }
+
   is_running = @is_running()
   for name, edit review in @reviews {
     if is_running { review.counted += sheet.worked(name) - review.mark }
@@ -118,6 +212,17 @@ pub fn Proposal.check_open(self) {
 
 // Counts a member as a reader for each affected group that they're in.
 pub fn Proposal.confirm(edit self, member_id: Str, groups: Set<Text>, version: Int) {
+  claim succeeds == ((old @status) is :open and member_id != @author.id and version == @version)
+  claim every name, was in old @reviews {
+    @reviews.get(name) is some(review)
+      and review.counted == was.counted
+      and review.mark == was.mark
+      and every reader: Text {
+        review.readers.has(reader)
+          == (was.readers.has(reader) or (succeeds and reader == member_id and groups.has(name)))
+      }
+  }
+
   @check_open()
   if member_id == @author.id {
     fail error.forbidden("an author doesn't count as a reader", code: "own_proposal")
@@ -141,25 +246,57 @@ pub fn Proposal.revise(
   groups: Map<Text, Group>,
   sheet: Timesheet,
 ) {
+  // Each group that the edit affects starts again, with no time and no readers.
+  claim if succeeds {
+    every name, was in old @reviews {
+      if is_affected(was, change) { @is_fresh_for(name, sheet) }
+    }
+  }
+
+  // The groups that follow a new part are brought in, and start from nothing too.
+  claim if succeeds {
+    @parts == parts and every name, group in groups { @involves(name, group) }
+  }
+
+  claim every name, _ in @reviews { (old @reviews).has(name) or @is_fresh_for(name, sheet) }
+
   @check_open()
   @version += 1
   @parts = parts
+  @restart_affected(change, sheet)
+  @involve_all(groups, sheet)
+}
+
+fn Proposal.restart_affected(edit self, change: Change, sheet: Timesheet) {
+  require @status is :open
+  claim every name, was in old @reviews {
+    if is_affected(was, change) {
+      @is_fresh_for(name, sheet)
+    } else {
+      identical(@reviews.get(name), some(was))
+    }
+  }
+
   for name, edit review in @reviews {
     if change.is_general or review.parts.has_any(change.parts) {
       review.restart(@version, sheet.worked(name))
     }
   }
-
-  for name, group in groups { @involve(name, group, sheet) }
 }
 
 pub fn Proposal.add_objection(edit self, id: Str, sheet: Timesheet) {
+  claim if (old @status) is :open { succeeds and @objections.has(id) }
+  claim @has_clocks_of(old self, sheet)
+
   @check_open()
   @settle(sheet)
   @objections.add(id)
 }
 
 pub fn Proposal.remove_objection(edit self, id: Str, sheet: Timesheet) {
+  claim every other in old @objections { other == id or @objections.has(other) }
+  claim @has_clocks_of(old self, sheet)
+
   @check_open()
   @settle(sheet)
   @objections.swap_remove(id)
@@ -174,6 +311,7 @@ pub fn Proposal.is_ready(self, sheet: Timesheet) -> Bool {
 
 pub fn Proposal.adopt(edit self, sheet: Timesheet) {
   require @is_ready(sheet)
+  claim @status is :adopted and @has_clocks_of(old self, sheet)
 
   @settle(sheet)
   @status = :adopted

@@ -12,12 +12,28 @@ pub type Sections = Map<Name, Text> where 1 <= it.size <= 50, "must name 1 to 50
 // anything that concerns only that part. The limit on a request's body bounds the texts.
 pub data Wording is Json { title: Title, text: Text, parts: Sections }
 
-pub fn Wording.part_names(self) -> Set<Text> { Set.of(@parts.map((name, _) => name)) }
+pub fn Wording.part_names(self) -> Set<Text> {
+  claim every name: Name { result.has(name) == @parts.has(name) }
+
+  var names = Set<Text>()
+  for name, _ in @parts { names.add(name) }
+
+  names
+}
 
 // What an edit changes in substance. `parts` has those that it adds, removes or rewords.
 pub data Change { is_general: Bool, parts: Set<Text> }
 
 pub fn Wording.change_to(self, new: Wording) -> Change {
+  claim result.is_general == (not same_words(@title, new.title) or not same_words(@text, new.text))
+  claim every name: Name {
+    result.parts.has(name) == match (@parts.get(name), new.parts.get(name)) {
+      (some(was), some(text)) => not same_words(was, text)
+      (none, none) => false
+      else => true
+    }
+  }
+
   parts = @part_names().union(new.part_names()).filter(name => {
     not (@parts.get(name) is some(was)
       and new.parts.get(name) is some(text)
