@@ -127,12 +127,13 @@ pub State is saved_state.Stored {
     is_caught_up = timesheet.at == tx.now
       or (groups.all_changes(before.groups, (_, _, _) => false)
         and proposals.all_changes(before.proposals, (_, _, _) => false))
-    tx.guard_rule("time is counted before anything that it depends on changes", is_caught_up)
+    kept_is_caught_up =
+      tx.keeps_rule("time is counted before anything that it depends on changes", is_caught_up)
+    proved require kept_is_caught_up
 
-    tx.guard_rule(
-      "a version is never rewritten",
-      versions.all_old_rows(before.versions, _ => false),
-    )
+    versions_are_fixed = versions.all_old_rows(before.versions, _ => false)
+    kept_versions_are_fixed = tx.keeps_rule("a version is never rewritten", versions_are_fixed)
+    proved require kept_versions_are_fixed
 
     adopted_fairly = proposals.all_changes(before.proposals, (_, _, changed) => {
       changed is not some(proposal)
@@ -146,7 +147,11 @@ pub State is saved_state.Stored {
       proposal is not none and (was is none or was?.status == :open)
     })
 
-    tx.guard_rule("a proposal is never removed, or changed once it's decided", decisions_are_final)
+    kept_decisions_are_final = tx.keeps_rule(
+      "a proposal is never removed, or changed once it's decided",
+      decisions_are_final,
+    )
+    proved require kept_decisions_are_final
 
     authors_edit = versions.all_changes(before.versions, ((id, number), _, _) => {
       proposals.get(id) is some(proposal)
@@ -155,7 +160,9 @@ pub State is saved_state.Stored {
         and proposal.author.id == tx.user_id
     })
 
-    tx.guard_rule("only its author adds a version to an open proposal", authors_edit)
+    kept_authors_edit =
+      tx.keeps_rule("only its author adds a version to an open proposal", authors_edit)
+    proved require kept_authors_edit
 
     readings_are_true = readings.all_changes(before.readings, ((id, member_id), _, reading) => {
       member_id == tx.user_id
@@ -164,13 +171,17 @@ pub State is saved_state.Stored {
         and reading?.version == proposal.version
     })
 
-    tx.guard_rule("only a member says that they've read an open proposal", readings_are_true)
+    kept_readings_are_true =
+      tx.keeps_rule("only a member says that they've read an open proposal", readings_are_true)
+    proved require kept_readings_are_true
 
     cleared_rightly = objections.all_changes(before.objections, ((id, _), was, objection) => {
       before.may_change_objection(tx, id, was, objection)
     })
 
-    tx.guard_rule("only its author or a recorded ruling clears an objection", cleared_rightly)
+    kept_cleared_rightly =
+      tx.keeps_rule("only its author or a recorded ruling clears an objection", cleared_rightly)
+    proved require kept_cleared_rightly
 
     none_stands = proposals.all_changes(before.proposals, (id, _, proposal) => {
       proposal?.status != :adopted
