@@ -62,6 +62,8 @@ pub type State {
 
 pub State is store.Tables
 
+pub fn State.new() -> State { State {} }
+
 pub fn State.groups_of(self, member_id: Str) -> Set<Text> {
   Set.of(@seats.all_with_key(it => it.member, member_id).keys().map(((group, _)) => group))
 }
