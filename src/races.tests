@@ -1,0 +1,96 @@
+// Several members acting at once, and failures in the middle of their requests.
+import tasks
+import server/scenarios { Reply, TestClient, checkpoint, set_disk_fault, wait }
+import ./scenes { confirm, object_to, pass, propose, rule_on, with_forum, wording_json }
+
+with scenarios
+
+const objection_json = `{"reason":"Our scales show pounds."}`
+
+test "an objection that races with adoption either stops it or is refused" {
+  with_forum(forum => {
+    _ = forum.olga.put("/groups/london/terms", `{"working_hours":1,"min_readers":1}`)
+    path = propose(forum.ann, ["labs"])
+    pass(1h)
+    _ = confirm(forum.bo, path)
+
+    // The proposal is ready, and the next tick is on the minute.
+    wait(1m - Duration.from_ms(checkpoint().at % 60_000) - 20ms + each(0ms, 20ms, 2s))
+    reply = simulate(only: [], () => forum.cruz.post("{path}/objections", objection_json))
+    pass(2m)
+    if reply.status() == 201 {
+      expect forum.status_of(path) == "open"
+    } else {
+      expect reply.text_at("error") == "decided" and forum.status_of(path) == "adopted"
+    }
+  })
+}
+
+test "a confirmation that races with an edit never counts for the new text" {
+  with_forum(forum => {
+    path = propose(forum.ann, ["labs"])
+    edited = wording_json(["labs"]).replace("mg", "g")
+    _ = simulate(
+      only: [],
+      () => tasks.all(() => confirm(forum.bo, path), () => forum.ann.put(path, edited)),
+    )
+    shown = forum.bo.get(path)
+    expect shown.int_at("version") == 2 and shown.json_at("groups.london.readers") == "[]"
+  })
+}
+
+test "when a withdrawal races with a ruling, one is recorded, and another objection stands" {
+  with_forum(forum => {
+    path = propose(forum.ann, ["labs"])
+    objection = object_to(forum.bo, path)
+    (withdrawal, ruling, _) = simulate(
+      only: [],
+      () => tasks.all(
+        () => forum.bo.post("{objection}/withdrawal", ""),
+        () => rule_on(forum.olga, objection, "overruled"),
+        () => object_to(forum.cruz, path),
+      ),
+    )
+    expect (withdrawal.status(), ruling.status()) is (200, 409) | (409, 200)
+    was_ruled = forum.bo.get("{path}/objections").json_at("objections.0.ruling") != "null"
+    expect was_ruled == (ruling.status() == 200)
+    expect forum.bo.get(path).int_at("standing_objections") == 1
+  })
+}
+
+fn object_once(member: TestClient, path: Str) -> Reply {
+  member.with_header("idempotency-key", "once").post("{path}/objections", objection_json)
+}
+
+test "whatever fails, an acknowledged objection stands, and a retry doesn't make two" {
+  with_forum(forum => {
+    path = propose(forum.ann, ["labs"])
+    members = [forum.bo, forum.cruz]
+    replies = simulate(() => tasks.map_index(2, i => object_once(members[i], path)))
+
+    saved = forum.ann.get("{path}/objections")
+    expect forum.ann.get(path).int_at("standing_objections") == saved.int_at("objections.size")
+    for reply in replies {
+      if reply.end is :status(201) { expect saved.contains(reply.text_at("id")) }
+    }
+
+    for member in members { expect object_once(member, path).status() == 201 }
+
+    expect forum.ann.get(path).int_at("standing_objections") == 2
+  })
+}
+
+test "hours in which a full disk refused objections aren't counted" {
+  with_forum(forum => {
+    path = propose(forum.ann, ["labs"])
+    _ = confirm(forum.bo, path)
+    set_disk_fault(:full)
+    expect forum.bo.post("{path}/objections", objection_json).status() == 507
+    pass(3h)
+    set_disk_fault(:ok)
+    pass(10m)
+    expect forum.status_of(path) == "open"
+    pass(2h)
+    expect forum.status_of(path) == "adopted"
+  })
+}
