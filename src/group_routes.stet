@@ -10,7 +10,9 @@ import ./calendar { Calendar }
 import ./group { Group, Interests, Name, Terms }
 import ./state { Seat, State, database }
 
-const max_groups = 100
+// A change to a group may rewrite every open proposal, each with a review by every group. Together
+// with the limits on open proposals and their parts, this keeps that within one change.
+const max_groups = 50
 
 pub fn add_routes(edit router: http.Router<Text>) {
   router.read("GET /groups", list)

@@ -28,10 +28,10 @@ test "a group needs plain names, some hours and a reader" {
   })
 }
 
-test "the forum has at most 100 groups" {
+test "the forum has at most 50 groups" {
   with_server(() => {
     olga = log_in("olga")
-    for i in 0..100 {
+    for i in 0..50 {
       expect olga.post("/groups", group_json("g{i}", "labs")).status() == 201
     }
 

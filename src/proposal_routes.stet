@@ -57,7 +57,7 @@ fn post(caller: SignedIn<Text>, request: Request, wording: Wording) -> Response 
     proposal = Proposal(author, wording.part_names(), state.all_groups(), state.timesheet)
     add_version(edit state, id, proposal, wording)
     state.proposals.insert(id, proposal)
-    Created(view(state, id)).respond()
+    Created(summary(state, id, proposal)).respond()
   })
 }
 
@@ -68,7 +68,7 @@ fn revise(caller: SignedIn<Text>, request: Request, id: Str, wording: Wording) -
     member.check_wrote(proposal.author)
     proposal.check_open()
     current = state.wording(id, proposal.version)
-    if wording == current { return http.json_of(200, view(state, id)) }
+    if wording == current { return http.json_of(200, summary(state, id, proposal)) }
     if proposal.version >= max_versions {
       fail error.conflict("a proposal can have {max_versions} versions", code: "too_many_versions")
     }
@@ -83,7 +83,7 @@ fn revise(caller: SignedIn<Text>, request: Request, id: Str, wording: Wording) -
     )
     add_version(edit state, id, proposal, wording)
     state.proposals.put(id, proposal)
-    http.json_of(200, view(state, id))
+    http.json_of(200, summary(state, id, proposal))
   })
 }
 
@@ -115,7 +115,7 @@ fn withdraw(caller: SignedIn<Text>, request: Request, id: Str) -> Response {
     state.catch_up(tx.now)
     proposal.abandon(:withdrawn, state.timesheet)
     state.proposals.put(id, proposal)
-    http.json_of(200, view(state, id))
+    http.json_of(200, summary(state, id, proposal))
   })
 }
 

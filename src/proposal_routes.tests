@@ -187,7 +187,8 @@ test "an edit restarts the clocks and readers of just the groups that it affects
     for reader in [forum.bo, forum.cruz] { _ = confirm(reader, path) }
 
     pass(31m)
-    edited = forum.ann.put(path, wording_json(["labs", "billing"]).replace(was, now))
+    expect forum.ann.put(path, wording_json(["labs", "billing"]).replace(was, now)).status() == 200
+    edited = forum.ann.get(path)
     for group in ["lima", "london"] {
       expect edited.int_at("groups.{group}.minutes_counted")
         == if restarted.has(group) { 0 } else { 31 }
@@ -224,7 +225,8 @@ test "an edit that adds a part brings in its groups, and clears no objection" {
     pass(31m)
     _ = object_to(forum.bo, path)
     expect forum.ann.put(path, wording_json(["labs", "biling"])).status() == 422
-    edited = forum.ann.put(path, wording_json(["labs", "billing"]))
+    expect forum.ann.put(path, wording_json(["labs", "billing"])).status() == 200
+    edited = forum.ann.get(path)
     expect edited.int_at("groups.lima.since_version") == 2
     expect edited.int_at("groups.london.minutes_counted") == 31
     expect edited.int_at("standing_objections") == 1

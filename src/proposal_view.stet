@@ -58,6 +58,7 @@ pub data ProposalView {
 
 pub ProposalView is Json { writes_null = true }
 
+// Don't call this in a change, since forecasting from sparse calendars can take seconds.
 pub fn view(state: State, id: Str) -> ProposalView {
   proposal = error.found(state.proposals.get(id))
   readings = Map.of(state.readings.all().under(id).values(), reading => (reading.by.id, reading))

@@ -1,0 +1,133 @@
+// Fills the built server to its limits, uses each route there, and kills and restarts it.
+//
+// It runs in an empty folder, with the program's path in PROGRAM, a free port in PORT, and its
+// address in URL.
+import exec
+import json
+import settings
+import unix
+import web
+
+const group_count = 50
+const part_count = 20
+const name_size = 64
+const author_count = 20
+const proposals_per_author = 25
+
+fn start() -> exec.Child {
+  program = settings.program("PROGRAM") else panic("PROGRAM isn't set")
+  options = exec.Start {
+    output: :pipe,
+    error: :inherit,
+    overrides: exec.any_environment(),
+    env: [
+      exec.Variable { name: "OWNER_NAME", value: "olga" },
+      exec.Variable { name: "OWNER_PASSWORD", value: "olga password" },
+    ],
+  }
+
+  :started(server) = exec.start(program, options) else panic("the server didn't start")
+  if Exec.stream(server, :output)?.next() is none { panic("the server didn't start") }
+  server
+}
+
+// Fails unless the reply is a 2xx, and logs a call that's slow.
+fn call(client: web.Client, method: Str, path: Url, body: Str = "") -> json.Doc {
+  began = Clock.monotonic()
+  reply =
+    client.request(path, web.Request { method, body: :bytes("application/json", copy body.bytes) })
+  took = Clock.monotonic() - began
+  if took > 200ms { Log.line("{method} {path} took {took}") }
+  json.parse(reply.body.utf8_lossy() + if reply.body.is_empty() { "null" } else { "" })
+}
+
+fn enter(route: Url, name: Str) -> web.Client {
+  url = settings.url("URL") else panic("URL isn't set")
+  var client = web.Client { site: web.site(url) }
+  login = json.object().put("name", name).put("password", "{name} password").finish()
+  client.auth = web.bearer_from_secret(call(client, "POST", route, login).at("token").text(), url)
+  client
+}
+
+fn long_name(i: Int) -> Text { "{i}".pad_start(name_size, 'x') }
+
+// The calendar that's slowest to forecast has the most shifts and holidays, and the least work.
+fn sparse_calendar() -> json.RawJson {
+  days = `["mon","tue","wed","thu","fri","sat","sun"]`
+  shifts = List.filled_by(50, i => {
+    (hour, minute) = ((i / 5).zero_pad(2), i % 5)
+    "\{\"days\":{days},\"from\":\"{hour}:{minute}0\",\"to\":\"{hour}:{minute}1\"}"
+  })
+
+  holidays = List.filled(200, Text(`{"first":"2020-01-01","last":"2020-01-02"}`))
+  json.decode<json.RawJson>(
+    "\{\"zone\":\"Europe/Berlin\",\"hours\":[{shifts.join(",")}],\"holidays\":[{holidays.join(",")}]}"
+  )
+}
+
+fn terms(hours: Int) -> Text {
+  json.object().put("working_hours", hours).put("min_readers", 100).finish()
+}
+
+fn add_group(owner: web.Client, i: Int) {
+  group = json.object()
+    .put("name", long_name(i))
+    .put("calendar", sparse_calendar())
+    .put("interests", List.filled_by(200, long_name))
+    .put("terms", json.decode<json.RawJson>(terms(499)))
+  _ = call(owner, "POST", "/groups", group.finish())
+}
+
+fn wording(letter: Str) -> Text {
+  parts = Map.of(List.filled_by(part_count, long_name), name => (name, "Change it."))
+  json.object()
+    .put("title", "é".repeat(200))
+    .put("text", letter.repeat(60_000))
+    .put("parts", parts)
+    .finish()
+}
+
+fn main() {
+  var server = start()
+  (owner, reader) = (enter("/login", "olga"), enter("/join", "reader"))
+  for i in 1..group_count { add_group(owner, i) }
+
+  var author = copy owner, id = ""
+  for i in 0..author_count {
+    author = enter("/join", "author{i}")
+    _ = call(owner, "PUT", "/groups/{long_name(1)}/members/author{i}")
+    for _ in 0..proposals_per_author {
+      id = call(author, "POST", "/proposals", wording("a")).at("id").text()
+    }
+  }
+
+  // Each of the first two rewrites every open proposal.
+  add_group(owner, 0)
+  _ = call(owner, "PUT", "/groups/{long_name(1)}/terms", terms(500))
+  _ = call(author, "PUT", "/groups/{long_name(1)}/calendar", json.encode(sparse_calendar()))
+  _ = call(author, "PUT", "/groups/{long_name(1)}/interests", `{"interests":[]}`)
+  for i in 0..group_count {
+    _ = call(owner, "PUT", "/groups/{long_name(i)}/members/reader")
+  }
+
+  _ = call(author, "PUT", "/proposals/{id}", wording("b"))
+  _ = call(reader, "POST", "/proposals/{id}/readers", `{"version":2}`)
+  _ = call(reader, "GET", "/proposals/{id}")
+  _ = call(reader, "GET", "/proposals?limit=200")
+  objection = json.object().put("reason", "é".repeat(4_000)).finish()
+  _ = call(reader, "POST", "/proposals/{id}/objections", objection)
+
+  _ = exec.stop(server, :kill, 0s)
+  server = start()
+  inbox = call(reader, "GET", "/inbox")
+  last = inbox.at("items").item(author_count * proposals_per_author - 1)
+  if last.at("proposal").at("id").text() != id or last.at("silence").text() != "paused" {
+    panic("the objection is lost")
+  }
+
+  // On Windows, :term is a kill.
+  stopped = exec.stop(server, :term, 10s)
+  if stopped is not :exited(0) and Process.system() is not :windows {
+    panic("the server didn't stop cleanly")
+  }
+}
