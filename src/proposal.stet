@@ -127,7 +127,7 @@ fn Proposal.involve_all(edit self, groups: Map<Text, Group>, sheet: Timesheet) {
 }
 
 // Takes account of a group as it is now. If it follows a part that it wasn't yet reviewing, its
-// clock starts afresh. Nothing that a group changes can hurry the proposal, so it keeps reviewing
+// clock starts afresh. So that an open review can't be cut short, the group keeps reviewing
 // parts that it no longer follows, and keeps the stricter of its old and new terms.
 pub fn Proposal.involve(edit self, name: Str, group: Group, sheet: Timesheet) {
   require @status is :open
@@ -310,7 +310,7 @@ pub fn Proposal.is_ready(self, sheet: Timesheet) -> Bool {
 }
 
 pub fn Proposal.adopt(edit self, sheet: Timesheet) {
-  require @is_ready(sheet)
+  proved require @is_ready(sheet)
   claim @status is :adopted and @has_clocks_of(old self, sheet)
 
   @settle(sheet)
