@@ -12,6 +12,8 @@ Each has been given an answer, which the owner may want to change.
   up until it has enough.
 - **Does the last reader get time to object after confirming?** No. If the hours are already over,
   the proposal is adopted within a minute, so someone who disagrees should object first.
+- **Who may change a group's calendar?** Any of its members, or a steward. They're trusted to tell
+  the truth, since longer hours speed up that group's open reviews from then on.
 - **When does someone's silence count?** When the proposal can first be adopted, which is when the
   last affected group's hours end, since anyone can object until then.
 
@@ -37,3 +39,9 @@ Each has been given an answer, which the owner may want to change.
 - Any member may object, even from a group that isn't affected, and may object again after being
   overruled. An objection outlasts edits, and its author's leaving.
 - A group stays in the review when an edit removes its part, and its clock restarts.
+- The forum notes the time every minute. A gap of over five minutes, as from an outage, a full disk
+  or a change of the machine's date, isn't counted at all. A shorter one counts as usual.
+- Fetching a proposal doesn't confirm reading it, and confirming doesn't lower it in the inbox while
+  its hours still run, except in a tie.
+- Accounts and groups can't be renamed or removed, since the record names them. To retire a group,
+  empty its interests.
