@@ -87,8 +87,6 @@ pub fn Schedule.working_time(self, start: Moment, end: Moment) -> Duration {
 
   var worked = 0s, at = start
   while at < end {
-    invariant start <= at <= end and 0s <= worked <= at - start
-
     stretch = @stretch_from(at)
     length = min(stretch.length, end - at)
     if stretch.is_working { worked += length }

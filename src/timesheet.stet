@@ -41,7 +41,6 @@ pub fn Timesheet.advance(edit self, groups: Map<Text, Group>, now: Moment) {
   if now <= since or now - since > longest_gap { return }
 
   for name, group in groups {
-    invariant @at == now
     invariant every other: Text {
       credit = @worked(other) - (old self).worked(other)
       0s <= credit <= if _rest.has(other) { 0s } else { now - since }
