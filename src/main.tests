@@ -15,7 +15,9 @@ with scenarios
 // Sets up a group with a member, and an account that has no seat.
 fn set_up_team(name: Str) -> Customer {
   olga = log_in("olga")
-  expect olga.post("/groups", group_json(name, "billing")).status() == 201
+  expect olga.post("/groups", group_json(name, "billing").replace(`"billing"`, `"billing","labs"`))
+      .status()
+    == 201
   (member, outsider) = (seated(olga, name, name), sign_up("{name}-outsider"))
   expect member.put("/groups/{name}/calendar", json.encode(office_hours("UTC"))).status() == 200
   expect olga.put("/stewards/{name}-outsider", "").status() == 204
@@ -25,10 +27,10 @@ fn set_up_team(name: Str) -> Customer {
   path = propose(olga, ["billing"])
   expect confirm(member, path).status() == 204
   expect member.post("{object_to(member, path)}/withdrawal", "").status() == 200
-  own = propose(member, ["billing"])
+  own = propose(member, ["billing", "labs"])
   expect rule_on(olga, object_to(member, own), "overruled").status() == 200
   _ = object_to(member, own)
-  expect member.put(own, wording_json(["billing"]).replace("mg", "g")).status() == 200
+  expect member.put(own, wording_json(["billing", "labs"]).replace("mg", "g")).status() == 200
   expect member.get("{own}/versions/1").status() == 200
   expect member.post("{propose(member, ["billing"])}/withdrawal", "").status() == 200
 
