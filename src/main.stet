@@ -28,6 +28,13 @@ fn add_routes(edit router: http.Router<Text>) {
   router.background(
     () => jobs.every(database, "tick", timesheet.tick, (state, tx) => state.tick(tx.now))
   )
+  router.background(() => {
+    jobs.when_due(
+      database,
+      state => state.backlog.times(it => it.due),
+      (state, tx, id) => state.attend_to(id, tx.now),
+    )
+  })
 }
 
 fn sign_in(request: http.SignInRequest) -> auth.SignIn<Text> {

@@ -114,7 +114,10 @@ fn Real.take_step(edit self, step: Step) {
   sheet = @state.timesheet
   match step {
     :pass(minutes) => {
-      for _ in 0..minutes { @state.tick(@state.timesheet.at + 1m) }
+      for _ in 0..minutes {
+        @state.tick(@state.timesheet.at + 1m)
+        for id in @state.backlog.all().keys() { @state.attend_to(id, @state.timesheet.at) }
+      }
 
       return
     }

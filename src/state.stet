@@ -43,6 +43,15 @@ pub ObjectionIndexes is store.Indexes<(Text, Text), Objection> {
   }
 }
 
+// An open proposal that's waiting for a change of its own. It's due at once, whatever the date.
+pub data Waiting {}
+
+pub data BacklogIndexes { due: store.Due }
+
+pub BacklogIndexes is store.Indexes<Text, Waiting> {
+  fn add_keys(edit self, _id: Text, _waiting: Waiting) { @due.add(Moment.epoch()) }
+}
+
 pub type State {
   // By name.
   pub groups: store.Table<Text, Group> = store.Table(),
@@ -58,6 +67,8 @@ pub type State {
   pub objections: store.Table<(Text, Text), Objection, store.InMemory, ObjectionIndexes> =
     store.Table(),
   pub readonly timesheet: Timesheet = Timesheet(),
+  // By proposal id.
+  pub readonly backlog: store.Table<Text, Waiting, store.InMemory, BacklogIndexes> = store.Table(),
 }
 
 pub State is store.Tables
@@ -94,14 +105,25 @@ pub fn State.save_group(edit self, name: Str, group: Group, now: Moment) {
   }
 }
 
-// Counts the time that has passed, and adopts what's ready. Nothing else adopts a proposal.
+// Counts the time that has passed, and puts what's ready in the backlog. It rewrites no proposal,
+// since a row grows with its readers, and many together may be more than one change can write.
 pub fn State.tick(edit self, now: Moment) {
   @catch_up(now)
   for id in @open_proposal_ids() {
     if @proposals.read(id, proposal => proposal.is_ready(@timesheet)) == true {
-      _ = @proposals.update(id, proposal => proposal.adopt(@timesheet))
+      @backlog.put(id, Waiting {})
     }
   }
+}
+
+// Takes a proposal out of the backlog, and adopts it if it's ready. Nothing else adopts one.
+pub fn State.attend_to(edit self, id: Str, now: Moment) {
+  @catch_up(now)
+  @backlog.remove(id)
+  var proposal = @proposals.get(id) else panic("proposals are never removed")
+  if not proposal.is_ready(@timesheet) { return }
+  proposal.adopt(@timesheet)
+  @proposals.put(id, proposal)
 }
 
 pub const database = saved_state.Database<State>.new()
@@ -112,7 +134,8 @@ pub State is saved_state.Stored {
 
   fn rules(before: State, after: State, edit tx: Tx) {
     // A new table won't compile until it's listed here.
-    State { groups, seats, proposals, versions, readings, objections, timesheet } = after
+    State { groups, seats, proposals, versions, readings, objections, timesheet, backlog: _ } =
+      after
     is_steward = tx.role >= steward_role
 
     stewards_set_terms =

@@ -95,14 +95,14 @@ fn ready_forum() -> State {
 
 fn adopted_forum() -> State {
   var state = ready_forum()
-  state.tick(state.timesheet.at)
+  state.attend_to("p", state.timesheet.at)
   state
 }
 
-fn tick(edit state: State) { state.tick(Moment.epoch()) }
+fn adopt(edit state: State) { state.attend_to("p", Moment.epoch()) }
 
 test "every affected group is heard before adoption" {
-  expect broken_by("", ready_forum(), tick) == ""
+  expect broken_by("", ready_forum(), adopt) == ""
 
   var missed = ready_forum()
   (name, group) = each(
@@ -111,14 +111,14 @@ test "every affected group is heard before adoption" {
     ("nairobi", group_of(["billing"], readers: 2)),
   )
   missed.groups.put(name, group)
-  expect broken_by("", missed, tick) == "every affected group is heard before adoption"
+  expect broken_by("", missed, adopt) == "every affected group is heard before adoption"
 }
 
 test "a proposal is never removed, or changed once it's decided" {
   rule = "a proposal is never removed, or changed once it's decided"
   expect broken_by("sam", forum(), state => state.proposals.remove("p")) == rule
   expect broken_by("sam", adopted_forum(), state => {
-    tick(edit state)
+    state.catch_up(Moment.epoch())
     state.proposals.put("p", forum().proposals.get("p") else panic("it's there"))
   }) == rule
 }
@@ -164,5 +164,23 @@ test "only its author or a recorded ruling clears an objection" {
 test "nothing is adopted over an objection" {
   var objected = ready_forum()
   put_objection(edit objected, "ann", :standing)
-  expect broken_by("", objected, tick) == "nothing is adopted over an objection"
+  expect broken_by("", objected, adopt) == "nothing is adopted over an objection"
+}
+
+test "a tick rewrites no proposal, and leaves what's ready to a change of its own" {
+  var state = ready_forum()
+  was = state.proposals.get("p")
+  state.tick(state.timesheet.at)
+  expect state.proposals.get("p") == was and state.backlog.all().keys() == ["p"]
+
+  state.attend_to("p", state.timesheet.at)
+  expect state.proposals.get("p")?.status == :adopted and state.backlog.size() == 0
+}
+
+test "an objection that arrives after the tick still stops the adoption" {
+  var state = ready_forum()
+  state.tick(state.timesheet.at)
+  _ = state.proposals.update("p", proposal => proposal.add_objection("o", state.timesheet))
+  state.attend_to("p", state.timesheet.at)
+  expect state.proposals.get("p")?.status == :open and state.backlog.size() == 0
 }
