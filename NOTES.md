@@ -32,6 +32,8 @@ Each has been given an answer, which the owner may want to change.
   if it was already reviewing another part.
 - Dropping an interest or lowering a group's terms applies only to later proposals. Raising its
   terms applies to open ones too.
+- In a very large forum, new interests or terms take some seconds to reach every open proposal, and
+  count from when they reach it. None is adopted before they have.
 - A change of calendar applies from when it's recorded. A holiday recorded afterward doesn't take
   back hours that were counted.
 - A reader counts for each affected group that they're in when they confirm, and still counts if

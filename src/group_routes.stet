@@ -10,8 +10,7 @@ import ./calendar { Calendar }
 import ./group { Group, Interests, Name, Terms }
 import ./state { Seat, State, database }
 
-// A change to a group may rewrite every open proposal, each with a review by every group. Together
-// with the limits on open proposals and their parts, this keeps that within one change.
+// Each open proposal may have a review by every group, and each change counts every group's time.
 const max_groups = 50
 
 pub fn add_routes(edit router: http.Router<Text>) {

@@ -114,7 +114,7 @@ pub fn Proposal.new(
   proposal
 }
 
-fn Proposal.involve_all(edit self, groups: Map<Text, Group>, sheet: Timesheet) {
+pub fn Proposal.involve_all(edit self, groups: Map<Text, Group>, sheet: Timesheet) {
   require @status is :open
   claim every name, group in groups { @involves(name, group) }
   claim every name: Text {
@@ -157,6 +157,23 @@ pub fn Proposal.involve(edit self, name: Str, group: Group, sheet: Timesheet) {
       mark: sheet.worked(name),
     }
   }
+}
+
+// Whether `involve` has anything to do for this group.
+pub fn Proposal.lags(self, name: Str, group: Group) -> Bool {
+  claim result or @involves(name, group)
+
+  review = @reviews.get(name) else return @parts.any(part => group.interests.has(part))
+  review.terms.stricter(group.terms) != review.terms
+    or @parts.any(part => group.interests.has(part) and not review.parts.has(part))
+}
+
+// How many names and ids it holds, as a measure of what it takes to save.
+pub fn Proposal.entry_count(self) -> Int {
+  var count = @parts.size + @objections.size
+  for _, review in @reviews { count += 1 + review.parts.size + review.readers.size }
+
+  count
 }
 
 pub fn Proposal.is_running(self) -> Bool { @status is :open and @objections.is_empty() }

@@ -93,15 +93,30 @@ pub fn State.open_proposal_ids(self) -> List<Text> {
   @proposals.all_with_key(it => it.status, Status.open.name).keys()
 }
 
-// Saves a new or changed group, and brings it into the open proposals that affect it.
-pub fn State.save_group(edit self, name: Str, group: Group, now: Moment) {
+// How many of proposals' entries a change to a group rewrites at once. That's under 10 MB.
+const batch_entries = 100_000
+
+// Saves a new or changed group, and brings it into the open proposals that affect it. Those that
+// don't fit in this change go in the backlog.
+pub fn State.save_group(
+  edit self,
+  name: Str,
+  group: Group,
+  now: Moment,
+  max_entries: Int = batch_entries,
+) {
   @catch_up(now)
   @groups.put(name, group)
+  var room = max_entries
   for id in @open_proposal_ids() {
-    was = @proposals.get(id) else panic("it was just listed")
-    var proposal = copy was
-    proposal.involve(name, group, @timesheet)
-    if proposal != was { @proposals.put(id, proposal) }
+    if @proposals.read(id, proposal => proposal.lags(name, group)) != true { continue }
+    entries = @proposals.read(id, proposal => proposal.entry_count()) else panic("it was listed")
+    if entries <= room {
+      room -= entries
+      _ = @proposals.update(id, proposal => proposal.involve(name, group, @timesheet))
+    } else {
+      @backlog.put(id, Waiting {})
+    }
   }
 }
 
@@ -116,13 +131,15 @@ pub fn State.tick(edit self, now: Moment) {
   }
 }
 
-// Takes a proposal out of the backlog, and adopts it if it's ready. Nothing else adopts one.
+// Takes a proposal out of the backlog, brings in the groups as they are now, and adopts it if it's
+// ready. Nothing else adopts one.
 pub fn State.attend_to(edit self, id: Str, now: Moment) {
   @catch_up(now)
   @backlog.remove(id)
   var proposal = @proposals.get(id) else panic("proposals are never removed")
-  if not proposal.is_ready(@timesheet) { return }
-  proposal.adopt(@timesheet)
+  if proposal.status is not :open { return }
+  proposal.involve_all(@all_groups(), @timesheet)
+  if proposal.is_ready(@timesheet) { proposal.adopt(@timesheet) }
   @proposals.put(id, proposal)
 }
 

@@ -5,6 +5,7 @@
 import exec
 import json
 import settings
+import tasks
 import unix
 import web
 
@@ -87,6 +88,16 @@ fn wording(letter: Str) -> Text {
     .finish()
 }
 
+fn await_terms(client: web.Client, id: Str, group: Str, hours: Int) {
+  for _ in 0..120 {
+    shown = call(client, "GET", "/proposals/{id}")
+    if shown.at("groups").at(group).at("terms").at("working_hours").as_int() == hours { return }
+    _ = tasks.sleep(500ms)
+  }
+
+  panic("a change to a group didn't reach the last proposal")
+}
+
 fn main() {
   var server = start()
   (owner, reader) = (enter("/login", "olga"), enter("/join", "reader"))
@@ -101,9 +112,11 @@ fn main() {
     }
   }
 
-  // Each of the first two rewrites every open proposal.
+  // Each of the first two rewrites every open proposal, most of them from the backlog.
   add_group(owner, 0)
   _ = call(owner, "PUT", "/groups/{long_name(1)}/terms", terms(500))
+  await_terms(owner, id, long_name(0), 499)
+  await_terms(owner, id, long_name(1), 500)
   _ = call(author, "PUT", "/groups/{long_name(1)}/calendar", json.encode(sparse_calendar()))
   _ = call(author, "PUT", "/groups/{long_name(1)}/interests", `{"interests":[]}`)
   for i in 0..group_count {
