@@ -8,13 +8,15 @@ import ./timesheet { Timesheet }
 pub type Forecast { sheet: read Timesheet, outlooks: Map<Text, Outlook> }
 
 // Makes a forecast for these proposals, which goes through each group's calendar only once.
-pub fn Forecast.new(state: State, proposals: [Proposal]) -> Forecast {
+pub fn Forecast.new(state: State, ids: [Text]) -> Forecast {
   var longest = Map<Text, Duration>()
-  for proposal in proposals {
-    if not proposal.is_running() { continue }
-    for name, _ in proposal.reviews {
-      longest[name] = max(longest.get(name) else 0s, proposal.time_left(name, state.timesheet))
-    }
+  for id in ids {
+    _ = state.proposals.read(id, proposal => {
+      if not proposal.is_running() { return }
+      for name, _ in proposal.reviews {
+        longest[name] = max(longest.get(name) else 0s, proposal.time_left(name, state.timesheet))
+      }
+    })
   }
 
   var outlooks = Map<Text, Outlook>()

@@ -33,39 +33,37 @@ fn show(caller: SignedIn<Text>, request: Request) -> Inbox {
   database.read(request, state => inbox_of(state, access.reader(state, caller)))
 }
 
+// This reads each proposal where it is, since copies of them all may not fit in a request's memory.
 fn inbox_of(state: State, member: Member) -> Inbox {
-  var ids = List<Text>(), proposals = List<Proposal>()
-  for (id, proposal) in state.proposals.get_all(state.open_proposal_ids()) {
-    if proposal.author.id != member.id and member.groups.any(group => proposal.reviews.has(group)) {
-      ids.push(id)
-      proposals.push(proposal)
-    }
-  }
-
-  forecast = Forecast(state, proposals)
+  ids = state.open_proposal_ids()
+    .filter(id => state.proposals.read(id, proposal => concerns(proposal, member)) == true)
+  forecast = Forecast(state, ids)
   var items = List<Item>()
-  for i, proposal in proposals {
-    groups = member.groups.keys().filter(group => proposal.reviews.has(group))
-    has_read = groups.all(group => proposal.reviews[group].readers.has(member.id))
-    earliest_adoption = forecast.earliest_adoption(proposal)
-    silence: Silence = if not proposal.is_running() {
-      :paused
-    } else if has_read and earliest_adoption == state.timesheet.at {
-      :counted
-    } else {
-      :about_to_count
-    }
-
-    items.push(Item {
-      proposal: summary(state, ids[i], proposal),
-      silence,
-      earliest_adoption,
-      has_read,
-      groups,
-    })
+  for id in ids {
+    item = state.proposals.read(id, proposal => item_for(state, member, forecast, id, proposal))
+    items.push(item else panic("it was just listed"))
   }
 
   Inbox { items: most_urgent_first(items) }
+}
+
+fn concerns(proposal: Proposal, member: Member) -> Bool {
+  proposal.author.id != member.id and member.groups.any(group => proposal.reviews.has(group))
+}
+
+fn item_for(state: State, member: Member, forecast: Forecast, id: Str, proposal: Proposal) -> Item {
+  groups = member.groups.keys().filter(group => proposal.reviews.has(group))
+  has_read = groups.all(group => proposal.reviews[group].readers.has(member.id))
+  earliest_adoption = forecast.earliest_adoption(proposal)
+  silence: Silence = if not proposal.is_running() {
+    :paused
+  } else if has_read and earliest_adoption == state.timesheet.at {
+    :counted
+  } else {
+    :about_to_count
+  }
+
+  Item { proposal: summary(state, id, proposal), silence, earliest_adoption, has_read, groups }
 }
 
 // Ties go to what's unread, and then keep their order.

@@ -62,7 +62,7 @@ pub ProposalView is Json { writes_null = true }
 pub fn view(state: State, id: Str) -> ProposalView {
   proposal = error.found(state.proposals.get(id))
   readings = Map.of(state.readings.all().under(id).values(), reading => (reading.by.id, reading))
-  forecast = Forecast(state, [proposal])
+  forecast = Forecast(state, [Text(id)])
   var groups = Map<Text, ReviewView>()
   for name, review in proposal.reviews {
     groups[name] = ReviewView {

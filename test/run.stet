@@ -4,53 +4,12 @@
 // address in URL.
 import exec
 import json
-import settings
-import tasks
 import unix
 import web
-
-const group_count = 50
-const part_count = 20
-const name_size = 64
-const author_count = 20
-const proposals_per_author = 25
-
-fn start() -> exec.Child {
-  program = settings.program("PROGRAM") else panic("PROGRAM isn't set")
-  options = exec.Start {
-    output: :pipe,
-    error: :inherit,
-    overrides: exec.any_environment(),
-    env: [
-      exec.Variable { name: "OWNER_NAME", value: "olga" },
-      exec.Variable { name: "OWNER_PASSWORD", value: "olga password" },
-    ],
-  }
-
-  :started(server) = exec.start(program, options) else panic("the server didn't start")
-  if Exec.stream(server, :output)?.next() is none { panic("the server didn't start") }
-  server
+import ./driver {
+  author_count, await_terms, call, enter, group_count, long_name, part_count, proposals_per_author,
+  start,
 }
-
-// Fails unless the reply is a 2xx, and logs a call that's slow.
-fn call(client: web.Client, method: Str, path: Url, body: Str = "") -> json.Doc {
-  began = Clock.monotonic()
-  reply =
-    client.request(path, web.Request { method, body: :bytes("application/json", copy body.bytes) })
-  took = Clock.monotonic() - began
-  if took > 200ms { Log.line("{method} {path} took {took}") }
-  json.parse(reply.body.utf8_lossy() + if reply.body.is_empty() { "null" } else { "" })
-}
-
-fn enter(route: Url, name: Str) -> web.Client {
-  url = settings.url("URL") else panic("URL isn't set")
-  var client = web.Client { site: web.site(url) }
-  login = json.object().put("name", name).put("password", "{name} password").finish()
-  client.auth = web.bearer_from_secret(call(client, "POST", route, login).at("token").text(), url)
-  client
-}
-
-fn long_name(i: Int) -> Text { "{i}".pad_start(name_size, 'x') }
 
 // The calendar that's slowest to forecast has the most shifts and holidays, and the least work.
 fn sparse_calendar() -> json.RawJson {
@@ -86,16 +45,6 @@ fn wording(letter: Str) -> Text {
     .put("text", letter.repeat(60_000))
     .put("parts", parts)
     .finish()
-}
-
-fn await_terms(client: web.Client, id: Str, group: Str, hours: Int) {
-  for _ in 0..120 {
-    shown = call(client, "GET", "/proposals/{id}")
-    if shown.at("groups").at(group).at("terms").at("working_hours").as_int() == hours { return }
-    _ = tasks.sleep(500ms)
-  }
-
-  panic("a change to a group didn't reach the last proposal")
 }
 
 fn main() {
