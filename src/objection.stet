@@ -22,3 +22,7 @@ pub fn Objection.is_cleared(self) -> Bool {
     :ruled(ruling) => ruling.decision is :overruled
   }
 }
+
+pub fn Objection.is_upheld(self) -> Bool {
+  @outcome is :ruled(ruling) and ruling.decision is :upheld
+}

@@ -51,6 +51,17 @@ pub State is saved_state.Stored {
     )
     proved require kept_decisions_are_final
 
+    authors_post = proposals.all_changes(before.proposals, (_, was, proposal) => {
+      if was is some(earlier) {
+        proposal?.author == earlier.author
+      } else {
+        proposal?.author.id == tx.user_id
+      }
+    })
+
+    kept_authors_post = tx.keeps_rule("a proposal's author is whoever posted it", authors_post)
+    proved require kept_authors_post
+
     authors_edit = versions.all_changes(before.versions, ((id, number), _, _) => {
       proposals.get(id) is some(proposal)
         and proposal.status is :open
@@ -81,13 +92,90 @@ pub State is saved_state.Stored {
       tx.keeps_rule("only its author or a recorded ruling clears an objection", cleared_rightly)
     proved require kept_cleared_rightly
 
+    objections_pause = objections.all_changes(
+      before.objections,
+      (key, _, _) => after.agrees_on(key),
+    )
+      and proposals.all_changes(before.proposals, (id, was, proposal) => {
+        was?.objections == proposal?.objections or after.agrees_on_all(id, was, proposal)
+      })
+
+    kept_objections_pause = tx.keeps_rule(
+      "a proposal is paused by just its saved objections that stand",
+      objections_pause,
+    )
+    proved require kept_objections_pause
+
+    upheld_rejects = objections.all_changes(before.objections, ((id, _), _, objection) => {
+      objection?.is_upheld() != true or proposals.get(id)?.status == :rejected
+    })
+
+    kept_upheld_rejects = tx.keeps_rule("an upheld objection rejects its proposal", upheld_rejects)
+    proved require kept_upheld_rejects
+
+    ended_rightly = proposals.all_changes(before.proposals, (id, _, changed) => {
+      proposal = changed else return true
+      match proposal.status {
+        :open | :adopted => true
+        :withdrawn => tx.user_id == proposal.author.id
+        :rejected => not objections.all_changes(before.objections, (key, _, objection) => {
+          key.0 != id or objection?.is_upheld() != true
+        })
+      }
+    })
+
+    kept_ended_rightly = tx.keeps_rule(
+      "only its author withdraws a proposal, and only an upheld objection rejects it",
+      ended_rightly,
+    )
+    proved require kept_ended_rightly
+
     none_stands = proposals.all_changes(before.proposals, (id, _, proposal) => {
       proposal?.status != :adopted
         or objections.all().under(id).values().all(objection => objection.is_cleared())
     })
 
     tx.guard_rule("nothing is adopted over an objection", none_stands)
+
+    // These follow from one change to the next, starting from an empty forum.
+    if not tx.skips_proof {
+      proved require if before.objections_agree() { after.objections_agree() }
+    }
   }
+}
+
+pub proof fn an_empty_forum_is_in_order() { claim State {}.objections_agree() }
+
+// A proposal is paused by exactly its saved objections that stand, and is rejected if one is
+// upheld.
+spec fn State.objections_agree(self) -> Bool {
+  every id: Text {
+    every objection_id: Text {
+      (proposal, objection) = (@proposals.row(id), @objections.row((id, objection_id)))
+      (proposal is some(found) and found.objections.has(objection_id))
+          == (objection?.outcome == :standing)
+        and (objection?.is_upheld() != true or proposal?.status == :rejected)
+    }
+  }
+}
+
+pub proof fn adoption_leaves_no_objection(state: State, id: Text, objection_id: Text) {
+  require state.objections_agree(), state.proposals.row(id)?.status == :adopted
+
+  claim state.objections.row((id, objection_id))?.is_cleared() != false
+}
+
+fn State.agrees_on(self, key: (Text, Text)) -> Bool {
+  pauses = @proposals.read(key.0, proposal => proposal.objections.has(key.1)) == true
+  pauses == (@objections.read(key, objection => objection.outcome is :standing) == true)
+}
+
+// Whether they agree on each objection that this change added to a proposal, or took from it.
+fn State.agrees_on_all(self, id: Str, was: Proposal?, changed: Proposal?) -> Bool {
+  proposal = changed else return false
+  earlier = was else return proposal.objections.is_empty()
+  proposal.objections.all(each => earlier.objections.has(each) or @agrees_on((id, each)))
+    and earlier.objections.all(each => proposal.objections.has(each) or @agrees_on((id, each)))
 }
 
 // A Proposal only knows of the groups that it has been told about, so this starts from all of them.

@@ -9,17 +9,18 @@ fn forum() -> State {
   var state = State {}
   state.groups.put("nairobi", group_of(["billing"]))
   state.seats.put(("nairobi", "ann"), Seat { member_name: "ann" })
-  state.proposals.put(
-    "p",
-    Proposal(signed("bo"), Set.of(["billing"]), state.all_groups(), state.timesheet),
-  )
-  state.versions.put(("p", 1), Version {
+  post(edit state, "p", "bo")
+  state
+}
+
+fn post(edit state: State, id: Str, author: Str) {
+  proposal = Proposal(signed(author), Set.of(["billing"]), state.all_groups(), state.timesheet)
+  state.proposals.put(id, proposal)
+  state.versions.put((id, 1), Version {
     wording: wording_of(["billing"]),
     at: Moment.epoch(),
     clocks_started: ["nairobi"],
   })
-
-  state
 }
 
 // Returns the name of the rule that this edit breaks, or "" if it's allowed. Only Sam is a steward.
@@ -142,6 +143,31 @@ fn put_objection(edit state: State, by: Str, outcome: Outcome) {
   state.objections.put(("p", "o"), Objection { by: signed(by), version: 1, reason: "No.", outcome })
 }
 
+fn change_proposal(edit state: State, change: fn(edit Proposal) fails error.Error) {
+  _ = state.proposals.update("p", change)
+}
+
+fn pause(edit state: State) {
+  change_proposal(edit state, proposal => proposal.add_objection("o", Timesheet()))
+}
+
+fn resume(edit state: State) {
+  change_proposal(edit state, proposal => proposal.remove_objection("o", Timesheet()))
+}
+
+// Returns the forum once Ann has objected.
+fn objected_forum() -> State {
+  var state = forum()
+  put_objection(edit state, "ann", :standing)
+  pause(edit state)
+  state
+}
+
+fn end_objection(edit state: State, by: Str, outcome: Outcome) {
+  put_objection(edit state, by, outcome)
+  resume(edit state)
+}
+
 fn overruled_by(name: Str) -> Outcome {
   :ruled(Ruling { by: signed(name), decision: :overruled, reason: "Yes." })
 }
@@ -149,19 +175,68 @@ fn overruled_by(name: Str) -> Outcome {
 test "only its author or a recorded ruling clears an objection" {
   rule = "only its author or a recorded ruling clears an objection"
   withdrawn = Outcome.withdrawn(Moment.epoch())
-  var objected = forum()
-  put_objection(edit objected, "ann", :standing)
-  expect broken_by("ann", objected, state => put_objection(edit state, "ann", withdrawn)) == ""
-  expect broken_by("sam", objected, state => put_objection(edit state, "ann", overruled_by("sam")))
+  objected = objected_forum()
+  expect broken_by("ann", objected, state => end_objection(edit state, "ann", withdrawn)) == ""
+  expect broken_by("sam", objected, state => end_objection(edit state, "ann", overruled_by("sam")))
     == ""
 
-  expect broken_by("sam", objected, state => put_objection(edit state, "ann", withdrawn)) == rule
-  expect broken_by("bo", objected, state => put_objection(edit state, "bo", withdrawn)) == rule
-  expect broken_by("cy", objected, state => put_objection(edit state, "ann", overruled_by("cy")))
+  expect broken_by("sam", objected, state => end_objection(edit state, "ann", withdrawn)) == rule
+  expect broken_by("bo", objected, state => end_objection(edit state, "bo", withdrawn)) == rule
+  expect broken_by("cy", objected, state => end_objection(edit state, "ann", overruled_by("cy")))
     == rule
-  expect broken_by("sam", objected, state => put_objection(edit state, "ann", overruled_by("cy")))
+  expect broken_by("sam", objected, state => end_objection(edit state, "ann", overruled_by("cy")))
     == rule
   expect broken_by("sam", objected, state => state.objections.remove(("p", "o"))) == rule
+}
+
+test "a proposal is paused by just its saved objections that stand" {
+  rule = "a proposal is paused by just its saved objections that stand"
+  expect broken_by("ann", forum(), state => {
+    put_objection(edit state, "ann", :standing)
+    pause(edit state)
+  }) == ""
+
+  expect broken_by("ann", forum(), state => put_objection(edit state, "ann", :standing)) == rule
+  expect broken_by("ann", forum(), pause) == rule
+  expect broken_by("bo", objected_forum(), resume) == rule
+  expect broken_by("ann", objected_forum(), state => {
+    put_objection(edit state, "ann", :withdrawn(Moment.epoch()))
+  }) == rule
+}
+
+fn abandon(edit state: State, status: Status) {
+  change_proposal(edit state, proposal => proposal.abandon(status, Timesheet()))
+}
+
+fn uphold(edit state: State) {
+  ruling = Ruling { by: signed("sam"), decision: :upheld, reason: "Quite." }
+  end_objection(edit state, "ann", :ruled(ruling))
+}
+
+test "an upheld objection rejects its proposal" {
+  expect broken_by("sam", objected_forum(), uphold) == "an upheld objection rejects its proposal"
+  expect broken_by("sam", objected_forum(), state => {
+    uphold(edit state)
+    abandon(edit state, :rejected)
+  }) == ""
+}
+
+test "only its author withdraws a proposal, and only an upheld objection rejects it" {
+  rule = "only its author withdraws a proposal, and only an upheld objection rejects it"
+  expect broken_by("bo", forum(), state => abandon(edit state, :withdrawn)) == ""
+  expect broken_by(each("ann", "sam"), forum(), state => abandon(edit state, :withdrawn)) == rule
+  expect broken_by("sam", objected_forum(), state => abandon(edit state, :rejected)) == rule
+  expect broken_by("sam", objected_forum(), state => {
+    end_objection(edit state, "ann", overruled_by("sam"))
+    abandon(edit state, :rejected)
+  }) == rule
+}
+
+test "a proposal's author is whoever posted it" {
+  rule = "a proposal's author is whoever posted it"
+  expect broken_by("ann", forum(), state => post(edit state, "q", "ann")) == ""
+  expect broken_by("ann", forum(), state => post(edit state, "q", "bo")) == rule
+  expect broken_by("ann", forum(), state => post(edit state, "p", "ann")) == rule
 }
 
 test "nothing is adopted over an objection" {
