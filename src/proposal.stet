@@ -89,6 +89,13 @@ spec fn Proposal.is_fresh_for(self, group: Str, sheet: Timesheet) -> Bool {
     and review.readers.is_empty()
 }
 
+// Whether the group's parts, clock and readers are as they were in `earlier`.
+spec fn Proposal.has_review_of(self, earlier: Proposal, group: Str) -> Bool {
+  @reviews.get(group) is some(review)
+    and earlier.reviews.get(group) is some(was)
+    and identical(review, Review { ..was, terms: review.terms })
+}
+
 // Whether every group has had just as much time as in `earlier`, as of this timesheet.
 spec fn Proposal.has_clocks_of(self, earlier: Proposal, sheet: Timesheet) -> Bool {
   every name, _ in earlier.reviews {
@@ -121,7 +128,7 @@ pub fn Proposal.involve_all(edit self, groups: Map<Text, Group>, sheet: Timeshee
     if (old self).is_fresh_for(name, sheet) { @is_fresh_for(name, sheet) }
   }
 
-  claim every name, _ in @reviews { (old @reviews).has(name) or @is_fresh_for(name, sheet) }
+  claim every name, _ in @reviews { @is_fresh_for(name, sheet) or @has_review_of(old self, name) }
 
   for name, group in groups { @involve(name, group, sheet) }
 }
@@ -137,11 +144,7 @@ pub fn Proposal.involve(edit self, name: Str, group: Group, sheet: Timesheet) {
   }
 
   // The group's clock and readers are either started afresh or left alone.
-  claim if @reviews.has(name) {
-    @is_fresh_for(name, sheet)
-      or ((old @reviews).get(name) is some(was)
-        and identical(@reviews[name], Review { ..was, terms: @reviews[name].terms }))
-  }
+  claim if @reviews.has(name) { @is_fresh_for(name, sheet) or @has_review_of(old self, name) }
 
   followed = @parts.filter(part => group.interests.has(part))
   if edit @reviews.get(name) is some(review) {
@@ -270,12 +273,14 @@ pub fn Proposal.revise(
     }
   }
 
+  claim if succeeds { @version == old @version + 1 }
+
   // The groups that follow a new part are brought in, and start from nothing too.
   claim if succeeds {
-    @parts == parts and every name, group in groups { @involves(name, group) }
+    identical(@parts, parts) and every name, group in groups { @involves(name, group) }
   }
 
-  claim every name, _ in @reviews { (old @reviews).has(name) or @is_fresh_for(name, sheet) }
+  claim every name, _ in @reviews { @is_fresh_for(name, sheet) or @has_review_of(old self, name) }
 
   @check_open()
   @version += 1

@@ -73,6 +73,14 @@ pub State is saved_state.Stored {
       tx.keeps_rule("only its author adds a version to an open proposal", authors_edit)
     proved require kept_authors_edit
 
+    edits_restart = proposals.all_changes(before.proposals, (id, was, changed) => {
+      changed is not some(proposal) or after.goes_by_its_wording(id, was, proposal)
+    })
+
+    kept_edits_restart =
+      tx.keeps_rule("a group starts again when the words that it's reviewing change", edits_restart)
+    proved require kept_edits_restart
+
     readings_are_true = readings.all_changes(before.readings, ((id, member_id), _, reading) => {
       member_id == tx.user_id
         and proposals.get(id) is some(proposal)
@@ -176,6 +184,45 @@ fn State.agrees_on_all(self, id: Str, was: Proposal?, changed: Proposal?) -> Boo
   earlier = was else return proposal.objections.is_empty()
   proposal.objections.all(each => earlier.objections.has(each) or @agrees_on((id, each)))
     and earlier.objections.all(each => proposal.objections.has(each) or @agrees_on((id, each)))
+}
+
+// Whether the proposal names the parts of its saved wording, and has kept a group's time and
+// readers only if that wording says to the group what the last one did.
+fn State.goes_by_its_wording(self, id: Str, was: Proposal?, proposal: Proposal) -> Bool {
+  if was is some(earlier) and earlier.version == proposal.version {
+    return proposal.parts == earlier.parts
+  }
+
+  version = @versions.get((id, proposal.version)) else return false
+  if proposal.parts != version.wording.part_names() { return false }
+  earlier = was else return proposal.version == 1
+  previous = @versions.get((id, earlier.version)) else return false
+  proposal.version == earlier.version + 1 and proposal.reviews.all((name, review) => {
+    (proposal.time_had(name, @timesheet) == 0s and review.readers.is_empty())
+      or says_the_same(previous.wording, version.wording, review.parts)
+  })
+}
+
+// Whether the two say the same to a group that's reviewing these parts. The code doesn't use
+// `Wording.change_to` or its helpers, so that a slip there can't hide here.
+fn says_the_same(was: Wording, now: Wording, parts: Set<Text>) -> Bool {
+  claim if was.change_to(now) returns change {
+    result == (not change.is_general and every part in change.parts { not parts.has(part) })
+  }
+
+  reads_alike(was.title, now.title)
+    and reads_alike(was.text, now.text)
+    and parts.all(part => section_reads_alike(was, now, part))
+}
+
+fn reads_alike(was: Str, now: Str) -> Bool { was.words().list() == now.words().list() }
+
+fn section_reads_alike(was: Wording, now: Wording, part: Str) -> Bool {
+  match (was.parts.get(part), now.parts.get(part)) {
+    (some(old_text), some(new_text)) => reads_alike(old_text, new_text)
+    (none, none) => true
+    else => false
+  }
 }
 
 // A Proposal only knows of the groups that it has been told about, so this starts from all of them.

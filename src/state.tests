@@ -3,6 +3,7 @@
 import error
 import ./objection { Outcome, Ruling }
 import ./samples { at, group_of, signed, wording_of }
+import ./wording { Change }
 
 // Ann is in Nairobi, which follows billing. Bo has posted "p" about billing.
 fn forum() -> State {
@@ -83,6 +84,57 @@ test "only its author adds a version to an open proposal" {
   expect broken_by("bo", forum(), add_second_version) == ""
   expect broken_by("sam", forum(), add_second_version)
     == "only its author adds a version to an open proposal"
+}
+
+// Saves the wording as version 2, and tells the proposal that it's this much of a change.
+fn revise(edit state: State, wording: Wording, parts: Set<Text>, change: Change) {
+  (groups, sheet) = (state.all_groups(), state.timesheet)
+  change_proposal(edit state, proposal => proposal.revise(parts, change, groups, sheet))
+  state.versions.put(("p", 2), Version { wording, at: Moment.epoch(), clocks_started: [] })
+}
+
+test "a group starts again when the words that it's reviewing change" {
+  rule = "a group starts again when the words that it's reviewing change"
+  was = wording_of(["billing"])
+  edited = each(
+    Wording { ..was, title: "Use any units" },
+    Wording { ..was, text: "Doses go in g." },
+    Wording { ..was, parts: Map.of_pairs([("billing", "Drop billing.")]) },
+    wording_of(["labs"]),
+  )
+
+  // Nairobi has had some time, or has a reader.
+  var begun = forum()
+  if each(true, false) {
+    for minute in 0..=1 { begun.catch_up(at("2027-03-01T09:00") + 1m * minute) }
+
+    begun.catch_up(Moment.epoch())
+  } else {
+    change_proposal(edit begun, proposal => proposal.confirm("ann", Set.of(["nairobi"]), 1))
+  }
+
+  (parts, no_change) = (edited.part_names(), was.change_to(was))
+  expect broken_by("bo", begun, state => revise(edit state, edited, parts, was.change_to(edited)))
+    == ""
+  expect broken_by("bo", begun, state => revise(edit state, edited, parts, no_change)) == rule
+
+  respaced = Wording { ..was, text: "Doses  go in mg." }
+  expect broken_by("bo", begun, state => revise(edit state, respaced, was.part_names(), no_change))
+    == ""
+}
+
+test "a proposal's version is a saved one, and it has that version's parts" {
+  rule = "a group starts again when the words that it's reviewing change"
+  (was, wider) = (wording_of(["billing"]), wording_of(["billing", "labs"]))
+  change = was.change_to(wider)
+  expect broken_by("bo", forum(), state => revise(edit state, wider, was.part_names(), change))
+    == rule
+  expect broken_by("bo", forum(), state => {
+    change_proposal(
+      edit state,
+      proposal => proposal.revise(wider.part_names(), change, Map(), Timesheet()),
+    )
+  }) == rule
 }
 
 // Returns the forum once Ann has read the proposal and Nairobi has had its hours, at 11:00.

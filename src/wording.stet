@@ -13,7 +13,7 @@ pub type Sections = Map<Name, Text> where 1 <= it.size <= 20, "must name 1 to 20
 pub data Wording is Json { title: Title, text: Text, parts: Sections }
 
 pub fn Wording.part_names(self) -> Set<Text> {
-  claim every name: Name { result.has(name) == @parts.has(name) }
+  claim every name: Text { result.has(name) == @parts.has(name) }
 
   var names = Set<Text>()
   for name, _ in @parts { names.add(name) }
@@ -26,7 +26,7 @@ pub data Change { is_general: Bool, parts: Set<Text> }
 
 pub fn Wording.change_to(self, new: Wording) -> Change {
   claim result.is_general == (not same_words(@title, new.title) or not same_words(@text, new.text))
-  claim every name: Name {
+  claim every name: Text {
     result.parts.has(name) == match (@parts.get(name), new.parts.get(name)) {
       (some(was), some(text)) => not same_words(was, text)
       (none, none) => false
