@@ -84,6 +84,7 @@ spec fn is_affected(review: Review, change: Change) -> Bool {
 // Whether the group has had no time and no readers, as of this timesheet.
 spec fn Proposal.is_fresh_for(self, group: Str, sheet: Timesheet) -> Bool {
   @reviews.get(group) is some(review)
+    and review.since_version == @version
     and review.counted == 0s
     and review.mark == sheet.worked(group)
     and review.readers.is_empty()
@@ -235,13 +236,14 @@ pub fn Proposal.confirm(edit self, member_id: Str, groups: Set<Text>, version: I
   claim succeeds == ((old @status) is :open and member_id != @author.id and version == @version)
   claim every name, was in old @reviews {
     @reviews.get(name) is some(review)
-      and review.counted == was.counted
-      and review.mark == was.mark
+      and identical(review, Review { ..was, readers: review.readers })
       and every reader: Text {
         review.readers.has(reader)
           == (was.readers.has(reader) or (succeeds and reader == member_id and groups.has(name)))
       }
   }
+
+  claim every name, _ in @reviews { (old @reviews).has(name) }
 
   @check_open()
   if member_id == @author.id {

@@ -83,6 +83,7 @@ pub State is saved_state.Stored {
 
     readings_are_true = readings.all_changes(before.readings, ((id, member_id), _, reading) => {
       member_id == tx.user_id
+        and reading?.by.id == member_id
         and proposals.get(id) is some(proposal)
         and proposal.status is :open
         and reading?.version == proposal.version
@@ -91,6 +92,25 @@ pub State is saved_state.Stored {
     kept_readings_are_true =
       tx.keeps_rule("only a member says that they've read an open proposal", readings_are_true)
     proved require kept_readings_are_true
+
+    readers_are_real = proposals.all_changes(before.proposals, (id, was, changed) => {
+      proposal = changed else return true
+      has_read = readings.get((id, tx.user_id))?.version == proposal.version
+      proposal.reviews.all((name, review) => {
+        review.readers.all(reader => {
+          (was is some(earlier)
+              and earlier.reviews.get(name) is some(had)
+              and had.readers.has(reader))
+            or (reader == tx.user_id and has_read and before.seats.has((name, reader)))
+        })
+      })
+    })
+
+    kept_readers_are_real = tx.keeps_rule(
+      "a group's new reader is the caller, is in the group, and has read this version",
+      readers_are_real,
+    )
+    proved require kept_readers_are_real
 
     cleared_rightly = objections.all_changes(before.objections, ((id, _), was, objection) => {
       before.may_change_objection(tx, id, was, objection)
@@ -148,11 +168,15 @@ pub State is saved_state.Stored {
     // These follow from one change to the next, starting from an empty forum.
     if not tx.skips_proof {
       proved require if before.objections_agree() { after.objections_agree() }
+      proved require if before.readers_are_on_record() { after.readers_are_on_record() }
     }
   }
 }
 
-pub proof fn an_empty_forum_is_in_order() { claim State {}.objections_agree() }
+pub proof fn an_empty_forum_is_in_order() {
+  claim State {}.objections_agree()
+  claim State {}.readers_are_on_record()
+}
 
 // A proposal is paused by exactly its saved objections that stand, and is rejected if one is
 // upheld.
@@ -171,6 +195,20 @@ pub proof fn adoption_leaves_no_objection(state: State, id: Text, objection_id: 
   require state.objections_agree(), state.proposals.row(id)?.status == :adopted
 
   claim state.objections.row((id, objection_id))?.is_cleared() != false
+}
+
+// Each reader who counts for a group has a saved reading, of the version that its clock started on
+// or a later one.
+spec fn State.readers_are_on_record(self) -> Bool {
+  every id: Text {
+    if @proposals.row(id) is some(proposal) {
+      every _, review in proposal.reviews {
+        review.since_version <= proposal.version and every reader in review.readers {
+          @readings.row((id, reader)) is some(reading) and reading.version >= review.since_version
+        }
+      }
+    }
+  }
 }
 
 fn State.agrees_on(self, key: (Text, Text)) -> Bool {

@@ -78,6 +78,8 @@ pub State is store.Tables
 pub fn State.new() -> State { State {} }
 
 pub fn State.groups_of(self, member_id: Str) -> Set<Text> {
+  claim every group: Text { result.has(group) == @seats.has((group, member_id)) }
+
   Set.of(@seats.all_with_key(it => it.member, member_id).keys().map(((group, _)) => group))
 }
 

@@ -189,6 +189,31 @@ test "only a member says that they've read an open proposal" {
   expect broken_by("sam", forum(), state => add_reading(edit state, 1)) == rule
   expect broken_by("ann", forum(), state => add_reading(edit state, 2)) == rule
   expect broken_by("ann", adopted_forum(), state => add_reading(edit state, 1)) == rule
+  expect broken_by("ann", forum(), state => {
+    state.readings.put(("p", "ann"), Reading { by: signed("sam"), version: 1 })
+  }) == rule
+}
+
+fn count_reader(edit state: State, name: Str) {
+  change_proposal(
+    edit state,
+    proposal => proposal.confirm(name, Set.of(["nairobi"]), proposal.version),
+  )
+}
+
+test "a group's new reader is the caller, is in the group, and has read this version" {
+  rule = "a group's new reader is the caller, is in the group, and has read this version"
+  var has_read = forum()
+  add_reading(edit has_read, 1)
+  expect broken_by("ann", has_read, state => count_reader(edit state, "ann")) == ""
+  expect broken_by("sam", has_read, state => count_reader(edit state, "ann")) == rule
+  expect broken_by("ann", forum(), state => count_reader(edit state, "ann")) == rule
+
+  var has_left = copy has_read, edited = copy has_read
+  has_left.seats.remove(("nairobi", "ann"))
+  add_second_version(edit edited)
+  expect broken_by("ann", has_left, state => count_reader(edit state, "ann")) == rule
+  expect broken_by("ann", edited, state => count_reader(edit state, "ann")) == rule
 }
 
 fn put_objection(edit state: State, by: Str, outcome: Outcome) {
