@@ -97,6 +97,17 @@ spec fn Proposal.has_review_of(self, earlier: Proposal, group: Str) -> Bool {
     and identical(review, Review { ..was, terms: review.terms })
 }
 
+// Whether this is `earlier` with some groups started afresh or given other terms, and no more.
+pub spec fn Proposal.only_took_in_groups(self, earlier: Proposal, sheet: Timesheet) -> Bool {
+  @status is :open
+    and earlier.status is :open
+    and @author == earlier.author
+    and @version == earlier.version
+    and identical(@parts, earlier.parts)
+    and identical(@objections, earlier.objections)
+    and every name, _ in @reviews { @is_fresh_for(name, sheet) or @has_review_of(earlier, name) }
+}
+
 // Whether every group has had just as much time as in `earlier`, as of this timesheet.
 spec fn Proposal.has_clocks_of(self, earlier: Proposal, sheet: Timesheet) -> Bool {
   every name, _ in earlier.reviews {
@@ -344,6 +355,7 @@ pub fn Proposal.adopt(edit self, sheet: Timesheet) {
 
 pub fn Proposal.abandon(edit self, status: Status, sheet: Timesheet) {
   require status is :withdrawn | :rejected
+  claim @has_clocks_of(old self, sheet)
 
   @check_open()
   @settle(sheet)

@@ -29,6 +29,30 @@ pub State is saved_state.Stored {
       tx.keeps_rule("time is counted before anything that it depends on changes", is_caught_up)
     proved require kept_is_caught_up
 
+    time_has_passed =
+      timesheet == before.timesheet or after.credits_no_more_than_passed(before, tx.now)
+    kept_time_has_passed =
+      tx.keeps_rule("no group is credited with more time than has passed", time_has_passed)
+    proved require kept_time_has_passed
+
+    // With the last rule, this means that a clock never shows more than has passed since it
+    // started.
+    clocks_are_true = proposals.all_changes(before.proposals, (_, was, changed) => {
+      proposal = changed else return true
+      proposal.reviews.all((name, review) => {
+        time_had = proposal.time_had(name, timesheet)
+        (time_had == 0s and review.readers.is_empty())
+          or (was is some(earlier)
+            and earlier.reviews.get(name) is some(had)
+            and had.parts == review.parts
+            and earlier.time_had(name, timesheet) == time_had)
+      })
+    })
+
+    kept_clocks_are_true =
+      tx.keeps_rule("a clock starts from nothing, and only the timesheet moves it", clocks_are_true)
+    proved require kept_clocks_are_true
+
     versions_are_fixed = versions.all_old_rows(before.versions, _ => false)
     kept_versions_are_fixed = tx.keeps_rule("a version is never rewritten", versions_are_fixed)
     proved require kept_versions_are_fixed
@@ -169,6 +193,9 @@ pub State is saved_state.Stored {
     if not tx.skips_proof {
       proved require if before.objections_agree() { after.objections_agree() }
       proved require if before.readers_are_on_record() { after.readers_are_on_record() }
+      proved require if before.hours_fit_the_dates() and before.timesheet.at <= tx.now {
+        after.hours_fit_the_dates()
+      }
     }
   }
 }
@@ -176,6 +203,7 @@ pub State is saved_state.Stored {
 pub proof fn an_empty_forum_is_in_order() {
   claim State {}.objections_agree()
   claim State {}.readers_are_on_record()
+  claim State {}.hours_fit_the_dates()
 }
 
 // A proposal is paused by exactly its saved objections that stand, and is rejected if one is
@@ -209,6 +237,29 @@ spec fn State.readers_are_on_record(self) -> Bool {
       }
     }
   }
+}
+
+// No group has had more time than has passed since the version that its clock started on was saved.
+// That can only hold while the machine's date isn't set back.
+spec fn State.hours_fit_the_dates(self) -> Bool {
+  every id: Text {
+    if @proposals.row(id) is some(proposal) {
+      @versions.row((id, proposal.version)) is some(current)
+        and current.at <= @timesheet.at
+        and every name, review in proposal.reviews {
+          @versions.row((id, review.since_version)) is some(version)
+            and proposal.time_had(name, @timesheet) <= @timesheet.at - version.at
+        }
+    }
+  }
+}
+
+fn State.credits_no_more_than_passed(self, before: State, now: Moment) -> Bool {
+  gap = now - before.timesheet.at
+  passed = if 0s <= gap <= 5m { gap } else { 0s }
+  @timesheet.at == now and @groups.all().keys().all(name => {
+    0s <= @timesheet.worked(name) - before.timesheet.worked(name) <= passed
+  })
 }
 
 fn State.agrees_on(self, key: (Text, Text)) -> Bool {

@@ -94,6 +94,8 @@ pub fn State.wording(self, id: Str, version: Int) -> Wording {
 pub fn State.catch_up(edit self, now: Moment) { @timesheet.advance(@all_groups(), now) }
 
 pub fn State.open_proposal_ids(self) -> List<Text> {
+  claim every id: Text { result.has(id) == (@proposals.row(id)?.status == :open) }
+
   @proposals.all_with_key(it => it.status, Status.open.name).keys()
 }
 
@@ -113,6 +115,13 @@ pub fn State.save_group(
   @groups.put(name, group)
   var room = max_entries
   for id in @open_proposal_ids() {
+    invariant every other: Text {
+      identical(@proposals.row(other), (old @proposals).row(other))
+        or (@proposals.row(other) is some(proposal)
+          and (old @proposals).row(other) is some(was)
+          and proposal.only_took_in_groups(was, @timesheet))
+    }
+
     if @proposals.read(id, proposal => proposal.lags(name, group)) != true { continue }
     entries = @proposals.read(id, proposal => proposal.entry_count()) else panic("it was listed")
     if entries <= room {

@@ -1,6 +1,7 @@
 // These tests break each rule in rules.stet on purpose. The routes never do, so nothing else
 // would notice if one were weakened.
 import error
+import ./calendar { Shift, Weekday }
 import ./objection { Outcome, Ruling }
 import ./samples { at, group_of, signed, wording_of }
 import ./wording { Change }
@@ -62,6 +63,55 @@ test "time is counted before anything that it depends on changes" {
   stale.catch_up(Moment.epoch() - 1m)
   expect broken_by("sam", stale, drop_interests)
     == "time is counted before anything that it depends on changes"
+}
+
+// Returns the forum a minute before the tests' changes are made, with Nairobi always at work.
+fn busy_forum() -> State {
+  var state = forum()
+  hours = Shift { days: Set.of(Weekday.all), from: "00:00", to: "24:00" }
+  _ = state.groups.update("nairobi", group => { group.calendar.hours = [hours] })
+  for minutes_ago in [2, 1] { state.catch_up(Moment.epoch() - 1m * minutes_ago) }
+
+  state
+}
+
+test "no group is credited with more time than has passed" {
+  rule = "no group is credited with more time than has passed"
+  now = Moment.epoch()
+  expect broken_by("", busy_forum(), state => state.catch_up(now)) == ""
+  expect broken_by("", busy_forum(), state => state.catch_up(now + 1m)) == rule
+  expect broken_by("", busy_forum(), state => {
+    for moment in [now + 1m, now] { state.catch_up(moment) }
+  }) == rule
+
+  // An outage isn't made up for in small steps.
+  var was_down = busy_forum()
+  was_down.catch_up(now - 6m)
+  expect broken_by("", was_down, state => {
+    for moment in [now - 3m, now] { state.catch_up(moment) }
+  }) == rule
+}
+
+test "a clock starts from nothing, and only the timesheet moves it" {
+  rule = "a clock starts from nothing, and only the timesheet moves it"
+
+  // This would start with the time that Nairobi had worked before it was posted.
+  expect broken_by("bo", busy_forum(), state => {
+    state.catch_up(Moment.epoch())
+    state.proposals.put(
+      "q",
+      Proposal(signed("bo"), Set.of(["billing"]), state.all_groups(), Timesheet()),
+    )
+  }) == rule
+
+  // This would count the time that it was paused for.
+  var paused = busy_forum()
+  put_objection(edit paused, "ann", :standing)
+  pause(edit paused)
+  expect broken_by("ann", paused, state => {
+    state.catch_up(Moment.epoch())
+    end_objection(edit state, "ann", :withdrawn(Moment.epoch()))
+  }) == rule
 }
 
 test "a version is never rewritten" {
