@@ -53,6 +53,12 @@ pub type Proposal {
   }
   // Nothing else, such as an edit, makes an objection go away.
   claim every method except [remove_objection] { @objections.has_all(old @objections) }
+  // No group stops reviewing a part.
+  claim every method {
+    every name, review in old @reviews {
+      @reviews.has(name) and @reviews[name].parts.has_all(review.parts)
+    }
+  }
   // No group is dropped from a review, or has its terms eased.
   claim every method {
     every name, review in old @reviews { @owes(name, review.terms) }
@@ -71,7 +77,7 @@ spec fn Proposal.owes(self, group: Str, terms: Terms) -> Bool {
 }
 
 // Whether the group is reviewing each of the proposal's parts that it follows, on its terms.
-spec fn Proposal.involves(self, name: Str, group: Group) -> Bool {
+pub spec fn Proposal.involves(self, name: Str, group: Group) -> Bool {
   every part in @parts {
     if group.interests.has(part) { @owes(name, group.terms) and @reviews[name].parts.has(part) }
   }
@@ -106,6 +112,9 @@ pub spec fn Proposal.only_took_in_groups(self, earlier: Proposal, sheet: Timeshe
     and identical(@parts, earlier.parts)
     and identical(@objections, earlier.objections)
     and every name, _ in @reviews { @is_fresh_for(name, sheet) or @has_review_of(earlier, name) }
+    and every name, was in earlier.reviews {
+      @owes(name, was.terms) and @reviews[name].parts.has_all(was.parts)
+    }
 }
 
 // Whether every group has had just as much time as in `earlier`, as of this timesheet.

@@ -63,7 +63,9 @@ pub State is saved_state.Stored {
         or after.every_group_was_heard(proposal)
     })
 
-    tx.guard_rule("every affected group is heard before adoption", adopted_fairly)
+    kept_adopted_fairly =
+      tx.keeps_rule("every affected group is heard before adoption", adopted_fairly)
+    proved require kept_adopted_fairly
 
     decisions_are_final = proposals.all_changes(before.proposals, (_, was, proposal) => {
       proposal is not none and (was is none or was?.status == :open)
@@ -193,6 +195,7 @@ pub State is saved_state.Stored {
     if not tx.skips_proof {
       proved require if before.objections_agree() { after.objections_agree() }
       proved require if before.readers_are_on_record() { after.readers_are_on_record() }
+      proved require if before.no_group_is_missed() { after.no_group_is_missed() }
       proved require if before.hours_fit_the_dates() and before.timesheet.at <= tx.now {
         after.hours_fit_the_dates()
       }
@@ -203,6 +206,7 @@ pub State is saved_state.Stored {
 pub proof fn an_empty_forum_is_in_order() {
   claim State {}.objections_agree()
   claim State {}.readers_are_on_record()
+  claim State {}.no_group_is_missed()
   claim State {}.hours_fit_the_dates()
 }
 
@@ -237,6 +241,22 @@ spec fn State.readers_are_on_record(self) -> Bool {
       }
     }
   }
+}
+
+// Each group that follows a part of an open proposal is reviewing it, or is about to be.
+pub spec fn State.no_group_is_missed(self) -> Bool {
+  every id: Text {
+    every name: Text {
+      if @groups.row(name) is some(group) { @has_told(id, name, group) }
+    }
+  }
+}
+
+spec fn State.has_told(self, id: Str, name: Str, group: Group) -> Bool {
+  @proposals.row(id) is not some(proposal)
+    or proposal.status is not :open
+    or proposal.involves(name, group)
+    or @backlog.row(id) is not none
 }
 
 // No group has had more time than has passed since the version that its clock started on was saved.

@@ -83,7 +83,11 @@ pub fn State.groups_of(self, member_id: Str) -> Set<Text> {
   Set.of(@seats.all_with_key(it => it.member, member_id).keys().map(((group, _)) => group))
 }
 
-pub fn State.all_groups(self) -> Map<Text, Group> { @groups.all().to_map() }
+pub fn State.all_groups(self) -> Map<Text, Group> {
+  claim every name: Text { identical(result.get(name), @groups.row(name)) }
+
+  @groups.all().to_map()
+}
 
 pub fn State.wording(self, id: Str, version: Int) -> Wording {
   @versions.get((id, version))?.wording else panic("each version of a proposal is saved")
@@ -111,16 +115,23 @@ pub fn State.save_group(
   now: Moment,
   max_entries: Int = batch_entries,
 ) {
+  claim @only_took_in_groups(old self)
+  claim if (old self).no_group_is_missed() { @no_group_is_missed() }
+  claim if (old self).hours_fit_the_dates() and old @timesheet.at <= now { @hours_fit_the_dates() }
+
   @catch_up(now)
+  spec caught_up = self
   @groups.put(name, group)
   var room = max_entries
-  for id in @open_proposal_ids() {
+  ids = @open_proposal_ids()
+  for done, id in ids {
+    invariant every i in 0..done { @has_told(ids[i], name, group) }
+    invariant if caught_up.hours_fit_the_dates() { @hours_fit_the_dates() }
     invariant every other: Text {
-      identical(@proposals.row(other), (old @proposals).row(other))
-        or (@proposals.row(other) is some(proposal)
-          and (old @proposals).row(other) is some(was)
-          and proposal.only_took_in_groups(was, @timesheet))
+      (old @backlog).row(other) is none or @backlog.row(other) is not none
     }
+
+    invariant @only_took_in_groups(old self)
 
     if @proposals.read(id, proposal => proposal.lags(name, group)) != true { continue }
     entries = @proposals.read(id, proposal => proposal.entry_count()) else panic("it was listed")
@@ -130,6 +141,15 @@ pub fn State.save_group(
     } else {
       @backlog.put(id, Waiting {})
     }
+  }
+}
+
+spec fn State.only_took_in_groups(self, earlier: State) -> Bool {
+  every id: Text {
+    identical(@proposals.row(id), earlier.proposals.row(id))
+      or (@proposals.row(id) is some(proposal)
+        and earlier.proposals.row(id) is some(was)
+        and proposal.only_took_in_groups(was, @timesheet))
   }
 }
 
