@@ -10,6 +10,12 @@ import ./state { State, steward_role }
 pub check Member { pub readonly id: Text, pub readonly groups: Set<Text>, is_steward: Bool }
 
 pub fn reader(state: State, caller: SignedIn<Text>) -> Member {
+  claim if succeeds {
+    result.id == caller.id and every group: Text {
+      result.groups.has(group) == state.seats.has((group, caller.id))
+    }
+  }
+
   admit(state, caller.id, caller.role)
 }
 

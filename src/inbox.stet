@@ -35,23 +35,70 @@ fn show(caller: SignedIn<Text>, request: Request) -> Inbox {
 
 // This reads each proposal where it is, since copies of them all may not fit in a request's memory.
 fn inbox_of(state: State, member: Member) -> Inbox {
-  ids = state.open_proposal_ids()
-    .filter(id => state.proposals.read(id, proposal => concerns(proposal, member)) == true)
+  // It has just the open proposals by others that one of the member's groups is reviewing.
+  claim every id: Text {
+    result.lists(id) == (state.proposals.row(id) is some(proposal) and is_for(proposal, member))
+  }
+
+  // So nothing that names a part which one of their groups follows is left out, once the group has
+  // been brought in.
+  claim if state.no_group_is_missed() {
+    every id: Text {
+      if state.proposals.row(id) is some(proposal)
+          and state.backlog.row(id) is none
+          and affects(proposal, member, state) {
+        result.lists(id)
+      }
+    }
+  }
+
+  claim every item in result.items { is_marked_rightly(item, state, member) }
+  claim is_in_order(result.items)
+
+  ids = proposals_for(state, member)
   forecast = Forecast(state, ids)
   var items = List<Item>()
-  for id in ids {
+  for done, id in ids {
+    invariant items.size == done
+    invariant every i in 0..done {
+      items[i].proposal.id == ids[i] and is_marked_rightly(items[i], state, member)
+    }
+
     item = state.proposals.read(id, proposal => item_for(state, member, forecast, id, proposal))
     items.push(item else panic("it was just listed"))
   }
 
-  Inbox { items: most_urgent_first(items) }
+  spec unsorted = items
+  sorted = most_urgent_first(items)
+  prove every item in sorted {
+    any other in unsorted { identical(other, item) }
+  }
+
+  prove every item in unsorted {
+    any other in sorted { identical(other, item) }
+  }
+
+  Inbox { items: sorted }
 }
 
-fn concerns(proposal: Proposal, member: Member) -> Bool {
-  proposal.author.id != member.id and member.groups.any(group => proposal.reviews.has(group))
+fn proposals_for(state: State, member: Member) -> List<Text> {
+  claim every id: Text {
+    result.has(id) == (state.proposals.row(id) is some(proposal) and is_for(proposal, member))
+  }
+
+  state.open_proposal_ids().filter(id => {
+    state.proposals.read(id, proposal => {
+      proposal.author.id != member.id and member.groups.any(group => proposal.reviews.has(group))
+    }) == true
+  })
 }
 
 fn item_for(state: State, member: Member, forecast: Forecast, id: Str, proposal: Proposal) -> Item {
+  claim result.proposal.id == id
+  claim if proposal.status is :open and identical(state.proposals.row(id), some(proposal)) {
+    is_marked_rightly(result, state, member)
+  }
+
   groups = member.groups.keys().filter(group => proposal.reviews.has(group))
   has_read = groups.all(group => proposal.reviews[group].readers.has(member.id))
   earliest_adoption = forecast.earliest_adoption(proposal)
@@ -69,9 +116,7 @@ fn item_for(state: State, member: Member, forecast: Forecast, id: Str, proposal:
 // Ties go to what's unread, and then keep their order.
 fn most_urgent_first(take items: List<Item>) -> List<Item> {
   claim is_permutation(result, old items)
-  claim every i in 0..result.size {
-    every j in i + 1..result.size { not is_more_urgent(result[j], result[i]) }
-  }
+  claim is_in_order(result)
 
   items.sorted_by(item => {
     (
@@ -81,6 +126,40 @@ fn most_urgent_first(take items: List<Item>) -> List<Item> {
       item.has_read,
     )
   })
+}
+
+// ## Terms for claims
+
+spec fn Inbox.lists(self, id: Str) -> Bool {
+  any item in @items { item.proposal.id == id }
+}
+
+spec fn is_for(proposal: Proposal, member: Member) -> Bool {
+  proposal.status is :open
+    and proposal.author.id != member.id
+    and any name in member.groups { proposal.reviews.has(name) }
+}
+
+spec fn affects(proposal: Proposal, member: Member, state: State) -> Bool {
+  proposal.status is :open and proposal.author.id != member.id and any name in member.groups {
+    state.groups.row(name) is some(group)
+      and any part in proposal.parts { group.interests.has(part) }
+  }
+}
+
+// It's marked as paused just when it is, and otherwise as urgent until the member has read it.
+spec fn is_marked_rightly(item: Item, state: State, member: Member) -> Bool {
+  proposal = state.proposals.row(item.proposal.id) else return false
+  (item.silence is :paused) == not proposal.objections.is_empty()
+    and (item.silence is not :counted or every name, review in proposal.reviews {
+      not member.groups.has(name) or review.readers.has(member.id)
+    })
+}
+
+spec fn is_in_order(items: [Item]) -> Bool {
+  every i in 0..items.size {
+    every j in i + 1..items.size { not is_more_urgent(items[j], items[i]) }
+  }
 }
 
 spec fn is_more_urgent(item: Item, other: Item) -> Bool {
