@@ -1,0 +1,244 @@
+// The whole forum, written from NOTES.md in the plainest way, with none of the server's code. Each
+// clock is a counter that's added to every half minute. histories.tests runs it beside the server.
+
+pub type Person = ann | bo | cruz | olga  // Olga is the steward.
+pub type Part = labs | billing | pharmacy
+
+pub table Region | zone: Str        | utc_offset: Int {
+  east           | "Africa/Nairobi" | 3
+  middle         | "UTC"            | 0
+  west           | "America/Lima"   | -5
+}
+
+// Each is kept on the first `days` days of the week.
+pub table Hours | days: Int | from: Int | to: Int {
+  all_day       | 7         | 0         | 24
+  office        | 5         | 9         | 17
+  mornings      | 7         | 5         | 11
+}
+
+pub type OneOrTwo = Int where 1 <= it <= 2
+
+pub data Team {
+  follows: Set<Part>,
+  hours: Hours = :all_day,
+  has_monday_off: Bool = false,
+  hours_owed: OneOrTwo = 1,
+  readers_owed: OneOrTwo = 1,
+  members: Set<Person> = Set(),
+}
+
+pub data Tally {
+  parts: Set<Part> = Set(),
+  hours_owed: Int = 0,
+  readers_owed: Int = 0,
+  had: Duration = 0s,
+  readers: Set<Person> = Set(),
+}
+
+pub type Standing = open | adopted | withdrawn | rejected
+
+pub data Motion {
+  author: Person,
+  parts: Set<Part>,
+  version: Int = 1,
+  standing: Standing = :open,
+  tallies: Map<Region, Tally> = Map(),
+  objectors: List<Person> = [],  // one for each objection that stands, oldest first
+  seen_by: Map<Person, Int> = Map(),
+  adopted_at: Duration? = none,
+}
+
+// Rewording a part adds it if it isn't named.
+pub type Edit = retitle | rewrite | respace | reword(Part) | drop(Part)
+
+// The position of a proposal, among those that were posted.
+pub type Slot = Int where 0 <= it <= 2
+
+pub type Request =
+  | post(Person, Part, Part)
+  | edit_it(Slot, Edit)
+  | withdraw(Slot)
+  | confirm(Slot, Person)
+  | object(Slot, Person)
+  | take_back(Slot)  // This and the next two are about its oldest objection.
+  | overrule(Slot)
+  | uphold(Slot)
+  | follow(Region, Set<Part>)  // This creates the group if there's none.
+  | set_terms(Region, OneOrTwo, OneOrTwo)
+  | set_calendar(Region, Hours, Bool)
+  | seat(Region, Person)
+  | unseat(Region, Person)
+
+// Times are measured from the start of Monday in UTC.
+pub data Model { now: Duration, teams: Map<Region, Team> = Map(), motions: List<Motion> = [] }
+
+// ## Time
+
+pub fn Model.is_at_work(self, region: Region, at: Duration) -> Bool {
+  (team, hour) = (@teams[region], at / 1h + region.utc_offset)
+  if team.has_monday_off and hour < 24 { return false }
+  hour / 24 % 7 < team.hours.days and team.hours.from <= hour % 24 < team.hours.to
+}
+
+pub fn Model.pass_half_minute(edit self) {
+  at_work = @teams.keys().filter(region => @is_at_work(region, @now))
+  @now += 30s
+  for edit motion in @motions {
+    if motion.standing is not :open or not motion.objectors.is_empty() { continue }
+    for region, edit tally in motion.tallies {
+      if at_work.has(region) { tally.had += 30s }
+    }
+
+    all_heard = motion.tallies.all(
+      (_, tally) => tally.had >= 1h * tally.hours_owed and tally.readers.size >= tally.readers_owed
+    )
+    if all_heard and @now.seconds() % 60 == 0 {
+      motion.standing = :adopted
+      motion.adopted_at = @now
+    }
+  }
+}
+
+// When the last of its groups' hours will end, if it isn't paused.
+pub fn Model.hours_end(self, motion: Motion) -> Duration {
+  var latest = @now
+  for region, tally in motion.tallies {
+    var at = @now, had = tally.had
+    while had < 1h * tally.hours_owed {
+      if @is_at_work(region, at) { had += 30s }
+      at += 30s
+    }
+
+    latest = max(latest, at)
+  }
+
+  latest
+}
+
+// ## Requests
+
+pub fn Model.is_member(self, person: Person) -> Bool {
+  person is :olga or @teams.any((_, team) => team.members.has(person))
+}
+
+fn Model.is_followed(self, part: Part) -> Bool { @teams.any((_, team) => team.follows.has(part)) }
+
+fn Tally.restart(edit self) {
+  @had = 0s
+  @readers.clear()
+}
+
+fn Model.notice_teams(edit self) {
+  for edit motion in @motions {
+    if motion.standing is not :open { continue }
+    for region, team in @teams {
+      for part in team.follows.intersection(motion.parts) {
+        edit tally = motion.tallies.get_or_insert(region, Tally {})
+        if not tally.parts.has(part) { tally.restart() }
+        tally.parts.add(part)
+      }
+
+      if edit motion.tallies.get(region) is some(tally) {
+        tally.hours_owed = max(tally.hours_owed, team.hours_owed)
+        tally.readers_owed = max(tally.readers_owed, team.readers_owed)
+      }
+    }
+  }
+}
+
+// Makes the request, and returns whether it's accepted.
+pub fn Model.accepts(edit self, request: Request) -> Bool {
+  var changed = copy self
+  if not changed.apply(request) { return false }
+  changed.notice_teams()
+  self = changed
+  true
+}
+
+fn Model.apply(edit self, request: Request) -> Bool {
+  match request {
+    :post(author, first, second) => {
+      @motions.push(Motion { author, parts: Set.of([first, second]) })
+      @is_member(author) and @is_followed(first) and @is_followed(second)
+    }
+    :edit_it(slot, change) => @may_act(@motions[slot].author, slot) and @revise(slot, change)
+    :withdraw(slot) => {
+      may = @may_act(@motions[slot].author, slot)
+      @motions[slot].standing = :withdrawn
+      may
+    }
+    :confirm(slot, reader) => {
+      edit motion = @motions[slot]
+      motion.seen_by[reader] = motion.version
+      for region, edit tally in motion.tallies {
+        if @teams[region].members.has(reader) { tally.readers.add(reader) }
+      }
+
+      reader != motion.author and @may_act(reader, slot)
+    }
+    :object(slot, objector) => {
+      @motions[slot].objectors.push(objector)
+      @may_act(objector, slot)
+    }
+    :take_back(slot) => {
+      objector = @motions[slot].objectors.remove(0)
+      @may_act(objector, slot)
+    }
+    :overrule(slot) | :uphold(slot) => {
+      objector = @motions[slot].objectors.remove(0)
+      may = @may_act(:olga, slot) and objector is not :olga and @motions[slot].author is not :olga
+      if request is :uphold(_) { @motions[slot].standing = :rejected }
+      may
+    }
+    :follow(region, parts) => {
+      @teams.get_or_insert(region, Team { follows: parts }).follows = parts
+      true
+    }
+    :set_terms(region, hours_owed, readers_owed) => {
+      team = @teams.get(region) else return false
+      @teams[region] = Team { ..team, hours_owed, readers_owed }
+      true
+    }
+    :set_calendar(region, hours, has_monday_off) => {
+      team = @teams.get(region) else return false
+      @teams[region] = Team { ..team, hours, has_monday_off }
+      true
+    }
+    :seat(region, person) => {
+      edit team = @teams.get(region) else return false
+      team.members.add(person)
+      true
+    }
+    :unseat(region, person) => {
+      edit team = @teams.get(region) else return false
+      team.members.swap_remove(person)
+    }
+  }
+}
+
+fn Model.may_act(self, person: Person, slot: Slot) -> Bool {
+  @is_member(person) and @motions[slot].standing is :open
+}
+
+fn Model.revise(edit self, slot: Slot, change: Edit) -> Bool {
+  if change is :reword(part) and not @motions[slot].parts.has(part) and not @is_followed(part) {
+    return false
+  }
+
+  edit motion = @motions[slot]
+  if change is :reword(part) { motion.parts.add(part) }
+  if change is :drop(part) and not motion.parts.swap_remove(part) { return true }
+  motion.version += 1
+  for _, edit tally in motion.tallies {
+    is_affected = match change {
+      :retitle | :rewrite => true
+      :respace => false
+      :reword(part) | :drop(part) => tally.parts.has(part)
+    }
+
+    if is_affected { tally.restart() }
+  }
+
+  not motion.parts.is_empty()
+}
