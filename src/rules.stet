@@ -186,7 +186,7 @@ pub State is saved_state.Stored {
 
     none_stands = proposals.all_changes(before.proposals, (id, _, proposal) => {
       proposal?.status != :adopted
-        or objections.all().under(id).values().all(objection => objection.is_cleared())
+        or objections.all().under(id).all(row => row.value().is_cleared())
     })
 
     tx.guard_rule("nothing is adopted over an objection", none_stands)
