@@ -11,7 +11,7 @@ Each has been given an answer, which the owner may want to change.
 - **Does an author count as a reader?** No. A group with too few other members holds the proposal
   up until it has enough.
 - **Does the last reader get time to object after confirming?** No. If the hours are already over,
-  the proposal is adopted within a minute, so someone who disagrees should object first.
+  the proposal is adopted in about a minute, so someone who disagrees should object first.
 - **Who may change a group's calendar?** Any of its members, or a steward. They're trusted to tell
   the truth, since longer hours speed up that group's open reviews from then on.
 - **When does someone's silence count?** When the proposal can first be adopted, which is when the
@@ -25,7 +25,10 @@ Each has been given an answer, which the owner may want to change.
 3. Nothing is adopted over my objection, and only I or a recorded ruling can clear it.
 4. A substantive edit restarts the clock, and the count of readers, for the groups that it affects.
 5. Once a proposal is decided, its text and the record of who had seen it never change.
-6. My inbox puts first the proposals where my silence is about to count.
+6. My inbox has every open proposal by someone else that affects one of my groups, and puts first
+   those where my silence is about to count.
+7. Nobody counts as a group's reader unless they were in it, and confirmed it themselves.
+8. Only its author withdraws a proposal, and only an upheld objection rejects it.
 
 ## Other rules
 - A group that takes an interest in a part of an open proposal gets its full hours from then, even
@@ -33,7 +36,8 @@ Each has been given an answer, which the owner may want to change.
 - Dropping an interest or lowering a group's terms applies only to later proposals. Raising its
   terms applies to open ones too.
 - In a very large forum, new interests or terms take some seconds to reach every open proposal, and
-  count from when they reach it. None is adopted before they have.
+  count from when they reach it. None is adopted before they have. A change that's undone within
+  those seconds may not reach them all.
 - A change of calendar applies from when it's recorded. A holiday recorded afterward doesn't take
   back hours that were counted.
 - A reader counts for each affected group that they're in when they confirm, and still counts if

@@ -6,7 +6,7 @@ fair chance to read and object.
 Groups record their working hours, their holidays and the parts of the project that they follow. A
 proposal names its parts, and starts a clock for each group that follows one. That clock runs only
 while the group is at work, the forum is up and no objection stands. Once every group has had its
-hours and its confirmed readers, the proposal is adopted within a minute. NOTES.md has the rules,
+hours and its confirmed readers, the proposal is adopted in about a minute. NOTES.md has the rules,
 and the questions that SPEC.md leaves open.
 
 ## Running it
@@ -77,14 +77,40 @@ proposal, 100 objections to one by each member, and 64 KiB for a request.
 
 ## What's proved, and what's only tested
 
-| Rule | Proved | Checked on every change, or only tested |
-|-|-|-|
-| Full hours and readers | An adopted proposal has the hours and readers of every group in its review, and its author is never one of those readers. Posting or editing brings in every group that follows a named part, and no group is ever dropped or has its terms eased | That no affected group was missed is checked at each adoption. That a ready proposal does get adopted is tested |
-| Only a real chance counts | A group is never credited with more time than has passed, or with any of a gap of over five minutes in the forum's running. A clock gains no more than its group is credited, and nothing while it's paused | Which hours are working hours, across time zones, clock changes and holidays, is tested against a count of each minute |
-| Objections | A paused proposal isn't adopted, and an edit doesn't end a pause. On every route, a saved objection is cleared only by its author, or by a ruling in the name of a steward who is neither party | That every saved objection has been cleared is checked at each adoption. That each pauses its proposal until then is tested |
-| Edits | A change to the title, the text or a part's section leaves each group that it affects with no time and no readers | What counts as the same words, and that the route passes the edit on and leaves other groups alone, is tested |
-| A final record | On every route, a decided proposal, its versions and its readings never change, and only the member records their own reading | How they're shown is tested |
-| The inbox | Sorting loses nothing, and puts the items that are about to count first, soonest first | Which items those are, and their times, is tested |
+"On every route" means a rule in src/rules.stet that's proved of each route and background job,
+including any that's added later. The proofs take the store's word for what it saves.
 
-The tests also compare generated histories with a minute-by-minute model, try each route as each
-kind of caller, race requests, inject crashes and disk faults, and run the built server at its limits.
+| Rule | Proved on every route | Where the proof stops |
+|-|-|-|
+| Full hours | A proposal is adopted only with the hours and readers that are owed to each group in its review, and to each group that follows one of its parts. No group is dropped from a review, or has its terms eased | That a ready proposal does get adopted, and how soon, is tested |
+| Real readers | A new reader for a group is the caller, has a seat in that group, has a saved reading of the current version, and isn't the author | That only stewards give seats and set terms, and that only they or its members change a group, is checked on every change |
+| Only a real chance counts | A clock starts from nothing, gains no more than the time that has passed, and gains nothing while it's paused or in a gap of over five minutes. Unless the machine's date has been set back, it shows no more than has passed since the version that it started on was saved | Which hours are working hours, across time zones, clock changes, holidays and changes of calendar, is tested against a count of each minute |
+| Objections | A proposal is paused by exactly its saved objections that stand, and isn't adopted until each is cleared. One is cleared only by its author, or by a ruling in the name of a steward who is neither party | That a valid objection is accepted is tested |
+| Other endings | Only its author withdraws a proposal. It's rejected when an objection to it is upheld, and at no other time | That a valid withdrawal or ruling is accepted is tested |
+| Edits | Only its author adds a version. If the saved words of the title, the text or a part's section change, each group that's reviewing them has no time and no readers | That other groups are left alone, that only spacing is ignored, and that the saved words are the ones that were sent, is tested |
+| A final record | A decided proposal, its versions, its readings and its objections never change, and only the member records their own reading. Each counted reader has a reading | How they're shown is tested |
+
+The inbox is proved to list just the open proposals by others that one of the member's groups is
+reviewing. That includes each one that names a part which such a group follows, unless a change to
+the group is still on its way to it. An item is marked `paused` just when it is, and otherwise
+`about_to_count` at least until the member has read it. Those come first, soonest first. The times
+themselves, when an item becomes `counted`, and the route that sends the list, are only tested.
+
+Four facts are proved step by step from an empty forum: that the objections match, that readers have
+readings, that no open proposal misses a group, and that the hours fit the dates. Nothing checks
+them of all the rows that an earlier release saved, though each adoption checks its own objections
+and groups.
+
+The tests break each rule on purpose, and compare generated histories with two plain models: one of
+a single proposal over weeks, and one of the whole forum through its routes, with every inbox. They
+also try each route as each kind of caller, race requests, inject crashes and disk faults, and run
+the built server at its limits.
+
+Size is only tested. slow/crowd.stet gives 500 proposals 100 readers in each of 50 groups, changes
+the groups, and reads an inbox. It takes about two minutes, so the gate leaves it out:
+
+    stet build && stet build slow/crowd.stet --dev -o tmp/crowd
+    top=$PWD; cd "$(mktemp -d)"
+    PROGRAM=$top/tmp/main PORT=8090 URL=http://127.0.0.1:8090 $top/tmp/crowd 2> log
+
+No script waits the hour that it takes to adopt those, but each is adopted in a change of its own.
