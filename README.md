@@ -102,7 +102,7 @@ them of all the rows that an earlier release saved, though each adoption checks 
 and groups.
 
 The tests break each rule on purpose, and compare generated histories with two plain models: one of
-a single proposal over weeks, and one of the whole forum through its routes, with every inbox. They
+a single proposal over days, and one of the whole forum through its routes, with every inbox. They
 also try each route as each kind of caller, race requests, inject crashes and disk faults, and run
 the built server at its limits.
 
