@@ -118,6 +118,22 @@ test "nothing is adopted for hours that passed while the forum was down" {
   })
 }
 
+test "nothing is adopted while the server keeps crashing and coming back for a moment" {
+  with_forum(forum => {
+    path = propose(forum.ann, ["labs"])
+    _ = confirm(forum.bo, path)
+    for _ in 0..31 {
+      kill()
+      wait(4m)
+      start([])
+      wait(1s)
+    }
+
+    expect forum.status_of(path) == "open"
+    expect forum.bo.get(path).int_at("groups.london.minutes_counted") == 0
+  })
+}
+
 test "a group that takes an interest in an open proposal gets its full hours" {
   with_forum(forum => {
     path = propose(forum.ann, ["labs"])
