@@ -19,7 +19,14 @@ with scenarios
 
 type Minutes = Int where 1 <= it <= 70
 type DownHours = Int where 1 <= it <= 12
-type Step = send(Request) | read_by_all(Slot) | pass(Minutes) | outage(DownHours) | lose_power
+type DownMinutes = Int where 0 <= it <= 6
+
+type Step =
+  | send(Request)
+  | read_by_all(Slot)
+  | pass(Minutes)
+  | outage(DownHours)
+  | lose_power(DownMinutes)
 
 // What the clients remember of a proposal. `objections` has the paths of those that stand.
 data Posted { path: Text, wording: Wording, objections: List<Text> = [] }
@@ -43,19 +50,23 @@ fn Run.take_step(edit self, step: Step) {
     :pass(minutes) => for _ in 0..2 * minutes { @model.pass_half_minute() }
     :outage(hours) => {
       kill()
-      @model.now += 1h * hours + 30s
-
-      wait_until(@model.now - 300ms)
-      start([])
-      @model.pass_half_minute()
+      @restart_after(1h * hours)
     }
-    :lose_power => {
+    :lose_power(minutes) => {
       power_loss()
-      start([])
+      @restart_after(1m * minutes)
     }
   }
 
   wait_until(@model.now + 5s)
+}
+
+// The model counts none of the time since the last tick, however short the outage is.
+fn Run.restart_after(edit self, outage: Duration) {
+  @model.now += outage + 30s
+  wait_until(@model.now - 300ms)
+  start([])
+  @model.pass_half_minute()
 }
 
 // ## Requests
@@ -332,7 +343,7 @@ test "they agree on a history that has every kind of step" {
     :send(:edit_it(1, :retitle)),
     :send(:edit_it(2, :drop(:billing))),
     :send(:edit_it(2, :rewrite)),
-    :lose_power,
+    :lose_power(2),
     :send(:seat(:east, :cruz)),
     :read_by_all(0),
     :send(:unseat(:east, :bo)),
