@@ -45,8 +45,9 @@ Each has been given an answer, which the owner may want to change.
 - Any member may object, even from a group that isn't affected, and may object again after being
   overruled. An objection outlasts edits, and its author's leaving.
 - A group stays in the review when an edit removes its part, and its clock restarts.
-- The forum notes the time every minute. A gap of over five minutes, as from an outage, a full disk
-  or a change of the machine's date, isn't counted at all. A shorter one counts as usual.
+- The forum notes the time every minute. After a restart, however quick, nothing since the last note
+  is counted. Nor is a gap of over five minutes while the server runs, as from a full disk or a
+  change of the machine's date. A shorter one counts as usual.
 - Fetching a proposal doesn't confirm reading it, and confirming doesn't lower it in the inbox while
   its hours still run, except in a tie.
 - Accounts and groups can't be renamed or removed, since the record names them. To retire a group,

@@ -9,6 +9,7 @@ import server/config
 import server/http
 import server/jobs
 import server/members
+import server/rules
 import server/saved_state
 import ./accounts
 import ./group_routes
@@ -25,6 +26,7 @@ fn add_routes(edit router: http.Router<Text>) {
   objection_routes.add_routes(edit router)
   inbox.add_routes(edit router)
   router.health("/healthz", () => true)
+  router.background(() => database.change(rules.no_caller(), (state, tx) => state.come_up(tx.now)))
   router.background(
     () => jobs.every(database, "tick", timesheet.tick, (state, tx) => state.tick(tx.now))
   )

@@ -7,8 +7,18 @@ pub State is saved_state.Stored {
 
   fn rules(before: State, after: State, edit tx: Tx) {
     // A new table won't compile until it's listed here.
-    State { groups, seats, proposals, versions, readings, objections, timesheet, backlog: _ } =
-      after
+    State {
+      groups,
+      seats,
+      proposals,
+      versions,
+      readings,
+      objections,
+      timesheet,
+      backlog: _,
+      up: _,
+    } = after
+
     is_steward = tx.role >= steward_role
 
     stewards_set_terms =

@@ -54,6 +54,11 @@ pub BacklogIndexes is store.Indexes<Text, Waiting> {
   fn add_keys(edit self, _id: Text, _waiting: Waiting) { @due.add(Moment.epoch()) }
 }
 
+// The forum is up, so members can respond.
+pub data Up {}
+
+const up_key = "forum"
+
 pub type State {
   // By name.
   pub groups: store.Table<Text, Group> = store.Table(),
@@ -71,6 +76,8 @@ pub type State {
   pub readonly timesheet: Timesheet = Timesheet(),
   // By proposal id.
   pub readonly backlog: store.Table<Text, Waiting, store.InMemory, BacklogIndexes> = store.Table(),
+  // It has one row while the forum is up. That isn't saved, so no outage is too short to notice.
+  up: store.Table<Text, Up, store.Unsaved> = store.Table(),
 }
 
 pub State is store.Tables
@@ -95,7 +102,21 @@ pub fn State.wording(self, id: Str, version: Int) -> Wording {
 
 // Call this before changing a group or a proposal, so that the time until now is counted as things
 // stood.
-pub fn State.catch_up(edit self, now: Moment) { @timesheet.advance(@all_groups(), now) }
+pub fn State.catch_up(edit self, now: Moment) {
+  @timesheet.advance(@groups_that_can_respond(), now)
+}
+
+fn State.groups_that_can_respond(self) -> Map<Text, Group> {
+  if @is_up() { @all_groups() } else { Map() }
+}
+
+pub fn State.is_up(self) -> Bool { @up.has(up_key) }
+
+// Counts time from now on.
+pub fn State.come_up(edit self, now: Moment) {
+  @catch_up(now)
+  @up.put(up_key, Up {})
+}
 
 pub fn State.open_proposal_ids(self) -> List<Text> {
   claim every id: Text { result.has(id) == (@proposals.row(id)?.status == :open) }

@@ -9,8 +9,8 @@ import ./group { Group }
 // How often the server advances the timesheet when nothing else does.
 pub const tick = 1m
 
-// A longer gap means that the forum was down, or that the machine's date was changed. Either way
-// nobody had a chance to respond, so none of it is counted.
+// A longer gap means that the server was stuck or couldn't save, or that the machine's date was
+// changed. Either way nobody had a chance to respond, so none of it is counted.
 pub const longest_gap = 5m
 
 pub type Timesheet {
