@@ -1,4 +1,5 @@
 // Several members acting at once, and failures in the middle of their requests.
+import runtime
 import tasks
 import server/scenarios { Reply, TestClient, checkpoint, set_disk_fault, wait }
 import ./scenes { confirm, object_to, pass, propose, rule_on, with_forum, wording_json }
@@ -6,6 +7,8 @@ import ./scenes { confirm, object_to, pass, propose, rule_on, with_forum, wordin
 with scenarios
 
 const objection_json = `{"reason":"Our scales show pounds."}`
+
+fn long_objection_json() -> Text { objection_json.replace("Our", "Our".repeat(1_000)) }
 
 test "an objection that races with adoption either stops it or is refused" {
   with_forum(forum => {
@@ -91,6 +94,22 @@ test "hours in which a full disk refused objections aren't counted" {
     pass(10m)
     expect forum.status_of(path) == "open"
     pass(2h)
+    expect forum.status_of(path) == "adopted"
+  })
+}
+
+test "hours in which a lack of memory refused objections aren't counted" {
+  with_forum(forum => {
+    _ = forum.olga.put("/groups/london/terms", `{"working_hours":1,"min_readers":1}`)
+    path = propose(forum.ann, ["labs"])
+    _ = confirm(forum.bo, path)
+    runtime.simulate_memory_shortage(true)
+    expect forum.cruz.post("{path}/objections", long_objection_json()).status() == 507
+    pass(70m)
+    runtime.simulate_memory_shortage(false)
+    pass(10m)
+    expect forum.status_of(path) == "open"
+    pass(1h)
     expect forum.status_of(path) == "adopted"
   })
 }
