@@ -1,7 +1,7 @@
 // Several members acting at once, and failures in the middle of their requests.
 import runtime
 import tasks
-import server/scenarios { Reply, TestClient, checkpoint, set_disk_fault, wait }
+import server/scenarios { Reply, TestClient, checkpoint, kill, set_disk_fault, start, wait }
 import ./scenes { confirm, object_to, pass, propose, rule_on, with_forum, wording_json }
 
 with scenarios
@@ -111,5 +111,45 @@ test "hours in which a lack of memory refused objections aren't counted" {
     expect forum.status_of(path) == "open"
     pass(1h)
     expect forum.status_of(path) == "adopted"
+  })
+}
+
+type Trouble = stopped | full_disk | short_memory
+
+// Keeps the forum from taking objections for a while.
+fn suffer(trouble: Trouble, length: Duration) {
+  match trouble {
+    :stopped => {
+      kill()
+      pass(length)
+      start([])
+    }
+    :full_disk => {
+      set_disk_fault(:full)
+      pass(length)
+      set_disk_fault(:ok)
+    }
+    :short_memory => {
+      runtime.simulate_memory_shortage(true)
+      pass(length)
+      runtime.simulate_memory_shortage(false)
+    }
+  }
+}
+
+type BadMinutes = Int where 6 <= it <= 40
+type Troubles = List<(Trouble, BadMinutes)> where 1 <= it.size <= 4
+
+test "a clock shows only the time in which the forum took objections" (troubles: Troubles) {
+  with_forum(forum => {
+    path = propose(forum.ann, ["labs"])
+    for (trouble, minutes) in troubles {
+      suffer(trouble, 1m * minutes)
+      wait(10m)
+    }
+
+    // The forum looks once a minute, so it may be that late to see a trouble begin or end.
+    counted = forum.bo.get(path).int_at("groups.london.minutes_counted")
+    expect (counted - 10 * troubles.size).abs() <= troubles.size
   })
 }
