@@ -48,6 +48,8 @@ Each has been given an answer, which the owner may want to change.
 - The forum notes the time every minute. After a restart, however quick, nothing since the last note
   is counted. Nor is a gap of over five minutes while the server runs, as from a full disk or a
   change of the machine's date. A shorter one counts as usual.
+- Every clock stops within a minute of the server's memory being 70% full, since objections would
+  soon be refused. The log says so each minute, until there's room again.
 - Fetching a proposal doesn't confirm reading it, and confirming doesn't lower it in the inbox while
   its hours still run, except in a tie.
 - Accounts and groups can't be renamed or removed, since the record names them. To retire a group,

@@ -16,7 +16,8 @@ and the questions that SPEC.md leaves open.
 
 It listens on 127.0.0.1:8080 and saves to data/. `HOST`, `PORT` and `DATA` change those, and `HOSTS`
 lists the names that it answers to. Time zones are built in, so rebuild it when a country changes
-its clocks.
+its clocks. The whole record is kept in memory, so if the log says that the clocks are stopped, give
+it more with `STET_MEMORY`.
 
 In another shell, set up a group, post a proposal, and answer it:
 

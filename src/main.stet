@@ -9,7 +9,6 @@ import server/config
 import server/http
 import server/jobs
 import server/members
-import server/rules
 import server/saved_state
 import ./accounts
 import ./group_routes
@@ -18,6 +17,7 @@ import ./objection_routes
 import ./proposal_routes
 import ./state { database, owner_role, steward_role }
 import ./timesheet
+import ./uptime
 
 fn add_routes(edit router: http.Router<Text>) {
   accounts.add_routes(edit router)
@@ -26,7 +26,7 @@ fn add_routes(edit router: http.Router<Text>) {
   objection_routes.add_routes(edit router)
   inbox.add_routes(edit router)
   router.health("/healthz", () => true)
-  router.background(() => database.change(rules.no_caller(), (state, tx) => state.come_up(tx.now)))
+  router.background(uptime.watch)
   router.background(
     () => jobs.every(database, "tick", timesheet.tick, (state, tx) => state.tick(tx.now))
   )

@@ -170,7 +170,7 @@ test "a proposal is adopted in the same minute as in the model" (
   model.notice_groups()
 
   var real = Real { state: State(), wording: wording_of(["labs", "billing"]) }
-  real.state.come_up(moment(model.minute))
+  real.state.mark_up(true, moment(model.minute))
   for region, part in model.follows { real.follow(region, part) }
 
   real.state.proposals.put(

@@ -86,7 +86,7 @@ fn object(caller: SignedIn<Text>, request: Request, id: Str, new: NewObjection) 
       )
     }
 
-    // The clocks keep running while the store is nearly full, so objections have to get through.
+    // The clocks take up to a minute to stop when the store fills. This lets a short objection in.
     tx.allow_when_full()
     state.catch_up(tx.now)
     objection_id = tx.new_id()

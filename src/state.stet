@@ -112,10 +112,10 @@ fn State.groups_that_can_respond(self) -> Map<Text, Group> {
 
 pub fn State.is_up(self) -> Bool { @up.has(up_key) }
 
-// Counts time from now on.
-pub fn State.come_up(edit self, now: Moment) {
+// Starts or stops counting time.
+pub fn State.mark_up(edit self, is_up: Bool, now: Moment) {
   @catch_up(now)
-  @up.put(up_key, Up {})
+  if is_up { @up.put(up_key, Up {}) } else { @up.remove(up_key) }
 }
 
 pub fn State.open_proposal_ids(self) -> List<Text> {

@@ -9,7 +9,7 @@ import ./wording { Change }
 // Ann is in Nairobi, which follows billing. Bo has posted "p" about billing.
 fn forum() -> State {
   var state = State {}
-  state.come_up(Moment.epoch())
+  state.mark_up(true, Moment.epoch())
   state.groups.put("nairobi", group_of(["billing"]))
   state.seats.put(("nairobi", "ann"), Seat { member_name: "ann" })
   post(edit state, "p", "bo")
