@@ -148,6 +148,20 @@ test "a group that takes an interest in an open proposal gets its full hours" {
   })
 }
 
+test "a new group's hours begin once someone is in it" {
+  with_forum(forum => {
+    path = propose(forum.ann, ["labs"])
+    _ = confirm(forum.bo, path)
+    _ = forum.olga.post("/groups", group_json("accra", "labs"))
+    pass(3h)
+    _ = confirm(seated(forum.olga, "esi", "accra"), path)
+    pass(1h + 59m)
+    expect forum.status_of(path) == "open"
+    pass(2m)
+    expect forum.status_of(path) == "adopted"
+  })
+}
+
 test "a group that takes up another of a proposal's parts starts again" {
   with_forum(forum => {
     path = propose(forum.ann, ["labs", "billing"])
