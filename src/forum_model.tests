@@ -82,7 +82,10 @@ pub fn Model.is_at_work(self, region: Region, at: Duration) -> Bool {
 }
 
 pub fn Model.pass_half_minute(edit self) {
-  at_work = @teams.keys().filter(region => @is_at_work(region, @now))
+  at_work = @teams.keys().filter(region => {
+    @is_at_work(region, @now) and not @teams[region].members.is_empty()
+  })
+
   @now += 30s
   for edit motion in @motions {
     if motion.standing is not :open or not motion.objectors.is_empty() { continue }

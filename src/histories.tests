@@ -78,7 +78,7 @@ fn Run.send_to_both(edit self, request: Request) {
   var after = copy @model
   is_accepted = after.accepts(request)
   stops_a_clock = match request {
-    :object(_, _) | :withdraw(_) | :uphold(_) => true
+    :object(_, _) | :withdraw(_) | :uphold(_) | :unseat(_, _) => true
     :set_calendar(region, _, _) => is_accepted and not after.is_at_work(region, after.now)
     else => false
   }

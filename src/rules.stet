@@ -34,6 +34,7 @@ pub State is saved_state.Stored {
 
     is_caught_up = timesheet.at == tx.now
       or (groups.all_changes(before.groups, (_, _, _) => false)
+        and seats.all_changes(before.seats, (_, _, _) => false)
         and proposals.all_changes(before.proposals, (_, _, _) => false))
     kept_is_caught_up =
       tx.keeps_rule("time is counted before anything that it depends on changes", is_caught_up)
@@ -45,7 +46,14 @@ pub State is saved_state.Stored {
       tx.keeps_rule("no group is credited with more time than has passed", time_has_passed)
     proved require kept_time_has_passed
 
-    // With the last rule, this means that a clock never shows more than has passed since it
+    could_respond = timesheet == before.timesheet or after.credits_only_who_could_respond(before)
+    kept_could_respond = tx.keeps_rule(
+      "a group is credited only while it has a member and the forum is up",
+      could_respond,
+    )
+    proved require kept_could_respond
+
+    // With the rules on credit, this means that a clock never shows more than has passed since it
     // started.
     clocks_are_true = proposals.all_changes(before.proposals, (_, was, changed) => {
       proposal = changed else return true
@@ -289,6 +297,13 @@ fn State.credits_no_more_than_passed(self, before: State, now: Moment) -> Bool {
   passed = if 0s <= gap <= 5m { gap } else { 0s }
   @timesheet.at == now and @groups.all().keys().all(name => {
     0s <= @timesheet.worked(name) - before.timesheet.worked(name) <= passed
+  })
+}
+
+fn State.credits_only_who_could_respond(self, before: State) -> Bool {
+  @groups.all().keys().all(name => {
+    @timesheet.worked(name) == before.timesheet.worked(name)
+      or (before.up.has(up_key) and before.seats.count_under(name) > 0)
   })
 }
 

@@ -62,8 +62,9 @@ test "only a steward decides who is in a group" {
 test "time is counted before anything that it depends on changes" {
   var stale = forum()
   stale.catch_up(Moment.epoch() - 1m)
-  expect broken_by("sam", stale, drop_interests)
-    == "time is counted before anything that it depends on changes"
+  rule = "time is counted before anything that it depends on changes"
+  expect broken_by("sam", stale, drop_interests) == rule
+  expect broken_by("sam", stale, state => state.seats.remove(("nairobi", "ann"))) == rule
 }
 
 // Returns the forum a minute before the tests' changes are made, with Nairobi always at work.
@@ -91,6 +92,20 @@ test "no group is credited with more time than has passed" {
   expect broken_by("", was_down, state => {
     for moment in [now - 3m, now] { state.catch_up(moment) }
   }) == rule
+}
+
+test "a group is credited only while it has a member and the forum is up" {
+  var shut_out = busy_forum()
+  if each(true, false) {
+    shut_out.seats.remove(("nairobi", "ann"))
+  } else {
+    shut_out.mark_up(false, shut_out.timesheet.at)
+  }
+
+  now = Moment.epoch()
+  expect broken_by("", shut_out, state => state.catch_up(now)) == ""
+  expect broken_by("", shut_out, state => state.timesheet.advance(state.all_groups(), now))
+    == "a group is credited only while it has a member and the forum is up"
 }
 
 test "a clock starts from nothing, and only the timesheet moves it" {
