@@ -21,7 +21,7 @@ Each has been given an answer, which the owner may want to change.
 1. Nothing is adopted until every affected group has had its full working hours and its minimum
    number of readers.
 2. Only a real chance to respond is counted: never our nights or holidays, nor time when the
-   proposal was paused or the forum was down.
+   proposal was paused, the forum was down or our group had no members.
 3. Nothing is adopted over my objection, and only I or a recorded ruling can clear it.
 4. A substantive edit restarts the clock, and the count of readers, for the groups that it affects.
 5. Once a proposal is decided, its text and the record of who had seen it never change.
@@ -40,6 +40,8 @@ Each has been given an answer, which the owner may want to change.
   those seconds may not reach them all.
 - A change of calendar applies from when it's recorded. A holiday recorded afterward doesn't take
   back hours that were counted.
+- A group with no members gains no time, so it holds up the proposals that it's reviewing until
+  someone is seated. The times that are shown for it suppose that someone is seated now.
 - A reader counts for each affected group that they're in when they confirm, and still counts if
   they later leave it.
 - Any member may object, even from a group that isn't affected, and may object again after being

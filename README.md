@@ -5,9 +5,9 @@ fair chance to read and object.
 
 Groups record their working hours, their holidays and the parts of the project that they follow. A
 proposal names its parts, and starts a clock for each group that follows one. That clock runs only
-while the group is at work, the forum is up and no objection stands. Once every group has had its
-hours and its confirmed readers, the proposal is adopted in about a minute. NOTES.md has the rules,
-and the questions that SPEC.md leaves open.
+while the group has a member and is at work, the forum is up and no objection stands. Once every
+group has had its hours and its confirmed readers, the proposal is adopted in about a minute.
+NOTES.md has the rules, and the questions that SPEC.md leaves open.
 
 ## Running it
 

@@ -120,6 +120,7 @@ fn add_member(caller: Staff<Text>, request: Request, group: Str, name: Str) -> R
   database.write(request, caller, (state, tx) => {
     account = error.found(tx.members.by_name(name))
     if not state.groups.has(group) { fail error.not_found() }
+    state.catch_up(tx.now)
     state.seats.put((group, account.id), Seat { member_name: account.name })
     http.empty(204)
   })
@@ -129,6 +130,7 @@ fn remove_member(caller: Staff<Text>, request: Request, group: Str, name: Str) -
   database.write(request, caller, (state, tx) => {
     account = error.found(tx.members.by_name(name))
     if not state.seats.has((group, account.id)) { fail error.not_found() }
+    state.catch_up(tx.now)
     state.seats.remove((group, account.id))
     http.empty(204)
   })

@@ -108,6 +108,7 @@ test "working time is counted only while the forum is up" {
   with_server(() => {
     olga = log_in("olga")
     _ = olga.post("/groups", group_json("london", "labs"))
+    _ = seated(olga, "ann", "london")
     pass(61m)
     expect minutes_worked(olga, "london") == 60
 
@@ -123,6 +124,7 @@ test "a wrong date on the machine neither adds time nor stops the count for good
   with_server(() => {
     olga = log_in("olga")
     _ = olga.post("/groups", group_json("london", "labs"))
+    _ = seated(olga, "ann", "london")
     for jump in [24h * 7, -24h * 7] {
       move_clock(jump)
       wait(5m)
@@ -136,6 +138,7 @@ test "a new calendar applies from when it's recorded" {
   with_server(() => {
     olga = log_in("olga")
     _ = olga.post("/groups", group_json("lima", "labs", zone: "America/Lima"))
+    _ = seated(olga, "cruz", "lima")
     pass(1h)
     _ = olga.put("/groups/lima/calendar", json.encode(office_hours("UTC")))
     expect minutes_worked(olga, "lima") == 0

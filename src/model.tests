@@ -2,7 +2,7 @@
 // plainest way: it gives each group a counter, and adds to it a minute at a time.
 import ./proposal { Proposal }
 import ./samples { at, group_of, signed, wording_of }
-import ./state { State }
+import ./state { Seat, State }
 import ./wording { Wording }
 
 // Each keeps office hours, and is owed two of them.
@@ -171,7 +171,10 @@ test "a proposal is adopted in the same minute as in the model" (
 
   var real = Real { state: State(), wording: wording_of(["labs", "billing"]) }
   real.state.mark_up(true, moment(model.minute))
-  for region, part in model.follows { real.follow(region, part) }
+  for region, part in model.follows {
+    real.follow(region, part)
+    real.state.seats.put((region.name, "ann"), Seat { member_name: "ann" })
+  }
 
   real.state.proposals.put(
     "p",

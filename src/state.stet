@@ -100,14 +100,16 @@ pub fn State.wording(self, id: Str, version: Int) -> Wording {
   @versions.get((id, version))?.wording else panic("each version of a proposal is saved")
 }
 
-// Call this before changing a group or a proposal, so that the time until now is counted as things
-// stood.
+// Call this before changing a group, a seat or a proposal, so that the time until now is counted as
+// things stood.
 pub fn State.catch_up(edit self, now: Moment) {
   @timesheet.advance(@groups_that_can_respond(), now)
 }
 
 fn State.groups_that_can_respond(self) -> Map<Text, Group> {
-  if @is_up() { @all_groups() } else { Map() }
+  claim every name, _ in result { @is_up() and @seats.count_under(name) > 0 }
+
+  @all_groups().filter((name, _) => @is_up() and @seats.count_under(name) > 0)
 }
 
 pub fn State.is_up(self) -> Bool { @up.has(up_key) }

@@ -1,4 +1,4 @@
-// Counts the working time that each group has had while the forum was up.
+// Counts the working time that each group has had while it could respond.
 //
 // The totals only grow, like an odometer's, and a proposal's clocks are differences between two
 // readings. So a change of calendar applies from then on, and can't rewrite what was counted.
@@ -35,6 +35,7 @@ pub fn Timesheet.advance(edit self, groups: Map<Text, Group>, now: Moment) {
     }
   }
 
+  claim every name: Text { groups.has(name) or @worked(name) == (old self).worked(name) }
   claim @at == now
 
   since = replace(edit @at, now)
@@ -43,7 +44,7 @@ pub fn Timesheet.advance(edit self, groups: Map<Text, Group>, now: Moment) {
   for name, group in groups {
     invariant every other: Text {
       credit = @worked(other) - (old self).worked(other)
-      0s <= credit <= if _rest.has(other) { 0s } else { now - since }
+      0s <= credit <= if _rest.has(other) or not groups.has(other) { 0s } else { now - since }
     }
 
     @totals[name] = @worked(name) + Schedule(group.calendar).working_time(since, now)
