@@ -249,6 +249,19 @@ test "a last-minute edit has to be read again, and gets the full hours" {
   })
 }
 
+test "an edit that only changes a line's indentation has to be read again" {
+  with_forum(forum => {
+    was = wording_json(["labs"]).replace("Doses go in mg.", `if is_safe:\n  log()\n  dispense()`)
+    path = "/proposals/{forum.ann.post("/proposals", was).text_at("id")}"
+    _ = confirm(forum.bo, path)
+    pass(1h + 59m)
+    expect forum.ann.put(path, was.replace("  dispense", "dispense")).int_at("version") == 2
+    pass(2m)
+    expect forum.status_of(path) == "open"
+    expect forum.bo.get(path).json_at("groups.london.readers") == "[]"
+  })
+}
+
 test "an edit that adds a part brings in its groups, and clears no objection" {
   with_forum(forum => {
     path = propose(forum.ann, ["labs"])
