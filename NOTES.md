@@ -6,8 +6,9 @@ Each has been given an answer, which the owner may want to change.
 - **Whose is "its author"?** The objection's. A proposal's author can't clear an objection to it.
 - **Who makes a ruling?** A steward who wrote neither the proposal nor the objection. So a forum
   needs a second steward before it can rule on the first one's proposals.
-- **What is a substantive edit?** Any change to the words, even a corrected typo. Only a change of
-  spacing isn't. If authors could call an edit minor, they could slip a change past its readers.
+- **What is a substantive edit?** Any change that can be seen, even a corrected typo or a rewrapped
+  line. Only blanks at the end of a line or of the text are ignored. If authors could call an edit
+  minor, they could slip a change past its readers.
 - **Does an author count as a reader?** No. A group with too few other members holds the proposal
   up until it has enough.
 - **Does the last reader get time to object after confirming?** No. If the hours are already over,

@@ -209,7 +209,8 @@ test "an edit restarts the clocks and readers of just the groups that it affects
     (`,"billing":"Change billing."`, "", ["lima"]),
     ("in mg", "in g", ["lima", "london"]),
     ("metric", "imperial", ["lima", "london"]),
-    ("go in", "go  in", List<Text>()),
+    ("go in", "go  in", ["lima", "london"]),
+    ("in mg.", "in mg. ", List<Text>()),
   )
   with_forum(forum => {
     _ = forum.olga.put("/groups/lima/calendar", json.encode(office_hours("UTC")))

@@ -349,7 +349,10 @@ fn says_the_same(was: Wording, now: Wording, parts: Set<Text>) -> Bool {
     and parts.all(part => section_reads_alike(was, now, part))
 }
 
-fn reads_alike(was: Str, now: Str) -> Bool { was.words().list() == now.words().list() }
+fn reads_alike(was: Str, now: Str) -> Bool {
+  was.trim_end().lines().map(line => line.trim_end())
+    == now.trim_end().lines().map(line => line.trim_end())
+}
 
 fn section_reads_alike(was: Wording, now: Wording, part: Str) -> Bool {
   match (was.parts.get(part), now.parts.get(part)) {

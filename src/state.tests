@@ -165,6 +165,7 @@ test "a group starts again when the words that it's reviewing change" {
   edited = each(
     Wording { ..was, title: "Use any units" },
     Wording { ..was, text: "Doses go in g." },
+    Wording { ..was, text: "  Doses go in mg." },
     Wording { ..was, parts: Map.of_pairs([("billing", "Drop billing.")]) },
     wording_of(["labs"]),
   )
@@ -184,7 +185,7 @@ test "a group starts again when the words that it's reviewing change" {
     == ""
   expect broken_by("bo", begun, state => revise(edit state, edited, parts, no_change)) == rule
 
-  respaced = Wording { ..was, text: "Doses  go in mg." }
+  respaced = Wording { ..was, text: "Doses go in mg. " }
   expect broken_by("bo", begun, state => revise(edit state, respaced, was.part_names(), no_change))
     == ""
 }

@@ -25,10 +25,11 @@ pub fn Wording.part_names(self) -> Set<Text> {
 pub data Change { is_general: Bool, parts: Set<Text> }
 
 pub fn Wording.change_to(self, new: Wording) -> Change {
-  claim result.is_general == (not same_words(@title, new.title) or not same_words(@text, new.text))
+  claim result.is_general
+    == (not looks_the_same(@title, new.title) or not looks_the_same(@text, new.text))
   claim every name: Text {
     result.parts.has(name) == match (@parts.get(name), new.parts.get(name)) {
-      (some(was), some(text)) => not same_words(was, text)
+      (some(was), some(text)) => not looks_the_same(was, text)
       (none, none) => false
       else => true
     }
@@ -37,11 +38,17 @@ pub fn Wording.change_to(self, new: Wording) -> Change {
   parts = @part_names().union(new.part_names()).filter(name => {
     not (@parts.get(name) is some(was)
       and new.parts.get(name) is some(text)
-      and same_words(was, text))
+      and looks_the_same(was, text))
   })
 
-  Change { is_general: not same_words(@title, new.title) or not same_words(@text, new.text), parts }
+  Change {
+    is_general: not looks_the_same(@title, new.title) or not looks_the_same(@text, new.text),
+    parts,
+  }
 }
 
-// Only spacing is ignored, since a comma or a capital letter can change a dose.
-fn same_words(a: Str, b: Str) -> Bool { a.words().list() == b.words().list() }
+// Only blanks at the end of a line or of the text are ignored. A comma or a capital letter can
+// change a dose, and spacing can change what code does or which column a number is in.
+fn looks_the_same(a: Str, b: Str) -> Bool { trimmed_lines(a) == trimmed_lines(b) }
+
+fn trimmed_lines(text: Str) -> List<Str> { text.trim_end().lines().map(line => line.trim_end()) }

@@ -5,8 +5,9 @@ fn is_substantive(was: Str, now: Str) -> Bool {
   Wording { ..wording, text: was }.change_to(Wording { ..wording, text: now }).is_general
 }
 
-test "only spacing isn't substantive" {
-  expect not is_substantive("Give 10 mg.", " Give\t10\r\n\r\nmg.\n")
+test "only blanks at the end of a line aren't substantive" {
+  expect not is_substantive("Give 10 mg.\nWait.", "Give 10 mg. \t\r\nWait.\r\n\r\n")
+  expect is_substantive("Give 10 mg.", " Give\t10\r\n\r\nmg.\n")
   expect is_substantive("Give 10 mg.", each("Give 1 0 mg.", "Give 10 Mg.", "Give 1.0 mg.", ""))
 }
 
