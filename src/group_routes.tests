@@ -57,6 +57,15 @@ test "an account can use the forum only while it has a seat" {
   })
 }
 
+fn join_as(name: Str) -> scenarios.Reply {
+  anonymous()
+    .post("/join", json.object().put("name", name).put("password", "my own words").finish())
+}
+
+test "an email address isn't taken as a name, since no steward could seat it" {
+  with_server(() => { expect join_as("ann@clinic.example").status() == 400 })
+}
+
 test "a group records its own interests, and a steward sets its terms" {
   with_server(() => {
     olga = log_in("olga")
