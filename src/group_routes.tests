@@ -66,6 +66,25 @@ test "an email address isn't taken as a name, since no steward could seat it" {
   with_server(() => { expect join_as("ann@clinic.example").status() == 400 })
 }
 
+test "whoever can join can be seated and unseated" {
+  with_server(() => {
+    olga = log_in("olga")
+    _ = olga.post("/groups", group_json("nairobi", "billing"))
+    var marks: List<Text> = ["é", "李", "%41", "@b.example"]
+    for byte in 32..127 { marks.push("{Char(u8(byte))}") }
+
+    var joined = 0
+    for name in marks.flat_map(mark => ["{mark}a", "b{mark}c", "d{mark}"]) {
+      if join_as(name).status() >= 400 { continue }
+      joined += 1
+      seat = "/groups/nairobi/members/{name.percent_encode()}"
+      expect olga.put(seat, "").status() == 204 and olga.delete(seat).status() == 204
+    }
+
+    expect joined > 100
+  })
+}
+
 test "a group records its own interests, and a steward sets its terms" {
   with_server(() => {
     olga = log_in("olga")
