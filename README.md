@@ -46,7 +46,7 @@ whom a steward has put in a group. The owner is a steward, and appoints the othe
 
 | Route | Who | What it does |
 |-|-|-|
-| `POST /join`, `/login`, `/logout` | Anyone | The first two take `name` and `password`, and return a `token` |
+| `POST /join`, `/login`, `/logout` | Anyone | The first two take `name` and `password`, and return a `token`. A name can't have an `@` |
 | `PUT`, `DELETE /stewards/:name` | The owner | Appoints or dismisses a steward |
 | `POST /groups` | A steward | Creates a group, as above |
 | `PUT`, `DELETE /groups/:group/members/:name` | A steward | Adds or removes a member |

@@ -1,5 +1,6 @@
 // Accounts, and appointing stewards.
 import error
+import server/account
 import server/http { Anyone, NoLimit, Request, Response, SignedIn, Staff }
 import server/members
 import server/verbs { Verbs }
@@ -19,6 +20,11 @@ pub fn add_routes(edit router: http.Router<Text>) {
 
 // server/members limits the rate of these two itself.
 fn join(_: Anyone<NoLimit>, request: Request) -> Response {
+  // The library takes such a name for an email address, and won't find it until that's confirmed.
+  if account.text_in(request, "name").has('@') {
+    fail error.bad_request("a name can't have an @", code: "bad_name")
+  }
+
   members.sign_up_by_name(request, database)
 }
 
@@ -44,8 +50,8 @@ fn set_role(caller: Staff<Text>, request: Request, name: Str, role: Int) -> Resp
   }
 
   database.write(request, caller, (_, tx) => {
-    account = error.found(tx.members.by_name(name))
-    members.set_role(edit tx, account.id, role, members.as_staff(caller), database)
+    member = error.found(tx.members.by_name(name))
+    members.set_role(edit tx, member.id, role, members.as_staff(caller), database)
     http.empty(204)
   })
 }
