@@ -57,6 +57,16 @@ test "an author has at most 25 open proposals, and the forum 500" {
   })
 }
 
+test "withdrawing proposals doesn't let an author post without end" {
+  with_forum(forum => {
+    for _ in 0..200 {
+      expect forum.ann.post("{propose(forum.ann, ["labs"])}/withdrawal", "").status() == 200
+    }
+
+    expect forum.ann.post("/proposals", wording_json(["labs"])).status() == 429
+  })
+}
+
 test "nothing is adopted while one region is asleep, and then it shows who had seen it" {
   with_forum(forum => {
     path = propose(forum.ann, ["labs", "billing"])
