@@ -1,0 +1,53 @@
+// One member saves the longest texts as fast as they can, in each way that there is.
+import json
+import server/scenarios { TestClient, wait }
+import ./scenes { object_to, propose, seated, with_forum, wording_json }
+
+with scenarios
+
+type Flood = posts | edits | objections
+
+const max_daily_bytes = 20_000_000
+
+fn long_wording(i: Int) -> Text { wording_json(["labs"]).replace("mg", "{i}".pad_end(64_000)) }
+
+// Returns how many bytes were accepted before one was refused, or before there were far too many.
+fn flood(member: TestClient, kind: Flood) -> Int {
+  long_objection = json.object().put("reason", "🩺".repeat(4_000)).finish()
+  var sent = 0, count = 0, path = ""
+  while sent <= max_daily_bytes {
+    // A fresh proposal gets round the limits on each one.
+    if kind is not :posts and count % 99 == 0 { path = propose(member, ["labs"]) }
+    body = if kind is :objections { long_objection } else { long_wording(count) }
+    reply = match kind {
+      :posts => member.post("/proposals", body)
+      :edits => member.put(path, body)
+      :objections => member.post("{path}/objections", body)
+    }
+
+    if reply.status() >= 400 {
+      expect reply.status() == 429
+      break
+    }
+
+    if kind is :posts {
+      _ = member.post("/proposals/{reply.text_at("id")}/withdrawal", "")
+    }
+
+    sent += body.size
+    count += 1
+  }
+
+  sent
+}
+
+test "a member adds only so much in a day, and holds up nobody else" {
+  set_time_limit(120s)
+  with_forum(forum => {
+    expect 10_000_000 < flood(forum.ann, each(Flood.all)) <= max_daily_bytes
+    _ = object_to(forum.cruz, propose(forum.bo, ["labs"]))
+
+    wait(25h)
+    _ = object_to(forum.ann, propose(forum.ann, ["labs"]))
+  })
+}
