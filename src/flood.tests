@@ -11,14 +11,15 @@ const max_daily_bytes = 20_000_000
 
 fn long_wording(i: Int) -> Text { wording_json(["labs"]).replace("mg", "{i}".pad_end(64_000)) }
 
+fn long_objection() -> Text { json.object().put("reason", "🩺".repeat(4_000)).finish() }
+
 // Returns how many bytes were accepted before one was refused, or before there were far too many.
 fn flood(member: TestClient, kind: Flood) -> Int {
-  long_objection = json.object().put("reason", "🩺".repeat(4_000)).finish()
   var sent = 0, count = 0, path = ""
   while sent <= max_daily_bytes {
     // A fresh proposal gets round the limits on each one.
-    if kind is not :posts and count % 99 == 0 { path = propose(member, ["labs"]) }
-    body = if kind is :objections { long_objection } else { long_wording(count) }
+    if kind is not :posts and count % 90 == 0 { path = propose(member, ["labs"]) }
+    body = if kind is :objections { long_objection() } else { long_wording(count) }
     reply = match kind {
       :posts => member.post("/proposals", body)
       :edits => member.put(path, body)
@@ -45,9 +46,11 @@ test "a member adds only so much in a day, and holds up nobody else" {
   set_time_limit(120s)
   with_forum(forum => {
     expect 10_000_000 < flood(forum.ann, each(Flood.all)) <= max_daily_bytes
-    _ = object_to(forum.cruz, propose(forum.bo, ["labs"]))
+    path = propose(forum.bo, ["labs"])
+    for member in [forum.cruz, forum.ann] { _ = object_to(member, path) }  // It's a short one.
 
     wait(25h)
-    _ = object_to(forum.ann, propose(forum.ann, ["labs"]))
+    own = propose(forum.ann, ["labs"])
+    expect forum.ann.post("{own}/objections", long_objection()).status() == 201
   })
 }

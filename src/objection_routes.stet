@@ -2,6 +2,7 @@
 import error
 import json { Json }
 import server/http { Created, Reply, Request, Response, SignedIn, Staff }
+import server/rate
 import server/verbs { Verbs }
 import ./access
 import ./objection { Decision, Objection, Reason, Ruling }
@@ -9,6 +10,11 @@ import ./state { State, database }
 
 // This is for each member, so that nobody can use up someone else's right to object.
 const max_objections_per_proposal = 100
+
+// Every objection is kept for good, so this stops one member from filling the store. A short one
+// is left out, since the clocks would run on while it was refused.
+const daily_long_objections = rate.Rate { name: "long_objections", n: 1_000, per: 24h }
+const max_short_bytes = 500
 
 pub fn add_routes(edit router: http.Router<Text>) {
   router.read("GET /proposals/:id/objections", list)
@@ -76,6 +82,10 @@ fn list(caller: SignedIn<Text>, request: Request, id: Str, wanted: Wanted) -> Ob
 data NewObjection is Json { reason: Reason }
 
 fn object(caller: SignedIn<Text>, request: Request, id: Str, new: NewObjection) -> Response {
+  if new.reason.size > max_short_bytes and not rate.spend(daily_long_objections, caller.id, 1) {
+    fail error.new(429, "for now, keep your reason to {max_short_bytes} bytes", code: "too_many")
+  }
+
   database.write(request, caller, (state, tx) => {
     by = access.writer(state, tx).sign(tx)
     var proposal = error.found(state.proposals.get(id))

@@ -2,6 +2,7 @@
 import error
 import json { Json }
 import server/http { Created, Reply, Request, Response, SignedIn }
+import server/rate
 import server/verbs { Verbs }
 import ./access
 import ./proposal { Proposal, Status }
@@ -12,6 +13,9 @@ import ./wording { Wording }
 const max_open = 500
 const max_open_per_author = 25
 const max_versions = 100
+
+// Every version is kept for good, so this stops one author from filling the store.
+const daily_versions = rate.Rate { name: "versions", n: 200, per: 24h }
 
 pub fn add_routes(edit router: http.Router<Text>) {
   router.read("GET /proposals", list)
@@ -47,6 +51,7 @@ fn show(caller: SignedIn<Text>, request: Request, id: Str) -> ProposalView {
 }
 
 fn post(caller: SignedIn<Text>, request: Request, wording: Wording) -> Response {
+  rate.enforce(daily_versions, caller.id)
   database.write(request, caller, (state, tx) => {
     author = access.writer(state, tx).sign(tx)
     check_room(state, author.id)
@@ -62,6 +67,7 @@ fn post(caller: SignedIn<Text>, request: Request, wording: Wording) -> Response 
 }
 
 fn revise(caller: SignedIn<Text>, request: Request, id: Str, wording: Wording) -> Response {
+  rate.enforce(daily_versions, caller.id)
   database.write(request, caller, (state, tx) => {
     member = access.writer(state, tx)
     var proposal = error.found(state.proposals.get(id))
