@@ -85,6 +85,20 @@ pub State is saved_state.Stored {
       tx.keeps_rule("every affected group is heard before adoption", adopted_fairly)
     proved require kept_adopted_fairly
 
+    reviews_are_kept = proposals.all_changes(before.proposals, (_, was, changed) => {
+      earlier = was else return true
+      proposal = changed else return true
+      earlier.reviews.all((name, had) => {
+        proposal.reviews.get(name) is some(review)
+          and review.terms.working_hours >= had.terms.working_hours
+          and review.terms.min_readers >= had.terms.min_readers
+      })
+    })
+
+    kept_reviews_are_kept =
+      tx.keeps_rule("no group is dropped from a review, or has its terms eased", reviews_are_kept)
+    proved require kept_reviews_are_kept
+
     decisions_are_final = proposals.all_changes(before.proposals, (_, was, proposal) => {
       proposal is not none and (was is none or was?.status == :open)
     })

@@ -237,6 +237,17 @@ test "every affected group is heard before adoption" {
   }) == "every affected group is heard before adoption"
 }
 
+test "no group is dropped from a review, or has its terms eased" {
+  var changed = forum()
+  changed.groups.put("nairobi", each(group_of([]), group_of(["billing"], hours: 1)))
+
+  // This builds the proposal again from the groups as they are now.
+  expect broken_by("sam", changed, state => {
+    proposal = Proposal(signed("bo"), Set.of(["billing"]), state.all_groups(), state.timesheet)
+    state.proposals.put("p", proposal)
+  }) == "no group is dropped from a review, or has its terms eased"
+}
+
 test "a proposal is never removed, or changed once it's decided" {
   rule = "a proposal is never removed, or changed once it's decided"
   expect broken_by("sam", forum(), state => state.proposals.remove("p")) == rule
