@@ -56,15 +56,7 @@ pub State is saved_state.Stored {
     // With the rules on credit, this means that a clock never shows more than has passed since it
     // started.
     clocks_are_true = proposals.all_changes(before.proposals, (_, was, changed) => {
-      proposal = changed else return true
-      proposal.reviews.all((name, review) => {
-        time_had = proposal.time_had(name, timesheet)
-        (time_had == 0s and review.readers.is_empty())
-          or (was is some(earlier)
-            and earlier.reviews.get(name) is some(had)
-            and had.parts == review.parts
-            and earlier.time_had(name, timesheet) == time_had)
-      })
+      changed is not some(proposal) or has_true_clocks(was, proposal, timesheet)
     })
 
     kept_clocks_are_true =
@@ -318,6 +310,18 @@ fn State.credits_only_who_could_respond(self, before: State) -> Bool {
   @groups.all().keys().all(name => {
     @timesheet.worked(name) == before.timesheet.worked(name)
       or (before.up.has(up_key) and before.seats.count_under(name) > 0)
+  })
+}
+
+// Whether each group has either nothing yet, or the parts and the time that it had before.
+fn has_true_clocks(was: Proposal?, proposal: Proposal, sheet: Timesheet) -> Bool {
+  proposal.reviews.all((name, review) => {
+    time_had = proposal.time_had(name, sheet)
+    (time_had == 0s and review.readers.is_empty())
+      or (was is some(earlier)
+        and earlier.reviews.get(name) is some(had)
+        and had.parts == review.parts
+        and earlier.time_had(name, sheet) == time_had)
   })
 }
 

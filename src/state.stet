@@ -139,6 +139,12 @@ pub fn State.save_group(
   max_entries: Int = batch_entries,
 ) {
   claim @only_took_in_groups(old self)
+  claim every id: Text {
+    if @proposals.row(id) is some(proposal) {
+      has_true_clocks((old @proposals).row(id), proposal, @timesheet)
+    }
+  }
+
   claim if (old self).no_group_is_missed() { @no_group_is_missed() }
   claim if (old self).hours_fit_the_dates() and old @timesheet.at <= now { @hours_fit_the_dates() }
 
