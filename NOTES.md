@@ -14,7 +14,11 @@ Each has been given an answer, which the owner may want to change.
 - **Does the last reader get time to object after confirming?** No. If the hours are already over,
   the proposal is adopted in about a minute, so someone who disagrees should object first.
 - **Who may change a group's calendar?** Any of its members, or a steward. They're trusted to tell
-  the truth, since longer hours speed up that group's open reviews from then on.
+  the truth, since longer hours speed up that group's open reviews from then on. An author can use
+  that to have their own group's night counted, and no record of the change is kept.
+- **Who may drop a group's interest?** The same people. If another group follows the part, an author
+  can drop it, post, and take it up again after adoption, and their own group never sees the
+  proposal.
 - **When does someone's silence count?** When the proposal can first be adopted, which is when the
   last affected group's hours end, since anyone can object until then.
 
