@@ -110,7 +110,7 @@ also try each route as each kind of caller, race requests, inject crashes and di
 the built server at its limits.
 
 Size is only tested. slow/crowd.stet gives 500 proposals 100 readers in each of 50 groups, changes
-the groups, and reads an inbox. It takes about two minutes, so the gate leaves it out:
+the groups, and reads an inbox. It takes two to seven minutes, so the gate leaves it out:
 
     stet build && stet build slow/crowd.stet --dev -o tmp/crowd
     top=$PWD; cd "$(mktemp -d)"
