@@ -1,7 +1,7 @@
 // Steps for the tests that run the real server on a simulated network, disk and clock. Each scene
 // begins just after 09:00 UTC on Monday 2027-03-01.
 import json
-import server/scenarios { Reply, TestClient, anonymous, as_user, wait }
+import server/scenarios { Reply, TestClient, anonymous, as_user, move_clock, wait }
 import ./main
 import ./samples { office_hours }
 
@@ -57,6 +57,24 @@ pub fn with_forum(scene: fn(Forum)) {
     expect olga.post("/groups", group_json("lima", "billing", zone: "America/Lima")).status() == 201
     (ann, bo) = (seated(olga, "ann", "london"), seated(olga, "bo", "london"))
     scene(Forum { olga, ann, bo, cruz: seated(olga, "cruz", "lima") })
+  })
+}
+
+pub const nairobi_calendar = `{"zone":"Africa/Nairobi","hours":[{"days":["mon","tue","wed","thu","fri"],"from":"09:00","to":"17:00"}],"holidays":[{"first":"2027-02-15","last":"2027-02-16"},{"first":"2027-03-10","last":"2027-03-12"}]}`
+
+// Here Ann, Bo and Cruz are all in Nairobi, which follows labs and is owed two working hours. The
+// scene begins at 09:00 on Monday there.
+pub fn with_nairobi(readers: Int = 1, scene: fn(Forum)) {
+  with_server(() => {
+    move_clock(-3h)
+    olga = log_in("olga")
+    expect olga.post(
+      "/groups",
+      group_json("nairobi", "labs", readers: readers)
+        .replace(json.encode(office_hours("UTC")), nairobi_calendar),
+    ).json_at("calendar") == nairobi_calendar
+    (ann, bo) = (seated(olga, "ann", "nairobi"), seated(olga, "bo", "nairobi"))
+    scene(Forum { olga, ann, bo, cruz: seated(olga, "cruz", "nairobi") })
   })
 }
 
