@@ -3,6 +3,7 @@ import json { Json }
 import time
 import tzdata
 import zone
+import ./span { Span, covers }
 
 pub type Weekday = mon | tue | wed | thu | fri | sat | sun
 
@@ -31,6 +32,35 @@ fn since_midnight(text: Str) -> Duration? {
   if text == "24:00" { return 24h }
   if text.size != 5 { return none }
   Duration.from_ms((try time.TimeOfDay.parse("{text}:00")).ms_since_midnight())
+}
+
+fn minute_of(time: ClockTime) -> Int {
+  (since_midnight(time) else panic("a ClockTime can be read")) / 1m
+}
+
+// Whether every minute of its weekly hours is one of the other's.
+pub fn Calendar.works_within(self, other: Calendar) -> Bool {
+  Weekday.all.all(day => covers(other.minutes_on(day), @minutes_on(day)))
+}
+
+fn Calendar.minutes_on(self, day: Weekday) -> List<Span> {
+  @hours
+    .filter(shift => shift.days.has(day))
+    .map(shift => Span { from: minute_of(shift.from), to: minute_of(shift.to) })
+}
+
+// Whether each of the other's days off is one here too, from today on by the other's own date.
+pub fn Calendar.keeps_holidays_of(self, other: Calendar, now: Moment) -> Bool {
+  clocks = tzdata.load(other.zone) else panic("a ZoneName names a zone")
+  today = clocks.to_local(now).date
+  covers(@days_off_from(today), other.days_off_from(today))
+}
+
+fn Calendar.days_off_from(self, today: time.Date) -> List<Span> {
+  @holidays.map(holiday => Span {
+    from: max(holiday.first.day_number(), today.day_number()),
+    to: Int(holiday.last.day_number()) + 1,
+  })
 }
 
 // A shift on one day, measured from midnight.

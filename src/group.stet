@@ -25,3 +25,20 @@ pub fn Terms.stricter(self, other: Terms) -> Terms {
 }
 
 pub data Group { calendar: Calendar, interests: Interests, terms: Terms }
+
+// A change that could cost a group some of its chance to respond, so only a steward may make it.
+pub table Risk    | action: Literal {
+  other_zone      | "change a group's time zone"
+  more_hours      | "add to a group's working hours"
+  fewer_holidays  | "take away a holiday that isn't over"
+  fewer_interests | "drop one of a group's interests"
+}
+
+// Returns the first risk in replacing this group's calendar and interests with those of `changed`.
+pub fn Group.risk_in(self, changed: Group, now: Moment) -> Risk? {
+  if changed.calendar.zone != @calendar.zone { return :other_zone }
+  if not changed.calendar.works_within(@calendar) { return :more_hours }
+  if not changed.calendar.keeps_holidays_of(@calendar, now) { return :fewer_holidays }
+  if not changed.interests.has_all(@interests) { return :fewer_interests }
+  none
+}

@@ -29,6 +29,14 @@ pub State is saved_state.Stored {
       or groups.all_changes(before.groups, (name, _, _) => before.seats.has((name, tx.user_id)))
     tx.guard_rule("only its members or a steward change a group", groups_speak_for_themselves)
 
+    stewards_take_risks = is_steward or groups.all_changes(before.groups, (_, was, changed) => {
+      was is some(earlier) and changed is some(group) and earlier.risk_in(group, tx.now) is none
+    })
+
+    kept_stewards_take_risks =
+      tx.keeps_rule("only a steward makes a change that could cost a group", stewards_take_risks)
+    proved require kept_stewards_take_risks
+
     stewards_give_seats = is_steward or seats.all_changes(before.seats, (_, _, _) => false)
     tx.guard_rule("only a steward decides who is in a group", stewards_give_seats)
 

@@ -1,7 +1,9 @@
 // These tests break each rule in rules.stet on purpose. The routes never do, so nothing else
 // would notice if one were weakened.
 import error
-import ./calendar { Shift, Weekday }
+import time
+import ./calendar { Holiday, Shift, Weekday }
+import ./group { Risk }
 import ./objection { Outcome, Ruling }
 import ./samples { at, group_of, signed, wording_of }
 import ./wording { Change }
@@ -48,9 +50,31 @@ test "only a steward sets a group's terms" {
   expect broken_by("ann", forum(), shorten_terms) == "only a steward sets a group's terms"
 }
 
+fn add_interest(edit state: State) {
+  _ = state.groups.update("nairobi", group => { group.interests = Set.of(["billing", "labs"]) })
+}
+
 test "only its members or a steward change a group" {
-  expect broken_by(each("ann", "sam"), forum(), drop_interests) == ""
-  expect broken_by("bo", forum(), drop_interests) == "only its members or a steward change a group"
+  expect broken_by(each("ann", "sam"), forum(), add_interest) == ""
+  expect broken_by("bo", forum(), each(add_interest, drop_interests))
+    == "only its members or a steward change a group"
+}
+
+test "only a steward makes a change that could cost a group" {
+  var away = forum(), group = group_of(["billing"])
+  today = time.date(Moment.epoch())
+  group.calendar.holidays = [Holiday { first: today, last: today }]
+  away.groups.put("nairobi", group)
+  match each(Risk.all) {
+    :other_zone => group.calendar.zone = "Africa/Accra"
+    :more_hours => group.calendar.hours[0].to = "17:01"
+    :fewer_holidays => group.calendar.holidays = []
+    :fewer_interests => group.interests = Set.of(["labs"])
+  }
+
+  expect broken_by("sam", away, state => state.groups.put("nairobi", group)) == ""
+  expect broken_by("ann", away, state => state.groups.put("nairobi", group))
+    == "only a steward makes a change that could cost a group"
 }
 
 test "only a steward decides who is in a group" {
