@@ -13,12 +13,6 @@ Each has been given an answer, which the owner may want to change.
   up until it has enough.
 - **Does the last reader get time to object after confirming?** No. If the hours are already over,
   the proposal is adopted in about a minute, so someone who disagrees should object first.
-- **Who may change a group's calendar?** Any of its members, or a steward. They're trusted to tell
-  the truth, since longer hours speed up that group's open reviews from then on. An author can use
-  that to have their own group's night counted, and no record of the change is kept.
-- **Who may drop a group's interest?** The same people. If another group follows the part, an author
-  can drop it, post, and take it up again after adoption, and their own group never sees the
-  proposal.
 - **When does someone's silence count?** When the proposal can first be adopted, which is when the
   last affected group's hours end, since anyone can object until then.
 
@@ -34,8 +28,14 @@ Each has been given an answer, which the owner may want to change.
    those where my silence is about to count.
 7. Nobody counts as a group's reader unless they were in it, and confirmed it themselves.
 8. Only its author withdraws a proposal, and only an upheld objection rejects it.
+9. Only a steward can add to our working hours, take away a coming holiday, or drop our interests.
 
 ## Other rules
+- A member who isn't a steward may only make a change to their group that can't cost it any of its
+  chance. New interests include all of the old ones. A new calendar names the same zone, has no
+  minute of the week that the old one lacks, and keeps each day off from today on, by the group's
+  own date. So it takes a steward to undo a member's change, even a mistaken one.
+- Stewards are trusted with any change to a calendar or interests, as they are with seats and terms.
 - A group that takes an interest in a part of an open proposal gets its full hours from then, even
   if it was already reviewing another part.
 - Dropping an interest or lowering a group's terms applies only to later proposals. Raising its

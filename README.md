@@ -66,6 +66,9 @@ whom a steward has put in a group. The owner is a steward, and appoints the othe
 | `POST …/objections/:objection_id/ruling` | A steward who is neither party | Records a `decision` and a `reason`. `overruled` clears it, and `upheld` rejects the proposal |
 | `GET /inbox` | A member | Lists others' open proposals that affect their groups |
 
+It takes a steward to change a group's zone, add to its hours, take away a holiday that isn't over,
+or drop an interest. A member who tries gets 403 `needs_steward`, and nothing changes.
+
 In the inbox, each item's `silence` is `about_to_count`, `counted` (the hours are over and you've
 read it, but it lacks other readers) or `paused`. They come in that order, and then by
 `earliest_adoption`, which is null while a proposal is paused or if it's over two years off.
@@ -87,6 +90,7 @@ including any that's added later. The proofs take the store's word for what it s
 |-|-|-|
 | Full hours | A proposal is adopted only with the hours and readers that are owed to each group in its review, and to each group that follows one of its parts. No group is dropped from a review, or has its terms eased | That a ready proposal does get adopted, and how soon, is tested |
 | Real readers | A new reader for a group is the caller, has a seat in that group, has a saved reading of the current version, and isn't the author | That only stewards give seats and set terms, and that only they or its members change a group, is checked on every change |
+| Changes to a group | Unless it's a steward's, a change keeps the group's zone and all of its interests, and passes the comparisons of hours and holidays. Those are proved to find any minute or day that one list of spans has and the other lacks | Turning shifts and holidays into those spans, and which day is today, are tested against a look at each hour and day. That a harmless change is accepted is tested |
 | Only a real chance counts | A clock starts from nothing, gains no more than the time that has passed, and gains nothing while it's paused, its group has no members or the forum is marked as down, or in a gap of over five minutes. Unless the machine's date has been set back, it shows no more than has passed since the version that it started on was saved | Which hours are working hours, across time zones, clock changes, holidays and changes of calendar, is tested against a count of each minute. That a restart or a lack of memory marks the forum as down is tested |
 | Objections | A proposal is paused by exactly its saved objections that stand, and isn't adopted until each is cleared. One is cleared only by its author, or by a ruling in the name of a steward who is neither party | That a valid objection is accepted is tested |
 | Other endings | Only its author withdraws a proposal. It's rejected when an objection to it is upheld, and at no other time | That a valid withdrawal or ruling is accepted is tested |

@@ -3,6 +3,7 @@
 import error
 import server/http { SignedIn }
 import server/saved_state { Tx }
+import ./group { Group }
 import ./proposal { Signature }
 import ./state { State, steward_role }
 
@@ -33,6 +34,12 @@ fn admit(state: State, id: Str, role: Int) -> Member {
 pub fn Member.check_speaks_for(self, group: Str) {
   if not @is_steward and not @groups.has(group) {
     fail error.forbidden("only the group's members and stewards can do that", code: "not_in_group")
+  }
+}
+
+pub fn Member.check_may_change(self, group: Group, changed: Group, now: Moment) {
+  if not @is_steward and group.risk_in(changed, now) is some(risk) {
+    fail error.forbidden("only a steward can {risk.action}", code: "needs_steward")
   }
 }
 

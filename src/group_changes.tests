@@ -1,7 +1,10 @@
 // What a group's members may change without a steward.
 import json
-import server/scenarios { Reply, TestClient }
-import ./scenes { confirm, group_json, nairobi_calendar, pass, propose, with_nairobi }
+import tasks
+import server/scenarios { Reply, TestClient, wait }
+import ./scenes {
+  confirm, group_json, nairobi_calendar, pass, propose, seated, sign_up, with_nairobi,
+}
 
 with scenarios
 
@@ -47,5 +50,88 @@ test "an author can't keep her proposal out of her own group's inboxes" {
     _ = propose(forum.ann, ["labs"])
     expect forum.bo.get("/inbox").int_at("items.size") == 1
     expect needs_steward(reply, "interest")
+  })
+}
+
+test "a member's calendar is refused whole if any of it needs a steward" {
+  later = nairobi_calendar.replace("09:00", "10:00").replace("17:00", "18:00")
+  refused = [
+    (round_the_clock(), "hours"),
+    (later, "hours"),
+    (nairobi_calendar.replace("Nairobi", "Kampala"), "zone"),
+    (nairobi_calendar.replace("03-12", "03-11"), "holiday"),
+    (
+      nairobi_calendar
+        .replace(`"holidays":[`, `"holidays":[{"first":"2027-03-05","last":"2027-03-05"},`)
+        .replace(`"fri"`, `"fri","sat"`),
+      "hours",
+    ),
+  ]
+
+  with_nairobi(forum => {
+    was = forum.bo.get("/groups/nairobi").body
+    for (calendar, what) in refused {
+      expect needs_steward(set_calendar(forum.ann, calendar), what)
+    }
+
+    expect forum.bo.get("/groups/nairobi").body == was
+    expect set_calendar(forum.olga, later).json_at("calendar") == later
+  })
+}
+
+test "a member may rearrange a calendar, drop what's past, and take time off" {
+  two_shifts = nairobi_calendar.replace(
+    `"from":"09:00","to":"17:00"`,
+    `"from":"13:00","to":"17:00"},{"days":["mon","tue","wed","thu","fri"],"from":"09:00","to":"13:00"`,
+  )
+  no_february = nairobi_calendar.replace(`{"first":"2027-02-15","last":"2027-02-16"},`, "")
+  longer_march = no_february.replace(
+    `"last":"2027-03-12"`,
+    `"last":"2027-03-10"},{"first":"2027-03-11","last":"2027-03-15"`,
+  )
+  no_friday = longer_march.replace(`,"fri"`, "")
+
+  with_nairobi(forum => {
+    for calendar in [two_shifts, nairobi_calendar, no_february, longer_march, no_friday] {
+      expect set_calendar(forum.ann, calendar).json_at("calendar") == calendar
+    }
+
+    expect needs_steward(set_calendar(forum.ann, longer_march), "hours")
+  })
+}
+
+test "a holiday is past once the group's own day is over" {
+  with_nairobi(forum => {
+    monday_off = nairobi_calendar.replace("02-16", "03-01")
+    expect set_calendar(forum.ann, monday_off).status() == 200
+    wait(14h + 59m)
+    expect needs_steward(set_calendar(forum.ann, nairobi_calendar), "holiday")
+    wait(2m)  // It's still Monday in UTC.
+    expect set_calendar(forum.ann, nairobi_calendar).status() == 200
+  })
+}
+
+test "other refusals come before the one that asks for a steward" {
+  with_nairobi(forum => {
+    _ = forum.olga.post("/groups", group_json("london", "labs"))
+    expect set_interests(sign_up("dee"), []).text_at("error") == "not_a_member"
+    expect set_interests(seated(forum.olga, "eve", "london"), []).text_at("error") == "not_in_group"
+    expect set_interests(forum.ann, ["Billing"]).status() == 400
+    expect forum.ann.put("/groups/nowhere/interests", `{"interests":[]}`).status() == 404
+  })
+}
+
+test "of two members who each add an interest at once, neither drops the other's" {
+  with_nairobi(forum => {
+    (first, second) = simulate(
+      only: [],
+      () => tasks.all(
+        () => set_interests(forum.ann, ["labs", "billing"]),
+        () => set_interests(forum.bo, ["labs", "pharmacy"]),
+      ),
+    )
+    (kept, refused) = if first.status() == 200 { (first, second) } else { (second, first) }
+    expect needs_steward(refused, "interest")
+    expect forum.cruz.get("/groups/nairobi").json_at("interests") == kept.json_at("interests")
   })
 }

@@ -1,5 +1,5 @@
 // The routes for groups. Stewards decide who is in one and what its terms are, and its members
-// record the rest.
+// record the rest, so long as that can't cost it any of its chance to respond.
 import error
 import json { Json }
 import server/http { Created, Reply, Request, Response, SignedIn, Staff }
@@ -109,10 +109,12 @@ fn set_interests(
 
 fn change_group(edit state: State, tx: Tx, name: Str, change: fn(edit Group)) -> Response {
   member = access.writer(state, tx)
-  var group = error.found(state.groups.get(name))
+  group = error.found(state.groups.get(name))
   member.check_speaks_for(name)
-  change(edit group)
-  state.save_group(name, group, tx.now)
+  var changed = copy group
+  change(edit changed)
+  member.check_may_change(group, changed, tx.now)
+  state.save_group(name, changed, tx.now)
   http.json_of(200, view(state, name))
 }
 

@@ -91,9 +91,10 @@ test "a group records its own interests, and a steward sets its terms" {
     for name in ["nairobi", "lima"] { _ = olga.post("/groups", group_json(name, "billing")) }
 
     (ann, bo) = (seated(olga, "ann", "nairobi"), seated(olga, "bo", "lima"))
-    interests = `{"interests":["labs"]}`
+    interests = `{"interests":["billing","labs"]}`
     expect bo.put("/groups/nairobi/interests", interests).text_at("error") == "not_in_group"
-    expect ann.put("/groups/nairobi/interests", interests).json_at("interests") == `["labs"]`
+    expect ann.put("/groups/nairobi/interests", interests).json_at("interests")
+      == `["billing","labs"]`
 
     terms = `{"working_hours":1,"min_readers":3}`
     expect ann.put("/groups/nairobi/terms", terms).status() == 403
@@ -117,10 +118,10 @@ test "only the owner appoints and dismisses stewards" {
 test "a group records its own working hours" {
   with_server(() => {
     olga = log_in("olga")
-    for name in ["nairobi", "lima"] { _ = olga.post("/groups", group_json(name, "billing")) }
-
+    _ = olga.post("/groups", group_json("nairobi", "billing", zone: "Africa/Nairobi"))
+    _ = olga.post("/groups", group_json("lima", "billing"))
     (ann, bo) = (seated(olga, "ann", "nairobi"), seated(olga, "bo", "lima"))
-    calendar = json.encode(office_hours("Africa/Nairobi"))
+    calendar = json.encode(office_hours("Africa/Nairobi")).replace("17:00", "16:00")
     expect bo.put("/groups/nairobi/calendar", calendar).status() == 403
     expect ann.put("/groups/nairobi/calendar", calendar.replace("Nairobi", "X")).status() == 400
     expect ann.put("/groups/nairobi/calendar", calendar).status() == 200

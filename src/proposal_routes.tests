@@ -180,7 +180,7 @@ test "a group that takes up another of a proposal's parts starts again" {
     _ = forum.bo.put("/groups/london/interests", `{"interests":["labs","pharmacy"]}`)
     expect forum.bo.get(path).int_at("groups.london.minutes_counted") == 31
 
-    _ = forum.bo.put("/groups/london/interests", `{"interests":["labs","billing"]}`)
+    _ = forum.bo.put("/groups/london/interests", `{"interests":["labs","pharmacy","billing"]}`)
     expect forum.bo.get(path).int_at("groups.london.minutes_counted") == 0
     expect forum.bo.get(path).json_at("groups.london.readers") == "[]"
   })
@@ -189,7 +189,7 @@ test "a group that takes up another of a proposal's parts starts again" {
 test "dropping an interest or easing terms doesn't hurry an open proposal" {
   with_forum(forum => {
     path = propose(forum.ann, ["labs", "billing"])
-    _ = forum.cruz.put("/groups/lima/interests", `{"interests":[]}`)
+    expect forum.olga.put("/groups/lima/interests", `{"interests":[]}`).status() == 200
     _ = forum.olga.put("/groups/lima/terms", `{"working_hours":1,"min_readers":3}`)
     expect forum.ann.get(path).json_at("groups.lima.terms") == `{"working_hours":2,"min_readers":3}`
   })

@@ -67,7 +67,7 @@ fn main() {
   await_terms(owner, id, long_name(0), 499)
   await_terms(owner, id, long_name(1), 500)
   _ = call(author, "PUT", "/groups/{long_name(1)}/calendar", json.encode(sparse_calendar()))
-  _ = call(author, "PUT", "/groups/{long_name(1)}/interests", `{"interests":[]}`)
+  _ = call(owner, "PUT", "/groups/{long_name(1)}/interests", `{"interests":[]}`)
   for i in 0..group_count {
     _ = call(owner, "PUT", "/groups/{long_name(i)}/members/reader")
   }
