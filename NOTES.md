@@ -11,8 +11,8 @@ Each has been given an answer, which the owner may want to change.
   minor, they could slip a change past its readers.
 - **Does an author count as a reader?** No. A group with too few other members holds the proposal
   up until it has enough.
-- **Does the last reader get time to object after confirming?** No. If the hours are already over,
-  the proposal is adopted in about a minute, so someone who disagrees should object first.
+- **Does a last hour run on if a higher `min_readers` leaves the group short?** No. The group waits
+  for a new one, and until that begins, the times that are shown go by its ordinary hours alone.
 - **When does someone's silence count?** When the proposal can first be adopted, which is when the
   last affected group's hours end, since anyone can object until then.
 
@@ -29,6 +29,8 @@ Each has been given an answer, which the owner may want to change.
 7. Nobody counts as a group's reader unless they were in it, and confirmed it themselves.
 8. Only its author withdraws a proposal, and only an upheld objection rejects it.
 9. Only a steward can add to our working hours, take away a coming holiday, or drop our interests.
+10. Every change to our calendar, interests or terms stays on record, with who made it.
+11. Nothing is adopted until each affected group has had its last hour.
 
 ## Other rules
 - A member who isn't a steward may only make a change to their group that can't cost it any of its
@@ -36,6 +38,14 @@ Each has been given an answer, which the owner may want to change.
   minute of the week that the old one lacks, and keeps each day off from today on, by the group's
   own date. So it takes a steward to undo a member's change, even a mistaken one.
 - Stewards are trusted with any change to a calendar or interests, as they are with seats and terms.
+- Each accepted request to set a calendar, interests or terms is recorded, even if the value is the
+  same. Creating a group isn't, and nor are the changes made before the forum kept this record.
+- From the confirmation that gives a group its minimum number of readers, it's owed 60 more counted
+  minutes, its last hour. They run alongside its ordinary hours. Further readers add nothing, and
+  nor does confirming again.
+- If a restarted clock or a higher `min_readers` leaves a group short of readers, the confirmation
+  that makes them up begins a new last hour.
+- A group that had its readers in data saved before there were last hours is owed none.
 - A group that takes an interest in a part of an open proposal gets its full hours from then, even
   if it was already reviewing another part.
 - Dropping an interest or lowering a group's terms applies only to later proposals. Raising its
@@ -55,6 +65,7 @@ Each has been given an answer, which the owner may want to change.
 - The forum notes the time every minute. After a restart, however quick, nothing since the last note
   is counted. Nor is a gap of over five minutes while the server runs, as from a full disk or a
   change of the machine's date. A shorter one counts as usual.
+- Time counts while the server runs but can't be reached, as when its network is down.
 - Every clock stops within a minute of the server's memory being 70% full, since objections would
   soon be refused. The log says so each minute, until there's room again.
 - Fetching a proposal doesn't confirm reading it, and confirming doesn't lower it in the inbox while
