@@ -54,6 +54,7 @@ whom a steward has put in a group. The owner is a steward, and appoints the othe
 | `PUT /groups/:group/calendar` | Its members, or a steward | Sets `zone`, `hours` and `holidays`. Hours past midnight are two shifts, the first ending at `24:00` |
 | `PUT /groups/:group/interests` | Its members, or a steward | Sets `interests`, the parts that it follows |
 | `GET /groups`, `/groups/:group` | A member | Lists the groups, or shows one |
+| `GET /groups/:group/changes` | A member | Lists the `changes` to its calendar, interests and terms, oldest first. Each has `by`, `at`, `what`, and the whole value as `was` and `now` |
 | `POST /proposals` | A member | Posts one, as above. Some group has to follow each part |
 | `GET /proposals` | A member | Lists them by `?status=`: `open` (the default), `adopted`, `withdrawn` or `rejected` |
 | `GET /proposals/:id` | A member | Shows its wording, each group's time and readers, and `seen_by` |
@@ -91,6 +92,7 @@ including any that's added later. The proofs take the store's word for what it s
 | Full hours | A proposal is adopted only with the hours and readers that are owed to each group in its review, and to each group that follows one of its parts. No group is dropped from a review, or has its terms eased | That a ready proposal does get adopted, and how soon, is tested |
 | Real readers | A new reader for a group is the caller, has a seat in that group, has a saved reading of the current version, and isn't the author | That only stewards give seats and set terms, and that only they or its members change a group, is checked on every change |
 | Changes to a group | Unless it's a steward's, a change keeps the group's zone and all of its interests, and passes the comparisons of hours and holidays. Those are proved to find any minute or day that one list of spans has and the other lacks | Turning shifts and holidays into those spans, and which day is today, are tested against a look at each hour and day. That a harmless change is accepted is tested |
+| A group's record | Each change to a group's calendar, interests or terms adds an entry with the caller's id, the time, and the value before and after. Every new entry is true, and none is changed or removed | That a request adds just one, even if it changes nothing, and how they're listed, are tested |
 | Only a real chance counts | A clock starts from nothing, gains no more than the time that has passed, and gains nothing while it's paused, its group has no members or the forum is marked as down, or in a gap of over five minutes. Unless the machine's date has been set back, it shows no more than has passed since the version that it started on was saved | Which hours are working hours, across time zones, clock changes, holidays and changes of calendar, is tested against a count of each minute. That a restart or a lack of memory marks the forum as down is tested |
 | Objections | A proposal is paused by exactly its saved objections that stand, and isn't adopted until each is cleared. One is cleared only by its author, or by a ruling in the name of a steward who is neither party | That a valid objection is accepted is tested |
 | Other endings | Only its author withdraws a proposal. It's rejected when an objection to it is upheld, and at no other time | That a valid withdrawal or ruling is accepted is tested |

@@ -26,6 +26,18 @@ pub fn Terms.stricter(self, other: Terms) -> Terms {
 
 pub data Group { calendar: Calendar, interests: Interests, terms: Terms }
 
+// The whole of one thing that a request can set.
+pub type Setting = calendar(Calendar) | interests(Interests) | terms(Terms)
+
+// Returns the setting that this one replaces.
+pub fn Group.set(edit self, setting: Setting) -> Setting {
+  match setting {
+    :calendar(calendar) => :calendar(replace(edit @calendar, calendar))
+    :interests(interests) => :interests(replace(edit @interests, interests))
+    :terms(terms) => :terms(replace(edit @terms, terms))
+  }
+}
+
 // A change that could cost a group some of its chance to respond, so only a steward may make it.
 pub table Risk    | action: Literal {
   other_zone      | "change a group's time zone"

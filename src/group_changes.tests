@@ -1,7 +1,7 @@
-// What a group's members may change without a steward.
+// What a group's members may change without a steward, and the record of its changes.
 import json
 import tasks
-import server/scenarios { Reply, TestClient, wait }
+import server/scenarios { Reply, TestClient, kill, move_clock, start, wait }
 import ./scenes {
   confirm, group_json, nairobi_calendar, pass, propose, seated, sign_up, with_nairobi,
 }
@@ -20,6 +20,14 @@ fn needs_steward(reply: Reply, what: Str) -> Bool {
   reply.status() == 403
     and reply.text_at("error") == "needs_steward"
     and reply.text_at("message").contains(what)
+}
+
+fn changes(member: TestClient) -> List<Text> {
+  page = member.get("/groups/nairobi/changes")
+  List.filled_by(page.int_at("changes.size"), i => {
+    (what, by) = (page.text_at("changes.{i}.what"), page.text_at("changes.{i}.by"))
+    "{what} by {by}, from {page.json_at("changes.{i}.was")} to {page.json_at("changes.{i}.now")}"
+  })
 }
 
 fn round_the_clock() -> Text {
@@ -75,7 +83,9 @@ test "a member's calendar is refused whole if any of it needs a steward" {
     }
 
     expect forum.bo.get("/groups/nairobi").body == was
+    expect forum.bo.get("/groups/nairobi/changes").body == `{"changes":[],"next":null}`
     expect set_calendar(forum.olga, later).json_at("calendar") == later
+    expect changes(forum.bo) == ["calendar by olga, from {nairobi_calendar} to {later}"]
   })
 }
 
@@ -133,5 +143,59 @@ test "of two members who each add an interest at once, neither drops the other's
     (kept, refused) = if first.status() == 200 { (first, second) } else { (second, first) }
     expect needs_steward(refused, "interest")
     expect forum.cruz.get("/groups/nairobi").json_at("interests") == kept.json_at("interests")
+    expect changes(forum.cruz).size == 1
+  })
+}
+
+test "a group's changes are listed oldest first, for any member, after a restart" {
+  with_nairobi(forum => {
+    expect set_interests(forum.ann, ["labs", "billing"]).status() == 200
+    expect needs_steward(set_interests(forum.ann, ["billing", "pharmacy"]), "interest")
+    pass(10m)
+    expect set_interests(forum.olga, ["billing"]).status() == 200
+    _ = forum.olga.put("/groups/nairobi/terms", `{"working_hours":3,"min_readers":1}`)
+    kill()
+    start([])
+
+    expect changes(forum.bo) == [
+      `interests by ann, from ["labs"] to ["labs","billing"]`,
+      `interests by olga, from ["labs","billing"] to ["billing"]`,
+      `terms by olga, from {"working_hours":2,"min_readers":1} to {"working_hours":3,"min_readers":1}`,
+    ]
+    listed = forum.bo.get("/groups/nairobi/changes")
+    expect listed.text_at("changes.0.at").starts_with("2027-03-01T06:00")
+    expect listed.text_at("changes.1.at").starts_with("2027-03-01T06:10")
+
+    _ = forum.olga.post("/groups", group_json("london", "labs"))
+    expect changes(seated(forum.olga, "eve", "london")) == changes(forum.bo)
+    expect forum.bo.get("/groups/london/changes").json_at("changes") == "[]"
+    expect sign_up("dee").get("/groups/nairobi/changes").status() == 403
+    expect forum.bo.get("/groups/nowhere/changes").status() == 404
+  })
+}
+
+test "a request that changes nothing is recorded, but a repeat of its key isn't" {
+  with_nairobi(forum => {
+    for _ in 0..2 {
+      expect set_interests(forum.ann.with_header("idempotency-key", "once"), ["labs"]).status()
+        == 200
+    }
+
+    expect changes(forum.bo) == [`interests by ann, from ["labs"] to ["labs"]`]
+  })
+}
+
+test "changes come in pages, in the order they were made even if the date is set back" {
+  with_nairobi(forum => {
+    for i in 1..=51 {
+      _ = set_interests(forum.olga, ["part-{i}"])
+      move_clock(-1m)
+    }
+
+    first = forum.bo.get("/groups/nairobi/changes")
+    expect first.int_at("changes.size") == 50 and first.text_at("changes.49.now.0") == "part-50"
+    rest = forum.bo.get("/groups/nairobi/changes?from={first.text_at("next")}")
+    expect rest.text_at("changes.0.now.0") == "part-51" and rest.json_at("next") == "null"
+    expect forum.bo.get("/groups/nairobi/changes?limit=2").int_at("changes.size") == 2
   })
 }

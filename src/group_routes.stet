@@ -1,14 +1,14 @@
 // The routes for groups. Stewards decide who is in one and what its terms are, and its members
 // record the rest, so long as that can't cost it any of its chance to respond.
 import error
-import json { Json }
+import json { Json, RawJson }
 import server/http { Created, Reply, Request, Response, SignedIn, Staff }
 import server/saved_state { Tx }
 import server/verbs { Verbs }
 import ./access
 import ./calendar { Calendar }
-import ./group { Group, Interests, Name, Terms }
-import ./state { Seat, State, database }
+import ./group { Group, Interests, Name, Setting, Terms }
+import ./state { GroupChange, Seat, State, database }
 
 // Each open proposal may have a review by every group, and each change counts every group's time.
 const max_groups = 50
@@ -17,6 +17,7 @@ pub fn add_routes(edit router: http.Router<Text>) {
   router.read("GET /groups", list)
   router.write("POST /groups", create)
   router.read("GET /groups/:group", show)
+  router.read("GET /groups/:group/changes", list_changes)
   router.write("PUT /groups/:group/terms", set_terms)
   router.write("PUT /groups/:group/calendar", set_calendar)
   router.write("PUT /groups/:group/interests", set_interests)
@@ -79,7 +80,7 @@ fn create(caller: Staff<Text>, request: Request, new: NewGroup) -> Response {
 
 fn set_terms(caller: Staff<Text>, request: Request, group: Str, terms: Terms) -> Response {
   database.write(request, caller, (state, tx) => {
-    change_group(edit state, tx, group, changed => { changed.terms = terms })
+    change_group(edit state, edit tx, group, :terms(terms))
   })
 }
 
@@ -90,7 +91,7 @@ fn set_calendar(
   calendar: Calendar,
 ) -> Response {
   database.write(request, caller, (state, tx) => {
-    change_group(edit state, tx, group, changed => { changed.calendar = calendar })
+    change_group(edit state, edit tx, group, :calendar(calendar))
   })
 }
 
@@ -103,19 +104,58 @@ fn set_interests(
   new: NewInterests,
 ) -> Response {
   database.write(request, caller, (state, tx) => {
-    change_group(edit state, tx, group, changed => { changed.interests = new.interests })
+    change_group(edit state, edit tx, group, :interests(new.interests))
   })
 }
 
-fn change_group(edit state: State, tx: Tx, name: Str, change: fn(edit Group)) -> Response {
+fn change_group(edit state: State, edit tx: Tx, name: Str, setting: Setting) -> Response {
   member = access.writer(state, tx)
   group = error.found(state.groups.get(name))
   member.check_speaks_for(name)
   var changed = copy group
-  change(edit changed)
+  was = changed.set(setting)
   member.check_may_change(group, changed, tx.now)
   state.save_group(name, changed, tx.now)
+  change = GroupChange { by: member.sign(tx), was, now: setting }
+  state.group_changes.insert((name, tx.new_id()), change)
   http.json_of(200, view(state, name))
+}
+
+data ChangeView { by: Text, at: Moment, what: Text, was: RawJson, now: RawJson }
+
+fn view_change(change: GroupChange) -> ChangeView {
+  ((what, was), (_, now)) = (view_setting(change.was), view_setting(change.now))
+  ChangeView { by: change.by.name, at: change.by.at, what, was, now }
+}
+
+fn view_setting(setting: Setting) -> (Text, RawJson) {
+  match setting {
+    :calendar(calendar) => ("calendar", json.encode_raw(calendar))
+    :interests(interests) => ("interests", json.encode_raw(interests))
+    :terms(terms) => ("terms", json.encode_raw(terms))
+  }
+}
+
+type PageSize = Int where 1 <= it <= 200
+data Wanted is http.Query { from: Text = "", limit: PageSize = 50 }
+
+data ChangePage { changes: List<ChangeView>, next: Text? }
+ChangePage is Json { writes_null = true }
+
+fn list_changes(
+  caller: SignedIn<Text>,
+  request: Request,
+  group: Str,
+  wanted: Wanted,
+) -> ChangePage {
+  database.read(request, state => {
+    _ = access.reader(state, caller)
+    if not state.groups.has(group) { fail error.not_found() }
+    page = state.group_changes.all()
+      .under(group)
+      .page(wanted.from, wanted.limit, (_, change) => view_change(change))
+    ChangePage { changes: page.items, next: page.next }
+  })
 }
 
 fn add_member(caller: Staff<Text>, request: Request, group: Str, name: Str) -> Response {

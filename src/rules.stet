@@ -9,6 +9,7 @@ pub State is saved_state.Stored {
     // A new table won't compile until it's listed here.
     State {
       groups,
+      group_changes,
       seats,
       proposals,
       versions,
@@ -36,6 +37,34 @@ pub State is saved_state.Stored {
     kept_stewards_take_risks =
       tx.keeps_rule("only a steward makes a change that could cost a group", stewards_take_risks)
     proved require kept_stewards_take_risks
+
+    changes_are_recorded = groups.all_changes(before.groups, (name, was, changed) => {
+      group = changed else return false
+      earlier = was else return true
+      not group_changes.all_changes(before.group_changes, (key, _, entry) => {
+        not (key.0 == name and entry is some(change) and tells_of(change, earlier, group))
+      })
+    })
+
+    kept_changes_are_recorded =
+      tx.keeps_rule("each change to a group is recorded", changes_are_recorded)
+    proved require kept_changes_are_recorded
+
+    record_is_true = group_changes.all_changes(before.group_changes, ((name, _), was, entry) => {
+      was is none
+        and entry is some(change)
+        and change.by.id == tx.user_id
+        and change.by.at == tx.now
+        and before.groups.get(name) is some(earlier)
+        and groups.get(name) is some(group)
+        and tells_of(change, earlier, group)
+    })
+
+    kept_record_is_true = tx.keeps_rule(
+      "a group's record only gains true entries, in the caller's name",
+      record_is_true,
+    )
+    proved require kept_record_is_true
 
     stewards_give_seats = is_steward or seats.all_changes(before.seats, (_, _, _) => false)
     tx.guard_rule("only a steward decides who is in a group", stewards_give_seats)
@@ -303,6 +332,18 @@ spec fn State.hours_fit_the_dates(self) -> Bool {
             and proposal.time_had(name, @timesheet) <= @timesheet.at - version.at
         }
     }
+  }
+}
+
+// Whether the entry has a setting as it was and as it is now, and nothing else differs.
+fn tells_of(change: GroupChange, earlier: Group, group: Group) -> Bool {
+  match (change.was, change.now) {
+    (:calendar(was), :calendar(now)) => was == earlier.calendar
+      and group == Group { ..earlier, calendar: now }
+    (:interests(was), :interests(now)) => was == earlier.interests
+      and group == Group { ..earlier, interests: now }
+    (:terms(was), :terms(now)) => was == earlier.terms and group == Group { ..earlier, terms: now }
+    else => false
   }
 }
 

@@ -3,7 +3,7 @@ part rules
 
 import server/saved_state { Tx }
 import server/store
-import ./group { Group }
+import ./group { Group, Setting }
 import ./objection { Objection }
 import ./proposal { Proposal, Signature, Status }
 import ./timesheet { Timesheet }
@@ -12,6 +12,9 @@ import ./wording { Wording }
 // Stewards run the forum, and its owner is the steward who appoints the others.
 pub const steward_role = 1
 pub const owner_role = 2
+
+// An accepted request to change a group.
+pub data GroupChange { by: Signature, was: Setting, now: Setting }
 
 // A member's place in a group. Accounts are never renamed, so rows can keep their names.
 pub data Seat { member_name: Text }
@@ -62,6 +65,8 @@ const up_key = "forum"
 pub type State {
   // By name.
   pub groups: store.Table<Text, Group> = store.Table(),
+  // By group and an id that sorts oldest first.
+  pub group_changes: store.Table<(Text, Text), GroupChange> = store.Table(),
   // By group and member id.
   pub seats: store.Table<(Text, Text), Seat, store.InMemory, SeatIndexes> = store.Table(),
   // By id.

@@ -2,10 +2,10 @@
 // would notice if one were weakened.
 import error
 import time
-import ./calendar { Holiday, Shift, Weekday }
+import ./calendar { Calendar, Holiday, Shift, Weekday }
 import ./group { Risk }
 import ./objection { Outcome, Ruling }
-import ./samples { at, group_of, signed, wording_of }
+import ./samples { at, group_of, office_hours, signed, wording_of }
 import ./wording { Change }
 
 // Ann is in Nairobi, which follows billing. Bo has posted "p" about billing.
@@ -37,26 +37,33 @@ fn broken_by(user_id: Str, before: State, make_edit: fn(edit State) fails error.
   if tx.broken_rule is some(broken) { "{broken.text()}" } else { "" }
 }
 
-fn shorten_terms(edit state: State) {
-  _ = state.groups.update("nairobi", group => { group.terms.working_hours = 1 })
+// Changes Nairobi, and records that in someone's name.
+fn set(edit state: State, by: Str, setting: Setting) {
+  var group = state.groups.get("nairobi") else panic("it's there")
+  was = group.set(setting)
+  state.groups.put("nairobi", group)
+  state.group_changes.put(("nairobi", "c"), GroupChange { by: signed(by), was, now: setting })
 }
 
-fn drop_interests(edit state: State) {
-  _ = state.groups.update("nairobi", group => { group.interests = Set() })
+// The same as `broken_by`, for a change that's recorded as it should be.
+fn broken_by_setting(user_id: Str, before: State, setting: Setting) -> Text {
+  broken_by(user_id, before, state => set(edit state, user_id, setting))
 }
+
+fn shorter_terms() -> Setting { :terms(group_of([], hours: 1).terms) }
+
+fn no_interests() -> Setting { :interests(Set()) }
+
+fn more_interests() -> Setting { :interests(Set.of(["billing", "labs"])) }
 
 test "only a steward sets a group's terms" {
-  expect broken_by("sam", forum(), shorten_terms) == ""
-  expect broken_by("ann", forum(), shorten_terms) == "only a steward sets a group's terms"
-}
-
-fn add_interest(edit state: State) {
-  _ = state.groups.update("nairobi", group => { group.interests = Set.of(["billing", "labs"]) })
+  expect broken_by_setting("sam", forum(), shorter_terms()) == ""
+  expect broken_by_setting("ann", forum(), shorter_terms()) == "only a steward sets a group's terms"
 }
 
 test "only its members or a steward change a group" {
-  expect broken_by(each("ann", "sam"), forum(), add_interest) == ""
-  expect broken_by("bo", forum(), each(add_interest, drop_interests))
+  expect broken_by_setting(each("ann", "sam"), forum(), more_interests()) == ""
+  expect broken_by_setting("bo", forum(), each(more_interests(), no_interests()))
     == "only its members or a steward change a group"
 }
 
@@ -65,16 +72,57 @@ test "only a steward makes a change that could cost a group" {
   today = time.date(Moment.epoch())
   group.calendar.holidays = [Holiday { first: today, last: today }]
   away.groups.put("nairobi", group)
-  match each(Risk.all) {
-    :other_zone => group.calendar.zone = "Africa/Accra"
-    :more_hours => group.calendar.hours[0].to = "17:01"
-    :fewer_holidays => group.calendar.holidays = []
-    :fewer_interests => group.interests = Set.of(["labs"])
+  setting: Setting = match each(Risk.all) {
+    :other_zone => :calendar(Calendar { ..group.calendar, zone: "Africa/Accra" })
+    :more_hours => {
+      group.calendar.hours[0].to = "17:01"
+      :calendar(group.calendar)
+    }
+    :fewer_holidays => :calendar(Calendar { ..group.calendar, holidays: [] })
+    :fewer_interests => :interests(Set.of(["labs"]))
   }
 
-  expect broken_by("sam", away, state => state.groups.put("nairobi", group)) == ""
-  expect broken_by("ann", away, state => state.groups.put("nairobi", group))
+  expect broken_by_setting("sam", away, setting) == ""
+  expect broken_by_setting("ann", away, setting)
     == "only a steward makes a change that could cost a group"
+}
+
+fn edit_entry(edit state: State, change: fn(edit GroupChange)) {
+  _ = state.group_changes.update(("nairobi", "c"), change)
+}
+
+test "each change to a group is recorded" {
+  rule = "each change to a group is recorded"
+  setting = each(shorter_terms(), no_interests(), Setting.calendar(office_hours("Africa/Accra")))
+  slip = each(0..4)
+  expect broken_by("sam", forum(), state => {
+    set(edit state, "sam", setting)
+    match slip {
+      0 => state.group_changes.remove(("nairobi", "c"))
+      1 => edit_entry(edit state, entry => { entry.was = entry.now })
+      2 => edit_entry(edit state, entry => { entry.now = entry.was })
+      else => set(edit state, "sam", more_interests())  // This writes over the first entry.
+    }
+  }) == rule
+
+  expect broken_by("sam", forum(), state => state.groups.remove("nairobi")) == rule
+}
+
+test "a group's record only gains true entries, in the caller's name" {
+  rule = "a group's record only gains true entries, in the caller's name"
+  expect broken_by("ann", forum(), state => set(edit state, "sam", more_interests())) == rule
+  expect broken_by("ann", forum(), state => {
+    set(edit state, "ann", more_interests())
+    edit_entry(edit state, entry => { entry.by.at -= 1m })
+  }) == rule
+
+  var changed = forum()
+  set(edit changed, "ann", more_interests())
+  entry = changed.group_changes.get(("nairobi", "c")) else panic("it's there")
+  expect broken_by("ann", forum(), state => state.group_changes.put(("nairobi", "c"), entry))
+    == rule
+  expect broken_by("sam", changed, state => state.group_changes.remove(("nairobi", "c"))) == rule
+  expect broken_by_setting("sam", changed, no_interests()) == rule
 }
 
 test "only a steward decides who is in a group" {
@@ -87,7 +135,7 @@ test "time is counted before anything that it depends on changes" {
   var stale = forum()
   stale.catch_up(Moment.epoch() - 1m)
   rule = "time is counted before anything that it depends on changes"
-  expect broken_by("sam", stale, drop_interests) == rule
+  expect broken_by_setting("sam", stale, no_interests()) == rule
   expect broken_by("sam", stale, state => state.seats.remove(("nairobi", "ann"))) == rule
 }
 
