@@ -3,7 +3,7 @@ import json
 import tasks
 import server/scenarios { Reply, TestClient, kill, move_clock, start, wait }
 import ./scenes {
-  confirm, group_json, nairobi_calendar, pass, propose, seated, sign_up, with_nairobi,
+  confirm, group_json, nairobi_calendar, pass, propose, seated, sign_up, with_nairobi, wording_json,
 }
 
 with scenarios
@@ -197,5 +197,38 @@ test "changes come in pages, in the order they were made even if the date is set
     rest = forum.bo.get("/groups/nairobi/changes?from={first.text_at("next")}")
     expect rest.text_at("changes.0.now.0") == "part-51" and rest.json_at("next") == "null"
     expect forum.bo.get("/groups/nairobi/changes?limit=2").int_at("changes.size") == 2
+  })
+}
+
+test "a member sends 200 changes in a day, refused or not, apart from their posts" {
+  with_nairobi(forum => {
+    path = propose(forum.ann, ["labs"])
+    for _ in 0..100 {
+      expect set_calendar(forum.ann, nairobi_calendar).status() == 200
+      expect needs_steward(set_interests(forum.ann, []), "interest")
+    }
+
+    expect set_calendar(forum.ann, nairobi_calendar).status() == 429
+    expect set_interests(forum.ann, []).status() == 429
+    expect forum.bo.get("/groups/nairobi/changes?limit=200").int_at("changes.size") == 100
+    expect forum.ann.put(path, wording_json(["labs"])).status() == 200
+    expect set_interests(forum.bo, ["labs"]).status() == 200
+
+    wait(23h)
+    expect set_interests(forum.ann, ["labs"]).status() == 429
+    wait(2h)
+    expect set_interests(forum.ann, ["labs"]).status() == 200
+  })
+}
+
+test "a steward has the same limit, which counts terms too" {
+  with_nairobi(forum => {
+    terms = `{"working_hours":3,"min_readers":1}`
+    for _ in 0..200 {
+      expect forum.olga.put("/groups/nairobi/terms", terms).status() == 200
+    }
+
+    expect forum.olga.put("/groups/nairobi/terms", terms).status() == 429
+    expect set_interests(forum.olga, []).status() == 429
   })
 }

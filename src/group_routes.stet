@@ -3,6 +3,7 @@
 import error
 import json { Json, RawJson }
 import server/http { Created, Reply, Request, Response, SignedIn, Staff }
+import server/rate
 import server/saved_state { Tx }
 import server/verbs { Verbs }
 import ./access
@@ -12,6 +13,9 @@ import ./state { GroupChange, Seat, State, database }
 
 // Each open proposal may have a review by every group, and each change counts every group's time.
 const max_groups = 50
+
+// Every change to a group is kept for good, so this stops one member from filling the store.
+const daily_changes = rate.Rate { name: "group_changes", n: 200, per: 24h }
 
 pub fn add_routes(edit router: http.Router<Text>) {
   router.read("GET /groups", list)
@@ -79,6 +83,7 @@ fn create(caller: Staff<Text>, request: Request, new: NewGroup) -> Response {
 }
 
 fn set_terms(caller: Staff<Text>, request: Request, group: Str, terms: Terms) -> Response {
+  rate.enforce(daily_changes, caller.id)
   database.write(request, caller, (state, tx) => {
     change_group(edit state, edit tx, group, :terms(terms))
   })
@@ -90,6 +95,7 @@ fn set_calendar(
   group: Str,
   calendar: Calendar,
 ) -> Response {
+  rate.enforce(daily_changes, caller.id)
   database.write(request, caller, (state, tx) => {
     change_group(edit state, edit tx, group, :calendar(calendar))
   })
@@ -103,6 +109,7 @@ fn set_interests(
   group: Str,
   new: NewInterests,
 ) -> Response {
+  rate.enforce(daily_changes, caller.id)
   database.write(request, caller, (state, tx) => {
     change_group(edit state, edit tx, group, :interests(new.interests))
   })
