@@ -6,8 +6,8 @@ fair chance to read and object.
 Groups record their working hours, their holidays and the parts of the project that they follow. A
 proposal names its parts, and starts a clock for each group that follows one. That clock runs only
 while the group has a member and is at work, the forum is up and no objection stands. Once every
-group has had its hours and its confirmed readers, the proposal is adopted in about a minute.
-NOTES.md has the rules, and the questions that SPEC.md leaves open.
+group has had its hours, its confirmed readers and a last hour for those readers to object in, the
+proposal is adopted in about a minute. NOTES.md has the rules, and the questions that SPEC.md leaves open.
 
 ## Running it
 
@@ -72,7 +72,9 @@ or drop an interest. A member who tries gets 403 `needs_steward`, and nothing ch
 
 In the inbox, each item's `silence` is `about_to_count`, `counted` (the hours are over and you've
 read it, but it lacks other readers) or `paused`. They come in that order, and then by
-`earliest_adoption`, which is null while a proposal is paused or if it's over two years off.
+`earliest_adoption`, which is null while a proposal is paused or if it's over two years off. That and
+each group's `hours_end_at` include a last hour once it has begun. While one runs, the item is
+`about_to_count` even if you've read it.
 
 A list with more pages has a `next`, to pass as `?from=`. An error is `{"error", "message"}`. A write
 that repeats an `Idempotency-Key` header gets the first reply.

@@ -34,6 +34,19 @@ pub data Tally {
   readers_owed: Int = 0,
   had: Duration = 0s,
   readers: Set<Person> = Set(),
+  had_with_readers: Duration = 0s,  // since it was last short of them
+}
+
+fn Tally.has_readers(self) -> Bool { @readers.size >= @readers_owed }
+
+fn Tally.count_half_minute(edit self) {
+  @had += 30s
+  if @has_readers() { @had_with_readers += 30s }
+}
+
+// Whether its hours, or a last hour that has begun, aren't over.
+fn Tally.is_owed_time(self) -> Bool {
+  @had < 1h * @hours_owed or (@has_readers() and @had_with_readers < 1h)
 }
 
 pub type Standing = open | adopted | withdrawn | rejected
@@ -90,12 +103,10 @@ pub fn Model.pass_half_minute(edit self) {
   for edit motion in @motions {
     if motion.standing is not :open or not motion.objectors.is_empty() { continue }
     for region, edit tally in motion.tallies {
-      if at_work.has(region) { tally.had += 30s }
+      if at_work.has(region) { tally.count_half_minute() }
     }
 
-    all_heard = motion.tallies.all(
-      (_, tally) => tally.had >= 1h * tally.hours_owed and tally.readers.size >= tally.readers_owed
-    )
+    all_heard = motion.tallies.all((_, tally) => tally.has_readers() and not tally.is_owed_time())
     if all_heard and @now.seconds() % 60 == 0 {
       motion.standing = :adopted
       motion.adopted_at = @now
@@ -107,9 +118,9 @@ pub fn Model.pass_half_minute(edit self) {
 pub fn Model.hours_end(self, motion: Motion) -> Duration {
   var latest = @now
   for region, tally in motion.tallies {
-    var at = @now, had = tally.had
-    while had < 1h * tally.hours_owed {
-      if @is_at_work(region, at) { had += 30s }
+    var at = @now, ahead = copy tally
+    while ahead.is_owed_time() {
+      if @is_at_work(region, at) { ahead.count_half_minute() }
       at += 30s
     }
 
@@ -130,6 +141,7 @@ fn Model.is_followed(self, part: Part) -> Bool { @teams.any((_, team) => team.fo
 fn Tally.restart(edit self) {
   @had = 0s
   @readers.clear()
+  @had_with_readers = 0s
 }
 
 fn Model.notice_teams(edit self) {
@@ -145,6 +157,7 @@ fn Model.notice_teams(edit self) {
       if edit motion.tallies.get(region) is some(tally) {
         tally.hours_owed = max(tally.hours_owed, team.hours_owed)
         tally.readers_owed = max(tally.readers_owed, team.readers_owed)
+        if not tally.has_readers() { tally.had_with_readers = 0s }
       }
     }
   }

@@ -28,7 +28,12 @@ type Step =
   | respace
   | follow(Region, Part)  // in place of what it followed before
 
-type Tally { parts: Set<Part> = Set(), minutes: Int = 0, readers: Set<Person> = Set() }
+type Tally {
+  parts: Set<Part> = Set(),
+  minutes: Int = 0,
+  readers: Set<Person> = Set(),
+  minutes_with_readers: Int = 0,
+}
 
 type Model {
   minute: Int = 0,  // since the start of a Monday in UTC
@@ -43,6 +48,7 @@ fn Model.restart(edit self, region: Region) {
   edit tally = @tallies.get_or_insert(region, Tally {})
   tally.minutes = 0
   tally.readers.clear()
+  tally.minutes_with_readers = 0
 }
 
 fn Model.notice_groups(edit self) {
@@ -65,12 +71,13 @@ fn Model.pass_minute(edit self) {
   for region, edit tally in @tallies {
     hour_of_week = (@minute / 60 + region.utc_offset).floor_mod(7 * 24)
     is_at_work = hour_of_week / 24 < 5 and 9 <= hour_of_week % 24 < 17
-    if is_at_work and @objectors.is_empty() { tally.minutes += 1 }
+    if not is_at_work or not @objectors.is_empty() { continue }
+    tally.minutes += 1
+    if tally.readers.size >= region.readers { tally.minutes_with_readers += 1 }
   }
 
   @minute += 1
-  all_heard =
-    @tallies.all((region, tally) => tally.minutes >= 120 and tally.readers.size >= region.readers)
+  all_heard = @tallies.all((_, tally) => tally.minutes >= 120 and tally.minutes_with_readers >= 60)
   if all_heard and @objectors.is_empty() { @adopted_at = @minute }
 }
 
@@ -124,7 +131,7 @@ fn Real.take_step(edit self, step: Step) {
     :outage(minutes) => return @state.catch_up(sheet.at + 1m * (5 + minutes))
     :follow(region, part) => return @follow(region, part)
     :confirm(person, region) =>
-      proposal.confirm(person.name, Set.of([Text(region.name)]), proposal.version)
+      proposal.confirm(person.name, Set.of([Text(region.name)]), proposal.version, sheet)
     :object(person) => proposal.add_objection(person.name, sheet)
     :clear(person) => proposal.remove_objection(person.name, sheet)
     :reword_all => wording.text += " And more."

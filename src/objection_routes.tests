@@ -40,10 +40,14 @@ test "only the objector withdraws an objection, and each one has to be cleared" 
 
     // An objection outlasts its author's seat.
     expect forum.olga.delete("/groups/lima/members/cruz").status() == 204
-    pass(10m)
+    pass(70m)
     expect forum.status_of(path) == "open"
+
+    // Bo confirmed during the pause, so all of London's last hour is still to come.
     expect rule_on(forum.olga, second, "overruled").status() == 200
-    pass(1m)
+    pass(59m)
+    expect forum.status_of(path) == "open"
+    pass(2m)
     expect forum.status_of(path) == "adopted"
   })
 }

@@ -12,6 +12,9 @@ pub data Signature { id: Text, name: Text, at: Moment }
 
 pub type Status = open | adopted | withdrawn | rejected
 
+// What a group is still owed once it has its readers, so that the last of them has time to object.
+const last_hour = 1h
+
 // One group's chance to respond, since its clock last started.
 pub data Review {
   parts: Set<Text>,  // the parts that the group is reviewing
@@ -21,10 +24,21 @@ pub data Review {
   counted: Duration = 0s,
   mark: Duration,
   readers: Set<Text> = Set(),  // member ids
+  // The working time that the group will have had when its last hour ends. That only applies while
+  // it has its readers. Reviews that were saved before there were last hours are owed none.
+  last_hour_end: Duration = 0s,
+}
+
+fn Review.has_its_readers(self) -> Bool { @readers.size >= @terms.min_readers }
+
+// The working time that the group is owed in all, with its last hour once that has begun.
+fn Review.time_owed(self) -> Duration {
+  hours = 1h * @terms.working_hours
+  if @has_its_readers() { max(hours, @last_hour_end) } else { hours }
 }
 
 fn Review.restart(edit self, since_version: Int, mark: Duration) {
-  self = Review { parts: @parts, terms: @terms, since_version, mark }
+  self = Review { parts: @parts, terms: @terms, since_version, mark, last_hour_end: 0s }
 }
 
 pub type Proposal {
@@ -36,11 +50,13 @@ pub type Proposal {
   pub readonly status: Status = :open,
   pub readonly decided_at: Moment? = none,
 }
-  // Nothing is adopted until every affected group has had its full hours and its readers.
+  // Nothing is adopted until every affected group has had its full hours, its readers and its last
+  // hour.
   claim if @status is :adopted {
     not @reviews.is_empty() and every _, review in @reviews {
       review.counted >= 1h * review.terms.working_hours
         and review.readers.size >= review.terms.min_readers
+        and review.counted >= review.last_hour_end
     }
   }
   // Nothing is adopted over an objection.
@@ -229,7 +245,7 @@ pub proof fn clocks_count_only_unpaused_work(
 pub fn Proposal.time_left(self, group: Str, sheet: Timesheet) -> Duration {
   require @reviews.has(group)
 
-  max(1h * @reviews[group].terms.working_hours - @time_had(group, sheet), 0s)
+  max(@reviews[group].time_owed() - @time_had(group, sheet), 0s)
 }
 
 // Moves the time that has run into `counted`. Do this before the clocks stop or start.
@@ -251,12 +267,21 @@ pub fn Proposal.check_open(self) {
   }
 }
 
-// Counts a member as a reader for each affected group that they're in.
-pub fn Proposal.confirm(edit self, member_id: Str, groups: Set<Text>, version: Int) {
+// Counts a member as a reader for each affected group that they're in, and begins the last hour of
+// any whose number they make up.
+pub fn Proposal.confirm(
+  edit self,
+  member_id: Str,
+  groups: Set<Text>,
+  version: Int,
+  sheet: Timesheet,
+) {
   claim succeeds == ((old @status) is :open and member_id != @author.id and version == @version)
   claim every name, was in old @reviews {
     @reviews.get(name) is some(review)
-      and identical(review, Review { ..was, readers: review.readers })
+      and identical(review.parts, was.parts)
+      and review.terms == was.terms
+      and review.since_version == was.since_version
       and every reader: Text {
         review.readers.has(reader)
           == (was.readers.has(reader) or (succeeds and reader == member_id and groups.has(name)))
@@ -264,6 +289,7 @@ pub fn Proposal.confirm(edit self, member_id: Str, groups: Set<Text>, version: I
   }
 
   claim every name, _ in @reviews { (old @reviews).has(name) }
+  claim @has_clocks_of(old self, sheet)
 
   @check_open()
   if member_id == @author.id {
@@ -274,8 +300,12 @@ pub fn Proposal.confirm(edit self, member_id: Str, groups: Set<Text>, version: I
     fail error.conflict("the current version is {@version}", code: "wrong_version")
   }
 
+  @settle(sheet)
   for name, edit review in @reviews {
-    if groups.has(name) { review.readers.add(member_id) }
+    if not groups.has(name) { continue }
+    was_short = not review.has_its_readers()
+    review.readers.add(member_id)
+    if was_short and review.has_its_readers() { review.last_hour_end = review.counted + last_hour }
   }
 }
 
@@ -348,8 +378,7 @@ pub fn Proposal.remove_objection(edit self, id: Str, sheet: Timesheet) {
 
 pub fn Proposal.is_ready(self, sheet: Timesheet) -> Bool {
   @is_running() and not @reviews.is_empty() and @reviews.all((name, review) => {
-    @time_had(name, sheet) >= 1h * review.terms.working_hours
-      and review.readers.size >= review.terms.min_readers
+    review.has_its_readers() and @time_had(name, sheet) >= review.time_owed()
   })
 }
 

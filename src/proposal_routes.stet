@@ -154,7 +154,7 @@ fn add_reader(caller: SignedIn<Text>, request: Request, id: Str, read: Confirmat
     member = access.writer(state, tx)
     var proposal = error.found(state.proposals.get(id))
     state.catch_up(tx.now)
-    proposal.confirm(member.id, member.groups, read.version)
+    proposal.confirm(member.id, member.groups, read.version, state.timesheet)
     state.proposals.put(id, proposal)
     if state.readings.get((id, member.id))?.version != read.version {
       state.readings.put((id, member.id), Reading { by: member.sign(tx), version: read.version })

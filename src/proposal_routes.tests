@@ -108,7 +108,9 @@ test "silence isn't consent until enough different members of the group have rea
     expect forum.status_of(path) == "open"
 
     expect confirm(dee, path).status() == 204
-    pass(1m)
+    pass(59m)
+    expect forum.status_of(path) == "open"
+    pass(2m)
     expect forum.status_of(path) == "adopted"
     expect forum.ann.get(path).int_at("seen_by.size") == 4
   })

@@ -2,7 +2,7 @@
 import runtime
 import tasks
 import server/scenarios { Reply, TestClient, checkpoint, kill, set_disk_fault, start, wait }
-import ./scenes { confirm, object_to, pass, propose, rule_on, with_forum, wording_json }
+import ./scenes { confirm, object_to, pass, propose, rule_on, seated, with_forum, wording_json }
 
 with scenarios
 
@@ -14,8 +14,10 @@ test "an objection that races with adoption either stops it or is refused" {
   with_forum(forum => {
     _ = forum.olga.put("/groups/london/terms", `{"working_hours":1,"min_readers":1}`)
     path = propose(forum.ann, ["labs"])
-    pass(1h)
     _ = confirm(forum.bo, path)
+    pass(1h + 1s)
+    _ = confirm(forum.bo, path)  // This counts the time up to now.
+    expect forum.bo.get("/inbox").text_at("items.0.silence") == "counted"
 
     // The proposal is ready, and the next tick is on the minute.
     wait(1m - Duration.from_ms(checkpoint().at % 60_000) - 20ms + each(0ms, 20ms, 2s))
@@ -26,6 +28,17 @@ test "an objection that races with adoption either stops it or is refused" {
     } else {
       expect reply.text_at("error") == "decided" and forum.status_of(path) == "adopted"
     }
+  })
+}
+
+test "readers who confirm at the same time leave the group one last hour" {
+  with_forum(forum => {
+    _ = forum.olga.put("/groups/london/terms", `{"working_hours":1,"min_readers":2}`)
+    readers = [forum.bo, seated(forum.olga, "dee", "london"), seated(forum.olga, "eve", "london")]
+    path = propose(forum.ann, ["labs"])
+    pass(1h)
+    _ = simulate(only: [], () => tasks.map_index(3, i => confirm(readers[i], path)))
+    expect forum.bo.get(path).text_at("earliest_adoption").starts_with("2027-03-01T11:00")
   })
 }
 

@@ -249,7 +249,7 @@ test "a group starts again when the words that it's reviewing change" {
 
     begun.catch_up(Moment.epoch())
   } else {
-    change_proposal(edit begun, proposal => proposal.confirm("ann", Set.of(["nairobi"]), 1))
+    count_reader(edit begun, "ann")
   }
 
   (parts, no_change) = (edited.part_names(), was.change_to(was))
@@ -279,7 +279,7 @@ test "a proposal's version is a saved one, and it has that version's parts" {
 // Returns the forum once Ann has read the proposal and Nairobi has had its hours, at 11:00.
 fn ready_forum() -> State {
   var state = forum()
-  _ = state.proposals.update("p", proposal => proposal.confirm("ann", Set.of(["nairobi"]), 1))
+  count_reader(edit state, "ann")
   for minute in 0..=120 { state.catch_up(at("2027-03-01T09:00") + 1m * minute) }
 
   state
@@ -345,9 +345,10 @@ test "only a member says that they've read an open proposal" {
 }
 
 fn count_reader(edit state: State, name: Str) {
+  sheet = state.timesheet
   change_proposal(
     edit state,
-    proposal => proposal.confirm(name, Set.of(["nairobi"]), proposal.version),
+    proposal => proposal.confirm(name, Set.of(["nairobi"]), proposal.version, sheet),
   )
 }
 
