@@ -100,6 +100,17 @@ pub State is saved_state.Stored {
       tx.keeps_rule("a clock starts from nothing, and only the timesheet moves it", clocks_are_true)
     proved require kept_clocks_are_true
 
+    // A Proposal's own claim says that it isn't adopted before its last hours end.
+    last_hours_are_whole = proposals.all_changes(before.proposals, (_, was, changed) => {
+      changed is not some(proposal) or has_whole_last_hours(was, proposal, timesheet)
+    })
+
+    kept_last_hours_are_whole = tx.keeps_rule(
+      "a last hour begins when a group gets its readers, and its end doesn't move",
+      last_hours_are_whole,
+    )
+    proved require kept_last_hours_are_whole
+
     versions_are_fixed = versions.all_old_rows(before.versions, _ => false)
     kept_versions_are_fixed = tx.keeps_rule("a version is never rewritten", versions_are_fixed)
     proved require kept_versions_are_fixed
@@ -371,6 +382,22 @@ fn has_true_clocks(was: Proposal?, proposal: Proposal, sheet: Timesheet) -> Bool
         and earlier.reviews.get(name) is some(had)
         and had.parts == review.parts
         and earlier.time_had(name, sheet) == time_had)
+  })
+}
+
+// Whether each group that has its readers either had enough before, and keeps its last hour, or has
+// all of one to come.
+fn has_whole_last_hours(was: Proposal?, proposal: Proposal, sheet: Timesheet) -> Bool {
+  proposal.reviews.all((name, review) => {
+    needed = review.terms.min_readers
+    if review.readers.size < needed { return true }
+    if was is some(earlier)
+        and earlier.reviews.get(name) is some(had)
+        and had.readers.size >= needed {
+      review.last_hour_end == had.last_hour_end
+    } else {
+      review.last_hour_end == proposal.time_had(name, sheet) + 1h
+    }
   })
 }
 

@@ -367,6 +367,24 @@ test "a group's new reader is the caller, is in the group, and has read this ver
   expect broken_by("ann", edited, state => count_reader(edit state, "ann")) == rule
 }
 
+test "a last hour begins when a group gets its readers, and its end doesn't move" {
+  rule = "a last hour begins when a group gets its readers, and its end doesn't move"
+  var unread = busy_forum()
+  unread.catch_up(Moment.epoch())
+  add_reading(edit unread, 1)
+  expect broken_by("ann", unread, state => count_reader(edit state, "ann")) == ""
+
+  // This would begin it when the proposal was posted.
+  var early = forum()
+  count_reader(edit early, "ann")
+  backdated = early.proposals.get("p") else panic("it's there")
+  expect broken_by("ann", unread, state => state.proposals.put("p", backdated)) == rule
+
+  var read = copy unread
+  count_reader(edit read, "ann")
+  expect broken_by("ann", read, state => state.proposals.put("p", backdated)) == rule
+}
+
 fn put_objection(edit state: State, by: Str, outcome: Outcome) {
   state.objections.put(("p", "o"), Objection { by: signed(by), version: 1, reason: "No.", outcome })
 }
