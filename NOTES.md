@@ -52,7 +52,7 @@ Each has been given an answer, which the owner may want to change.
   terms applies to open ones too.
 - In a very large forum, new interests or terms take some seconds to reach every open proposal, and
   count from when they reach it. None is adopted before they have. A change that's undone within
-  those seconds may not reach them all.
+  those seconds may not reach them all. A confirmation in those seconds goes by the new terms.
 - A change of calendar applies from when it's recorded. A holiday recorded afterward doesn't take
   back hours that were counted.
 - A group with no members gains no time, so it holds up the proposals that it's reviewing until

@@ -199,6 +199,14 @@ pub fn Proposal.involve(edit self, name: Str, group: Group, sheet: Timesheet) {
   }
 }
 
+// Takes account of just the groups' terms, which restarts no clock.
+pub fn Proposal.raise_terms(edit self, groups: Map<Text, Group>) {
+  @check_open()
+  for name, edit review in @reviews {
+    if groups.get(name) is some(group) { review.terms = review.terms.stricter(group.terms) }
+  }
+}
+
 // Whether `involve` has anything to do for this group.
 pub fn Proposal.lags(self, name: Str, group: Group) -> Bool {
   claim result or @involves(name, group)

@@ -154,6 +154,9 @@ fn add_reader(caller: SignedIn<Text>, request: Request, id: Str, read: Confirmat
     member = access.writer(state, tx)
     var proposal = error.found(state.proposals.get(id))
     state.catch_up(tx.now)
+
+    // A higher minimum may still be in the backlog, and this may be the reader who makes it up.
+    proposal.raise_terms(state.all_groups())
     proposal.confirm(member.id, member.groups, read.version, state.timesheet)
     state.proposals.put(id, proposal)
     if state.readings.get((id, member.id))?.version != read.version {

@@ -210,6 +210,21 @@ pub State is saved_state.Stored {
     )
     proved require kept_readers_are_real
 
+    // Otherwise a minimum that's in the backlog could be made up with no last hour.
+    minimums_are_current = proposals.all_changes(before.proposals, (_, was, changed) => {
+      earlier = was else return true
+      proposal = changed else return true
+      proposal.reviews.all((name, review) => {
+        had = earlier.reviews.get(name) else return true
+        terms = groups.read(name, group => group.terms) else return true
+        review.readers.size <= had.readers.size or review.terms.min_readers >= terms.min_readers
+      })
+    })
+
+    kept_minimums_are_current =
+      tx.keeps_rule("a new reader counts towards the group's present minimum", minimums_are_current)
+    proved require kept_minimums_are_current
+
     cleared_rightly = objections.all_changes(before.objections, ((id, _), was, objection) => {
       before.may_change_objection(tx, id, was, objection)
     })

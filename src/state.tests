@@ -385,6 +385,23 @@ test "a last hour begins when a group gets its readers, and its end doesn't move
   expect broken_by("ann", read, state => state.proposals.put("p", backdated)) == rule
 }
 
+test "a new reader counts towards the group's present minimum" {
+  var lagging = ready_forum()
+  lagging.seats.put(("nairobi", "cy"), Seat { member_name: "cy" })
+  lagging.readings.put(("p", "cy"), Reading { by: signed("cy"), version: 1 })
+  lagging.save_group("nairobi", group_of(["billing"], readers: 2), Moment.epoch(), max_entries: 0)
+  expect broken_by("cy", lagging, state => count_reader(edit state, "cy"))
+    == "a new reader counts towards the group's present minimum"
+
+  groups = lagging.all_groups()
+  expect broken_by("cy", lagging, state => {
+    change_proposal(edit state, proposal => proposal.raise_terms(groups))
+    count_reader(edit state, "cy")
+    adopt(edit state)
+    expect state.proposals.get("p")?.time_left("nairobi", state.timesheet) == 1h
+  }) == ""
+}
+
 fn put_objection(edit state: State, by: Str, outcome: Outcome) {
   state.objections.put(("p", "o"), Objection { by: signed(by), version: 1, reason: "No.", outcome })
 }
