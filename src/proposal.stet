@@ -31,6 +31,13 @@ pub data Review {
 
 fn Review.has_its_readers(self) -> Bool { @readers.size >= @terms.min_readers }
 
+// Its `counted` has to be up to date.
+fn Review.add_reader(edit self, member_id: Str) {
+  was_short = not @has_its_readers()
+  @readers.add(member_id)
+  if was_short and @has_its_readers() { @last_hour_end = @counted + last_hour }
+}
+
 // The working time that the group is owed in all, with its last hour once that has begun.
 fn Review.time_owed(self) -> Duration {
   hours = 1h * @terms.working_hours
@@ -201,6 +208,11 @@ pub fn Proposal.involve(edit self, name: Str, group: Group, sheet: Timesheet) {
 
 // Takes account of just the groups' terms, which restarts no clock.
 pub fn Proposal.raise_terms(edit self, groups: Map<Text, Group>) {
+  claim every name, _ in @reviews { @has_review_of(old self, name) }
+  claim if succeeds {
+    every name, group in groups { not @reviews.has(name) or @owes(name, group.terms) }
+  }
+
   @check_open()
   for name, edit review in @reviews {
     if groups.get(name) is some(group) { review.terms = review.terms.stricter(group.terms) }
@@ -298,6 +310,16 @@ pub fn Proposal.confirm(
 
   claim every name, _ in @reviews { (old @reviews).has(name) }
   claim @has_clocks_of(old self, sheet)
+  claim every name, was in old @reviews {
+    @reviews.get(name) is some(review)
+      and review.readers.size >= was.readers.size
+      and review.last_hour_end
+        == if review.has_its_readers() and not was.has_its_readers() {
+          @time_had(name, sheet) + 1h
+        } else {
+          was.last_hour_end
+        }
+  }
 
   @check_open()
   if member_id == @author.id {
@@ -310,10 +332,7 @@ pub fn Proposal.confirm(
 
   @settle(sheet)
   for name, edit review in @reviews {
-    if not groups.has(name) { continue }
-    was_short = not review.has_its_readers()
-    review.readers.add(member_id)
-    if was_short and review.has_its_readers() { review.last_hour_end = review.counted + last_hour }
+    if groups.has(name) { review.add_reader(member_id) }
   }
 }
 
@@ -330,6 +349,12 @@ pub fn Proposal.revise(
   claim if succeeds {
     every name, was in old @reviews {
       if is_affected(was, change) { @is_fresh_for(name, sheet) }
+    }
+  }
+
+  claim if succeeds {
+    every name, review in @reviews {
+      @is_fresh_for(name, sheet) or not is_affected(review, change)
     }
   }
 

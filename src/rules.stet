@@ -38,12 +38,8 @@ pub State is saved_state.Stored {
       tx.keeps_rule("only a steward makes a change that could cost a group", stewards_take_risks)
     proved require kept_stewards_take_risks
 
-    changes_are_recorded = groups.all_changes(before.groups, (name, was, changed) => {
-      group = changed else return false
-      earlier = was else return true
-      not group_changes.all_changes(before.group_changes, (key, _, entry) => {
-        not (key.0 == name and entry is some(change) and tells_of(change, earlier, group))
-      })
+    changes_are_recorded = groups.all_changes(before.groups, (name, was, _) => {
+      was is none or group_changes.count_under(name) > before.group_changes.count_under(name)
     })
 
     kept_changes_are_recorded =

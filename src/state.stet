@@ -150,6 +150,13 @@ pub fn State.save_group(
     }
   }
 
+  claim every id: Text {
+    if @proposals.row(id) is some(proposal) {
+      has_whole_last_hours((old @proposals).row(id), proposal, @timesheet)
+    }
+  }
+
+  claim if (old self).readers_are_on_record() { @readers_are_on_record() }
   claim if (old self).no_group_is_missed() { @no_group_is_missed() }
   claim if (old self).hours_fit_the_dates() and old @timesheet.at <= now { @hours_fit_the_dates() }
 

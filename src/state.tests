@@ -94,18 +94,25 @@ fn edit_entry(edit state: State, change: fn(edit GroupChange)) {
 test "each change to a group is recorded" {
   rule = "each change to a group is recorded"
   setting = each(shorter_terms(), no_interests(), Setting.calendar(office_hours("Africa/Accra")))
-  slip = each(0..4)
   expect broken_by("sam", forum(), state => {
     set(edit state, "sam", setting)
-    match slip {
-      0 => state.group_changes.remove(("nairobi", "c"))
-      1 => edit_entry(edit state, entry => { entry.was = entry.now })
-      2 => edit_entry(edit state, entry => { entry.now = entry.was })
-      else => set(edit state, "sam", more_interests())  // This writes over the first entry.
-    }
+    state.group_changes.remove(("nairobi", "c"))
   }) == rule
 
   expect broken_by("sam", forum(), state => state.groups.remove("nairobi")) == rule
+}
+
+test "an entry has the whole of what changed, as it was and as it is" {
+  setting = each(shorter_terms(), no_interests(), Setting.calendar(office_hours("Africa/Accra")))
+  slip = each(0..3)
+  expect broken_by("sam", forum(), state => {
+    set(edit state, "sam", setting)
+    match slip {
+      0 => edit_entry(edit state, entry => { entry.was = entry.now })
+      1 => edit_entry(edit state, entry => { entry.now = entry.was })
+      else => set(edit state, "sam", more_interests())  // This writes over the first entry.
+    }
+  }) == "a group's record only gains true entries, in the caller's name"
 }
 
 test "a group's record only gains true entries, in the caller's name" {
@@ -122,7 +129,7 @@ test "a group's record only gains true entries, in the caller's name" {
   expect broken_by("ann", forum(), state => state.group_changes.put(("nairobi", "c"), entry))
     == rule
   expect broken_by("sam", changed, state => state.group_changes.remove(("nairobi", "c"))) == rule
-  expect broken_by_setting("sam", changed, no_interests()) == rule
+  expect broken_by_setting("ann", changed, more_interests()) == rule
 }
 
 test "only a steward decides who is in a group" {
