@@ -47,6 +47,17 @@ fn wording(letter: Str) -> Text {
     .finish()
 }
 
+// Entries this large end a page before its limit.
+fn count_changes(member: web.Client, group: Str) -> Int {
+  var count = 0, from = ""
+  loop {
+    page = call(member, "GET", "/groups/{group}/changes?limit=200&from={from}")
+    for _ in page.at("changes").items() { count += 1 }
+
+    from = page.at("next").opt_text() else return count
+  }
+}
+
 fn main() {
   var server = start()
   (owner, reader) = (enter("/login", "olga"), enter("/join", "reader"))
@@ -66,7 +77,10 @@ fn main() {
   _ = call(owner, "PUT", "/groups/{long_name(1)}/terms", terms(500))
   await_terms(owner, id, long_name(0), 499)
   await_terms(owner, id, long_name(1), 500)
-  _ = call(author, "PUT", "/groups/{long_name(1)}/calendar", json.encode(sparse_calendar()))
+  for _ in 0..200 {
+    _ = call(author, "PUT", "/groups/{long_name(1)}/calendar", json.encode(sparse_calendar()))
+  }
+
   _ = call(owner, "PUT", "/groups/{long_name(1)}/interests", `{"interests":[]}`)
   for i in 0..group_count {
     _ = call(owner, "PUT", "/groups/{long_name(i)}/members/reader")
@@ -86,6 +100,8 @@ fn main() {
   if last.at("proposal").at("id").text() != id or last.at("silence").text() != "paused" {
     panic("the objection is lost")
   }
+
+  if count_changes(reader, long_name(1)) != 202 { panic("a change to a group is lost") }
 
   // On Windows, :term is a kill.
   stopped = exec.stop(server, :term, 10s)
