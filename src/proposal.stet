@@ -207,15 +207,15 @@ pub fn Proposal.involve(edit self, name: Str, group: Group, sheet: Timesheet) {
 }
 
 // Takes account of just the groups' terms, which restarts no clock.
-pub fn Proposal.raise_terms(edit self, groups: Map<Text, Group>) {
+pub fn Proposal.raise_terms(edit self, by_group: Map<Text, Terms>) {
   claim every name, _ in @reviews { @has_review_of(old self, name) }
   claim if succeeds {
-    every name, group in groups { not @reviews.has(name) or @owes(name, group.terms) }
+    every name, terms in by_group { not @reviews.has(name) or @owes(name, terms) }
   }
 
   @check_open()
   for name, edit review in @reviews {
-    if groups.get(name) is some(group) { review.terms = review.terms.stricter(group.terms) }
+    if by_group.get(name) is some(terms) { review.terms = review.terms.stricter(terms) }
   }
 }
 

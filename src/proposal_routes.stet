@@ -156,7 +156,7 @@ fn add_reader(caller: SignedIn<Text>, request: Request, id: Str, read: Confirmat
     state.catch_up(tx.now)
 
     // A higher minimum may still be in the backlog, and this may be the reader who makes it up.
-    proposal.raise_terms(state.all_groups())
+    proposal.raise_terms(state.all_terms())
     proposal.confirm(member.id, member.groups, read.version, state.timesheet)
     state.proposals.put(id, proposal)
     if state.readings.get((id, member.id))?.version != read.version {

@@ -3,7 +3,7 @@ part rules
 
 import server/saved_state { Tx }
 import server/store
-import ./group { Group, Setting }
+import ./group { Group, Setting, Terms }
 import ./objection { Objection }
 import ./proposal { Proposal, Signature, Status }
 import ./timesheet { Timesheet }
@@ -99,6 +99,14 @@ pub fn State.all_groups(self) -> Map<Text, Group> {
   claim every name: Text { identical(result.get(name), @groups.row(name)) }
 
   @groups.all().to_map()
+}
+
+pub fn State.all_terms(self) -> Map<Text, Terms> {
+  claim every name: Text { result.get(name) == @groups.row(name)?.terms }
+
+  Map.of(@groups.all().keys(), name => {
+    (name, @groups.read(name, group => group.terms) else panic("it was listed"))
+  })
 }
 
 pub fn State.wording(self, id: Str, version: Int) -> Wording {

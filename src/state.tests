@@ -400,9 +400,9 @@ test "a new reader counts towards the group's present minimum" {
   expect broken_by("cy", lagging, state => count_reader(edit state, "cy"))
     == "a new reader counts towards the group's present minimum"
 
-  groups = lagging.all_groups()
+  terms = lagging.all_terms()
   expect broken_by("cy", lagging, state => {
-    change_proposal(edit state, proposal => proposal.raise_terms(groups))
+    change_proposal(edit state, proposal => proposal.raise_terms(terms))
     count_reader(edit state, "cy")
     adopt(edit state)
     expect state.proposals.get("p")?.time_left("nairobi", state.timesheet) == 1h
