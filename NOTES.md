@@ -42,7 +42,7 @@ Each has been given an answer, which the owner may want to change.
   same. Creating a group isn't, and nor are the changes made before the forum kept this record.
 - From the confirmation that gives a group its minimum number of readers, it's owed 60 more counted
   minutes, its last hour. They run alongside its ordinary hours. Further readers add nothing, and
-  nor does confirming again.
+  nor does confirming again, or a higher `min_readers` that the group already meets.
 - If a restarted clock or a higher `min_readers` leaves a group short of readers, the confirmation
   that makes them up begins a new last hour.
 - A group that had its readers in data saved before there were last hours is owed none.
@@ -68,7 +68,7 @@ Each has been given an answer, which the owner may want to change.
 - Time counts while the server runs but can't be reached, as when its network is down.
 - Every clock stops within a minute of the server's memory being 70% full, since objections would
   soon be refused. The log says so each minute, until there's room again.
-- Fetching a proposal doesn't confirm reading it, and confirming doesn't lower it in the inbox while
-  its hours still run, except in a tie.
+- Fetching a proposal doesn't confirm reading it. While its hours still run, confirming lowers it in
+  the inbox only in a tie, or by beginning a last hour that puts off its adoption.
 - Accounts and groups can't be renamed or removed, since the record names them. To retire a group,
-  empty its interests.
+  a steward empties its interests.

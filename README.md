@@ -82,7 +82,8 @@ that repeats an `Idempotency-Key` header gets the first reply.
 The limits are 50 groups, 500 open proposals (25 for each author), 20 parts and 100 versions for each
 proposal, 100 objections to one by each member, and 64 KiB for a request. In any 24 hours, a member
 may send 200 posts and edits, 200 requests to set a calendar, interests or terms, and 1,000
-objections of over 500 bytes. Those three counts include refused tries, and begin again at a restart.
+objections of over 500 bytes. Those three counts include refused tries, and begin again at a
+restart.
 
 ## What's proved, and what's only tested
 
@@ -92,7 +93,7 @@ including any that's added later. The proofs take the store's word for what it s
 | Rule | Proved on every route | Where the proof stops |
 |-|-|-|
 | Full hours | A proposal is adopted only with the hours and readers that are owed to each group in its review, and to each group that follows one of its parts. No group is dropped from a review, or has its terms eased | That a ready proposal does get adopted, and how soon, is tested |
-| The last hour | When a group gets its readers, its last hour is set to end 60 minutes on by its clock. That end doesn't move while it has them, and the proposal isn't adopted before the clock reaches it | The times that are shown for it, and its place in the inbox, are tested |
+| The last hour | When a group gets its readers, its last hour is set to end 60 minutes on by its clock. That end doesn't move while it has them, and the proposal isn't adopted before the clock reaches it. A reader counts towards the group's present minimum, even if that was still on its way to the proposal | The times that are shown for it, and its place in the inbox, are tested |
 | Real readers | A new reader for a group is the caller, has a seat in that group, has a saved reading of the current version, and isn't the author | That only stewards give seats and set terms, and that only they or its members change a group, is checked on every change |
 | Changes to a group | Unless it's a steward's, a change keeps the group's zone and all of its interests, and passes the comparisons of hours and holidays. Those are proved to find any minute or day that one list of spans has and the other lacks | Turning shifts and holidays into those spans, and which day is today, are tested against a look at each hour and day. That a harmless change is accepted is tested |
 | A group's record | Each change to a group's calendar, interests or terms adds an entry with the caller's id, the time, and the value before and after. Every new entry is true, and none is changed or removed | That a request adds just one, even if it changes nothing, and how they're listed, are tested |
