@@ -52,7 +52,7 @@ fn Calendar.minutes_on(self, day: Weekday) -> List<Span> {
 // Whether each of the other's days off is one here too, from today on by the other's own date.
 pub fn Calendar.keeps_holidays_of(self, other: Calendar, now: Moment) -> Bool {
   clocks = tzdata.load(other.zone) else panic("a ZoneName names a zone")
-  today = clocks.to_local(now).date
+  today = time.date(now + 1s * clocks.offset_at(now).seconds)
   covers(@days_off_from(today), other.days_off_from(today))
 }
 
