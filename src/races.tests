@@ -36,9 +36,9 @@ test "readers who confirm at the same time leave the group one last hour" {
     _ = forum.olga.put("/groups/london/terms", `{"working_hours":1,"min_readers":2}`)
     readers = [forum.bo, seated(forum.olga, "dee", "london"), seated(forum.olga, "eve", "london")]
     path = propose(forum.ann, ["labs"])
-    pass(1h)
+    wait(1m)
     _ = simulate(only: [], () => tasks.map_index(3, i => confirm(readers[i], path)))
-    expect forum.bo.get(path).text_at("earliest_adoption").starts_with("2027-03-01T11:00")
+    expect forum.bo.get(path).text_at("earliest_adoption").starts_with("2027-03-01T10:01")
   })
 }
 
