@@ -3,18 +3,9 @@
 ## Open questions
 Each has been given an answer, which the owner may want to change.
 
-- **Whose is "its author"?** The objection's. A proposal's author can't clear an objection to it.
-- **Who makes a ruling?** A steward who wrote neither the proposal nor the objection. So a forum
-  needs a second steward before it can rule on the first one's proposals.
-- **What is a substantive edit?** Any change that can be seen, even a corrected typo or a rewrapped
-  line. Only blanks at the end of a line or of the text are ignored. If authors could call an edit
-  minor, they could slip a change past its readers.
-- **Does an author count as a reader?** No. A group with too few other members holds the proposal
-  up until it has enough.
-- **Does a last hour run on if a higher `min_readers` leaves the group short?** No. The group waits
-  for a new one, and until that begins, the times that are shown go by its ordinary hours alone.
-- **When does someone's silence count?** When the proposal can first be adopted, which is when the
-  last affected group's hours end, since anyone can object until then.
+- **Is a last hour that hasn't begun "still owed", for a `calendar` holdup?** No, just as it's left
+  out of the times that are shown. So if a group has had its ordinary hours, lacks readers and is
+  away for years, only the lack of readers shows. `calendar` follows once they've confirmed.
 
 ## Rules that must always hold
 1. Nothing is adopted until every affected group has had its full working hours and its minimum
@@ -31,8 +22,32 @@ Each has been given an answer, which the owner may want to change.
 9. Only a steward can add to our working hours, take away a coming holiday, or drop our interests.
 10. Every change to our calendar, interests or terms stays on record, with who made it.
 11. Nothing is adopted until each affected group has had its last hour.
+12. Whatever keeps an open proposal from adoption, besides time, is on the to-do list of a member
+    who can act on it.
+13. A reply or a referral never clears an objection or changes a clock, and stays on record as it
+    was made, with who made it.
 
 ## Other rules
+- The author who can clear an objection is the objection's. A proposal's author can't clear an
+  objection to it.
+- A ruling is made by a steward who wrote neither the proposal nor the objection. So a forum needs a
+  second steward before it can rule on the first one's proposals.
+- A substantive edit is any change that can be seen, even a corrected typo or a rewrapped line. Only
+  blanks at the end of a line or of the text are ignored.
+- An author doesn't count as a reader. A group with too few other members holds the proposal up
+  until it has enough.
+- Someone's silence counts when the proposal can first be adopted, which is when the last affected
+  group's hours end, since anyone can object until then.
+- An objection begins on the turn of the proposal's author. The author's reply to it, or any new
+  version, even one that only adds blanks, makes it the objector's. The objector's reply makes it
+  the author's. An objection to one's own proposal is always on the objector's turn.
+- A reply doesn't confirm reading. A steward who isn't a party may reply, which changes no turn.
+- An objection keeps its first referral, which can't be taken back. Its parties may still reply, and
+  the objector may still withdraw it. Stewards may rule with or without one.
+- A reply or a referral is refused, in this order, for an unknown proposal or objection (404), a
+  member who may not send it (403 `not_a_party`), an objection that no longer stands (409
+  `not_standing`) and a decided proposal (409 `decided`).
+- The two years of a `calendar` holdup are 730 days, as for the times that are shown.
 - A member who isn't a steward may only make a change to their group that can't cost it any of its
   chance. New interests include all of the old ones. A new calendar names the same zone, has no
   minute of the week that the old one lacks, and keeps each day off from today on, by the group's
@@ -44,7 +59,8 @@ Each has been given an answer, which the owner may want to change.
   minutes, its last hour. They run alongside its ordinary hours. Further readers add nothing, and
   nor does confirming again, or a higher `min_readers` that the group already meets.
 - If a restarted clock or a higher `min_readers` leaves a group short of readers, the confirmation
-  that makes them up begins a new last hour.
+  that makes them up begins a new last hour. The old one doesn't run on, and until the new one
+  begins, the times that are shown go by the group's ordinary hours alone.
 - A group that had its readers in data saved before there were last hours is owed none.
 - A group that takes an interest in a part of an open proposal gets its full hours from then, even
   if it was already reviewing another part.
@@ -52,7 +68,8 @@ Each has been given an answer, which the owner may want to change.
   terms applies to open ones too.
 - In a very large forum, new interests or terms take some seconds to reach every open proposal, and
   count from when they reach it. None is adopted before they have. A change that's undone within
-  those seconds may not reach them all. A confirmation in those seconds goes by the new terms.
+  those seconds may not reach them all. A confirmation in those seconds goes by the new terms. A
+  proposal's holdups go by them once they've reached it.
 - A change of calendar applies from when it's recorded. A holiday recorded afterward doesn't take
   back hours that were counted.
 - A group with no members gains no time, so it holds up the proposals that it's reviewing until
