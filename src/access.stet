@@ -49,8 +49,18 @@ pub fn Member.check_wrote(self, author: Signature) {
   }
 }
 
+fn Member.is_party(self, proposer: Signature, objector: Signature) -> Bool {
+  @id == proposer.id or @id == objector.id
+}
+
+pub fn Member.check_may_reply(self, proposer: Signature, objector: Signature) {
+  if not @is_steward and not @is_party(proposer, objector) {
+    fail error.forbidden("only a party to it or a steward can reply", code: "not_a_party")
+  }
+}
+
 pub fn Member.check_may_rule(self, proposer: Signature, objector: Signature) {
-  if not @is_steward or @id == proposer.id or @id == objector.id {
+  if not @is_steward or @is_party(proposer, objector) {
     fail error.forbidden("a ruling needs a steward who isn't a party to it", code: "own_case")
   }
 }

@@ -6,7 +6,7 @@ import server/request_search
 import server/scenarios
 import ./samples { office_hours }
 import ./scenes {
-  confirm, group_json, log_in, object_to, propose, rule_on, seated, sign_up, with_server,
+  confirm, group_json, log_in, object_to, propose, reply_to, rule_on, seated, sign_up, with_server,
   wording_json,
 }
 
@@ -29,7 +29,8 @@ fn set_up_team(name: Str) -> Customer {
   expect member.post("{object_to(member, path)}/withdrawal", "").status() == 200
   own = propose(member, ["billing", "labs"])
   expect rule_on(olga, object_to(member, own), "overruled").status() == 200
-  _ = object_to(member, own)
+  standing = object_to(member, own)
+  expect reply_to(member, standing).status() == 201
   expect member.put(own, wording_json(["billing", "labs"]).replace("mg", "g")).status() == 200
   expect member.get("{own}/versions/1").status() == 200
   expect member.post("{propose(member, ["billing"])}/withdrawal", "").status() == 200

@@ -26,3 +26,6 @@ pub fn Objection.is_cleared(self) -> Bool {
 pub fn Objection.is_upheld(self) -> Bool {
   @outcome is :ruled(ruling) and ruling.decision is :upheld
 }
+
+// `version` is the one that the proposal was on when the reply was sent.
+pub data ObjectionReply { by: Signature, version: Int, text: Reason }

@@ -1,11 +1,11 @@
-// The routes for objections and rulings.
+// The routes for objections, and for the replies and rulings on them.
 import error
 import json { Json }
 import server/http { Created, Reply, Request, Response, SignedIn, Staff }
 import server/rate
 import server/verbs { Verbs }
 import ./access
-import ./objection { Decision, Objection, Reason, Ruling }
+import ./objection { Decision, Objection, ObjectionReply, Reason, Ruling }
 import ./state { State, database }
 
 // This is for each member, so that nobody can use up someone else's right to object.
@@ -16,11 +16,15 @@ const max_objections_per_proposal = 100
 const daily_long_objections = rate.Rate { name: "long_objections", n: 1_000, per: 24h }
 const max_short_bytes = 500
 
+const page_size = 100
+
 pub fn add_routes(edit router: http.Router<Text>) {
   router.read("GET /proposals/:id/objections", list)
   router.write("POST /proposals/:id/objections", object)
   router.write("POST /proposals/:id/objections/:objection_id/withdrawal", withdraw)
   router.write("POST /proposals/:id/objections/:objection_id/ruling", rule)
+  router.read("GET /proposals/:id/objections/:objection_id/replies", list_replies)
+  router.write("POST /proposals/:id/objections/:objection_id/replies", add_reply)
 }
 
 data RulingView { by: Text, at: Moment, decision: Decision, reason: Text }
@@ -74,7 +78,7 @@ fn list(caller: SignedIn<Text>, request: Request, id: Str, wanted: Wanted) -> Ob
     if not state.proposals.has(id) { fail error.not_found() }
     page = state.objections.all()
       .under(id)
-      .page(wanted.from, 100, (key, objection) => view(key.1, objection))
+      .page(wanted.from, page_size, (key, objection) => view(key.1, objection))
     ObjectionPage { objections: page.items, next: page.next }
   })
 }
@@ -137,6 +141,54 @@ fn rule(
     objection.outcome =
       :ruled(Ruling { by: member.sign(tx), decision: new.decision, reason: new.reason })
     save_outcome(edit state, id, objection_id, objection, tx.now)
+  })
+}
+
+data ReplyView is Json { by: Text, at: Moment, text: Text }
+
+fn view_reply(reply: ObjectionReply) -> ReplyView {
+  ReplyView { by: reply.by.name, at: reply.by.at, text: reply.text }
+}
+
+data ReplyPage { replies: List<ReplyView>, next: Text? }
+ReplyPage is Json { writes_null = true }
+
+fn list_replies(
+  caller: SignedIn<Text>,
+  request: Request,
+  id: Str,
+  objection_id: Str,
+  wanted: Wanted,
+) -> ReplyPage {
+  database.read(request, state => {
+    _ = access.reader(state, caller)
+    if not state.objections.has((id, objection_id)) { fail error.not_found() }
+    page = state.replies.all()
+      .under((id, objection_id))
+      .page(wanted.from, page_size, (_, reply) => view_reply(reply))
+    ReplyPage { replies: page.items, next: page.next }
+  })
+}
+
+data NewReply is Json { text: Reason }
+
+fn add_reply(
+  caller: SignedIn<Text>,
+  request: Request,
+  id: Str,
+  objection_id: Str,
+  new: NewReply,
+) -> Response {
+  database.write(request, caller, (state, tx) => {
+    member = access.writer(state, tx)
+    proposal = error.found(state.proposals.get(id))
+    objection = error.found(state.objections.get((id, objection_id)))
+    member.check_may_reply(proposal.author, objection.by)
+    check_standing(objection)
+    proposal.check_open()
+    reply = ObjectionReply { by: member.sign(tx), version: proposal.version, text: new.text }
+    state.replies.insert((id, objection_id, tx.new_id()), reply)
+    Created(view_reply(reply)).respond()
   })
 }
 

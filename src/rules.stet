@@ -15,6 +15,7 @@ pub State is saved_state.Stored {
       versions,
       readings,
       objections,
+      replies,
       timesheet,
       backlog: _,
       up: _,
@@ -228,6 +229,18 @@ pub State is saved_state.Stored {
     kept_cleared_rightly =
       tx.keeps_rule("only its author or a recorded ruling clears an objection", cleared_rightly)
     proved require kept_cleared_rightly
+
+    replies_are_true = replies.all_changes(before.replies, ((id, objection_id, _), was, entry) => {
+      was is none
+        and entry is some(reply)
+        and reply.by.id == tx.user_id
+        and reply.by.at == tx.now
+        and reply.version == before.proposals.get(id)?.version
+        and before.is_in_dispute(id, objection_id)
+        and (is_steward or before.is_party(id, objection_id, tx.user_id))
+    })
+
+    tx.guard_rule("a reply stays as a party or a steward made it", replies_are_true)
 
     objections_pause = objections.all_changes(
       before.objections,
@@ -498,4 +511,14 @@ fn State.may_change_objection(
       and tx.user_id != objection.by.id
       and tx.user_id != proposal.author.id
   }
+}
+
+// Whether the objection stands, and its proposal is open.
+fn State.is_in_dispute(self, id: Str, objection_id: Str) -> Bool {
+  @proposals.get(id)?.status == :open and @objections.get((id, objection_id))?.outcome == :standing
+}
+
+fn State.is_party(self, id: Str, objection_id: Str, member_id: Str) -> Bool {
+  @proposals.get(id)?.author.id == member_id
+    or @objections.get((id, objection_id))?.by.id == member_id
 }

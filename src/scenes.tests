@@ -78,6 +78,27 @@ pub fn with_nairobi(readers: Int = 1, scene: fn(Forum)) {
   })
 }
 
+// Olga is the owner and Sam is a steward, and neither is in a group. Nairobi is as above, and is
+// owed two readers. Dee is in Lima, which follows billing.
+pub data Cast {
+  olga: TestClient,
+  sam: TestClient,
+  ann: TestClient,
+  bo: TestClient,
+  cruz: TestClient,
+  dee: TestClient,
+}
+
+pub fn with_cast(scene: fn(Cast)) {
+  with_nairobi(readers: 2, forum => {
+    Forum { olga, ann, bo, cruz } = forum
+    expect olga.post("/groups", group_json("lima", "billing", zone: "America/Lima")).status() == 201
+    sam = sign_up("sam")
+    expect olga.put("/stewards/sam", "").status() == 204
+    scene(Cast { olga, sam, ann, bo, cruz, dee: seated(olga, "dee", "lima") })
+  })
+}
+
 pub fn wording_json(parts: [Str]) -> Text {
   var sections = json.object()
   for part in parts { sections = sections.put(part, "Change {part}.") }
@@ -110,3 +131,10 @@ pub fn rule_on(steward: TestClient, objection: Str, decision: Str) -> Reply {
   body = json.object().put("decision", decision).put("reason", "We discussed it.").finish()
   steward.post("{objection}/ruling", body)
 }
+
+pub fn reply_to(member: TestClient, objection: Str, text: Str = "We'll send new scales.") -> Reply {
+  member.post("{objection}/replies", json.object().put("text", text).finish())
+}
+
+// The status and the code of an error, as in "403 not_a_party".
+pub fn refusal(reply: Reply) -> Text { "{reply.status()} {reply.text_at("error")}" }

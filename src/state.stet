@@ -4,7 +4,7 @@ part rules
 import server/saved_state { Tx }
 import server/store
 import ./group { Group, Setting, Terms }
-import ./objection { Objection }
+import ./objection { Objection, ObjectionReply }
 import ./proposal { Proposal, Signature, Status }
 import ./timesheet { Timesheet }
 import ./wording { Wording }
@@ -78,6 +78,8 @@ pub type State {
   // By proposal id and objection id.
   pub objections: store.Table<(Text, Text), Objection, store.InMemory, ObjectionIndexes> =
     store.Table(),
+  // By proposal id, objection id and an id that sorts oldest first.
+  pub replies: store.Table<(Text, Text, Text), ObjectionReply> = store.Table(),
   pub readonly timesheet: Timesheet = Timesheet(),
   // By proposal id.
   pub readonly backlog: store.Table<Text, Waiting, store.InMemory, BacklogIndexes> = store.Table(),

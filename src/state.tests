@@ -459,6 +459,44 @@ test "only its author or a recorded ruling clears an objection" {
   expect broken_by("sam", objected, state => state.objections.remove(("p", "o"))) == rule
 }
 
+fn put_reply(edit state: State, by: Signature, version: Int = 1) {
+  state.replies.put(("p", "o", "r"), ObjectionReply { by, version, text: "Why?" })
+}
+
+// Returns the forum once Ann's objection has been withdrawn, or the proposal has.
+fn settled_forum() -> State {
+  var state = objected_forum()
+  if each(true, false) {
+    end_objection(edit state, "ann", :withdrawn(Moment.epoch()))
+  } else {
+    abandon(edit state, :withdrawn)
+  }
+
+  state
+}
+
+test "a reply stays as a party or a steward made it" {
+  rule = "a reply stays as a party or a steward made it"
+  (objected, ann) = (objected_forum(), signed("ann"))
+  for name in ["ann", "bo", "sam"] {
+    expect broken_by(name, objected, state => put_reply(edit state, signed(name))) == ""
+  }
+
+  expect broken_by("cy", objected, state => put_reply(edit state, signed("cy"))) == rule
+  expect broken_by("sam", objected, state => put_reply(edit state, ann)) == rule
+  expect broken_by("ann", objected, state => put_reply(edit state, ann, version: 2)) == rule
+  backdated = Signature { ..ann, at: ann.at - 1m }
+  expect broken_by("ann", objected, state => put_reply(edit state, backdated)) == rule
+  expect broken_by("ann", settled_forum(), state => put_reply(edit state, ann)) == rule
+
+  var answered = copy objected
+  put_reply(edit answered, ann)
+  expect broken_by("sam", answered, state => state.replies.remove(("p", "o", "r"))) == rule
+  expect broken_by("ann", answered, state => {
+    _ = state.replies.update(("p", "o", "r"), reply => { reply.text = "Never mind." })
+  }) == rule
+}
+
 test "a proposal is paused by just its saved objections that stand" {
   rule = "a proposal is paused by just its saved objections that stand"
   expect broken_by("ann", forum(), state => {
