@@ -83,8 +83,8 @@ that repeats an `Idempotency-Key` header gets the first reply.
 
 The limits are 50 groups, 500 open proposals (25 for each author), 20 parts and 100 versions for each
 proposal, 100 objections to one by each member, and 64 KiB for a request. In any 24 hours, a member
-may send 200 posts and edits, 200 requests to set a calendar, interests or terms, and 1,000
-objections of over 500 bytes. Those three counts include refused tries, and begin again at a
+may send 200 posts and edits, 200 requests to set a calendar, interests or terms, 200 replies, and
+1,000 objections of over 500 bytes. Those four counts include refused tries, and begin again at a
 restart.
 
 ## What's proved, and what's only tested

@@ -16,6 +16,9 @@ const max_objections_per_proposal = 100
 const daily_long_objections = rate.Rate { name: "long_objections", n: 1_000, per: 24h }
 const max_short_bytes = 500
 
+// Every reply is kept for good too.
+const daily_replies = rate.Rate { name: "replies", n: 200, per: 24h }
+
 const page_size = 100
 
 pub fn add_routes(edit router: http.Router<Text>) {
@@ -179,6 +182,7 @@ fn add_reply(
   objection_id: Str,
   new: NewReply,
 ) -> Response {
+  rate.enforce(daily_replies, caller.id)
   database.write(request, caller, (state, tx) => {
     member = access.writer(state, tx)
     proposal = error.found(state.proposals.get(id))

@@ -1,5 +1,5 @@
 // Replies to objections. Times are Nairobi's.
-import server/scenarios { TestClient, move_clock, power_loss, start }
+import server/scenarios { TestClient, move_clock, power_loss, start, wait }
 import ./scenes { object_to, pass, propose, refusal, reply_to, rule_on, sign_up, with_cast }
 
 with scenarios
@@ -88,5 +88,27 @@ test "replies come in pages, in the order they were made even if the date is set
     next = cast.dee.get("{objection}/replies").text_at("next")
     rest = cast.dee.get("{objection}/replies?from={next}")
     expect rest.text_at("replies.0.text") == "101" and rest.json_at("next") == "null"
+  })
+}
+
+test "a member sends 200 replies in a day, refused or not, apart from their posts" {
+  with_cast(cast => {
+    own = object_to(cast.bo, propose(cast.ann, ["labs"]))
+    others = object_to(cast.bo, propose(cast.cruz, ["labs"]))
+    for _ in 0..100 {
+      expect reply_to(cast.ann, own).status() == 201
+      expect reply_to(cast.ann, others).status() == 403
+    }
+
+    refused = reply_to(cast.ann, own)
+    expect refused.status() == 429 and refused.header("retry-after").to_int() is not none
+    expect cast.dee.get("{own}/replies").json_at("next") == "null"
+    expect reply_to(cast.bo, own).status() == 201
+    _ = propose(cast.ann, ["labs"])
+
+    wait(23h)
+    expect reply_to(cast.ann, own).status() == 429
+    wait(2h)
+    expect reply_to(cast.ann, own).status() == 201
   })
 }
