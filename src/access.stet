@@ -59,6 +59,12 @@ pub fn Member.check_may_reply(self, proposer: Signature, objector: Signature) {
   }
 }
 
+pub fn Member.check_may_refer(self, proposer: Signature, objector: Signature) {
+  if not @is_party(proposer, objector) {
+    fail error.forbidden("only a party to it can ask for a ruling", code: "not_a_party")
+  }
+}
+
 pub fn Member.check_may_rule(self, proposer: Signature, objector: Signature) {
   if not @is_steward or @is_party(proposer, objector) {
     fail error.forbidden("a ruling needs a steward who isn't a party to it", code: "own_case")

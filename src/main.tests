@@ -6,8 +6,8 @@ import server/request_search
 import server/scenarios
 import ./samples { office_hours }
 import ./scenes {
-  confirm, group_json, log_in, object_to, propose, reply_to, rule_on, seated, sign_up, with_server,
-  wording_json,
+  confirm, group_json, log_in, object_to, propose, refer, reply_to, rule_on, seated, sign_up,
+  with_server, wording_json,
 }
 
 with scenarios
@@ -31,6 +31,7 @@ fn set_up_team(name: Str) -> Customer {
   expect rule_on(olga, object_to(member, own), "overruled").status() == 200
   standing = object_to(member, own)
   expect reply_to(member, standing).status() == 201
+  expect refer(member, standing).status() == 200
   expect member.put(own, wording_json(["billing", "labs"]).replace("mg", "g")).status() == 200
   expect member.get("{own}/versions/1").status() == 200
   expect member.post("{propose(member, ["billing"])}/withdrawal", "").status() == 200

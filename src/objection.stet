@@ -13,7 +13,13 @@ pub data Ruling { by: Signature, decision: Decision, reason: Reason }
 
 pub type Outcome = standing | withdrawn(Moment) | ruled(Ruling)
 
-pub data Objection { by: Signature, version: Int, reason: Reason, outcome: Outcome = :standing }
+pub data Objection {
+  by: Signature,
+  version: Int,
+  reason: Reason,
+  outcome: Outcome = :standing,
+  referral: Signature? = none,  // the party who first asked for a ruling
+}
 
 pub fn Objection.is_cleared(self) -> Bool {
   match @outcome {

@@ -1,4 +1,4 @@
-// The routes for objections, and for the replies and rulings on them.
+// The routes for objections, and for the replies, referrals and rulings on them.
 import error
 import json { Json }
 import server/http { Created, Reply, Request, Response, SignedIn, Staff }
@@ -28,8 +28,10 @@ pub fn add_routes(edit router: http.Router<Text>) {
   router.write("POST /proposals/:id/objections/:objection_id/ruling", rule)
   router.read("GET /proposals/:id/objections/:objection_id/replies", list_replies)
   router.write("POST /proposals/:id/objections/:objection_id/replies", add_reply)
+  router.write("POST /proposals/:id/objections/:objection_id/referral", refer)
 }
 
+data ReferralView { by: Text, at: Moment }
 data RulingView { by: Text, at: Moment, decision: Decision, reason: Text }
 
 data ObjectionView {
@@ -39,13 +41,14 @@ data ObjectionView {
   version: Int,
   reason: Text,
   withdrawn_at: Moment?,
+  referral: ReferralView?,
   ruling: RulingView?,
 }
 
 ObjectionView is Json { writes_null = true }
 
 fn view(id: Str, objection: Objection) -> ObjectionView {
-  Objection { by, version, reason, outcome } = objection
+  Objection { by, version, reason, outcome, referral } = objection
   var shown = ObjectionView {
     id,
     by: by.name,
@@ -53,6 +56,7 @@ fn view(id: Str, objection: Objection) -> ObjectionView {
     version,
     reason,
     withdrawn_at: none,
+    referral: referral.map(party => ReferralView { by: party.name, at: party.at }),
     ruling: none,
   }
 
@@ -123,6 +127,23 @@ fn withdraw(caller: SignedIn<Text>, request: Request, id: Str, objection_id: Str
     check_standing(objection)
     objection.outcome = :withdrawn(tx.now)
     save_outcome(edit state, id, objection_id, objection, tx.now)
+  })
+}
+
+fn refer(caller: SignedIn<Text>, request: Request, id: Str, objection_id: Str) -> Response {
+  database.write(request, caller, (state, tx) => {
+    member = access.writer(state, tx)
+    proposal = error.found(state.proposals.get(id))
+    var objection = error.found(state.objections.get((id, objection_id)))
+    member.check_may_refer(proposal.author, objection.by)
+    check_standing(objection)
+    proposal.check_open()
+    if objection.referral is none {
+      objection.referral = member.sign(tx)
+      state.objections.put((id, objection_id), objection)
+    }
+
+    http.json_of(200, view(objection_id, objection))
   })
 }
 

@@ -2,7 +2,9 @@
 import runtime
 import tasks
 import server/scenarios { Reply, TestClient, checkpoint, kill, set_disk_fault, start, wait }
-import ./scenes { confirm, object_to, pass, propose, rule_on, seated, with_forum, wording_json }
+import ./scenes {
+  confirm, object_to, pass, propose, refer, reply_to, rule_on, seated, with_forum, wording_json,
+}
 
 with scenarios
 
@@ -71,6 +73,39 @@ test "when a withdrawal races with a ruling, one is recorded, and another object
     was_ruled = forum.bo.get("{path}/objections").json_at("objections.0.ruling") != "null"
     expect was_ruled == (ruling.status() == 200)
     expect forum.bo.get(path).int_at("standing_objections") == 1
+  })
+}
+
+test "when both parties refer at once, both are told of the one referral that's kept" {
+  with_forum(forum => {
+    path = propose(forum.ann, ["labs"])
+    (objection, parties) = (object_to(forum.bo, path), [forum.ann, forum.bo])
+    answers = simulate(only: [], () => tasks.map_index(2, i => refer(parties[i], objection)))
+    kept = forum.cruz.get("{path}/objections").json_at("objections.0")
+    for answer in answers { expect answer.body == kept }
+  })
+}
+
+test "a reply or a referral that races with a withdrawal is kept or refused, and undoes nothing" {
+  with_forum(forum => {
+    path = propose(forum.ann, ["labs"])
+    objection = object_to(forum.bo, path)
+    (reply, referral, withdrawal) = simulate(
+      only: [],
+      () => tasks.all(
+        () => reply_to(forum.ann, objection),
+        () => refer(forum.ann, objection),
+        () => forum.bo.post("{objection}/withdrawal", ""),
+      ),
+    )
+    kept = forum.cruz.get("{path}/objections")
+    expect kept.json_at("objections.0") == withdrawal.body
+    expect (referral.status(), withdrawal.json_at("referral") == "null") is (200, false)
+      | (409, true)
+    expect (reply.status(), forum.cruz.get("{objection}/replies").int_at("replies.size")) is (
+      201,
+      1,
+    ) | (409, 0)
   })
 }
 

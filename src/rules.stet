@@ -242,6 +242,33 @@ pub State is saved_state.Stored {
 
     tx.guard_rule("a reply stays as a party or a steward made it", replies_are_true)
 
+    referrals_are_true = objections.all_changes(before.objections, (key, was, objection) => {
+      referral_of(objection) == referral_of(was)
+        or (referral_of(was) is none
+          and referral_of(objection) is some(by)
+          and by.id == tx.user_id
+          and by.at == tx.now
+          and before.is_in_dispute(key.0, key.1)
+          and before.is_party(key.0, key.1, tx.user_id))
+    })
+
+    tx.guard_rule("a referral stays as a party made it", referrals_are_true)
+
+    has_no_reply_or_referral = replies.all_changes(before.replies, (_, _, _) => false)
+      and objections.all_changes(before.objections, (_, was, objection) => {
+        referral_of(objection) == referral_of(was)
+      })
+
+    talk_settles_nothing = has_no_reply_or_referral
+      or (timesheet == before.timesheet
+        and proposals.all_changes(before.proposals, (_, _, _) => false)
+        and readings.all_changes(before.readings, (_, _, _) => false)
+        and objections.all_changes(before.objections, (_, was, objection) => {
+          was?.outcome == objection?.outcome
+        }))
+
+    tx.guard_rule("a reply or a referral changes no outcome, clock or reader", talk_settles_nothing)
+
     objections_pause = objections.all_changes(
       before.objections,
       (key, _, _) => after.agrees_on(key),
@@ -500,12 +527,16 @@ fn State.may_change_objection(
   proposal = @proposals.get(proposal_id) else return false
   objection = changed else return false
   if proposal.status is not :open { return false }
-  if was is some(earlier) and earlier != Objection { ..objection, outcome: :standing } {
+
+  // Referrals have a rule of their own.
+  if was is some(earlier)
+      and earlier != Objection { ..objection, outcome: :standing, referral: earlier.referral } {
     return false
   }
 
   match objection.outcome {
-    :standing | :withdrawn(_) => tx.user_id == objection.by.id
+    :standing => was is not none or tx.user_id == objection.by.id
+    :withdrawn(_) => tx.user_id == objection.by.id
     :ruled(ruling) => tx.role >= steward_role
       and ruling.by.id == tx.user_id
       and tx.user_id != objection.by.id
@@ -522,3 +553,5 @@ fn State.is_party(self, id: Str, objection_id: Str, member_id: Str) -> Bool {
   @proposals.get(id)?.author.id == member_id
     or @objections.get((id, objection_id))?.by.id == member_id
 }
+
+fn referral_of(objection: Objection?) -> Signature? { (try objection).referral }

@@ -136,5 +136,7 @@ pub fn reply_to(member: TestClient, objection: Str, text: Str = "We'll send new 
   member.post("{objection}/replies", json.object().put("text", text).finish())
 }
 
+pub fn refer(party: TestClient, objection: Str) -> Reply { party.post("{objection}/referral", "") }
+
 // The status and the code of an error, as in "403 not_a_party".
 pub fn refusal(reply: Reply) -> Text { "{reply.status()} {reply.text_at("error")}" }

@@ -497,6 +497,52 @@ test "a reply stays as a party or a steward made it" {
   }) == rule
 }
 
+fn put_referral(edit state: State, referral: Signature?) {
+  _ = state.objections.update(("p", "o"), objection => { objection.referral = referral })
+}
+
+test "a referral stays as a party made it" {
+  rule = "a referral stays as a party made it"
+  (objected, ann) = (objected_forum(), signed("ann"))
+  for name in ["ann", "bo"] {
+    expect broken_by(name, objected, state => put_referral(edit state, signed(name))) == ""
+  }
+
+  expect broken_by("sam", objected, state => put_referral(edit state, signed("sam"))) == rule
+  expect broken_by("bo", objected, state => put_referral(edit state, ann)) == rule
+  backdated = Signature { ..ann, at: ann.at - 1m }
+  expect broken_by("ann", objected, state => put_referral(edit state, backdated)) == rule
+  expect broken_by("ann", settled_forum(), state => put_referral(edit state, ann))
+    == "only its author or a recorded ruling clears an objection"
+
+  var referred = copy objected
+  put_referral(edit referred, ann)
+  expect broken_by("ann", referred, state => put_referral(edit state, none)) == rule
+  expect broken_by("bo", referred, state => put_referral(edit state, signed("bo"))) == rule
+
+  // This would lose the referral along with the objection.
+  expect broken_by("sam", referred, state => end_objection(edit state, "ann", overruled_by("sam")))
+    == rule
+}
+
+test "a reply or a referral changes no outcome, clock or reader" {
+  (slip, is_reply) = (each(0..4), each(true, false))
+  var objected = objected_forum()
+  if slip == 3 { objected.catch_up(Moment.epoch() - 1m) }
+  if slip == 2 { add_reading(edit objected, 1) }
+  expect broken_by("ann", objected, state => {
+    match slip {
+      0 => end_objection(edit state, "ann", :withdrawn(Moment.epoch()))
+      1 => add_reading(edit state, 1)
+      2 => count_reader(edit state, "ann")
+      else => state.catch_up(Moment.epoch())
+    }
+
+    ann = signed("ann")
+    if is_reply { put_reply(edit state, ann) } else { put_referral(edit state, ann) }
+  }) == "a reply or a referral changes no outcome, clock or reader"
+}
+
 test "a proposal is paused by just its saved objections that stand" {
   rule = "a proposal is paused by just its saved objections that stand"
   expect broken_by("ann", forum(), state => {
