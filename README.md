@@ -68,6 +68,7 @@ whom a steward has put in a group. The owner is a steward, and appoints the othe
 | `POST …/objections/:objection_id/replies` | A party, or a steward | Replies with a `text`, limited as a reason is. The parties are the objector and the proposal's author |
 | `GET …/objections/:objection_id/replies` | A member | Lists the `replies`, oldest first. Each has `by`, `at` and `text` |
 | `POST …/objections/:objection_id/referral` | A party | Asks for a ruling. The objection's `referral` then has the first party to ask as `by`, and `at` |
+| `GET /proposals/:id/holdups` | A member | Lists its `holdups`: what keeps it from adoption, besides time |
 | `GET /inbox` | A member | Lists others' open proposals that affect their groups |
 
 It takes a steward to change a group's zone, add to its hours, take away a holiday that isn't over,

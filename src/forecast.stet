@@ -7,12 +7,13 @@ import ./timesheet { Timesheet }
 
 pub type Forecast { sheet: read Timesheet, outlooks: Map<Text, Outlook> }
 
-// Makes a forecast for these proposals, which goes through each group's calendar only once.
-pub fn Forecast.new(state: State, ids: [Text]) -> Forecast {
+// Makes a forecast for these proposals, which goes through each group's calendar only once. That
+// can be slow, so paused ones are left out unless they're asked for.
+pub fn Forecast.new(state: State, ids: [Text], with_paused: Bool = false) -> Forecast {
   var longest = Map<Text, Duration>()
   for id in ids {
     _ = state.proposals.read(id, proposal => {
-      if not proposal.is_running() { return }
+      if proposal.status is not :open or not (with_paused or proposal.is_running()) { return }
       for name, _ in proposal.reviews {
         longest[name] = max(longest.get(name) else 0s, proposal.time_left(name, state.timesheet))
       }
@@ -32,10 +33,15 @@ pub fn Forecast.new(state: State, ids: [Text]) -> Forecast {
 // the end is too far off to say.
 pub fn Forecast.hours_end(self, proposal: Proposal, group: Str) -> Moment? {
   if not proposal.is_running() { return none }
+  @hours_end_if_running(proposal, group)
+}
+
+// The same as if its clock were running. A paused proposal needs a forecast made `with_paused`.
+pub fn Forecast.hours_end_if_running(self, proposal: Proposal, group: Str) -> Moment? {
   @outlooks[group].end_of(proposal.time_left(group, @sheet))
 }
 
-// The same for the last of the affected groups.
+// When the hours of the last of the affected groups end.
 pub fn Forecast.earliest_adoption(self, proposal: Proposal) -> Moment? {
   var latest = @sheet.at
   for name, _ in proposal.reviews { latest = max(latest, try @hours_end(proposal, name)) }

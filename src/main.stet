@@ -12,6 +12,7 @@ import server/members
 import server/saved_state
 import ./accounts
 import ./group_routes
+import ./holdup_routes
 import ./inbox
 import ./objection_routes
 import ./proposal_routes
@@ -24,6 +25,7 @@ fn add_routes(edit router: http.Router<Text>) {
   group_routes.add_routes(edit router)
   proposal_routes.add_routes(edit router)
   objection_routes.add_routes(edit router)
+  holdup_routes.add_routes(edit router)
   inbox.add_routes(edit router)
   router.health("/healthz", () => true)
   router.background(uptime.watch)

@@ -19,7 +19,7 @@ const max_short_bytes = 500
 // Every reply is kept for good too.
 const daily_replies = rate.Rate { name: "replies", n: 200, per: 24h }
 
-const page_size = 100
+pub const page_size = 100
 
 pub fn add_routes(edit router: http.Router<Text>) {
   router.read("GET /proposals/:id/objections", list)
@@ -74,7 +74,7 @@ fn view(id: Str, objection: Objection) -> ObjectionView {
   shown
 }
 
-data Wanted is http.Query { from: Text = "" }
+pub data Wanted is http.Query { from: Text = "" }
 
 data ObjectionPage { objections: List<ObjectionView>, next: Text? }
 ObjectionPage is Json { writes_null = true }

@@ -268,6 +268,19 @@ pub fn Proposal.time_left(self, group: Str, sheet: Timesheet) -> Duration {
   max(@reviews[group].time_owed() - @time_had(group, sheet), 0s)
 }
 
+pub fn Proposal.readers_needed(self, group: Str) -> Int {
+  require @reviews.has(group)
+
+  max(@reviews[group].terms.min_readers - @reviews[group].readers.size, 0)
+}
+
+// Whether a member of the group would add to its readers by confirming.
+pub fn Proposal.could_count(self, group: Str, member_id: Str) -> Bool {
+  require @reviews.has(group)
+
+  member_id != @author.id and not @reviews[group].readers.has(member_id)
+}
+
 // Moves the time that has run into `counted`. Do this before the clocks stop or start.
 fn Proposal.settle(edit self, sheet: Timesheet) {
   require @status is :open

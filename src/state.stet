@@ -97,6 +97,11 @@ pub fn State.groups_of(self, member_id: Str) -> Set<Text> {
   Set.of(@seats.all_with_key(it => it.member, member_id).keys().map(((group, _)) => group))
 }
 
+// By member id.
+pub fn State.seats_in(self, group: Str) -> Map<Text, Seat> {
+  Map.of(@seats.all().under(group).to_list(), ((key, seat)) => (key.1, seat))
+}
+
 pub fn State.all_groups(self) -> Map<Text, Group> {
   claim every name: Text { identical(result.get(name), @groups.row(name)) }
 
