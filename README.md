@@ -80,6 +80,22 @@ read it, but it lacks other readers) or `paused`. They come in that order, and t
 each group's `hours_end_at` include a last hour once it has begun. While one runs, the item is
 `about_to_count` even if you've read it.
 
+Each holdup has a `kind`. A decided proposal has none.
+
+| Kind | When | It waits on |
+|-|-|-|
+| `readers` | A group is short of readers, and has enough unread members | Those members |
+| `members` | It's short and has too few of those, or it has no members and is still owed time | Stewards |
+| `calendar` | The time that it's still owed wouldn't end within two years, were its clock running | Stewards |
+| `answer` | An objection stands, and it's the author's turn | The proposal's author |
+| `reconsider` | It's the objector's turn | The objector |
+| `ruling` | Instead of those two: it's been referred, or the party whose turn it is isn't a member now | Stewards who may rule, and always the owner, who can appoint one |
+
+An unread member is in the group now, isn't the author, and doesn't count as its reader. The first
+three kinds have `group`, `needed` (readers lacking, or 0) and `unread` (names, sorted), and show even
+during a pause. They come first, by group name and then in the table's order. The others follow,
+oldest objection first, with its id as `objection`. NOTES.md says whose turn it is.
+
 A list with more pages has a `next`, to pass as `?from=`. An error is `{"error", "message"}`. A write
 that repeats an `Idempotency-Key` header gets the first reply.
 

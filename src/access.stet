@@ -2,6 +2,7 @@
 // steward, or someone whom a steward has given a seat in a group.
 import error
 import server/http { SignedIn }
+import server/members { Members }
 import server/saved_state { Tx }
 import ./group { Group }
 import ./proposal { Signature }
@@ -21,6 +22,12 @@ pub fn reader(state: State, caller: SignedIn<Text>) -> Member {
 }
 
 pub fn writer(state: State, tx: Tx) -> Member { admit(state, tx.user_id, tx.role) }
+
+// The same test as `admit`'s, for someone other than the caller.
+pub fn is_member(state: State, accounts: Members, id: Str) -> Bool {
+  state.seats.count_by(it => it.member, id) > 0
+    or (accounts.get(id) is some(account) and account.role >= steward_role)
+}
 
 fn admit(state: State, id: Str, role: Int) -> Member {
   (groups, is_steward) = (state.groups_of(id), role >= steward_role)

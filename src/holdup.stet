@@ -1,23 +1,38 @@
 // What keeps a proposal from adoption, besides time. None of this is saved, so it can't fall behind
 // a change of seats, roles or calendars.
+import server/members { Members }
+import ./access
 import ./forecast { Forecast }
+import ./objection { Objection }
 import ./proposal { Proposal }
 import ./state { Seat, State }
 
-pub type Kind = readers | members | calendar
-
-// `subject` is a group's name.
-pub data Holdup { kind: Kind, subject: Text }
-
-// What it takes to find the holdups of some proposals. `seats` is by group, and then by member id.
-pub type Survey { state: read State, forecast: Forecast, seats: Map<Text, Map<Text, Seat>> }
-
-pub fn Survey.new(state: State, ids: [Text]) -> Survey {
-  seats = Map.of(state.groups.all().keys(), group => (group, state.seats_in(group)))
-  Survey { state, forecast: Forecast(state, ids, with_paused: true), seats }
+pub table Kind | is_of_objection: Bool {
+  readers      | false
+  members      | false
+  calendar     | false
+  answer       | true
+  reconsider   | true
+  ruling       | true
 }
 
-pub fn Survey.holdups(self, proposal: Proposal) -> List<Holdup> {
+// `subject` is a group's name or an objection's id.
+pub data Holdup { kind: Kind, subject: Text }
+
+// What it takes to find the holdups of some proposals.
+pub type Survey {
+  state: read State,
+  accounts: read Members,
+  forecast: Forecast,
+  seats: Map<Text, Map<Text, Seat>>,  // by group, and then by member id
+}
+
+pub fn Survey.new(state: State, accounts: Members, ids: [Text]) -> Survey {
+  seats = Map.of(state.groups.all().keys(), group => (group, state.seats_in(group)))
+  Survey { state, accounts, forecast: Forecast(state, ids, with_paused: true), seats }
+}
+
+pub fn Survey.holdups(self, id: Str, proposal: Proposal) -> List<Holdup> {
   var found = List<Holdup>()
   if proposal.status is not :open { return found }
   for group, _ in proposal.reviews {
@@ -30,7 +45,30 @@ pub fn Survey.holdups(self, proposal: Proposal) -> List<Holdup> {
     }
   }
 
+  for objection_id in proposal.objections {
+    kind = @state.objections.read((id, objection_id), objection => {
+      @next_step(id, proposal, objection_id, objection)
+    })
+
+    found.push(Holdup { kind: kind else panic("each objection is saved"), subject: objection_id })
+  }
+
   found
+}
+
+fn Survey.next_step(
+  self,
+  id: Str,
+  proposal: Proposal,
+  objection_id: Str,
+  objection: Objection,
+) -> Kind {
+  if objection.referral is not none { return :ruling }
+  last_word = @state.last_reply(id, objection_id, [proposal.author.id, objection.by.id])
+  awaits_answer = objection.awaits_answer(proposal, last_word)
+  party = if awaits_answer { proposal.author } else { objection.by }
+  if not access.is_member(@state, @accounts, party.id) { return :ruling }
+  if awaits_answer { :answer } else { :reconsider }
 }
 
 fn Survey.lack_of_people(self, proposal: Proposal, group: Str) -> Kind? {

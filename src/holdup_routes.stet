@@ -14,10 +14,17 @@ pub fn add_routes(edit router: http.Router<Text>) {
   router.read("GET /proposals/:id/holdups", list)
 }
 
-data HoldupView is Json { kind: Kind, group: Text, needed: Int, unread: List<Text> }
+data HoldupView is Json {
+  kind: Kind,
+  group: Text? = none,
+  needed: Int? = none,
+  unread: List<Text>? = none,
+  objection: Text? = none,
+}
 
 fn view(survey: Survey, proposal: Proposal, holdup: Holdup) -> HoldupView {
   Holdup { kind, subject } = holdup
+  if kind.is_of_objection { return HoldupView { kind, objection: subject } }
   HoldupView {
     kind,
     group: subject,
@@ -26,11 +33,19 @@ fn view(survey: Survey, proposal: Proposal, holdup: Holdup) -> HoldupView {
   }
 }
 
-// Puts holdups in the order that they're listed in. A table's cursor is a key, so none is skipped
-// when an earlier one ends between two pages.
-fn in_order(holdups: [Holdup]) -> store.Table<(Text, Int), Holdup> {
-  var sorted = store.Table<(Text, Int), Holdup>()
-  for holdup in holdups { sorted.insert((holdup.subject, Int(holdup.kind)), holdup) }
+// Groups come first, by name and then by kind. Objections follow by id, which is oldest first, and
+// keep their place when their kind changes.
+type Place = (Int, Text, Int)
+
+fn place_of(holdup: Holdup) -> Place {
+  Holdup { kind, subject } = holdup
+  if kind.is_of_objection { (1, subject, 0) } else { (0, subject, Int(kind)) }
+}
+
+// A table's cursor is a key, so no holdup is skipped when an earlier one ends between two pages.
+fn in_order(holdups: [Holdup]) -> store.Table<Place, Holdup> {
+  var sorted = store.Table<Place, Holdup>()
+  for holdup in holdups { sorted.insert(place_of(holdup), holdup) }
 
   sorted
 }
@@ -39,11 +54,12 @@ data HoldupPage { holdups: List<HoldupView>, next: Text? }
 HoldupPage is Json { writes_null = true }
 
 fn list(caller: SignedIn<Text>, request: Request, id: Str, wanted: Wanted) -> HoldupPage {
+  accounts = database.members()
   database.read(request, state => {
     _ = access.reader(state, caller)
     proposal = error.found(state.proposals.get(id))
-    survey = Survey(state, [Text(id)])
-    page = in_order(survey.holdups(proposal))
+    survey = Survey(state, accounts, [Text(id)])
+    page = in_order(survey.holdups(id, proposal))
       .all()
       .page(wanted.from, page_size, (_, holdup) => view(survey, proposal, holdup))
     HoldupPage { holdups: page.items, next: page.next }

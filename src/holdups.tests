@@ -1,20 +1,25 @@
 // What keeps a proposal from adoption, and whom it waits on. Times are Nairobi's.
 import json
-import server/scenarios { TestClient }
+import server/scenarios { TestClient, kill, start }
 import ./scenes {
-  Cast, confirm, group_json, nairobi_calendar, object_to, pass, propose, refusal, seated, sign_up,
-  with_cast, wording_json,
+  Cast, confirm, group_json, nairobi_calendar, object_to, pass, propose, refer, refusal, reply_to,
+  rule_on, seated, sign_up, with_cast, wording_json,
 }
 
 with scenarios
 
-// Each is written as in "readers nairobi 2 bo,cruz".
-fn Cast.holdups(self, path: Str) -> List<Text> {
-  page = @olga.get("{path}/holdups")
+// Each is written as in "readers nairobi 2 bo,cruz", or as its kind and its objection's path.
+fn Cast.holdups(self, path: Str, from: Str = "") -> List<Text> {
+  page = @olga.get("{path}/holdups?from={from}")
   List.filled_by(page.int_at("holdups.size"), i => {
-    (kind, group) = (page.text_at("holdups.{i}.kind"), page.text_at("holdups.{i}.group"))
+    kind = page.text_at("holdups.{i}.kind")
+    if kind is "answer" | "reconsider" | "ruling" {
+      return "{kind} {path}/objections/{page.text_at("holdups.{i}.objection")}"
+    }
+
+    (group, needed) = (page.text_at("holdups.{i}.group"), page.int_at("holdups.{i}.needed"))
     unread = json.decode<List<Text>>(page.json_at("holdups.{i}.unread")).join(",")
-    Text("{kind} {group} {page.int_at("holdups.{i}.needed")} {unread}".trim_end())
+    Text("{kind} {group} {needed} {unread}".trim_end())
   })
 }
 
@@ -143,5 +148,169 @@ test "groups' holdups come by name and then by kind" {
     ]
     expect cast.dee.get("/proposals/x/holdups").status() == 404
     expect refusal(sign_up("eve").get("{path}/holdups")) == "403 not_a_member"
+  })
+}
+
+test "a holiday without end is a holdup even during a pause" {
+  with_cast(cast => {
+    path = cast.read_proposal(cast.ann)
+    pass(30m)
+    go_away(cast.bo, "9999-12-31")
+    expect cast.holdups(path) == ["calendar nairobi 0"]
+
+    objection = object_to(cast.dee, path)
+    expect cast.holdups(path) == ["calendar nairobi 0", "answer {objection}"]
+
+    expect cast.olga.put("/groups/nairobi/calendar", nairobi_calendar).status() == 200
+    expect cast.dee.get("{path}/holdups").json_at("holdups.0")
+      == json.object().put("kind", "answer").put("objection", objection.last_bytes(32)).finish()
+    expect cast.holdups(path) == ["answer {objection}"]
+  })
+}
+
+test "the parties take turns, and the clocks wait until the objection is withdrawn" {
+  with_cast(cast => {
+    path = cast.read_proposal(cast.ann)
+    pass(30m + 1s)
+    objection = object_to(cast.bo, path)
+    expect cast.holdups(path) == ["answer {objection}"]
+
+    for member in [cast.ann, cast.sam] {
+      expect reply_to(member, objection).status() == 201
+      expect cast.holdups(path) == ["reconsider {objection}"]
+    }
+
+    expect reply_to(cast.bo, objection).status() == 201
+    expect refusal(reply_to(cast.dee, objection)) == "403 not_a_party"
+    for _ in 0..2 {
+      expect cast.holdups(path) == ["answer {objection}"]
+      listed = cast.dee.get("{objection}/replies")
+      expect List.filled_by(listed.int_at("replies.size"), i => listed.text_at("replies.{i}.by"))
+        == ["ann", "sam", "bo"]
+      kill()
+      start([])
+    }
+
+    shown = cast.dee.get(path)
+    expect shown.int_at("standing_objections") == 1
+    expect shown.int_at("groups.nairobi.minutes_counted") == 30
+
+    pass(2h + 30m)
+    expect cast.bo.post("{objection}/withdrawal", "").status() == 200
+    expect refusal(reply_to(cast.ann, objection)) == "409 not_standing"
+    pass(89m)
+    expect cast.dee.get(path).text_at("status") == "open"
+    pass(3m)
+    expect cast.dee.get(path).text_at("status") == "adopted"
+  })
+}
+
+test "a new version answers every objection, until its objector replies" {
+  with_cast(cast => {
+    path = propose(cast.ann, ["labs"])
+    (first, second) = (object_to(cast.bo, path), object_to(cast.cruz, path))
+    cast.change_text(path)
+    unread = "readers nairobi 2 bo,cruz"
+    expect cast.holdups(path) == [unread, "reconsider {first}", "reconsider {second}"]
+
+    expect reply_to(cast.cruz, second).status() == 201
+    expect cast.holdups(path) == [unread, "reconsider {first}", "answer {second}"]
+    expect refusal(reply_to(cast.cruz, first)) == "403 not_a_party"
+
+    // Saving the same words makes no version, but one more blank does.
+    cast.change_text(path)
+    expect cast.holdups(path).last() == "answer {second}"
+    expect cast.ann.put(path, wording_json(["labs"]).replace("mg.", "g. ")).status() == 200
+    expect cast.holdups(path).last() == "reconsider {second}"
+  })
+}
+
+test "an objection to one's own proposal is always on the objector's turn" {
+  with_cast(cast => {
+    path = cast.read_proposal(cast.ann)
+    objection = object_to(cast.ann, path)
+    for _ in 0..3 {
+      expect cast.holdups(path) == ["reconsider {objection}"]
+      expect reply_to(cast.ann, objection).status() == 201
+    }
+  })
+}
+
+test "a referred objection waits for a ruling, whoever replies" {
+  with_cast(cast => {
+    path = cast.read_proposal(cast.ann)
+    objection = object_to(cast.sam, path)
+    expect refer(cast.ann, objection).status() == 200
+    expect cast.holdups(path) == ["ruling {objection}"]
+
+    expect refer(cast.sam, objection).text_at("referral.by") == "ann"
+    expect reply_to(cast.ann, objection).status() == 201
+    expect cast.holdups(path) == ["ruling {objection}"]
+    expect refusal(refer(cast.olga, objection)) == "403 not_a_party"
+
+    expect rule_on(cast.olga, objection, "overruled").status() == 200
+    expect cast.holdups(path).is_empty()
+  })
+}
+
+test "an objection waits for a ruling while the party whose turn it is has no seat" {
+  with_cast(cast => {
+    path = cast.read_proposal(cast.ann)
+    objection = object_to(cast.dee, path)
+    expect reply_to(cast.ann, objection).status() == 201
+    cast.unseat("lima", "dee")
+    expect cast.holdups(path) == ["ruling {objection}"]
+    expect cast.ann.get("{path}/objections").json_at("objections.0.referral") == "null"
+
+    cast.seat("lima", "dee")
+    expect cast.holdups(path) == ["reconsider {objection}"]
+
+    cast.unseat("nairobi", "ann")
+    expect cast.holdups(path) == ["reconsider {objection}"]
+    expect reply_to(cast.dee, objection).status() == 201
+    expect cast.holdups(path) == ["ruling {objection}"]
+  })
+}
+
+test "a steward with no seat takes their turn until they're dismissed" {
+  with_cast(cast => {
+    path = cast.read_proposal(cast.sam)
+    _ = confirm(cast.ann, path)
+    objection = object_to(cast.bo, path)
+    expect cast.holdups(path) == ["answer {objection}"]
+
+    expect cast.olga.delete("/stewards/sam").status() == 204
+    expect cast.holdups(path) == ["ruling {objection}"]
+  })
+}
+
+test "a decided proposal has no holdups, and keeps its replies" {
+  with_cast(cast => {
+    path = propose(cast.ann, ["labs"])
+    objection = object_to(cast.bo, path)
+    expect reply_to(cast.ann, objection, " ").status() == 400
+    expect reply_to(cast.ann, objection).status() == 201
+    expect cast.ann.post("{path}/withdrawal", "").status() == 200
+    expect cast.holdups(path).is_empty()
+
+    expect refusal(reply_to(cast.bo, objection)) == "409 decided"
+    expect refusal(refer(cast.bo, objection)) == "409 decided"
+    expect cast.dee.get("{objection}/replies").int_at("replies.size") == 1
+  })
+}
+
+test "holdups come in pages, and none is skipped or repeated when others change in between" {
+  with_cast(cast => {
+    path = propose(cast.ann, ["labs"])
+    objections = List.filled_by(102, i => object_to(if i < 51 { cast.bo } else { cast.dee }, path))
+    expect cast.bo.post("{objections[0]}/withdrawal", "").status() == 200
+    expect cast.holdups(path)
+      == [Text("readers nairobi 2 bo,cruz")] + objections[1..100].map(each => "answer {each}")
+
+    next = cast.dee.get("{path}/holdups").text_at("next")
+    expect cast.bo.post("{objections[1]}/withdrawal", "").status() == 200
+    expect refer(cast.dee, objections[99]).status() == 200
+    expect cast.holdups(path, next) == objections[100..].map(each => "answer {each}")
+    expect cast.dee.get("{path}/holdups?from={next}").json_at("next") == "null"
   })
 }

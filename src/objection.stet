@@ -1,6 +1,6 @@
 // An objection to a proposal, and what became of it.
 import unicode
-import ./proposal { Signature }
+import ./proposal { Proposal, Signature }
 
 pub type Reason = Text
   where not unicode.trim(it).is_empty() and it.char_count() <= 4_000,
@@ -35,3 +35,11 @@ pub fn Objection.is_upheld(self) -> Bool {
 
 // `version` is the one that the proposal was on when the reply was sent.
 pub data ObjectionReply { by: Signature, version: Int, text: Reason }
+
+// Whether it's the turn of the proposal's author, and not the objector's. `last_word` is the latest
+// reply by either of them.
+pub fn Objection.awaits_answer(self, proposal: Proposal, last_word: ObjectionReply?) -> Bool {
+  if @by.id == proposal.author.id { return false }
+  reply = last_word else return @version == proposal.version
+  reply.by.id == @by.id and reply.version == proposal.version
+}

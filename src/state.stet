@@ -120,6 +120,16 @@ pub fn State.wording(self, id: Str, version: Int) -> Wording {
   @versions.get((id, version))?.wording else panic("each version of a proposal is saved")
 }
 
+// Returns the latest reply to an objection by one of these members.
+pub fn State.last_reply(self, id: Str, objection_id: Str, member_ids: [Str]) -> ObjectionReply? {
+  for row in @replies.all().under((id, objection_id)).reversed() {
+    reply = row.value()
+    if member_ids.has(reply.by.id) { return reply }
+  }
+
+  none
+}
+
 // Call this before changing a group, a seat or a proposal, so that the time until now is counted as
 // things stood.
 pub fn State.catch_up(edit self, now: Moment) {
