@@ -69,6 +69,7 @@ whom a steward has put in a group. The owner is a steward, and appoints the othe
 | `GET …/objections/:objection_id/replies` | A member | Lists the `replies`, oldest first. Each has `by`, `at` and `text` |
 | `POST …/objections/:objection_id/referral` | A party | Asks for a ruling. The objection's `referral` then has the first party to ask as `by`, and `at` |
 | `GET /proposals/:id/holdups` | A member | Lists its `holdups`: what keeps it from adoption, besides time |
+| `GET /todo` | A member | Lists `items`, oldest proposal first: each `proposal` with a holdup that waits on them, and those holdups' `kinds` in the order below |
 | `GET /inbox` | A member | Lists others' open proposals that affect their groups |
 
 It takes a steward to change a group's zone, add to its hours, take away a holiday that isn't over,

@@ -6,10 +6,15 @@ import server/members { Members }
 import server/saved_state { Tx }
 import ./group { Group }
 import ./proposal { Signature }
-import ./state { State, steward_role }
+import ./state { State, owner_role, steward_role }
 
 // Someone who was a member when this was made. It can't be saved, so each request makes its own.
-pub check Member { pub readonly id: Text, pub readonly groups: Set<Text>, is_steward: Bool }
+pub check Member {
+  pub readonly id: Text,
+  pub readonly groups: Set<Text>,
+  pub readonly is_steward: Bool,
+  pub readonly is_owner: Bool,
+}
 
 pub fn reader(state: State, caller: SignedIn<Text>) -> Member {
   claim if succeeds {
@@ -35,7 +40,7 @@ fn admit(state: State, id: Str, role: Int) -> Member {
     fail error.forbidden("ask a steward to add you to a group", code: "not_a_member")
   }
 
-  Member { id, groups, is_steward }
+  Member { id, groups, is_steward, is_owner: role >= owner_role }
 }
 
 pub fn Member.check_speaks_for(self, group: Str) {
@@ -72,8 +77,12 @@ pub fn Member.check_may_refer(self, proposer: Signature, objector: Signature) {
   }
 }
 
+pub fn Member.may_rule(self, proposer: Signature, objector: Signature) -> Bool {
+  @is_steward and not @is_party(proposer, objector)
+}
+
 pub fn Member.check_may_rule(self, proposer: Signature, objector: Signature) {
-  if not @is_steward or @is_party(proposer, objector) {
+  if not @may_rule(proposer, objector) {
     fail error.forbidden("a ruling needs a steward who isn't a party to it", code: "own_case")
   }
 }

@@ -1,10 +1,10 @@
 // What keeps a proposal from adoption, besides time. None of this is saved, so it can't fall behind
 // a change of seats, roles or calendars.
 import server/members { Members }
-import ./access
+import ./access { Member }
 import ./forecast { Forecast }
 import ./objection { Objection }
-import ./proposal { Proposal }
+import ./proposal { Proposal, Signature }
 import ./state { Seat, State }
 
 pub table Kind | is_of_objection: Bool {
@@ -18,6 +18,23 @@ pub table Kind | is_of_objection: Bool {
 
 // `subject` is a group's name or an objection's id.
 pub data Holdup { kind: Kind, subject: Text }
+
+pub fn Holdup.waits_on(self, member: Member, state: State, id: Str, proposal: Proposal) -> Bool {
+  match @kind {
+    :readers => member.groups.has(@subject) and proposal.could_count(@subject, member.id)
+    :members | :calendar => member.is_steward
+    :answer => member.id == proposal.author.id
+    :reconsider => member.id == @objector(state, id).id
+
+    // The owner can appoint a steward, if there's none who may rule.
+    :ruling => member.is_owner or member.may_rule(proposal.author, @objector(state, id))
+  }
+}
+
+fn Holdup.objector(self, state: State, id: Str) -> Signature {
+  state.objections.read((id, @subject), objection => objection.by)
+    else panic("each objection is saved")
+}
 
 // What it takes to find the holdups of some proposals.
 pub type Survey {

@@ -23,6 +23,27 @@ fn Cast.holdups(self, path: Str, from: Str = "") -> List<Text> {
   })
 }
 
+// Everyone's to-do list, as in "bo: readers,answer; sam: ruling". It may only have this proposal.
+fn Cast.lists(self, path: Str) -> Text {
+  everyone = [
+    ("ann", @ann),
+    ("bo", @bo),
+    ("cruz", @cruz),
+    ("dee", @dee),
+    ("olga", @olga),
+    ("sam", @sam),
+  ]
+  var lines = List<Text>()
+  for (name, member) in everyone {
+    list = member.get("/todo")
+    if list.status() == 403 or list.int_at("items.size") == 0 { continue }
+    expect list.int_at("items.size") == 1 and path.ends_with(list.text_at("items.0.proposal.id"))
+    lines.push("{name}: {json.decode<List<Text>>(list.json_at("items.0.kinds")).join(",")}")
+  }
+
+  lines.join("; ")
+}
+
 // Posts a proposal, which Bo and Cruz confirm.
 fn Cast.read_proposal(self, author: TestClient) -> Text {
   path = propose(author, ["labs"])
@@ -56,15 +77,19 @@ test "a group that's short of readers waits on its unread members" {
     path = propose(cast.ann, ["labs"])
     expect cast.dee.get("{path}/holdups").body
       == `{"holdups":[{"kind":"readers","group":"nairobi","needed":2,"unread":["bo","cruz"]}],"next":null}`
+    expect cast.lists(path) == "bo: readers; cruz: readers"
 
     _ = confirm(cast.bo, path)
     expect cast.holdups(path) == ["readers nairobi 1 cruz"]
+    expect cast.lists(path) == "cruz: readers"
 
     _ = confirm(cast.cruz, path)
     expect cast.holdups(path).is_empty()
+    expect cast.lists(path) == ""
 
     cast.change_text(path)
     expect cast.holdups(path) == ["readers nairobi 2 bo,cruz"]
+    expect cast.lists(path) == "bo: readers; cruz: readers"
   })
 }
 
@@ -74,10 +99,12 @@ test "a group that's short of members waits on the stewards" {
     _ = confirm(cast.bo, path)
     cast.unseat("nairobi", "cruz")
     expect cast.holdups(path) == ["members nairobi 1"]
+    expect cast.lists(path) == "olga: members; sam: members"
 
     cast.unseat("nairobi", "bo")
     cast.seat("nairobi", "dee")
     expect cast.holdups(path) == ["readers nairobi 1 dee"]
+    expect cast.lists(path) == "dee: readers"
 
     _ = confirm(cast.dee, path)
     expect cast.holdups(path).is_empty()
@@ -86,6 +113,7 @@ test "a group that's short of members waits on the stewards" {
     for name in ["ann", "dee"] { cast.unseat("nairobi", name) }
 
     expect cast.holdups(path) == ["members nairobi 0"]
+    expect cast.lists(path) == "olga: members; sam: members"
   })
 }
 
@@ -157,6 +185,7 @@ test "a holiday without end is a holdup even during a pause" {
     pass(30m)
     go_away(cast.bo, "9999-12-31")
     expect cast.holdups(path) == ["calendar nairobi 0"]
+    expect cast.lists(path) == "olga: calendar; sam: calendar"
 
     objection = object_to(cast.dee, path)
     expect cast.holdups(path) == ["calendar nairobi 0", "answer {objection}"]
@@ -165,6 +194,7 @@ test "a holiday without end is a holdup even during a pause" {
     expect cast.dee.get("{path}/holdups").json_at("holdups.0")
       == json.object().put("kind", "answer").put("objection", objection.last_bytes(32)).finish()
     expect cast.holdups(path) == ["answer {objection}"]
+    expect cast.lists(path) == "ann: answer"
   })
 }
 
@@ -174,16 +204,19 @@ test "the parties take turns, and the clocks wait until the objection is withdra
     pass(30m + 1s)
     objection = object_to(cast.bo, path)
     expect cast.holdups(path) == ["answer {objection}"]
+    expect cast.lists(path) == "ann: answer"
 
     for member in [cast.ann, cast.sam] {
       expect reply_to(member, objection).status() == 201
       expect cast.holdups(path) == ["reconsider {objection}"]
+      expect cast.lists(path) == "bo: reconsider"
     }
 
     expect reply_to(cast.bo, objection).status() == 201
     expect refusal(reply_to(cast.dee, objection)) == "403 not_a_party"
     for _ in 0..2 {
       expect cast.holdups(path) == ["answer {objection}"]
+      expect cast.lists(path) == "ann: answer"
       listed = cast.dee.get("{objection}/replies")
       expect List.filled_by(listed.int_at("replies.size"), i => listed.text_at("replies.{i}.by"))
         == ["ann", "sam", "bo"]
@@ -209,9 +242,12 @@ test "a new version answers every objection, until its objector replies" {
   with_cast(cast => {
     path = propose(cast.ann, ["labs"])
     (first, second) = (object_to(cast.bo, path), object_to(cast.cruz, path))
+    expect cast.lists(path) == "ann: answer; bo: readers; cruz: readers"
+
     cast.change_text(path)
     unread = "readers nairobi 2 bo,cruz"
     expect cast.holdups(path) == [unread, "reconsider {first}", "reconsider {second}"]
+    expect cast.lists(path) == "bo: readers,reconsider; cruz: readers,reconsider"
 
     expect reply_to(cast.cruz, second).status() == 201
     expect cast.holdups(path) == [unread, "reconsider {first}", "answer {second}"]
@@ -231,6 +267,7 @@ test "an objection to one's own proposal is always on the objector's turn" {
     objection = object_to(cast.ann, path)
     for _ in 0..3 {
       expect cast.holdups(path) == ["reconsider {objection}"]
+      expect cast.lists(path) == "ann: reconsider"
       expect reply_to(cast.ann, objection).status() == 201
     }
   })
@@ -242,6 +279,7 @@ test "a referred objection waits for a ruling, whoever replies" {
     objection = object_to(cast.sam, path)
     expect refer(cast.ann, objection).status() == 200
     expect cast.holdups(path) == ["ruling {objection}"]
+    expect cast.lists(path) == "olga: ruling"
 
     expect refer(cast.sam, objection).text_at("referral.by") == "ann"
     expect reply_to(cast.ann, objection).status() == 201
@@ -250,6 +288,16 @@ test "a referred objection waits for a ruling, whoever replies" {
 
     expect rule_on(cast.olga, objection, "overruled").status() == 200
     expect cast.holdups(path).is_empty()
+    expect cast.lists(path) == ""
+
+    // Nobody may rule on this one, so the owner has to appoint someone.
+    own = cast.read_proposal(cast.olga)
+    disputed = object_to(cast.sam, own)
+    expect refer(cast.sam, disputed).status() == 200
+    expect cast.lists(own) == "olga: ruling"
+    expect rule_on(cast.olga, disputed, "overruled").status() == 403
+    expect cast.olga.put("/stewards/dee", "").status() == 204
+    expect cast.lists(own) == "dee: ruling; olga: ruling"
   })
 }
 
@@ -261,9 +309,12 @@ test "an objection waits for a ruling while the party whose turn it is has no se
     cast.unseat("lima", "dee")
     expect cast.holdups(path) == ["ruling {objection}"]
     expect cast.ann.get("{path}/objections").json_at("objections.0.referral") == "null"
+    expect cast.lists(path) == "olga: ruling; sam: ruling"
+    expect refusal(cast.dee.get("/todo")) == "403 not_a_member"
 
     cast.seat("lima", "dee")
     expect cast.holdups(path) == ["reconsider {objection}"]
+    expect cast.lists(path) == "dee: reconsider"
 
     cast.unseat("nairobi", "ann")
     expect cast.holdups(path) == ["reconsider {objection}"]
@@ -275,12 +326,13 @@ test "an objection waits for a ruling while the party whose turn it is has no se
 test "a steward with no seat takes their turn until they're dismissed" {
   with_cast(cast => {
     path = cast.read_proposal(cast.sam)
-    _ = confirm(cast.ann, path)
     objection = object_to(cast.bo, path)
     expect cast.holdups(path) == ["answer {objection}"]
+    expect cast.lists(path) == "sam: answer"
 
     expect cast.olga.delete("/stewards/sam").status() == 204
     expect cast.holdups(path) == ["ruling {objection}"]
+    expect cast.lists(path) == "olga: ruling"
   })
 }
 
@@ -292,6 +344,7 @@ test "a decided proposal has no holdups, and keeps its replies" {
     expect reply_to(cast.ann, objection).status() == 201
     expect cast.ann.post("{path}/withdrawal", "").status() == 200
     expect cast.holdups(path).is_empty()
+    expect cast.lists(path) == ""
 
     expect refusal(reply_to(cast.bo, objection)) == "409 decided"
     expect refusal(refer(cast.bo, objection)) == "409 decided"
@@ -312,5 +365,33 @@ test "holdups come in pages, and none is skipped or repeated when others change 
     expect refer(cast.dee, objections[99]).status() == 200
     expect cast.holdups(path, next) == objections[100..].map(each => "answer {each}")
     expect cast.dee.get("{path}/holdups?from={next}").json_at("next") == "null"
+  })
+}
+
+test "a to-do list has the oldest proposal first, and each kind once in the table's order" {
+  with_cast(cast => {
+    cast.seat("nairobi", "sam")
+    (oldest, not_his) = (propose(cast.ann, ["labs", "billing"]), propose(cast.ann, ["billing"]))
+    newest = propose(cast.sam, ["labs"])
+    for path in [newest, newest, not_his] { _ = object_to(cast.bo, path) }
+
+    _ = refer(cast.bo, object_to(cast.bo, oldest))
+    _ = reply_to(cast.ann, object_to(cast.sam, oldest))
+    go_away(cast.bo, "9999-12-31")
+    _ = cast.olga.post("/groups", group_json("accra", "labs"))
+
+    list = cast.sam.get("/todo")
+    expect list.int_at("items.size") == 2
+    expect list.json_at("items.0.proposal") == cast.sam.get("/inbox").json_at("items.0.proposal")
+    expect list.json_at("items.0.kinds") == `["readers","members","calendar","reconsider","ruling"]`
+    expect newest.ends_with(list.text_at("items.1.proposal.id"))
+    expect list.json_at("items.1.kinds") == `["members","calendar","answer"]`
+  })
+}
+
+test "the owner can't step down, so a ruling always waits on somebody" {
+  with_cast(cast => {
+    expect cast.olga.put("/stewards/olga", "").status() == 403
+    expect cast.olga.delete("/stewards/olga").status() == 403
   })
 }

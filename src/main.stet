@@ -18,6 +18,7 @@ import ./objection_routes
 import ./proposal_routes
 import ./state { database, owner_role, steward_role }
 import ./timesheet
+import ./todo
 import ./uptime
 
 fn add_routes(edit router: http.Router<Text>) {
@@ -27,6 +28,7 @@ fn add_routes(edit router: http.Router<Text>) {
   objection_routes.add_routes(edit router)
   holdup_routes.add_routes(edit router)
   inbox.add_routes(edit router)
+  todo.add_routes(edit router)
   router.health("/healthz", () => true)
   router.background(uptime.watch)
   router.background(
