@@ -1,7 +1,7 @@
 // The whole forum, written from NOTES.md in the plainest way, with none of the server's code. Each
 // clock is a counter that's added to every half minute. histories.tests runs it beside the server.
 
-pub type Person = ann | bo | cruz | olga  // Olga is the steward.
+pub type Person = ann | bo | cruz | olga  // Olga is the owner, and the only steward.
 pub type Part = labs | billing | pharmacy
 
 pub table Region | zone: Str        | utc_offset: Int {
@@ -15,6 +15,7 @@ pub table Hours | days: Int | from: Int | to: Int {
   all_day       | 7         | 0         | 24
   office        | 5         | 9         | 17
   mornings      | 7         | 5         | 11
+  away          | 0         | 0         | 24  // on a holiday without end
 }
 
 pub type OneOrTwo = Int where 1 <= it <= 2
@@ -51,13 +52,15 @@ fn Tally.is_owed_time(self) -> Bool {
 
 pub type Standing = open | adopted | withdrawn | rejected
 
+pub data Dispute { objector: Person, is_authors_turn: Bool = true, is_referred: Bool = false }
+
 pub data Motion {
   author: Person,
   parts: Set<Part>,
   version: Int = 1,
   standing: Standing = :open,
   tallies: Map<Region, Tally> = Map(),
-  objectors: List<Person> = [],  // one for each objection that stands, oldest first
+  disputes: List<Dispute> = [],  // one for each objection that stands, oldest first
   seen_by: Map<Person, Int> = Map(),
   adopted_at: Duration? = none,
 }
@@ -74,9 +77,11 @@ pub type Request =
   | withdraw(Slot)
   | confirm(Slot, Person)
   | object(Slot, Person)
-  | take_back(Slot)  // This and the next two are about its oldest objection.
+  | take_back(Slot)  // This and the next four are about its oldest objection.
   | overrule(Slot)
   | uphold(Slot)
+  | reply(Slot, Person)
+  | refer(Slot, Person)
   | follow(Region, Set<Part>)  // This creates the group if there's none.
   | set_terms(Region, OneOrTwo, OneOrTwo)
   | set_calendar(Region, Hours, Bool)
@@ -101,7 +106,7 @@ pub fn Model.pass_half_minute(edit self) {
 
   @now += 30s
   for edit motion in @motions {
-    if motion.standing is not :open or not motion.objectors.is_empty() { continue }
+    if motion.standing is not :open or not motion.disputes.is_empty() { continue }
     for region, edit tally in motion.tallies {
       if at_work.has(region) { tally.count_half_minute() }
     }
@@ -114,10 +119,11 @@ pub fn Model.pass_half_minute(edit self) {
   }
 }
 
-// When the last of its groups' hours will end, if it isn't paused.
-pub fn Model.hours_end(self, motion: Motion) -> Duration {
+// When the last of its groups' hours will end, if it isn't paused. It's none if they never will.
+pub fn Model.hours_end(self, motion: Motion) -> Duration? {
   var latest = @now
   for region, tally in motion.tallies {
+    if tally.is_owed_time() and @teams[region].hours is :away { return none }
     var at = @now, ahead = copy tally
     while ahead.is_owed_time() {
       if @is_at_work(region, at) { ahead.count_half_minute() }
@@ -128,6 +134,57 @@ pub fn Model.hours_end(self, motion: Motion) -> Duration {
   }
 
   latest
+}
+
+// ## Holdups
+
+pub type Kind = readers | members | calendar | answer | reconsider | ruling
+
+// `about` is a group with its lack of readers and its unread members, or an objection's position.
+pub data Holdup { kind: Kind, about: Text, waits_on: List<Person> }
+
+pub fn Model.holdups(self, motion: Motion) -> List<Holdup> {
+  var found = List<Holdup>()
+  if motion.standing is not :open { return found }
+  stewards: List<Person> = [:olga]
+  for region in Region.all {
+    (tally, team) = (motion.tallies.get(region) else continue, @teams[region])
+    unread = Person.all.filter(person => {
+      team.members.has(person) and person != motion.author and not tally.readers.has(person)
+    })
+
+    needed = if tally.has_readers() { 0 } else { tally.readers_owed - tally.readers.size }
+    about = "{region} {needed} {unread.map(person => Text(person.name)).join(",")}"
+    if 0 < needed <= unread.size {
+      found.push(Holdup { kind: :readers, about, waits_on: unread })
+    }
+
+    if needed > unread.size or (team.members.is_empty() and tally.is_owed_time()) {
+      found.push(Holdup { kind: :members, about, waits_on: stewards })
+    }
+
+    if team.hours is :away and tally.is_owed_time() {
+      found.push(Holdup { kind: :calendar, about, waits_on: stewards })
+    }
+  }
+
+  for i, dispute in motion.disputes {
+    is_authors = dispute.is_authors_turn and dispute.objector != motion.author
+    party = if is_authors { motion.author } else { dispute.objector }
+    found.push(
+      if dispute.is_referred or not @is_member(party) {
+        Holdup { kind: :ruling, about: "{i}", waits_on: stewards }
+      } else {
+        Holdup {
+          kind: if is_authors { :answer } else { :reconsider },
+          about: "{i}",
+          waits_on: [party],
+        }
+      }
+    )
+  }
+
+  found
 }
 
 // ## Requests
@@ -194,18 +251,29 @@ fn Model.apply(edit self, request: Request) -> Bool {
       reader != motion.author and @may_act(reader, slot)
     }
     :object(slot, objector) => {
-      @motions[slot].objectors.push(objector)
+      @motions[slot].disputes.push(Dispute { objector })
       @may_act(objector, slot)
     }
     :take_back(slot) => {
-      objector = @motions[slot].objectors.remove(0)
+      objector = @motions[slot].disputes.remove(0).objector
       @may_act(objector, slot)
     }
     :overrule(slot) | :uphold(slot) => {
-      objector = @motions[slot].objectors.remove(0)
+      objector = @motions[slot].disputes.remove(0).objector
       may = @may_act(:olga, slot) and objector is not :olga and @motions[slot].author is not :olga
       if request is :uphold(_) { @motions[slot].standing = :rejected }
       may
+    }
+    :reply(slot, person) => {
+      (author, objector) = (@motions[slot].author, @motions[slot].disputes[0].objector)
+      if person == author { @motions[slot].disputes[0].is_authors_turn = false }
+      if person == objector { @motions[slot].disputes[0].is_authors_turn = true }
+      @may_act(person, slot) and [author, objector, :olga].has(person)
+    }
+    :refer(slot, person) => {
+      (author, objector) = (@motions[slot].author, @motions[slot].disputes[0].objector)
+      @motions[slot].disputes[0].is_referred = true
+      @may_act(person, slot) and [author, objector].has(person)
     }
     :follow(region, parts) => {
       @teams.get_or_insert(region, Team { follows: parts }).follows = parts
@@ -246,6 +314,8 @@ fn Model.revise(edit self, slot: Slot, change: Edit) -> Bool {
   if change is :reword(part) { motion.parts.add(part) }
   if change is :drop(part) and not motion.parts.swap_remove(part) { return true }
   motion.version += 1
+  for edit dispute in motion.disputes { dispute.is_authors_turn = false }
+
   for _, edit tally in motion.tallies {
     is_affected = match change {
       :retitle | :rewrite => true

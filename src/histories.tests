@@ -1,5 +1,5 @@
-// Sends generated histories of requests to the server, and after each one compares every proposal
-// and every inbox with forum_model.tests.
+// Sends generated histories of requests to the server, and after each one compares every proposal,
+// inbox and to-do list with forum_model.tests.
 //
 // Each request is sent at half past a minute, and the comparison comes just after the next tick.
 // Requests and restarts take a moment, and a clock that lost a millisecond could be a minute short.
@@ -9,10 +9,10 @@ import json
 import time
 import server/scenarios { Reply, TestClient, checkpoint, kill, power_loss, start, wait }
 import ./calendar { Calendar, Holiday, Shift, Weekday }
-import ./forum_model { Edit, Hours, Model, Motion, Part, Person, Region, Request, Slot }
+import ./forum_model { Edit, Hours, Kind, Model, Motion, Part, Person, Region, Request, Slot }
 import ./group { Terms }
 import ./samples { at, wording_of }
-import ./scenes { confirm, log_in, rule_on, sign_up, with_server }
+import ./scenes { confirm, log_in, refer, reply_to, rule_on, sign_up, with_server }
 import ./wording { Wording }
 
 with scenarios
@@ -94,7 +94,7 @@ fn Run.has_target(self, request: Request) -> Bool {
     :post(_, _, _) => @posted.size < 3
     :edit_it(slot, _) | :withdraw(slot) | :confirm(slot, _) | :object(slot, _) =>
       slot < @posted.size
-    :take_back(slot) | :overrule(slot) | :uphold(slot) =>
+    :take_back(slot) | :overrule(slot) | :uphold(slot) | :reply(slot, _) | :refer(slot, _) =>
       slot < @posted.size and not @posted[slot].objections.is_empty()
     else => true
   }
@@ -139,12 +139,15 @@ fn Run.send(edit self, request: Request) -> Reply {
       reply = match request {
         :overrule(_) => rule_on(olga, objection, "overruled")
         :uphold(_) => rule_on(olga, objection, "upheld")
-        else => @client(@model.motions[slot].objectors[0]).post("{objection}/withdrawal", "")
+        else =>
+          @client(@model.motions[slot].disputes[0].objector).post("{objection}/withdrawal", "")
       }
 
       if reply.status() == 200 { @posted[slot].objections.remove(0) }
       reply
     }
+    :reply(slot, person) => reply_to(@client(person), @posted[slot].objections[0])
+    :refer(slot, person) => refer(@client(person), @posted[slot].objections[0])
     :follow(region, parts) => {
       body = json.object().put("interests", parts.map(part => Text(part.name)))
       if @model.teams.has(region) { return olga.put("/groups/{region}/interests", body.finish()) }
@@ -180,6 +183,12 @@ fn terms_of(hours: Int, readers: Int) -> Terms {
 }
 
 fn calendar_of(region: Region, hours: Hours, has_monday_off: Bool) -> Calendar {
+  if hours is :away {
+    last = time.date(at("9999-12-31T00:00"))
+    holidays: List<Holiday> = [Holiday { first: time.date(monday()), last }]
+    return Calendar { ..calendar_of(region, :all_day, false), holidays }
+  }
+
   shift = Shift {
     days: Set.of(Weekday.all[..hours.days]),
     from: "{hours.from.zero_pad(2)}:00",
@@ -207,16 +216,56 @@ fn time_at(reply: Reply, path: Str) -> Duration? {
 fn Run.compare(self) {
   for slot, motion in @model.motions {
     compare_proposal(@client(:olga).get(@posted[slot].path), motion)
+    @compare_holdups(@posted[slot], motion)
   }
 
   hours_ends = @model.motions.map(motion => @model.hours_end(motion))
-  for person in Person.all { @compare_inbox(person, hours_ends) }
+  for person in Person.all {
+    @compare_inbox(person, hours_ends)
+    @compare_todo(person)
+  }
+}
+
+fn Run.compare_holdups(self, posted: Posted, motion: Motion) {
+  shown = @client(:olga).get("{posted.path}/holdups")
+  listed = List.filled_by(shown.int_at("holdups.size"), i => {
+    kind = shown.text_at("holdups.{i}.kind")
+    if kind is "answer" | "reconsider" | "ruling" {
+      path = "{posted.path}/objections/{shown.text_at("holdups.{i}.objection")}"
+      return "{kind} {posted.objections.find(path) else panic("it doesn't stand")}"
+    }
+
+    (group, needed) = (shown.text_at("holdups.{i}.group"), shown.int_at("holdups.{i}.needed"))
+    "{kind} {group} {needed} {json.decode<List<Text>>(shown.json_at("holdups.{i}.unread")).join(",")}"
+  })
+
+  expect listed == @model.holdups(motion).map(holdup => "{holdup.kind} {holdup.about}")
+}
+
+fn Run.compare_todo(self, person: Person) {
+  shown = @client(person).get("/todo")
+  expect shown.status() == if @model.is_member(person) { 200 } else { 403 }
+  if not @model.is_member(person) { return }
+
+  var expected = List<(Text, List<Text>)>()
+  for slot, motion in @model.motions {
+    own = @model.holdups(motion).filter(holdup => holdup.waits_on.has(person))
+    kinds = Kind.all.filter(kind => own.any(holdup => holdup.kind == kind))
+    if not own.is_empty() {
+      expected.push((@posted[slot].path, kinds.map(kind => Text(kind.name))))
+    }
+  }
+
+  expect expected == List.filled_by(shown.int_at("items.size"), i => {
+    kinds = json.decode<List<Text>>(shown.json_at("items.{i}.kinds"))
+    ("/proposals/{shown.text_at("items.{i}.proposal.id")}", kinds)
+  })
 }
 
 fn compare_proposal(shown: Reply, motion: Motion) {
   expect shown.text_at("status") == motion.standing.name
     and shown.int_at("version") == motion.version
-  expect shown.int_at("standing_objections") == motion.objectors.size
+  expect shown.int_at("standing_objections") == motion.disputes.size
   if motion.standing is :adopted { expect time_at(shown, "decided_at") == motion.adopted_at }
 
   expect json.decode<Map<Text, json.RawJson>>(shown.json_at("groups")).size == motion.tallies.size
@@ -239,7 +288,7 @@ fn compare_proposal(shown: Reply, motion: Motion) {
 type Silence = about_to_count | counted | paused
 data Line { silence: Silence, hours_end: Duration?, has_read: Bool }
 
-fn Run.compare_inbox(self, person: Person, hours_ends: [Duration]) {
+fn Run.compare_inbox(self, person: Person, hours_ends: [Duration?]) {
   inbox = @client(person).get("/inbox")
   expect inbox.status() == if @model.is_member(person) { 200 } else { 403 }
   if not @model.is_member(person) { return }
@@ -249,8 +298,8 @@ fn Run.compare_inbox(self, person: Person, hours_ends: [Duration]) {
     own = motion.tallies.filter((region, _) => @model.teams[region].members.has(person))
     if motion.standing is not :open or motion.author == person or own.is_empty() { continue }
     has_read = own.all((_, tally) => tally.readers.has(person))
-    hours_end = if motion.objectors.is_empty() { some(hours_ends[slot]) } else { none }
-    silence: Silence = if hours_end is none {
+    hours_end = if motion.disputes.is_empty() { hours_ends[slot] } else { none }
+    silence: Silence = if not motion.disputes.is_empty() {
       :paused
     } else if has_read and hours_end == @model.now {
       :counted
@@ -274,7 +323,9 @@ fn Run.compare_inbox(self, person: Person, hours_ends: [Duration]) {
   })
 
   expect listed.size == expected.size and Map.of_pairs(listed) == expected
-  expect listed.map(((_, line)) => (Int(line.silence), line.hours_end else 0s)).is_sorted()
+  expect listed
+    .map(((_, line)) => (Int(line.silence), line.hours_end is none, line.hours_end else 0s))
+    .is_sorted()
 }
 
 // ## Histories
@@ -321,6 +372,20 @@ test "the server agrees with a plain model of the forum" (steps: History) {
   _ = run(steps + [Step.read_by_all(0), :read_by_all(1), :pass(61)])
 }
 
+type Exchange = List<Request> where 10 <= it.size <= 20
+
+// Few of the histories above have an objection for long enough to get it answered.
+test "they agree on whose turn it is" (requests: Exchange) {
+  set_time_limit(120s)
+  objections: List<Request> = [
+    :object(0, :cruz),
+    :object(1, :bo),
+    :reply(1, :cruz),
+    :object(0, :ann),
+  ]
+  _ = run((objections + requests).map(request => Step.send(request)))
+}
+
 test "they agree on a history that has every kind of step" {
   set_time_limit(120s)
   steps: List<Step> = [
@@ -334,6 +399,12 @@ test "they agree on a history that has every kind of step" {
     :send(:object(0, :cruz)),
     :send(:object(0, :bo)),
     :send(:object(2, :ann)),
+    :send(:reply(0, :ann)),
+    :send(:reply(0, :olga)),
+    :send(:reply(0, :cruz)),
+    :send(:refer(0, :bo)),
+    :send(:refer(0, :cruz)),
+    :send(:set_calendar(:middle, :away, false)),
     :send(:set_calendar(:middle, :mornings, true)),
     :pass(30),
     :send(:overrule(0)),
