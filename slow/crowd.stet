@@ -67,5 +67,10 @@ fn main() {
 
   last = call(reader, "GET", "/inbox").at("items").item(ids.size - 1)
   if not last.at("has_read").bool() { panic("the confirmations are lost") }
+
+  // Only the new group holds anything up, since it has no members.
+  waiting = call(owner, "GET", "/todo").at("items").item(ids.size - 1)
+  if waiting.at("kinds").json() != `["members"]` { panic("a holdup is missing") }
+  _ = call(reader, "GET", "/proposals/{ids[0]}/holdups")
   _ = exec.stop(server, :term, 10s)
 }

@@ -47,15 +47,34 @@ fn wording(letter: Str) -> Text {
     .finish()
 }
 
-// Entries this large end a page before its limit.
-fn count_changes(member: web.Client, group: Str) -> Int {
+// Counts a list's entries on all of its pages. Large ones end a page before its limit.
+fn count_listed(member: web.Client, path: Url, list: Str) -> Int {
   var count = 0, from = ""
   loop {
-    page = call(member, "GET", "/groups/{group}/changes?limit=200&from={from}")
-    for _ in page.at("changes").items() { count += 1 }
+    page = call(member, "GET", "{path}?limit=200&from={from}")
+    for _ in page.at(list).items() { count += 1 }
 
     from = page.at("next").opt_text() else return count
   }
+}
+
+// Makes all the objections that one member may, refers the last, and sends it a day's replies.
+// Returns its path.
+fn dispute(objector: web.Client, id: Str) -> Url {
+  longest = "🩺".repeat(4_000)
+  var objection_id = ""
+  for _ in 0..100 {
+    body = json.object().put("reason", longest).finish()
+    objection_id = call(objector, "POST", "/proposals/{id}/objections", body).at("id").text()
+  }
+
+  path: Url = "/proposals/{id}/objections/{objection_id}"
+  _ = call(objector, "POST", "{path}/referral")
+  for _ in 0..200 {
+    _ = call(objector, "POST", "{path}/replies", json.object().put("text", longest).finish())
+  }
+
+  path
 }
 
 fn main() {
@@ -90,8 +109,7 @@ fn main() {
   _ = call(reader, "POST", "/proposals/{id}/readers", `{"version":2}`)
   _ = call(reader, "GET", "/proposals/{id}")
   _ = call(reader, "GET", "/proposals?limit=200")
-  objection = json.object().put("reason", "é".repeat(4_000)).finish()
-  _ = call(reader, "POST", "/proposals/{id}/objections", objection)
+  objection = dispute(reader, id)
 
   _ = exec.stop(server, :kill, 0s)
   server = start()
@@ -101,7 +119,18 @@ fn main() {
     panic("the objection is lost")
   }
 
-  if count_changes(reader, long_name(1)) != 202 { panic("a change to a group is lost") }
+  if count_listed(reader, "/groups/{long_name(1)}/changes", "changes") != 202 {
+    panic("a change to a group is lost")
+  }
+
+  if count_listed(author, "{objection}/replies", "replies") != 200 { panic("a reply is lost") }
+  if count_listed(author, "/proposals/{id}/holdups", "holdups") != group_count + 100 {
+    panic("a holdup is missing")
+  }
+
+  // No group has enough members, so every proposal waits on the owner.
+  waiting = call(owner, "GET", "/todo").at("items").item(author_count * proposals_per_author - 1)
+  if waiting.at("kinds").json() != `["members","ruling"]` { panic("the referral is lost") }
 
   // On Windows, :term is a kill.
   stopped = exec.stop(server, :term, 10s)
