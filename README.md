@@ -120,6 +120,7 @@ including any that's added later. The proofs take the store's word for what it s
 | A group's record | Each change to a group's calendar, interests or terms adds an entry with the caller's id, the time, and the value before and after. Every new entry is true, and none is changed or removed | That a request adds just one, even if it changes nothing, and how they're listed, are tested |
 | Only a real chance counts | A clock starts from nothing, gains no more than the time that has passed, and gains nothing while it's paused, its group has no members or the forum is marked as down, or in a gap of over five minutes. Unless the machine's date has been set back, it shows no more than has passed since the version that it started on was saved | Which hours are working hours, across time zones, clock changes, holidays and changes of calendar, is tested against a count of each minute. That a restart or a lack of memory marks the forum as down is tested |
 | Objections | A proposal is paused by exactly its saved objections that stand, and isn't adopted until each is cleared. One is cleared only by its author, or by a ruling in the name of a steward who is neither party | That a valid objection is accepted is tested |
+| Replies and referrals | Each is saved with the caller's id and the time, while the objection stands and the proposal is open, and is never changed or removed. A referral is a party's, and a reply is a party's or a steward's. A change that saves one changes no objection's outcome, no proposal, no reading and no group's time | That a valid one is accepted, that the saved text is the one that was sent, and the order of refusals, are tested |
 | Other endings | Only its author withdraws a proposal. It's rejected when an objection to it is upheld, and at no other time | That a valid withdrawal or ruling is accepted is tested |
 | Edits | Only its author adds a version. If the saved words of the title, the text or a part's section change, each group that's reviewing them has no time and no readers | That other groups are left alone, that only blanks at the end of a line are ignored, and that the saved words are the ones that were sent, is tested |
 | A final record | A decided proposal, its versions, its readings and its objections never change, and only the member records their own reading. Each counted reader has a reading | The proofs go by accounts' ids. The names beside them, and how it's all shown, are tested |

@@ -138,6 +138,7 @@ fn refer(caller: SignedIn<Text>, request: Request, id: Str, objection_id: Str) -
     member.check_may_refer(proposal.author, objection.by)
     check_standing(objection)
     proposal.check_open()
+    if not proposal.objections.has(objection_id) { panic("a standing objection pauses it") }
     if objection.referral is none {
       objection.referral = member.sign(tx)
       state.objections.put((id, objection_id), objection)

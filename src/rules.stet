@@ -240,7 +240,9 @@ pub State is saved_state.Stored {
         and (is_steward or before.is_party(id, objection_id, tx.user_id))
     })
 
-    tx.guard_rule("a reply stays as a party or a steward made it", replies_are_true)
+    kept_replies_are_true =
+      tx.keeps_rule("a reply stays as a party or a steward made it", replies_are_true)
+    proved require kept_replies_are_true
 
     referrals_are_true = objections.all_changes(before.objections, (key, was, objection) => {
       referral_of(objection) == referral_of(was)
@@ -252,7 +254,9 @@ pub State is saved_state.Stored {
           and before.is_party(key.0, key.1, tx.user_id))
     })
 
-    tx.guard_rule("a referral stays as a party made it", referrals_are_true)
+    kept_referrals_are_true =
+      tx.keeps_rule("a referral stays as a party made it", referrals_are_true)
+    proved require kept_referrals_are_true
 
     has_no_reply_or_referral = replies.all_changes(before.replies, (_, _, _) => false)
       and objections.all_changes(before.objections, (_, was, objection) => {
@@ -267,7 +271,11 @@ pub State is saved_state.Stored {
           was?.outcome == objection?.outcome
         }))
 
-    tx.guard_rule("a reply or a referral changes no outcome, clock or reader", talk_settles_nothing)
+    kept_talk_settles_nothing = tx.keeps_rule(
+      "a reply or a referral changes no outcome, clock or reader",
+      talk_settles_nothing,
+    )
+    proved require kept_talk_settles_nothing
 
     objections_pause = objections.all_changes(
       before.objections,
