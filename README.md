@@ -7,7 +7,8 @@ Groups record their working hours, their holidays and the parts of the project t
 proposal names its parts, and starts a clock for each group that follows one. That clock runs only
 while the group has a member and is at work, the forum is up and no objection stands. Once every
 group has had its hours, its confirmed readers and a last hour for those readers to object in, the
-proposal is adopted in about a minute. NOTES.md has the rules, and the questions that SPEC.md leaves open.
+proposal is adopted in about a minute. Whatever else holds it up is on somebody's to-do list.
+NOTES.md has the rules, and any question that's still open.
 
 ## Running it
 
@@ -93,9 +94,9 @@ Each holdup has a `kind`. A decided proposal has none.
 | `ruling` | Instead of those two: it's been referred, or the party whose turn it is isn't a member now | Stewards who may rule, and always the owner, who can appoint one |
 
 An unread member is in the group now, isn't the author, and doesn't count as its reader. The first
-three kinds have `group`, `needed` (readers lacking, or 0) and `unread` (names, sorted), and show even
-during a pause. They come first, by group name and then in the table's order. The others follow,
-oldest objection first, with its id as `objection`. NOTES.md says whose turn it is.
+three kinds have `group`, `needed` (readers lacking, or 0) and `unread` (names, sorted), and show
+even during a pause. They come first, by group name and then in the table's order. The others
+follow, oldest objection first, with its id as `objection`. NOTES.md says whose turn it is.
 
 A list with more pages has a `next`, to pass as `?from=`. An error is `{"error", "message"}`. A write
 that repeats an `Idempotency-Key` header gets the first reply.
@@ -131,18 +132,28 @@ the group is still on its way to it. An item is marked `paused` just when it is,
 `about_to_count` at least until the member has read it. Those come first, soonest first. The times
 themselves, when an item becomes `counted`, and the route that sends the list, are only tested.
 
+An open proposal's holdups are proved to name each objection that stands, and each group that's
+short of readers, is owed time with no members, or has no end to its time in the forecast. A decided
+one is proved to have none. Each holdup waits on at least one member, given that there's an owner:
+`readers` is given only if the group has an unread member, and `answer` or `reconsider` only if that
+party is a member now. A to-do list is proved to have each proposal that it's given with a holdup
+that waits on the member, no others, and just those holdups' kinds. The rest is only tested: the
+forecast, that nothing else is called a holdup, which kind each has, whose turn it is, everyone that
+each kind waits on, the order, and the routes that send the two lists.
+
 Four facts are proved step by step from an empty forum: that the objections match, that readers have
 readings, that no open proposal misses a group, and that the hours fit the dates. Nothing checks
 them of all the rows that an earlier release saved, though each adoption checks its own objections
 and groups.
 
 The tests break each rule on purpose, and compare generated histories with two plain models: one of
-a single proposal over days, and one of the whole forum through its routes, with every inbox. They
-also try each route as each kind of caller, race requests, inject crashes and disk faults, and run
-the built server at its limits.
+a single proposal over days, and one of the whole forum through its routes, with every inbox, holdup
+and to-do list. They also try each route as each kind of caller, race requests, inject crashes and
+disk faults, and run the built server at its limits.
 
 Size is only tested. slow/crowd.stet gives 500 proposals 100 readers in each of 50 groups, changes
-the groups, and reads an inbox. It takes two to seven minutes, so the gate leaves it out:
+the groups, and reads an inbox and a to-do list. It takes two to seven minutes, so the gate leaves
+it out:
 
     stet build && stet build slow/crowd.stet --dev -o tmp/crowd
     top=$PWD; cd "$(mktemp -d)"

@@ -5,7 +5,7 @@ import ./access { Member }
 import ./forecast { Forecast }
 import ./objection { Objection }
 import ./proposal { Proposal, Signature }
-import ./state { Seat, State }
+import ./state { Seat, State, steward_role }
 
 pub table Kind | is_of_objection: Bool {
   readers      | false
@@ -19,7 +19,7 @@ pub table Kind | is_of_objection: Bool {
 // `subject` is a group's name or an objection's id.
 pub data Holdup { kind: Kind, subject: Text }
 
-pub fn Holdup.waits_on(self, member: Member, state: State, id: Str, proposal: Proposal) -> Bool {
+fn Holdup.waits_on(self, member: Member, state: State, id: Str, proposal: Proposal) -> Bool {
   match @kind {
     :readers => member.groups.has(@subject) and proposal.could_count(@subject, member.id)
     :members | :calendar => member.is_steward
@@ -38,11 +38,16 @@ fn Holdup.objector(self, state: State, id: Str) -> Signature {
 
 // What it takes to find the holdups of some proposals.
 pub type Survey {
-  state: read State,
+  pub readonly state: read State,
   accounts: read Members,
   forecast: Forecast,
   seats: Map<Text, Map<Text, Seat>>,  // by group, and then by member id
 }
+  claim every group, seated in @seats {
+    every member_id: Text {
+      seated.has(member_id) == @state.seats.has((group, member_id))
+    }
+  }
 
 pub fn Survey.new(state: State, accounts: Members, ids: [Text]) -> Survey {
   seats = Map.of(state.groups.all().keys(), group => (group, state.seats_in(group)))
@@ -50,6 +55,21 @@ pub fn Survey.new(state: State, accounts: Members, ids: [Text]) -> Survey {
 }
 
 pub fn Survey.holdups(self, id: Str, proposal: Proposal) -> List<Holdup> {
+  claim proposal.status is :open or result.is_empty()
+
+  // Nothing but time is left out.
+  claim if proposal.status is :open {
+    every group, _ in proposal.reviews {
+      @needs_only_time(proposal, group) or names(result, group, false)
+    }
+  }
+
+  claim if proposal.status is :open {
+    every objection_id in proposal.objections { names(result, objection_id, true) }
+  }
+
+  claim every holdup in result { @can_be_acted_on(holdup, id, proposal) }
+
   var found = List<Holdup>()
   if proposal.status is not :open { return found }
   for group, _ in proposal.reviews {
@@ -71,6 +91,20 @@ pub fn Survey.holdups(self, id: Str, proposal: Proposal) -> List<Holdup> {
   }
 
   found
+}
+
+// Returns the kinds of the proposal's holdups that wait on the member, once each and in order.
+pub fn Survey.kinds_for(self, member: Member, id: Str, proposal: Proposal) -> List<Kind> {
+  claim if @holdups(id, proposal) returns all {
+    every kind: Kind {
+      result.has(kind) == any holdup in all {
+        holdup.kind == kind and holdup.waits_on(member, @state, id, proposal)
+      }
+    }
+  }
+
+  own = @holdups(id, proposal).filter(holdup => holdup.waits_on(member, @state, id, proposal))
+  Kind.all.filter(kind => own.any(holdup => holdup.kind == kind))
 }
 
 fn Survey.next_step(
@@ -106,4 +140,63 @@ fn Survey.lack_of_people(self, proposal: Proposal, group: Str) -> Kind? {
 pub fn Survey.unread(self, proposal: Proposal, group: Str) -> List<Text> {
   unread = @seats[group].filter((member_id, _) => proposal.could_count(group, member_id))
   unread.map((_, seat) => seat.member_name).sorted()
+}
+
+// `everyone` has each member by id, as their own request would find them.
+pub proof fn a_holdup_waits_on_a_member(
+  survey: Survey,
+  everyone: Map<Text, Member>,
+  holdup: Holdup,
+  id: Text,
+  proposal: Proposal,
+) {
+  require survey.can_be_acted_on(holdup, id, proposal)
+  require any _, member in everyone { member.is_owner and member.is_steward }
+  require every member_id: Text {
+    if survey.may_use_forum(member_id) {
+      everyone.get(member_id) is some(member) and member.id == member_id and every group: Text {
+        member.groups.has(group) == survey.state.seats.has((group, member_id))
+      }
+    }
+  }
+
+  claim any _, member in everyone { holdup.waits_on(member, survey.state, id, proposal) }
+}
+
+// ## Terms for claims
+
+spec fn names(holdups: [Holdup], subject: Str, is_objection: Bool) -> Bool {
+  any holdup in holdups {
+    holdup.subject == subject and holdup.kind.is_of_objection == is_objection
+  }
+}
+
+// Whether the group has its readers, and any time that it's still owed will pass by itself.
+spec fn Survey.needs_only_time(self, proposal: Proposal, group: Str) -> Bool {
+  proposal.reviews.get(group) is some(review)
+    and review.readers.size >= review.terms.min_readers
+    and @forecast.hours_end_if_running(proposal, group) is not none
+    and (proposal.time_had(group, @state.timesheet)
+        >= max(1h * review.terms.working_hours, review.last_hour_end)
+      or any member_id: Text { @state.seats.has((group, member_id)) })
+}
+
+// Whether there's a member who can do what the holdup asks. The owner always is one.
+spec fn Survey.can_be_acted_on(self, holdup: Holdup, id: Str, proposal: Proposal) -> Bool {
+  match holdup.kind {
+    :readers => proposal.reviews.get(holdup.subject) is some(review) and any member_id: Text {
+      @state.seats.has((holdup.subject, member_id))
+        and member_id != proposal.author.id
+        and not review.readers.has(member_id)
+    }
+    :answer => @may_use_forum(proposal.author.id)
+    :reconsider => @state.objections.row((id, holdup.subject)) is some(objection)
+      and @may_use_forum(objection.by.id)
+    :members | :calendar | :ruling => true
+  }
+}
+
+spec fn Survey.may_use_forum(self, member_id: Str) -> Bool {
+  (any group: Text { @state.seats.has((group, member_id)) })
+    or (@accounts.get(member_id) is some(account) and account.role >= steward_role)
 }

@@ -99,6 +99,8 @@ pub fn State.groups_of(self, member_id: Str) -> Set<Text> {
 
 // By member id.
 pub fn State.seats_in(self, group: Str) -> Map<Text, Seat> {
+  claim every member_id: Text { result.has(member_id) == @seats.has((group, member_id)) }
+
   Map.of(@seats.all().under(group).to_list(), ((key, seat)) => (key.1, seat))
 }
 

@@ -1,12 +1,11 @@
 // Each member's to-do list: the proposals with a holdup that waits on them.
 import json { Json }
 import server/http { Request, SignedIn }
-import server/members { Members }
 import server/verbs { Verbs }
 import ./access { Member }
 import ./holdup { Kind, Survey }
 import ./proposal_view { Summary, summary }
-import ./state { State, database }
+import ./state { database }
 
 pub fn add_routes(edit router: http.Router<Text>) { router.read("GET /todo", show) }
 
@@ -17,23 +16,50 @@ data Todo is Json { items: List<Item> }
 
 fn show(caller: SignedIn<Text>, request: Request) -> Todo {
   accounts = database.members()
-  database.read(request, state => todo_of(state, accounts, access.reader(state, caller)))
+  database.read(request, state => {
+    member = access.reader(state, caller)
+    ids = state.open_proposal_ids()
+    todo_of(Survey(state, accounts, ids), ids, member)
+  })
 }
 
 // This reads each proposal where it is, since copies of them all may not fit in a request's memory.
-fn todo_of(state: State, accounts: Members, member: Member) -> Todo {
-  ids = state.open_proposal_ids()
-  survey = Survey(state, accounts, ids)
+fn todo_of(survey: Survey, ids: [Text], member: Member) -> Todo {
+  // It has just the proposals with a holdup that waits on the member.
+  claim every id in ids {
+    if is_for(member, survey, id) { result.lists(id) }
+  }
+
+  claim every item in result.items { is_for(member, survey, item.proposal.id) }
+
   var items = List<Item>()
-  for id in ids {
-    item = state.proposals.read(id, proposal => {
-      own = survey.holdups(id, proposal).filter(it => it.waits_on(member, state, id, proposal))
-      kinds = Kind.all.filter(kind => own.any(holdup => holdup.kind == kind))
-      Item { proposal: summary(state, id, proposal), kinds }
+  for done, id in ids {
+    invariant every i in 0..done {
+      if is_for(member, survey, ids[i]) {
+        any item in items { item.proposal.id == ids[i] }
+      }
+    }
+
+    invariant every item in items { is_for(member, survey, item.proposal.id) }
+
+    item = survey.state.proposals.read(id, proposal => {
+      Item {
+        proposal: summary(survey.state, id, proposal),
+        kinds: survey.kinds_for(member, id, proposal),
+      }
     }) else panic("it was just listed")
 
     if not item.kinds.is_empty() { items.push(item) }
   }
 
   Todo { items }
+}
+
+spec fn Todo.lists(self, id: Str) -> Bool {
+  any item in @items { item.proposal.id == id }
+}
+
+spec fn is_for(member: Member, survey: Survey, id: Str) -> Bool {
+  survey.state.proposals.row(id) is some(proposal)
+    and not survey.kinds_for(member, id, proposal).is_empty()
 }
