@@ -33,13 +33,7 @@ fn todo_of(survey: Survey, ids: [Text], member: Member) -> Todo {
   claim every item in result.items { is_for(member, survey, item.proposal.id) }
 
   var items = List<Item>()
-  for done, id in ids {
-    invariant every i in 0..done {
-      if is_for(member, survey, ids[i]) {
-        any item in items { item.proposal.id == ids[i] }
-      }
-    }
-
+  for id in ids {
     invariant every item in items { is_for(member, survey, item.proposal.id) }
 
     item = survey.state.proposals.read(id, proposal => {
