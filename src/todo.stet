@@ -25,16 +25,16 @@ fn show(caller: SignedIn<Text>, request: Request) -> Todo {
 
 // This reads each proposal where it is, since copies of them all may not fit in a request's memory.
 fn todo_of(survey: Survey, ids: [Text], member: Member) -> Todo {
-  // It has just the proposals with a holdup that waits on the member.
+  // It has just the proposals with a holdup that waits on the member, and those holdups' kinds.
   claim every id in ids {
     if is_for(member, survey, id) { result.lists(id) }
   }
 
-  claim every item in result.items { is_for(member, survey, item.proposal.id) }
+  claim every item in result.items { is_right_for(member, survey, item) }
 
   var items = List<Item>()
   for id in ids {
-    invariant every item in items { is_for(member, survey, item.proposal.id) }
+    invariant every item in items { is_right_for(member, survey, item) }
 
     item = survey.state.proposals.read(id, proposal => {
       Item {
@@ -56,4 +56,10 @@ spec fn Todo.lists(self, id: Str) -> Bool {
 spec fn is_for(member: Member, survey: Survey, id: Str) -> Bool {
   survey.state.proposals.row(id) is some(proposal)
     and not survey.kinds_for(member, id, proposal).is_empty()
+}
+
+spec fn is_right_for(member: Member, survey: Survey, item: Item) -> Bool {
+  survey.state.proposals.row(item.proposal.id) is some(proposal)
+    and item.kinds == survey.kinds_for(member, item.proposal.id, proposal)
+    and not item.kinds.is_empty()
 }
