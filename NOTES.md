@@ -3,9 +3,11 @@
 ## Open questions
 Each has been given an answer, which the owner may want to change.
 
-- **Is a last hour that hasn't begun "still owed", for a `calendar` holdup?** No, just as it's left
-  out of the times that are shown. So if a group has had its ordinary hours, lacks readers and is
-  away for years, only the lack of readers shows. `calendar` follows once they've confirmed.
+- **What if everyone that a holdup waits on has skipped the proposal?** The ticket on skips would
+  take it off every list, but rule 12 says that it's on someone's, and the ticket doesn't change
+  that rule. So the skips are accepted and kept, but the proposal is on the list of each of those
+  members, with just the kinds of such holdups. It goes again once the holdup waits on someone who
+  hasn't skipped it. So a skip never hides an `answer` or a `reconsider`, which wait on one person.
 
 ## Rules that must always hold
 1. Nothing is adopted until every affected group has had its full working hours and its minimum
@@ -26,6 +28,8 @@ Each has been given an answer, which the owner may want to change.
     who can act on it.
 13. A reply or a referral never clears an objection or changes a clock, and stays on record as it
     was made, with who made it.
+14. A skip never counts as reading, and changes no clock, objection or inbox.
+15. Nobody else can skip a proposal for me.
 
 ## Other rules
 - The author who can clear an objection is the objection's. A proposal's author can't clear an
@@ -48,6 +52,17 @@ Each has been given an answer, which the owner may want to change.
   member who may not send it (403 `not_a_party`), an objection that no longer stands (409
   `not_standing`) and a decided proposal (409 `decided`).
 - The two years of a `calendar` holdup are 730 days, as for the times that are shown.
+- A last hour that hasn't begun isn't "still owed", for a `calendar` holdup. So if a group has had
+  its ordinary hours, lacks readers and is away for years, only the lack of readers shows.
+  `calendar` follows once they've confirmed.
+- A skip lasts until it's taken back or the proposal gets a new version, even one that only adds
+  blanks. Nothing else ends it: not saving identical words, confirming, objecting or ruling, nor
+  losing a seat or a role.
+- One member who hasn't skipped a proposal is enough to keep a holdup off the lists of those who
+  have, even if the group needs more readers than that. It returns to them once that member has
+  confirmed.
+- A skip, or taking one back, is refused, in this order, for someone who isn't a member (403
+  `not_a_member`), an unknown proposal (404) and a decided one (409 `decided`).
 - A member who isn't a steward may only make a change to their group that can't cost it any of its
   chance. New interests include all of the old ones. A new calendar names the same zone, has no
   minute of the week that the old one lacks, and keeps each day off from today on, by the group's
