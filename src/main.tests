@@ -6,8 +6,8 @@ import server/request_search
 import server/scenarios
 import ./samples { office_hours }
 import ./scenes {
-  confirm, group_json, log_in, object_to, propose, refer, reply_to, rule_on, seated, sign_up,
-  with_server, wording_json,
+  confirm, group_json, log_in, object_to, propose, refer, reply_to, rule_on, seated, sign_up, skip,
+  unskip, with_server, wording_json,
 }
 
 with scenarios
@@ -25,6 +25,8 @@ fn set_up_team(name: Str) -> Customer {
   _ = seated(olga, "{name}-leaver", name)
   expect olga.delete("/groups/{name}/members/{name}-leaver").status() == 204
   path = propose(olga, ["billing"])
+  expect skip(member, path).status() == 204
+  expect unskip(member, path).status() == 204
   expect confirm(member, path).status() == 204
   expect member.post("{object_to(member, path)}/withdrawal", "").status() == 200
   own = propose(member, ["billing", "labs"])

@@ -16,9 +16,10 @@ pub State is saved_state.Stored {
       readings,
       objections,
       replies,
+      skips,
       timesheet,
-      backlog: _,
-      up: _,
+      backlog,
+      up,
     } = after
 
     is_steward = tx.role >= steward_role
@@ -276,6 +277,34 @@ pub State is saved_state.Stored {
       talk_settles_nothing,
     )
     proved require kept_talk_settles_nothing
+
+    skips_are_own = skips.all_changes(before.skips, ((id, member_id), _, skip) => {
+      member_id == tx.user_id
+        and proposals.get(id) is some(proposal)
+        and proposal.status is :open
+        and (skip is none or skip?.version == proposal.version)
+    })
+
+    kept_skips_are_own = tx.keeps_rule(
+      "only a member skips an open proposal's current version, or takes that back",
+      skips_are_own,
+    )
+    proved require kept_skips_are_own
+
+    skips_do_no_more = skips.all_changes(before.skips, (_, _, _) => false)
+      or (timesheet == before.timesheet
+        and groups.all_changes(before.groups, (_, _, _) => false)
+        and group_changes.all_changes(before.group_changes, (_, _, _) => false)
+        and seats.all_changes(before.seats, (_, _, _) => false)
+        and proposals.all_changes(before.proposals, (_, _, _) => false)
+        and versions.all_changes(before.versions, (_, _, _) => false)
+        and readings.all_changes(before.readings, (_, _, _) => false)
+        and objections.all_changes(before.objections, (_, _, _) => false)
+        and replies.all_changes(before.replies, (_, _, _) => false)
+        and backlog.all_changes(before.backlog, (_, _, _) => false)
+        and up.all_changes(before.up, (_, _, _) => false))
+    kept_skips_do_no_more = tx.keeps_rule("a skip changes nothing else", skips_do_no_more)
+    proved require kept_skips_do_no_more
 
     objections_pause = objections.all_changes(
       before.objections,

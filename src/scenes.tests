@@ -138,5 +138,9 @@ pub fn reply_to(member: TestClient, objection: Str, text: Str = "We'll send new 
 
 pub fn refer(party: TestClient, objection: Str) -> Reply { party.post("{objection}/referral", "") }
 
+pub fn skip(member: TestClient, proposal: Str) -> Reply { member.put("{proposal}/skip", "") }
+
+pub fn unskip(member: TestClient, proposal: Str) -> Reply { member.delete("{proposal}/skip") }
+
 // The status and the code of an error, as in "403 not_a_party".
 pub fn refusal(reply: Reply) -> Text { "{reply.status()} {reply.text_at("error")}" }

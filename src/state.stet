@@ -40,6 +40,9 @@ pub data Version { wording: Wording, at: Moment, clocks_started: List<Text> }
 // The latest version that a member has confirmed reading.
 pub data Reading { by: Signature, version: Int }
 
+// The version that a member has skipped. It lapses when the proposal has a newer one.
+pub data Skip { version: Int }
+
 pub data ObjectionIndexes { objector: store.Index<(Text, Text)> }  // by proposal id and member id
 
 pub ObjectionIndexes is store.Indexes<(Text, Text), Objection> {
@@ -80,6 +83,8 @@ pub type State {
     store.Table(),
   // By proposal id, objection id and an id that sorts oldest first.
   pub replies: store.Table<(Text, Text, Text), ObjectionReply> = store.Table(),
+  // By proposal id and member id.
+  pub skips: store.Table<(Text, Text), Skip> = store.Table(),
   pub readonly timesheet: Timesheet = Timesheet(),
   // By proposal id.
   pub readonly backlog: store.Table<Text, Waiting, store.InMemory, BacklogIndexes> = store.Table(),

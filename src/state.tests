@@ -543,6 +543,39 @@ test "a reply or a referral changes no outcome, clock or reader" {
   }) == "a reply or a referral changes no outcome, clock or reader"
 }
 
+fn put_skip(edit state: State, version: Int = 1) { state.skips.put(("p", "ann"), Skip { version }) }
+
+test "only a member skips an open proposal's current version, or takes that back" {
+  rule = "only a member skips an open proposal's current version, or takes that back"
+  expect broken_by("ann", forum(), state => put_skip(edit state)) == ""
+  expect broken_by(each("bo", "sam", ""), forum(), state => put_skip(edit state)) == rule
+  expect broken_by("ann", forum(), state => put_skip(edit state, version: 2)) == rule
+  expect broken_by("ann", adopted_forum(), state => put_skip(edit state)) == rule
+
+  var skipped = forum()
+  put_skip(edit skipped)
+  expect broken_by("ann", skipped, state => state.skips.remove(("p", "ann"))) == ""
+  expect broken_by("sam", skipped, state => state.skips.remove(("p", "ann"))) == rule
+}
+
+test "a skip changes nothing else" {
+  slip = each(0..5)
+  var before = objected_forum()
+  if slip == 1 { add_reading(edit before, 1) }
+  if slip == 2 { before.catch_up(Moment.epoch() - 1m) }
+  expect broken_by("ann", before, state => {
+    match slip {
+      0 => add_reading(edit state, 1)
+      1 => count_reader(edit state, "ann")
+      2 => state.catch_up(Moment.epoch())
+      3 => end_objection(edit state, "ann", :withdrawn(Moment.epoch()))
+      else => state.mark_up(false, Moment.epoch())
+    }
+
+    put_skip(edit state)
+  }) == "a skip changes nothing else"
+}
+
 test "a proposal is paused by just its saved objections that stand" {
   rule = "a proposal is paused by just its saved objections that stand"
   expect broken_by("ann", forum(), state => {

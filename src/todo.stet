@@ -1,13 +1,41 @@
 // Each member's to-do list: the proposals with a holdup that waits on them.
+import error
 import json { Json }
-import server/http { Request, SignedIn }
+import server/http { Request, Response, SignedIn }
 import server/verbs { Verbs }
 import ./access { Member }
 import ./holdup { Kind, Survey }
 import ./proposal_view { Summary, summary }
-import ./state { database }
+import ./state { Skip, database }
 
-pub fn add_routes(edit router: http.Router<Text>) { router.read("GET /todo", show) }
+pub fn add_routes(edit router: http.Router<Text>) {
+  router.read("GET /todo", show)
+  router.write("PUT /proposals/:id/skip", skip)
+  router.write("DELETE /proposals/:id/skip", unskip)
+}
+
+fn skip(caller: SignedIn<Text>, request: Request, id: Str) -> Response {
+  set_skipped(caller, request, id, true)
+}
+
+fn unskip(caller: SignedIn<Text>, request: Request, id: Str) -> Response {
+  set_skipped(caller, request, id, false)
+}
+
+fn set_skipped(caller: SignedIn<Text>, request: Request, id: Str, is_skipped: Bool) -> Response {
+  database.write(request, caller, (state, tx) => {
+    member = access.writer(state, tx)
+    proposal = error.found(state.proposals.get(id))
+    proposal.check_open()
+    if is_skipped {
+      state.skips.put((id, member.id), Skip { version: proposal.version })
+    } else {
+      state.skips.remove((id, member.id))
+    }
+
+    http.empty(204)
+  })
+}
 
 data Item { proposal: Summary, kinds: List<Kind> }
 
