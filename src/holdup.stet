@@ -5,7 +5,7 @@ import ./access { Member }
 import ./forecast { Forecast }
 import ./objection { Objection }
 import ./proposal { Proposal, Signature }
-import ./state { Seat, State, steward_role }
+import ./state { Seat, State, owner_role, steward_role }
 
 pub table Kind | is_of_objection: Bool {
   readers      | false
@@ -42,6 +42,7 @@ pub type Survey {
   accounts: read Members,
   forecast: Forecast,
   seats: Map<Text, Map<Text, Seat>>,  // by group, and then by member id
+  steward_ids: List<Text>,
 }
   claim every group, seated in @seats {
     every member_id: Text {
@@ -49,9 +50,22 @@ pub type Survey {
     }
   }
 
-pub fn Survey.new(state: State, accounts: Members, ids: [Text]) -> Survey {
+// Finding the stewards means reading every account, so they're left out unless they're asked for.
+pub fn Survey.new(
+  state: State,
+  accounts: Members,
+  ids: [Text],
+  with_stewards: Bool = false,
+) -> Survey {
+  var steward_ids = List<Text>()
+  if with_stewards {
+    for account in accounts.list().items {
+      if account.role >= steward_role { steward_ids.push(account.id) }
+    }
+  }
+
   seats = Map.of(state.groups.all().keys(), group => (group, state.seats_in(group)))
-  Survey { state, accounts, forecast: Forecast(state, ids, with_paused: true), seats }
+  Survey { state, accounts, forecast: Forecast(state, ids, with_paused: true), seats, steward_ids }
 }
 
 pub fn Survey.holdups(self, id: Str, proposal: Proposal) -> List<Holdup> {
@@ -93,7 +107,8 @@ pub fn Survey.holdups(self, id: Str, proposal: Proposal) -> List<Holdup> {
   found
 }
 
-// Returns the kinds of the proposal's holdups that wait on the member, once each and in order.
+// Returns the kinds of the proposal's holdups that are on the member's list, once each and in
+// order. For a steward who has skipped it, this needs a survey made `with_stewards`.
 pub fn Survey.kinds_for(self, member: Member, id: Str, proposal: Proposal) -> List<Kind> {
   claim if @holdups(id, proposal) returns all {
     every kind: Kind {
@@ -103,8 +118,29 @@ pub fn Survey.kinds_for(self, member: Member, id: Str, proposal: Proposal) -> Li
     }
   }
 
-  own = @holdups(id, proposal).filter(holdup => holdup.waits_on(member, @state, id, proposal))
+  var own = @holdups(id, proposal).filter(holdup => holdup.waits_on(member, @state, id, proposal))
+  if @state.has_skipped(id, proposal, member.id) { own = @skipped_by_all(own, id, proposal) }
   Kind.all.filter(kind => own.any(holdup => holdup.kind == kind))
+}
+
+// Returns the holdups that wait only on members who have skipped the proposal. A skip doesn't hide
+// those, since they'd then be on nobody's list.
+fn Survey.skipped_by_all(self, holdups: [Holdup], id: Str, proposal: Proposal) -> List<Holdup> {
+  stewards_left = @steward_ids
+    .filter(member_id => not @state.has_skipped(id, proposal, member_id))
+    .filter_map(member_id => @accounts.get(member_id))
+  holdups.filter(holdup => match holdup.kind {
+    :readers => @seats[holdup.subject].all((member_id, _) => {
+      not proposal.could_count(holdup.subject, member_id)
+        or @state.has_skipped(id, proposal, member_id)
+    })
+    :members | :calendar => stewards_left.is_empty()
+    :answer | :reconsider => true  // Each waits on one member alone.
+    :ruling => {
+      parties = [proposal.author.id, holdup.objector(@state, id).id]
+      stewards_left.all(steward => steward.role < owner_role and parties.has(steward.id))
+    }
+  })
 }
 
 fn Survey.next_step(

@@ -2,8 +2,8 @@
 import json
 import server/scenarios { TestClient, kill, start }
 import ./scenes {
-  Cast, confirm, group_json, nairobi_calendar, object_to, pass, propose, refer, refusal, reply_to,
-  rule_on, seated, sign_up, with_cast, wording_json,
+  Cast, confirm, go_away, group_json, nairobi_calendar, object_to, pass, propose, refer, refusal,
+  reply_to, rule_on, seated, sign_up, with_cast, wording_json,
 }
 
 with scenarios
@@ -23,53 +23,12 @@ fn Cast.holdups(self, path: Str, from: Str = "") -> List<Text> {
   })
 }
 
-// Everyone's to-do list, as in "bo: readers,answer; sam: ruling". It may only have this proposal.
-fn Cast.lists(self, path: Str) -> Text {
-  everyone = [
-    ("ann", @ann),
-    ("bo", @bo),
-    ("cruz", @cruz),
-    ("dee", @dee),
-    ("olga", @olga),
-    ("sam", @sam),
-  ]
-  var lines = List<Text>()
-  for (name, member) in everyone {
-    list = member.get("/todo")
-    if list.status() == 403 or list.int_at("items.size") == 0 { continue }
-    expect list.int_at("items.size") == 1 and path.ends_with(list.text_at("items.0.proposal.id"))
-    lines.push("{name}: {json.decode<List<Text>>(list.json_at("items.0.kinds")).join(",")}")
-  }
-
-  lines.join("; ")
-}
-
 // Posts a proposal, which Bo and Cruz confirm.
 fn Cast.read_proposal(self, author: TestClient) -> Text {
   path = propose(author, ["labs"])
   for reader in [@bo, @cruz] { expect confirm(reader, path).status() == 204 }
 
   path
-}
-
-fn Cast.seat(self, group: Str, name: Str) {
-  expect @olga.put("/groups/{group}/members/{name}", "").status() == 204
-}
-
-fn Cast.unseat(self, group: Str, name: Str) {
-  expect @olga.delete("/groups/{group}/members/{name}").status() == 204
-}
-
-fn Cast.change_text(self, path: Str) {
-  expect @ann.put(path, wording_json(["labs"]).replace("mg", "g")).status() == 200
-}
-
-// Adds a holiday for Nairobi, from the scene's first day.
-fn go_away(member: TestClient, last_day: Str) {
-  calendar = nairobi_calendar
-    .replace(`"holidays":[`, `"holidays":[{"first":"2027-03-01","last":"LAST"},`)
-    .replace("LAST", last_day)
-  expect member.put("/groups/nairobi/calendar", calendar).status() == 200
 }
 
 test "a group that's short of readers waits on its unread members" {

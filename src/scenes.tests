@@ -99,6 +99,47 @@ pub fn with_cast(scene: fn(Cast)) {
   })
 }
 
+// Everyone's to-do list, as in "bo: readers,answer; sam: ruling". It may only have this proposal.
+pub fn Cast.lists(self, path: Str) -> Text {
+  everyone = [
+    ("ann", @ann),
+    ("bo", @bo),
+    ("cruz", @cruz),
+    ("dee", @dee),
+    ("olga", @olga),
+    ("sam", @sam),
+  ]
+  var lines = List<Text>()
+  for (name, member) in everyone {
+    list = member.get("/todo")
+    if list.status() == 403 or list.int_at("items.size") == 0 { continue }
+    expect list.int_at("items.size") == 1 and path.ends_with(list.text_at("items.0.proposal.id"))
+    lines.push("{name}: {json.decode<List<Text>>(list.json_at("items.0.kinds")).join(",")}")
+  }
+
+  lines.join("; ")
+}
+
+pub fn Cast.seat(self, group: Str, name: Str) {
+  expect @olga.put("/groups/{group}/members/{name}", "").status() == 204
+}
+
+pub fn Cast.unseat(self, group: Str, name: Str) {
+  expect @olga.delete("/groups/{group}/members/{name}").status() == 204
+}
+
+pub fn Cast.change_text(self, path: Str) {
+  expect @ann.put(path, wording_json(["labs"]).replace("mg", "g")).status() == 200
+}
+
+// Adds a holiday for Nairobi, from the scene's first day.
+pub fn go_away(member: TestClient, last_day: Str) {
+  calendar = nairobi_calendar
+    .replace(`"holidays":[`, `"holidays":[{"first":"2027-03-01","last":"LAST"},`)
+    .replace("LAST", last_day)
+  expect member.put("/groups/nairobi/calendar", calendar).status() == 200
+}
+
 pub fn wording_json(parts: [Str]) -> Text {
   var sections = json.object()
   for part in parts { sections = sections.put(part, "Change {part}.") }

@@ -137,6 +137,10 @@ pub fn State.last_reply(self, id: Str, objection_id: Str, member_ids: [Str]) -> 
   none
 }
 
+pub fn State.has_skipped(self, id: Str, proposal: Proposal, member_id: Str) -> Bool {
+  @skips.get((id, member_id))?.version == proposal.version
+}
+
 // Call this before changing a group, a seat or a proposal, so that the time until now is counted as
 // things stood.
 pub fn State.catch_up(edit self, now: Moment) {

@@ -1,4 +1,5 @@
-// Each member's to-do list: the proposals with a holdup that waits on them.
+// Each member's to-do list: the proposals with a holdup that waits on them, apart from what they've
+// skipped and can leave to someone else.
 import error
 import json { Json }
 import server/http { Request, Response, SignedIn }
@@ -47,7 +48,8 @@ fn show(caller: SignedIn<Text>, request: Request) -> Todo {
   database.read(request, state => {
     member = access.reader(state, caller)
     ids = state.open_proposal_ids()
-    todo_of(Survey(state, accounts, ids), ids, member)
+    with_stewards = member.is_steward and ids.any(id => state.skips.has((id, member.id)))
+    todo_of(Survey(state, accounts, ids, with_stewards), ids, member)
   })
 }
 
