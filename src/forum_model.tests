@@ -62,6 +62,7 @@ pub data Motion {
   tallies: Map<Region, Tally> = Map(),
   disputes: List<Dispute> = [],  // one for each objection that stands, oldest first
   seen_by: Map<Person, Int> = Map(),
+  skipped_by: Set<Person> = Set(),
   adopted_at: Duration? = none,
 }
 
@@ -76,6 +77,8 @@ pub type Request =
   | edit_it(Slot, Edit)
   | withdraw(Slot)
   | confirm(Slot, Person)
+  | skip(Slot, Person)
+  | unskip(Slot, Person)
   | object(Slot, Person)
   | take_back(Slot)  // This and the next four are about its oldest objection.
   | overrule(Slot)
@@ -142,6 +145,12 @@ pub type Kind = readers | members | calendar | answer | reconsider | ruling
 
 // `about` is a group with its lack of readers and its unread members, or an objection's position.
 pub data Holdup { kind: Kind, about: Text, waits_on: List<Person> }
+
+// Whose lists it's on. Skips give way if they'd leave it on nobody's.
+pub fn Holdup.listed_for(self, motion: Motion) -> List<Person> {
+  left = @waits_on.filter(person => not motion.skipped_by.has(person))
+  if left.is_empty() { @waits_on } else { left }
+}
 
 pub fn Model.holdups(self, motion: Motion) -> List<Holdup> {
   var found = List<Holdup>()
@@ -250,6 +259,14 @@ fn Model.apply(edit self, request: Request) -> Bool {
 
       reader != motion.author and @may_act(reader, slot)
     }
+    :skip(slot, person) => {
+      @motions[slot].skipped_by.add(person)
+      @may_act(person, slot)
+    }
+    :unskip(slot, person) => {
+      @motions[slot].skipped_by.swap_remove(person)
+      @may_act(person, slot)
+    }
     :object(slot, objector) => {
       @motions[slot].disputes.push(Dispute { objector })
       @may_act(objector, slot)
@@ -314,6 +331,7 @@ fn Model.revise(edit self, slot: Slot, change: Edit) -> Bool {
   if change is :reword(part) { motion.parts.add(part) }
   if change is :drop(part) and not motion.parts.swap_remove(part) { return true }
   motion.version += 1
+  motion.skipped_by.clear()
   for edit dispute in motion.disputes { dispute.is_authors_turn = false }
 
   for _, edit tally in motion.tallies {

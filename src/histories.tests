@@ -12,7 +12,7 @@ import ./calendar { Calendar, Holiday, Shift, Weekday }
 import ./forum_model { Edit, Hours, Kind, Model, Motion, Part, Person, Region, Request, Slot }
 import ./group { Terms }
 import ./samples { at, wording_of }
-import ./scenes { confirm, log_in, refer, reply_to, rule_on, sign_up, with_server }
+import ./scenes { confirm, log_in, refer, reply_to, rule_on, sign_up, skip, unskip, with_server }
 import ./wording { Wording }
 
 with scenarios
@@ -94,6 +94,7 @@ fn Run.has_target(self, request: Request) -> Bool {
     :post(_, _, _) => @posted.size < 3
     :edit_it(slot, _) | :withdraw(slot) | :confirm(slot, _) | :object(slot, _) =>
       slot < @posted.size
+    :skip(slot, _) | :unskip(slot, _) => slot < @posted.size
     :take_back(slot) | :overrule(slot) | :uphold(slot) | :reply(slot, _) | :refer(slot, _) =>
       slot < @posted.size and not @posted[slot].objections.is_empty()
     else => true
@@ -125,6 +126,8 @@ fn Run.send(edit self, request: Request) -> Reply {
       @client(@model.motions[slot].author).post("{@posted[slot].path}/withdrawal", "")
     :confirm(slot, reader) =>
       confirm(@client(reader), @posted[slot].path, @model.motions[slot].version)
+    :skip(slot, person) => skip(@client(person), @posted[slot].path)
+    :unskip(slot, person) => unskip(@client(person), @posted[slot].path)
     :object(slot, objector) => {
       path = "{@posted[slot].path}/objections"
       reply = @client(objector).post(path, `{"reason":"No."}`)
@@ -249,7 +252,7 @@ fn Run.compare_todo(self, person: Person) {
 
   var expected = List<(Text, List<Text>)>()
   for slot, motion in @model.motions {
-    own = @model.holdups(motion).filter(holdup => holdup.waits_on.has(person))
+    own = @model.holdups(motion).filter(holdup => holdup.listed_for(motion).has(person))
     kinds = Kind.all.filter(kind => own.any(holdup => holdup.kind == kind))
     if not own.is_empty() {
       expected.push((@posted[slot].path, kinds.map(kind => Text(kind.name))))
@@ -386,6 +389,19 @@ test "they agree on whose turn it is" (requests: Exchange) {
   _ = run((objections + requests).map(request => Step.send(request)))
 }
 
+// Nor do many have a skip that leaves a holdup to someone else.
+test "they agree on whose list a skipped proposal is on" (requests: Exchange) {
+  set_time_limit(120s)
+  skips: List<Request> = [
+    :seat(:east, :olga),
+    :skip(1, :ann),
+    :skip(1, :bo),
+    :set_terms(:east, 1, 2),
+    :skip(0, :olga),
+  ]
+  _ = run((skips + requests).map(request => Step.send(request)))
+}
+
 test "they agree on a history that has every kind of step" {
   set_time_limit(120s)
   steps: List<Step> = [
@@ -396,6 +412,9 @@ test "they agree on a history that has every kind of step" {
     :send(:set_calendar(:west, :office, false)),
     :send(:seat(:west, :cruz)),
     :send(:post(:bo, :pharmacy, :billing)),
+    :send(:skip(1, :ann)),
+    :send(:skip(1, :bo)),
+    :send(:unskip(1, :ann)),
     :send(:object(0, :cruz)),
     :send(:object(0, :bo)),
     :send(:object(2, :ann)),
