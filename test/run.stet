@@ -88,6 +88,7 @@ fn main() {
     _ = call(owner, "PUT", "/groups/{long_name(1)}/members/author{i}")
     for _ in 0..proposals_per_author {
       id = call(author, "POST", "/proposals", wording("a")).at("id").text()
+      _ = call(owner, "PUT", "/proposals/{id}/skip")
     }
   }
 
@@ -128,9 +129,16 @@ fn main() {
     panic("a holdup is missing")
   }
 
-  // No group has enough members, so every proposal waits on the owner.
+  // No group has enough members, so every proposal waits on the owner. She has skipped them, but
+  // there's no other steward to leave them to.
   waiting = call(owner, "GET", "/todo").at("items").item(author_count * proposals_per_author - 1)
   if waiting.at("kinds").json() != `["members","ruling"]` { panic("the referral is lost") }
+
+  // Once there is, she only has the one that was edited.
+  _ = call(owner, "PUT", "/stewards/reader")
+  if count_listed(owner, "/todo", "items") != 1 { panic("a skip is lost") }
+  _ = call(owner, "PUT", "/proposals/{id}/skip")
+  _ = call(owner, "DELETE", "/proposals/{id}/skip")
 
   // On Windows, :term is a kill.
   stopped = exec.stop(server, :term, 10s)
