@@ -126,13 +126,13 @@ pub fn Survey.kinds_for(self, member: Member, id: Str, proposal: Proposal) -> Li
 // Returns the holdups that wait only on members who have skipped the proposal. A skip doesn't hide
 // those, since they'd then be on nobody's list.
 fn Survey.skipped_by_all(self, holdups: [Holdup], id: Str, proposal: Proposal) -> List<Holdup> {
+  skippers = @state.skippers(id, proposal)
   stewards_left = @steward_ids
-    .filter(member_id => not @state.has_skipped(id, proposal, member_id))
+    .filter(member_id => not skippers.has(member_id))
     .filter_map(member_id => @accounts.get(member_id))
   holdups.filter(holdup => match holdup.kind {
     :readers => @seats[holdup.subject].all((member_id, _) => {
-      not proposal.could_count(holdup.subject, member_id)
-        or @state.has_skipped(id, proposal, member_id)
+      skippers.has(member_id) or not proposal.could_count(holdup.subject, member_id)
     })
     :members | :calendar => stewards_left.is_empty()
     :answer | :reconsider => true  // Each waits on one member alone.

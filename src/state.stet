@@ -141,6 +141,12 @@ pub fn State.has_skipped(self, id: Str, proposal: Proposal, member_id: Str) -> B
   @skips.get((id, member_id))?.version == proposal.version
 }
 
+// Returns the ids of all who have skipped it, which is quicker than asking about each member.
+pub fn State.skippers(self, id: Str, proposal: Proposal) -> Set<Text> {
+  skips = @skips.all().under(id).to_list().filter(((_, skip)) => skip.version == proposal.version)
+  Set.of(skips.map(((key, _)) => key.1))
+}
+
 // Call this before changing a group, a seat or a proposal, so that the time until now is counted as
 // things stood.
 pub fn State.catch_up(edit self, now: Moment) {
