@@ -42,8 +42,11 @@ pub type Survey {
   accounts: read Members,
   forecast: Forecast,
   seats: Map<Text, Map<Text, Seat>>,  // by group, and then by member id
-  steward_ids: List<Text>,
+  stewards: Map<Text, Int>,           // each one's role, by member id
 }
+  claim every member_id, role in @stewards {
+    role >= steward_role and @accounts.get(member_id)?.role == role
+  }
   claim every group, seated in @seats {
     every member_id: Text {
       seated.has(member_id) == @state.seats.has((group, member_id))
@@ -57,15 +60,16 @@ pub fn Survey.new(
   ids: [Text],
   with_stewards: Bool = false,
 ) -> Survey {
-  var steward_ids = List<Text>()
+  var stewards = Map<Text, Int>()
   if with_stewards {
-    for account in accounts.list().items {
-      if account.role >= steward_role { steward_ids.push(account.id) }
+    for listed in accounts.list().items {
+      account = accounts.get(listed.id) else panic("it was just listed")  // Claims go by `get`.
+      if account.role >= steward_role { stewards[listed.id] = account.role }
     }
   }
 
   seats = Map.of(state.groups.all().keys(), group => (group, state.seats_in(group)))
-  Survey { state, accounts, forecast: Forecast(state, ids, with_paused: true), seats, steward_ids }
+  Survey { state, accounts, forecast: Forecast(state, ids, with_paused: true), seats, stewards }
 }
 
 pub fn Survey.holdups(self, id: Str, proposal: Proposal) -> List<Holdup> {
@@ -110,10 +114,21 @@ pub fn Survey.holdups(self, id: Str, proposal: Proposal) -> List<Holdup> {
 // Returns the kinds of the proposal's holdups that are on the member's list, once each and in
 // order. For a steward who has skipped it, this needs a survey made `with_stewards`.
 pub fn Survey.kinds_for(self, member: Member, id: Str, proposal: Proposal) -> List<Kind> {
+  // It has only what waits on the member.
   claim if @holdups(id, proposal) returns all {
-    every kind: Kind {
-      result.has(kind) == any holdup in all {
+    every kind in result {
+      any holdup in all {
         holdup.kind == kind and holdup.waits_on(member, @state, id, proposal)
+      }
+    }
+  }
+
+  // It has all of that, except what they've skipped and can leave to someone who hasn't.
+  claim if @holdups(id, proposal) returns all {
+    every holdup in all {
+      if holdup.waits_on(member, @state, id, proposal)
+          and @stays_with(member.id, holdup, id, proposal) {
+        result.has(holdup.kind)
       }
     }
   }
@@ -126,10 +141,13 @@ pub fn Survey.kinds_for(self, member: Member, id: Str, proposal: Proposal) -> Li
 // Returns the holdups that wait only on members who have skipped the proposal. A skip doesn't hide
 // those, since they'd then be on nobody's list.
 fn Survey.skipped_by_all(self, holdups: [Holdup], id: Str, proposal: Proposal) -> List<Holdup> {
+  claim every holdup in result { holdups.has(holdup) }
+  claim every holdup in holdups {
+    result.has(holdup) or any member_id: Text { @can_be_left_to(member_id, holdup, id, proposal) }
+  }
+
   skippers = @state.skippers(id, proposal)
-  stewards_left = @steward_ids
-    .filter(member_id => not skippers.has(member_id))
-    .filter_map(member_id => @accounts.get(member_id))
+  stewards_left = @stewards.filter((member_id, _) => not skippers.has(member_id))
   holdups.filter(holdup => match holdup.kind {
     :readers => @seats[holdup.subject].all((member_id, _) => {
       skippers.has(member_id) or not proposal.could_count(holdup.subject, member_id)
@@ -138,7 +156,7 @@ fn Survey.skipped_by_all(self, holdups: [Holdup], id: Str, proposal: Proposal) -
     :answer | :reconsider => true  // Each waits on one member alone.
     :ruling => {
       parties = [proposal.author.id, holdup.objector(@state, id).id]
-      stewards_left.all(steward => steward.role < owner_role and parties.has(steward.id))
+      stewards_left.all((member_id, role) => role < owner_role and parties.has(member_id))
     }
   })
 }
@@ -199,6 +217,44 @@ pub proof fn a_holdup_waits_on_a_member(
   claim any _, member in everyone { holdup.waits_on(member, survey.state, id, proposal) }
 }
 
+// Whoever has skipped what, a holdup is on somebody's list.
+pub proof fn skips_leave_a_holdup_on_a_list(
+  survey: Survey,
+  everyone: Map<Text, Member>,
+  holdup: Holdup,
+  id: Text,
+  proposal: Proposal,
+) {
+  require survey.can_be_acted_on(holdup, id, proposal)
+  require any _, member in everyone { member.is_owner and member.is_steward }
+  require every member_id: Text {
+    if survey.may_use_forum(member_id) {
+      everyone.get(member_id) is some(member)
+        and member.id == member_id
+        and member.is_steward == survey.has_role(member_id, steward_role)
+        and member.is_owner == survey.has_role(member_id, owner_role)
+        and every group: Text {
+          member.groups.has(group) == survey.state.seats.has((group, member_id))
+        }
+    }
+  }
+
+  claim any _, member in everyone {
+    holdup.waits_on(member, survey.state, id, proposal)
+      and survey.stays_with(member.id, holdup, id, proposal)
+  }
+
+  a_holdup_waits_on_a_member(survey, everyone, holdup, id, proposal)
+  prove every other: Text {
+    if survey.can_be_left_to(other, holdup, id, proposal) {
+      survey.may_use_forum(other)
+        and everyone.get(other) is some(member)
+        and holdup.waits_on(member, survey.state, id, proposal)
+        and survey.stays_with(member.id, holdup, id, proposal)
+    }
+  }
+}
+
 // ## Terms for claims
 
 spec fn names(holdups: [Holdup], subject: Str, is_objection: Bool) -> Bool {
@@ -228,11 +284,50 @@ spec fn Survey.can_be_acted_on(self, holdup: Holdup, id: Str, proposal: Proposal
     :answer => @may_use_forum(proposal.author.id)
     :reconsider => @state.objections.row((id, holdup.subject)) is some(objection)
       and @may_use_forum(objection.by.id)
-    :members | :calendar | :ruling => true
+    :ruling => @state.objections.row((id, holdup.subject)) is not none
+    :members | :calendar => true
   }
 }
 
 spec fn Survey.may_use_forum(self, member_id: Str) -> Bool {
   (any group: Text { @state.seats.has((group, member_id)) })
     or (@accounts.get(member_id) is some(account) and account.role >= steward_role)
+}
+
+spec fn Survey.has_role(self, member_id: Str, role: Int) -> Bool {
+  @accounts.get(member_id) is some(account) and account.role >= role
+}
+
+// Whether the member hasn't skipped the proposal, or has nobody to leave the holdup to.
+spec fn Survey.stays_with(
+  self,
+  member_id: Str,
+  holdup: Holdup,
+  id: Str,
+  proposal: Proposal,
+) -> Bool {
+  not @state.has_skipped(id, proposal, member_id)
+    or every other: Text { not @can_be_left_to(other, holdup, id, proposal) }
+}
+
+// Whether this is someone who hasn't skipped the proposal, and can do what the holdup asks.
+spec fn Survey.can_be_left_to(
+  self,
+  member_id: Str,
+  holdup: Holdup,
+  id: Str,
+  proposal: Proposal,
+) -> Bool {
+  not @state.has_skipped(id, proposal, member_id) and match holdup.kind {
+    :readers => @state.seats.has((holdup.subject, member_id))
+      and member_id != proposal.author.id
+      and proposal.reviews.get(holdup.subject) is some(review)
+      and not review.readers.has(member_id)
+    :members | :calendar => @has_role(member_id, steward_role)
+    :answer | :reconsider => false
+    :ruling => @has_role(member_id, owner_role)
+      or (@has_role(member_id, steward_role)
+        and member_id != proposal.author.id
+        and @state.objections.row((id, holdup.subject))?.by.id != member_id)
+  }
 }

@@ -138,13 +138,20 @@ pub fn State.last_reply(self, id: Str, objection_id: Str, member_ids: [Str]) -> 
 }
 
 pub fn State.has_skipped(self, id: Str, proposal: Proposal, member_id: Str) -> Bool {
+  claim result == (@skips.row((id, member_id)) is some(skip) and skip.version == proposal.version)
+
   @skips.get((id, member_id))?.version == proposal.version
 }
 
 // Returns the ids of all who have skipped it, which is quicker than asking about each member.
 pub fn State.skippers(self, id: Str, proposal: Proposal) -> Set<Text> {
-  skips = @skips.all().under(id).to_list().filter(((_, skip)) => skip.version == proposal.version)
-  Set.of(skips.map(((key, _)) => key.1))
+  claim every member_id: Text {
+    result.has(member_id) == @has_skipped(id, proposal, member_id)
+  }
+
+  ever_skipped = Set.of(@skips.all().under(id).keys().map(((_, member_id)) => member_id))
+  prove every member_id: Text { ever_skipped.has(member_id) == @skips.has((id, member_id)) }
+  ever_skipped.filter(member_id => @has_skipped(id, proposal, member_id))
 }
 
 // Call this before changing a group, a seat or a proposal, so that the time until now is counted as

@@ -55,7 +55,7 @@ fn show(caller: SignedIn<Text>, request: Request) -> Todo {
 
 // This reads each proposal where it is, since copies of them all may not fit in a request's memory.
 fn todo_of(survey: Survey, ids: [Text], member: Member) -> Todo {
-  // It has just the proposals with a holdup that waits on the member, and those holdups' kinds.
+  // It has just the proposals with a holdup that's for the member's list, and those holdups' kinds.
   claim every id in ids {
     if is_for(member, survey, id) { result.lists(id) }
   }
