@@ -60,7 +60,8 @@ Each has been given an answer, which the owner may want to change.
   losing a seat or a role.
 - One member who hasn't skipped a proposal is enough to keep a holdup off the lists of those who
   have, even if the group needs more readers than that. It returns to them once that member has
-  confirmed.
+  confirmed. For a `ruling`, the owner is enough even if they're a party, since they can appoint a
+  steward.
 - A skip, or taking one back, is refused, in this order, for someone who isn't a member (403
   `not_a_member`), an unknown proposal (404) and a decided one (409 `decided`).
 - A member who isn't a steward may only make a change to their group that can't cost it any of its

@@ -71,6 +71,7 @@ whom a steward has put in a group. The owner is a steward, and appoints the othe
 | `POST …/objections/:objection_id/referral` | A party | Asks for a ruling. The objection's `referral` then has the first party to ask as `by`, and `at` |
 | `GET /proposals/:id/holdups` | A member | Lists its `holdups`: what keeps it from adoption, besides time |
 | `GET /todo` | A member | Lists `items`, oldest proposal first: each `proposal` with a holdup that waits on them, and those holdups' `kinds` in the order below |
+| `PUT`, `DELETE /proposals/:id/skip` | A member | Takes it off their to-do list until it has a new version, or takes that back. Nothing else changes |
 | `GET /inbox` | A member | Lists others' open proposals that affect their groups |
 
 It takes a steward to change a group's zone, add to its hours, take away a holiday that isn't over,
@@ -98,6 +99,9 @@ three kinds have `group`, `needed` (readers lacking, or 0) and `unread` (names, 
 even during a pause. They come first, by group name and then in the table's order. The others
 follow, oldest objection first, with its id as `objection`. NOTES.md says whose turn it is.
 
+A skip leaves a holdup to someone else. While everyone that it waits on has skipped the proposal,
+it's on all of their lists anyway, and `kinds` has just such holdups.
+
 A list with more pages has a `next`, to pass as `?from=`. An error is `{"error", "message"}`. A write
 that repeats an `Idempotency-Key` header gets the first reply.
 
@@ -122,6 +126,7 @@ including any that's added later. The proofs take the store's word for what it s
 | Only a real chance counts | A clock starts from nothing, gains no more than the time that has passed, and gains nothing while it's paused, its group has no members or the forum is marked as down, or in a gap of over five minutes. Unless the machine's date has been set back, it shows no more than has passed since the version that it started on was saved | Which hours are working hours, across time zones, clock changes, holidays and changes of calendar, is tested against a count of each minute. That a restart or a lack of memory marks the forum as down is tested |
 | Objections | A proposal is paused by exactly its saved objections that stand, and isn't adopted until each is cleared. One is cleared only by its author, or by a ruling in the name of a steward who is neither party | That a valid objection is accepted is tested |
 | Replies and referrals | Each is saved with the caller's id and the time, while the objection stands and the proposal is open, and is never changed or removed. A referral is a party's, and a reply is a party's or a steward's. A change that saves one changes no objection's outcome, no proposal, no reading and no group's time | That a valid one is accepted, that the saved text is the one that was sent, and the order of refusals, are tested |
+| Skips | Only the member saves or takes back their own skip, and only of an open proposal. A change that does either changes nothing else in the forum's record, so no reading, clock or objection, and nothing that an inbox is made from | That a valid one is accepted, that it outlasts a restart and ends with a new version, and the order of refusals, are tested |
 | Other endings | Only its author withdraws a proposal. It's rejected when an objection to it is upheld, and at no other time | That a valid withdrawal or ruling is accepted is tested |
 | Edits | Only its author adds a version. If the saved words of the title, the text or a part's section change, each group that's reviewing them has no time and no readers | That other groups are left alone, that only blanks at the end of a line are ignored, and that the saved words are the ones that were sent, is tested |
 | A final record | A decided proposal, its versions, its readings and its objections never change, and only the member records their own reading. Each counted reader has a reading | The proofs go by accounts' ids. The names beside them, and how it's all shown, are tested |
@@ -137,9 +142,11 @@ short of readers, is owed time with no members, or has no end to its time in the
 one is proved to have none. Each holdup waits on at least one member, given that there's an owner:
 `readers` is given only if the group has an unread member, and `answer` or `reconsider` only if that
 party is a member now. A to-do list is proved to have each proposal that it's given with a holdup
-that waits on the member, no others, and just those holdups' kinds. The rest is only tested: the
-forecast, that nothing else is called a holdup, which kind each has, whose turn it is, everyone that
-each kind waits on, the order, and the routes that send the two lists.
+that waits on the member, no others, and just those holdups' kinds, except that it may leave out a
+holdup if they've skipped the proposal and it also waits on someone who hasn't. So whoever skips,
+each holdup is on somebody's list. The rest is only tested: that a skip does take a holdup off the
+list, the forecast, that nothing else is called a holdup, which kind each has, whose turn it is,
+everyone that each kind waits on, the order, and the routes that send the two lists.
 
 Four facts are proved step by step from an empty forum: that the objections match, that readers have
 readings, that no open proposal misses a group, and that the hours fit the dates. Nothing checks
