@@ -147,6 +147,13 @@ spec fn Proposal.has_clocks_of(self, earlier: Proposal, sheet: Timesheet) -> Boo
   }
 }
 
+// Whether each group's clock is one that `earlier` had, started on the same version.
+spec fn Proposal.has_no_new_start(self, earlier: Proposal) -> Bool {
+  every name, review in @reviews {
+    earlier.reviews.get(name) is some(was) and review.since_version == was.since_version
+  }
+}
+
 // ## Changes
 
 pub fn Proposal.new(
@@ -415,7 +422,7 @@ pub fn Proposal.add_objection(edit self, id: Str, sheet: Timesheet) {
 
 pub fn Proposal.remove_objection(edit self, id: Str, sheet: Timesheet) {
   claim every other in old @objections { other == id or @objections.has(other) }
-  claim @has_clocks_of(old self, sheet)
+  claim @has_clocks_of(old self, sheet) and @has_no_new_start(old self)
 
   @check_open()
   @settle(sheet)
@@ -439,7 +446,7 @@ pub fn Proposal.adopt(edit self, sheet: Timesheet) {
 
 pub fn Proposal.abandon(edit self, status: Status, sheet: Timesheet) {
   require status is :withdrawn | :rejected
-  claim @has_clocks_of(old self, sheet)
+  claim @has_clocks_of(old self, sheet) and @has_no_new_start(old self)
 
   @check_open()
   @settle(sheet)
