@@ -114,44 +114,37 @@ restart.
 ## What's proved, and what's only tested
 
 "On every route" means a rule in src/rules.stet that's proved of each route and background job,
-including any that's added later. The proofs take the store's word for what it saves.
+including any that's added later. The proofs take the store's word for what it saves, and the server
+library's for who the caller is. That only members can use the forum, and that only the owner
+appoints stewards, are only tested.
 
 | Rule | Proved on every route | Where the proof stops |
 |-|-|-|
 | Full hours | A proposal is adopted only with the hours and readers that are owed to each group in its review, and to each group that follows one of its parts. No group is dropped from a review, or has its terms eased | That a ready proposal does get adopted, and how soon, is tested |
-| The last hour | When a group gets its readers, its last hour is set to end 60 minutes on by its clock. That end doesn't move while it has them, and the proposal isn't adopted before the clock reaches it. A reader counts towards the group's present minimum, even if that was still on its way to the proposal | The times that are shown for it, and its place in the inbox, are tested |
+| The last hour | Once a group gets its readers, the proposal isn't adopted until its clock has counted 60 more minutes. The end of that hour doesn't move while it has them. A confirmation goes by the group's present minimum, even one that was only just raised | The times that are shown for it, and its place in the inbox, are tested |
 | Real readers | A new reader for a group is the caller, has a seat in that group, has a saved reading of the current version, and isn't the author | That only stewards give seats and set terms, and that only they or its members change a group, is checked on every change |
-| Changes to a group | Unless it's a steward's, a change keeps the group's zone and all of its interests, and passes the comparisons of hours and holidays. Those are proved to find any minute or day that one list of spans has and the other lacks | Turning shifts and holidays into those spans, and which day is today, are tested against a look at each hour and day. That a harmless change is accepted is tested |
+| Changes to a group | Unless it's a steward's, a change has to pass the check for what could cost the group its chance | That the check catches a new zone, added hours, a lost holiday or a dropped interest is tested, as is that it lets a harmless change through. Within it, only the comparing of two sets of minutes or days is proved |
 | A group's record | Each change to a group's calendar, interests or terms adds an entry with the caller's id, the time, and the value before and after. Every new entry is true, and none is changed or removed | That a request adds just one, even if it changes nothing, and how they're listed, are tested |
-| Only a real chance counts | A clock starts from nothing, gains no more than the time that has passed, and gains nothing while it's paused, its group has no members or the forum is marked as down, or in a gap of over five minutes. Unless the machine's date has been set back, it shows no more than has passed since the version that it started on was saved | Which hours are working hours, across time zones, clock changes, holidays and changes of calendar, is tested against a count of each minute. That a restart or a lack of memory marks the forum as down is tested |
+| Only a real chance counts | A clock starts from nothing, gains no more than the time that has passed, and gains nothing while it's paused or its group has no members. It stands still while the forum is marked as down, and never makes up a gap of over five minutes. Unless the machine's date has been set back, it shows no more than has passed since the version that it started on was saved | Which hours are working hours, across time zones, clock changes, holidays and changes of calendar, is tested against a count of each minute. That a restart or a lack of memory marks the forum as down, and that an outage of under five minutes isn't counted once it's back up, are tested |
 | Objections | A proposal is paused by exactly its saved objections that stand, and isn't adopted until each is cleared. One is cleared only by its author, or by a ruling in the name of a steward who is neither party | That a valid objection is accepted is tested |
 | Replies and referrals | Each is saved with the caller's id and the time, while the objection stands and the proposal is open, and is never changed or removed. A referral is a party's, and a reply is a party's or a steward's. A change that saves one changes no objection's outcome, no proposal, no reading and no group's time | That a valid one is accepted, that the saved text is the one that was sent, and the order of refusals, are tested |
-| Skips | Only the member saves or takes back their own skip, and only of an open proposal. A change that does either changes nothing else in the forum's record, so no reading, clock or objection, and nothing that an inbox is made from | That a valid one is accepted, that it outlasts a restart and ends with a new version, and the order of refusals, are tested |
+| Skips | Only the member saves or takes back their own skip, and only of an open proposal. A change that does either changes nothing else in the forum's record, so no reading, clock or objection | That a valid one is accepted, that it outlasts a restart and ends with a new version, that the inbox looks the same after it, and the order of refusals, are tested |
 | Other endings | Only its author withdraws a proposal. It's rejected when an objection to it is upheld, and at no other time | That a valid withdrawal or ruling is accepted is tested |
 | Edits | Only its author adds a version. If the saved words of the title, the text or a part's section change, each group that's reviewing them has no time and no readers | That other groups are left alone, that only blanks at the end of a line are ignored, and that the saved words are the ones that were sent, is tested |
 | A final record | A decided proposal, its versions, its readings and its objections never change, and only the member records their own reading. Each counted reader has a reading | The proofs go by accounts' ids. The names beside them, and how it's all shown, are tested |
 
-The inbox is proved to list just the open proposals by others that one of the member's groups is
-reviewing. That includes each one that names a part which such a group follows, unless a change to
-the group is still on its way to it. An item is marked `paused` just when it is, and otherwise
-`about_to_count` at least until the member has read it. Those come first, soonest first. The times
-themselves, when an item becomes `counted`, and the route that sends the list, are only tested.
+The three lists have proofs of their own. The routes that send them are only tested.
 
-An open proposal's holdups are proved to name each objection that stands, and each group that's
-short of readers, is owed time with no members, or has no end to its time in the forecast. A decided
-one is proved to have none. Each holdup waits on at least one member, given that there's an owner:
-`readers` is given only if the group has an unread member, and `answer` or `reconsider` only if that
-party is a member now. A to-do list is proved to have each proposal that it's given with a holdup
-that waits on the member, no others, and just those holdups' kinds, except that it may leave out a
-holdup if they've skipped the proposal and it also waits on someone who hasn't. So whoever skips,
-each holdup is on somebody's list. The rest is only tested: that a skip does take a holdup off the
-list, the forecast, that nothing else is called a holdup, which kind each has, whose turn it is,
-everyone that each kind waits on, the order, and the routes that send the two lists.
+| List | Proved | Only tested |
+|-|-|-|
+| The inbox | It has just the open proposals by others that one of your groups is reviewing. That includes each one with a part that your group follows, once a change to the group has reached it. An item is `paused` just when an objection stands, and otherwise `about_to_count` at least until you've read it. `about_to_count` items come first, soonest first | The times, `has_read`, `groups`, and when an item becomes `counted` |
+| Holdups | An open proposal's holdups name each objection that stands. They name each group that's short of readers, is owed time with no members, or whose hours aren't forecast to end. A decided proposal has none. Each holdup waits on at least one member, given that there's an owner. `readers` is given only if the group has an unread member, and `answer` or `reconsider` only if that party is still a member | The forecast, that nothing else is called a holdup, which kind each has, whose turn it is, that each waits on the right people, and the order |
+| A to-do list | It has just the proposals with a holdup that waits on you, and those holdups' kinds. It may leave a holdup out only if you've skipped the proposal and can leave it to someone who hasn't. So whoever skips, each holdup is on somebody's list | That a skip does take a holdup off your list, and the order |
 
-Four facts are proved step by step from an empty forum: that the objections match, that readers have
-readings, that no open proposal misses a group, and that the hours fit the dates. Nothing checks
-them of all the rows that an earlier release saved, though each adoption checks its own objections
-and groups.
+Four things are proved only of a forum that began empty on this release: a proposal is paused by
+exactly its objections, each reader has a reading, no open proposal misses a group, and no clock
+shows more time than has passed. Data from an earlier release isn't checked for them, though each
+adoption checks its own objections and groups.
 
 The tests break each rule on purpose, and compare generated histories with two plain models: one of
 a single proposal over days, and one of the whole forum through its routes, with every inbox, holdup
