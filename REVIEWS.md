@@ -45,3 +45,62 @@ Each of these follows README.md or NOTES.md, but could hurt someone. I saw each 
    minutes a week, which put a two-hour review off by 13 months, with no holdup on anybody's list.
 8. **A short stall counts as a chance to respond.** With the server frozen for 200 s, three minutes
    were counted. The owner has already accepted this.
+
+## 2027-01-09, at e50a4d0
+
+**Three bugs found.** The first gets a proposal adopted unfairly, and the other two are small.
+
+### Bugs
+1. **Hours are counted while a full disk refuses objections, and the proposal is adopted.**
+   - **Input:** a group is always at work, and is owed 1 hour and 1 reader. Ann posts, Bob confirms,
+     and the disk fills. Each minute for 62 minutes, Cruz sends an objection of 1,680 bytes. Every
+     four minutes, Ann objects "no" to another proposal. Then space is freed.
+   - **Right answer:** it's still open, and Cruz can now object. Rule 2 counts only a real chance to
+     respond, and NOTES.md says that a full disk isn't counted. With Ann silent, that's what happens.
+   - **What it did:** all 62 of Cruz's objections got 507, and so did his confirmations. Yet the
+     clock counted 61 minutes, and the proposal was adopted one second after space was freed. His
+     next try got 409 `decided`. It went the same way when, in place of Ann's objections, a steward
+     seated Bob again every four minutes. A reason of 1,000 bytes would have been saved, but the
+     507 only says "there's no room to save it".
+   - **To see it:** I ran the built server on the real clock, under a ptrace wrapper that gave ENOSPC
+     to any write that would take the blocks in data/ past a quota. So the store's reserve worked as
+     on a real disk. `set_disk_fault(:full)` doesn't show it, since that refuses short objections too.
+2. **At a daily limit, a repeated write is told that it failed, though it was saved.**
+   - **Input:** a member's 200th post of the day has an `Idempotency-Key`, and is sent twice.
+   - **Right answer:** the same 201 both times. README.md says that a repeat gets the first reply.
+   - **What it did:** 201, and then 429 `too_many`. It's the same for the 200th reply, the 200th
+     change to a group and the 1,000th long objection. Repeats also use up the allowance: one post,
+     sent 205 times under one key, got 429 for the last five.
+3. **In its last minute, a proposal can drop down the inbox as `counted`.**
+   - **Input:** a proposal has its readers, and its hours end at 16:26:34. A second later a steward
+     seats someone in another group, and Bob, who has read it, fetches his inbox.
+   - **Right answer:** `about_to_count`, and above those that end later. README.md keeps `counted`
+     for one that "lacks other readers", and rule 6 puts first what's about to count.
+   - **What it did:** it was `counted`, with no holdups, and came below seven that were minutes from
+     adoption. It was adopted 25 s later. The first test in src/races.tests expects this answer.
+
+### What else I tried
+- **Adoption on the real clock:** 13 proposals with pauses, edits, a break in a shift, an emptied
+  group, a raised minimum and a last-second objection. The ten that were due were adopted within a
+  minute of their forecasts. So were 500 with 100 readers in each of 50 groups, despite a kill
+  partway through.
+- **Upgrades:** data saved by the builds at 87c2792 and 6ddc491 reads the same, keeps its sessions
+  and idempotency keys, and takes the newer routes. Going back is refused, and loses nothing.
+- **Storage:** SIGTERM during writes, data/ as a link, and data/ replaced in use, which gets 503.
+- **Lists:** every page of each, with rulings, withdrawals and restarts between pages, and the longest
+  entries. Also groups whose names begin alike, and 100 callers at once on the largest forum.
+- **Accounts:** 30 odd names through to a seat, logging out, a dismissed steward, and a new owner.
+
+### For the owner to decide
+I saw each of these. Worst first:
+
+1. **A lost or leaked password can't be put right.** No route changes one, or ends another session. A
+   member can be unseated, but the owner can't be removed. A new `OWNER_PASSWORD` is ignored, and a
+   new `OWNER_NAME` adds a second owner, who gets 403 `outranked` for dismissing the first.
+2. **One member can put their group into others' open proposals for good.** They add an interest. A
+   steward drops it again, but the group stays in each review, even after an edit. If it has been
+   emptied as well, each proposal waits on `members` until someone is seated there and confirms.
+3. **A stranger can keep a member from logging in.** While someone at the same address, as behind a
+   proxy, guessed at Bob's password, his right one got 429. His existing session still worked.
+4. **Names can look alike.** With `Ann` taken, `ann` is refused, but `аnn` with a Cyrillic а can join
+   and be seated. Stewards seat people by name alone.
