@@ -1,6 +1,6 @@
 // A disk that's too full for an objection, though the store's reserve lets the shortest writes in.
 import json
-import server/scenarios { Reply, TestClient, main_host, wait }
+import server/scenarios { Reply, TestClient, kill, main_host, start, wait }
 import ./scenes { Forum, confirm, pass, propose, with_nairobi }
 
 with scenarios
@@ -47,4 +47,58 @@ test "the hours of a full disk aren't counted, though small writes get through" 
     expect forum.status_of(path) == "open" and 14 <= forum.minutes_counted(path) <= 21
     expect object_with(forum.cruz, path, reason).status() == 201
   })
+}
+
+type Event = nothing | send(SmallWrite) | restart
+
+// Some of these leave room for the forum's own writes for a while, but not for a long objection.
+type FreeBytes = Int where 0 <= it <= 100_000
+type Events = List<Event> where 1 <= it.size <= 5
+
+// The events come one a minute, over and over.
+fn fill_disk(free: FreeBytes, events: Events) {
+  with_nairobi(forum => {
+    (path, other) = (propose(forum.ann, ["labs"]), propose(forum.bo, ["labs"]))
+    longest = "🩺".repeat(4_000)
+    leave_free(free)
+    var minutes_with_room = 0
+    for minute in 0..20 {
+      status = object_with(forum.cruz, other, longest).status()
+      expect status is 201 | 507
+      if status == 201 { minutes_with_room += 1 }
+      pass(1m)
+      match events[minute % events.size] {
+        :nothing => {}
+        :send(write) => _ = forum.send(write, other)
+        :restart => {
+          kill()
+          start([])
+        }
+      }
+    }
+
+    leave_free(plenty)
+    pass(1m)
+    counted = forum.minutes_counted(path)
+    expect counted <= minutes_with_room + 5
+
+    wait(10m)
+    expect 9 <= forum.minutes_counted(path) - counted <= 11
+  })
+}
+
+test "no clock runs on while a disk has no room for the longest objection" (
+  free: FreeBytes,
+  events: Events,
+) {
+  set_time_limit(120s)
+  fill_disk(free, events)
+}
+
+test "the forum's own writes don't keep the clocks running" {
+  fill_disk(each(10_000, 15_000), [:nothing])
+}
+
+test "a restart doesn't start the clocks on a full disk" {
+  fill_disk(0, [:restart, :nothing, :nothing, :send(:seating)])
 }
