@@ -13,7 +13,8 @@ Each has been given an answer, which the owner may want to change.
 1. Nothing is adopted until every affected group has had its full working hours and its minimum
    number of readers.
 2. Only a real chance to respond is counted: never our nights or holidays, nor time when the
-   proposal was paused, the forum was down or our group had no members.
+   proposal was paused, the forum was down, the disk was full beyond a short spell, or our group had
+   no members.
 3. Nothing is adopted over my objection, and only I or a recorded ruling can clear it.
 4. A substantive edit restarts the clock, and the count of readers, for the groups that it affects.
 5. Once a proposal is decided, its text and the record of who had seen it never change.
@@ -96,11 +97,14 @@ Each has been given an answer, which the owner may want to change.
   overruled. An objection outlasts edits, and its author's leaving.
 - A group stays in the review when an edit removes its part, and its clock restarts.
 - The forum notes the time every minute. After a restart, however quick, nothing since the last note
-  is counted. Nor is a gap of over five minutes while the server runs, as from a full disk or a
-  change of the machine's date. A shorter one counts as usual.
+  is counted. Nor is a gap of over five minutes while the server runs, as from a stall or a change
+  of the machine's date. A shorter one counts as usual.
+- A full disk refuses those notes, and no other write stands in for one, so at most its first five
+  minutes count.
 - Time counts while the server runs but can't be reached, as when its network is down.
-- Every clock stops within a minute of the server's memory being 70% full, since objections would
-  soon be refused. The log says so each minute, until there's room again.
+- Every clock stops within a minute of the server's memory being 70% full, or of its disk having
+  under 1 MiB free, since objections would soon be refused. The log says so each minute, until
+  there's room again.
 - Fetching a proposal doesn't confirm reading it. While its hours still run, confirming lowers it in
   the inbox only in a tie, or by beginning a last hour that puts off its adoption.
 - Accounts and groups can't be renamed or removed, since the record names them. To retire a group,

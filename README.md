@@ -17,8 +17,8 @@ NOTES.md has the rules, and any question that's still open.
 
 It listens on 127.0.0.1:8080 and saves to data/. `HOST`, `PORT` and `DATA` change those, and `HOSTS`
 lists the names that it answers to. Time zones are built in, so rebuild it when a country changes
-its clocks. The whole record is kept in memory, so if the log says that the clocks are stopped, give
-it more with `STET_MEMORY`.
+its clocks. The whole record is kept in memory, so if the log says that memory is nearly full, give
+it more with `STET_MEMORY`. The clocks stop while memory or the disk is nearly full.
 
 In another shell, set up a group, post a proposal, and answer it:
 
@@ -125,7 +125,7 @@ appoints stewards, are only tested.
 | Real readers | A new reader for a group is the caller, has a seat in that group, has a saved reading of the current version, and isn't the author | That only stewards give seats and set terms, and that only they or its members change a group, is checked on every change |
 | Changes to a group | Unless it's a steward's, a change has to pass the check for what could cost the group its chance | That the check catches a new zone, added hours, a lost holiday or a dropped interest is tested, as is that it lets a harmless change through. Within it, only the comparing of two sets of minutes or days is proved |
 | A group's record | Each change to a group's calendar, interests or terms adds an entry with the caller's id, the time, and the value before and after. Every new entry is true, and none is changed or removed | That a request adds just one, even if it changes nothing, and how they're listed, are tested |
-| Only a real chance counts | A clock starts from nothing, gains no more than the time that has passed, and gains nothing while it's paused or its group has no members. It stands still while the forum is marked as down, and never makes up a gap of over five minutes. Unless the machine's date has been set back, it shows no more than has passed since the version that it started on was saved | Which hours are working hours, across time zones, clock changes, holidays and changes of calendar, is tested against a count of each minute. That a restart or a lack of memory marks the forum as down, and that an outage of under five minutes isn't counted once it's back up, are tested |
+| Only a real chance counts | A clock starts from nothing, gains no more than the time that has passed, and gains nothing while it's paused or its group has no members. It stands still while the forum is marked as down or hasn't been marked as up in the last five minutes, and never makes up a gap of over five minutes. Unless the machine's date has been set back, it shows no more than has passed since the version that it started on was saved | Which hours are working hours, across time zones, clock changes, holidays and changes of calendar, is tested against a count of each minute. That a restart or a lack of memory or disk space marks the forum as down, that nothing marks it as up on a full disk (a simulated one, which takes the shortest writes), and that an outage of under five minutes isn't counted once it's back up, are tested |
 | Objections | A proposal is paused by exactly its saved objections that stand, and isn't adopted until each is cleared. One is cleared only by its author, or by a ruling in the name of a steward who is neither party | That a valid objection is accepted is tested |
 | Replies and referrals | Each is saved with the caller's id and the time, while the objection stands and the proposal is open, and is never changed or removed. A referral is a party's, and a reply is a party's or a steward's. A change that saves one changes no objection's outcome, no proposal, no reading and no group's time | That a valid one is accepted, that the saved text is the one that was sent, and the order of refusals, are tested |
 | Skips | Only the member saves or takes back their own skip, and only of an open proposal. A change that does either changes nothing else in the forum's record, so no reading, clock or objection | That a valid one is accepted, that it outlasts a restart and ends with a new version, that the inbox looks the same after it, and the order of refusals, are tested |

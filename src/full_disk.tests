@@ -1,5 +1,6 @@
 // A disk that's too full for an objection, though the store's reserve lets the shortest writes in.
 import json
+import unix { FileInfo }
 import server/scenarios { Reply, TestClient, kill, main_host, start, wait }
 import ./scenes { Forum, confirm, pass, propose, with_nairobi }
 
@@ -101,4 +102,10 @@ test "the forum's own writes don't keep the clocks running" {
 
 test "a restart doesn't start the clocks on a full disk" {
   fill_disk(0, [:restart, :nothing, :nothing, :send(:seating)])
+}
+
+test "the clocks stop on a disk that doesn't say that it's full" {
+  for _ in 0..21 { FileInfo.disk_space.answer_next(:failed(:unsupported)) }
+
+  fill_disk(0, [each(Event.send(:objection), :send(:seating), :restart), :nothing, :send(:seating)])
 }

@@ -128,7 +128,7 @@ fn Real.take_step(edit self, step: Step) {
 
       return
     }
-    :outage(minutes) => return @state.catch_up(sheet.at + 1m * (5 + minutes))
+    :outage(minutes) => return @state.mark_up(true, sheet.at + 1m * (5 + minutes))
     :follow(region, part) => return @follow(region, part)
     :confirm(person, region) =>
       proposal.confirm(person.name, Set.of([Text(region.name)]), proposal.version, sheet)

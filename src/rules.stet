@@ -81,7 +81,8 @@ pub State is saved_state.Stored {
       tx.keeps_rule("no group is credited with more time than has passed", time_has_passed)
     proved require kept_time_has_passed
 
-    could_respond = timesheet == before.timesheet or after.credits_only_who_could_respond(before)
+    could_respond =
+      timesheet == before.timesheet or after.credits_only_who_could_respond(before, tx.now)
     kept_could_respond = tx.keeps_rule(
       "a group is credited only while it has a member and the forum is up",
       could_respond,
@@ -454,10 +455,11 @@ fn State.credits_no_more_than_passed(self, before: State, now: Moment) -> Bool {
   })
 }
 
-fn State.credits_only_who_could_respond(self, before: State) -> Bool {
+fn State.credits_only_who_could_respond(self, before: State, now: Moment) -> Bool {
+  was_up = before.up.get(up_key) is some(up) and now - up.had_room_at <= 5m
   @groups.all().keys().all(name => {
     @timesheet.worked(name) == before.timesheet.worked(name)
-      or (before.up.has(up_key) and before.seats.count_under(name) > 0)
+      or (was_up and before.seats.count_under(name) > 0)
   })
 }
 

@@ -6,7 +6,7 @@ import server/store
 import ./group { Group, Setting, Terms }
 import ./objection { Objection, ObjectionReply }
 import ./proposal { Proposal, Signature, Status }
-import ./timesheet { Timesheet }
+import ./timesheet { Timesheet, longest_gap }
 import ./wording { Wording }
 
 // Stewards run the forum, and its owner is the steward who appoints the others.
@@ -60,8 +60,9 @@ pub BacklogIndexes is store.Indexes<Text, Waiting> {
   fn add_keys(edit self, _id: Text, _waiting: Waiting) { @due.add(Moment.epoch()) }
 }
 
-// The forum is up, so members can respond.
-pub data Up {}
+// The forum is up, so members can respond. A full disk still takes a few kinds of small change, so
+// `had_room_at` is only set by changes that it refuses.
+pub data Up { had_room_at: Moment }
 
 const up_key = "forum"
 
@@ -157,21 +158,29 @@ pub fn State.skippers(self, id: Str, proposal: Proposal) -> Set<Text> {
 // Call this before changing a group, a seat or a proposal, so that the time until now is counted as
 // things stood.
 pub fn State.catch_up(edit self, now: Moment) {
-  @timesheet.advance(@groups_that_can_respond(), now)
+  @timesheet.advance(@groups_that_can_respond(now), now)
+
+  // Otherwise a date that's set back would leave a full disk unnoticed for that long.
+  _ = @up.update(up_key, up => { up.had_room_at = min(up.had_room_at, now) })
 }
 
-fn State.groups_that_can_respond(self) -> Map<Text, Group> {
-  claim every name, _ in result { @is_up() and @seats.count_under(name) > 0 }
+fn State.groups_that_can_respond(self, now: Moment) -> Map<Text, Group> {
+  claim every name, _ in result { @had_room_lately(now) and @seats.count_under(name) > 0 }
 
-  @all_groups().filter((name, _) => @is_up() and @seats.count_under(name) > 0)
+  has_room = @had_room_lately(now)
+  @all_groups().filter((name, _) => has_room and @seats.count_under(name) > 0)
+}
+
+fn State.had_room_lately(self, now: Moment) -> Bool {
+  @up.get(up_key) is some(up) and now - up.had_room_at <= longest_gap
 }
 
 pub fn State.is_up(self) -> Bool { @up.has(up_key) }
 
-// Starts or stops counting time.
+// Starts or stops counting time. A change that starts it mustn't be allowed on a full disk.
 pub fn State.mark_up(edit self, is_up: Bool, now: Moment) {
   @catch_up(now)
-  if is_up { @up.put(up_key, Up {}) } else { @up.remove(up_key) }
+  if is_up { @up.put(up_key, Up { had_room_at: now }) } else { @up.remove(up_key) }
 }
 
 pub fn State.open_proposal_ids(self) -> List<Text> {
@@ -246,7 +255,7 @@ spec fn State.only_took_in_groups(self, earlier: State) -> Bool {
 // Counts the time that has passed, and puts what's ready in the backlog. It rewrites no proposal,
 // since a row grows with its readers, and many together may be more than one change can write.
 pub fn State.tick(edit self, now: Moment) {
-  @catch_up(now)
+  @mark_up(@is_up(), now)  // A full disk refuses a tick, so this one shows that there's room.
   for id in @open_proposal_ids() {
     if @proposals.read(id, proposal => proposal.is_ready(@timesheet)) == true {
       @backlog.put(id, Waiting {})

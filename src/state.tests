@@ -175,10 +175,12 @@ test "no group is credited with more time than has passed" {
 
 test "a group is credited only while it has a member and the forum is up" {
   var shut_out = busy_forum()
-  if each(true, false) {
-    shut_out.seats.remove(("nairobi", "ann"))
-  } else {
-    shut_out.mark_up(false, shut_out.timesheet.at)
+  match each(0..3) {
+    0 => shut_out.seats.remove(("nairobi", "ann"))
+    1 => shut_out.mark_up(false, shut_out.timesheet.at)
+
+    // The disk has refused every tick for over five minutes, and has taken a small write since.
+    else => for minutes_ago in [6, 1] { shut_out.catch_up(Moment.epoch() - 1m * minutes_ago) }
   }
 
   now = Moment.epoch()
@@ -252,7 +254,7 @@ test "a group starts again when the words that it's reviewing change" {
   // Nairobi has had some time, or has a reader.
   var begun = forum()
   if each(true, false) {
-    for minute in 0..=1 { begun.catch_up(at("2027-03-01T09:00") + 1m * minute) }
+    for minute in 0..=1 { begun.mark_up(true, at("2027-03-01T09:00") + 1m * minute) }
 
     begun.catch_up(Moment.epoch())
   } else {
@@ -287,7 +289,7 @@ test "a proposal's version is a saved one, and it has that version's parts" {
 fn ready_forum() -> State {
   var state = forum()
   count_reader(edit state, "ann")
-  for minute in 0..=120 { state.catch_up(at("2027-03-01T09:00") + 1m * minute) }
+  for minute in 0..=120 { state.mark_up(true, at("2027-03-01T09:00") + 1m * minute) }
 
   state
 }
@@ -676,4 +678,12 @@ test "a proposal that's withdrawn while it's in the backlog is left as it is" {
   was = state.proposals.get("p")
   state.attend_to("p", Moment.epoch())
   expect state.proposals.get("p") == was and state.backlog.size() == 0
+}
+
+test "a date that's set back doesn't let small writes keep the clocks running" {
+  var state = forum()
+  state.mark_up(true, at("2027-03-08T09:00"))
+  for minute in 0..60 { state.catch_up(at("2027-03-01T09:00") + 1m * minute) }
+
+  expect state.timesheet.worked("nairobi") == 5m
 }
