@@ -1,33 +1,17 @@
 // The hour that a group is owed once it has its readers. Times are Nairobi's.
 import json
-import time
-import server/scenarios { Reply, TestClient, kill, start, wait }
-import ./samples { at }
-import ./scenes { Forum, confirm, object_to, pass, propose, with_nairobi, wording_json }
+import server/scenarios { TestClient, kill, start, wait }
+import ./scenes {
+  Forum, confirm, expect_adoption, march, object_to, pass, pass_until, propose, shows, with_nairobi,
+  wording_json,
+}
 
 with scenarios
-
-// Reads a day and a time in March 2027, which begins on a Monday.
-fn march(day: Int, clock: Str) -> Moment { at("2027-03-{day.zero_pad(2)}T{clock}") - 3h }
-
-fn pass_until(moment: Moment) { pass(moment - Clock.now()) }
-
-// Whether the field has this time, to the second, since requests and long waits are a moment off.
-fn shows(reply: Reply, field: Str, moment: Moment) -> Bool {
-  time.parse(reply.text_at(field)) is some(shown) and moment - 1s < shown < moment + 1s
-}
 
 fn expect_hours_end(forum: Forum, path: Str, moment: Moment) {
   shown = forum.olga.get(path)
   expect shows(shown, "groups.nairobi.hours_end_at", moment)
   expect shows(shown, "earliest_adoption", moment)
-}
-
-fn expect_adoption(forum: Forum, path: Str, moment: Moment) {
-  pass_until(moment - 1m)
-  expect forum.status_of(path) == "open"
-  pass(3m)
-  expect forum.status_of(path) == "adopted"
 }
 
 fn confirm_at(moment: Moment, reader: TestClient, path: Str, version: Int = 1) {

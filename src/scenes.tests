@@ -1,9 +1,10 @@
 // Steps for the tests that run the real server on a simulated network, disk and clock. Each scene
 // begins just after 09:00 UTC on Monday 2027-03-01.
 import json
+import time
 import server/scenarios { Reply, TestClient, anonymous, as_user, move_clock, wait }
 import ./main
-import ./samples { office_hours }
+import ./samples { at, office_hours }
 
 pub fn with_server(scene: fn()) {
   scenarios.run(main.main, settings: ["OWNER_NAME=olga", "OWNER_PASSWORD=olga password"], scene)
@@ -43,7 +44,7 @@ pub fn seated(steward: TestClient, name: Str, group: Str) -> TestClient {
 
 // Lets time pass with the server running. A plain `wait` takes jumps so long that they'd be
 // outages.
-pub fn pass(time: Duration) { wait(time, jumps: time / 4m + 1) }
+pub fn pass(length: Duration) { wait(length, jumps: length / 4m + 1) }
 
 // Olga is the owner. Ann and Bo are in London, which follows labs and is at work from 09:00 UTC.
 // Cruz is in Lima, which follows billing and is at work from 14:00 UTC. Each group is owed two
@@ -185,3 +186,20 @@ pub fn unskip(member: TestClient, proposal: Str) -> Reply { member.delete("{prop
 
 // The status and the code of an error, as in "403 not_a_party".
 pub fn refusal(reply: Reply) -> Text { "{reply.status()} {reply.text_at("error")}" }
+
+// Reads a day and a time in Nairobi in March 2027, which begins on a Monday.
+pub fn march(day: Int, clock: Str) -> Moment { at("2027-03-{day.zero_pad(2)}T{clock}") - 3h }
+
+pub fn pass_until(moment: Moment) { pass(moment - Clock.now()) }
+
+// Whether the field has this time, to the second, since requests and long waits are a moment off.
+pub fn shows(reply: Reply, field: Str, moment: Moment) -> Bool {
+  time.parse(reply.text_at(field)) is some(shown) and moment - 1s < shown < moment + 1s
+}
+
+pub fn expect_adoption(forum: Forum, path: Str, moment: Moment) {
+  pass_until(moment - 1m)
+  expect forum.status_of(path) == "open"
+  pass(3m)
+  expect forum.status_of(path) == "adopted"
+}
