@@ -29,6 +29,10 @@ pub data Team {
   members: Set<Person> = Set(),
 }
 
+fn Team.has_member_besides(self, author: Person) -> Bool {
+  @members.any(person => person != author)
+}
+
 pub data Tally {
   parts: Set<Part> = Set(),
   hours_owed: Int = 0,
@@ -103,15 +107,14 @@ pub fn Model.is_at_work(self, region: Region, at: Duration) -> Bool {
 }
 
 pub fn Model.pass_half_minute(edit self) {
-  at_work = @teams.keys().filter(region => {
-    @is_at_work(region, @now) and not @teams[region].members.is_empty()
-  })
-
+  at_work = @teams.keys().filter(region => @is_at_work(region, @now))
   @now += 30s
   for edit motion in @motions {
     if motion.standing is not :open or not motion.disputes.is_empty() { continue }
     for region, edit tally in motion.tallies {
-      if at_work.has(region) { tally.count_half_minute() }
+      if at_work.has(region) and @teams[region].has_member_besides(motion.author) {
+        tally.count_half_minute()
+      }
     }
 
     all_heard = motion.tallies.all((_, tally) => tally.has_readers() and not tally.is_owed_time())
@@ -168,7 +171,7 @@ pub fn Model.holdups(self, motion: Motion) -> List<Holdup> {
       found.push(Holdup { kind: :readers, about, waits_on: unread })
     }
 
-    if needed > unread.size or (team.members.is_empty() and tally.is_owed_time()) {
+    if needed > unread.size or (not team.has_member_besides(motion.author) and tally.is_owed_time()) {
       found.push(Holdup { kind: :members, about, waits_on: stewards })
     }
 

@@ -402,6 +402,19 @@ test "they agree on whose list a skipped proposal is on" (requests: Exchange) {
   _ = run((skips + requests).map(request => Step.send(request)))
 }
 
+// Nor do many leave an author alone in a group, with time to pass.
+test "they agree on the clocks of a group that has just an author" (steps: History) {
+  set_time_limit(120s)
+  alone: List<Step> = [
+    :send(:unseat(:east, :bo)),
+    :send(:confirm(1, :ann)),
+    :send(:post(:cruz, :billing, :labs)),
+    :send(:unseat(:middle, :bo)),
+    :pass(5),
+  ]
+  _ = run(alone + steps)
+}
+
 test "they agree on a history that has every kind of step" {
   set_time_limit(120s)
   steps: List<Step> = [

@@ -270,7 +270,7 @@ spec fn Survey.needs_only_time(self, proposal: Proposal, group: Str) -> Bool {
     and @forecast.hours_end_if_running(proposal, group) is not none
     and (proposal.time_had(group, @state.timesheet)
         >= max(1h * review.terms.working_hours, review.last_hour_end)
-      or any member_id: Text { @state.seats.has((group, member_id)) })
+      or @state.has_member_besides(group, proposal.author.id))
 }
 
 // Whether there's a member who can do what the holdup asks. The owner always is one.

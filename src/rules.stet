@@ -352,8 +352,11 @@ pub State is saved_state.Stored {
 
     tx.guard_rule("nothing is adopted over an objection", none_stands)
 
-    // These follow from one change to the next, starting from an empty forum.
     if not tx.skips_proof {
+      // This is about every proposal, so it would be too slow to test at each change.
+      proved require after.clocks_ran_only_for_others(before)
+
+      // These follow from one change to the next, starting from an empty forum.
       proved require if before.objections_agree() { after.objections_agree() }
       proved require if before.readers_are_on_record() { after.readers_are_on_record() }
       proved require if before.no_group_is_missed() { after.no_group_is_missed() }
@@ -369,6 +372,22 @@ pub proof fn an_empty_forum_is_in_order() {
   claim State {}.readers_are_on_record()
   claim State {}.no_group_is_missed()
   claim State {}.hours_fit_the_dates()
+}
+
+// Time moves a proposal's clock only if the group had a member besides its author.
+spec fn State.clocks_ran_only_for_others(self, before: State) -> Bool {
+  every id: Text {
+    if before.proposals.row(id) is some(proposal) {
+      every name, _ in proposal.reviews {
+        proposal.time_had(name, @timesheet) == proposal.time_had(name, before.timesheet)
+          or before.has_member_besides(name, proposal.author.id)
+      }
+    }
+  }
+}
+
+pub spec fn State.has_member_besides(self, group: Str, author_id: Str) -> Bool {
+  any member_id: Text { member_id != author_id and @seats.has((group, member_id)) }
 }
 
 // A proposal is paused by exactly its saved objections that stand, and is rejected if one is
