@@ -14,7 +14,7 @@ Each has been given an answer, which the owner may want to change.
    number of readers.
 2. Only a real chance to respond is counted: never our nights or holidays, nor time when the
    proposal was paused, the forum was down, the disk was full beyond a short spell, or our group had
-   no members.
+   no members besides the proposal's author.
 3. Nothing is adopted over my objection, and only I or a recorded ruling can clear it.
 4. A substantive edit restarts the clock, and the count of readers, for the groups that it affects.
 5. Once a proposal is decided, its text and the record of who had seen it never change.
@@ -91,6 +91,9 @@ Each has been given an answer, which the owner may want to change.
   back hours that were counted.
 - A group with no members gains no time, so it holds up the proposals that it's reviewing until
   someone is seated. The times that are shown for it suppose that someone is seated now.
+- A group with just one member is as good as empty for that member's own proposals, last hour
+  included. Its clocks for other proposals run as usual, and so does `working_minutes_so_far`. Time
+  that an earlier release counted for a lone author stays counted.
 - A reader counts for each affected group that they're in when they confirm, and still counts if
   they later leave it.
 - Any member may object, even from a group that isn't affected, and may object again after being

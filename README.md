@@ -5,10 +5,10 @@ fair chance to read and object.
 
 Groups record their working hours, their holidays and the parts of the project that they follow. A
 proposal names its parts, and starts a clock for each group that follows one. That clock runs only
-while the group has a member and is at work, the forum is up and no objection stands. Once every
-group has had its hours, its confirmed readers and a last hour for those readers to object in, the
-proposal is adopted in about a minute. Whatever else holds it up is on somebody's to-do list.
-NOTES.md has the rules, and any question that's still open.
+while the group is at work and has a member besides the author, the forum is up and no objection
+stands. Once every group has had its hours, its confirmed readers and a last hour for those readers
+to object in, the proposal is adopted in about a minute. Whatever else holds it up is on somebody's
+to-do list. NOTES.md has the rules, and any question that's still open.
 
 ## Running it
 
@@ -88,7 +88,7 @@ Each holdup has a `kind`. A decided proposal has none.
 | Kind | When | It waits on |
 |-|-|-|
 | `readers` | A group is short of readers, and has enough unread members | Those members |
-| `members` | It's short and has too few of those, or it has no members and is still owed time | Stewards |
+| `members` | It's short and has too few of those, or it has no members besides the author and is still owed time | Stewards |
 | `calendar` | The time that it's still owed wouldn't end within two years, were its clock running | Stewards |
 | `answer` | An objection stands, and it's the author's turn | The proposal's author |
 | `reconsider` | It's the objector's turn | The objector |
@@ -125,7 +125,7 @@ appoints stewards, are only tested.
 | Real readers | A new reader for a group is the caller, has a seat in that group, has a saved reading of the current version, and isn't the author | That only stewards give seats and set terms, and that only they or its members change a group, is checked on every change |
 | Changes to a group | Unless it's a steward's, a change has to pass the check for what could cost the group its chance | That the check catches a new zone, added hours, a lost holiday or a dropped interest is tested, as is that it lets a harmless change through. Within it, only the comparing of two sets of minutes or days is proved |
 | A group's record | Each change to a group's calendar, interests or terms adds an entry with the caller's id, the time, and the value before and after. Every new entry is true, and none is changed or removed | That a request adds just one, even if it changes nothing, and how they're listed, are tested |
-| Only a real chance counts | A clock starts from nothing, gains no more than the time that has passed, and gains nothing while it's paused or its group has no members. It stands still while the forum is marked as down or hasn't been marked as up in the last five minutes, and never makes up a gap of over five minutes. Unless the machine's date has been set back, it shows no more than has passed since the version that it started on was saved | Which hours are working hours, across time zones, clock changes, holidays and changes of calendar, is tested against a count of each minute. That a restart or a lack of memory or disk space marks the forum as down, that nothing marks it as up on a full disk (a simulated one, which takes the shortest writes), and that an outage of under five minutes isn't counted once it's back up, are tested |
+| Only a real chance counts | A clock starts from nothing, gains no more than the time that has passed, and gains nothing while it's paused or its group has no members besides the author. It stands still while the forum is marked as down or hasn't been marked as up in the last five minutes, and never makes up a gap of over five minutes. Unless the machine's date has been set back, it shows no more than has passed since the version that it started on was saved | Which hours are working hours, across time zones, clock changes, holidays and changes of calendar, is tested against a count of each minute. That a restart or a lack of memory or disk space marks the forum as down, that nothing marks it as up on a full disk (a simulated one, which takes the shortest writes), and that an outage of under five minutes isn't counted once it's back up, are tested |
 | Objections | A proposal is paused by exactly its saved objections that stand, and isn't adopted until each is cleared. One is cleared only by its author, or by a ruling in the name of a steward who is neither party | That a valid objection is accepted is tested |
 | Replies and referrals | Each is saved with the caller's id and the time, while the objection stands and the proposal is open, and is never changed or removed. A referral is a party's, and a reply is a party's or a steward's. A change that saves one changes no objection's outcome, no proposal, no reading and no group's time | That a valid one is accepted, that the saved text is the one that was sent, and the order of refusals, are tested |
 | Skips | Only the member saves or takes back their own skip, and only of an open proposal. A change that does either changes nothing else in the forum's record, so no reading, clock or objection | That a valid one is accepted, that it outlasts a restart and ends with a new version, that the inbox looks the same after it, and the order of refusals, are tested |
@@ -138,7 +138,7 @@ The three lists have proofs of their own. The routes that send them are only tes
 | List | Proved | Only tested |
 |-|-|-|
 | The inbox | It has just the open proposals by others that one of your groups is reviewing. That includes each one with a part that your group follows, once a change to the group has reached it. An item is `paused` just when an objection stands, and otherwise `about_to_count` at least until you've read it. `about_to_count` items come first, soonest first | The times, `has_read`, `groups`, and when an item becomes `counted` |
-| Holdups | An open proposal's holdups name each objection that stands. They name each group that's short of readers, is owed time with no members, or whose hours aren't forecast to end. A decided proposal has none. Each holdup waits on at least one member, given that there's an owner. `readers` is given only if the group has an unread member, and `answer` or `reconsider` only if that party is still a member | The forecast, that nothing else is called a holdup, which kind each has, whose turn it is, that each waits on the right people, and the order |
+| Holdups | An open proposal's holdups name each objection that stands. They name each group that's short of readers, is owed time with no members besides the author, or whose hours aren't forecast to end. A decided proposal has none. Each holdup waits on at least one member, given that there's an owner. `readers` is given only if the group has an unread member, and `answer` or `reconsider` only if that party is still a member | The forecast, that nothing else is called a holdup, which kind each has, whose turn it is, that each waits on the right people, and the order |
 | A to-do list | It has just the proposals with a holdup that waits on you, and those holdups' kinds. It may leave a holdup out only if you've skipped the proposal and can leave it to someone who hasn't. So whoever skips, each holdup is on somebody's list | That a skip does take a holdup off your list, and the order |
 
 Four things are proved only of a forum that began empty on this release: a proposal is paused by

@@ -171,7 +171,8 @@ pub fn Model.holdups(self, motion: Motion) -> List<Holdup> {
       found.push(Holdup { kind: :readers, about, waits_on: unread })
     }
 
-    if needed > unread.size or (not team.has_member_besides(motion.author) and tally.is_owed_time()) {
+    if needed > unread.size
+        or (not team.has_member_besides(motion.author) and tally.is_owed_time()) {
       found.push(Holdup { kind: :members, about, waits_on: stewards })
     }
 

@@ -183,11 +183,8 @@ fn Survey.lack_of_people(self, proposal: Proposal, group: Str) -> Kind? {
     return if unread >= needed { :readers } else { :members }
   }
 
-  if seats.is_empty() and proposal.time_left(group, @state.timesheet) > 0s {
-    :members
-  } else {
-    none
-  }
+  has_nobody_else = seats.all((member_id, _) => member_id == proposal.author.id)
+  if has_nobody_else and proposal.time_left(group, @state.timesheet) > 0s { :members } else { none }
 }
 
 // Returns the names of the group's unread members, sorted.

@@ -20,7 +20,7 @@ pub data Review {
   parts: Set<Text>,  // the parts that the group is reviewing
   terms: Terms,
   since_version: Int,
-  // The working time that the group had had when its timesheet read `mark`.
+  // The working time that the group had had when its timesheet read `mark` for the author.
   counted: Duration = 0s,
   mark: Duration,
   readers: Set<Text> = Set(),  // member ids
@@ -115,7 +115,7 @@ spec fn Proposal.is_fresh_for(self, group: Str, sheet: Timesheet) -> Bool {
   @reviews.get(group) is some(review)
     and review.since_version == @version
     and review.counted == 0s
-    and review.mark == sheet.worked(group)
+    and review.mark == sheet.worked_besides(group, @author.id)
     and review.readers.is_empty()
 }
 
@@ -202,13 +202,13 @@ pub fn Proposal.involve(edit self, name: Str, group: Group, sheet: Timesheet) {
     review.terms = review.terms.stricter(group.terms)
     if review.parts.has_all(followed) { return }
     review.parts.add_all(followed)
-    review.restart(@version, sheet.worked(name))
+    review.restart(@version, sheet.worked_besides(name, @author.id))
   } else if not followed.is_empty() {
     @reviews[name] = Review {
       parts: followed,
       terms: group.terms,
       since_version: @version,
-      mark: sheet.worked(name),
+      mark: sheet.worked_besides(name, @author.id),
     }
   }
 }
@@ -250,23 +250,30 @@ pub fn Proposal.time_had(self, group: Str, sheet: Timesheet) -> Duration {
   require @reviews.has(group)
 
   review = @reviews[group]
-  if @is_running() { review.counted + (sheet.worked(group) - review.mark) } else { review.counted }
+  if @is_running() {
+    review.counted + (sheet.worked_besides(group, @author.id) - review.mark)
+  } else {
+    review.counted
+  }
 }
 
 // While an objection stands, no amount of working time moves a clock. Otherwise a clock never gains
-// more than its own group has worked.
+// more than its own group has worked with a member besides the author.
 pub proof fn clocks_count_only_unpaused_work(
   proposal: Proposal,
   group: Text,
   earlier: Timesheet,
   later: Timesheet,
 ) {
-  require proposal.reviews.has(group), earlier.worked(group) <= later.worked(group)
+  require proposal.reviews.has(group)
+  require earlier.worked_besides(group, proposal.author.id)
+    <= later.worked_besides(group, proposal.author.id)
 
   claim proposal.objections.is_empty()
     or proposal.time_had(group, later) == proposal.time_had(group, earlier)
   claim proposal.time_had(group, later) - proposal.time_had(group, earlier)
-    <= later.worked(group) - earlier.worked(group)
+    <= later.worked_besides(group, proposal.author.id)
+      - earlier.worked_besides(group, proposal.author.id)
 }
 
 pub fn Proposal.time_left(self, group: Str, sheet: Timesheet) -> Duration {
@@ -292,12 +299,15 @@ pub fn Proposal.could_count(self, group: Str, member_id: Str) -> Bool {
 fn Proposal.settle(edit self, sheet: Timesheet) {
   require @status is :open
   claim @has_clocks_of(old self, sheet)
-  claim every name, review in @reviews { review.mark == sheet.worked(name) }
+  claim every name, review in @reviews { review.mark == sheet.worked_besides(name, @author.id) }
 
   is_running = @is_running()
   for name, edit review in @reviews {
-    if is_running { review.counted += sheet.worked(name) - review.mark }
-    review.mark = sheet.worked(name)
+    if is_running {
+      review.counted += sheet.worked_besides(name, @author.id) - review.mark
+    }
+
+    review.mark = sheet.worked_besides(name, @author.id)
   }
 }
 
@@ -406,7 +416,7 @@ fn Proposal.restart_affected(edit self, change: Change, sheet: Timesheet) {
 
   for name, edit review in @reviews {
     if change.is_general or review.parts.has_any(change.parts) {
-      review.restart(@version, sheet.worked(name))
+      review.restart(@version, sheet.worked_besides(name, @author.id))
     }
   }
 }

@@ -374,13 +374,15 @@ pub proof fn an_empty_forum_is_in_order() {
   claim State {}.hours_fit_the_dates()
 }
 
-// Time moves a proposal's clock only if the group had a member besides its author.
+// Time moves a proposal's clock only by what the group worked with a member besides its author.
 spec fn State.clocks_ran_only_for_others(self, before: State) -> Bool {
   every id: Text {
     if before.proposals.row(id) is some(proposal) {
       every name, _ in proposal.reviews {
-        proposal.time_had(name, @timesheet) == proposal.time_had(name, before.timesheet)
-          or before.has_member_besides(name, proposal.author.id)
+        gain = proposal.time_had(name, @timesheet) - proposal.time_had(name, before.timesheet)
+        gain == 0s
+          or (before.has_member_besides(name, proposal.author.id)
+            and gain == @timesheet.worked(name) - before.timesheet.worked(name))
       }
     }
   }

@@ -6,7 +6,7 @@ import server/store
 import ./group { Group, Setting, Terms }
 import ./objection { Objection, ObjectionReply }
 import ./proposal { Proposal, Signature, Status }
-import ./timesheet { Timesheet, longest_gap }
+import ./timesheet { Attendance, Timesheet, longest_gap }
 import ./wording { Wording }
 
 // Stewards run the forum, and its owner is the steward who appoints the others.
@@ -164,11 +164,32 @@ pub fn State.catch_up(edit self, now: Moment) {
   _ = @up.update(up_key, up => { up.had_room_at = min(up.had_room_at, now) })
 }
 
-fn State.groups_that_can_respond(self, now: Moment) -> Map<Text, Group> {
+fn State.groups_that_can_respond(self, now: Moment) -> Map<Text, Attendance> {
   claim every name, _ in result { @had_room_lately(now) and @seats.count_under(name) > 0 }
+  claim every name, present in result {
+    every author_id: Text {
+      present.only_member == author_id or @has_member_besides(name, author_id)
+    }
+  }
 
-  has_room = @had_room_lately(now)
-  @all_groups().filter((name, _) => has_room and @seats.count_under(name) > 0)
+  var found = Map<Text, Attendance>()
+  if not @had_room_lately(now) { return found }
+  for name, group in take @all_groups() {
+    if @seats.count_under(name) > 0 {
+      found[name] = Attendance { group, only_member: @only_member(name) }
+    }
+  }
+
+  found
+}
+
+fn State.only_member(self, group: Str) -> Text? {
+  claim if @seats.count_under(group) > 0 {
+    every author_id: Text { result == author_id or @has_member_besides(group, author_id) }
+  }
+
+  [(_, member_id)] = @seats.all().under(group).limit(2).keys() else return none
+  member_id
 }
 
 fn State.had_room_lately(self, now: Moment) -> Bool {

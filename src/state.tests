@@ -185,7 +185,11 @@ test "a group is credited only while it has a member and the forum is up" {
 
   now = Moment.epoch()
   expect broken_by("", shut_out, state => state.catch_up(now)) == ""
-  expect broken_by("", shut_out, state => state.timesheet.advance(state.all_groups(), now))
+  present = Map.of(["nairobi"], name => {
+    (Text(name), Attendance { group: shut_out.groups.get(name) else panic("it's there") })
+  })
+
+  expect broken_by("", shut_out, state => state.timesheet.advance(present, now))
     == "a group is credited only while it has a member and the forum is up"
 }
 

@@ -16,6 +16,8 @@ pub const longest_gap = 5m
 pub type Timesheet {
   pub readonly at: Moment = Moment.epoch(),  // when it was last advanced
   totals: Map<Text, Duration> = Map(),       // by group
+  // The part of a total in which the group had just one member, by group and that member's id.
+  alone: Map<(Text, Text), Duration> = Map(),
 }
 
 pub Timesheet is store.Row
@@ -25,7 +27,15 @@ pub fn Timesheet.new() -> Timesheet { Timesheet {} }
 
 pub fn Timesheet.worked(self, group: Str) -> Duration { @totals.get(group) else 0s }
 
-pub fn Timesheet.advance(edit self, groups: Map<Text, Group>, now: Moment) {
+// What the group has worked while it had a member besides this one. An author's proposals go by it.
+pub fn Timesheet.worked_besides(self, group: Str, member_id: Str) -> Duration {
+  @worked(group) - (@alone.get((group, member_id)) else 0s)
+}
+
+// A group that can respond. `only_member` is the id of its member, if it has just one.
+pub data Attendance { group: Group, only_member: Text? = none }
+
+pub fn Timesheet.advance(edit self, groups: Map<Text, Attendance>, now: Moment) {
   // No group is credited with more time than has passed, or with any of an outage.
   claim every name: Text {
     if 0s <= now - old @at <= 5m {
@@ -36,17 +46,45 @@ pub fn Timesheet.advance(edit self, groups: Map<Text, Group>, now: Moment) {
   }
 
   claim every name: Text { groups.has(name) or @worked(name) == (old self).worked(name) }
+
+  // That credit goes to every author but the group's only member.
+  claim every name: Text {
+    every member_id: Text {
+      @worked_besides(name, member_id) - (old self).worked_besides(name, member_id)
+        == if groups.get(name) is some(present) and present.only_member == member_id {
+          0s
+        } else {
+          @worked(name) - (old self).worked(name)
+        }
+    }
+  }
+
   claim @at == now
 
   since = replace(edit @at, now)
   if now <= since or now - since > longest_gap { return }
 
-  for name, group in groups {
+  for name, present in groups {
     invariant every other: Text {
       credit = @worked(other) - (old self).worked(other)
       0s <= credit <= if _rest.has(other) or not groups.has(other) { 0s } else { now - since }
     }
 
-    @totals[name] = @worked(name) + Schedule(group.calendar).working_time(since, now)
+    invariant every other: Text {
+      every member_id: Text {
+        @worked_besides(other, member_id) - (old self).worked_besides(other, member_id)
+          == if groups.get(other) is some(was) and was.only_member == member_id {
+            0s
+          } else {
+            @worked(other) - (old self).worked(other)
+          }
+      }
+    }
+
+    worked = Schedule(present.group.calendar).working_time(since, now)
+    @totals[name] = @worked(name) + worked
+    if present.only_member is some(member_id) and worked > 0s {
+      @alone[(name, member_id)] = (@alone.get((name, member_id)) else 0s) + worked
+    }
   }
 }
