@@ -1,5 +1,8 @@
 import server/scenarios { TestClient }
-import ./scenes { confirm, object_to, pass, propose, seated, with_forum, wording_json }
+import ./scenes {
+  confirm, march, object_to, pass, pass_until, propose, seated, with_forum, with_nairobi,
+  wording_json,
+}
 
 with scenarios
 
@@ -62,5 +65,19 @@ test "of two that can be adopted at the same time, the unread one comes first" {
     expect paths(forum.cruz) == [first, second]
     _ = confirm(forum.cruz, first)
     expect paths(forum.cruz) == [second, first]
+  })
+}
+
+test "a proposal stays on top between the end of its hours and its adoption" {
+  with_nairobi(forum => {
+    pass_until(march(1, "09:00") + 20s)
+    first = propose(forum.ann, ["labs"])
+    _ = confirm(forum.bo, first)
+    pass_until(march(1, "09:10"))
+    second = propose(forum.ann, ["labs"])
+    _ = confirm(forum.bo, second)
+    pass_until(march(1, "11:00") + 21s)
+    expect forum.olga.put("/groups/nairobi/members/bo", "").status() == 204
+    expect listed(forum.bo) == [(first, "about_to_count"), (second, "about_to_count")]
   })
 }

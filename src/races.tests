@@ -19,7 +19,7 @@ test "an objection that races with adoption either stops it or is refused" {
     _ = confirm(forum.bo, path)
     pass(1h + 1s)
     _ = confirm(forum.bo, path)  // This counts the time up to now.
-    expect forum.bo.get("/inbox").text_at("items.0.silence") == "counted"
+    expect forum.bo.get("/inbox").text_at("items.0.silence") == "about_to_count"
 
     // The proposal is ready, and the next tick is on the minute.
     wait(1m - Duration.from_ms(checkpoint().at % 60_000) - 20ms + each(0ms, 20ms, 2s))
