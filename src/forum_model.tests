@@ -70,6 +70,11 @@ pub data Motion {
   adopted_at: Duration? = none,
 }
 
+pub fn Motion.needs_only_readers(self) -> Bool {
+  @tallies.all((_, tally) => not tally.is_owed_time())
+    and @tallies.any((_, tally) => not tally.has_readers())
+}
+
 // Rewording a part adds it if it isn't named.
 pub type Edit = retitle | rewrite | respace | reword(Part) | drop(Part)
 

@@ -304,7 +304,7 @@ fn Run.compare_inbox(self, person: Person, hours_ends: [Duration?]) {
     hours_end = if motion.disputes.is_empty() { hours_ends[slot] } else { none }
     silence: Silence = if not motion.disputes.is_empty() {
       :paused
-    } else if has_read and hours_end == @model.now {
+    } else if has_read and motion.needs_only_readers() {
       :counted
     } else {
       :about_to_count

@@ -147,13 +147,28 @@ spec fn affects(proposal: Proposal, member: Member, state: State) -> Bool {
   }
 }
 
-// It's marked as paused just when it is, and otherwise as urgent until the member has read it.
+// It's marked as paused just when it is, and otherwise as urgent unless the member has read it and
+// it only waits for other readers.
 spec fn is_marked_rightly(item: Item, state: State, member: Member) -> Bool {
   proposal = state.proposals.row(item.proposal.id) else return false
-  (item.silence is :paused) == not proposal.objections.is_empty()
-    and (item.silence is not :counted or every name, review in proposal.reviews {
-      not member.groups.has(name) or review.readers.has(member.id)
-    })
+  is_paused = not proposal.objections.is_empty()
+  has_read = every name, review in proposal.reviews {
+    not member.groups.has(name) or review.readers.has(member.id)
+  }
+
+  (item.silence is :paused) == is_paused
+    and (item.silence is :counted)
+      == (not is_paused and has_read and needs_only_readers(proposal, state))
+}
+
+// Whether some group lacks readers, and all hours are over, with each last hour that has begun.
+spec fn needs_only_readers(proposal: Proposal, state: State) -> Bool {
+  (any _, review in proposal.reviews { review.readers.size < review.terms.min_readers })
+    and every name, review in proposal.reviews {
+      had = proposal.time_had(name, state.timesheet)
+      had >= 1h * review.terms.working_hours
+        and (review.readers.size < review.terms.min_readers or had >= review.last_hour_end)
+    }
 }
 
 spec fn is_in_order(items: [Item]) -> Bool {
