@@ -19,7 +19,7 @@ Each has been given an answer, which the owner may want to change.
 4. A substantive edit restarts the clock, and the count of readers, for the groups that it affects.
 5. Once a proposal is decided, its text and the record of who had seen it never change.
 6. My inbox has every open proposal by someone else that affects one of my groups, and puts first
-   those where my silence is about to count.
+   those where my silence is about to count. One that needs only time is never `counted`.
 7. Nobody counts as a group's reader unless they were in it, and confirmed it themselves.
 8. Only its author withdraws a proposal, and only an upheld objection rejects it.
 9. Only a steward can add to our working hours, take away a coming holiday, or drop our interests.

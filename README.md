@@ -77,11 +77,11 @@ whom a steward has put in a group. The owner is a steward, and appoints the othe
 It takes a steward to change a group's zone, add to its hours, take away a holiday that isn't over,
 or drop an interest. A member who tries gets 403 `needs_steward`, and nothing changes.
 
-In the inbox, each item's `silence` is `about_to_count`, `counted` (the hours are over and you've
-read it, but it lacks other readers) or `paused`. They come in that order, and then by
-`earliest_adoption`, which is null while a proposal is paused or if it's over two years off. That and
-each group's `hours_end_at` include a last hour once it has begun. While one runs, the item is
-`about_to_count` even if you've read it.
+In the inbox, each item's `silence` is `about_to_count`, `counted` or `paused`. It's `counted` just
+when it isn't paused, you've read it, every group's hours and any last hour that has begun are over,
+and some group lacks readers. They come in that order, and then by `earliest_adoption`, which is null
+while a proposal is paused or if it's over two years off. That and each group's `hours_end_at`
+include a last hour once it has begun.
 
 Each holdup has a `kind`. A decided proposal has none.
 
@@ -137,7 +137,7 @@ The three lists have proofs of their own. The routes that send them are only tes
 
 | List | Proved | Only tested |
 |-|-|-|
-| The inbox | It has just the open proposals by others that one of your groups is reviewing. That includes each one with a part that your group follows, once a change to the group has reached it. An item is `paused` just when an objection stands, and otherwise `about_to_count` at least until you've read it. `about_to_count` items come first, soonest first | The times, `has_read`, `groups`, and when an item becomes `counted` |
+| The inbox | It has just the open proposals by others that one of your groups is reviewing. That includes each one with a part that your group follows, once a change to the group has reached it. An item is `paused` just when an objection stands, and `counted` just as is said above, so never when it needs only time. `about_to_count` items come first, soonest first | The times, `has_read` and `groups` |
 | Holdups | An open proposal's holdups name each objection that stands. They name each group that's short of readers, is owed time with no members besides the author, or whose hours aren't forecast to end. A decided proposal has none. Each holdup waits on at least one member, given that there's an owner. `readers` is given only if the group has an unread member, and `answer` or `reconsider` only if that party is still a member | The forecast, that nothing else is called a holdup, which kind each has, whose turn it is, that each waits on the right people, and the order |
 | A to-do list | It has just the proposals with a holdup that waits on you, and those holdups' kinds. It may leave a holdup out only if you've skipped the proposal and can leave it to someone who hasn't. So whoever skips, each holdup is on somebody's list | That a skip does take a holdup off your list, and the order |
 

@@ -104,7 +104,7 @@ fn item_for(state: State, member: Member, forecast: Forecast, id: Str, proposal:
   earliest_adoption = forecast.earliest_adoption(proposal)
   silence: Silence = if not proposal.is_running() {
     :paused
-  } else if has_read and earliest_adoption == state.timesheet.at {
+  } else if has_read and proposal.lacks_only_readers(state.timesheet) {
     :counted
   } else {
     :about_to_count

@@ -288,6 +288,12 @@ pub fn Proposal.readers_needed(self, group: Str) -> Int {
   max(@reviews[group].terms.min_readers - @reviews[group].readers.size, 0)
 }
 
+// Whether no group has time left, and some group is short of readers.
+pub fn Proposal.lacks_only_readers(self, sheet: Timesheet) -> Bool {
+  @reviews.all((name, _) => @time_left(name, sheet) == 0s)
+    and @reviews.any((_, review) => not review.has_its_readers())
+}
+
 // Whether a member of the group would add to its readers by confirming.
 pub fn Proposal.could_count(self, group: Str, member_id: Str) -> Bool {
   require @reviews.has(group)
