@@ -1,7 +1,7 @@
 import server/scenarios { TestClient }
 import ./scenes {
-  confirm, march, object_to, pass, pass_until, propose, seated, with_forum, with_nairobi,
-  wording_json,
+  confirm, expect_adoption, go_away, march, shows, object_to, pass, pass_until, propose, seated,
+  with_forum, with_nairobi, wording_json,
 }
 
 with scenarios
@@ -79,5 +79,58 @@ test "a proposal stays on top between the end of its hours and its adoption" {
     pass_until(march(1, "11:00") + 21s)
     expect forum.olga.put("/groups/nairobi/members/bo", "").status() == 204
     expect listed(forum.bo) == [(first, "about_to_count"), (second, "about_to_count")]
+  })
+}
+
+test "a proposal that lacks a reader is at least a working hour from adoption" {
+  with_nairobi(forum => {
+    unread = propose(forum.ann, ["labs"])
+    pass_until(march(1, "09:30"))
+    read = propose(forum.ann, ["labs"])
+    _ = confirm(forum.cruz, read)
+    pass_until(march(1, "09:45"))
+    expect shows(forum.bo.get(unread), "earliest_adoption", march(1, "11:00"))
+
+    pass_until(march(1, "11:20") + 500ms)
+    expect listed(forum.bo) == [(read, "about_to_count"), (unread, "about_to_count")]
+    inbox = forum.bo.get("/inbox")
+    expect shows(inbox, "items.0.earliest_adoption", march(1, "11:30"))
+    expect shows(inbox, "items.1.earliest_adoption", march(1, "12:20"))
+    expect shows(forum.bo.get(unread), "groups.nairobi.hours_end_at", march(1, "11:20"))
+
+    pass_until(march(1, "16:30") + 500ms)
+    expect shows(forum.bo.get(unread), "earliest_adoption", march(2, "09:30"))
+    _ = confirm(forum.bo, unread)
+    expect_adoption(forum, unread, march(2, "09:30"))
+  })
+}
+
+test "the last hour that's to come is shown to those who have read it too" {
+  with_nairobi(readers: 2, forum => {
+    path = propose(forum.ann, ["labs"])
+    _ = confirm(forum.bo, path)
+    pass_until(march(1, "11:30") + 500ms)
+    expect listed(forum.bo) == [(path, "counted")]
+    expect listed(forum.cruz) == [(path, "about_to_count")]
+    for member in [forum.bo, forum.cruz] {
+      expect shows(member.get("/inbox"), "items.0.earliest_adoption", march(1, "12:30"))
+    }
+
+    _ = confirm(forum.cruz, path)
+    for member in [forum.bo, forum.cruz] { expect listed(member) == [(path, "about_to_count")] }
+
+    expect_adoption(forum, path, march(1, "12:30"))
+  })
+}
+
+test "a last hour that would be over two years off leaves no time to show" {
+  with_nairobi(forum => {
+    path = propose(forum.ann, ["labs"])
+    pass(3h)
+    go_away(forum.bo, "9999-12-31")
+    shown = forum.bo.get(path)
+    expect shown.json_at("earliest_adoption") == "null"
+    expect shows(shown, "groups.nairobi.hours_end_at", march(1, "12:00"))
+    expect forum.bo.get("/inbox").json_at("items.0.earliest_adoption") == "null"
   })
 }

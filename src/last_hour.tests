@@ -1,5 +1,4 @@
 // The hour that a group is owed once it has its readers. Times are Nairobi's.
-import json
 import server/scenarios { TestClient, kill, start, wait }
 import ./scenes {
   Forum, confirm, expect_adoption, march, object_to, pass, pass_until, propose, shows, with_nairobi,
@@ -22,8 +21,9 @@ fn confirm_at(moment: Moment, reader: TestClient, path: Str, version: Int = 1) {
 test "the last reader begins the last hour, and nobody adds to it" {
   with_nairobi(forum => {
     path = propose(forum.ann, ["labs"])
-    pass_until(march(2, "10:00"))
-    expect json.decode<Moment>(forum.bo.get(path).json_at("earliest_adoption")) <= Clock.now()
+    pass_until(march(2, "10:00") + 500ms)
+    expect shows(forum.bo.get(path), "groups.nairobi.hours_end_at", march(2, "10:00"))
+    expect shows(forum.bo.get(path), "earliest_adoption", march(2, "11:00"))
     _ = confirm(forum.bo, path)
     expect_hours_end(forum, path, march(2, "11:00"))
 
