@@ -115,7 +115,7 @@ pub fn Model.pass_half_minute(edit self) {
   at_work = @teams.keys().filter(region => @is_at_work(region, @now))
   @now += 30s
   for edit motion in @motions {
-    if motion.standing is not :open or not motion.disputes.is_empty() { continue }
+    if not motion.is_running() { continue }
     for region, edit tally in motion.tallies {
       if at_work.has(region) and @teams[region].has_member_besides(motion.author) {
         tally.count_half_minute()
@@ -130,18 +130,26 @@ pub fn Model.pass_half_minute(edit self) {
   }
 }
 
-// When the last of its groups' hours will end, if it isn't paused. It's none if they never will.
-pub fn Model.hours_end(self, motion: Motion) -> Duration? {
+// When the group will be owed no more time, if its clock runs. It's none if that will never be.
+pub fn Model.hours_end(self, region: Region, tally: Tally) -> Duration? {
+  if tally.is_owed_time() and @teams[region].hours is :away { return none }
+  var at = @now, ahead = copy tally
+  while ahead.is_owed_time() {
+    if @is_at_work(region, at) { ahead.count_half_minute() }
+    at += 30s
+  }
+
+  at
+}
+
+pub fn Motion.is_running(self) -> Bool { @standing is :open and @disputes.is_empty() }
+
+// When it could be adopted, if every group had its readers from now on.
+pub fn Model.earliest_adoption(self, motion: Motion) -> Duration? {
+  if not motion.is_running() { return none }
   var latest = @now
   for region, tally in motion.tallies {
-    if tally.is_owed_time() and @teams[region].hours is :away { return none }
-    var at = @now, ahead = copy tally
-    while ahead.is_owed_time() {
-      if @is_at_work(region, at) { ahead.count_half_minute() }
-      at += 30s
-    }
-
-    latest = max(latest, at)
+    latest = max(latest, try @hours_end(region, Tally { ..tally, readers: Set.of(Person.all) }))
   }
 
   latest

@@ -217,15 +217,25 @@ fn time_at(reply: Reply, path: Str) -> Duration? {
 }
 
 fn Run.compare(self) {
+  adoptions = @model.motions.map(motion => @model.earliest_adoption(motion))
   for slot, motion in @model.motions {
-    compare_proposal(@client(:olga).get(@posted[slot].path), motion)
+    shown = @client(:olga).get(@posted[slot].path)
+    compare_proposal(shown, motion)
+    expect time_at(shown, "earliest_adoption") == adoptions[slot]
+    @compare_hours_ends(shown, motion)
     @compare_holdups(@posted[slot], motion)
   }
 
-  hours_ends = @model.motions.map(motion => @model.hours_end(motion))
   for person in Person.all {
-    @compare_inbox(person, hours_ends)
+    @compare_inbox(person, adoptions)
     @compare_todo(person)
+  }
+}
+
+fn Run.compare_hours_ends(self, shown: Reply, motion: Motion) {
+  for region, tally in motion.tallies {
+    expect time_at(shown, "groups.{region}.hours_end_at")
+      == if motion.is_running() { @model.hours_end(region, tally) } else { none }
   }
 }
 
@@ -289,9 +299,9 @@ fn compare_proposal(shown: Reply, motion: Motion) {
 }
 
 type Silence = about_to_count | counted | paused
-data Line { silence: Silence, hours_end: Duration?, has_read: Bool }
+data Line { silence: Silence, adoption: Duration?, has_read: Bool }
 
-fn Run.compare_inbox(self, person: Person, hours_ends: [Duration?]) {
+fn Run.compare_inbox(self, person: Person, adoptions: [Duration?]) {
   inbox = @client(person).get("/inbox")
   expect inbox.status() == if @model.is_member(person) { 200 } else { 403 }
   if not @model.is_member(person) { return }
@@ -301,7 +311,6 @@ fn Run.compare_inbox(self, person: Person, hours_ends: [Duration?]) {
     own = motion.tallies.filter((region, _) => @model.teams[region].members.has(person))
     if motion.standing is not :open or motion.author == person or own.is_empty() { continue }
     has_read = own.all((_, tally) => tally.readers.has(person))
-    hours_end = if motion.disputes.is_empty() { hours_ends[slot] } else { none }
     silence: Silence = if not motion.disputes.is_empty() {
       :paused
     } else if has_read and motion.needs_only_readers() {
@@ -310,7 +319,7 @@ fn Run.compare_inbox(self, person: Person, hours_ends: [Duration?]) {
       :about_to_count
     }
 
-    expected[@posted[slot].path] = Line { silence, hours_end, has_read }
+    expected[@posted[slot].path] = Line { silence, adoption: adoptions[slot], has_read }
   }
 
   listed = List.filled_by(inbox.int_at("items.size"), i => {
@@ -319,7 +328,7 @@ fn Run.compare_inbox(self, person: Person, hours_ends: [Duration?]) {
       Line {
         silence: Silence.from_name(inbox.text_at("items.{i}.silence"))
           else panic("that's no silence"),
-        hours_end: time_at(inbox, "items.{i}.earliest_adoption"),
+        adoption: time_at(inbox, "items.{i}.earliest_adoption"),
         has_read: inbox.json_at("items.{i}.has_read") == "true",
       },
     )
@@ -327,7 +336,7 @@ fn Run.compare_inbox(self, person: Person, hours_ends: [Duration?]) {
 
   expect listed.size == expected.size and Map.of_pairs(listed) == expected
   expect listed
-    .map(((_, line)) => (Int(line.silence), line.hours_end is none, line.hours_end else 0s))
+    .map(((_, line)) => (Int(line.silence), line.adoption is none, line.adoption else 0s))
     .is_sorted()
 }
 
