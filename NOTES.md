@@ -77,7 +77,7 @@ Each has been given an answer, which the owner may want to change.
   nor does confirming again, or a higher `min_readers` that the group already meets.
 - If a restarted clock or a higher `min_readers` leaves a group short of readers, the confirmation
   that makes them up begins a new last hour. The old one doesn't run on, and until the new one
-  begins, the times that are shown go by the group's ordinary hours alone.
+  begins, `hours_end_at` goes by the group's ordinary hours alone.
 - A group that had its readers in data saved before there were last hours is owed none.
 - A group that takes an interest in a part of an open proposal gets its full hours from then, even
   if it was already reviewing another part.
@@ -109,6 +109,6 @@ Each has been given an answer, which the owner may want to change.
   under 1 MiB free, since objections would soon be refused. The log says so each minute, until
   there's room again.
 - Fetching a proposal doesn't confirm reading it. While its hours still run, confirming lowers it in
-  the inbox only in a tie, or by beginning a last hour that puts off its adoption.
+  the inbox only in a tie.
 - Accounts and groups can't be renamed or removed, since the record names them. To retire a group,
   a steward empties its interests.

@@ -80,8 +80,9 @@ or drop an interest. A member who tries gets 403 `needs_steward`, and nothing ch
 In the inbox, each item's `silence` is `about_to_count`, `counted` or `paused`. It's `counted` just
 when it isn't paused, you've read it, every group's hours and any last hour that has begun are over,
 and some group lacks readers. They come in that order, and then by `earliest_adoption`, which is null
-while a proposal is paused or if it's over two years off. That and each group's `hours_end_at`
-include a last hour once it has begun.
+while a proposal is paused or if it's over two years off. It supposes that each group that's short
+of readers gets them now, and so allows for that group's last hour. A group's `hours_end_at` includes
+a last hour only once it has begun.
 
 Each holdup has a `kind`. A decided proposal has none.
 

@@ -15,7 +15,8 @@ pub fn Forecast.new(state: State, ids: [Text], with_paused: Bool = false) -> For
     _ = state.proposals.read(id, proposal => {
       if proposal.status is not :open or not (with_paused or proposal.is_running()) { return }
       for name, _ in proposal.reviews {
-        longest[name] = max(longest.get(name) else 0s, proposal.time_left(name, state.timesheet))
+        longest[name] =
+          max(longest.get(name) else 0s, proposal.time_left_once_read(name, state.timesheet))
       }
     })
   }
@@ -41,10 +42,13 @@ pub fn Forecast.hours_end_if_running(self, proposal: Proposal, group: Str) -> Mo
   @outlooks[group].end_of(proposal.time_left(group, @sheet))
 }
 
-// When the hours of the last of the affected groups end.
+// When the last of the affected groups would have had its time, if each had its readers from now.
 pub fn Forecast.earliest_adoption(self, proposal: Proposal) -> Moment? {
+  if not proposal.is_running() { return none }
   var latest = @sheet.at
-  for name, _ in proposal.reviews { latest = max(latest, try @hours_end(proposal, name)) }
+  for name, _ in proposal.reviews {
+    latest = max(latest, try @outlooks[name].end_of(proposal.time_left_once_read(name, @sheet)))
+  }
 
   latest
 }

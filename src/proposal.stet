@@ -282,6 +282,14 @@ pub fn Proposal.time_left(self, group: Str, sheet: Timesheet) -> Duration {
   max(@reviews[group].time_owed() - @time_had(group, sheet), 0s)
 }
 
+// The same, if the group got any readers that it lacks now, and so began its last hour.
+pub fn Proposal.time_left_once_read(self, group: Str, sheet: Timesheet) -> Duration {
+  require @reviews.has(group)
+
+  left = @time_left(group, sheet)
+  if @reviews[group].has_its_readers() { left } else { max(left, last_hour) }
+}
+
 pub fn Proposal.readers_needed(self, group: Str) -> Int {
   require @reviews.has(group)
 
