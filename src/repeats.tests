@@ -1,5 +1,6 @@
 // Writes that are repeated under an Idempotency-Key, at each daily limit.
 import json
+import tasks
 import server/scenarios { Reply, TestClient }
 import ./scenes { nairobi_calendar, object_to, propose, refusal, with_nairobi, wording_json }
 
@@ -80,5 +81,101 @@ test "a post that's sent 205 times under one key is one post" {
 
     expect forum.bo.get("/proposals").int_at("proposals.size") == 1
     expect forum.bo.post("/proposals", wording_json(["labs"])).status() == 201
+  })
+}
+
+type Step =
+  | keyless
+  | keyed
+  | invalid  // always under one key, which nothing is saved for
+  | repeat(u8)
+  | reuse(u8)  // another request under a saved write's key
+  | twins      // one request, sent three times at once
+  | crowd      // three requests at once, beside a repeat
+
+data Saved { key: Text, n: Int, reply: Reply }
+
+// A plain count of the allowance. Each new request takes one, and no repeat takes any.
+type Day { sender: Sender, left: Int, sent: Int = 0, saved: List<Saved> = [] }
+
+fn Day.new_request(edit self) -> (Text, Int) {
+  @sent += 1
+  ("key-{@sent}", @sent)
+}
+
+// Returns the status that a new request should get, if it would get this one with no limit.
+fn Day.charge(edit self, status: Int) -> Int {
+  if @left == 0 { return 429 }
+  @left -= 1
+  status
+}
+
+fn Day.take_step(edit self, step: Step) {
+  (key, n) = @new_request()
+  sender = @sender
+  match step {
+    :keyless => expect sender.send(none, n).status() == @charge(sender.write.status)
+    :keyed | :twins => {
+      replies = tasks.map_index(if step is :twins { 3 } else { 1 }, _ => sender.send(key, n))
+      expect replies[0].status() == @charge(sender.write.status)
+      expect replies.all(reply => is_same(reply, replies[0]))
+      if replies[0].status() != 429 { @saved.push(Saved { key, n, reply: replies[0] }) }
+    }
+    :invalid => expect sender.send("invalid", n, is_valid: false).status()
+      == @charge(if sender.write is :post | :revise { 422 } else { 404 })
+    :repeat(i) => {
+      saved = @saved[i % @saved.size]
+      expect is_same(sender.send(saved.key, saved.n), saved.reply)
+    }
+    :reuse(i) => expect sender.send(@saved[i % @saved.size].key, n).status() == @charge(409)
+    :crowd => {
+      var requests: List<(Text, Int)> = [(@saved[0].key, @saved[0].n), (key, n)]
+      for _ in 0..2 { requests.push(@new_request()) }
+
+      replies = tasks.map_index(4, i => sender.send(requests[i].0, requests[i].1))
+      expect is_same(replies[0], @saved[0].reply)
+      expect replies[1..].map(reply => reply.status()).sorted()
+        == List.filled_by(3, _ => @charge(sender.write.status))
+    }
+  }
+}
+
+type Left = Int where 1 <= it <= 8
+
+fn spend_day(write: Write, left: Left, steps: [Step]) {
+  with_sender(write, sender => {
+    sender.use_all_but(left)
+    var day = Day { sender, left }
+    day.take_step(:keyed)
+    for step in steps { day.take_step(step) }
+
+    for _ in 0..=day.left { day.take_step(:keyless) }
+  })
+}
+
+test "only new requests use up an allowance, or are told that it's used up" (
+  write: Write,
+  left: Left,
+  steps: List<Step>,
+) {
+  set_time_limit(120s)
+  spend_day(write, left, steps)
+}
+
+test "a write that's repeated while it's still being saved is charged once" {
+  spend_day(each(Write.all), each(2, 4), [:twins, :crowd, :twins, :reuse(1), :invalid, :repeat(1)])
+}
+
+test "a repeat whose first reply is withheld costs nothing either" {
+  with_nairobi(forum => {
+    expect forum.olga.put("/stewards/ann", "").status() == 204
+    sender = Sender { ann: forum.ann, write: :interests, proposal: "", objection: "" }
+    sender.use_all_but(2)
+    expect sender.send("once", 1).status() == 200
+    expect forum.olga.delete("/stewards/ann").status() == 204
+    for status in [200, 429] {
+      expect refusal(sender.send("once", 1)) == "409 role_lowered"
+      expect sender.send(none, 1).status() == status
+    }
   })
 }
