@@ -31,6 +31,7 @@ Each has been given an answer, which the owner may want to change.
     was made, with who made it.
 14. A skip never counts as reading, and changes no clock, objection or inbox.
 15. Nobody else can skip a proposal for me.
+16. Repeating a saved write never costs me anything, or tells me that I'm over a limit.
 
 ## Other rules
 - The author who can clear an objection is the objection's. A proposal's author can't clear an
@@ -110,5 +111,7 @@ Each has been given an answer, which the owner may want to change.
   there's room again.
 - Fetching a proposal doesn't confirm reading it. While its hours still run, confirming lowers it in
   the inbox only in a tie.
+- A different request under a used `Idempotency-Key` isn't a repeat. It counts towards a daily limit,
+  and gets 409 `key_reused`, or 429 at that limit.
 - Accounts and groups can't be renamed or removed, since the record names them. To retire a group,
   a steward empties its interests.

@@ -104,13 +104,13 @@ A skip leaves a holdup to someone else. While everyone that it waits on has skip
 it's on all of their lists anyway, and `kinds` has just such holdups.
 
 A list with more pages has a `next`, to pass as `?from=`. An error is `{"error", "message"}`. A write
-that repeats an `Idempotency-Key` header gets the first reply.
+that repeats an `Idempotency-Key` header gets the first reply, even at a daily limit.
 
 The limits are 50 groups, 500 open proposals (25 for each author), 20 parts and 100 versions for each
 proposal, 100 objections to one by each member, and 64 KiB for a request. In any 24 hours, a member
 may send 200 posts and edits, 200 requests to set a calendar, interests or terms, 200 replies, and
-1,000 objections of over 500 bytes. Those four counts include refused tries, and begin again at a
-restart.
+1,000 objections of over 500 bytes. Those four counts include refused tries but no repeat of a saved
+write, and begin again at a restart.
 
 ## What's proved, and what's only tested
 

@@ -109,3 +109,14 @@ test "the clocks stop on a disk that doesn't say that it's full" {
 
   fill_disk(0, [each(Event.send(:objection), :send(:seating), :restart), :nothing, :send(:seating)])
 }
+
+test "a repeat gets its first reply on a full disk" {
+  with_nairobi(forum => {
+    (path, reason) = (propose(forum.ann, ["labs"]), "x".repeat(1_680))
+    bo = forum.bo.with_header("idempotency-key", "once")
+    first = object_with(bo, path, reason)
+    leave_free(0)
+    expect object_with(forum.cruz, path, reason).status() == 507
+    expect first.status() == 201 and object_with(bo, path, reason).body == first.body
+  })
+}

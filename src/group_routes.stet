@@ -7,6 +7,7 @@ import server/rate
 import server/saved_state { Tx }
 import server/verbs { Verbs }
 import ./access
+import ./allowance
 import ./calendar { Calendar }
 import ./group { Group, Interests, Name, Setting, Terms }
 import ./state { GroupChange, Seat, State, database }
@@ -83,9 +84,10 @@ fn create(caller: Staff<Text>, request: Request, new: NewGroup) -> Response {
 }
 
 fn set_terms(caller: Staff<Text>, request: Request, group: Str, terms: Terms) -> Response {
-  rate.enforce(daily_changes, caller.id)
-  database.write(request, caller, (state, tx) => {
-    change_group(edit state, edit tx, group, :terms(terms))
+  allowance.spend_on(daily_changes, http.caller_of_staff(caller), request, () => {
+    database.write(request, caller, (state, tx) => {
+      change_group(edit state, edit tx, group, :terms(terms))
+    })
   })
 }
 
@@ -95,9 +97,10 @@ fn set_calendar(
   group: Str,
   calendar: Calendar,
 ) -> Response {
-  rate.enforce(daily_changes, caller.id)
-  database.write(request, caller, (state, tx) => {
-    change_group(edit state, edit tx, group, :calendar(calendar))
+  allowance.spend_on(daily_changes, caller, request, () => {
+    database.write(request, caller, (state, tx) => {
+      change_group(edit state, edit tx, group, :calendar(calendar))
+    })
   })
 }
 
@@ -109,9 +112,10 @@ fn set_interests(
   group: Str,
   new: NewInterests,
 ) -> Response {
-  rate.enforce(daily_changes, caller.id)
-  database.write(request, caller, (state, tx) => {
-    change_group(edit state, edit tx, group, :interests(new.interests))
+  allowance.spend_on(daily_changes, caller, request, () => {
+    database.write(request, caller, (state, tx) => {
+      change_group(edit state, edit tx, group, :interests(new.interests))
+    })
   })
 }
 

@@ -5,6 +5,7 @@ import server/http { Created, Reply, Request, Response, SignedIn, Staff }
 import server/rate
 import server/verbs { Verbs }
 import ./access
+import ./allowance
 import ./objection { Decision, Objection, ObjectionReply, Reason, Ruling }
 import ./state { State, database }
 
@@ -93,10 +94,15 @@ fn list(caller: SignedIn<Text>, request: Request, id: Str, wanted: Wanted) -> Ob
 data NewObjection is Json { reason: Reason }
 
 fn object(caller: SignedIn<Text>, request: Request, id: Str, new: NewObjection) -> Response {
-  if new.reason.size > max_short_bytes and not rate.spend(daily_long_objections, caller.id, 1) {
-    fail error.new(429, "for now, keep your reason to {max_short_bytes} bytes", code: "too_many")
-  }
+  if new.reason.size <= max_short_bytes { return add_objection(caller, request, id, new) }
+  too_many =
+    error.new(429, "for now, keep your reason to {max_short_bytes} bytes", code: "too_many")
+  allowance.spend_on(daily_long_objections, caller, request, too_many, () => {
+    add_objection(caller, request, id, new)
+  })
+}
 
+fn add_objection(caller: SignedIn<Text>, request: Request, id: Str, new: NewObjection) -> Response {
   database.write(request, caller, (state, tx) => {
     by = access.writer(state, tx).sign(tx)
     var proposal = error.found(state.proposals.get(id))
@@ -204,17 +210,18 @@ fn add_reply(
   objection_id: Str,
   new: NewReply,
 ) -> Response {
-  rate.enforce(daily_replies, caller.id)
-  database.write(request, caller, (state, tx) => {
-    member = access.writer(state, tx)
-    proposal = error.found(state.proposals.get(id))
-    objection = error.found(state.objections.get((id, objection_id)))
-    member.check_may_reply(proposal.author, objection.by)
-    check_standing(objection)
-    proposal.check_open()
-    reply = ObjectionReply { by: member.sign(tx), version: proposal.version, text: new.text }
-    state.replies.insert((id, objection_id, tx.new_id()), reply)
-    Created(view_reply(reply)).respond()
+  allowance.spend_on(daily_replies, caller, request, () => {
+    database.write(request, caller, (state, tx) => {
+      member = access.writer(state, tx)
+      proposal = error.found(state.proposals.get(id))
+      objection = error.found(state.objections.get((id, objection_id)))
+      member.check_may_reply(proposal.author, objection.by)
+      check_standing(objection)
+      proposal.check_open()
+      reply = ObjectionReply { by: member.sign(tx), version: proposal.version, text: new.text }
+      state.replies.insert((id, objection_id, tx.new_id()), reply)
+      Created(view_reply(reply)).respond()
+    })
   })
 }
 

@@ -5,6 +5,7 @@ import server/http { Created, Reply, Request, Response, SignedIn }
 import server/rate
 import server/verbs { Verbs }
 import ./access
+import ./allowance
 import ./proposal { Proposal, Status }
 import ./proposal_view { ProposalView, Summary, summary, view }
 import ./state { Reading, State, Version, database }
@@ -51,45 +52,50 @@ fn show(caller: SignedIn<Text>, request: Request, id: Str) -> ProposalView {
 }
 
 fn post(caller: SignedIn<Text>, request: Request, wording: Wording) -> Response {
-  rate.enforce(daily_versions, caller.id)
-  database.write(request, caller, (state, tx) => {
-    author = access.writer(state, tx).sign(tx)
-    check_room(state, author.id)
-    check_followed(state, wording.part_names())
+  allowance.spend_on(daily_versions, caller, request, () => {
+    database.write(request, caller, (state, tx) => {
+      author = access.writer(state, tx).sign(tx)
+      check_room(state, author.id)
+      check_followed(state, wording.part_names())
 
-    state.catch_up(tx.now)
-    id = tx.new_id()
-    proposal = Proposal(author, wording.part_names(), state.all_groups(), state.timesheet)
-    add_version(edit state, id, proposal, wording)
-    state.proposals.insert(id, proposal)
-    Created(summary(state, id, proposal)).respond()
+      state.catch_up(tx.now)
+      id = tx.new_id()
+      proposal = Proposal(author, wording.part_names(), state.all_groups(), state.timesheet)
+      add_version(edit state, id, proposal, wording)
+      state.proposals.insert(id, proposal)
+      Created(summary(state, id, proposal)).respond()
+    })
   })
 }
 
 fn revise(caller: SignedIn<Text>, request: Request, id: Str, wording: Wording) -> Response {
-  rate.enforce(daily_versions, caller.id)
-  database.write(request, caller, (state, tx) => {
-    member = access.writer(state, tx)
-    var proposal = error.found(state.proposals.get(id))
-    member.check_wrote(proposal.author)
-    proposal.check_open()
-    current = state.wording(id, proposal.version)
-    if wording == current { return http.json_of(200, summary(state, id, proposal)) }
-    if proposal.version >= max_versions {
-      fail error.conflict("a proposal can have {max_versions} versions", code: "too_many_versions")
-    }
+  allowance.spend_on(daily_versions, caller, request, () => {
+    database.write(request, caller, (state, tx) => {
+      member = access.writer(state, tx)
+      var proposal = error.found(state.proposals.get(id))
+      member.check_wrote(proposal.author)
+      proposal.check_open()
+      current = state.wording(id, proposal.version)
+      if wording == current { return http.json_of(200, summary(state, id, proposal)) }
+      if proposal.version >= max_versions {
+        fail error.conflict(
+          "a proposal can have {max_versions} versions",
+          code: "too_many_versions",
+        )
+      }
 
-    check_followed(state, wording.part_names().difference(proposal.parts))
-    state.catch_up(tx.now)
-    proposal.revise(
-      wording.part_names(),
-      current.change_to(wording),
-      state.all_groups(),
-      state.timesheet,
-    )
-    add_version(edit state, id, proposal, wording)
-    state.proposals.put(id, proposal)
-    http.json_of(200, summary(state, id, proposal))
+      check_followed(state, wording.part_names().difference(proposal.parts))
+      state.catch_up(tx.now)
+      proposal.revise(
+        wording.part_names(),
+        current.change_to(wording),
+        state.all_groups(),
+        state.timesheet,
+      )
+      add_version(edit state, id, proposal, wording)
+      state.proposals.put(id, proposal)
+      http.json_of(200, summary(state, id, proposal))
+    })
   })
 }
 

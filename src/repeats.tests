@@ -141,6 +141,7 @@ fn Day.take_step(edit self, step: Step) {
 }
 
 type Left = Int where 1 <= it <= 8
+type Steps = List<Step> where it.size <= 30
 
 fn spend_day(write: Write, left: Left, steps: [Step]) {
   with_sender(write, sender => {
@@ -156,14 +157,25 @@ fn spend_day(write: Write, left: Left, steps: [Step]) {
 test "only new requests use up an allowance, or are told that it's used up" (
   write: Write,
   left: Left,
-  steps: List<Step>,
+  steps: Steps,
 ) {
   set_time_limit(120s)
   spend_day(write, left, steps)
 }
 
-test "a write that's repeated while it's still being saved is charged once" {
-  spend_day(each(Write.all), each(2, 4), [:twins, :crowd, :twins, :reuse(1), :invalid, :repeat(1)])
+test "each kind of write is charged as it should be, in each kind of step" {
+  spend_day(each(Write.all), each(2, 8), [:twins, :reuse(1), :invalid, :crowd, :twins, :repeat(1)])
+}
+
+test "requests that come at once are charged once each, in whatever order they run" {
+  step = each(Step.twins, :crowd)
+  with_sender(:reply, sender => {
+    sender.use_all_but(3)
+    var day = Day { sender, left: 3 }
+    day.take_step(:keyed)
+    simulate(only: [], () => day.take_step(step))
+    for _ in 0..=day.left { day.take_step(:keyless) }
+  })
 }
 
 test "a repeat whose first reply is withheld costs nothing either" {
