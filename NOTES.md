@@ -1,13 +1,7 @@
 # Notes
 
 ## Open questions
-Each has been given an answer, which the owner may want to change.
-
-- **What if everyone that a holdup waits on has skipped the proposal?** The ticket on skips would
-  take it off every list, but rule 12 says that it's on someone's, and the ticket doesn't change
-  that rule. So the skips are accepted and kept, but the proposal is on the list of each of those
-  members, with just the kinds of such holdups. It goes again once the holdup waits on someone who
-  hasn't skipped it. So a skip never hides an `answer` or a `reconsider`, which wait on one person.
+There are none.
 
 ## Rules that must always hold
 1. Nothing is adopted until every affected group has had its full working hours and its minimum
@@ -60,6 +54,10 @@ Each has been given an answer, which the owner may want to change.
 - A skip lasts until it's taken back or the proposal gets a new version, even one that only adds
   blanks. Nothing else ends it: not saving identical words, confirming, objecting or ruling, nor
   losing a seat or a role.
+- If everyone that a holdup waits on has skipped the proposal, the skips are kept, but it's on the
+  list of each of them, with just the kinds of such holdups. It goes again once the holdup waits on
+  someone who hasn't skipped it. So a skip never hides an `answer` or a `reconsider`, which wait on
+  one person.
 - One member who hasn't skipped a proposal is enough to keep a holdup off the lists of those who
   have, even if the group needs more readers than that. It returns to them once that member has
   confirmed. For a `ruling`, the owner is enough even if they're a party, since they can appoint a
