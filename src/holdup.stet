@@ -177,6 +177,20 @@ fn Survey.next_step(
 }
 
 fn Survey.lack_of_people(self, proposal: Proposal, group: Str) -> Kind? {
+  require proposal.reviews.has(group)
+  claim result is none | some(:readers) | some(:members)
+  claim if result is none {
+    proposal.readers_needed(group) == 0
+      and (proposal.time_left(group, @state.timesheet) == 0s
+        or @state.has_member_besides(group, proposal.author.id))
+  }
+
+  claim if result is some(:readers) {
+    any member_id: Text {
+      @state.seats.has((group, member_id)) and proposal.could_count(group, member_id)
+    }
+  }
+
   (seats, needed) = (@seats[group], proposal.readers_needed(group))
   if needed > 0 {
     unread = seats.count((member_id, _) => proposal.could_count(group, member_id))

@@ -147,10 +147,11 @@ spec fn Proposal.has_clocks_of(self, earlier: Proposal, sheet: Timesheet) -> Boo
   }
 }
 
-// Whether each group's clock is one that `earlier` had, started on the same version.
+// Whether each review is one that `earlier` had, with the same start, terms, readers and last hour.
 spec fn Proposal.has_no_new_start(self, earlier: Proposal) -> Bool {
   every name, review in @reviews {
-    earlier.reviews.get(name) is some(was) and review.since_version == was.since_version
+    earlier.reviews.get(name) is some(was)
+      and identical(review, Review { ..was, counted: review.counted, mark: review.mark })
   }
 }
 

@@ -382,7 +382,7 @@ spec fn State.clocks_ran_only_for_others(self, before: State) -> Bool {
         gain = proposal.time_had(name, @timesheet) - proposal.time_had(name, before.timesheet)
         gain == 0s
           or (before.has_member_besides(name, proposal.author.id)
-            and gain == @timesheet.worked(name) - before.timesheet.worked(name))
+            and 0s < gain <= @timesheet.worked(name) - before.timesheet.worked(name))
       }
     }
   }

@@ -158,6 +158,9 @@ pub fn State.skippers(self, id: Str, proposal: Proposal) -> Set<Text> {
 // Call this before changing a group, a seat or a proposal, so that the time until now is counted as
 // things stood.
 pub fn State.catch_up(edit self, now: Moment) {
+  claim @clocks_ran_only_for_others(old self)
+  claim if (old self).hours_fit_the_dates() and old @timesheet.at <= now { @hours_fit_the_dates() }
+
   @timesheet.advance(@groups_that_can_respond(now), now)
 
   // Otherwise a date that's set back would leave a full disk unnoticed for that long.

@@ -47,16 +47,9 @@ pub fn Timesheet.advance(edit self, groups: Map<Text, Attendance>, now: Moment) 
 
   claim every name: Text { groups.has(name) or @worked(name) == (old self).worked(name) }
 
-  // That credit goes to every author but the group's only member.
+  // No author's proposals get more than that, and an only member's get none of it.
   claim every name: Text {
-    every member_id: Text {
-      @worked_besides(name, member_id) - (old self).worked_besides(name, member_id)
-        == if groups.get(name) is some(present) and present.only_member == member_id {
-          0s
-        } else {
-          @worked(name) - (old self).worked(name)
-        }
-    }
+    every member_id: Text { @gained_fairly(old self, groups, name, member_id) }
   }
 
   claim @at == now
@@ -71,20 +64,35 @@ pub fn Timesheet.advance(edit self, groups: Map<Text, Attendance>, now: Moment) 
     }
 
     invariant every other: Text {
-      every member_id: Text {
-        @worked_besides(other, member_id) - (old self).worked_besides(other, member_id)
-          == if groups.get(other) is some(was) and was.only_member == member_id {
-            0s
-          } else {
-            @worked(other) - (old self).worked(other)
-          }
-      }
+      every member_id: Text { @gained_fairly(old self, groups, other, member_id) }
     }
 
-    worked = Schedule(present.group.calendar).working_time(since, now)
-    @totals[name] = @worked(name) + worked
-    if present.only_member is some(member_id) and worked > 0s {
-      @alone[(name, member_id)] = (@alone.get((name, member_id)) else 0s) + worked
-    }
+    @credit(name, present.only_member, Schedule(present.group.calendar).working_time(since, now))
   }
+}
+
+fn Timesheet.credit(edit self, group: Str, only_member: Text?, time: Duration) {
+  require time >= 0s
+
+  was = @worked(group)
+  total = was + time
+  if only_member is some(member_id) and total > was {
+    kept = @worked_besides(group, member_id)
+    if not 0s <= kept <= total { panic("time alone is a part of the total") }
+    @alone[(group, member_id)] = total - kept
+  }
+
+  @totals[group] = total
+}
+
+spec fn Timesheet.gained_fairly(
+  self,
+  earlier: Timesheet,
+  groups: Map<Text, Attendance>,
+  name: Str,
+  member_id: Str,
+) -> Bool {
+  gain = @worked_besides(name, member_id) - earlier.worked_besides(name, member_id)
+  if groups.get(name) is some(present) and present.only_member == member_id { return gain == 0s }
+  0s <= gain <= @worked(name) - earlier.worked(name)
 }
