@@ -29,10 +29,20 @@ pub fn start() -> exec.Child {
 }
 
 // Fails unless the reply is a 2xx, and logs a call that's slow.
-pub fn call(client: web.Client, method: Str, path: Url, body: Str = "") -> json.Doc {
+pub fn call(
+  client: web.Client,
+  method: Str,
+  path: Url,
+  body: Str = "",
+  headers: [(Str, Str)] = [],
+) -> json.Doc {
   began = Clock.monotonic()
-  reply =
-    client.request(path, web.Request { method, body: :bytes("application/json", copy body.bytes) })
+  reply = client.request(path, web.Request {
+    method,
+    headers,
+    body: :bytes("application/json", copy body.bytes),
+  })
+
   took = Clock.monotonic() - began
   if took > 200ms { Log.line("{method} {path} took {took}") }
   json.parse(reply.body.utf8_lossy() + if reply.body.is_empty() { "null" } else { "" })

@@ -4,6 +4,7 @@
 // address in URL.
 import exec
 import json
+import tasks
 import unix
 import web
 import ./driver {
@@ -58,20 +59,37 @@ fn count_listed(member: web.Client, path: Url, list: Str) -> Int {
   }
 }
 
+// Sends a write three times at once under one key, as a client that's retrying may.
+fn repeat(member: web.Client, method: Str, path: Url, body: Str, key: Str) -> json.Doc {
+  replies = tasks.map_index(3, _ => call(member, method, path, body, [("idempotency-key", key)]))
+  if not replies.all(reply => reply.root().json() == replies[0].root().json()) {
+    panic("a repeat got another reply")
+  }
+
+  replies[0]
+}
+
 // Makes all the objections that one member may, refers the last, and sends it a day's replies.
 // Returns its path.
 fn dispute(objector: web.Client, id: Str) -> Url {
   longest = "🩺".repeat(4_000)
   var objection_id = ""
-  for _ in 0..100 {
+  for i in 0..100 {
     body = json.object().put("reason", longest).finish()
-    objection_id = call(objector, "POST", "/proposals/{id}/objections", body).at("id").text()
+    objection_id =
+      repeat(objector, "POST", "/proposals/{id}/objections", body, "objection-{i}").at("id").text()
   }
 
   path: Url = "/proposals/{id}/objections/{objection_id}"
   _ = call(objector, "POST", "{path}/referral")
-  for _ in 0..200 {
-    _ = call(objector, "POST", "{path}/replies", json.object().put("text", longest).finish())
+  for i in 0..200 {
+    _ = repeat(
+      objector,
+      "POST",
+      "{path}/replies",
+      json.object().put("text", longest).finish(),
+      "reply-{i}",
+    )
   }
 
   path
@@ -97,8 +115,14 @@ fn main() {
   _ = call(owner, "PUT", "/groups/{long_name(1)}/terms", terms(500))
   await_terms(owner, id, long_name(0), 499)
   await_terms(owner, id, long_name(1), 500)
-  for _ in 0..200 {
-    _ = call(author, "PUT", "/groups/{long_name(1)}/calendar", json.encode(sparse_calendar()))
+  for i in 0..200 {
+    _ = repeat(
+      author,
+      "PUT",
+      "/groups/{long_name(1)}/calendar",
+      json.encode(sparse_calendar()),
+      "calendar-{i}",
+    )
   }
 
   _ = call(owner, "PUT", "/groups/{long_name(1)}/interests", `{"interests":[]}`)
@@ -106,7 +130,7 @@ fn main() {
     _ = call(owner, "PUT", "/groups/{long_name(i)}/members/reader")
   }
 
-  _ = call(author, "PUT", "/proposals/{id}", wording("b"))
+  _ = repeat(author, "PUT", "/proposals/{id}", wording("b"), "edit")
   _ = call(reader, "POST", "/proposals/{id}/readers", `{"version":2}`)
   _ = call(reader, "GET", "/proposals/{id}")
   _ = call(reader, "GET", "/proposals?limit=200")
