@@ -6,7 +6,7 @@ limits src/main.stet
   may read $BACKUP_SENT
   // `including` lets an operator link a subfolder to another disk, which they name in MORE_DATA.
   may edit ($DATA or data) including $MORE_DATA
-  // A route that charged a limit itself would charge repeats too. Signing in has the library's limits.
+  // A route that charged a limit itself would charge repeats too. Accounts use the library's limits.
   only src/allowance, src/accounts may use rate.enforce, rate.spend, rate.try_charge
   // Each rule in src/rules.stet that is proved holds for every change.
   nobody may use saved_state.Tx.skip_proof

@@ -60,13 +60,28 @@ fn is_same(repeat: Reply, first: Reply) -> Bool {
   repeat.status() == first.status() and repeat.body == first.body
 }
 
+fn expect_last_write(sender: Sender) {
+  first = sender.send("last", 1)
+  expect first.status() == sender.write.status and is_same(sender.send("last", 1), first)
+  expect refusal(sender.send("next", 2)) == "429 too_many"
+  expect is_same(sender.send("last", 1), first)
+}
+
 test "the day's last write gets its first reply again, and the next is refused" {
   with_sender(each(Write.all), sender => {
     sender.use_all_but(1)
-    first = sender.send("last", 1)
-    expect first.status() == sender.write.status and is_same(sender.send("last", 1), first)
-    expect refusal(sender.send("next", 2)) == "429 too_many"
-    expect is_same(sender.send("last", 1), first)
+    expect_last_write(sender)
+  })
+}
+
+test "the 200th post gets its 201 again, after 199 that were saved" {
+  with_sender(:post, sender => {
+    expect sender.ann.post("{sender.proposal}/withdrawal", "").status() == 200
+    for _ in 1..199 {
+      expect sender.ann.post("{propose(sender.ann, ["labs"])}/withdrawal", "").status() == 200
+    }
+
+    expect_last_write(sender)
   })
 }
 
