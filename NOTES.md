@@ -101,15 +101,16 @@ There are none.
 - The forum notes the time every minute. After a restart, however quick, nothing since the last note
   is counted. Nor is a gap of over five minutes while the server runs, as from a stall or a change
   of the machine's date. A shorter one counts as usual.
-- A full disk refuses those notes, and no other write stands in for one, so at most its first five
-  minutes count.
+- A full disk refuses those notes, and no other write stands in for one, so at most the first five
+  minutes of each spell count.
 - Time counts while the server runs but can't be reached, as when its network is down.
 - Every clock stops within a minute of the server's memory being 70% full, or of its disk having
   under 1 MiB free, since objections would soon be refused. The log says so each minute, until
-  there's room again.
+  there's room again. A quota that doesn't show in the disk's free space stops them only once it
+  refuses the notes, which may be some time after it refuses the longest objections.
 - Fetching a proposal doesn't confirm reading it. While its hours still run, confirming lowers it in
   the inbox only in a tie.
-- A different request under a used `Idempotency-Key` isn't a repeat. It counts towards a daily limit,
-  and gets 409 `key_reused`, or 429 at that limit.
+- A different request under a used `Idempotency-Key` isn't a repeat. It counts towards a daily
+  limit, and gets 409 `key_reused`, or 429 at that limit.
 - Accounts and groups can't be renamed or removed, since the record names them. To retire a group,
   a steward empties its interests.

@@ -79,10 +79,10 @@ or drop an interest. A member who tries gets 403 `needs_steward`, and nothing ch
 
 In the inbox, each item's `silence` is `about_to_count`, `counted` or `paused`. It's `counted` just
 when it isn't paused, you've read it, every group's hours and any last hour that has begun are over,
-and some group lacks readers. They come in that order, and then by `earliest_adoption`, which is null
-while a proposal is paused or if it's over two years off. It supposes that each group that's short
-of readers gets them now, and so allows for that group's last hour. A group's `hours_end_at` includes
-a last hour only once it has begun.
+and some group lacks readers. They come in that order, and then by `earliest_adoption`, which is
+null while a proposal is paused or if it's over two years off. It supposes that each group that's
+short of readers gets them now, and so allows for that group's last hour. A group's `hours_end_at`
+includes a last hour only once it has begun.
 
 Each holdup has a `kind`. A decided proposal has none.
 
@@ -106,18 +106,18 @@ it's on all of their lists anyway, and `kinds` has just such holdups.
 A list with more pages has a `next`, to pass as `?from=`. An error is `{"error", "message"}`. A write
 that repeats an `Idempotency-Key` header gets the first reply, even at a daily limit.
 
-The limits are 50 groups, 500 open proposals (25 for each author), 20 parts and 100 versions for each
-proposal, 100 objections to one by each member, and 64 KiB for a request. In any 24 hours, a member
-may send 200 posts and edits, 200 requests to set a calendar, interests or terms, 200 replies, and
-1,000 objections of over 500 bytes. Those four counts include refused tries but no repeat of a saved
-write, and begin again at a restart.
+The limits are 50 groups, 500 open proposals (25 for each author), 20 parts and 100 versions for
+each proposal, 100 objections to one by each member, and 64 KiB for a request. In any 24 hours, a
+member may send 200 posts and edits, 200 requests to set a calendar, interests or terms, 200
+replies, and 1,000 objections of over 500 bytes. Those four counts include refused tries but no
+repeat of a saved write, and begin again at a restart.
 
 ## What's proved, and what's only tested
 
 "On every route" means a rule in src/rules.stet that's proved of each route and background job,
 including any that's added later. The proofs take the store's word for what it saves, and the server
-library's for who the caller is. That only members can use the forum, and that only the owner
-appoints stewards, are only tested.
+library's for who the caller is. That only members can use the forum, that only the owner appoints
+stewards, and the daily limits, with what a repeat gets at one, are only tested.
 
 | Rule | Proved on every route | Where the proof stops |
 |-|-|-|
@@ -126,7 +126,7 @@ appoints stewards, are only tested.
 | Real readers | A new reader for a group is the caller, has a seat in that group, has a saved reading of the current version, and isn't the author | That only stewards give seats and set terms, and that only they or its members change a group, is checked on every change |
 | Changes to a group | Unless it's a steward's, a change has to pass the check for what could cost the group its chance | That the check catches a new zone, added hours, a lost holiday or a dropped interest is tested, as is that it lets a harmless change through. Within it, only the comparing of two sets of minutes or days is proved |
 | A group's record | Each change to a group's calendar, interests or terms adds an entry with the caller's id, the time, and the value before and after. Every new entry is true, and none is changed or removed | That a request adds just one, even if it changes nothing, and how they're listed, are tested |
-| Only a real chance counts | A clock starts from nothing, gains no more than the time that has passed, and gains nothing while it's paused or its group has no members besides the author. It stands still while the forum is marked as down or hasn't been marked as up in the last five minutes, and never makes up a gap of over five minutes. Unless the machine's date has been set back, it shows no more than has passed since the version that it started on was saved | Which hours are working hours, across time zones, clock changes, holidays and changes of calendar, is tested against a count of each minute. That a restart or a lack of memory or disk space marks the forum as down, that nothing marks it as up on a full disk (a simulated one, which takes the shortest writes), and that an outage of under five minutes isn't counted once it's back up, are tested |
+| Only a real chance counts | A clock starts from nothing, gains no more than the time that has passed, and gains nothing while it's paused or its group has no members besides the author. It stands still while the forum is marked as down or hasn't been marked as up in the last five minutes, and never makes up a gap of over five minutes. Unless the machine's date has been set back, it shows no more than has passed since the version that it started on was saved | Which hours are working hours, across time zones, clock changes, holidays and changes of calendar, is tested against a count of each minute. That a restart or a lack of memory or disk space marks the forum as down, that nothing marks it as up on a full disk, and that an outage of under five minutes isn't counted once it's back up, are tested |
 | Objections | A proposal is paused by exactly its saved objections that stand, and isn't adopted until each is cleared. One is cleared only by its author, or by a ruling in the name of a steward who is neither party | That a valid objection is accepted is tested |
 | Replies and referrals | Each is saved with the caller's id and the time, while the objection stands and the proposal is open, and is never changed or removed. A referral is a party's, and a reply is a party's or a steward's. A change that saves one changes no objection's outcome, no proposal, no reading and no group's time | That a valid one is accepted, that the saved text is the one that was sent, and the order of refusals, are tested |
 | Skips | Only the member saves or takes back their own skip, and only of an open proposal. A change that does either changes nothing else in the forum's record, so no reading, clock or objection | That a valid one is accepted, that it outlasts a restart and ends with a new version, that the inbox looks the same after it, and the order of refusals, are tested |
@@ -150,7 +150,8 @@ adoption checks its own objections and groups.
 The tests break each rule on purpose, and compare generated histories with two plain models: one of
 a single proposal over days, and one of the whole forum through its routes, with every inbox, holdup
 and to-do list. They also try each route as each kind of caller, race requests, inject crashes and
-disk faults, and run the built server at its limits.
+disk faults, and run the built server at its limits. Their full disk is a simulated one, which takes
+a short objection or a seating as a real one does.
 
 Size is only tested. slow/crowd.stet gives 500 proposals 100 readers in each of 50 groups, changes
 the groups, and reads an inbox and a to-do list. It takes two to seven minutes, so the gate leaves
