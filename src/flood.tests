@@ -1,7 +1,7 @@
 // One member saves the longest texts as fast as they can, in each way that there is.
 import json
 import server/scenarios { TestClient, wait }
-import ./scenes { object_to, propose, seated, with_forum, wording_json }
+import ./scenes { object_to, propose, with_forum, wording_json }
 
 with scenarios
 
@@ -47,7 +47,7 @@ test "a member adds only so much in a day, and holds up nobody else" {
   with_forum(forum => {
     expect 10_000_000 < flood(forum.ann, each(Flood.all)) <= max_daily_bytes
     path = propose(forum.bo, ["labs"])
-    for member in [forum.cruz, forum.ann] { _ = object_to(member, path) }  // It's a short one.
+    for member in [forum.luz, forum.ann] { _ = object_to(member, path) }  // It's a short one.
 
     wait(25h)
     own = propose(forum.ann, ["labs"])

@@ -2,7 +2,7 @@
 import json
 import unix { FileInfo }
 import server/scenarios { Reply, TestClient, kill, main_host, start, wait }
-import ./scenes { Forum, confirm, pass, propose, with_nairobi }
+import ./scenes { Forum, confirm, pass, propose, with_forum }
 
 with scenarios
 
@@ -31,7 +31,7 @@ fn Forum.send(self, write: SmallWrite, path: Str) -> Reply {
 
 test "the hours of a full disk aren't counted, though small writes get through" {
   write = each(SmallWrite.all)
-  with_nairobi(forum => {
+  with_forum(forum => {
     path = propose(forum.ann, ["labs"])
     _ = confirm(forum.bo, path)
     (other, reason) = (propose(forum.bo, ["labs"]), "x".repeat(1_680))
@@ -58,7 +58,7 @@ type Events = List<Event> where 1 <= it.size <= 5
 
 // The events come one a minute, over and over.
 fn fill_disk(free: FreeBytes, events: Events) {
-  with_nairobi(forum => {
+  with_forum(forum => {
     (path, other) = (propose(forum.ann, ["labs"]), propose(forum.bo, ["labs"]))
     longest = "🩺".repeat(4_000)
     leave_free(free)
@@ -111,7 +111,7 @@ test "the clocks stop on a disk that doesn't say that it's full" {
 }
 
 test "a repeat gets its first reply on a full disk" {
-  with_nairobi(forum => {
+  with_forum(forum => {
     (path, reason) = (propose(forum.ann, ["labs"]), "x".repeat(1_680))
     bo = forum.bo.with_header("idempotency-key", "once")
     first = object_with(bo, path, reason)

@@ -2,9 +2,7 @@
 import json
 import tasks
 import server/scenarios { Reply, TestClient, kill, move_clock, start, wait }
-import ./scenes {
-  confirm, group_json, nairobi_calendar, pass, propose, seated, sign_up, with_nairobi, wording_json,
-}
+import ./scenes { confirm, group_json, nairobi_calendar, pass, propose, with_forum, wording_json }
 
 with scenarios
 
@@ -38,7 +36,7 @@ fn round_the_clock() -> Text {
 }
 
 test "an author can't have her own group's night counted" {
-  with_nairobi(forum => {
+  with_forum(forum => {
     _ = forum.olga.put("/groups/nairobi/terms", `{"working_hours":16,"min_readers":1}`)
     pass(8h + 6m)
     reply = set_calendar(forum.ann, round_the_clock())
@@ -52,7 +50,7 @@ test "an author can't have her own group's night counted" {
 }
 
 test "an author can't keep her proposal out of her own group's inboxes" {
-  with_nairobi(forum => {
+  with_forum(forum => {
     _ = forum.olga.post("/groups", group_json("london", "labs"))
     reply = set_interests(forum.ann, [])
     _ = propose(forum.ann, ["labs"])
@@ -76,7 +74,7 @@ test "a member's calendar is refused whole if any of it needs a steward" {
     ),
   ]
 
-  with_nairobi(forum => {
+  with_forum(forum => {
     was = forum.bo.get("/groups/nairobi").body
     for (calendar, what) in refused {
       expect needs_steward(set_calendar(forum.ann, calendar), what)
@@ -101,7 +99,7 @@ test "a member may rearrange a calendar, drop what's past, and take time off" {
   )
   no_friday = longer_march.replace(`,"fri"`, "")
 
-  with_nairobi(forum => {
+  with_forum(forum => {
     for calendar in [two_shifts, nairobi_calendar, no_february, longer_march, no_friday] {
       expect set_calendar(forum.ann, calendar).json_at("calendar") == calendar
     }
@@ -111,7 +109,7 @@ test "a member may rearrange a calendar, drop what's past, and take time off" {
 }
 
 test "a holiday is past once the group's own day is over" {
-  with_nairobi(forum => {
+  with_forum(forum => {
     monday_off = nairobi_calendar.replace("02-16", "03-01")
     expect set_calendar(forum.ann, monday_off).status() == 200
     wait(14h + 59m)
@@ -122,17 +120,16 @@ test "a holiday is past once the group's own day is over" {
 }
 
 test "other refusals come before the one that asks for a steward" {
-  with_nairobi(forum => {
-    _ = forum.olga.post("/groups", group_json("london", "labs"))
-    expect set_interests(sign_up("dee"), []).text_at("error") == "not_a_member"
-    expect set_interests(seated(forum.olga, "eve", "london"), []).text_at("error") == "not_in_group"
+  with_forum(forum => {
+    expect set_interests(forum.dee, []).text_at("error") == "not_a_member"
+    expect set_interests(forum.luz, []).text_at("error") == "not_in_group"
     expect set_interests(forum.ann, ["Billing"]).status() == 400
     expect forum.ann.put("/groups/nowhere/interests", `{"interests":[]}`).status() == 404
   })
 }
 
 test "of two members who each add an interest at once, neither drops the other's" {
-  with_nairobi(forum => {
+  with_forum(forum => {
     (first, second) = simulate(
       only: [],
       () => tasks.all(
@@ -148,7 +145,7 @@ test "of two members who each add an interest at once, neither drops the other's
 }
 
 test "a group's changes are listed oldest first, for any member, after a restart" {
-  with_nairobi(forum => {
+  with_forum(forum => {
     expect set_interests(forum.ann, ["labs", "billing"]).status() == 200
     expect needs_steward(set_interests(forum.ann, ["billing", "pharmacy"]), "interest")
     pass(10m)
@@ -166,16 +163,15 @@ test "a group's changes are listed oldest first, for any member, after a restart
     expect listed.text_at("changes.0.at").starts_with("2027-03-01T06:00")
     expect listed.text_at("changes.1.at").starts_with("2027-03-01T06:10")
 
-    _ = forum.olga.post("/groups", group_json("london", "labs"))
-    expect changes(seated(forum.olga, "eve", "london")) == changes(forum.bo)
-    expect forum.bo.get("/groups/london/changes").json_at("changes") == "[]"
-    expect sign_up("dee").get("/groups/nairobi/changes").status() == 403
+    expect changes(forum.luz) == changes(forum.bo)
+    expect forum.bo.get("/groups/lima/changes").json_at("changes") == "[]"
+    expect forum.dee.get("/groups/nairobi/changes").status() == 403
     expect forum.bo.get("/groups/nowhere/changes").status() == 404
   })
 }
 
 test "a request that changes nothing is recorded, but a repeat of its key isn't" {
-  with_nairobi(forum => {
+  with_forum(forum => {
     for _ in 0..2 {
       expect set_interests(forum.ann.with_header("idempotency-key", "once"), ["labs"]).status()
         == 200
@@ -186,7 +182,7 @@ test "a request that changes nothing is recorded, but a repeat of its key isn't"
 }
 
 test "changes come in pages, in the order they were made even if the date is set back" {
-  with_nairobi(forum => {
+  with_forum(forum => {
     for i in 1..=51 {
       _ = set_interests(forum.olga, ["part-{i}"])
       move_clock(-1m)
@@ -201,7 +197,7 @@ test "changes come in pages, in the order they were made even if the date is set
 }
 
 test "a member sends 200 changes in a day, refused or not, apart from their posts" {
-  with_nairobi(forum => {
+  with_forum(forum => {
     path = propose(forum.ann, ["labs"])
     for _ in 0..100 {
       expect set_calendar(forum.ann, nairobi_calendar).status() == 200
@@ -222,7 +218,7 @@ test "a member sends 200 changes in a day, refused or not, apart from their post
 }
 
 test "a steward has the same limit, which counts terms too" {
-  with_nairobi(forum => {
+  with_forum(forum => {
     terms = `{"working_hours":3,"min_readers":1}`
     for _ in 0..200 {
       expect forum.olga.put("/groups/nairobi/terms", terms).status() == 200

@@ -90,9 +90,9 @@ test "a group records its own interests, and a steward sets its terms" {
     olga = log_in("olga")
     for name in ["nairobi", "lima"] { _ = olga.post("/groups", group_json(name, "billing")) }
 
-    (ann, bo) = (seated(olga, "ann", "nairobi"), seated(olga, "bo", "lima"))
+    (ann, luz) = (seated(olga, "ann", "nairobi"), seated(olga, "luz", "lima"))
     interests = `{"interests":["billing","labs"]}`
-    expect bo.put("/groups/nairobi/interests", interests).text_at("error") == "not_in_group"
+    expect luz.put("/groups/nairobi/interests", interests).text_at("error") == "not_in_group"
     expect ann.put("/groups/nairobi/interests", interests).json_at("interests")
       == `["billing","labs"]`
 
@@ -120,12 +120,12 @@ test "a group records its own working hours" {
     olga = log_in("olga")
     _ = olga.post("/groups", group_json("nairobi", "billing", zone: "Africa/Nairobi"))
     _ = olga.post("/groups", group_json("lima", "billing"))
-    (ann, bo) = (seated(olga, "ann", "nairobi"), seated(olga, "bo", "lima"))
+    (ann, luz) = (seated(olga, "ann", "nairobi"), seated(olga, "luz", "lima"))
     calendar = json.encode(office_hours("Africa/Nairobi")).replace("17:00", "16:00")
-    expect bo.put("/groups/nairobi/calendar", calendar).status() == 403
+    expect luz.put("/groups/nairobi/calendar", calendar).status() == 403
     expect ann.put("/groups/nairobi/calendar", calendar.replace("Nairobi", "X")).status() == 400
     expect ann.put("/groups/nairobi/calendar", calendar).status() == 200
-    expect bo.get("/groups/nairobi").json_at("calendar") == calendar
+    expect luz.get("/groups/nairobi").json_at("calendar") == calendar
   })
 }
 
@@ -167,7 +167,7 @@ test "a new calendar applies from when it's recorded" {
   with_server(() => {
     olga = log_in("olga")
     _ = olga.post("/groups", group_json("lima", "labs", zone: "America/Lima"))
-    _ = seated(olga, "cruz", "lima")
+    _ = seated(olga, "luz", "lima")
     pass(1h)
     _ = olga.put("/groups/lima/calendar", json.encode(office_hours("UTC")))
     expect minutes_worked(olga, "lima") == 0

@@ -12,7 +12,9 @@ import ./calendar { Calendar, Holiday, Shift, Weekday }
 import ./forum_model { Edit, Hours, Kind, Model, Motion, Part, Person, Region, Request, Slot }
 import ./group { Terms }
 import ./samples { at, wording_of }
-import ./scenes { confirm, log_in, refer, reply_to, rule_on, sign_up, skip, unskip, with_server }
+import ./scenes {
+  confirm, log_in, pass, refer, reply_to, rule_on, sign_up, skip, unskip, with_server,
+}
 import ./wording { Wording }
 
 with scenarios

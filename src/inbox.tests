@@ -1,7 +1,7 @@
 import server/scenarios { TestClient }
 import ./scenes {
-  confirm, expect_adoption, go_away, march, shows, object_to, pass, pass_until, propose, seated,
-  with_forum, with_nairobi, wording_json,
+  confirm, expect_adoption, go_away, march, object_to, pass, pass_until, propose, shows, with_forum,
+  wording_json,
 }
 
 with scenarios
@@ -19,7 +19,7 @@ fn paths(member: TestClient) -> List<Text> { listed(member).map(item => item.0) 
 test "the inbox begins with what can be adopted soonest, and ends with what's paused" {
   with_forum(forum => {
     paused = propose(forum.ann, ["labs"])
-    _ = object_to(forum.cruz, paused)
+    _ = object_to(forum.luz, paused)
     waits_for_lima = propose(forum.ann, ["labs", "billing"])
     edited = propose(forum.ann, ["labs"])
     soonest = propose(forum.ann, ["labs"])
@@ -42,19 +42,18 @@ test "the inbox leaves out one's own proposals, other groups' and decided ones" 
     (labs, billing) = (propose(forum.ann, ["labs"]), propose(forum.ann, ["billing"]))
     _ = forum.ann.post("{propose(forum.ann, ["labs"])}/withdrawal", "")
     expect paths(forum.ann).is_empty() and paths(forum.olga).is_empty()
-    expect paths(forum.bo) == [labs] and paths(forum.cruz) == [billing]
+    expect paths(forum.bo) == [labs] and paths(forum.luz) == [billing]
   })
 }
 
 test "once the hours are over, a proposal stays on top only for those who haven't read it" {
   with_forum(forum => {
-    _ = forum.olga.put("/groups/london/terms", `{"working_hours":1,"min_readers":2}`)
-    dee = seated(forum.olga, "dee", "london")
+    _ = forum.olga.put("/groups/nairobi/terms", `{"working_hours":1,"min_readers":2}`)
     stalled = propose(forum.ann, ["labs"])
     _ = confirm(forum.bo, stalled)
     pass(2h)
     fresh = propose(forum.ann, ["labs"])
-    expect listed(dee) == [(stalled, "about_to_count"), (fresh, "about_to_count")]
+    expect listed(forum.cruz) == [(stalled, "about_to_count"), (fresh, "about_to_count")]
     expect listed(forum.bo) == [(fresh, "about_to_count"), (stalled, "counted")]
   })
 }
@@ -62,14 +61,14 @@ test "once the hours are over, a proposal stays on top only for those who haven'
 test "of two that can be adopted at the same time, the unread one comes first" {
   with_forum(forum => {
     (first, second) = (propose(forum.ann, ["billing"]), propose(forum.ann, ["billing"]))
-    expect paths(forum.cruz) == [first, second]
-    _ = confirm(forum.cruz, first)
-    expect paths(forum.cruz) == [second, first]
+    expect paths(forum.luz) == [first, second]
+    _ = confirm(forum.luz, first)
+    expect paths(forum.luz) == [second, first]
   })
 }
 
 test "a proposal stays on top between the end of its hours and its adoption" {
-  with_nairobi(forum => {
+  with_forum(forum => {
     pass_until(march(1, "09:00") + 20s)
     first = propose(forum.ann, ["labs"])
     _ = confirm(forum.bo, first)
@@ -77,13 +76,13 @@ test "a proposal stays on top between the end of its hours and its adoption" {
     second = propose(forum.ann, ["labs"])
     _ = confirm(forum.bo, second)
     pass_until(march(1, "11:00") + 21s)
-    expect forum.olga.put("/groups/nairobi/members/bo", "").status() == 204
+    forum.seat("nairobi", "bo")
     expect listed(forum.bo) == [(first, "about_to_count"), (second, "about_to_count")]
   })
 }
 
 test "a proposal that lacks a reader is at least a working hour from adoption" {
-  with_nairobi(forum => {
+  with_forum(forum => {
     unread = propose(forum.ann, ["labs"])
     pass_until(march(1, "09:30"))
     read = propose(forum.ann, ["labs"])
@@ -106,7 +105,7 @@ test "a proposal that lacks a reader is at least a working hour from adoption" {
 }
 
 test "the last hour that's to come is shown to those who have read it too" {
-  with_nairobi(readers: 2, forum => {
+  with_forum(readers: 2, forum => {
     path = propose(forum.ann, ["labs"])
     _ = confirm(forum.bo, path)
     pass_until(march(1, "11:30") + 500ms)
@@ -124,7 +123,7 @@ test "the last hour that's to come is shown to those who have read it too" {
 }
 
 test "a last hour that would be over two years off leaves no time to show" {
-  with_nairobi(forum => {
+  with_forum(forum => {
     path = propose(forum.ann, ["labs"])
     pass(3h)
     go_away(forum.bo, "9999-12-31")

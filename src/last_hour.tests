@@ -1,7 +1,7 @@
 // The hour that a group is owed once it has its readers. Times are Nairobi's.
 import server/scenarios { TestClient, kill, start, wait }
 import ./scenes {
-  Forum, confirm, expect_adoption, march, object_to, pass, pass_until, propose, shows, with_nairobi,
+  Forum, confirm, expect_adoption, march, object_to, pass, pass_until, propose, shows, with_forum,
   wording_json,
 }
 
@@ -19,7 +19,7 @@ fn confirm_at(moment: Moment, reader: TestClient, path: Str, version: Int = 1) {
 }
 
 test "the last reader begins the last hour, and nobody adds to it" {
-  with_nairobi(forum => {
+  with_forum(forum => {
     path = propose(forum.ann, ["labs"])
     pass_until(march(2, "10:00") + 500ms)
     expect shows(forum.bo.get(path), "groups.nairobi.hours_end_at", march(2, "10:00"))
@@ -34,7 +34,7 @@ test "the last reader begins the last hour, and nobody adds to it" {
 }
 
 test "the last reader has time to object, which pauses the last hour" {
-  with_nairobi(forum => {
+  with_forum(forum => {
     path = propose(forum.ann, ["labs"])
     confirm_at(march(2, "10:00"), forum.bo, path)
     pass_until(march(2, "10:10"))
@@ -46,7 +46,7 @@ test "the last reader has time to object, which pauses the last hour" {
 }
 
 test "a last hour runs alongside the ordinary hours, and only while the group is at work" {
-  with_nairobi(forum => {
+  with_forum(forum => {
     paths = List.filled_by(3, _ => propose(forum.ann, ["labs"]))
     confirm_at(march(1, "09:30"), forum.bo, paths[0])
     confirm_at(march(1, "10:30"), forum.bo, paths[1])
@@ -61,7 +61,7 @@ test "a last hour runs alongside the ordinary hours, and only while the group is
 }
 
 test "a last hour outlasts a crash, and the outage isn't counted" {
-  with_nairobi(forum => {
+  with_forum(forum => {
     path = propose(forum.ann, ["labs"])
     confirm_at(march(1, "12:00"), forum.bo, path)
     pass(20m + 1s)
@@ -73,7 +73,7 @@ test "a last hour outlasts a crash, and the outage isn't counted" {
 }
 
 test "a last hour is urgent in the inbox, and begins again after an edit" {
-  with_nairobi(readers: 2, forum => {
+  with_forum(readers: 2, forum => {
     path = propose(forum.ann, ["labs"])
     confirm_at(march(2, "10:00"), forum.bo, path)
     expect forum.bo.get("/inbox").text_at("items.0.silence") == "counted"
@@ -94,7 +94,7 @@ test "a last hour is urgent in the inbox, and begins again after an edit" {
 const two_readers = `{"working_hours":2,"min_readers":2}`
 
 test "a group that a higher minimum leaves short gets a new last hour" {
-  with_nairobi(forum => {
+  with_forum(forum => {
     path = propose(forum.ann, ["labs"])
     confirm_at(march(1, "10:30"), forum.bo, path)
     pass_until(march(1, "11:15"))
@@ -106,7 +106,7 @@ test "a group that a higher minimum leaves short gets a new last hour" {
 }
 
 test "a higher minimum that the group already meets leaves its last hour alone" {
-  with_nairobi(forum => {
+  with_forum(forum => {
     path = propose(forum.ann, ["labs"])
     confirm_at(march(1, "10:30"), forum.bo, path)
     confirm_at(march(1, "11:00"), forum.cruz, path)

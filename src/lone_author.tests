@@ -1,16 +1,8 @@
 // A group whose only member is the proposal's author. Times are Nairobi's.
 import server/scenarios { kill, start }
-import ./scenes { Forum, confirm, expect_adoption, march, pass_until, propose, shows, with_nairobi }
+import ./scenes { Forum, confirm, expect_adoption, march, pass_until, propose, shows, with_forum }
 
 with scenarios
-
-fn Forum.seat(self, name: Str) {
-  expect @olga.put("/groups/nairobi/members/{name}", "").status() == 204
-}
-
-fn Forum.unseat(self, name: Str) {
-  expect @olga.delete("/groups/nairobi/members/{name}").status() == 204
-}
 
 // Requests take a moment, so this may be a minute short.
 fn Forum.has_counted(self, path: Str, minutes: Int) -> Bool {
@@ -20,8 +12,8 @@ fn Forum.has_counted(self, path: Str, minutes: Int) -> Bool {
 fn Forum.holdups(self, path: Str) -> Text { @olga.get("{path}/holdups").json_at("holdups") }
 
 test "a group's hours begin once it has a member besides the author" {
-  with_nairobi(forum => {
-    for name in ["bo", "cruz"] { forum.unseat(name) }
+  with_forum(forum => {
+    for name in ["bo", "cruz"] { forum.unseat("nairobi", name) }
 
     path = propose(forum.ann, ["labs"])
     pass_until(march(3, "09:00"))
@@ -29,7 +21,7 @@ test "a group's hours begin once it has a member besides the author" {
     expect forum.holdups(path) == `[{"kind":"members","group":"nairobi","needed":1,"unread":[]}]`
     expect forum.ann.get("/groups/nairobi").int_at("working_minutes_so_far") is 959 | 960
 
-    for name in ["bo", "cruz"] { forum.seat(name) }
+    for name in ["bo", "cruz"] { forum.seat("nairobi", name) }
 
     expect confirm(forum.bo, path).status() == 204
     pass_until(march(3, "10:30") + 1s)
@@ -39,18 +31,18 @@ test "a group's hours begin once it has a member besides the author" {
 }
 
 test "an author who is left alone stops the clocks of just their own proposals" {
-  with_nairobi(forum => {
-    forum.unseat("cruz")
+  with_forum(forum => {
+    forum.unseat("nairobi", "cruz")
     (own, other) = (propose(forum.ann, ["labs"]), propose(forum.bo, ["labs"]))
     expect confirm(forum.bo, own).status() == 204 and confirm(forum.ann, other).status() == 204
     pass_until(march(1, "09:30"))
-    forum.unseat("bo")
+    forum.unseat("nairobi", "bo")
     expect_adoption(forum, other, march(1, "11:00"))
 
     kill()
     start([])
     pass_until(march(1, "13:00"))
-    forum.seat("ann")  // This only counts the time up to now.
+    forum.seat("nairobi", "ann")  // This only counts the time up to now.
     expect forum.status_of(own) == "open" and forum.has_counted(own, 30)
     expect shows(forum.olga.get(own), "earliest_adoption", march(1, "14:30"))
     expect forum.holdups(own) == `[{"kind":"members","group":"nairobi","needed":0,"unread":[]}]`
@@ -58,23 +50,23 @@ test "an author who is left alone stops the clocks of just their own proposals" 
     expect own.ends_with(list.text_at("items.0.proposal.id"))
     expect list.json_at("items.0.kinds") == `["members"]`
 
-    forum.seat("cruz")
+    forum.seat("nairobi", "cruz")
     expect forum.holdups(own) == "[]"
     expect_adoption(forum, own, march(1, "14:30"))
   })
 }
 
 test "a last hour stands still while the author is alone" {
-  with_nairobi(forum => {
+  with_forum(forum => {
     path = propose(forum.ann, ["labs"])
     pass_until(march(1, "12:00"))
     expect confirm(forum.bo, path).status() == 204
     pass_until(march(1, "12:20"))
-    for name in ["bo", "cruz"] { forum.unseat(name) }
+    for name in ["bo", "cruz"] { forum.unseat("nairobi", name) }
 
     pass_until(march(1, "15:00"))
     expect forum.holdups(path) == `[{"kind":"members","group":"nairobi","needed":0,"unread":[]}]`
-    forum.seat("bo")
+    forum.seat("nairobi", "bo")
     expect_adoption(forum, path, march(1, "15:40"))
   })
 }

@@ -10,18 +10,18 @@ test "an objection pauses every clock, and they go on from there once it's withd
     pass(1h + 30m)
 
     // Any member may, even from a group that isn't affected.
-    objection = object_to(forum.cruz, path)
+    objection = object_to(forum.luz, path)
     pass(3h)
     paused = forum.ann.get(path)
     expect paused.text_at("status") == "open" and paused.int_at("standing_objections") == 1
-    expect paused.int_at("groups.london.minutes_counted") == 90
+    expect paused.int_at("groups.nairobi.minutes_counted") == 90
 
-    expect forum.cruz.post("{objection}/withdrawal", "").status() == 200
+    expect forum.luz.post("{objection}/withdrawal", "").status() == 200
     pass(29m)
     expect forum.status_of(path) == "open"
     pass(2m)
     expect forum.status_of(path) == "adopted"
-    expect forum.cruz.post("{path}/objections", `{"reason":"Late."}`).text_at("error") == "decided"
+    expect forum.luz.post("{path}/objections", `{"reason":"Late."}`).text_at("error") == "decided"
   })
 }
 
@@ -29,9 +29,9 @@ test "only the objector withdraws an objection, and each one has to be cleared" 
   with_forum(forum => {
     path = propose(forum.ann, ["labs"])
     pass(3h)
-    (first, second) = (object_to(forum.bo, path), object_to(forum.cruz, path))
+    (first, second) = (object_to(forum.bo, path), object_to(forum.luz, path))
     _ = confirm(forum.bo, path)
-    for other in [forum.ann, forum.cruz, forum.olga] {
+    for other in [forum.ann, forum.luz, forum.olga] {
       expect other.post("{first}/withdrawal", "").text_at("error") == "not_author"
     }
 
@@ -39,11 +39,11 @@ test "only the objector withdraws an objection, and each one has to be cleared" 
     expect forum.bo.post("{first}/withdrawal", "").text_at("error") == "not_standing"
 
     // An objection outlasts its author's seat.
-    expect forum.olga.delete("/groups/lima/members/cruz").status() == 204
+    forum.unseat("lima", "luz")
     pass(70m)
     expect forum.status_of(path) == "open"
 
-    // Bo confirmed during the pause, so all of London's last hour is still to come.
+    // Bo confirmed during the pause, so all of Nairobi's last hour is still to come.
     expect rule_on(forum.olga, second, "overruled").status() == 200
     pass(59m)
     expect forum.status_of(path) == "open"
@@ -56,13 +56,13 @@ test "a ruling is recorded with its reason, and can't be replaced" {
   with_forum(forum => {
     path = propose(forum.ann, ["labs"])
     objection = object_to(forum.bo, path)
-    expect rule_on(forum.cruz, objection, "overruled").status() == 403
+    expect rule_on(forum.luz, objection, "overruled").status() == 403
     expect forum.olga.post("{objection}/ruling", `{"decision":"overruled","reason":" "}`).status()
       == 400
     expect rule_on(forum.olga, objection, "overruled").status() == 200
     expect rule_on(forum.olga, objection, "upheld").text_at("error") == "not_standing"
 
-    record = forum.cruz.get("{path}/objections")
+    record = forum.luz.get("{path}/objections")
     expect record.text_at("objections.0.by") == "bo"
     expect record.text_at("objections.0.ruling.by") == "olga"
     expect record.text_at("objections.0.ruling.decision") == "overruled"
@@ -83,9 +83,9 @@ test "upholding an objection rejects the proposal" {
   with_forum(forum => {
     path = propose(forum.ann, ["labs"])
     _ = confirm(forum.bo, path)
-    (first, second) = (object_to(forum.bo, path), object_to(forum.cruz, path))
+    (first, second) = (object_to(forum.bo, path), object_to(forum.luz, path))
     expect rule_on(forum.olga, first, "upheld").status() == 200
-    expect forum.cruz.post("{second}/withdrawal", "").text_at("error") == "decided"
+    expect forum.luz.post("{second}/withdrawal", "").text_at("error") == "decided"
     pass(3h)
     expect forum.status_of(path) == "rejected"
   })
@@ -97,8 +97,8 @@ test "a member who has used up their objections doesn't stop another from object
     for _ in 0..100 { _ = object_to(forum.bo, path) }
 
     expect forum.bo.post("{path}/objections", `{"reason":"No."}`).status() == 409
-    _ = object_to(forum.cruz, path)
+    _ = object_to(forum.luz, path)
     next = forum.ann.get("{path}/objections").text_at("next")
-    expect forum.ann.get("{path}/objections?from={next}").text_at("objections.0.by") == "cruz"
+    expect forum.ann.get("{path}/objections?from={next}").text_at("objections.0.by") == "luz"
   })
 }

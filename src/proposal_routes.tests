@@ -1,9 +1,11 @@
 import json
 import time
 import server/scenarios { kill, start, wait }
-import ./calendar { Holiday }
+import ./calendar { Calendar, Holiday }
 import ./samples { at, office_hours }
-import ./scenes { confirm, group_json, object_to, pass, propose, seated, with_forum, wording_json }
+import ./scenes {
+  confirm, group_json, nairobi_calendar, object_to, pass, propose, seated, with_forum, wording_json,
+}
 
 with scenarios
 
@@ -19,8 +21,8 @@ test "a proposal is reviewed by the groups that follow its parts, in their own h
     shown = forum.bo.get(both)
     expect shown.text_at("author") == "ann" and shown.text_at("status") == "open"
     expect shown.json_at("wording") == wording_json(["labs", "billing"])
-    expect shown.int_at("groups.london.minutes_counted") == 30
-    expect shown.int_at("groups.lima.minutes_counted") == 0  // It's 04:30 there.
+    expect shown.int_at("groups.nairobi.minutes_counted") == 30
+    expect shown.int_at("groups.lima.minutes_counted") == 0  // It's 01:30 there.
   })
 }
 
@@ -47,7 +49,7 @@ test "proposals are listed in pages, newest first" {
 test "an author has at most 25 open proposals, and the forum 500" {
   with_forum(forum => {
     for i in 0..20 {
-      author = seated(forum.olga, "author{i}", "london")
+      author = seated(forum.olga, "author{i}", "nairobi")
       for _ in 0..25 { _ = propose(author, ["labs"]) }
 
       expect author.post("/proposals", wording_json(["labs"])).contains("25 open proposals")
@@ -72,21 +74,21 @@ test "nothing is adopted while one region is asleep, and then it shows who had s
     path = propose(forum.ann, ["labs", "billing"])
     expect confirm(forum.bo, path).status() == 204
     pass(1m)
-    expect confirm(forum.cruz, path).status() == 204
+    expect confirm(forum.luz, path).status() == 204
 
-    pass(6h + 58m)  // London's hours ended long ago, and Lima's end in a minute.
+    pass(9h + 58m)  // Nairobi's hours ended long ago, and Lima's end in a minute.
     expect forum.status_of(path) == "open"
     pass(2m)
     adopted = forum.ann.get(path)
     expect adopted.text_at("status") == "adopted"
     expect adopted.text_at("decided_at").starts_with("2027-03-01T16:0")
-    expect adopted.json_at("groups.london.readers") == `["bo"]`
-    expect adopted.json_at("groups.lima.readers") == `["cruz"]`
-    expect adopted.int_at("seen_by.size") == 2 and adopted.text_at("seen_by.1.name") == "cruz"
+    expect adopted.json_at("groups.nairobi.readers") == `["bo"]`
+    expect adopted.json_at("groups.lima.readers") == `["luz"]`
+    expect adopted.int_at("seen_by.size") == 2 and adopted.text_at("seen_by.1.name") == "luz"
 
     // The record is final.
     expect confirm(forum.olga, path).text_at("error") == "decided"
-    expect forum.olga.delete("/groups/lima/members/cruz").status() == 204
+    forum.unseat("lima", "luz")
     pass(1h)
     expect forum.ann.get(path).body == adopted.body
   })
@@ -94,20 +96,19 @@ test "nothing is adopted while one region is asleep, and then it shows who had s
 
 test "silence isn't consent until enough different members of the group have read it" {
   with_forum(forum => {
-    _ = forum.olga.put("/groups/london/terms", `{"working_hours":1,"min_readers":2}`)
+    _ = forum.olga.put("/groups/nairobi/terms", `{"working_hours":1,"min_readers":2}`)
     path = propose(forum.ann, ["labs"])
     expect confirm(forum.ann, path).text_at("error") == "own_proposal"
-    for reader in [forum.bo, forum.bo, forum.cruz, forum.olga] {
+    for reader in [forum.bo, forum.bo, forum.luz, forum.olga] {
       expect confirm(reader, path).status() == 204
     }
 
-    dee = seated(forum.olga, "dee", "london")
-    _ = dee.get(path)
-    expect confirm(dee, path, version: 2).text_at("error") == "wrong_version"
+    _ = forum.cruz.get(path)
+    expect confirm(forum.cruz, path, version: 2).text_at("error") == "wrong_version"
     pass(3h)
     expect forum.status_of(path) == "open"
 
-    expect confirm(dee, path).status() == 204
+    expect confirm(forum.cruz, path).status() == 204
     pass(59m)
     expect forum.status_of(path) == "open"
     pass(2m)
@@ -142,7 +143,7 @@ test "nothing is adopted while the server keeps crashing and coming back for a m
     }
 
     expect forum.status_of(path) == "open"
-    expect forum.bo.get(path).int_at("groups.london.minutes_counted") == 0
+    expect forum.bo.get(path).int_at("groups.nairobi.minutes_counted") == 0
   })
 }
 
@@ -151,8 +152,8 @@ test "a group that takes an interest in an open proposal gets its full hours" {
     path = propose(forum.ann, ["labs"])
     _ = confirm(forum.bo, path)
     pass(1h + 30m)
-    _ = forum.olga.post("/groups", group_json("accra", "labs"))
-    _ = confirm(seated(forum.olga, "esi", "accra"), path)
+    _ = forum.olga.post("/groups", group_json("kampala", "labs", zone: "Africa/Kampala"))
+    _ = confirm(seated(forum.olga, "esi", "kampala"), path)
     pass(1h + 59m)
     expect forum.status_of(path) == "open"
     pass(2m)
@@ -164,9 +165,9 @@ test "a new group's hours begin once someone is in it" {
   with_forum(forum => {
     path = propose(forum.ann, ["labs"])
     _ = confirm(forum.bo, path)
-    _ = forum.olga.post("/groups", group_json("accra", "labs"))
+    _ = forum.olga.post("/groups", group_json("kampala", "labs", zone: "Africa/Kampala"))
     pass(3h)
-    _ = confirm(seated(forum.olga, "esi", "accra"), path)
+    _ = confirm(seated(forum.olga, "esi", "kampala"), path)
     pass(1h + 59m)
     expect forum.status_of(path) == "open"
     pass(2m)
@@ -179,12 +180,12 @@ test "a group that takes up another of a proposal's parts starts again" {
     path = propose(forum.ann, ["labs", "billing"])
     _ = confirm(forum.bo, path)
     pass(31m)
-    _ = forum.bo.put("/groups/london/interests", `{"interests":["labs","pharmacy"]}`)
-    expect forum.bo.get(path).int_at("groups.london.minutes_counted") == 31
+    _ = forum.bo.put("/groups/nairobi/interests", `{"interests":["labs","pharmacy"]}`)
+    expect forum.bo.get(path).int_at("groups.nairobi.minutes_counted") == 31
 
-    _ = forum.bo.put("/groups/london/interests", `{"interests":["labs","pharmacy","billing"]}`)
-    expect forum.bo.get(path).int_at("groups.london.minutes_counted") == 0
-    expect forum.bo.get(path).json_at("groups.london.readers") == "[]"
+    _ = forum.bo.put("/groups/nairobi/interests", `{"interests":["labs","pharmacy","billing"]}`)
+    expect forum.bo.get(path).int_at("groups.nairobi.minutes_counted") == 0
+    expect forum.bo.get(path).json_at("groups.nairobi.readers") == "[]"
   })
 }
 
@@ -202,10 +203,10 @@ test "a holiday that's recorded during a review stops the group's clock" {
     path = propose(forum.ann, ["labs"])
     _ = confirm(forum.bo, path)
     pass(1h)
-    var calendar = office_hours("UTC")
+    var calendar = json.decode<Calendar>(nairobi_calendar)
     today = time.date(at("2027-03-01T10:00"))
-    calendar.holidays = [Holiday { first: today, last: today }]
-    expect forum.bo.put("/groups/london/calendar", json.encode(calendar)).status() == 200
+    calendar.holidays.push(Holiday { first: today, last: today })
+    expect forum.bo.put("/groups/nairobi/calendar", json.encode(calendar)).status() == 200
 
     pass(23h + 58m)
     expect forum.status_of(path) == "open"
@@ -216,23 +217,23 @@ test "a holiday that's recorded during a review stops the group's clock" {
 
 test "an edit restarts the clocks and readers of just the groups that it affects" {
   (was, now, restarted) = each(
-    ("Change labs.", "Drop labs.", ["london"]),
+    ("Change labs.", "Drop labs.", ["nairobi"]),
     ("Change billing.", "Drop billing.", ["lima"]),
     (`,"billing":"Change billing."`, "", ["lima"]),
-    ("in mg", "in g", ["lima", "london"]),
-    ("metric", "imperial", ["lima", "london"]),
-    ("go in", "go  in", ["lima", "london"]),
+    ("in mg", "in g", ["lima", "nairobi"]),
+    ("metric", "imperial", ["lima", "nairobi"]),
+    ("go in", "go  in", ["lima", "nairobi"]),
     ("in mg.", "in mg. ", List<Text>()),
   )
   with_forum(forum => {
-    _ = forum.olga.put("/groups/lima/calendar", json.encode(office_hours("UTC")))
+    _ = forum.olga.put("/groups/lima/calendar", json.encode(office_hours("Africa/Nairobi")))
     path = propose(forum.ann, ["labs", "billing"])
-    for reader in [forum.bo, forum.cruz] { _ = confirm(reader, path) }
+    for reader in [forum.bo, forum.luz] { _ = confirm(reader, path) }
 
     pass(31m)
     expect forum.ann.put(path, wording_json(["labs", "billing"]).replace(was, now)).status() == 200
     edited = forum.ann.get(path)
-    for group in ["lima", "london"] {
+    for group in ["lima", "nairobi"] {
       expect edited.int_at("groups.{group}.minutes_counted")
         == if restarted.has(group) { 0 } else { 31 }
       expect edited.int_at("groups.{group}.readers.size")
@@ -271,7 +272,7 @@ test "an edit that only changes a line's indentation has to be read again" {
     expect forum.ann.put(path, was.replace("  dispense", "dispense")).int_at("version") == 2
     pass(2m)
     expect forum.status_of(path) == "open"
-    expect forum.bo.get(path).json_at("groups.london.readers") == "[]"
+    expect forum.bo.get(path).json_at("groups.nairobi.readers") == "[]"
   })
 }
 
@@ -284,7 +285,7 @@ test "an edit that adds a part brings in its groups, and clears no objection" {
     expect forum.ann.put(path, wording_json(["labs", "billing"])).status() == 200
     edited = forum.ann.get(path)
     expect edited.int_at("groups.lima.since_version") == 2
-    expect edited.int_at("groups.london.minutes_counted") == 31
+    expect edited.int_at("groups.nairobi.minutes_counted") == 31
     expect edited.int_at("standing_objections") == 1
   })
 }
@@ -318,13 +319,13 @@ test "a proposal has at most 100 versions, and the same wording isn't a new one"
 
 test "a proposal says when each group's hours will end, unless it's paused" {
   with_forum(forum => {
-    _ = forum.olga.put("/groups/london/terms", `{"working_hours":41,"min_readers":1}`)
+    _ = forum.olga.put("/groups/nairobi/terms", `{"working_hours":41,"min_readers":1}`)
     path = propose(forum.ann, ["labs", "billing"])
     pass(1h)
     shown = forum.bo.get(path)
     expect shown.text_at("groups.lima.hours_end_at") == "2027-03-01T16:00:00.000Z"
-    expect shown.text_at("groups.london.hours_end_at").starts_with("2027-03-08T10:00")
-    expect shown.text_at("earliest_adoption") == shown.text_at("groups.london.hours_end_at")
+    expect shown.text_at("groups.nairobi.hours_end_at").starts_with("2027-03-08T07:00")
+    expect shown.text_at("earliest_adoption") == shown.text_at("groups.nairobi.hours_end_at")
 
     _ = object_to(forum.bo, path)
     expect forum.bo.get(path).json_at("earliest_adoption") == "null"

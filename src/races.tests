@@ -14,7 +14,7 @@ fn long_objection_json() -> Text { objection_json.replace("Our", "Our".repeat(1_
 
 test "an objection that races with adoption either stops it or is refused" {
   with_forum(forum => {
-    _ = forum.olga.put("/groups/london/terms", `{"working_hours":1,"min_readers":1}`)
+    _ = forum.olga.put("/groups/nairobi/terms", `{"working_hours":1,"min_readers":1}`)
     path = propose(forum.ann, ["labs"])
     _ = confirm(forum.bo, path)
     pass(1h + 1s)
@@ -23,7 +23,7 @@ test "an objection that races with adoption either stops it or is refused" {
 
     // The proposal is ready, and the next tick is on the minute.
     wait(1m - Duration.from_ms(checkpoint().at % 60_000) - 20ms + each(0ms, 20ms, 2s))
-    reply = simulate(only: [], () => forum.cruz.post("{path}/objections", objection_json))
+    reply = simulate(only: [], () => forum.luz.post("{path}/objections", objection_json))
     pass(2m)
     if reply.status() == 201 {
       expect forum.status_of(path) == "open"
@@ -35,12 +35,12 @@ test "an objection that races with adoption either stops it or is refused" {
 
 test "readers who confirm at the same time leave the group one last hour" {
   with_forum(forum => {
-    _ = forum.olga.put("/groups/london/terms", `{"working_hours":1,"min_readers":2}`)
-    readers = [forum.bo, seated(forum.olga, "dee", "london"), seated(forum.olga, "eve", "london")]
+    _ = forum.olga.put("/groups/nairobi/terms", `{"working_hours":1,"min_readers":2}`)
+    readers = [forum.bo, forum.cruz, seated(forum.olga, "eve", "nairobi")]
     path = propose(forum.ann, ["labs"])
     wait(1m)
     _ = simulate(only: [], () => tasks.map_index(3, i => confirm(readers[i], path)))
-    expect forum.bo.get(path).text_at("earliest_adoption").starts_with("2027-03-01T10:01")
+    expect forum.bo.get(path).text_at("earliest_adoption").starts_with("2027-03-01T07:01")
   })
 }
 
@@ -53,7 +53,7 @@ test "a confirmation that races with an edit never counts for the new text" {
       () => tasks.all(() => confirm(forum.bo, path), () => forum.ann.put(path, edited)),
     )
     shown = forum.bo.get(path)
-    expect shown.int_at("version") == 2 and shown.json_at("groups.london.readers") == "[]"
+    expect shown.int_at("version") == 2 and shown.json_at("groups.nairobi.readers") == "[]"
   })
 }
 
@@ -66,7 +66,7 @@ test "when a withdrawal races with a ruling, one is recorded, and another object
       () => tasks.all(
         () => forum.bo.post("{objection}/withdrawal", ""),
         () => rule_on(forum.olga, objection, "overruled"),
-        () => object_to(forum.cruz, path),
+        () => object_to(forum.luz, path),
       ),
     )
     expect (withdrawal.status(), ruling.status()) is (200, 409) | (409, 200)
@@ -81,7 +81,7 @@ test "when both parties refer at once, both are told of the one referral that's 
     path = propose(forum.ann, ["labs"])
     (objection, parties) = (object_to(forum.bo, path), [forum.ann, forum.bo])
     answers = simulate(only: [], () => tasks.map_index(2, i => refer(parties[i], objection)))
-    kept = forum.cruz.get("{path}/objections").json_at("objections.0")
+    kept = forum.luz.get("{path}/objections").json_at("objections.0")
     for answer in answers { expect answer.body == kept }
   })
 }
@@ -98,14 +98,12 @@ test "a reply or a referral that races with a withdrawal is kept or refused, and
         () => forum.bo.post("{objection}/withdrawal", ""),
       ),
     )
-    kept = forum.cruz.get("{path}/objections")
+    kept = forum.luz.get("{path}/objections")
     expect kept.json_at("objections.0") == withdrawal.body
     expect (referral.status(), withdrawal.json_at("referral") == "null") is (200, false)
       | (409, true)
-    expect (reply.status(), forum.cruz.get("{objection}/replies").int_at("replies.size")) is (
-      201,
-      1,
-    ) | (409, 0)
+    expect (reply.status(), forum.luz.get("{objection}/replies").int_at("replies.size")) is (201, 1)
+      | (409, 0)
   })
 }
 
@@ -116,7 +114,7 @@ fn object_once(member: TestClient, path: Str) -> Reply {
 test "whatever fails, an acknowledged objection stands, and a retry doesn't make two" {
   with_forum(forum => {
     path = propose(forum.ann, ["labs"])
-    members = [forum.bo, forum.cruz]
+    members = [forum.bo, forum.luz]
     replies = simulate(() => tasks.map_index(2, i => object_once(members[i], path)))
 
     saved = forum.ann.get("{path}/objections")
@@ -148,11 +146,11 @@ test "hours in which a full disk refused objections aren't counted" {
 
 test "hours in which a lack of memory refused objections aren't counted" {
   with_forum(forum => {
-    _ = forum.olga.put("/groups/london/terms", `{"working_hours":1,"min_readers":1}`)
+    _ = forum.olga.put("/groups/nairobi/terms", `{"working_hours":1,"min_readers":1}`)
     path = propose(forum.ann, ["labs"])
     _ = confirm(forum.bo, path)
     runtime.simulate_memory_shortage(true)
-    expect forum.cruz.post("{path}/objections", long_objection_json()).status() == 507
+    expect forum.luz.post("{path}/objections", long_objection_json()).status() == 507
     pass(70m)
     runtime.simulate_memory_shortage(false)
     pass(10m)
@@ -197,7 +195,7 @@ test "a clock shows only the time in which the forum took objections" (troubles:
     }
 
     // The forum looks once a minute, so it may be that late to see a trouble begin or end.
-    counted = forum.bo.get(path).int_at("groups.london.minutes_counted")
+    counted = forum.bo.get(path).int_at("groups.nairobi.minutes_counted")
     expect (counted - 10 * troubles.size).abs() <= troubles.size
   })
 }

@@ -2,7 +2,7 @@
 import json
 import tasks
 import server/scenarios { Reply, TestClient }
-import ./scenes { nairobi_calendar, object_to, propose, refusal, with_nairobi, wording_json }
+import ./scenes { nairobi_calendar, object_to, propose, refusal, with_forum, wording_json }
 
 with scenarios
 
@@ -21,7 +21,7 @@ table Write      | left: Int | status: Int {
 data Sender { ann: TestClient, write: Write, proposal: Text, objection: Text }
 
 fn with_sender(write: Write, scene: fn(Sender)) {
-  with_nairobi(forum => {
+  with_forum(forum => {
     expect forum.olga.put("/stewards/ann", "").status() == 204
     proposal = propose(forum.ann, ["labs"])
     scene(Sender { ann: forum.ann, write, proposal, objection: object_to(forum.bo, proposal) })
@@ -86,7 +86,7 @@ test "the 200th post gets its 201 again, after 199 that were saved" {
 }
 
 test "a post that's sent 205 times under one key is one post" {
-  with_nairobi(forum => {
+  with_forum(forum => {
     bo = forum.bo.with_header("idempotency-key", "once")
     first = bo.post("/proposals", wording_json(["labs"]))
     expect first.status() == 201
@@ -194,7 +194,7 @@ test "requests that come at once are charged once each, in whatever order they r
 }
 
 test "a repeat whose first reply is withheld costs nothing either" {
-  with_nairobi(forum => {
+  with_forum(forum => {
     expect forum.olga.put("/stewards/ann", "").status() == 204
     sender = Sender { ann: forum.ann, write: :interests, proposal: "", objection: "" }
     sender.use_all_but(2)

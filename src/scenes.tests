@@ -46,26 +46,22 @@ pub fn seated(steward: TestClient, name: Str, group: Str) -> TestClient {
 // outages.
 pub fn pass(length: Duration) { wait(length, jumps: length / 4m + 1) }
 
-// Olga is the owner. Ann and Bo are in London, which follows labs and is at work from 09:00 UTC.
-// Cruz is in Lima, which follows billing and is at work from 14:00 UTC. Each group is owed two
-// working hours and one reader.
-pub data Forum { olga: TestClient, ann: TestClient, bo: TestClient, cruz: TestClient }
-
-pub fn with_forum(scene: fn(Forum)) {
-  with_server(() => {
-    olga = log_in("olga")
-    expect olga.post("/groups", group_json("london", "labs")).status() == 201
-    expect olga.post("/groups", group_json("lima", "billing", zone: "America/Lima")).status() == 201
-    (ann, bo) = (seated(olga, "ann", "london"), seated(olga, "bo", "london"))
-    scene(Forum { olga, ann, bo, cruz: seated(olga, "cruz", "lima") })
-  })
-}
-
 pub const nairobi_calendar = `{"zone":"Africa/Nairobi","hours":[{"days":["mon","tue","wed","thu","fri"],"from":"09:00","to":"17:00"}],"holidays":[{"first":"2027-02-15","last":"2027-02-16"},{"first":"2027-03-10","last":"2027-03-12"}]}`
 
-// Here Ann, Bo and Cruz are all in Nairobi, which follows labs and is owed two working hours. The
-// scene begins at 09:00 on Monday there.
-pub fn with_nairobi(readers: Int = 1, scene: fn(Forum)) {
+pub data Forum {
+  olga: TestClient,  // the owner, who is in no group
+  sam: TestClient,   // a steward, who is in no group
+  ann: TestClient,   // in Nairobi
+  bo: TestClient,    // in Nairobi
+  cruz: TestClient,  // in Nairobi
+  luz: TestClient,   // in Lima
+  dee: TestClient,   // who has an account, and no seat
+}
+
+// Nairobi follows labs, and is owed two working hours and this many readers. Lima follows billing,
+// and is owed two hours and one reader. Both keep office hours. The scene begins at 09:00 in
+// Nairobi, which is 06:00 UTC, and Lima starts work eight hours later.
+pub fn with_forum(readers: Int = 1, scene: fn(Forum)) {
   with_server(() => {
     move_clock(-3h)
     olga = log_in("olga")
@@ -74,9 +70,28 @@ pub fn with_nairobi(readers: Int = 1, scene: fn(Forum)) {
       group_json("nairobi", "labs", readers: readers)
         .replace(json.encode(office_hours("UTC")), nairobi_calendar),
     ).json_at("calendar") == nairobi_calendar
-    (ann, bo) = (seated(olga, "ann", "nairobi"), seated(olga, "bo", "nairobi"))
-    scene(Forum { olga, ann, bo, cruz: seated(olga, "cruz", "nairobi") })
+    expect olga.post("/groups", group_json("lima", "billing", zone: "America/Lima")).status() == 201
+    forum = Forum {
+      olga,
+      sam: sign_up("sam"),
+      ann: seated(olga, "ann", "nairobi"),
+      bo: seated(olga, "bo", "nairobi"),
+      cruz: seated(olga, "cruz", "nairobi"),
+      luz: seated(olga, "luz", "lima"),
+      dee: sign_up("dee"),
+    }
+
+    expect olga.put("/stewards/sam", "").status() == 204
+    scene(forum)
   })
+}
+
+pub fn Forum.seat(self, group: Str, name: Str) {
+  expect @olga.put("/groups/{group}/members/{name}", "").status() == 204
+}
+
+pub fn Forum.unseat(self, group: Str, name: Str) {
+  expect @olga.delete("/groups/{group}/members/{name}").status() == 204
 }
 
 // Olga is the owner and Sam is a steward, and neither is in a group. Nairobi is as above, and is
@@ -91,12 +106,11 @@ pub data Cast {
 }
 
 pub fn with_cast(scene: fn(Cast)) {
-  with_nairobi(readers: 2, forum => {
-    Forum { olga, ann, bo, cruz } = forum
-    expect olga.post("/groups", group_json("lima", "billing", zone: "America/Lima")).status() == 201
-    sam = sign_up("sam")
-    expect olga.put("/stewards/sam", "").status() == 204
-    scene(Cast { olga, sam, ann, bo, cruz, dee: seated(olga, "dee", "lima") })
+  with_forum(readers: 2, forum => {
+    Forum { olga, sam, ann, bo, cruz, dee, .. } = forum
+    forum.unseat("lima", "luz")
+    forum.seat("lima", "dee")
+    scene(Cast { olga, sam, ann, bo, cruz, dee })
   })
 }
 

@@ -3,7 +3,7 @@ import tasks
 import server/scenarios { TestClient, kill, start }
 import ./scenes {
   Cast, Forum, confirm, go_away, object_to, pass, propose, refer, refusal, reply_to, rule_on,
-  seated, sign_up, skip, unskip, with_nairobi, wording_json,
+  sign_up, skip, unskip, with_forum, wording_json,
 }
 
 with scenarios
@@ -11,10 +11,9 @@ with scenarios
 // Olga is the owner and Sam is a steward. Ann, Bo, Cruz and Dee are in Nairobi, which is owed one
 // reader. The scene is given the path of a proposal that Ann has just posted.
 fn with_proposal(scene: fn(Cast, Str)) {
-  with_nairobi(scene: forum => {
-    Forum { olga, ann, bo, cruz } = forum
-    (sam, dee) = (sign_up("sam"), seated(olga, "dee", "nairobi"))
-    expect olga.put("/stewards/sam", "").status() == 204
+  with_forum(scene: forum => {
+    Forum { olga, sam, ann, bo, cruz, dee, .. } = forum
+    forum.seat("nairobi", "dee")
     scene(Cast { olga, sam, ann, bo, cruz, dee }, propose(ann, ["labs"]))
   })
 }
