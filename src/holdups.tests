@@ -2,14 +2,14 @@
 import json
 import server/scenarios { TestClient, kill, start }
 import ./scenes {
-  Cast, confirm, go_away, group_json, nairobi_calendar, object_to, pass, propose, refer, refusal,
-  reply_to, rule_on, seated, sign_up, with_cast, wording_json,
+  Forum, confirm, go_away, group_json, nairobi_calendar, object_to, pass, propose, refer, refusal,
+  reply_to, rule_on, seated, with_forum, wording_json,
 }
 
 with scenarios
 
 // Each is written as in "readers nairobi 2 bo,cruz", or as its kind and its objection's path.
-fn Cast.holdups(self, path: Str, from: Str = "") -> List<Text> {
+fn Forum.holdups(self, path: Str, from: Str = "") -> List<Text> {
   page = @olga.get("{path}/holdups?from={from}")
   List.filled_by(page.int_at("holdups.size"), i => {
     kind = page.text_at("holdups.{i}.kind")
@@ -24,7 +24,7 @@ fn Cast.holdups(self, path: Str, from: Str = "") -> List<Text> {
 }
 
 // Posts a proposal, which Bo and Cruz confirm.
-fn Cast.read_proposal(self, author: TestClient) -> Text {
+fn Forum.read_proposal(self, author: TestClient) -> Text {
   path = propose(author, ["labs"])
   for reader in [@bo, @cruz] { expect confirm(reader, path).status() == 204 }
 
@@ -32,316 +32,317 @@ fn Cast.read_proposal(self, author: TestClient) -> Text {
 }
 
 test "a group that's short of readers waits on its unread members" {
-  with_cast(cast => {
-    path = propose(cast.ann, ["labs"])
-    expect cast.dee.get("{path}/holdups").body
+  with_forum(readers: 2, forum => {
+    path = propose(forum.ann, ["labs"])
+    expect forum.luz.get("{path}/holdups").body
       == `{"holdups":[{"kind":"readers","group":"nairobi","needed":2,"unread":["bo","cruz"]}],"next":null}`
-    expect cast.lists(path) == "bo: readers; cruz: readers"
+    expect forum.lists(path) == "bo: readers; cruz: readers"
 
-    _ = confirm(cast.bo, path)
-    expect cast.holdups(path) == ["readers nairobi 1 cruz"]
-    expect cast.lists(path) == "cruz: readers"
+    _ = confirm(forum.bo, path)
+    expect forum.holdups(path) == ["readers nairobi 1 cruz"]
+    expect forum.lists(path) == "cruz: readers"
 
-    _ = confirm(cast.cruz, path)
-    expect cast.holdups(path).is_empty()
-    expect cast.lists(path) == ""
+    _ = confirm(forum.cruz, path)
+    expect forum.holdups(path).is_empty()
+    expect forum.lists(path) == ""
 
-    cast.change_text(path)
-    expect cast.holdups(path) == ["readers nairobi 2 bo,cruz"]
-    expect cast.lists(path) == "bo: readers; cruz: readers"
+    forum.change_text(path)
+    expect forum.holdups(path) == ["readers nairobi 2 bo,cruz"]
+    expect forum.lists(path) == "bo: readers; cruz: readers"
   })
 }
 
 test "a group that's short of members waits on the stewards" {
-  with_cast(cast => {
-    path = propose(cast.ann, ["labs"])
-    _ = confirm(cast.bo, path)
-    cast.unseat("nairobi", "cruz")
-    expect cast.holdups(path) == ["members nairobi 1"]
-    expect cast.lists(path) == "olga: members; sam: members"
+  with_forum(readers: 2, forum => {
+    path = propose(forum.ann, ["labs"])
+    _ = confirm(forum.bo, path)
+    forum.unseat("nairobi", "cruz")
+    expect forum.holdups(path) == ["members nairobi 1"]
+    expect forum.lists(path) == "olga: members; sam: members"
 
-    cast.unseat("nairobi", "bo")
-    cast.seat("nairobi", "dee")
-    expect cast.holdups(path) == ["readers nairobi 1 dee"]
-    expect cast.lists(path) == "dee: readers"
+    forum.unseat("nairobi", "bo")
+    forum.seat("nairobi", "luz")
+    expect forum.holdups(path) == ["readers nairobi 1 luz"]
+    expect forum.lists(path) == "luz: readers"
 
-    _ = confirm(cast.dee, path)
-    expect cast.holdups(path).is_empty()
+    _ = confirm(forum.luz, path)
+    expect forum.holdups(path).is_empty()
 
     pass(30m)
-    for name in ["ann", "dee"] { cast.unseat("nairobi", name) }
+    for name in ["ann", "luz"] { forum.unseat("nairobi", name) }
 
-    expect cast.holdups(path) == ["members nairobi 0"]
-    expect cast.lists(path) == "olga: members; sam: members"
+    expect forum.holdups(path) == ["members nairobi 0"]
+    expect forum.lists(path) == "olga: members; sam: members"
   })
 }
 
 test "someone who confirmed before they were seated is still unread" {
-  with_cast(cast => {
-    path = propose(cast.ann, ["labs"])
-    _ = confirm(cast.dee, path)
-    cast.seat("nairobi", "dee")
-    expect cast.holdups(path) == ["readers nairobi 2 bo,cruz,dee"]
+  with_forum(readers: 2, forum => {
+    path = propose(forum.ann, ["labs"])
+    _ = confirm(forum.luz, path)
+    forum.seat("nairobi", "luz")
+    expect forum.holdups(path) == ["readers nairobi 2 bo,cruz,luz"]
   })
 }
 
 test "a group that's owed no more time is no holdup, even if it's empty and away" {
-  with_cast(cast => {
-    path = propose(cast.ann, ["labs", "billing"])
-    for reader in [cast.bo, cast.cruz] { _ = confirm(reader, path) }
+  with_forum(readers: 2, forum => {
+    path = propose(forum.ann, ["labs", "billing"])
+    for reader in [forum.bo, forum.cruz] { _ = confirm(reader, path) }
 
     pass(2h + 2m)
-    go_away(cast.bo, "9999-12-31")
-    for name in ["ann", "bo", "cruz"] { cast.unseat("nairobi", name) }
+    go_away(forum.bo, "9999-12-31")
+    for name in ["ann", "bo", "cruz"] { forum.unseat("nairobi", name) }
 
-    expect cast.holdups(path) == ["readers lima 1 dee"]
+    expect forum.holdups(path) == ["readers lima 1 luz"]
   })
 }
 
 test "a calendar is a holdup once the end is over two years off" {
-  with_cast(cast => {
-    path = cast.read_proposal(cast.ann)
-    go_away(cast.bo, "2029-02-26")
-    expect cast.holdups(path).is_empty()
-    go_away(cast.bo, "2029-03-01")
-    expect cast.holdups(path) == ["calendar nairobi 0"]
+  with_forum(readers: 2, forum => {
+    path = forum.read_proposal(forum.ann)
+    go_away(forum.bo, "2029-02-26")
+    expect forum.holdups(path).is_empty()
+    go_away(forum.bo, "2029-03-01")
+    expect forum.holdups(path) == ["calendar nairobi 0"]
   })
 }
 
 test "a last hour counts as time that's owed once it has begun" {
-  with_cast(cast => {
-    path = propose(cast.ann, ["labs"])
-    _ = confirm(cast.bo, path)
+  with_forum(readers: 2, forum => {
+    path = propose(forum.ann, ["labs"])
+    _ = confirm(forum.bo, path)
     pass(3h)
-    go_away(cast.bo, "9999-12-31")
-    expect cast.holdups(path) == ["readers nairobi 1 cruz"]
-    _ = confirm(cast.cruz, path)
-    expect cast.holdups(path) == ["calendar nairobi 0"]
+    go_away(forum.bo, "9999-12-31")
+    expect forum.holdups(path) == ["readers nairobi 1 cruz"]
+    _ = confirm(forum.cruz, path)
+    expect forum.holdups(path) == ["calendar nairobi 0"]
   })
 }
 
 test "groups' holdups come by name and then by kind" {
-  with_cast(cast => {
-    path = propose(cast.ann, ["labs", "billing"])
-    _ = cast.olga.post("/groups", group_json("accra", "labs", readers: 3))
-    for name in ["zoe", "abe"] { _ = seated(cast.olga, name, "accra") }
+  with_forum(readers: 2, forum => {
+    path = propose(forum.ann, ["labs", "billing"])
+    _ = forum.olga.post("/groups", group_json("accra", "labs", readers: 3))
+    for name in ["zoe", "abe"] { _ = seated(forum.olga, name, "accra") }
 
-    go_away(cast.bo, "9999-12-31")
-    expect cast.holdups(path) == [
+    go_away(forum.bo, "9999-12-31")
+    expect forum.holdups(path) == [
       "members accra 3 abe,zoe",
-      "readers lima 1 dee",
+      "readers lima 1 luz",
       "readers nairobi 2 bo,cruz",
       "calendar nairobi 2 bo,cruz",
     ]
-    expect cast.dee.get("/proposals/x/holdups").status() == 404
-    expect refusal(sign_up("eve").get("{path}/holdups")) == "403 not_a_member"
+    expect forum.luz.get("/proposals/x/holdups").status() == 404
+    expect refusal(forum.dee.get("{path}/holdups")) == "403 not_a_member"
   })
 }
 
 test "a holiday without end is a holdup even during a pause" {
-  with_cast(cast => {
-    path = cast.read_proposal(cast.ann)
+  with_forum(readers: 2, forum => {
+    path = forum.read_proposal(forum.ann)
     pass(30m)
-    go_away(cast.bo, "9999-12-31")
-    expect cast.holdups(path) == ["calendar nairobi 0"]
-    expect cast.lists(path) == "olga: calendar; sam: calendar"
+    go_away(forum.bo, "9999-12-31")
+    expect forum.holdups(path) == ["calendar nairobi 0"]
+    expect forum.lists(path) == "olga: calendar; sam: calendar"
 
-    objection = object_to(cast.dee, path)
-    expect cast.holdups(path) == ["calendar nairobi 0", "answer {objection}"]
+    objection = object_to(forum.luz, path)
+    expect forum.holdups(path) == ["calendar nairobi 0", "answer {objection}"]
 
-    expect cast.olga.put("/groups/nairobi/calendar", nairobi_calendar).status() == 200
-    expect cast.dee.get("{path}/holdups").json_at("holdups.0")
+    expect forum.olga.put("/groups/nairobi/calendar", nairobi_calendar).status() == 200
+    expect forum.luz.get("{path}/holdups").json_at("holdups.0")
       == json.object().put("kind", "answer").put("objection", objection.last_bytes(32)).finish()
-    expect cast.holdups(path) == ["answer {objection}"]
-    expect cast.lists(path) == "ann: answer"
+    expect forum.holdups(path) == ["answer {objection}"]
+    expect forum.lists(path) == "ann: answer"
   })
 }
 
 test "the parties take turns, and the clocks wait until the objection is withdrawn" {
-  with_cast(cast => {
-    path = cast.read_proposal(cast.ann)
+  with_forum(readers: 2, forum => {
+    path = forum.read_proposal(forum.ann)
     pass(30m + 1s)
-    objection = object_to(cast.bo, path)
-    expect cast.holdups(path) == ["answer {objection}"]
-    expect cast.lists(path) == "ann: answer"
+    objection = object_to(forum.bo, path)
+    expect forum.holdups(path) == ["answer {objection}"]
+    expect forum.lists(path) == "ann: answer"
 
-    for member in [cast.ann, cast.sam] {
+    for member in [forum.ann, forum.sam] {
       expect reply_to(member, objection).status() == 201
-      expect cast.holdups(path) == ["reconsider {objection}"]
-      expect cast.lists(path) == "bo: reconsider"
+      expect forum.holdups(path) == ["reconsider {objection}"]
+      expect forum.lists(path) == "bo: reconsider"
     }
 
-    expect reply_to(cast.bo, objection).status() == 201
-    expect refusal(reply_to(cast.dee, objection)) == "403 not_a_party"
+    expect reply_to(forum.bo, objection).status() == 201
+    expect refusal(reply_to(forum.luz, objection)) == "403 not_a_party"
     for _ in 0..2 {
-      expect cast.holdups(path) == ["answer {objection}"]
-      expect cast.lists(path) == "ann: answer"
-      listed = cast.dee.get("{objection}/replies")
+      expect forum.holdups(path) == ["answer {objection}"]
+      expect forum.lists(path) == "ann: answer"
+      listed = forum.luz.get("{objection}/replies")
       expect List.filled_by(listed.int_at("replies.size"), i => listed.text_at("replies.{i}.by"))
         == ["ann", "sam", "bo"]
       kill()
       start([])
     }
 
-    shown = cast.dee.get(path)
+    shown = forum.luz.get(path)
     expect shown.int_at("standing_objections") == 1
     expect shown.int_at("groups.nairobi.minutes_counted") == 30
 
     pass(2h + 30m)
-    expect cast.bo.post("{objection}/withdrawal", "").status() == 200
-    expect refusal(reply_to(cast.ann, objection)) == "409 not_standing"
+    expect forum.bo.post("{objection}/withdrawal", "").status() == 200
+    expect refusal(reply_to(forum.ann, objection)) == "409 not_standing"
     pass(89m)
-    expect cast.dee.get(path).text_at("status") == "open"
+    expect forum.status_of(path) == "open"
     pass(3m)
-    expect cast.dee.get(path).text_at("status") == "adopted"
+    expect forum.status_of(path) == "adopted"
   })
 }
 
 test "a new version answers every objection, until its objector replies" {
-  with_cast(cast => {
-    path = propose(cast.ann, ["labs"])
-    (first, second) = (object_to(cast.bo, path), object_to(cast.cruz, path))
-    expect cast.lists(path) == "ann: answer; bo: readers; cruz: readers"
+  with_forum(readers: 2, forum => {
+    path = propose(forum.ann, ["labs"])
+    (first, second) = (object_to(forum.bo, path), object_to(forum.cruz, path))
+    expect forum.lists(path) == "ann: answer; bo: readers; cruz: readers"
 
-    cast.change_text(path)
+    forum.change_text(path)
     unread = "readers nairobi 2 bo,cruz"
-    expect cast.holdups(path) == [unread, "reconsider {first}", "reconsider {second}"]
-    expect cast.lists(path) == "bo: readers,reconsider; cruz: readers,reconsider"
+    expect forum.holdups(path) == [unread, "reconsider {first}", "reconsider {second}"]
+    expect forum.lists(path) == "bo: readers,reconsider; cruz: readers,reconsider"
 
-    expect reply_to(cast.cruz, second).status() == 201
-    expect cast.holdups(path) == [unread, "reconsider {first}", "answer {second}"]
-    expect refusal(reply_to(cast.cruz, first)) == "403 not_a_party"
+    expect reply_to(forum.cruz, second).status() == 201
+    expect forum.holdups(path) == [unread, "reconsider {first}", "answer {second}"]
+    expect refusal(reply_to(forum.cruz, first)) == "403 not_a_party"
 
     // Saving the same words makes no version, but one more blank does.
-    cast.change_text(path)
-    expect cast.holdups(path).last() == "answer {second}"
-    expect cast.ann.put(path, wording_json(["labs"]).replace("mg.", "g. ")).status() == 200
-    expect cast.holdups(path).last() == "reconsider {second}"
+    forum.change_text(path)
+    expect forum.holdups(path).last() == "answer {second}"
+    expect forum.ann.put(path, wording_json(["labs"]).replace("mg.", "g. ")).status() == 200
+    expect forum.holdups(path).last() == "reconsider {second}"
   })
 }
 
 test "an objection to one's own proposal is always on the objector's turn" {
-  with_cast(cast => {
-    path = cast.read_proposal(cast.ann)
-    objection = object_to(cast.ann, path)
+  with_forum(readers: 2, forum => {
+    path = forum.read_proposal(forum.ann)
+    objection = object_to(forum.ann, path)
     for _ in 0..3 {
-      expect cast.holdups(path) == ["reconsider {objection}"]
-      expect cast.lists(path) == "ann: reconsider"
-      expect reply_to(cast.ann, objection).status() == 201
+      expect forum.holdups(path) == ["reconsider {objection}"]
+      expect forum.lists(path) == "ann: reconsider"
+      expect reply_to(forum.ann, objection).status() == 201
     }
   })
 }
 
 test "a referred objection waits for a ruling, whoever replies" {
-  with_cast(cast => {
-    path = cast.read_proposal(cast.ann)
-    objection = object_to(cast.sam, path)
-    expect refer(cast.ann, objection).status() == 200
-    expect cast.holdups(path) == ["ruling {objection}"]
-    expect cast.lists(path) == "olga: ruling"
+  with_forum(readers: 2, forum => {
+    path = forum.read_proposal(forum.ann)
+    objection = object_to(forum.sam, path)
+    expect refer(forum.ann, objection).status() == 200
+    expect forum.holdups(path) == ["ruling {objection}"]
+    expect forum.lists(path) == "olga: ruling"
 
-    expect refer(cast.sam, objection).text_at("referral.by") == "ann"
-    expect reply_to(cast.ann, objection).status() == 201
-    expect cast.holdups(path) == ["ruling {objection}"]
-    expect refusal(refer(cast.olga, objection)) == "403 not_a_party"
+    expect refer(forum.sam, objection).text_at("referral.by") == "ann"
+    expect reply_to(forum.ann, objection).status() == 201
+    expect forum.holdups(path) == ["ruling {objection}"]
+    expect refusal(refer(forum.olga, objection)) == "403 not_a_party"
 
-    expect rule_on(cast.olga, objection, "overruled").status() == 200
-    expect cast.holdups(path).is_empty()
-    expect cast.lists(path) == ""
+    expect rule_on(forum.olga, objection, "overruled").status() == 200
+    expect forum.holdups(path).is_empty()
+    expect forum.lists(path) == ""
 
     // Nobody may rule on this one, so the owner has to appoint someone.
-    own = cast.read_proposal(cast.olga)
-    disputed = object_to(cast.sam, own)
-    expect refer(cast.sam, disputed).status() == 200
-    expect cast.lists(own) == "olga: ruling"
-    expect rule_on(cast.olga, disputed, "overruled").status() == 403
-    expect cast.olga.put("/stewards/dee", "").status() == 204
-    expect cast.lists(own) == "dee: ruling; olga: ruling"
+    own = forum.read_proposal(forum.olga)
+    disputed = object_to(forum.sam, own)
+    expect refer(forum.sam, disputed).status() == 200
+    expect forum.lists(own) == "olga: ruling"
+    expect rule_on(forum.olga, disputed, "overruled").status() == 403
+    forum.appoint("luz")
+    expect forum.lists(own) == "luz: ruling; olga: ruling"
   })
 }
 
 test "an objection waits for a ruling while the party whose turn it is has no seat" {
-  with_cast(cast => {
-    path = cast.read_proposal(cast.ann)
-    objection = object_to(cast.dee, path)
-    expect reply_to(cast.ann, objection).status() == 201
-    cast.unseat("lima", "dee")
-    expect cast.holdups(path) == ["ruling {objection}"]
-    expect cast.ann.get("{path}/objections").json_at("objections.0.referral") == "null"
-    expect cast.lists(path) == "olga: ruling; sam: ruling"
-    expect refusal(cast.dee.get("/todo")) == "403 not_a_member"
+  with_forum(readers: 2, forum => {
+    path = forum.read_proposal(forum.ann)
+    objection = object_to(forum.luz, path)
+    expect reply_to(forum.ann, objection).status() == 201
+    forum.unseat("lima", "luz")
+    expect forum.holdups(path) == ["ruling {objection}"]
+    expect forum.ann.get("{path}/objections").json_at("objections.0.referral") == "null"
+    expect forum.lists(path) == "olga: ruling; sam: ruling"
+    expect refusal(forum.luz.get("/todo")) == "403 not_a_member"
 
-    cast.seat("lima", "dee")
-    expect cast.holdups(path) == ["reconsider {objection}"]
-    expect cast.lists(path) == "dee: reconsider"
+    forum.seat("lima", "luz")
+    expect forum.holdups(path) == ["reconsider {objection}"]
+    expect forum.lists(path) == "luz: reconsider"
 
-    cast.unseat("nairobi", "ann")
-    expect cast.holdups(path) == ["reconsider {objection}"]
-    expect reply_to(cast.dee, objection).status() == 201
-    expect cast.holdups(path) == ["ruling {objection}"]
+    forum.unseat("nairobi", "ann")
+    expect forum.holdups(path) == ["reconsider {objection}"]
+    expect reply_to(forum.luz, objection).status() == 201
+    expect forum.holdups(path) == ["ruling {objection}"]
   })
 }
 
 test "a steward with no seat takes their turn until they're dismissed" {
-  with_cast(cast => {
-    path = cast.read_proposal(cast.sam)
-    objection = object_to(cast.bo, path)
-    expect cast.holdups(path) == ["answer {objection}"]
-    expect cast.lists(path) == "sam: answer"
+  with_forum(readers: 2, forum => {
+    path = forum.read_proposal(forum.sam)
+    objection = object_to(forum.bo, path)
+    expect forum.holdups(path) == ["answer {objection}"]
+    expect forum.lists(path) == "sam: answer"
 
-    expect cast.olga.delete("/stewards/sam").status() == 204
-    expect cast.holdups(path) == ["ruling {objection}"]
-    expect cast.lists(path) == "olga: ruling"
+    forum.dismiss("sam")
+    expect forum.holdups(path) == ["ruling {objection}"]
+    expect forum.lists(path) == "olga: ruling"
   })
 }
 
 test "a decided proposal has no holdups, and keeps its replies" {
-  with_cast(cast => {
-    path = propose(cast.ann, ["labs"])
-    objection = object_to(cast.bo, path)
-    expect reply_to(cast.ann, objection, " ").status() == 400
-    expect reply_to(cast.ann, objection).status() == 201
-    expect cast.ann.post("{path}/withdrawal", "").status() == 200
-    expect cast.holdups(path).is_empty()
-    expect cast.lists(path) == ""
+  with_forum(readers: 2, forum => {
+    path = propose(forum.ann, ["labs"])
+    objection = object_to(forum.bo, path)
+    expect reply_to(forum.ann, objection, " ").status() == 400
+    expect reply_to(forum.ann, objection).status() == 201
+    expect forum.ann.post("{path}/withdrawal", "").status() == 200
+    expect forum.holdups(path).is_empty()
+    expect forum.lists(path) == ""
 
-    expect refusal(reply_to(cast.bo, objection)) == "409 decided"
-    expect refusal(refer(cast.bo, objection)) == "409 decided"
-    expect cast.dee.get("{objection}/replies").int_at("replies.size") == 1
+    expect refusal(reply_to(forum.bo, objection)) == "409 decided"
+    expect refusal(refer(forum.bo, objection)) == "409 decided"
+    expect forum.luz.get("{objection}/replies").int_at("replies.size") == 1
   })
 }
 
 test "holdups come in pages, and none is skipped or repeated when others change in between" {
-  with_cast(cast => {
-    path = propose(cast.ann, ["labs"])
-    objections = List.filled_by(102, i => object_to(if i < 51 { cast.bo } else { cast.dee }, path))
-    expect cast.bo.post("{objections[0]}/withdrawal", "").status() == 200
-    expect cast.holdups(path)
+  with_forum(readers: 2, forum => {
+    path = propose(forum.ann, ["labs"])
+    objections =
+      List.filled_by(102, i => object_to(if i < 51 { forum.bo } else { forum.luz }, path))
+    expect forum.bo.post("{objections[0]}/withdrawal", "").status() == 200
+    expect forum.holdups(path)
       == [Text("readers nairobi 2 bo,cruz")] + objections[1..100].map(each => "answer {each}")
 
-    next = cast.dee.get("{path}/holdups").text_at("next")
-    expect cast.bo.post("{objections[1]}/withdrawal", "").status() == 200
-    expect refer(cast.dee, objections[99]).status() == 200
-    expect cast.holdups(path, next) == objections[100..].map(each => "answer {each}")
-    expect cast.dee.get("{path}/holdups?from={next}").json_at("next") == "null"
+    next = forum.luz.get("{path}/holdups").text_at("next")
+    expect forum.bo.post("{objections[1]}/withdrawal", "").status() == 200
+    expect refer(forum.luz, objections[99]).status() == 200
+    expect forum.holdups(path, next) == objections[100..].map(each => "answer {each}")
+    expect forum.luz.get("{path}/holdups?from={next}").json_at("next") == "null"
   })
 }
 
 test "a to-do list has the oldest proposal first, and each kind once in the table's order" {
-  with_cast(cast => {
-    cast.seat("nairobi", "sam")
-    (oldest, not_his) = (propose(cast.ann, ["labs", "billing"]), propose(cast.ann, ["billing"]))
-    newest = propose(cast.sam, ["labs"])
-    for path in [newest, newest, not_his] { _ = object_to(cast.bo, path) }
+  with_forum(readers: 2, forum => {
+    forum.seat("nairobi", "sam")
+    (oldest, not_his) = (propose(forum.ann, ["labs", "billing"]), propose(forum.ann, ["billing"]))
+    newest = propose(forum.sam, ["labs"])
+    for path in [newest, newest, not_his] { _ = object_to(forum.bo, path) }
 
-    _ = refer(cast.bo, object_to(cast.bo, oldest))
-    _ = reply_to(cast.ann, object_to(cast.sam, oldest))
-    go_away(cast.bo, "9999-12-31")
-    _ = cast.olga.post("/groups", group_json("accra", "labs"))
+    _ = refer(forum.bo, object_to(forum.bo, oldest))
+    _ = reply_to(forum.ann, object_to(forum.sam, oldest))
+    go_away(forum.bo, "9999-12-31")
+    _ = forum.olga.post("/groups", group_json("accra", "labs"))
 
-    list = cast.sam.get("/todo")
+    list = forum.sam.get("/todo")
     expect list.int_at("items.size") == 2
-    expect list.json_at("items.0.proposal") == cast.sam.get("/inbox").json_at("items.0.proposal")
+    expect list.json_at("items.0.proposal") == forum.sam.get("/inbox").json_at("items.0.proposal")
     expect list.json_at("items.0.kinds") == `["readers","members","calendar","reconsider","ruling"]`
     expect newest.ends_with(list.text_at("items.1.proposal.id"))
     expect list.json_at("items.1.kinds") == `["members","calendar","answer"]`
@@ -349,8 +350,8 @@ test "a to-do list has the oldest proposal first, and each kind once in the tabl
 }
 
 test "the owner can't step down, so a ruling always waits on somebody" {
-  with_cast(cast => {
-    expect cast.olga.put("/stewards/olga", "").status() == 403
-    expect cast.olga.delete("/stewards/olga").status() == 403
+  with_forum(readers: 2, forum => {
+    expect forum.olga.put("/stewards/olga", "").status() == 403
+    expect forum.olga.delete("/stewards/olga").status() == 403
   })
 }

@@ -1,7 +1,6 @@
 import server/scenarios { TestClient }
 import ./scenes {
-  confirm, expect_adoption, go_away, march, object_to, pass, pass_until, propose, shows, with_forum,
-  wording_json,
+  confirm, go_away, march, object_to, pass, pass_until, propose, shows, with_forum, wording_json,
 }
 
 with scenarios
@@ -100,7 +99,7 @@ test "a proposal that lacks a reader is at least a working hour from adoption" {
     pass_until(march(1, "16:30") + 500ms)
     expect shows(forum.bo.get(unread), "earliest_adoption", march(2, "09:30"))
     _ = confirm(forum.bo, unread)
-    expect_adoption(forum, unread, march(2, "09:30"))
+    forum.expect_adoption(unread, march(2, "09:30"))
   })
 }
 
@@ -118,7 +117,7 @@ test "the last hour that's to come is shown to those who have read it too" {
     _ = confirm(forum.cruz, path)
     for member in [forum.bo, forum.cruz] { expect listed(member) == [(path, "about_to_count")] }
 
-    expect_adoption(forum, path, march(1, "12:30"))
+    forum.expect_adoption(path, march(1, "12:30"))
   })
 }
 

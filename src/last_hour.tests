@@ -1,8 +1,7 @@
 // The hour that a group is owed once it has its readers. Times are Nairobi's.
 import server/scenarios { TestClient, kill, start, wait }
 import ./scenes {
-  Forum, confirm, expect_adoption, march, object_to, pass, pass_until, propose, shows, with_forum,
-  wording_json,
+  Forum, confirm, march, object_to, pass, pass_until, propose, shows, with_forum, wording_json,
 }
 
 with scenarios
@@ -29,7 +28,7 @@ test "the last reader begins the last hour, and nobody adds to it" {
 
     confirm_at(march(2, "10:40"), forum.bo, path)
     confirm_at(march(2, "10:50"), forum.cruz, path)
-    expect_adoption(forum, path, march(2, "11:00"))
+    forum.expect_adoption(path, march(2, "11:00"))
   })
 }
 
@@ -41,7 +40,7 @@ test "the last reader has time to object, which pauses the last hour" {
     objection = object_to(forum.bo, path)
     pass_until(march(2, "12:00"))
     expect forum.bo.post("{objection}/withdrawal", "").status() == 200
-    expect_adoption(forum, path, march(2, "12:50"))
+    forum.expect_adoption(path, march(2, "12:50"))
   })
 }
 
@@ -50,13 +49,13 @@ test "a last hour runs alongside the ordinary hours, and only while the group is
     paths = List.filled_by(3, _ => propose(forum.ann, ["labs"]))
     confirm_at(march(1, "09:30"), forum.bo, paths[0])
     confirm_at(march(1, "10:30"), forum.bo, paths[1])
-    expect_adoption(forum, paths[0], march(1, "11:00"))
-    expect_adoption(forum, paths[1], march(1, "11:30"))
+    forum.expect_adoption(paths[0], march(1, "11:00"))
+    forum.expect_adoption(paths[1], march(1, "11:30"))
 
     wait(march(5, "16:00") - Clock.now())
     confirm_at(march(5, "16:40"), forum.bo, paths[2])
     expect_hours_end(forum, paths[2], march(8, "09:40"))
-    expect_adoption(forum, paths[2], march(8, "09:40"))
+    forum.expect_adoption(paths[2], march(8, "09:40"))
   })
 }
 
@@ -68,7 +67,7 @@ test "a last hour outlasts a crash, and the outage isn't counted" {
     kill()
     wait(2h)
     start([])
-    expect_adoption(forum, path, march(1, "15:00"))
+    forum.expect_adoption(path, march(1, "15:00"))
   })
 }
 
@@ -87,7 +86,7 @@ test "a last hour is urgent in the inbox, and begins again after an edit" {
     confirm_at(march(2, "14:45"), forum.bo, path, version: 2)
     expect_hours_end(forum, path, march(2, "16:30"))
     confirm_at(march(2, "15:50"), forum.cruz, path, version: 2)
-    expect_adoption(forum, path, march(2, "16:50"))
+    forum.expect_adoption(path, march(2, "16:50"))
   })
 }
 
@@ -101,7 +100,7 @@ test "a group that a higher minimum leaves short gets a new last hour" {
     expect forum.olga.put("/groups/nairobi/terms", two_readers).status() == 200
     expect forum.bo.get("/inbox").text_at("items.0.silence") == "counted"
     confirm_at(march(1, "13:00"), forum.cruz, path)
-    expect_adoption(forum, path, march(1, "14:00"))
+    forum.expect_adoption(path, march(1, "14:00"))
   })
 }
 
@@ -111,6 +110,6 @@ test "a higher minimum that the group already meets leaves its last hour alone" 
     confirm_at(march(1, "10:30"), forum.bo, path)
     confirm_at(march(1, "11:00"), forum.cruz, path)
     expect forum.olga.put("/groups/nairobi/terms", two_readers).status() == 200
-    expect_adoption(forum, path, march(1, "11:30"))
+    forum.expect_adoption(path, march(1, "11:30"))
   })
 }

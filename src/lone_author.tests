@@ -1,6 +1,6 @@
 // A group whose only member is the proposal's author. Times are Nairobi's.
 import server/scenarios { kill, start }
-import ./scenes { Forum, confirm, expect_adoption, march, pass_until, propose, shows, with_forum }
+import ./scenes { Forum, confirm, march, pass_until, propose, shows, with_forum }
 
 with scenarios
 
@@ -26,7 +26,7 @@ test "a group's hours begin once it has a member besides the author" {
     expect confirm(forum.bo, path).status() == 204
     pass_until(march(3, "10:30") + 1s)
     expect forum.status_of(path) == "open" and forum.has_counted(path, 90)
-    expect_adoption(forum, path, march(3, "11:00"))
+    forum.expect_adoption(path, march(3, "11:00"))
   })
 }
 
@@ -37,7 +37,7 @@ test "an author who is left alone stops the clocks of just their own proposals" 
     expect confirm(forum.bo, own).status() == 204 and confirm(forum.ann, other).status() == 204
     pass_until(march(1, "09:30"))
     forum.unseat("nairobi", "bo")
-    expect_adoption(forum, other, march(1, "11:00"))
+    forum.expect_adoption(other, march(1, "11:00"))
 
     kill()
     start([])
@@ -52,7 +52,7 @@ test "an author who is left alone stops the clocks of just their own proposals" 
 
     forum.seat("nairobi", "cruz")
     expect forum.holdups(own) == "[]"
-    expect_adoption(forum, own, march(1, "14:30"))
+    forum.expect_adoption(own, march(1, "14:30"))
   })
 }
 
@@ -67,6 +67,6 @@ test "a last hour stands still while the author is alone" {
     pass_until(march(1, "15:00"))
     expect forum.holdups(path) == `[{"kind":"members","group":"nairobi","needed":0,"unread":[]}]`
     forum.seat("nairobi", "bo")
-    expect_adoption(forum, path, march(1, "15:40"))
+    forum.expect_adoption(path, march(1, "15:40"))
   })
 }

@@ -22,7 +22,7 @@ data Sender { ann: TestClient, write: Write, proposal: Text, objection: Text }
 
 fn with_sender(write: Write, scene: fn(Sender)) {
   with_forum(forum => {
-    expect forum.olga.put("/stewards/ann", "").status() == 204
+    forum.appoint("ann")
     proposal = propose(forum.ann, ["labs"])
     scene(Sender { ann: forum.ann, write, proposal, objection: object_to(forum.bo, proposal) })
   })
@@ -195,11 +195,11 @@ test "requests that come at once are charged once each, in whatever order they r
 
 test "a repeat whose first reply is withheld costs nothing either" {
   with_forum(forum => {
-    expect forum.olga.put("/stewards/ann", "").status() == 204
+    forum.appoint("ann")
     sender = Sender { ann: forum.ann, write: :interests, proposal: "", objection: "" }
     sender.use_all_but(2)
     expect sender.send("once", 1).status() == 200
-    expect forum.olga.delete("/stewards/ann").status() == 204
+    forum.dismiss("ann")
     for status in [200, 429] {
       expect refusal(sender.send("once", 1)) == "409 role_lowered"
       expect sender.send(none, 1).status() == status

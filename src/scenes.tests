@@ -81,7 +81,7 @@ pub fn with_forum(readers: Int = 1, scene: fn(Forum)) {
       dee: sign_up("dee"),
     }
 
-    expect olga.put("/stewards/sam", "").status() == 204
+    forum.appoint("sam")
     scene(forum)
   })
 }
@@ -94,33 +94,18 @@ pub fn Forum.unseat(self, group: Str, name: Str) {
   expect @olga.delete("/groups/{group}/members/{name}").status() == 204
 }
 
-// Olga is the owner and Sam is a steward, and neither is in a group. Nairobi is as above, and is
-// owed two readers. Dee is in Lima, which follows billing.
-pub data Cast {
-  olga: TestClient,
-  sam: TestClient,
-  ann: TestClient,
-  bo: TestClient,
-  cruz: TestClient,
-  dee: TestClient,
-}
+pub fn Forum.appoint(self, name: Str) { expect @olga.put("/stewards/{name}", "").status() == 204 }
 
-pub fn with_cast(scene: fn(Cast)) {
-  with_forum(readers: 2, forum => {
-    Forum { olga, sam, ann, bo, cruz, dee, .. } = forum
-    forum.unseat("lima", "luz")
-    forum.seat("lima", "dee")
-    scene(Cast { olga, sam, ann, bo, cruz, dee })
-  })
-}
+pub fn Forum.dismiss(self, name: Str) { expect @olga.delete("/stewards/{name}").status() == 204 }
 
 // Everyone's to-do list, as in "bo: readers,answer; sam: ruling". It may only have this proposal.
-pub fn Cast.lists(self, path: Str) -> Text {
+pub fn Forum.lists(self, path: Str) -> Text {
   everyone = [
     ("ann", @ann),
     ("bo", @bo),
     ("cruz", @cruz),
     ("dee", @dee),
+    ("luz", @luz),
     ("olga", @olga),
     ("sam", @sam),
   ]
@@ -135,15 +120,7 @@ pub fn Cast.lists(self, path: Str) -> Text {
   lines.join("; ")
 }
 
-pub fn Cast.seat(self, group: Str, name: Str) {
-  expect @olga.put("/groups/{group}/members/{name}", "").status() == 204
-}
-
-pub fn Cast.unseat(self, group: Str, name: Str) {
-  expect @olga.delete("/groups/{group}/members/{name}").status() == 204
-}
-
-pub fn Cast.change_text(self, path: Str) {
+pub fn Forum.change_text(self, path: Str) {
   expect @ann.put(path, wording_json(["labs"]).replace("mg", "g")).status() == 200
 }
 
@@ -211,9 +188,10 @@ pub fn shows(reply: Reply, field: Str, moment: Moment) -> Bool {
   time.parse(reply.text_at(field)) is some(shown) and moment - 1s < shown < moment + 1s
 }
 
-pub fn expect_adoption(forum: Forum, path: Str, moment: Moment) {
+// Lets time pass, and expects the proposal to be adopted at this moment, to within a minute or two.
+pub fn Forum.expect_adoption(self, path: Str, moment: Moment) {
   pass_until(moment - 1m)
-  expect forum.status_of(path) == "open"
+  expect @status_of(path) == "open"
   pass(3m)
-  expect forum.status_of(path) == "adopted"
+  expect @status_of(path) == "adopted"
 }
