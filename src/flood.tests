@@ -1,7 +1,7 @@
 // One member saves the longest texts as fast as they can, in each way that there is.
-import json
 import server/scenarios { TestClient, wait }
-import ./scenes { object_to, propose, with_forum, wording_json }
+import ./samples { longest_reason }
+import ./scenes { object_to, object_with, objection_json, propose, with_forum, wording_json }
 
 with scenarios
 
@@ -9,9 +9,9 @@ type Flood = posts | edits | objections
 
 const max_daily_bytes = 20_000_000
 
-fn long_wording(i: Int) -> Text { wording_json(["labs"]).replace("mg", "{i}".pad_end(64_000)) }
-
-fn long_objection() -> Text { json.object().put("reason", "🩺".repeat(4_000)).finish() }
+fn long_wording(i: Int) -> Text {
+  wording_json(["labs"], text: "Doses go in {"{i}".pad_end(64_000)}.")
+}
 
 // Returns how many bytes were accepted before one was refused, or before there were far too many.
 fn flood(member: TestClient, kind: Flood) -> Int {
@@ -19,7 +19,7 @@ fn flood(member: TestClient, kind: Flood) -> Int {
   while sent <= max_daily_bytes {
     // A fresh proposal gets round the limits on each one.
     if kind is not :posts and count % 90 == 0 { path = propose(member, ["labs"]) }
-    body = if kind is :objections { long_objection() } else { long_wording(count) }
+    body = if kind is :objections { objection_json(longest_reason()) } else { long_wording(count) }
     reply = match kind {
       :posts => member.post("/proposals", body)
       :edits => member.put(path, body)
@@ -51,6 +51,6 @@ test "a member adds only so much in a day, and holds up nobody else" {
 
     wait(25h)
     own = propose(forum.ann, ["labs"])
-    expect forum.ann.post("{own}/objections", long_objection()).status() == 201
+    expect object_with(forum.ann, own, longest_reason()).status() == 201
   })
 }

@@ -1,8 +1,8 @@
 // A disk that's too full for an objection, though the store's reserve lets the shortest writes in.
-import json
 import unix { FileInfo }
 import server/scenarios { Reply, TestClient, kill, main_host, start, wait }
-import ./scenes { Forum, confirm, pass, propose, with_forum }
+import ./samples { long_reason, longest_reason }
+import ./scenes { Forum, confirm, object_with, pass, propose, with_forum }
 
 with scenarios
 
@@ -10,10 +10,6 @@ const plenty = 1_000_000_000
 
 fn leave_free(bytes: Int) {
   main_host().edit_disk(disk => { disk.free_bytes = bytes })
-}
-
-fn object_with(member: TestClient, path: Str, reason: Str) -> Reply {
-  member.post("{path}/objections", json.object().put("reason", reason).finish())
 }
 
 fn Forum.minutes_counted(self, path: Str) -> Int {
@@ -34,7 +30,7 @@ test "the hours of a full disk aren't counted, though small writes get through" 
   with_forum(forum => {
     path = propose(forum.ann, ["labs"])
     _ = confirm(forum.bo, path)
-    (other, reason) = (propose(forum.bo, ["labs"]), "x".repeat(1_680))
+    (other, reason) = (propose(forum.bo, ["labs"]), long_reason(1_680))
     wait(10m)
     leave_free(0)
     for minute in 1..=180 {
@@ -60,11 +56,10 @@ type Events = List<Event> where 1 <= it.size <= 5
 fn fill_disk(free: FreeBytes, events: Events) {
   with_forum(forum => {
     (path, other) = (propose(forum.ann, ["labs"]), propose(forum.bo, ["labs"]))
-    longest = "🩺".repeat(4_000)
     leave_free(free)
     var minutes_with_room = 0
     for minute in 0..20 {
-      status = object_with(forum.cruz, other, longest).status()
+      status = object_with(forum.cruz, other, longest_reason()).status()
       expect status is 201 | 507
       if status == 201 { minutes_with_room += 1 }
       pass(1m)
@@ -112,7 +107,7 @@ test "the clocks stop on a disk that doesn't say that it's full" {
 
 test "a repeat gets its first reply on a full disk" {
   with_forum(forum => {
-    (path, reason) = (propose(forum.ann, ["labs"]), "x".repeat(1_680))
+    (path, reason) = (propose(forum.ann, ["labs"]), long_reason(1_680))
     bo = forum.bo.with_header("idempotency-key", "once")
     first = object_with(bo, path, reason)
     leave_free(0)

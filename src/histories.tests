@@ -13,7 +13,7 @@ import ./forum_model { Edit, Hours, Kind, Model, Motion, Part, Person, Region, R
 import ./group { Terms }
 import ./samples { at, wording_of }
 import ./scenes {
-  confirm, log_in, pass, refer, reply_to, rule_on, sign_up, skip, unskip, with_server,
+  confirm, log_in, object_with, pass, refer, reply_to, rule_on, sign_up, skip, unskip, with_server,
 }
 import ./wording { Wording }
 
@@ -131,10 +131,10 @@ fn Run.send(edit self, request: Request) -> Reply {
     :skip(slot, person) => skip(@client(person), @posted[slot].path)
     :unskip(slot, person) => unskip(@client(person), @posted[slot].path)
     :object(slot, objector) => {
-      path = "{@posted[slot].path}/objections"
-      reply = @client(objector).post(path, `{"reason":"No."}`)
+      path = @posted[slot].path
+      reply = object_with(@client(objector), path, "No.")
       if reply.status() == 201 {
-        @posted[slot].objections.push("{path}/{reply.text_at("id")}")
+        @posted[slot].objections.push("{path}/objections/{reply.text_at("id")}")
       }
 
       reply

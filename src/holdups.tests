@@ -3,7 +3,7 @@ import json
 import server/scenarios { TestClient, kill, start }
 import ./scenes {
   Forum, confirm, go_away, group_json, nairobi_calendar, object_to, pass, propose, refer, refusal,
-  reply_to, rule_on, seated, with_forum, wording_json,
+  reply_to, rewrite, rule_on, seated, with_forum,
 }
 
 with scenarios
@@ -46,7 +46,7 @@ test "a group that's short of readers waits on its unread members" {
     expect forum.holdups(path).is_empty()
     expect forum.lists(path) == ""
 
-    forum.change_text(path)
+    expect rewrite(forum.ann, path).status() == 200
     expect forum.holdups(path) == ["readers nairobi 2 bo,cruz"]
     expect forum.lists(path) == "bo: readers; cruz: readers"
   })
@@ -203,7 +203,7 @@ test "a new version answers every objection, until its objector replies" {
     (first, second) = (object_to(forum.bo, path), object_to(forum.cruz, path))
     expect forum.lists(path) == "ann: answer; bo: readers; cruz: readers"
 
-    forum.change_text(path)
+    expect rewrite(forum.ann, path).status() == 200
     unread = "readers nairobi 2 bo,cruz"
     expect forum.holdups(path) == [unread, "reconsider {first}", "reconsider {second}"]
     expect forum.lists(path) == "bo: readers,reconsider; cruz: readers,reconsider"
@@ -213,9 +213,9 @@ test "a new version answers every objection, until its objector replies" {
     expect refusal(reply_to(forum.cruz, first)) == "403 not_a_party"
 
     // Saving the same words makes no version, but one more blank does.
-    forum.change_text(path)
+    expect rewrite(forum.ann, path).status() == 200
     expect forum.holdups(path).last() == "answer {second}"
-    expect forum.ann.put(path, wording_json(["labs"]).replace("mg.", "g. ")).status() == 200
+    expect rewrite(forum.ann, path, "Doses go in g. ").status() == 200
     expect forum.holdups(path).last() == "reconsider {second}"
   })
 }

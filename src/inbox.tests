@@ -1,6 +1,6 @@
 import server/scenarios { TestClient }
 import ./scenes {
-  confirm, go_away, march, object_to, pass, pass_until, propose, shows, with_forum, wording_json,
+  confirm, go_away, march, object_to, pass, pass_until, propose, rewrite, shows, with_forum,
 }
 
 with scenarios
@@ -23,7 +23,7 @@ test "the inbox begins with what can be adopted soonest, and ends with what's pa
     edited = propose(forum.ann, ["labs"])
     soonest = propose(forum.ann, ["labs"])
     pass(30m)
-    _ = forum.ann.put(edited, wording_json(["labs"]).replace("mg", "g"))
+    _ = rewrite(forum.ann, edited)
     _ = confirm(forum.bo, soonest)  // Reading it isn't answering it.
 
     expect listed(forum.bo) == [

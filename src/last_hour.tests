@@ -1,7 +1,7 @@
 // The hour that a group is owed once it has its readers. Times are Nairobi's.
 import server/scenarios { TestClient, kill, start, wait }
 import ./scenes {
-  Forum, confirm, march, object_to, pass, pass_until, propose, shows, with_forum, wording_json,
+  Forum, confirm, march, object_to, pass, pass_until, propose, rewrite, shows, with_forum,
 }
 
 with scenarios
@@ -82,7 +82,7 @@ test "a last hour is urgent in the inbox, and begins again after an edit" {
     expect shows(inbox, "items.0.earliest_adoption", march(2, "15:00"))
 
     pass_until(march(2, "14:30"))
-    expect forum.ann.put(path, wording_json(["labs"]).replace("mg", "g")).status() == 200
+    expect rewrite(forum.ann, path).status() == 200
     confirm_at(march(2, "14:45"), forum.bo, path, version: 2)
     expect_hours_end(forum, path, march(2, "16:30"))
     confirm_at(march(2, "15:50"), forum.cruz, path, version: 2)

@@ -34,7 +34,7 @@ fn set_up_team(name: Str) -> Customer {
   standing = object_to(member, own)
   expect reply_to(member, standing).status() == 201
   expect refer(member, standing).status() == 200
-  expect member.put(own, wording_json(["billing", "labs"]).replace("mg", "g")).status() == 200
+  expect member.put(own, wording_json(["billing", "labs"], text: "Doses go in g.")).status() == 200
   expect member.get("{own}/versions/1").status() == 200
   expect member.post("{propose(member, ["billing"])}/withdrawal", "").status() == 200
 

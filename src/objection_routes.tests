@@ -1,5 +1,5 @@
 import server/scenarios
-import ./scenes { confirm, object_to, pass, propose, rule_on, with_forum }
+import ./scenes { confirm, object_to, object_with, pass, propose, rule_on, with_forum }
 
 with scenarios
 
@@ -21,7 +21,7 @@ test "an objection pauses every clock, and they go on from there once it's withd
     expect forum.status_of(path) == "open"
     pass(2m)
     expect forum.status_of(path) == "adopted"
-    expect forum.luz.post("{path}/objections", `{"reason":"Late."}`).text_at("error") == "decided"
+    expect object_with(forum.luz, path, "Late.").text_at("error") == "decided"
   })
 }
 
@@ -96,7 +96,7 @@ test "a member who has used up their objections doesn't stop another from object
     path = propose(forum.ann, ["labs"])
     for _ in 0..100 { _ = object_to(forum.bo, path) }
 
-    expect forum.bo.post("{path}/objections", `{"reason":"No."}`).status() == 409
+    expect object_with(forum.bo, path, "No.").status() == 409
     _ = object_to(forum.luz, path)
     next = forum.ann.get("{path}/objections").text_at("next")
     expect forum.ann.get("{path}/objections?from={next}").text_at("objections.0.by") == "luz"

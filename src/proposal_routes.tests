@@ -2,10 +2,13 @@ import json
 import time
 import server/scenarios { kill, start, wait }
 import ./calendar { Calendar, Holiday }
-import ./samples { at, office_hours }
+import ./group { Name }
+import ./samples { at, office_hours, wording_of }
 import ./scenes {
-  confirm, group_json, nairobi_calendar, object_to, pass, propose, seated, with_forum, wording_json,
+  confirm, group_json, nairobi_calendar, object_to, pass, propose, rewrite, seated, with_forum,
+  wording_json,
 }
+import ./wording { Wording }
 
 with scenarios
 
@@ -215,15 +218,21 @@ test "a holiday that's recorded during a review stops the group's clock" {
   })
 }
 
+fn with_section(take wording: Wording, part: Name, text: Str) -> Wording {
+  wording.parts[part] = text
+  wording
+}
+
 test "an edit restarts the clocks and readers of just the groups that it affects" {
-  (was, now, restarted) = each(
-    ("Change labs.", "Drop labs.", ["nairobi"]),
-    ("Change billing.", "Drop billing.", ["lima"]),
-    (`,"billing":"Change billing."`, "", ["lima"]),
-    ("in mg", "in g", ["lima", "nairobi"]),
-    ("metric", "imperial", ["lima", "nairobi"]),
-    ("go in", "go  in", ["lima", "nairobi"]),
-    ("in mg.", "in mg. ", List<Text>()),
+  was = wording_of(["labs", "billing"])
+  (wording, restarted): (Wording, List<Text>) = each(
+    (with_section(was, "labs", "Drop labs."), ["nairobi"]),
+    (with_section(was, "billing", "Drop billing."), ["lima"]),
+    (wording_of(["labs"]), ["lima"]),
+    (Wording { ..was, text: "Doses go in g." }, ["lima", "nairobi"]),
+    (Wording { ..was, title: "Use imperial units" }, ["lima", "nairobi"]),
+    (Wording { ..was, text: "Doses go  in mg." }, ["lima", "nairobi"]),
+    (Wording { ..was, text: "Doses go in mg. " }, []),
   )
   with_forum(forum => {
     _ = forum.olga.put("/groups/lima/calendar", json.encode(office_hours("Africa/Nairobi")))
@@ -231,7 +240,7 @@ test "an edit restarts the clocks and readers of just the groups that it affects
     for reader in [forum.bo, forum.luz] { _ = confirm(reader, path) }
 
     pass(31m)
-    expect forum.ann.put(path, wording_json(["labs", "billing"]).replace(was, now)).status() == 200
+    expect forum.ann.put(path, json.encode(wording)).status() == 200
     edited = forum.ann.get(path)
     for group in ["lima", "nairobi"] {
       expect edited.int_at("groups.{group}.minutes_counted")
@@ -250,7 +259,7 @@ test "a last-minute edit has to be read again, and gets the full hours" {
     path = propose(forum.ann, ["labs"])
     _ = confirm(forum.bo, path)
     pass(1h + 59m)
-    expect forum.ann.put(path, wording_json(["labs"]).replace("mg", "g")).int_at("version") == 2
+    expect rewrite(forum.ann, path).int_at("version") == 2
     expect confirm(forum.bo, path, version: 1).text_at("error") == "wrong_version"
     expect forum.ann.get(path).int_at("seen_by.0.version") == 1
     expect confirm(forum.bo, path, version: 2).status() == 204
@@ -265,11 +274,11 @@ test "a last-minute edit has to be read again, and gets the full hours" {
 
 test "an edit that only changes a line's indentation has to be read again" {
   with_forum(forum => {
-    was = wording_json(["labs"]).replace("Doses go in mg.", `if is_safe:\n  log()\n  dispense()`)
+    was = wording_json(["labs"], text: "if is_safe:\n  log()\n  dispense()")
     path = "/proposals/{forum.ann.post("/proposals", was).text_at("id")}"
     _ = confirm(forum.bo, path)
     pass(1h + 59m)
-    expect forum.ann.put(path, was.replace("  dispense", "dispense")).int_at("version") == 2
+    expect rewrite(forum.ann, path, "if is_safe:\n  log()\ndispense()").int_at("version") == 2
     pass(2m)
     expect forum.status_of(path) == "open"
     expect forum.bo.get(path).json_at("groups.nairobi.readers") == "[]"
@@ -310,7 +319,7 @@ test "a proposal has at most 100 versions, and the same wording isn't a new one"
     path = propose(forum.ann, ["labs"])
     expect forum.ann.put(path, wording_json(["labs"])).int_at("version") == 1
     for i in 2..=100 {
-      expect forum.ann.put(path, wording_json(["labs"]).replace("mg", "{i}")).int_at("version") == i
+      expect rewrite(forum.ann, path, "Take {i}.").int_at("version") == i
     }
 
     expect forum.ann.put(path, wording_json(["labs"])).text_at("error") == "too_many_versions"

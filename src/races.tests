@@ -2,15 +2,13 @@
 import runtime
 import tasks
 import server/scenarios { Reply, TestClient, checkpoint, kill, set_disk_fault, start, wait }
+import ./samples { long_reason, short_reason }
 import ./scenes {
-  confirm, object_to, pass, propose, refer, reply_to, rule_on, seated, with_forum, wording_json,
+  confirm, object_to, object_with, pass, propose, refer, reply_to, rewrite, rule_on, seated,
+  with_forum,
 }
 
 with scenarios
-
-const objection_json = `{"reason":"Our scales show pounds."}`
-
-fn long_objection_json() -> Text { objection_json.replace("Our", "Our".repeat(1_000)) }
 
 test "an objection that races with adoption either stops it or is refused" {
   with_forum(forum => {
@@ -23,7 +21,7 @@ test "an objection that races with adoption either stops it or is refused" {
 
     // The proposal is ready, and the next tick is on the minute.
     wait(1m - Duration.from_ms(checkpoint().at % 60_000) - 20ms + each(0ms, 20ms, 2s))
-    reply = simulate(only: [], () => forum.luz.post("{path}/objections", objection_json))
+    reply = simulate(only: [], () => object_with(forum.luz, path, short_reason))
     pass(2m)
     if reply.status() == 201 {
       expect forum.status_of(path) == "open"
@@ -47,10 +45,9 @@ test "readers who confirm at the same time leave the group one last hour" {
 test "a confirmation that races with an edit never counts for the new text" {
   with_forum(forum => {
     path = propose(forum.ann, ["labs"])
-    edited = wording_json(["labs"]).replace("mg", "g")
     _ = simulate(
       only: [],
-      () => tasks.all(() => confirm(forum.bo, path), () => forum.ann.put(path, edited)),
+      () => tasks.all(() => confirm(forum.bo, path), () => rewrite(forum.ann, path)),
     )
     shown = forum.bo.get(path)
     expect shown.int_at("version") == 2 and shown.json_at("groups.nairobi.readers") == "[]"
@@ -108,7 +105,7 @@ test "a reply or a referral that races with a withdrawal is kept or refused, and
 }
 
 fn object_once(member: TestClient, path: Str) -> Reply {
-  member.with_header("idempotency-key", "once").post("{path}/objections", objection_json)
+  object_with(member.with_header("idempotency-key", "once"), path, short_reason)
 }
 
 test "whatever fails, an acknowledged objection stands, and a retry doesn't make two" {
@@ -134,7 +131,7 @@ test "hours in which a full disk refused objections aren't counted" {
     path = propose(forum.ann, ["labs"])
     _ = confirm(forum.bo, path)
     set_disk_fault(:full)
-    expect forum.bo.post("{path}/objections", objection_json).status() == 507
+    expect object_with(forum.bo, path, short_reason).status() == 507
     pass(3h)
     set_disk_fault(:ok)
     pass(10m)
@@ -150,7 +147,7 @@ test "hours in which a lack of memory refused objections aren't counted" {
     path = propose(forum.ann, ["labs"])
     _ = confirm(forum.bo, path)
     runtime.simulate_memory_shortage(true)
-    expect forum.luz.post("{path}/objections", long_objection_json()).status() == 507
+    expect object_with(forum.luz, path, long_reason(3_020)).status() == 507
     pass(70m)
     runtime.simulate_memory_shortage(false)
     pass(10m)

@@ -2,7 +2,10 @@
 import json
 import tasks
 import server/scenarios { Reply, TestClient }
-import ./scenes { nairobi_calendar, object_to, propose, refusal, with_forum, wording_json }
+import ./samples { long_reason }
+import ./scenes {
+  nairobi_calendar, object_to, object_with, propose, refusal, with_forum, wording_json,
+}
 
 with scenarios
 
@@ -32,7 +35,7 @@ fn with_sender(write: Write, scene: fn(Sender)) {
 fn Sender.send(self, key: Str?, n: Int, is_valid: Bool = true) -> Reply {
   ann = if key is some(text) { @ann.with_header("idempotency-key", text) } else { @ann }
   typo = if is_valid { "" } else { "x" }
-  (group, wording) = ("/groups/nairobi{typo}", wording_json(["labs{typo}"]).replace("mg", "{n}"))
+  (group, wording) = ("/groups/nairobi{typo}", wording_json(["labs{typo}"], text: "Take {n}."))
   match @write {
     :post => ann.post("/proposals", wording)
     :revise => ann.put(@proposal, wording)
@@ -44,10 +47,7 @@ fn Sender.send(self, key: Str?, n: Int, is_valid: Bool = true) -> Reply {
       "{group}/terms",
       json.object().put("working_hours", 1 + n).put("min_readers", 1).finish(),
     )
-    :long_objection => ann.post(
-      "{@proposal}{typo}/objections",
-      json.object().put("reason", "{n}".pad_end(501)).finish(),
-    )
+    :long_objection => object_with(ann, "{@proposal}{typo}", long_reason(501, start: "{n}"))
   }
 }
 

@@ -32,3 +32,11 @@ pub fn wording_of(parts: [Name]) -> Wording {
     parts: Map.of(parts, part => (part, "Change {part}.")),
   }
 }
+
+pub const short_reason = "Our scales show pounds."
+
+// One of over 500 bytes counts towards a daily limit. `start` tells two of the same size apart.
+pub fn long_reason(bytes: Int, start: Str = "") -> Text { start.pad_end(bytes, 'x') }
+
+// The most characters that a reason may have, at four bytes each.
+pub fn longest_reason() -> Text { "🩺".repeat(4_000) }

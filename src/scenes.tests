@@ -4,7 +4,7 @@ import json
 import time
 import server/scenarios { Reply, TestClient, anonymous, as_user, move_clock, wait }
 import ./main
-import ./samples { at, office_hours }
+import ./samples { at, office_hours, short_reason }
 
 pub fn with_server(scene: fn()) {
   scenarios.run(main.main, settings: ["OWNER_NAME=olga", "OWNER_PASSWORD=olga password"], scene)
@@ -120,10 +120,6 @@ pub fn Forum.lists(self, path: Str) -> Text {
   lines.join("; ")
 }
 
-pub fn Forum.change_text(self, path: Str) {
-  expect @ann.put(path, wording_json(["labs"]).replace("mg", "g")).status() == 200
-}
-
 // Adds a holiday for Nairobi, from the scene's first day.
 pub fn go_away(member: TestClient, last_day: Str) {
   calendar = nairobi_calendar
@@ -132,13 +128,13 @@ pub fn go_away(member: TestClient, last_day: Str) {
   expect member.put("/groups/nairobi/calendar", calendar).status() == 200
 }
 
-pub fn wording_json(parts: [Str]) -> Text {
+pub fn wording_json(parts: [Str], text: Str = "Doses go in mg.") -> Text {
   var sections = json.object()
   for part in parts { sections = sections.put(part, "Change {part}.") }
 
   json.object()
     .put("title", "Use metric units")
-    .put("text", "Doses go in mg.")
+    .put("text", text)
     .object("parts", sections)
     .finish()
 }
@@ -148,16 +144,26 @@ pub fn propose(author: TestClient, parts: [Str]) -> Text {
   "/proposals/{author.post("/proposals", wording_json(parts)).text_at("id")}"
 }
 
+// Gives a proposal on labs another text, which restarts every clock.
+pub fn rewrite(author: TestClient, proposal: Str, text: Str = "Doses go in g.") -> Reply {
+  author.put(proposal, wording_json(["labs"], text))
+}
+
 pub fn confirm(reader: TestClient, proposal: Str, version: Int = 1) -> Reply {
   reader.post("{proposal}/readers", json.object().put("version", version).finish())
 }
 
 pub fn Forum.status_of(self, proposal: Str) -> Text { @olga.get(proposal).text_at("status") }
 
+pub fn objection_json(reason: Str) -> Text { json.object().put("reason", reason).finish() }
+
+pub fn object_with(objector: TestClient, proposal: Str, reason: Str) -> Reply {
+  objector.post("{proposal}/objections", objection_json(reason))
+}
+
 // Objects to a proposal, and returns the objection's path.
 pub fn object_to(objector: TestClient, proposal: Str) -> Text {
-  id = objector.post("{proposal}/objections", `{"reason":"Our scales show pounds."}`).text_at("id")
-  "{proposal}/objections/{id}"
+  "{proposal}/objections/{object_with(objector, proposal, short_reason).text_at("id")}"
 }
 
 pub fn rule_on(steward: TestClient, objection: Str, decision: Str) -> Reply {

@@ -2,8 +2,8 @@
 import tasks
 import server/scenarios { TestClient, kill, start }
 import ./scenes {
-  Forum, confirm, go_away, object_to, pass, propose, refer, refusal, reply_to, rule_on, sign_up,
-  skip, unskip, with_forum, wording_json,
+  Forum, confirm, go_away, object_to, pass, propose, refer, refusal, reply_to, rewrite, rule_on,
+  sign_up, skip, unskip, with_forum,
 }
 
 with scenarios
@@ -62,13 +62,13 @@ test "any new version ends a skip, but saving the same words doesn't" {
     second = propose(forum.ann, ["labs"])
     expect skip(forum.bo, first).status() == 204
     expect listed(forum.bo) == [second]
-    forum.change_text(first)
+    expect rewrite(forum.ann, first).status() == 200
     expect listed(forum.bo) == [first, second]
 
     expect skip(forum.bo, first).status() == 204
-    forum.change_text(first)
+    expect rewrite(forum.ann, first).status() == 200
     expect listed(forum.bo) == [second]
-    expect forum.ann.put(first, wording_json(["labs"]).replace("mg.", "g. ")).status() == 200
+    expect rewrite(forum.ann, first, "Doses go in g. ").status() == 200
     expect listed(forum.bo) == [first, second]
   })
 }
