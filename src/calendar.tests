@@ -1,4 +1,4 @@
-import ./samples { at, office_hours }
+import ./samples { at, holiday, office_hours }
 
 fn calendar(text: Str) -> Calendar { json.decode<Calendar>(text) }
 
@@ -19,7 +19,7 @@ test "only the hours on the group's own clocks count" {
 
 test "a holiday includes its first and last days" {
   var away = office_hours("Africa/Nairobi")
-  away.holidays = [json.decode<Holiday>(`{"first":"2027-03-02","last":"2027-03-04"}`)]
+  away.holidays = [holiday("2027-03-02", "2027-03-04")]
   expect worked(away, "2027-03-01T00:00", "2027-03-08T00:00") == 16h
 }
 
@@ -36,21 +36,32 @@ test "shifts that overlap are counted once" {
   expect worked(twice, "2027-03-01T00:00", "2027-03-02T00:00") == 16h
 }
 
+// This is JSON, since a Calendar can't hold what's wrong with it.
+fn one_shift(
+  zone: Str = "UTC",
+  days: Str = `"mon"`,
+  from: Str = "09:00",
+  to: Str = "17:00",
+  holidays: Str = "",
+) -> Text {
+  hours = "\{\"days\":[{days}],\"from\":\"{from}\",\"to\":\"{to}\"}"
+  "\{\"zone\":\"{zone}\",\"hours\":[{hours}],\"holidays\":[{holidays}]}"
+}
+
 test "a calendar that makes no sense is refused" {
-  good = `{"zone":"UTC","hours":[{"days":["mon"],"from":"09:00","to":"17:00"}],"holidays":[]}`
-  _ = calendar(good)
-  (part, bad) = each(
-    ("UTC", "Mars/Olympus"),
-    ("17:00", "05:00"),
-    ("17:00", "09:00"),
-    ("17:00", "24:01"),
-    ("17:00", "17:60"),
-    ("09:00", "9:00"),
-    (`"mon"`, ""),
-    (`{"days":["mon"],"from":"09:00","to":"17:00"}`, ""),
-    ("[]", `[{"first":"2027-03-02","last":"2027-03-01"}]`),
+  _ = calendar(one_shift())
+  bad = each(
+    one_shift(zone: "Mars/Olympus"),
+    one_shift(to: "05:00"),
+    one_shift(to: "09:00"),
+    one_shift(to: "24:01"),
+    one_shift(to: "17:60"),
+    one_shift(from: "9:00"),
+    one_shift(days: ""),
+    Text(`{"zone":"UTC","hours":[],"holidays":[]}`),
+    one_shift(holidays: `{"first":"2027-03-02","last":"2027-03-01"}`),
   )
-  expect calendar(good.replace(part, bad)) fails json.Error { .. }
+  expect calendar(bad) fails json.Error { .. }
 }
 
 // The clocks change in each of these zones during the ten days that the next test covers.
@@ -138,6 +149,6 @@ test "an outlook gives the first moment by which that much has been worked" (
 
 test "an outlook gives up on a group that's away for years" {
   var away = office_hours("UTC")
-  away.holidays = [json.decode<Holiday>(`{"first":"2027-01-01","last":"9999-12-31"}`)]
+  away.holidays = [holiday("2027-01-01", "9999-12-31")]
   expect Schedule(away).outlook(at("2027-03-01T09:00"), 1h).end_of(1h) is none
 }

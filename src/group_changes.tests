@@ -2,15 +2,13 @@
 import json
 import tasks
 import server/scenarios { Reply, TestClient, kill, move_clock, start, wait }
-import ./scenes { confirm, group_json, nairobi_calendar, pass, propose, with_forum, wording_json }
+import ./calendar { Calendar, Holiday, Shift }
+import ./samples { february_holiday, holiday, march_holiday, nairobi_calendar, shift, with_holiday }
+import ./scenes { confirm, group_json, pass, propose, put_calendar, with_forum, wording_json }
 
 with scenarios
 
-fn set_calendar(member: TestClient, calendar: Str) -> Reply {
-  member.put("/groups/nairobi/calendar", calendar)
-}
-
-fn set_interests(member: TestClient, parts: [Str]) -> Reply {
+fn put_interests(member: TestClient, parts: [Str]) -> Reply {
   member.put("/groups/nairobi/interests", json.object().put("interests", parts).finish())
 }
 
@@ -28,18 +26,17 @@ fn changes(member: TestClient) -> List<Text> {
   })
 }
 
-fn round_the_clock() -> Text {
-  nairobi_calendar.replace(
-    `"fri"],"from":"09:00","to":"17:00"`,
-    `"fri","sat","sun"],"from":"00:00","to":"24:00"`,
-  )
-}
+fn working(hours: [Shift]) -> Calendar { Calendar { ..nairobi_calendar(), hours } }
+
+fn taking_off(holidays: [Holiday]) -> Calendar { Calendar { ..nairobi_calendar(), holidays } }
+
+fn round_the_clock() -> Calendar { working([shift("00:00", "24:00", days: 7)]) }
 
 test "an author can't have her own group's night counted" {
   with_forum(forum => {
     _ = forum.olga.put("/groups/nairobi/terms", `{"working_hours":16,"min_readers":1}`)
     pass(8h + 6m)
-    reply = set_calendar(forum.ann, round_the_clock())
+    reply = put_calendar(forum.ann, round_the_clock())
     path = propose(forum.ann, ["labs"])
     _ = confirm(forum.bo, path)
     pass(16h + 2m)
@@ -51,8 +48,8 @@ test "an author can't have her own group's night counted" {
 
 test "an author can't keep her proposal out of her own group's inboxes" {
   with_forum(forum => {
-    _ = forum.olga.post("/groups", group_json("london", "labs"))
-    reply = set_interests(forum.ann, [])
+    _ = forum.olga.post("/groups", group_json("london", ["labs"]))
+    reply = put_interests(forum.ann, [])
     _ = propose(forum.ann, ["labs"])
     expect forum.bo.get("/inbox").int_at("items.size") == 1
     expect needs_steward(reply, "interest")
@@ -60,70 +57,62 @@ test "an author can't keep her proposal out of her own group's inboxes" {
 }
 
 test "a member's calendar is refused whole if any of it needs a steward" {
-  later = nairobi_calendar.replace("09:00", "10:00").replace("17:00", "18:00")
+  later = working([shift("10:00", "18:00")])
+  with_saturday = working([shift("09:00", "17:00", days: 6)])
   refused = [
     (round_the_clock(), "hours"),
     (later, "hours"),
-    (nairobi_calendar.replace("Nairobi", "Kampala"), "zone"),
-    (nairobi_calendar.replace("03-12", "03-11"), "holiday"),
-    (
-      nairobi_calendar
-        .replace(`"holidays":[`, `"holidays":[{"first":"2027-03-05","last":"2027-03-05"},`)
-        .replace(`"fri"`, `"fri","sat"`),
-      "hours",
-    ),
+    (Calendar { ..nairobi_calendar(), zone: "Africa/Kampala" }, "zone"),
+    (taking_off([february_holiday(), holiday("2027-03-10", "2027-03-11")]), "holiday"),
+    (with_holiday(with_saturday, "2027-03-05", "2027-03-05"), "hours"),
   ]
 
   with_forum(forum => {
     was = forum.bo.get("/groups/nairobi").body
     for (calendar, what) in refused {
-      expect needs_steward(set_calendar(forum.ann, calendar), what)
+      expect needs_steward(put_calendar(forum.ann, calendar), what)
     }
 
     expect forum.bo.get("/groups/nairobi").body == was
     expect forum.bo.get("/groups/nairobi/changes").body == `{"changes":[],"next":null}`
-    expect set_calendar(forum.olga, later).json_at("calendar") == later
-    expect changes(forum.bo) == ["calendar by olga, from {nairobi_calendar} to {later}"]
+    expect put_calendar(forum.olga, later).json_at("calendar") == json.encode(later)
+    expect changes(forum.bo)
+      == ["calendar by olga, from {json.encode(nairobi_calendar())} to {json.encode(later)}"]
   })
 }
 
 test "a member may rearrange a calendar, drop what's past, and take time off" {
-  two_shifts = nairobi_calendar.replace(
-    `"from":"09:00","to":"17:00"`,
-    `"from":"13:00","to":"17:00"},{"days":["mon","tue","wed","thu","fri"],"from":"09:00","to":"13:00"`,
-  )
-  no_february = nairobi_calendar.replace(`{"first":"2027-02-15","last":"2027-02-16"},`, "")
-  longer_march = no_february.replace(
-    `"last":"2027-03-12"`,
-    `"last":"2027-03-10"},{"first":"2027-03-11","last":"2027-03-15"`,
-  )
-  no_friday = longer_march.replace(`,"fri"`, "")
+  two_shifts = working([shift("13:00", "17:00"), shift("09:00", "13:00")])
+  no_february = taking_off([march_holiday()])
+  longer_march =
+    taking_off([holiday("2027-03-10", "2027-03-10"), holiday("2027-03-11", "2027-03-15")])
+  no_friday = Calendar { ..longer_march, hours: [shift("09:00", "17:00", days: 4)] }
 
   with_forum(forum => {
-    for calendar in [two_shifts, nairobi_calendar, no_february, longer_march, no_friday] {
-      expect set_calendar(forum.ann, calendar).json_at("calendar") == calendar
+    for calendar in [two_shifts, nairobi_calendar(), no_february, longer_march, no_friday] {
+      expect put_calendar(forum.ann, calendar).json_at("calendar") == json.encode(calendar)
     }
 
-    expect needs_steward(set_calendar(forum.ann, longer_march), "hours")
+    expect needs_steward(put_calendar(forum.ann, longer_march), "hours")
   })
 }
 
 test "a holiday is past once the group's own day is over" {
   with_forum(forum => {
-    monday_off = nairobi_calendar.replace("02-16", "03-01")
-    expect set_calendar(forum.ann, monday_off).status() == 200
+    monday_off = taking_off([holiday("2027-02-15", "2027-03-01"), march_holiday()])
+    expect put_calendar(forum.ann, monday_off).status() == 200
     wait(14h + 59m)
-    expect needs_steward(set_calendar(forum.ann, nairobi_calendar), "holiday")
+    expect needs_steward(put_calendar(forum.ann, nairobi_calendar()), "holiday")
     wait(2m)  // It's still Monday in UTC.
-    expect set_calendar(forum.ann, nairobi_calendar).status() == 200
+    expect put_calendar(forum.ann, nairobi_calendar()).status() == 200
   })
 }
 
 test "other refusals come before the one that asks for a steward" {
   with_forum(forum => {
-    expect set_interests(forum.dee, []).text_at("error") == "not_a_member"
-    expect set_interests(forum.luz, []).text_at("error") == "not_in_group"
-    expect set_interests(forum.ann, ["Billing"]).status() == 400
+    expect put_interests(forum.dee, []).text_at("error") == "not_a_member"
+    expect put_interests(forum.luz, []).text_at("error") == "not_in_group"
+    expect put_interests(forum.ann, ["Billing"]).status() == 400
     expect forum.ann.put("/groups/nowhere/interests", `{"interests":[]}`).status() == 404
   })
 }
@@ -133,8 +122,8 @@ test "of two members who each add an interest at once, neither drops the other's
     (first, second) = simulate(
       only: [],
       () => tasks.all(
-        () => set_interests(forum.ann, ["labs", "billing"]),
-        () => set_interests(forum.bo, ["labs", "pharmacy"]),
+        () => put_interests(forum.ann, ["labs", "billing"]),
+        () => put_interests(forum.bo, ["labs", "pharmacy"]),
       ),
     )
     (kept, refused) = if first.status() == 200 { (first, second) } else { (second, first) }
@@ -146,10 +135,10 @@ test "of two members who each add an interest at once, neither drops the other's
 
 test "a group's changes are listed oldest first, for any member, after a restart" {
   with_forum(forum => {
-    expect set_interests(forum.ann, ["labs", "billing"]).status() == 200
-    expect needs_steward(set_interests(forum.ann, ["billing", "pharmacy"]), "interest")
+    expect put_interests(forum.ann, ["labs", "billing"]).status() == 200
+    expect needs_steward(put_interests(forum.ann, ["billing", "pharmacy"]), "interest")
     pass(10m)
-    expect set_interests(forum.olga, ["billing"]).status() == 200
+    expect put_interests(forum.olga, ["billing"]).status() == 200
     _ = forum.olga.put("/groups/nairobi/terms", `{"working_hours":3,"min_readers":1}`)
     kill()
     start([])
@@ -173,7 +162,7 @@ test "a group's changes are listed oldest first, for any member, after a restart
 test "a request that changes nothing is recorded, but a repeat of its key isn't" {
   with_forum(forum => {
     for _ in 0..2 {
-      expect set_interests(forum.ann.with_header("idempotency-key", "once"), ["labs"]).status()
+      expect put_interests(forum.ann.with_header("idempotency-key", "once"), ["labs"]).status()
         == 200
     }
 
@@ -184,7 +173,7 @@ test "a request that changes nothing is recorded, but a repeat of its key isn't"
 test "changes come in pages, in the order they were made even if the date is set back" {
   with_forum(forum => {
     for i in 1..=51 {
-      _ = set_interests(forum.olga, ["part-{i}"])
+      _ = put_interests(forum.olga, ["part-{i}"])
       move_clock(-1m)
     }
 
@@ -200,20 +189,20 @@ test "a member sends 200 changes in a day, refused or not, apart from their post
   with_forum(forum => {
     path = propose(forum.ann, ["labs"])
     for _ in 0..100 {
-      expect set_calendar(forum.ann, nairobi_calendar).status() == 200
-      expect needs_steward(set_interests(forum.ann, []), "interest")
+      expect put_calendar(forum.ann, nairobi_calendar()).status() == 200
+      expect needs_steward(put_interests(forum.ann, []), "interest")
     }
 
-    expect set_calendar(forum.ann, nairobi_calendar).status() == 429
-    expect set_interests(forum.ann, []).status() == 429
+    expect put_calendar(forum.ann, nairobi_calendar()).status() == 429
+    expect put_interests(forum.ann, []).status() == 429
     expect forum.bo.get("/groups/nairobi/changes?limit=200").int_at("changes.size") == 100
     expect forum.ann.put(path, wording_json(["labs"])).status() == 200
-    expect set_interests(forum.bo, ["labs"]).status() == 200
+    expect put_interests(forum.bo, ["labs"]).status() == 200
 
     wait(23h)
-    expect set_interests(forum.ann, ["labs"]).status() == 429
+    expect put_interests(forum.ann, ["labs"]).status() == 429
     wait(2h)
-    expect set_interests(forum.ann, ["labs"]).status() == 200
+    expect put_interests(forum.ann, ["labs"]).status() == 200
   })
 }
 
@@ -225,6 +214,6 @@ test "a steward has the same limit, which counts terms too" {
     }
 
     expect forum.olga.put("/groups/nairobi/terms", terms).status() == 429
-    expect set_interests(forum.olga, []).status() == 429
+    expect put_interests(forum.olga, []).status() == 429
   })
 }

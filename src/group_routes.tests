@@ -1,13 +1,13 @@
 import json
 import server/scenarios { TestClient, anonymous, kill, move_clock, start, wait }
-import ./samples { office_hours }
-import ./scenes { group_json, log_in, pass, seated, sign_up, with_server }
+import ./samples { nairobi_calendar, office_hours }
+import ./scenes { group_json, log_in, pass, put_calendar, seated, sign_up, with_server }
 
 with scenarios
 
 test "only a steward creates a group, and its name stays taken after a crash" {
   with_server(() => {
-    (olga, body) = (log_in("olga"), group_json("nairobi", "billing"))
+    (olga, body) = (log_in("olga"), group_json("nairobi", ["billing"]))
     expect anonymous().post("/groups", body).status() == 401
     expect sign_up("ann").post("/groups", body).status() == 403
     expect olga.post("/groups", body).status() == 201
@@ -21,10 +21,10 @@ test "only a steward creates a group, and its name stays taken after a crash" {
 test "a group needs plain names, some hours and a reader" {
   with_server(() => {
     olga = log_in("olga")
-    expect olga.post("/groups", group_json("Nairobi", "billing")).status() == 400
-    expect olga.post("/groups", group_json("nairobi", "Billing")).status() == 400
-    expect olga.post("/groups", group_json("nairobi", "billing", hours: 0)).status() == 400
-    expect olga.post("/groups", group_json("nairobi", "billing", readers: 0)).status() == 400
+    expect olga.post("/groups", group_json("Nairobi", ["billing"])).status() == 400
+    expect olga.post("/groups", group_json("nairobi", ["Billing"])).status() == 400
+    expect olga.post("/groups", group_json("nairobi", ["billing"], hours: 0)).status() == 400
+    expect olga.post("/groups", group_json("nairobi", ["billing"], readers: 0)).status() == 400
   })
 }
 
@@ -32,17 +32,17 @@ test "the forum has at most 50 groups" {
   with_server(() => {
     olga = log_in("olga")
     for i in 0..50 {
-      expect olga.post("/groups", group_json("g{i}", "labs")).status() == 201
+      expect olga.post("/groups", group_json("g{i}", ["labs"])).status() == 201
     }
 
-    expect olga.post("/groups", group_json("more", "labs")).text_at("error") == "too_many_groups"
+    expect olga.post("/groups", group_json("more", ["labs"])).text_at("error") == "too_many_groups"
   })
 }
 
 test "an account can use the forum only while it has a seat" {
   with_server(() => {
     (olga, ann) = (log_in("olga"), sign_up("ann"))
-    _ = olga.post("/groups", group_json("nairobi", "billing"))
+    _ = olga.post("/groups", group_json("nairobi", ["billing"]))
     expect ann.get("/groups").text_at("error") == "not_a_member"
     expect ann.put("/groups/nairobi/members/ann", "").status() == 403
     expect olga.put("/groups/nairobi/members/nobody", "").status() == 404
@@ -69,7 +69,7 @@ test "an email address isn't taken as a name, since no steward could seat it" {
 test "whoever can join can be seated and unseated" {
   with_server(() => {
     olga = log_in("olga")
-    _ = olga.post("/groups", group_json("nairobi", "billing"))
+    _ = olga.post("/groups", group_json("nairobi", ["billing"]))
     var marks: List<Text> = ["é", "李", "%41", "@b.example"]
     for byte in 32..127 { marks.push("{Char(u8(byte))}") }
 
@@ -88,7 +88,7 @@ test "whoever can join can be seated and unseated" {
 test "a group records its own interests, and a steward sets its terms" {
   with_server(() => {
     olga = log_in("olga")
-    for name in ["nairobi", "lima"] { _ = olga.post("/groups", group_json(name, "billing")) }
+    for name in ["nairobi", "lima"] { _ = olga.post("/groups", group_json(name, ["billing"])) }
 
     (ann, luz) = (seated(olga, "ann", "nairobi"), seated(olga, "luz", "lima"))
     interests = `{"interests":["billing","labs"]}`
@@ -106,24 +106,26 @@ test "only the owner appoints and dismisses stewards" {
   with_server(() => {
     (olga, sam, _) = (log_in("olga"), sign_up("sam"), sign_up("ann"))
     expect olga.put("/stewards/sam", "").status() == 204
-    expect sam.post("/groups", group_json("lima", "labs")).status() == 201
+    expect sam.post("/groups", group_json("lima", ["labs"])).status() == 201
     expect sam.put("/stewards/ann", "").text_at("error") == "not_owner"
     expect olga.delete("/stewards/olga").status() == 403
 
     expect olga.delete("/stewards/sam").status() == 204
-    expect sam.post("/groups", group_json("oslo", "labs")).status() == 403
+    expect sam.post("/groups", group_json("oslo", ["labs"])).status() == 403
   })
 }
 
 test "a group records its own working hours" {
   with_server(() => {
     olga = log_in("olga")
-    _ = olga.post("/groups", group_json("nairobi", "billing", zone: "Africa/Nairobi"))
-    _ = olga.post("/groups", group_json("lima", "billing"))
+    created = olga.post("/groups", group_json("nairobi", ["billing"], calendar: nairobi_calendar()))
+    expect created.json_at("calendar") == json.encode(nairobi_calendar())
+    _ = olga.post("/groups", group_json("lima", ["billing"]))
     (ann, luz) = (seated(olga, "ann", "nairobi"), seated(olga, "luz", "lima"))
-    calendar = json.encode(office_hours("Africa/Nairobi")).replace("17:00", "16:00")
+    calendar = `{"zone":"Africa/Nairobi","hours":[{"days":["mon","tue","wed","thu","fri"],"from":"09:00","to":"16:00"}],"holidays":[{"first":"2027-02-15","last":"2027-02-16"},{"first":"2027-03-10","last":"2027-03-12"}]}`
+    no_such_zone = `{"zone":"Africa/X","hours":[{"days":["mon"],"from":"09:00","to":"16:00"}]}`
     expect luz.put("/groups/nairobi/calendar", calendar).status() == 403
-    expect ann.put("/groups/nairobi/calendar", calendar.replace("Nairobi", "X")).status() == 400
+    expect ann.put("/groups/nairobi/calendar", no_such_zone).status() == 400
     expect ann.put("/groups/nairobi/calendar", calendar).status() == 200
     expect luz.get("/groups/nairobi").json_at("calendar") == calendar
   })
@@ -136,7 +138,7 @@ fn minutes_worked(client: TestClient, group: Str) -> Int {
 test "working time is counted only while the forum is up" {
   with_server(() => {
     olga = log_in("olga")
-    _ = olga.post("/groups", group_json("london", "labs"))
+    _ = olga.post("/groups", group_json("london", ["labs"]))
     _ = seated(olga, "ann", "london")
     pass(61m)
     expect minutes_worked(olga, "london") == 60
@@ -152,7 +154,7 @@ test "working time is counted only while the forum is up" {
 test "a wrong date on the machine neither adds time nor stops the count for good" {
   with_server(() => {
     olga = log_in("olga")
-    _ = olga.post("/groups", group_json("london", "labs"))
+    _ = olga.post("/groups", group_json("london", ["labs"]))
     _ = seated(olga, "ann", "london")
     for jump in [24h * 7, -24h * 7] {
       move_clock(jump)
@@ -166,10 +168,10 @@ test "a wrong date on the machine neither adds time nor stops the count for good
 test "a new calendar applies from when it's recorded" {
   with_server(() => {
     olga = log_in("olga")
-    _ = olga.post("/groups", group_json("lima", "labs", zone: "America/Lima"))
+    _ = olga.post("/groups", group_json("lima", ["labs"], calendar: office_hours("America/Lima")))
     _ = seated(olga, "luz", "lima")
     pass(1h)
-    _ = olga.put("/groups/lima/calendar", json.encode(office_hours("UTC")))
+    _ = put_calendar(olga, office_hours("UTC"), "lima")
     expect minutes_worked(olga, "lima") == 0
     pass(31m)
     expect minutes_worked(olga, "lima") == 30

@@ -1,8 +1,9 @@
 // What keeps a proposal from adoption, and whom it waits on. Times are Nairobi's.
 import json
 import server/scenarios { TestClient, kill, start }
+import ./samples { nairobi_calendar }
 import ./scenes {
-  Forum, confirm, go_away, group_json, nairobi_calendar, object_to, pass, propose, refer, refusal,
+  Forum, confirm, go_away, group_json, object_to, pass, propose, put_calendar, refer, refusal,
   reply_to, rewrite, rule_on, seated, with_forum,
 }
 
@@ -123,7 +124,7 @@ test "a last hour counts as time that's owed once it has begun" {
 test "groups' holdups come by name and then by kind" {
   with_forum(readers: 2, forum => {
     path = propose(forum.ann, ["labs", "billing"])
-    _ = forum.olga.post("/groups", group_json("accra", "labs", readers: 3))
+    _ = forum.olga.post("/groups", group_json("accra", ["labs"], readers: 3))
     for name in ["zoe", "abe"] { _ = seated(forum.olga, name, "accra") }
 
     go_away(forum.bo, "9999-12-31")
@@ -149,7 +150,7 @@ test "a holiday without end is a holdup even during a pause" {
     objection = object_to(forum.luz, path)
     expect forum.holdups(path) == ["calendar nairobi 0", "answer {objection}"]
 
-    expect forum.olga.put("/groups/nairobi/calendar", nairobi_calendar).status() == 200
+    expect put_calendar(forum.olga, nairobi_calendar()).status() == 200
     expect forum.luz.get("{path}/holdups").json_at("holdups.0")
       == json.object().put("kind", "answer").put("objection", objection.last_bytes(32)).finish()
     expect forum.holdups(path) == ["answer {objection}"]
@@ -338,7 +339,7 @@ test "a to-do list has the oldest proposal first, and each kind once in the tabl
     _ = refer(forum.bo, object_to(forum.bo, oldest))
     _ = reply_to(forum.ann, object_to(forum.sam, oldest))
     go_away(forum.bo, "9999-12-31")
-    _ = forum.olga.post("/groups", group_json("accra", "labs"))
+    _ = forum.olga.post("/groups", group_json("accra", ["labs"]))
 
     list = forum.sam.get("/todo")
     expect list.int_at("items.size") == 2

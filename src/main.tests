@@ -1,13 +1,12 @@
 // Tests that find every route by themselves. If one can't make a route work, send that route a
 // request in the set-up.
-import json
 import server/access_test { Customer }
 import server/request_search
 import server/scenarios
 import ./samples { office_hours }
 import ./scenes {
-  confirm, group_json, log_in, object_to, propose, refer, reply_to, rule_on, seated, sign_up, skip,
-  unskip, with_server, wording_json,
+  confirm, group_json, log_in, object_to, propose, put_calendar, refer, reply_to, rule_on, seated,
+  sign_up, skip, unskip, with_server, wording_json,
 }
 
 with scenarios
@@ -15,11 +14,9 @@ with scenarios
 // Sets up a group with a member, and an account that has no seat.
 fn set_up_team(name: Str) -> Customer {
   olga = log_in("olga")
-  expect olga.post("/groups", group_json(name, "billing").replace(`"billing"`, `"billing","labs"`))
-      .status()
-    == 201
+  expect olga.post("/groups", group_json(name, ["billing", "labs"])).status() == 201
   (member, outsider) = (seated(olga, name, name), sign_up("{name}-outsider"))
-  expect member.put("/groups/{name}/calendar", json.encode(office_hours("UTC"))).status() == 200
+  expect put_calendar(member, office_hours("UTC"), name).status() == 200
   expect olga.put("/stewards/{name}-outsider", "").status() == 204
   expect olga.delete("/stewards/{name}-outsider").status() == 204
   _ = seated(olga, "{name}-leaver", name)

@@ -1,11 +1,9 @@
 import json
-import time
 import server/scenarios { kill, start, wait }
-import ./calendar { Calendar, Holiday }
 import ./group { Name }
-import ./samples { at, office_hours, wording_of }
+import ./samples { office_hours, wording_of }
 import ./scenes {
-  confirm, group_json, nairobi_calendar, object_to, pass, propose, rewrite, seated, with_forum,
+  confirm, go_away, group_json, object_to, pass, propose, put_calendar, rewrite, seated, with_forum,
   wording_json,
 }
 import ./wording { Wording }
@@ -155,7 +153,10 @@ test "a group that takes an interest in an open proposal gets its full hours" {
     path = propose(forum.ann, ["labs"])
     _ = confirm(forum.bo, path)
     pass(1h + 30m)
-    _ = forum.olga.post("/groups", group_json("kampala", "labs", zone: "Africa/Kampala"))
+    _ = forum.olga.post(
+      "/groups",
+      group_json("kampala", ["labs"], calendar: office_hours("Africa/Kampala")),
+    )
     _ = confirm(seated(forum.olga, "esi", "kampala"), path)
     pass(1h + 59m)
     expect forum.status_of(path) == "open"
@@ -168,7 +169,10 @@ test "a new group's hours begin once someone is in it" {
   with_forum(forum => {
     path = propose(forum.ann, ["labs"])
     _ = confirm(forum.bo, path)
-    _ = forum.olga.post("/groups", group_json("kampala", "labs", zone: "Africa/Kampala"))
+    _ = forum.olga.post(
+      "/groups",
+      group_json("kampala", ["labs"], calendar: office_hours("Africa/Kampala")),
+    )
     pass(3h)
     _ = confirm(seated(forum.olga, "esi", "kampala"), path)
     pass(1h + 59m)
@@ -206,10 +210,7 @@ test "a holiday that's recorded during a review stops the group's clock" {
     path = propose(forum.ann, ["labs"])
     _ = confirm(forum.bo, path)
     pass(1h)
-    var calendar = json.decode<Calendar>(nairobi_calendar)
-    today = time.date(at("2027-03-01T10:00"))
-    calendar.holidays.push(Holiday { first: today, last: today })
-    expect forum.bo.put("/groups/nairobi/calendar", json.encode(calendar)).status() == 200
+    go_away(forum.bo, "2027-03-01")
 
     pass(23h + 58m)
     expect forum.status_of(path) == "open"
@@ -235,7 +236,7 @@ test "an edit restarts the clocks and readers of just the groups that it affects
     (Wording { ..was, text: "Doses go in mg. " }, []),
   )
   with_forum(forum => {
-    _ = forum.olga.put("/groups/lima/calendar", json.encode(office_hours("Africa/Nairobi")))
+    _ = put_calendar(forum.olga, office_hours("Africa/Nairobi"), "lima")
     path = propose(forum.ann, ["labs", "billing"])
     for reader in [forum.bo, forum.luz] { _ = confirm(reader, path) }
 

@@ -2,10 +2,8 @@
 import json
 import tasks
 import server/scenarios { Reply, TestClient }
-import ./samples { long_reason }
-import ./scenes {
-  nairobi_calendar, object_to, object_with, propose, refusal, with_forum, wording_json,
-}
+import ./samples { long_reason, nairobi_calendar, with_holiday }
+import ./scenes { object_to, object_with, propose, put_calendar, refusal, with_forum, wording_json }
 
 with scenarios
 
@@ -40,7 +38,10 @@ fn Sender.send(self, key: Str?, n: Int, is_valid: Bool = true) -> Reply {
     :post => ann.post("/proposals", wording)
     :revise => ann.put(@proposal, wording)
     :reply => ann.post("{@objection}{typo}/replies", json.object().put("text", "{n}").finish())
-    :calendar => ann.put("{group}/calendar", nairobi_calendar.replace("2027", "{2027 + n}"))
+    :calendar => {
+      new_year = "{2027 + n}-01-01"
+      put_calendar(ann, with_holiday(nairobi_calendar(), new_year, new_year), "nairobi{typo}")
+    }
     :interests =>
       ann.put("{group}/interests", json.object().put("interests", ["labs", "part-{n}"]).finish())
     :terms => ann.put(

@@ -1,6 +1,6 @@
 // Values that several files' tests use.
 import time
-import ./calendar { Calendar, Shift, Weekday }
+import ./calendar { Calendar, Holiday, Shift, Weekday }
 import ./group { Group, Name, ReaderCount, Terms, WorkingHours }
 import ./proposal { Signature }
 import ./wording { Wording }
@@ -8,9 +8,29 @@ import ./wording { Wording }
 // Reads a time in UTC, such as 2027-03-01T09:00. That day is a Monday.
 pub fn at(text: Str) -> Moment { time.parse("{text}:00Z") else panic("that isn't a time") }
 
-// From 09:00 to 17:00, Monday to Friday.
-pub fn office_hours(zone: Str) -> Calendar {
-  Calendar { zone, hours: [Shift { days: Set.of(Weekday.all[..5]), from: "09:00", to: "17:00" }] }
+// Hours on the first `days` days of the week, which begins on Monday.
+pub fn shift(from: Str, to: Str, days: Int = 5) -> Shift {
+  Shift { days: Set.of(Weekday.all[..days]), from, to }
+}
+
+pub fn holiday(first: Str, last: Str) -> Holiday {
+  Holiday { first: time.date(at("{first}T00:00")), last: time.date(at("{last}T00:00")) }
+}
+
+pub fn office_hours(zone: Str) -> Calendar { Calendar { zone, hours: [shift("09:00", "17:00")] } }
+
+// When a scene begins, one of these is past and one is to come.
+pub fn february_holiday() -> Holiday { holiday("2027-02-15", "2027-02-16") }
+
+pub fn march_holiday() -> Holiday { holiday("2027-03-10", "2027-03-12") }
+
+// Office hours, with those two holidays.
+pub fn nairobi_calendar() -> Calendar {
+  Calendar { ..office_hours("Africa/Nairobi"), holidays: [february_holiday(), march_holiday()] }
+}
+
+pub fn with_holiday(calendar: Calendar, first: Str, last: Str) -> Calendar {
+  Calendar { ..calendar, holidays: [holiday(first, last)] + calendar.holidays }
 }
 
 pub fn group_of(

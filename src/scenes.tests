@@ -3,8 +3,9 @@
 import json
 import time
 import server/scenarios { Reply, TestClient, anonymous, as_user, move_clock, wait }
+import ./calendar { Calendar }
 import ./main
-import ./samples { at, office_hours, short_reason }
+import ./samples { at, nairobi_calendar, office_hours, short_reason, with_holiday }
 
 pub fn with_server(scene: fn()) {
   scenarios.run(main.main, settings: ["OWNER_NAME=olga", "OWNER_PASSWORD=olga password"], scene)
@@ -19,18 +20,18 @@ pub fn log_in(name: Str) -> TestClient {
     .with_login(anonymous().post("/login", "name={name}&password={name}+password", :form))
 }
 
-// The body that creates a group which follows one part, and keeps office hours.
+// The body that creates a group.
 pub fn group_json(
   name: Str,
-  part: Str,
+  parts: [Str],
   hours: Int = 2,
   readers: Int = 1,
-  zone: Str = "UTC",
+  calendar: Calendar = office_hours("UTC"),
 ) -> Text {
   json.object()
     .put("name", name)
-    .put("calendar", office_hours(zone))
-    .put("interests", [part])
+    .put("calendar", calendar)
+    .put("interests", parts)
     .object("terms", json.object().put("working_hours", hours).put("min_readers", readers))
     .finish()
 }
@@ -45,8 +46,6 @@ pub fn seated(steward: TestClient, name: Str, group: Str) -> TestClient {
 // Lets time pass with the server running. A plain `wait` takes jumps so long that they'd be
 // outages.
 pub fn pass(length: Duration) { wait(length, jumps: length / 4m + 1) }
-
-pub const nairobi_calendar = `{"zone":"Africa/Nairobi","hours":[{"days":["mon","tue","wed","thu","fri"],"from":"09:00","to":"17:00"}],"holidays":[{"first":"2027-02-15","last":"2027-02-16"},{"first":"2027-03-10","last":"2027-03-12"}]}`
 
 pub data Forum {
   olga: TestClient,  // the owner, who is in no group
@@ -65,12 +64,10 @@ pub fn with_forum(readers: Int = 1, scene: fn(Forum)) {
   with_server(() => {
     move_clock(-3h)
     olga = log_in("olga")
-    expect olga.post(
-      "/groups",
-      group_json("nairobi", "labs", readers: readers)
-        .replace(json.encode(office_hours("UTC")), nairobi_calendar),
-    ).json_at("calendar") == nairobi_calendar
-    expect olga.post("/groups", group_json("lima", "billing", zone: "America/Lima")).status() == 201
+    nairobi = group_json("nairobi", ["labs"], readers: readers, calendar: nairobi_calendar())
+    lima = group_json("lima", ["billing"], calendar: office_hours("America/Lima"))
+    for group in [nairobi, lima] { expect olga.post("/groups", group).status() == 201 }
+
     forum = Forum {
       olga,
       sam: sign_up("sam"),
@@ -120,12 +117,14 @@ pub fn Forum.lists(self, path: Str) -> Text {
   lines.join("; ")
 }
 
+pub fn put_calendar(member: TestClient, calendar: Calendar, group: Str = "nairobi") -> Reply {
+  member.put("/groups/{group}/calendar", json.encode(calendar))
+}
+
 // Adds a holiday for Nairobi, from the scene's first day.
 pub fn go_away(member: TestClient, last_day: Str) {
-  calendar = nairobi_calendar
-    .replace(`"holidays":[`, `"holidays":[{"first":"2027-03-01","last":"LAST"},`)
-    .replace("LAST", last_day)
-  expect member.put("/groups/nairobi/calendar", calendar).status() == 200
+  calendar = with_holiday(nairobi_calendar(), "2027-03-01", last_day)
+  expect put_calendar(member, calendar).status() == 200
 }
 
 pub fn wording_json(parts: [Str], text: Str = "Doses go in mg.") -> Text {
