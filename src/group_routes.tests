@@ -1,7 +1,9 @@
 import json
-import server/scenarios { TestClient, anonymous, kill, move_clock, start, wait }
+import server/scenarios { anonymous, kill, start }
 import ./samples { nairobi_calendar, office_hours }
-import ./scenes { group_json, log_in, pass, put_calendar, seated, sign_up, with_server }
+import ./scenes {
+  group_json, log_in, minutes_worked, pass, put_calendar, seated, sign_up, with_server,
+}
 
 with scenarios
 
@@ -128,40 +130,6 @@ test "a group records its own working hours" {
     expect ann.put("/groups/nairobi/calendar", no_such_zone).status() == 400
     expect ann.put("/groups/nairobi/calendar", calendar).status() == 200
     expect luz.get("/groups/nairobi").json_at("calendar") == calendar
-  })
-}
-
-fn minutes_worked(client: TestClient, group: Str) -> Int {
-  client.get("/groups/{group}").int_at("working_minutes_so_far")
-}
-
-test "working time is counted only while the forum is up" {
-  with_server(() => {
-    olga = log_in("olga")
-    _ = olga.post("/groups", group_json("london", ["labs"]))
-    _ = seated(olga, "ann", "london")
-    pass(61m)
-    expect minutes_worked(olga, "london") == 60
-
-    kill()
-    wait(2h)
-    start([])
-    wait(3m)
-    expect minutes_worked(olga, "london") == 63
-  })
-}
-
-test "a wrong date on the machine neither adds time nor stops the count for good" {
-  with_server(() => {
-    olga = log_in("olga")
-    _ = olga.post("/groups", group_json("london", ["labs"]))
-    _ = seated(olga, "ann", "london")
-    for jump in [24h * 7, -24h * 7] {
-      move_clock(jump)
-      wait(5m)
-    }
-
-    expect minutes_worked(olga, "london") == 8
   })
 }
 

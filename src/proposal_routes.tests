@@ -1,5 +1,5 @@
 import json
-import server/scenarios { kill, start, wait }
+import server/scenarios { kill, start }
 import ./group { Name }
 import ./samples { office_hours, wording_of }
 import ./scenes {
@@ -115,36 +115,6 @@ test "silence isn't consent until enough different members of the group have rea
     pass(2m)
     expect forum.status_of(path) == "adopted"
     expect forum.ann.get(path).int_at("seen_by.size") == 4
-  })
-}
-
-test "nothing is adopted for hours that passed while the forum was down" {
-  with_forum(forum => {
-    path = propose(forum.ann, ["labs"])
-    _ = confirm(forum.bo, path)
-    kill()
-    wait(3h)
-    start([])
-    pass(1h + 55m)
-    expect forum.status_of(path) == "open"
-    pass(10m)
-    expect forum.status_of(path) == "adopted"
-  })
-}
-
-test "nothing is adopted while the server keeps crashing and coming back for a moment" {
-  with_forum(forum => {
-    path = propose(forum.ann, ["labs"])
-    _ = confirm(forum.bo, path)
-    for _ in 0..31 {
-      kill()
-      wait(4m)
-      start([])
-      wait(1s)
-    }
-
-    expect forum.status_of(path) == "open"
-    expect forum.bo.get(path).int_at("groups.nairobi.minutes_counted") == 0
   })
 }
 

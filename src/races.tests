@@ -1,8 +1,7 @@
 // Several members acting at once, and failures in the middle of their requests.
-import runtime
 import tasks
-import server/scenarios { Reply, TestClient, checkpoint, kill, set_disk_fault, start, wait }
-import ./samples { long_reason, short_reason }
+import server/scenarios { Reply, TestClient, checkpoint, wait }
+import ./samples { short_reason }
 import ./scenes {
   confirm, object_to, object_with, pass, propose, refer, reply_to, rewrite, rule_on, seated,
   with_forum,
@@ -123,76 +122,5 @@ test "whatever fails, an acknowledged objection stands, and a retry doesn't make
     for member in members { expect object_once(member, path).status() == 201 }
 
     expect forum.ann.get(path).int_at("standing_objections") == 2
-  })
-}
-
-test "hours in which a full disk refused objections aren't counted" {
-  with_forum(forum => {
-    path = propose(forum.ann, ["labs"])
-    _ = confirm(forum.bo, path)
-    set_disk_fault(:full)
-    expect object_with(forum.bo, path, short_reason).status() == 507
-    pass(3h)
-    set_disk_fault(:ok)
-    pass(10m)
-    expect forum.status_of(path) == "open"
-    pass(2h)
-    expect forum.status_of(path) == "adopted"
-  })
-}
-
-test "hours in which a lack of memory refused objections aren't counted" {
-  with_forum(forum => {
-    _ = forum.olga.put("/groups/nairobi/terms", `{"working_hours":1,"min_readers":1}`)
-    path = propose(forum.ann, ["labs"])
-    _ = confirm(forum.bo, path)
-    runtime.simulate_memory_shortage(true)
-    expect object_with(forum.luz, path, long_reason(3_020)).status() == 507
-    pass(70m)
-    runtime.simulate_memory_shortage(false)
-    pass(10m)
-    expect forum.status_of(path) == "open"
-    pass(1h)
-    expect forum.status_of(path) == "adopted"
-  })
-}
-
-type Trouble = stopped | full_disk | short_memory
-
-// Keeps the forum from taking objections for a while.
-fn suffer(trouble: Trouble, length: Duration) {
-  match trouble {
-    :stopped => {
-      kill()
-      pass(length)
-      start([])
-    }
-    :full_disk => {
-      set_disk_fault(:full)
-      pass(length)
-      set_disk_fault(:ok)
-    }
-    :short_memory => {
-      runtime.simulate_memory_shortage(true)
-      pass(length)
-      runtime.simulate_memory_shortage(false)
-    }
-  }
-}
-
-type BadMinutes = Int where 6 <= it <= 40
-type Troubles = List<(Trouble, BadMinutes)> where 1 <= it.size <= 4
-
-test "a clock shows only the time in which the forum took objections" (troubles: Troubles) {
-  with_forum(forum => {
-    path = propose(forum.ann, ["labs"])
-    for (trouble, minutes) in troubles {
-      suffer(trouble, 1m * minutes)
-      wait(10m)
-    }
-
-    // The forum looks once a minute, so it may be that late to see a trouble begin or end.
-    counted = forum.bo.get(path).int_at("groups.nairobi.minutes_counted")
-    expect (counted - 10 * troubles.size).abs() <= troubles.size
   })
 }

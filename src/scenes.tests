@@ -152,6 +152,10 @@ pub fn confirm(reader: TestClient, proposal: Str, version: Int = 1) -> Reply {
   reader.post("{proposal}/readers", json.object().put("version", version).finish())
 }
 
+pub fn minutes_worked(client: TestClient, group: Str) -> Int {
+  client.get("/groups/{group}").int_at("working_minutes_so_far")
+}
+
 pub fn Forum.status_of(self, proposal: Str) -> Text { @olga.get(proposal).text_at("status") }
 
 pub fn objection_json(reason: Str) -> Text { json.object().put("reason", reason).finish() }
