@@ -1,5 +1,5 @@
 // Sends generated histories of requests to the server, and after each one compares every proposal,
-// inbox and to-do list with forum_model.tests.
+// inbox and to-do list with whole_forum_model.tests.
 //
 // Each request is sent at half past a minute, and the comparison comes just after the next tick.
 // Requests and restarts take a moment, and a clock that lost a millisecond could be a minute short.
@@ -9,12 +9,12 @@ import json
 import time
 import server/scenarios { Reply, TestClient, checkpoint, kill, power_loss, start, wait }
 import ./calendar { Calendar, Holiday, Shift, Weekday }
-import ./forum_model { Edit, Hours, Kind, Model, Motion, Part, Person, Region, Request, Slot }
 import ./group { Terms }
 import ./samples { at, wording_of }
 import ./scenes {
   confirm, log_in, object_with, pass, refer, reply_to, rule_on, sign_up, skip, unskip, with_server,
 }
+import ./whole_forum_model { Edit, Hours, Kind, Model, Motion, Part, Person, Region, Request, Slot }
 import ./wording { Wording }
 
 with scenarios

@@ -1,5 +1,8 @@
 // Takes one proposal through generated histories, beside a model that follows the rules in the
 // plainest way: it gives each group a counter, and adds to it a minute at a time.
+//
+// It calls State with no server, so a history can last for days. whole_forum_model.tests has the
+// rest of the forum, and is compared through the routes.
 import ./proposal { Proposal }
 import ./samples { at, group_of, signed, wording_of }
 import ./state { Seat, State }

@@ -1,5 +1,6 @@
 // The whole forum, written from NOTES.md in the plainest way, with none of the server's code. Each
-// clock is a counter that's added to every half minute. histories.tests runs it beside the server.
+// clock is a counter that's added to every half minute. whole_forum_histories.tests runs it beside
+// the server.
 
 pub type Person = ann | bo | cruz | olga  // Olga is the owner, and the only steward.
 pub type Part = labs | billing | pharmacy
