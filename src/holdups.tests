@@ -9,21 +9,6 @@ import ./scenes {
 
 with scenarios
 
-// Each is written as in "readers nairobi 2 bo,cruz", or as its kind and its objection's path.
-fn Forum.holdups(self, path: Str, from: Str = "") -> List<Text> {
-  page = @olga.get("{path}/holdups?from={from}")
-  List.filled_by(page.int_at("holdups.size"), i => {
-    kind = page.text_at("holdups.{i}.kind")
-    if kind is "answer" | "reconsider" | "ruling" {
-      return "{kind} {path}/objections/{page.text_at("holdups.{i}.objection")}"
-    }
-
-    (group, needed) = (page.text_at("holdups.{i}.group"), page.int_at("holdups.{i}.needed"))
-    unread = json.decode<List<Text>>(page.json_at("holdups.{i}.unread")).join(",")
-    Text("{kind} {group} {needed} {unread}".trim_end())
-  })
-}
-
 // Posts a proposal, which Bo and Cruz confirm.
 fn Forum.read_proposal(self, author: TestClient) -> Text {
   path = propose(author, ["labs"])
@@ -83,6 +68,29 @@ test "someone who confirmed before they were seated is still unread" {
     _ = confirm(forum.luz, path)
     forum.seat("nairobi", "luz")
     expect forum.holdups(path) == ["readers nairobi 2 bo,cruz,luz"]
+  })
+}
+
+test "a reader who is then seated in a second group has to confirm for that one too" {
+  with_forum(forum => {
+    forum.add_mombasa("dee")
+    path = propose(forum.ann, ["labs"])
+    expect confirm(forum.bo, path).status() == 204
+    forum.seat("mombasa", "bo")
+    inbox = forum.bo.get("/inbox")
+    expect inbox.json_at("items.0.groups") == `["mombasa","nairobi"]`
+    expect inbox.json_at("items.0.has_read") == "false"
+    expect forum.holdups(path) == ["readers mombasa 1 bo,dee"]
+
+    expect confirm(forum.bo, path).status() == 204
+    expect forum.bo.get("/inbox").json_at("items.0.has_read") == "true"
+    shown = forum.bo.get(path)
+    for group in ["mombasa", "nairobi"] {
+      expect shown.json_at("groups.{group}.readers") == `["bo"]`
+    }
+
+    expect shown.int_at("seen_by.size") == 1 and shown.text_at("seen_by.0.name") == "bo"
+    expect forum.holdups(path).is_empty()
   })
 }
 

@@ -1,7 +1,8 @@
 // The hour that a group is owed once it has its readers. Times are Nairobi's.
-import server/scenarios { TestClient, kill, start, wait }
+import server/scenarios { kill, start, wait }
 import ./scenes {
-  Forum, confirm, march, object_to, pass, pass_until, propose, rewrite, shows, with_forum,
+  Forum, confirm, confirm_at, march, object_to, pass, pass_until, propose, rewrite, shows,
+  with_forum,
 }
 
 with scenarios
@@ -10,11 +11,6 @@ fn expect_hours_end(forum: Forum, path: Str, moment: Moment) {
   shown = forum.olga.get(path)
   expect shows(shown, "groups.nairobi.hours_end_at", moment)
   expect shows(shown, "earliest_adoption", moment)
-}
-
-fn confirm_at(moment: Moment, reader: TestClient, path: Str, version: Int = 1) {
-  pass_until(moment)
-  expect confirm(reader, path, version).status() == 204
 }
 
 test "the last reader begins the last hour, and nobody adds to it" {

@@ -6,10 +6,8 @@ with scenarios
 
 // Requests take a moment, so this may be a minute short.
 fn Forum.has_counted(self, path: Str, minutes: Int) -> Bool {
-  minutes - 1 <= @olga.get(path).int_at("groups.nairobi.minutes_counted") <= minutes
+  minutes - 1 <= @minutes_counted(path) <= minutes
 }
-
-fn Forum.holdups(self, path: Str) -> Text { @olga.get("{path}/holdups").json_at("holdups") }
 
 test "a group's hours begin once it has a member besides the author" {
   with_forum(forum => {
@@ -18,7 +16,7 @@ test "a group's hours begin once it has a member besides the author" {
     path = propose(forum.ann, ["labs"])
     pass_until(march(3, "09:00"))
     expect forum.has_counted(path, 0)
-    expect forum.holdups(path) == `[{"kind":"members","group":"nairobi","needed":1,"unread":[]}]`
+    expect forum.holdups(path) == ["members nairobi 1"]
     expect forum.ann.get("/groups/nairobi").int_at("working_minutes_so_far") is 959 | 960
 
     for name in ["bo", "cruz"] { forum.seat("nairobi", name) }
@@ -45,13 +43,13 @@ test "an author who is left alone stops the clocks of just their own proposals" 
     forum.seat("nairobi", "ann")  // This only counts the time up to now.
     expect forum.status_of(own) == "open" and forum.has_counted(own, 30)
     expect shows(forum.olga.get(own), "earliest_adoption", march(1, "14:30"))
-    expect forum.holdups(own) == `[{"kind":"members","group":"nairobi","needed":0,"unread":[]}]`
+    expect forum.holdups(own) == ["members nairobi 0"]
     list = forum.olga.get("/todo")
     expect own.ends_with(list.text_at("items.0.proposal.id"))
     expect list.json_at("items.0.kinds") == `["members"]`
 
     forum.seat("nairobi", "cruz")
-    expect forum.holdups(own) == "[]"
+    expect forum.holdups(own).is_empty()
     forum.expect_adoption(own, march(1, "14:30"))
   })
 }
@@ -65,8 +63,27 @@ test "a last hour stands still while the author is alone" {
     for name in ["bo", "cruz"] { forum.unseat("nairobi", name) }
 
     pass_until(march(1, "15:00"))
-    expect forum.holdups(path) == `[{"kind":"members","group":"nairobi","needed":0,"unread":[]}]`
+    expect forum.holdups(path) == ["members nairobi 0"]
     forum.seat("nairobi", "bo")
     forum.expect_adoption(path, march(1, "15:40"))
+  })
+}
+
+test "an author's being alone in one group doesn't stop her other group's clock" {
+  with_forum(forum => {
+    forum.add_mombasa("ann")
+    path = propose(forum.ann, ["labs"])
+    expect confirm(forum.bo, path).status() == 204
+    pass_until(march(1, "12:00") + 500ms)
+    expect forum.has_counted(path, 180) and forum.minutes_counted(path, "mombasa") == 0
+    expect forum.holdups(path) == ["members mombasa 1"]
+    inbox = forum.bo.get("/inbox")
+    expect inbox.text_at("items.0.silence") == "about_to_count"
+    expect inbox.json_at("items.0.has_read") == "true"
+    expect shows(inbox, "items.0.earliest_adoption", march(1, "14:00"))
+
+    forum.seat("mombasa", "dee")
+    expect confirm(forum.dee, path).status() == 204
+    forum.expect_adoption(path, march(1, "14:00"))
   })
 }

@@ -116,10 +116,6 @@ fn leave_free(bytes: Int) {
   main_host().edit_disk(disk => { disk.free_bytes = bytes })
 }
 
-fn Forum.minutes_counted(self, path: Str) -> Int {
-  @olga.get(path).int_at("groups.nairobi.minutes_counted")
-}
-
 type SmallWrite = objection | seating
 
 fn Forum.send(self, write: SmallWrite, path: Str) -> Reply {

@@ -3,8 +3,8 @@ import server/scenarios { kill, start }
 import ./group { Name }
 import ./samples { office_hours, wording_of }
 import ./scenes {
-  confirm, go_away, group_json, object_to, pass, propose, put_calendar, rewrite, seated, with_forum,
-  wording_json,
+  confirm, confirm_at, go_away, group_json, march, object_to, pass, pass_until, propose,
+  put_calendar, rewrite, rule_on, seated, shows, with_forum, wording_json,
 }
 import ./wording { Wording }
 
@@ -44,6 +44,29 @@ test "proposals are listed in pages, newest first" {
     rest = forum.ann.get("/proposals?limit=1&from={page.text_at("next")}")
     expect first.ends_with(rest.text_at("proposals.0.id")) and rest.json_at("next") == "null"
     expect forum.ann.get("/proposals?status=adopted").int_at("proposals.size") == 0
+  })
+}
+
+test "proposals are listed by their status" {
+  with_forum(forum => {
+    paths = List.filled_by(3, _ => propose(forum.ann, ["labs"]))
+    expect forum.ann.post("{paths[0]}/withdrawal", "").status() == 200
+    expect rule_on(forum.olga, object_to(forum.bo, paths[1]), "upheld").status() == 200
+    expect confirm(forum.bo, paths[2]).status() == 204
+    pass_until(march(1, "11:05"))
+    for i, status in ["withdrawn", "rejected", "adopted"] {
+      page = forum.bo.get("/proposals?status={status}")
+      expect page.int_at("proposals.size") == 1
+      expect paths[i].ends_with(page.text_at("proposals.0.id"))
+    }
+
+    expect forum.bo.get("/proposals?status=open").json_at("proposals") == "[]"
+
+    // A bad status is named ahead of a bad limit.
+    for query in ["status=paused", "limit=0&status=paused"] {
+      refused = forum.bo.get("/proposals?{query}")
+      expect refused.status() == 400 and refused.text_at("field") == "status"
+    }
   })
 }
 
@@ -92,6 +115,38 @@ test "nothing is adopted while one region is asleep, and then it shows who had s
     forum.unseat("lima", "luz")
     pass(1h)
     expect forum.ann.get(path).body == adopted.body
+  })
+}
+
+fn has_seen(shown: scenarios.Reply, place: Int, name: Str, version: Int, moment: Moment) -> Bool {
+  shown.text_at("seen_by.{place}.name") == name
+    and shown.int_at("seen_by.{place}.version") == version
+    and shows(shown, "seen_by.{place}.at", moment)
+}
+
+test "`seen_by` has when each member first confirmed the latest version that they've read" {
+  with_forum(forum => {
+    path = propose(forum.ann, ["labs"])
+    for (clock, reader) in [("09:10", forum.bo), ("09:20", forum.cruz), ("09:30", forum.bo)] {
+      confirm_at(march(1, clock), reader, path)
+    }
+
+    first = forum.ann.get(path)
+    expect first.int_at("seen_by.size") == 2
+    expect has_seen(first, 0, "bo", 1, march(1, "09:10"))
+    expect has_seen(first, 1, "cruz", 1, march(1, "09:20"))
+
+    expect rewrite(forum.ann, path, "Doses go in mg. ").int_at("version") == 2
+    confirm_at(march(1, "09:40"), forum.bo, path, version: 2)
+    second = forum.ann.get(path)
+    expect second.int_at("seen_by.size") == 2
+    expect has_seen(second, 0, "cruz", 1, march(1, "09:20"))
+    expect has_seen(second, 1, "bo", 2, march(1, "09:40"))
+    expect second.json_at("groups.nairobi.readers") == `["bo","cruz"]`
+    expect shows(second, "earliest_adoption", march(1, "11:00"))
+    for number in [0, 3] {
+      expect forum.ann.get("{path}/versions/{number}").status() == 404
+    }
   })
 }
 

@@ -91,9 +91,32 @@ pub fn Forum.unseat(self, group: Str, name: Str) {
   expect @olga.delete("/groups/{group}/members/{name}").status() == 204
 }
 
+// Creates a group that's just like Nairobi, with one member.
+pub fn Forum.add_mombasa(self, member: Str) {
+  mombasa = group_json("mombasa", ["labs"], calendar: nairobi_calendar())
+  expect @olga.post("/groups", mombasa).status() == 201
+  @seat("mombasa", member)
+}
+
 pub fn Forum.appoint(self, name: Str) { expect @olga.put("/stewards/{name}", "").status() == 204 }
 
 pub fn Forum.dismiss(self, name: Str) { expect @olga.delete("/stewards/{name}").status() == 204 }
+
+// Each holdup is written as in "readers nairobi 2 bo,cruz", or as its kind and its objection's
+// path.
+pub fn Forum.holdups(self, path: Str, from: Str = "") -> List<Text> {
+  page = @olga.get("{path}/holdups?from={from}")
+  List.filled_by(page.int_at("holdups.size"), i => {
+    kind = page.text_at("holdups.{i}.kind")
+    if kind is "answer" | "reconsider" | "ruling" {
+      return "{kind} {path}/objections/{page.text_at("holdups.{i}.objection")}"
+    }
+
+    (group, needed) = (page.text_at("holdups.{i}.group"), page.int_at("holdups.{i}.needed"))
+    unread = json.decode<List<Text>>(page.json_at("holdups.{i}.unread")).join(",")
+    Text("{kind} {group} {needed} {unread}".trim_end())
+  })
+}
 
 // Everyone's to-do list, as in "bo: readers,answer; sam: ruling". It may only have this proposal.
 pub fn Forum.lists(self, path: Str) -> Text {
@@ -158,6 +181,10 @@ pub fn minutes_worked(client: TestClient, group: Str) -> Int {
 
 pub fn Forum.status_of(self, proposal: Str) -> Text { @olga.get(proposal).text_at("status") }
 
+pub fn Forum.minutes_counted(self, proposal: Str, group: Str = "nairobi") -> Int {
+  @olga.get(proposal).int_at("groups.{group}.minutes_counted")
+}
+
 pub fn objection_json(reason: Str) -> Text { json.object().put("reason", reason).finish() }
 
 pub fn object_with(objector: TestClient, proposal: Str, reason: Str) -> Reply {
@@ -191,6 +218,11 @@ pub fn refusal(reply: Reply) -> Text { "{reply.status()} {reply.text_at("error")
 pub fn march(day: Int, clock: Str) -> Moment { at("2027-03-{day.zero_pad(2)}T{clock}") - 3h }
 
 pub fn pass_until(moment: Moment) { pass(moment - Clock.now()) }
+
+pub fn confirm_at(moment: Moment, reader: TestClient, path: Str, version: Int = 1) {
+  pass_until(moment)
+  expect confirm(reader, path, version).status() == 204
+}
 
 // Whether the field has this time, to the second, since requests and long waits are a moment off.
 pub fn shows(reply: Reply, field: Str, moment: Moment) -> Bool {
