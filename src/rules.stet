@@ -1,6 +1,8 @@
 // The rules that every change to the stored data has to pass.
 part of state
 
+import server/store { Indexes, Place, SavedKey }
+
 pub State is saved_state.Stored {
   keeps_members = true
   keeps_jobs = true
@@ -64,13 +66,13 @@ pub State is saved_state.Stored {
     )
     proved require kept_record_is_true
 
-    stewards_give_seats = is_steward or seats.all_changes(before.seats, (_, _, _) => false)
+    stewards_give_seats = is_steward or is_unchanged(seats, before.seats)
     tx.guard_rule("only a steward decides who is in a group", stewards_give_seats)
 
     is_caught_up = timesheet.at == tx.now
-      or (groups.all_changes(before.groups, (_, _, _) => false)
-        and seats.all_changes(before.seats, (_, _, _) => false)
-        and proposals.all_changes(before.proposals, (_, _, _) => false))
+      or (is_unchanged(groups, before.groups)
+        and is_unchanged(seats, before.seats)
+        and is_unchanged(proposals, before.proposals))
     kept_is_caught_up =
       tx.keeps_rule("time is counted before anything that it depends on changes", is_caught_up)
     proved require kept_is_caught_up
@@ -260,15 +262,15 @@ pub State is saved_state.Stored {
       tx.keeps_rule("a referral stays as a party made it", referrals_are_true)
     proved require kept_referrals_are_true
 
-    has_no_reply_or_referral = replies.all_changes(before.replies, (_, _, _) => false)
+    has_no_reply_or_referral = is_unchanged(replies, before.replies)
       and objections.all_changes(before.objections, (_, was, objection) => {
         referral_of(objection) == referral_of(was)
       })
 
     talk_settles_nothing = has_no_reply_or_referral
       or (timesheet == before.timesheet
-        and proposals.all_changes(before.proposals, (_, _, _) => false)
-        and readings.all_changes(before.readings, (_, _, _) => false)
+        and is_unchanged(proposals, before.proposals)
+        and is_unchanged(readings, before.readings)
         and objections.all_changes(before.objections, (_, was, objection) => {
           was?.outcome == objection?.outcome
         }))
@@ -292,18 +294,18 @@ pub State is saved_state.Stored {
     )
     proved require kept_skips_are_own
 
-    skips_do_no_more = skips.all_changes(before.skips, (_, _, _) => false)
+    skips_do_no_more = is_unchanged(skips, before.skips)
       or (timesheet == before.timesheet
-        and groups.all_changes(before.groups, (_, _, _) => false)
-        and group_changes.all_changes(before.group_changes, (_, _, _) => false)
-        and seats.all_changes(before.seats, (_, _, _) => false)
-        and proposals.all_changes(before.proposals, (_, _, _) => false)
-        and versions.all_changes(before.versions, (_, _, _) => false)
-        and readings.all_changes(before.readings, (_, _, _) => false)
-        and objections.all_changes(before.objections, (_, _, _) => false)
-        and replies.all_changes(before.replies, (_, _, _) => false)
-        and backlog.all_changes(before.backlog, (_, _, _) => false)
-        and up.all_changes(before.up, (_, _, _) => false))
+        and is_unchanged(groups, before.groups)
+        and is_unchanged(group_changes, before.group_changes)
+        and is_unchanged(seats, before.seats)
+        and is_unchanged(proposals, before.proposals)
+        and is_unchanged(versions, before.versions)
+        and is_unchanged(readings, before.readings)
+        and is_unchanged(objections, before.objections)
+        and is_unchanged(replies, before.replies)
+        and is_unchanged(backlog, before.backlog)
+        and is_unchanged(up, before.up))
     kept_skips_do_no_more = tx.keeps_rule("a skip changes nothing else", skips_do_no_more)
     proved require kept_skips_do_no_more
 
@@ -365,6 +367,13 @@ pub State is saved_state.Stored {
       }
     }
   }
+}
+
+inline fn is_unchanged<K: SavedKey, V: Copy + Owned + Equal, In: Place<V>, By: Indexes<K, V>>(
+  rows: store.Table<K, V, In, By>,
+  before: store.Table<K, V, In, By>,
+) -> Bool {
+  rows.all_changes(before, (_, _, _) => false)
 }
 
 pub proof fn an_empty_forum_is_in_order() {
