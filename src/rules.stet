@@ -8,66 +8,7 @@ pub State is saved_state.Stored {
   keeps_jobs = true
 
   fn rules(before: State, after: State, edit tx: Tx) {
-    // A new table won't compile until it's listed here.
-    State {
-      groups,
-      group_changes,
-      seats,
-      proposals,
-      versions,
-      readings,
-      objections,
-      replies,
-      skips,
-      timesheet,
-      backlog,
-      up,
-    } = after
-
-    is_steward = tx.role >= steward_role
-
-    stewards_set_terms =
-      is_steward or groups.all_changes(before.groups, (_, was, group) => was?.terms == group?.terms)
-    tx.guard_rule("only a steward sets a group's terms", stewards_set_terms)
-
-    groups_speak_for_themselves = is_steward
-      or groups.all_changes(before.groups, (name, _, _) => before.seats.has((name, tx.user_id)))
-    tx.guard_rule("only its members or a steward change a group", groups_speak_for_themselves)
-
-    stewards_take_risks = is_steward or groups.all_changes(before.groups, (_, was, changed) => {
-      was is some(earlier) and changed is some(group) and earlier.risk_in(group, tx.now) is none
-    })
-
-    kept_stewards_take_risks =
-      tx.keeps_rule("only a steward makes a change that could cost a group", stewards_take_risks)
-    proved require kept_stewards_take_risks
-
-    changes_are_recorded = groups.all_changes(before.groups, (name, was, _) => {
-      was is none or group_changes.count_under(name) > before.group_changes.count_under(name)
-    })
-
-    kept_changes_are_recorded =
-      tx.keeps_rule("each change to a group is recorded", changes_are_recorded)
-    proved require kept_changes_are_recorded
-
-    record_is_true = group_changes.all_changes(before.group_changes, ((name, _), was, entry) => {
-      was is none
-        and entry is some(change)
-        and change.by.id == tx.user_id
-        and change.by.at == tx.now
-        and before.groups.get(name) is some(earlier)
-        and groups.get(name) is some(group)
-        and tells_of(change, earlier, group)
-    })
-
-    kept_record_is_true = tx.keeps_rule(
-      "a group's record only gains true entries, in the caller's name",
-      record_is_true,
-    )
-    proved require kept_record_is_true
-
-    stewards_give_seats = is_steward or is_unchanged(seats, before.seats)
-    tx.guard_rule("only a steward decides who is in a group", stewards_give_seats)
+    State { groups, seats, proposals, versions, readings, objections, timesheet, .. } = after
 
     is_caught_up = timesheet.at == tx.now
       or (is_unchanged(groups, before.groups)
@@ -234,81 +175,6 @@ pub State is saved_state.Stored {
       tx.keeps_rule("only its author or a recorded ruling clears an objection", cleared_rightly)
     proved require kept_cleared_rightly
 
-    replies_are_true = replies.all_changes(before.replies, ((id, objection_id, _), was, entry) => {
-      was is none
-        and entry is some(reply)
-        and reply.by.id == tx.user_id
-        and reply.by.at == tx.now
-        and reply.version == before.proposals.get(id)?.version
-        and before.is_in_dispute(id, objection_id)
-        and (is_steward or before.is_party(id, objection_id, tx.user_id))
-    })
-
-    kept_replies_are_true =
-      tx.keeps_rule("a reply stays as a party or a steward made it", replies_are_true)
-    proved require kept_replies_are_true
-
-    referrals_are_true = objections.all_changes(before.objections, (key, was, objection) => {
-      referral_of(objection) == referral_of(was)
-        or (referral_of(was) is none
-          and referral_of(objection) is some(by)
-          and by.id == tx.user_id
-          and by.at == tx.now
-          and before.is_in_dispute(key.0, key.1)
-          and before.is_party(key.0, key.1, tx.user_id))
-    })
-
-    kept_referrals_are_true =
-      tx.keeps_rule("a referral stays as a party made it", referrals_are_true)
-    proved require kept_referrals_are_true
-
-    has_no_reply_or_referral = is_unchanged(replies, before.replies)
-      and objections.all_changes(before.objections, (_, was, objection) => {
-        referral_of(objection) == referral_of(was)
-      })
-
-    talk_settles_nothing = has_no_reply_or_referral
-      or (timesheet == before.timesheet
-        and is_unchanged(proposals, before.proposals)
-        and is_unchanged(readings, before.readings)
-        and objections.all_changes(before.objections, (_, was, objection) => {
-          was?.outcome == objection?.outcome
-        }))
-
-    kept_talk_settles_nothing = tx.keeps_rule(
-      "a reply or a referral changes no outcome, clock or reader",
-      talk_settles_nothing,
-    )
-    proved require kept_talk_settles_nothing
-
-    skips_are_own = skips.all_changes(before.skips, ((id, member_id), _, skip) => {
-      member_id == tx.user_id
-        and proposals.get(id) is some(proposal)
-        and proposal.status is :open
-        and (skip is none or skip?.version == proposal.version)
-    })
-
-    kept_skips_are_own = tx.keeps_rule(
-      "only a member skips an open proposal's current version, or takes that back",
-      skips_are_own,
-    )
-    proved require kept_skips_are_own
-
-    skips_do_no_more = is_unchanged(skips, before.skips)
-      or (timesheet == before.timesheet
-        and is_unchanged(groups, before.groups)
-        and is_unchanged(group_changes, before.group_changes)
-        and is_unchanged(seats, before.seats)
-        and is_unchanged(proposals, before.proposals)
-        and is_unchanged(versions, before.versions)
-        and is_unchanged(readings, before.readings)
-        and is_unchanged(objections, before.objections)
-        and is_unchanged(replies, before.replies)
-        and is_unchanged(backlog, before.backlog)
-        and is_unchanged(up, before.up))
-    kept_skips_do_no_more = tx.keeps_rule("a skip changes nothing else", skips_do_no_more)
-    proved require kept_skips_do_no_more
-
     objections_pause = objections.all_changes(
       before.objections,
       (key, _, _) => after.agrees_on(key),
@@ -353,6 +219,10 @@ pub State is saved_state.Stored {
     })
 
     tx.guard_rule("nothing is adopted over an objection", none_stands)
+
+    check_replies(before, after, edit tx)
+    check_groups(before, after, edit tx)
+    check_skips(before, after, edit tx)
 
     if not tx.skips_proof {
       // This is about every proposal, so it would be too slow to test at each change.
@@ -462,18 +332,6 @@ spec fn State.hours_fit_the_dates(self) -> Bool {
             and proposal.time_had(name, @timesheet) <= @timesheet.at - version.at
         }
     }
-  }
-}
-
-// Whether the entry has a setting as it was and as it is now, and nothing else differs.
-fn tells_of(change: GroupChange, earlier: Group, group: Group) -> Bool {
-  match (change.was, change.now) {
-    (:calendar(was), :calendar(now)) => was == earlier.calendar
-      and group == Group { ..earlier, calendar: now }
-    (:interests(was), :interests(now)) => was == earlier.interests
-      and group == Group { ..earlier, interests: now }
-    (:terms(was), :terms(now)) => was == earlier.terms and group == Group { ..earlier, terms: now }
-    else => false
   }
 }
 
@@ -612,15 +470,3 @@ fn State.may_change_objection(
       and tx.user_id != proposal.author.id
   }
 }
-
-// Whether the objection stands, and its proposal is open.
-fn State.is_in_dispute(self, id: Str, objection_id: Str) -> Bool {
-  @proposals.get(id)?.status == :open and @objections.get((id, objection_id))?.outcome == :standing
-}
-
-fn State.is_party(self, id: Str, objection_id: Str, member_id: Str) -> Bool {
-  @proposals.get(id)?.author.id == member_id
-    or @objections.get((id, objection_id))?.by.id == member_id
-}
-
-fn referral_of(objection: Objection?) -> Signature? { (try objection).referral }

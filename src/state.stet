@@ -1,5 +1,5 @@
 // The stored data. rules.stet has the rules that every change to it has to pass.
-part rules
+part rules, rules/replies, rules/groups, rules/skips
 
 import server/saved_state { Tx }
 import server/store
