@@ -1,5 +1,12 @@
 // The stored data. rules.stet has the rules that every change to it has to pass.
-part rules, rules/replies, rules/groups, rules/skips
+part rules
+part rules/replies
+part rules/groups
+part rules/skips
+part rules/readers
+part rules/edits
+part rules/decisions
+part rules/objections
 
 import server/saved_state { Tx }
 import server/store
