@@ -1,12 +1,7 @@
 // The stored data. rules.stet has the rules that every change to it has to pass.
 part rules
-part rules/replies
-part rules/groups
-part rules/skips
-part rules/readers
-part rules/edits
-part rules/decisions
-part rules/objections
+part rules/adoption, rules/clocks, rules/readers, rules/edits, rules/decisions
+part rules/objections, rules/replies, rules/groups, rules/skips
 
 import server/saved_state { Tx }
 import server/store
