@@ -8,5 +8,5 @@ limits src/main.stet
   may edit ($DATA or data) including $MORE_DATA
   // A route that charged a limit itself would charge repeats too. Accounts use the library's limits.
   only src/allowance, src/accounts may use rate.enforce, rate.spend, rate.try_charge
-  // Each rule in src/rules.stet that is proved holds for every change.
+  // Each rule in src/rules/ that is proved holds for every change.
   nobody may use saved_state.Tx.skip_proof
