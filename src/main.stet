@@ -16,10 +16,8 @@ import ./holdup_routes
 import ./inbox
 import ./objection_routes
 import ./proposal_routes
-import ./state { database, owner_role, steward_role }
-import ./timesheet
+import ./state { database, owner_role, steward_role, tick_interval, watch_room }
 import ./todo
-import ./uptime
 
 fn add_routes(edit router: http.Router<Text>) {
   accounts.add_routes(edit router)
@@ -30,9 +28,9 @@ fn add_routes(edit router: http.Router<Text>) {
   inbox.add_routes(edit router)
   todo.add_routes(edit router)
   router.health("/healthz", () => true)
-  router.background(uptime.watch)
+  router.background(watch_room)
   router.background(
-    () => jobs.every(database, "tick", timesheet.tick, (state, tx) => state.tick(tx.now))
+    () => jobs.every(database, "tick", tick_interval, (state, tx) => state.tick(tx.now))
   )
   router.background(() => {
     jobs.when_due(

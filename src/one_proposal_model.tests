@@ -131,7 +131,7 @@ fn Real.take_step(edit self, step: Step) {
 
       return
     }
-    :outage(minutes) => return @state.mark_up(true, sheet.at + 1m * (5 + minutes))
+    :outage(minutes) => return @state.switch_clocks_on(sheet.at + 1m * (5 + minutes))
     :follow(region, part) => return @follow(region, part)
     :confirm(person, region) =>
       proposal.confirm(person.name, Set.of([Text(region.name)]), proposal.version, sheet)
@@ -180,7 +180,7 @@ test "a proposal is adopted in the same minute as in the model" (
   model.notice_groups()
 
   var real = Real { state: State(), wording: wording_of(["labs", "billing"]) }
-  real.state.mark_up(true, moment(model.minute))
+  real.state.switch_clocks_on(moment(model.minute))
   for region, part in model.follows {
     real.follow(region, part)
     real.state.seats.put((region.name, "ann"), Seat { member_name: "ann" })

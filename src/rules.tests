@@ -131,7 +131,7 @@ test "a group is credited only while it has a member and the forum is up" {
   var shut_out = busy_forum()
   match each(0..3) {
     0 => shut_out.seats.remove(("nairobi", "ann"))
-    1 => shut_out.mark_up(false, shut_out.timesheet.at)
+    1 => shut_out.switch_clocks_off(shut_out.timesheet.at)
 
     // The disk has refused every tick for over five minutes, and has taken a small write since.
     else => for minutes_ago in [6, 1] { shut_out.catch_up(Moment.epoch() - 1m * minutes_ago) }
@@ -246,7 +246,7 @@ test "a group starts again when the words that it's reviewing change" {
   // Nairobi has had some time, or has a reader.
   var begun = forum()
   if each(true, false) {
-    for minute in 0..=1 { begun.mark_up(true, at("2027-03-01T09:00") + 1m * minute) }
+    for minute in 0..=1 { begun.switch_clocks_on(at("2027-03-01T09:00") + 1m * minute) }
 
     begun.catch_up(Moment.epoch())
   } else {
@@ -609,7 +609,7 @@ test "a skip changes nothing else" {
       1 => count_reader(edit state, "ann")
       2 => state.catch_up(Moment.epoch())
       3 => end_objection(edit state, "ann", :withdrawn(Moment.epoch()))
-      else => state.mark_up(false, Moment.epoch())
+      else => state.switch_clocks_off(Moment.epoch())
     }
 
     put_skip(edit state)

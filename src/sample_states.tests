@@ -7,7 +7,7 @@ import ./state { Seat, State, Version }
 // Ann is in Nairobi, which follows billing. Bo has posted "p" about billing.
 pub fn forum() -> State {
   var state = State()
-  state.mark_up(true, Moment.epoch())
+  state.switch_clocks_on(Moment.epoch())
   state.groups.put("nairobi", group_of(["billing"]))
   state.seats.put(("nairobi", "ann"), Seat { member_name: "ann" })
   post(edit state, "p", "bo")
@@ -40,7 +40,7 @@ pub fn count_reader(edit state: State, name: Str) {
 pub fn ready_forum() -> State {
   var state = forum()
   count_reader(edit state, "ann")
-  for minute in 0..=120 { state.mark_up(true, at("2027-03-01T09:00") + 1m * minute) }
+  for minute in 0..=120 { state.switch_clocks_on(at("2027-03-01T09:00") + 1m * minute) }
 
   state
 }

@@ -1,5 +1,6 @@
-// The stored data. rules.stet has the rules that every change to it has to pass.
-part rules
+// The stored data. rules.stet has the rules that every change to it has to pass, and clocks.stet
+// says when time is counted.
+part clocks, rules
 part rules/adoption, rules/clocks, rules/readers, rules/edits, rules/decisions
 part rules/objections, rules/replies, rules/groups, rules/skips
 
@@ -8,7 +9,7 @@ import server/store
 import ./group { Group, Setting, Terms }
 import ./objection { Objection, ObjectionReply }
 import ./proposal { Proposal, Signature, Status }
-import ./timesheet { Attendance, Timesheet, longest_gap }
+import ./timesheet { Attendance, Timesheet }
 import ./wording { Wording }
 
 // Stewards run the forum, and its owner is the steward who appoints the others.
@@ -62,11 +63,8 @@ pub BacklogIndexes is store.Indexes<Text, Waiting> {
   fn add_keys(edit self, _id: Text, _waiting: Waiting) { @due.add(Moment.epoch()) }
 }
 
-// The forum is up, so members can respond. A full disk still takes a few kinds of small change, so
-// `had_room_at` is only set by changes that it refuses.
+// The clocks are switched on, and this is when the disk last showed that it had room.
 pub data Up { had_room_at: Moment }
-
-const up_key = "forum"
 
 pub type State {
   // By name.
@@ -91,7 +89,8 @@ pub type State {
   pub readonly timesheet: Timesheet = Timesheet(),
   // By proposal id.
   pub readonly backlog: store.Table<Text, Waiting, store.InMemory, BacklogIndexes> = store.Table(),
-  // It has one row while the forum is up. That isn't saved, so no outage is too short to notice.
+  // It has one row while the clocks are switched on. That isn't saved, so they're off after any
+  // restart, and no outage is too short to notice.
   up: store.Table<Text, Up, store.Unsaved> = store.Table(),
 }
 
@@ -155,58 +154,6 @@ pub fn State.skippers(self, id: Str, proposal: Proposal) -> Set<Text> {
   ever_skipped = Set.of(@skips.all().under(id).keys().map(((_, member_id)) => member_id))
   prove every member_id: Text { ever_skipped.has(member_id) == @skips.has((id, member_id)) }
   ever_skipped.filter(member_id => @has_skipped(id, proposal, member_id))
-}
-
-// Call this before changing a group, a seat or a proposal, so that the time until now is counted as
-// things stood.
-pub fn State.catch_up(edit self, now: Moment) {
-  claim @clocks_ran_only_for_others(old self)
-  claim if (old self).hours_fit_the_dates() and old @timesheet.at <= now { @hours_fit_the_dates() }
-
-  @timesheet.advance(@groups_that_can_respond(now), now)
-
-  // Otherwise a date that's set back would leave a full disk unnoticed for that long.
-  _ = @up.update(up_key, up => { up.had_room_at = min(up.had_room_at, now) })
-}
-
-fn State.groups_that_can_respond(self, now: Moment) -> Map<Text, Attendance> {
-  claim every name, _ in result { @had_room_lately(now) and @seats.count_under(name) > 0 }
-  claim every name, present in result {
-    every author_id: Text {
-      present.only_member == author_id or @has_member_besides(name, author_id)
-    }
-  }
-
-  var found = Map<Text, Attendance>()
-  if not @had_room_lately(now) { return found }
-  for name, group in take @all_groups() {
-    if @seats.count_under(name) > 0 {
-      found[name] = Attendance { group, only_member: @only_member(name) }
-    }
-  }
-
-  found
-}
-
-fn State.only_member(self, group: Str) -> Text? {
-  claim if @seats.count_under(group) > 0 {
-    every author_id: Text { result == author_id or @has_member_besides(group, author_id) }
-  }
-
-  [(_, member_id)] = @seats.all().under(group).limit(2).keys() else return none
-  member_id
-}
-
-fn State.had_room_lately(self, now: Moment) -> Bool {
-  @up.get(up_key) is some(up) and now - up.had_room_at <= longest_gap
-}
-
-pub fn State.is_up(self) -> Bool { @up.has(up_key) }
-
-// Starts or stops counting time. A change that starts it mustn't be allowed on a full disk.
-pub fn State.mark_up(edit self, is_up: Bool, now: Moment) {
-  @catch_up(now)
-  if is_up { @up.put(up_key, Up { had_room_at: now }) } else { @up.remove(up_key) }
 }
 
 pub fn State.open_proposal_ids(self) -> List<Text> {
@@ -281,7 +228,8 @@ spec fn State.only_took_in_groups(self, earlier: State) -> Bool {
 // Counts the time that has passed, and puts what's ready in the backlog. It rewrites no proposal,
 // since a row grows with its readers, and many together may be more than one change can write.
 pub fn State.tick(edit self, now: Moment) {
-  @mark_up(@is_up(), now)  // A full disk refuses a tick, so this one shows that there's room.
+  @catch_up(now)
+  @note_disk_has_room(now)  // A full disk would refuse this change.
   for id in @open_proposal_ids() {
     if @proposals.read(id, proposal => proposal.is_ready(@timesheet)) == true {
       @backlog.put(id, Waiting {})

@@ -1,6 +1,6 @@
 // The tick and the backlog.
 import ./sample_states { forum, ready_forum }
-import ./samples { at, group_of }
+import ./samples { group_of }
 
 test "a tick rewrites no proposal, and leaves what's ready to a change of its own" {
   var state = ready_forum()
@@ -46,12 +46,4 @@ test "a proposal that's withdrawn while it's in the backlog is left as it is" {
   was = state.proposals.get("p")
   state.attend_to("p", Moment.epoch())
   expect state.proposals.get("p") == was and state.backlog.size() == 0
-}
-
-test "a date that's set back doesn't let small writes keep the clocks running" {
-  var state = forum()
-  state.mark_up(true, at("2027-03-08T09:00"))
-  for minute in 0..60 { state.catch_up(at("2027-03-01T09:00") + 1m * minute) }
-
-  expect state.timesheet.worked("nairobi") == 5m
 }

@@ -1,4 +1,5 @@
-// Counts the working time that each group has had while it could respond.
+// Counts the working time that each group has had while it could respond. clocks.stet says when
+// that is.
 //
 // The totals only grow, like an odometer's, and a proposal's clocks are differences between two
 // readings. So a change of calendar applies from then on, and can't rewrite what was counted.
@@ -6,12 +7,9 @@ import server/store
 import ./calendar { Schedule }
 import ./group { Group }
 
-// How often the server advances the timesheet when nothing else does.
-pub const tick = 1m
-
-// A longer gap means that the server was stuck or couldn't save, or that the machine's date was
-// changed. Either way nobody had a chance to respond, so none of it is counted.
-pub const longest_gap = 5m
+// A longer gap between two advances means that the server was stuck or couldn't save, or that the
+// machine's date was changed. Either way nobody had a chance to respond, so none of it is counted.
+const longest_gap = 5m
 
 pub type Timesheet {
   pub readonly at: Moment = Moment.epoch(),  // when it was last advanced
@@ -71,15 +69,18 @@ pub fn Timesheet.advance(edit self, groups: Map<Text, Attendance>, now: Moment) 
   }
 }
 
+// An only member's time alone grows with the total, so their own proposals gain nothing.
 fn Timesheet.credit(edit self, group: Str, only_member: Text?, time: Duration) {
   require time >= 0s
 
   was = @worked(group)
   total = was + time
   if only_member is some(member_id) and total > was {
-    kept = @worked_besides(group, member_id)
-    if not 0s <= kept <= total { panic("time alone is a part of the total") }
-    @alone[(group, member_id)] = total - kept
+    // A sum of Durations is clamped to their range. The proof that the two grow alike has to allow
+    // for that, so this tests that there's room, and adds what the total really gained.
+    alone = @alone.get((group, member_id)) else 0s
+    if not 0s <= alone <= was { panic("time alone is a part of the total") }
+    @alone[(group, member_id)] = alone + (total - was)
   }
 
   @totals[group] = total

@@ -1,5 +1,5 @@
-// Only a real chance to respond is counted. This is rule 2 in NOTES.md. These checks repeat the
-// code on purpose, down to the five minutes, so that a slip there can't hide here.
+// Only a real chance to respond is counted. This is rule 2 in NOTES.md. These checks repeat
+// ../clocks.stet on purpose, down to the five minutes, so that a slip there can't hide here.
 part of state
 
 fn check_clocks(before: State, after: State, edit tx: Tx) {
