@@ -5,15 +5,15 @@ import ./proposal { Proposal }
 import ./state { State }
 import ./timesheet { Timesheet }
 
-pub type Forecast { sheet: read Timesheet, outlooks: Map<Text, Outlook> }
+// When some open proposals' hours would end if their clocks ran, even those that are paused.
+pub type Lookahead { sheet: read Timesheet, outlooks: Map<Text, Outlook> }
 
-// Makes a forecast for these proposals, which goes through each group's calendar only once. That
-// can be slow, so paused ones are left out unless they're asked for.
-pub fn Forecast.new(state: State, ids: [Text], with_paused: Bool = false) -> Forecast {
+// This goes through each group's calendar only once, which can still be slow.
+pub fn Lookahead.new(state: State, ids: [Text]) -> Lookahead {
   var longest = Map<Text, Duration>()
   for id in ids {
     _ = state.proposals.read(id, proposal => {
-      if proposal.status is not :open or not (with_paused or proposal.is_running()) { return }
+      if proposal.status is not :open { return }
       for name, _ in proposal.reviews {
         longest[name] =
           max(longest.get(name) else 0s, proposal.time_left_once_read(name, state.timesheet))
@@ -27,27 +27,35 @@ pub fn Forecast.new(state: State, ids: [Text], with_paused: Bool = false) -> For
     outlooks[name] = Schedule(group.calendar).outlook(state.timesheet.at, time_left)
   }
 
-  Forecast { sheet: state.timesheet, outlooks }
+  Lookahead { sheet: state.timesheet, outlooks }
 }
 
-// Returns the present if the group's hours are already over, and none if its clock is stopped or
-// the end is too far off to say.
+// Returns the present if the group's hours are already over, and none if their end is too far off
+// to say.
+pub fn Lookahead.hours_end_if_running(self, proposal: Proposal, group: Str) -> Moment? {
+  @outlooks[group].end_of(proposal.time_left(group, @sheet))
+}
+
+// The times that some proposals show. A paused or decided one shows none, so it costs nothing.
+pub type Forecast { ahead: Lookahead }
+
+pub fn Forecast.new(state: State, ids: [Text]) -> Forecast {
+  running = ids.filter(id => state.proposals.read(id, proposal => proposal.is_running()) == true)
+  Forecast { ahead: Lookahead(state, running) }
+}
+
 pub fn Forecast.hours_end(self, proposal: Proposal, group: Str) -> Moment? {
   if not proposal.is_running() { return none }
-  @hours_end_if_running(proposal, group)
-}
-
-// The same as if its clock were running. A paused proposal needs a forecast made `with_paused`.
-pub fn Forecast.hours_end_if_running(self, proposal: Proposal, group: Str) -> Moment? {
-  @outlooks[group].end_of(proposal.time_left(group, @sheet))
+  @ahead.hours_end_if_running(proposal, group)
 }
 
 // When the last of the affected groups would have had its time, if each had its readers from now.
 pub fn Forecast.earliest_adoption(self, proposal: Proposal) -> Moment? {
   if not proposal.is_running() { return none }
-  var latest = @sheet.at
+  Lookahead { sheet, outlooks } = @ahead
+  var latest = sheet.at
   for name, _ in proposal.reviews {
-    latest = max(latest, try @outlooks[name].end_of(proposal.time_left_once_read(name, @sheet)))
+    latest = max(latest, try outlooks[name].end_of(proposal.time_left_once_read(name, sheet)))
   }
 
   latest

@@ -2,7 +2,7 @@
 // a change of seats, roles or calendars.
 import server/members { Members }
 import ./access { Member }
-import ./forecast { Forecast }
+import ./forecast { Lookahead }
 import ./objection { Objection }
 import ./proposal { Proposal, Signature }
 import ./state { Seat, State, owner_role, steward_role }
@@ -40,7 +40,7 @@ fn Holdup.objector(self, state: State, id: Str) -> Signature {
 pub type Survey {
   pub readonly state: read State,
   accounts: read Members,
-  forecast: Forecast,
+  ahead: Lookahead,
   seats: Map<Text, Map<Text, Seat>>,  // by group, and then by member id
   stewards: Map<Text, Int>,           // each one's role, by member id
 }
@@ -69,7 +69,7 @@ pub fn Survey.new(
   }
 
   seats = Map.of(state.groups.all().keys(), group => (group, state.seats_in(group)))
-  Survey { state, accounts, forecast: Forecast(state, ids, with_paused: true), seats, stewards }
+  Survey { state, accounts, ahead: Lookahead(state, ids), seats, stewards }
 }
 
 pub fn Survey.holdups(self, id: Str, proposal: Proposal) -> List<Holdup> {
@@ -95,7 +95,7 @@ pub fn Survey.holdups(self, id: Str, proposal: Proposal) -> List<Holdup> {
       found.push(Holdup { kind, subject: group })
     }
 
-    if @forecast.hours_end_if_running(proposal, group) is none {
+    if @ahead.hours_end_if_running(proposal, group) is none {
       found.push(Holdup { kind: :calendar, subject: group })
     }
   }
@@ -278,7 +278,7 @@ spec fn names(holdups: [Holdup], subject: Str, is_objection: Bool) -> Bool {
 spec fn Survey.needs_only_time(self, proposal: Proposal, group: Str) -> Bool {
   proposal.reviews.get(group) is some(review)
     and review.readers.size >= review.terms.min_readers
-    and @forecast.hours_end_if_running(proposal, group) is not none
+    and @ahead.hours_end_if_running(proposal, group) is not none
     and (proposal.time_had(group, @state.timesheet)
         >= max(1h * review.terms.working_hours, review.last_hour_end)
       or @state.has_member_besides(group, proposal.author.id))
