@@ -24,6 +24,18 @@ pub State is saved_state.Stored {
     check_replies(before, after, edit tx)
     check_groups(before, after, edit tx)
     check_skips(before, after, edit tx)
+
+    // These follow from one change to the next, starting from an empty forum. They have to stay in
+    // this function: without a `proved require` of its own, it would have to prove those of the
+    // checks above itself, and not leave them to each route.
+    if not tx.skips_proof {
+      proved require if before.objections_agree() { after.objections_agree() }
+      proved require if before.readers_are_on_record() { after.readers_are_on_record() }
+      proved require if before.no_group_is_missed() { after.no_group_is_missed() }
+      proved require if before.hours_fit_the_dates() and before.timesheet.at <= tx.now {
+        after.hours_fit_the_dates()
+      }
+    }
   }
 }
 
@@ -34,7 +46,6 @@ inline fn is_unchanged<K: SavedKey, V: Copy + Owned + Equal, In: Place<V>, By: I
   rows.all_changes(before, (_, _, _) => false)
 }
 
-// Four rules say that each change keeps something true if it was true before. This starts them off.
 pub proof fn an_empty_forum_is_in_order() {
   claim State {}.objections_agree()
   claim State {}.readers_are_on_record()

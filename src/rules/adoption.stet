@@ -55,10 +55,6 @@ fn check_adoption(before: State, after: State, edit tx: Tx) {
   kept_minimums_are_current =
     tx.keeps_rule("a new reader counts towards the group's present minimum", minimums_are_current)
   proved require kept_minimums_are_current
-
-  if not tx.skips_proof {
-    proved require if before.no_group_is_missed() { after.no_group_is_missed() }
-  }
 }
 
 // A Proposal only knows of the groups that it has been told about, so this starts from all of them.

@@ -40,9 +40,6 @@ fn check_clocks(before: State, after: State, edit tx: Tx) {
   if not tx.skips_proof {
     // This is about every proposal, so it would be too slow to test at each change.
     proved require after.clocks_ran_only_for_others(before)
-    proved require if before.hours_fit_the_dates() and before.timesheet.at <= tx.now {
-      after.hours_fit_the_dates()
-    }
   }
 }
 

@@ -26,10 +26,6 @@ fn check_objections(before: State, after: State, edit tx: Tx) {
   })
 
   tx.guard_rule("nothing is adopted over an objection", none_stands)
-
-  if not tx.skips_proof {
-    proved require if before.objections_agree() { after.objections_agree() }
-  }
 }
 
 fn State.may_change_objection(

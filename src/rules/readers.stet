@@ -34,10 +34,6 @@ fn check_readers(before: State, after: State, edit tx: Tx) {
     readers_are_real,
   )
   proved require kept_readers_are_real
-
-  if not tx.skips_proof {
-    proved require if before.readers_are_on_record() { after.readers_are_on_record() }
-  }
 }
 
 // ## Terms for claims
