@@ -6,15 +6,12 @@ import server/members { Members }
 import server/saved_state { Tx }
 import ./group { Group }
 import ./proposal { Signature }
-import ./state { State, owner_role, steward_role }
+import ./state { State, steward_role }
 
 // Someone who was a member when this was made. It can't be saved, so each request makes its own.
-pub check Member {
-  pub readonly id: Text,
-  pub readonly groups: Set<Text>,
-  pub readonly is_steward: Bool,
-  pub readonly is_owner: Bool,
-}
+pub check Member { pub readonly id: Text, pub readonly groups: Set<Text>, pub readonly role: Int }
+
+pub fn Member.is_steward(self) -> Bool { @role >= steward_role }
 
 pub fn reader(state: State, caller: SignedIn<Text>) -> Member {
   claim if succeeds {
@@ -35,22 +32,22 @@ pub fn is_member(state: State, accounts: Members, id: Str) -> Bool {
 }
 
 fn admit(state: State, id: Str, role: Int) -> Member {
-  (groups, is_steward) = (state.groups_of(id), role >= steward_role)
-  if groups.is_empty() and not is_steward {
+  groups = state.groups_of(id)
+  if groups.is_empty() and role < steward_role {
     fail error.forbidden("ask a steward to add you to a group", code: "not_a_member")
   }
 
-  Member { id, groups, is_steward, is_owner: role >= owner_role }
+  Member { id, groups, role }
 }
 
 pub fn Member.check_speaks_for(self, group: Str) {
-  if not @is_steward and not @groups.has(group) {
+  if not @is_steward() and not @groups.has(group) {
     fail error.forbidden("only the group's members and stewards can do that", code: "not_in_group")
   }
 }
 
 pub fn Member.check_may_change(self, group: Group, changed: Group, now: Moment) {
-  if not @is_steward and group.risk_in(changed, now) is some(risk) {
+  if not @is_steward() and group.risk_in(changed, now) is some(risk) {
     fail error.forbidden("only a steward can {risk.action}", code: "needs_steward")
   }
 }
@@ -61,28 +58,28 @@ pub fn Member.check_wrote(self, author: Signature) {
   }
 }
 
-fn Member.is_party(self, proposer: Signature, objector: Signature) -> Bool {
-  @id == proposer.id or @id == objector.id
+fn is_party(id: Str, proposer: Signature, objector: Signature) -> Bool {
+  id == proposer.id or id == objector.id
 }
 
 pub fn Member.check_may_reply(self, proposer: Signature, objector: Signature) {
-  if not @is_steward and not @is_party(proposer, objector) {
+  if not @is_steward() and not is_party(@id, proposer, objector) {
     fail error.forbidden("only a party to it or a steward can reply", code: "not_a_party")
   }
 }
 
 pub fn Member.check_may_refer(self, proposer: Signature, objector: Signature) {
-  if not @is_party(proposer, objector) {
+  if not is_party(@id, proposer, objector) {
     fail error.forbidden("only a party to it can ask for a ruling", code: "not_a_party")
   }
 }
 
-pub fn Member.may_rule(self, proposer: Signature, objector: Signature) -> Bool {
-  @is_steward and not @is_party(proposer, objector)
+pub fn may_rule(id: Str, role: Int, proposer: Signature, objector: Signature) -> Bool {
+  role >= steward_role and not is_party(id, proposer, objector)
 }
 
 pub fn Member.check_may_rule(self, proposer: Signature, objector: Signature) {
-  if not @may_rule(proposer, objector) {
+  if not may_rule(@id, @role, proposer, objector) {
     fail error.forbidden("a ruling needs a steward who isn't a party to it", code: "own_case")
   }
 }

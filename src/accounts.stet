@@ -4,7 +4,7 @@ import server/account
 import server/http { Anyone, NoLimit, Request, Response, SignedIn, Staff }
 import server/members
 import server/verbs { Verbs }
-import ./state { database, owner_role, steward_role }
+import ./state { database, no_role, owner_role, steward_role }
 
 pub fn add_routes(edit router: http.Router<Text>) {
   router.write("POST /logout", log_out)
@@ -41,7 +41,7 @@ fn appoint_steward(caller: Staff<Text>, request: Request, name: Str) -> Response
 }
 
 fn dismiss_steward(caller: Staff<Text>, request: Request, name: Str) -> Response {
-  set_role(caller, request, name, 0)
+  set_role(caller, request, name, no_role)
 }
 
 fn set_role(caller: Staff<Text>, request: Request, name: Str, role: Int) -> Response {

@@ -9,7 +9,7 @@ import ./access { Member }
 import ./forecast { Lookahead }
 import ./objection { Objection }
 import ./proposal { Proposal, Signature }
-import ./state { Seat, State, owner_role, steward_role }
+import ./state { Seat, State, no_role, owner_role, steward_role }
 
 pub table Kind | is_of_objection: Bool {
   readers      | false
@@ -29,34 +29,16 @@ pub type Survey {
   accounts: read Members,
   ahead: Lookahead,
   seats: Map<Text, Map<Text, Seat>>,  // by group, and then by member id
-  stewards: Map<Text, Int>,           // each one's role, by member id
 }
-  claim every member_id, role in @stewards {
-    role >= steward_role and @accounts.get(member_id)?.role == role
-  }
   claim every group, seated in @seats {
     every member_id: Text {
       seated.has(member_id) == @state.seats.has((group, member_id))
     }
   }
 
-// Finding the stewards means reading every account, so they're left out unless they're asked for.
-pub fn Survey.new(
-  state: State,
-  accounts: Members,
-  ids: [Text],
-  with_stewards: Bool = false,
-) -> Survey {
-  var stewards = Map<Text, Int>()
-  if with_stewards {
-    for listed in accounts.list().items {
-      account = accounts.get(listed.id) else panic("it was just listed")  // Claims go by `get`.
-      if account.role >= steward_role { stewards[listed.id] = account.role }
-    }
-  }
-
+pub fn Survey.new(state: State, accounts: Members, ids: [Text]) -> Survey {
   seats = Map.of(state.groups.all().keys(), group => (group, state.seats_in(group)))
-  Survey { state, accounts, ahead: Lookahead(state, ids), seats, stewards }
+  Survey { state, accounts, ahead: Lookahead(state, ids), seats }
 }
 
 pub fn Survey.holdups(self, id: Str, proposal: Proposal) -> List<Holdup> {
@@ -115,6 +97,7 @@ fn Survey.next_step(
 
 fn Survey.lack_of_people(self, proposal: Proposal, group: Str) -> Kind? {
   require proposal.reviews.has(group)
+  claim @seats.has(group)
   claim result is none | some(:readers) | some(:members)
   claim if result is none {
     proposal.readers_needed(group) == 0

@@ -23,11 +23,13 @@ spec fn Survey.needs_only_time(self, proposal: Proposal, group: Str) -> Bool {
 // Whether there's a member who can do what the holdup asks. The owner always is one.
 spec fn Survey.can_be_acted_on(self, holdup: Holdup, id: Str, proposal: Proposal) -> Bool {
   match holdup.kind {
-    :readers => proposal.reviews.get(holdup.subject) is some(review) and any member_id: Text {
-      @state.seats.has((holdup.subject, member_id))
-        and member_id != proposal.author.id
-        and not review.readers.has(member_id)
-    }
+    :readers => @seats.has(holdup.subject)
+      and proposal.reviews.get(holdup.subject) is some(review)
+      and any member_id: Text {
+        @state.seats.has((holdup.subject, member_id))
+          and member_id != proposal.author.id
+          and not review.readers.has(member_id)
+      }
     :answer => @may_use_forum(proposal.author.id)
     :reconsider => @state.objections.row((id, holdup.subject)) is some(objection)
       and @may_use_forum(objection.by.id)
@@ -73,7 +75,8 @@ spec fn Survey.can_be_left_to(
       and proposal.reviews.get(holdup.subject) is some(review)
       and not review.readers.has(member_id)
     :members | :calendar => @has_role(member_id, steward_role)
-    :answer | :reconsider => false
+    :answer => member_id == proposal.author.id
+    :reconsider => @state.objections.row((id, holdup.subject))?.by.id == member_id
     :ruling => @has_role(member_id, owner_role)
       or (@has_role(member_id, steward_role)
         and member_id != proposal.author.id
@@ -81,61 +84,53 @@ spec fn Survey.can_be_left_to(
   }
 }
 
-// `everyone` has each member by id, as their own request would find them.
+// What `waits_on` says of this account, with the role that it has.
+spec fn Survey.waits_on_account(
+  self,
+  holdup: Holdup,
+  member_id: Str,
+  id: Str,
+  proposal: Proposal,
+) -> Bool {
+  @waits_on(holdup, member_id, @accounts.get(member_id)?.role else no_role, id, proposal)
+}
+
 pub proof fn a_holdup_waits_on_a_member(
   survey: Survey,
-  everyone: Map<Text, Member>,
   holdup: Holdup,
   id: Text,
   proposal: Proposal,
 ) {
   require survey.can_be_acted_on(holdup, id, proposal)
-  require any _, member in everyone { member.is_owner and member.is_steward }
-  require every member_id: Text {
-    if survey.may_use_forum(member_id) {
-      everyone.get(member_id) is some(member) and member.id == member_id and every group: Text {
-        member.groups.has(group) == survey.state.seats.has((group, member_id))
-      }
-    }
-  }
+  require any owner_id: Text { survey.has_role(owner_id, owner_role) }
 
-  claim any _, member in everyone { holdup.waits_on(member, survey.state, id, proposal) }
+  claim any member_id: Text {
+    survey.may_use_forum(member_id) and survey.waits_on_account(holdup, member_id, id, proposal)
+  }
 }
 
 // Whoever has skipped what, a holdup is on somebody's list.
 pub proof fn skips_leave_a_holdup_on_a_list(
   survey: Survey,
-  everyone: Map<Text, Member>,
   holdup: Holdup,
   id: Text,
   proposal: Proposal,
 ) {
   require survey.can_be_acted_on(holdup, id, proposal)
-  require any _, member in everyone { member.is_owner and member.is_steward }
-  require every member_id: Text {
-    if survey.may_use_forum(member_id) {
-      everyone.get(member_id) is some(member)
-        and member.id == member_id
-        and member.is_steward == survey.has_role(member_id, steward_role)
-        and member.is_owner == survey.has_role(member_id, owner_role)
-        and every group: Text {
-          member.groups.has(group) == survey.state.seats.has((group, member_id))
-        }
-    }
+  require any owner_id: Text { survey.has_role(owner_id, owner_role) }
+
+  claim any member_id: Text {
+    survey.may_use_forum(member_id)
+      and survey.waits_on_account(holdup, member_id, id, proposal)
+      and survey.stays_with(member_id, holdup, id, proposal)
   }
 
-  claim any _, member in everyone {
-    holdup.waits_on(member, survey.state, id, proposal)
-      and survey.stays_with(member.id, holdup, id, proposal)
-  }
-
-  a_holdup_waits_on_a_member(survey, everyone, holdup, id, proposal)
+  a_holdup_waits_on_a_member(survey, holdup, id, proposal)
   prove every other: Text {
     if survey.can_be_left_to(other, holdup, id, proposal) {
       survey.may_use_forum(other)
-        and everyone.get(other) is some(member)
-        and holdup.waits_on(member, survey.state, id, proposal)
-        and survey.stays_with(member.id, holdup, id, proposal)
+        and survey.waits_on_account(holdup, other, id, proposal)
+        and survey.stays_with(other, holdup, id, proposal)
     }
   }
 }

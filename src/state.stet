@@ -13,6 +13,7 @@ import ./timesheet { Attendance, Timesheet }
 import ./wording { Wording }
 
 // Stewards run the forum, and its owner is the steward who appoints the others.
+pub const no_role = 0
 pub const steward_role = 1
 pub const owner_role = 2
 

@@ -4,8 +4,8 @@ import error
 import json { Json }
 import server/http { Request, Response, SignedIn }
 import server/verbs { Verbs }
-import ./access { Member }
-import ./holdup { Kind, Survey }
+import ./access
+import ./holdup { Kind, TodoList }
 import ./proposal_view { Summary, summary }
 import ./state { Skip, database }
 
@@ -48,29 +48,25 @@ fn show(caller: SignedIn<Text>, request: Request) -> Todo {
   database.read(request, state => {
     member = access.reader(state, caller)
     ids = state.open_proposal_ids()
-    with_stewards = member.is_steward and ids.any(id => state.skips.has((id, member.id)))
-    todo_of(Survey(state, accounts, ids, with_stewards), ids, member)
+    todo_of(TodoList(state, accounts, ids, member), ids)
   })
 }
 
 // This reads each proposal where it is, since copies of them all may not fit in a request's memory.
-fn todo_of(survey: Survey, ids: [Text], member: Member) -> Todo {
+fn todo_of(list: TodoList, ids: [Text]) -> Todo {
   // It has just the proposals with a holdup that's for the member's list, and those holdups' kinds.
   claim every id in ids {
-    if is_for(member, survey, id) { result.lists(id) }
+    if is_on(list, id) { result.lists(id) }
   }
 
-  claim every item in result.items { is_right_for(member, survey, item) }
+  claim every item in result.items { is_right_on(list, item) }
 
   var items = List<Item>()
   for id in ids {
-    invariant every item in items { is_right_for(member, survey, item) }
+    invariant every item in items { is_right_on(list, item) }
 
-    item = survey.state.proposals.read(id, proposal => {
-      Item {
-        proposal: summary(survey.state, id, proposal),
-        kinds: survey.kinds_for(member, id, proposal),
-      }
+    item = list.survey.state.proposals.read(id, proposal => {
+      Item { proposal: summary(list.survey.state, id, proposal), kinds: list.kinds(id, proposal) }
     }) else panic("it was just listed")
 
     if not item.kinds.is_empty() { items.push(item) }
@@ -83,13 +79,12 @@ spec fn Todo.lists(self, id: Str) -> Bool {
   any item in @items { item.proposal.id == id }
 }
 
-spec fn is_for(member: Member, survey: Survey, id: Str) -> Bool {
-  survey.state.proposals.row(id) is some(proposal)
-    and not survey.kinds_for(member, id, proposal).is_empty()
+spec fn is_on(list: TodoList, id: Str) -> Bool {
+  list.survey.state.proposals.row(id) is some(proposal) and not list.kinds(id, proposal).is_empty()
 }
 
-spec fn is_right_for(member: Member, survey: Survey, item: Item) -> Bool {
-  survey.state.proposals.row(item.proposal.id) is some(proposal)
-    and item.kinds == survey.kinds_for(member, item.proposal.id, proposal)
+spec fn is_right_on(list: TodoList, item: Item) -> Bool {
+  list.survey.state.proposals.row(item.proposal.id) is some(proposal)
+    and item.kinds == list.kinds(item.proposal.id, proposal)
     and not item.kinds.is_empty()
 }
