@@ -10,6 +10,7 @@ import ./access
 import ./allowance
 import ./calendar { Calendar }
 import ./group { Group, Interests, Name, Setting, Terms }
+import ./paging { SizedPage }
 import ./state { GroupChange, Seat, State, database }
 
 // Each open proposal may have a review by every group, and each change counts every group's time.
@@ -147,9 +148,6 @@ fn view_setting(setting: Setting) -> (Text, RawJson) {
   }
 }
 
-type PageSize = Int where 1 <= it <= 200
-data Wanted is http.Query { from: Text = "", limit: PageSize = 50 }
-
 data ChangePage { changes: List<ChangeView>, next: Text? }
 ChangePage is Json { writes_null = true }
 
@@ -157,7 +155,7 @@ fn list_changes(
   caller: SignedIn<Text>,
   request: Request,
   group: Str,
-  wanted: Wanted,
+  wanted: SizedPage,
 ) -> ChangePage {
   database.read(request, state => {
     _ = access.reader(state, caller)

@@ -6,7 +6,7 @@ import server/store
 import server/verbs { Verbs }
 import ./access
 import ./holdup { Holdup, Kind, Survey }
-import ./objection_routes { Wanted, page_size }
+import ./paging { FixedPage, fixed_page_size }
 import ./proposal { Proposal }
 import ./state { database }
 
@@ -53,7 +53,7 @@ fn in_order(holdups: [Holdup]) -> store.Table<Place, Holdup> {
 data HoldupPage { holdups: List<HoldupView>, next: Text? }
 HoldupPage is Json { writes_null = true }
 
-fn list(caller: SignedIn<Text>, request: Request, id: Str, wanted: Wanted) -> HoldupPage {
+fn list(caller: SignedIn<Text>, request: Request, id: Str, wanted: FixedPage) -> HoldupPage {
   accounts = database.members()
   database.read(request, state => {
     _ = access.reader(state, caller)
@@ -61,7 +61,7 @@ fn list(caller: SignedIn<Text>, request: Request, id: Str, wanted: Wanted) -> Ho
     survey = Survey(state, accounts, [Text(id)])
     page = in_order(survey.holdups(id, proposal))
       .all()
-      .page(wanted.from, page_size, (_, holdup) => view(survey, proposal, holdup))
+      .page(wanted.from, fixed_page_size, (_, holdup) => view(survey, proposal, holdup))
     HoldupPage { holdups: page.items, next: page.next }
   })
 }

@@ -7,6 +7,7 @@ import server/verbs { Verbs }
 import ./access
 import ./allowance
 import ./objection { Decision, Objection, ObjectionReply, Reason, Ruling }
+import ./paging { FixedPage, fixed_page_size }
 import ./state { State, database }
 
 // This is for each member, so that nobody can use up someone else's right to object.
@@ -19,8 +20,6 @@ const max_short_bytes = 500
 
 // Every reply is kept for good too.
 const daily_replies = rate.Rate { name: "replies", n: 200, per: 24h }
-
-pub const page_size = 100
 
 pub fn add_routes(edit router: http.Router<Text>) {
   router.read("GET /proposals/:id/objections", list)
@@ -75,18 +74,16 @@ fn view(id: Str, objection: Objection) -> ObjectionView {
   shown
 }
 
-pub data Wanted is http.Query { from: Text = "" }
-
 data ObjectionPage { objections: List<ObjectionView>, next: Text? }
 ObjectionPage is Json { writes_null = true }
 
-fn list(caller: SignedIn<Text>, request: Request, id: Str, wanted: Wanted) -> ObjectionPage {
+fn list(caller: SignedIn<Text>, request: Request, id: Str, wanted: FixedPage) -> ObjectionPage {
   database.read(request, state => {
     _ = access.reader(state, caller)
     if not state.proposals.has(id) { fail error.not_found() }
     page = state.objections.all()
       .under(id)
-      .page(wanted.from, page_size, (key, objection) => view(key.1, objection))
+      .page(wanted.from, fixed_page_size, (key, objection) => view(key.1, objection))
     ObjectionPage { objections: page.items, next: page.next }
   })
 }
@@ -189,14 +186,14 @@ fn list_replies(
   request: Request,
   id: Str,
   objection_id: Str,
-  wanted: Wanted,
+  wanted: FixedPage,
 ) -> ReplyPage {
   database.read(request, state => {
     _ = access.reader(state, caller)
     if not state.objections.has((id, objection_id)) { fail error.not_found() }
     page = state.replies.all()
       .under((id, objection_id))
-      .page(wanted.from, page_size, (_, reply) => view_reply(reply))
+      .page(wanted.from, fixed_page_size, (_, reply) => view_reply(reply))
     ReplyPage { replies: page.items, next: page.next }
   })
 }

@@ -6,6 +6,7 @@ import server/rate
 import server/verbs { Verbs }
 import ./access
 import ./allowance
+import ./paging { SizedPage }
 import ./proposal { Proposal, Status }
 import ./proposal_view { ProposalView, Summary, summary, view }
 import ./state { Reading, State, Version, database }
@@ -28,16 +29,20 @@ pub fn add_routes(edit router: http.Router<Text>) {
   router.write("POST /proposals/:id/readers", add_reader)
 }
 
-type PageSize = Int where 1 <= it <= 200
-data Wanted is http.Query { status: Status = :open, from: Text = "", limit: PageSize = 50 }
+data Filter is http.Query { status: Status = :open }
 
 data ProposalPage { proposals: List<Summary>, next: Text? }
 ProposalPage is Json { writes_null = true }
 
-fn list(caller: SignedIn<Text>, request: Request, wanted: Wanted) -> ProposalPage {
+fn list(
+  caller: SignedIn<Text>,
+  request: Request,
+  filter: Filter,
+  wanted: SizedPage,
+) -> ProposalPage {
   database.read(request, state => {
     _ = access.reader(state, caller)
-    newest_first = state.proposals.all_with_key(it => it.status, wanted.status.name).reversed()
+    newest_first = state.proposals.all_with_key(it => it.status, filter.status.name).reversed()
     page =
       newest_first.page(wanted.from, wanted.limit, (id, proposal) => summary(state, id, proposal))
     ProposalPage { proposals: page.items, next: page.next }
