@@ -3,11 +3,13 @@ import error
 import json { Json }
 import server/http { Created, Reply, Request, Response, SignedIn, Staff }
 import server/rate
+import server/saved_state { Tx }
 import server/verbs { Verbs }
-import ./access
+import ./access { Member }
 import ./allowance
 import ./objection { Decision, Objection, ObjectionReply, Reason, Ruling }
 import ./paging { FixedPage, fixed_page_size }
+import ./proposal { Proposal }
 import ./state { State, database }
 
 // This is for each member, so that nobody can use up someone else's right to object.
@@ -135,12 +137,14 @@ fn withdraw(caller: SignedIn<Text>, request: Request, id: Str, objection_id: Str
 
 fn refer(caller: SignedIn<Text>, request: Request, id: Str, objection_id: Str) -> Response {
   database.write(request, caller, (state, tx) => {
-    member = access.writer(state, tx)
-    proposal = error.found(state.proposals.get(id))
-    var objection = error.found(state.objections.get((id, objection_id)))
+    var (member, proposal, objection) = find_dispute(state, tx, id, objection_id)
     member.check_may_refer(proposal.author, objection.by)
     check_standing(objection)
     proposal.check_open()
+
+    // The proof that the proposal is paused by just its standing objections starts from any rows at
+    // all, so it has to be told that these two agree. Only this route saves an objection without
+    // also telling its proposal.
     if not proposal.objections.has(objection_id) { panic("a standing objection pauses it") }
     if objection.referral is none {
       objection.referral = member.sign(tx)
@@ -161,9 +165,7 @@ fn rule(
   new: NewRuling,
 ) -> Response {
   database.write(request, caller, (state, tx) => {
-    member = access.writer(state, tx)
-    proposal = error.found(state.proposals.get(id))
-    var objection = error.found(state.objections.get((id, objection_id)))
+    var (member, proposal, objection) = find_dispute(state, tx, id, objection_id)
     member.check_may_rule(proposal.author, objection.by)
     check_standing(objection)
     objection.outcome =
@@ -209,9 +211,7 @@ fn add_reply(
 ) -> Response {
   allowance.spend_on(daily_replies, caller, request, () => {
     database.write(request, caller, (state, tx) => {
-      member = access.writer(state, tx)
-      proposal = error.found(state.proposals.get(id))
-      objection = error.found(state.objections.get((id, objection_id)))
+      (member, proposal, objection) = find_dispute(state, tx, id, objection_id)
       member.check_may_reply(proposal.author, objection.by)
       check_standing(objection)
       proposal.check_open()
@@ -220,6 +220,13 @@ fn add_reply(
       Created(view_reply(reply)).respond()
     })
   })
+}
+
+// Returns the caller, the proposal and the objection, or refuses for the first that isn't there.
+fn find_dispute(state: State, tx: Tx, id: Str, objection_id: Str) -> (Member, Proposal, Objection) {
+  member = access.writer(state, tx)
+  proposal = error.found(state.proposals.get(id))
+  (member, proposal, error.found(state.objections.get((id, objection_id))))
 }
 
 fn check_standing(objection: Objection) {
