@@ -6,14 +6,15 @@ import server/members { Members }
 import server/saved_state { Tx }
 import ./group { Group }
 import ./proposal { Signature }
-import ./state { State, steward_role }
+import ./state { State, no_role, steward_role }
 
 // Someone who was a member when this was made. It can't be saved, so each request makes its own.
 pub check Member { pub readonly id: Text, pub readonly groups: Set<Text>, pub readonly role: Int }
 
 pub fn Member.is_steward(self) -> Bool { @role >= steward_role }
 
-pub fn reader(state: State, caller: SignedIn<Text>) -> Member {
+// The caller of a request that only looks. It fails unless they're a member.
+pub fn viewer(state: State, caller: SignedIn<Text>) -> Member {
   claim if succeeds {
     result.id == caller.id and every group: Text {
       result.groups.has(group) == state.seats.has((group, caller.id))
@@ -23,17 +24,23 @@ pub fn reader(state: State, caller: SignedIn<Text>) -> Member {
   admit(state, caller.id, caller.role)
 }
 
+// The same for a request that makes a change.
 pub fn writer(state: State, tx: Tx) -> Member { admit(state, tx.user_id, tx.role) }
 
-// The same test as `admit`'s, for someone other than the caller.
+// Whether someone other than the caller is a member.
 pub fn is_member(state: State, accounts: Members, id: Str) -> Bool {
-  state.seats.count_by(it => it.member, id) > 0
-    or (accounts.get(id) is some(account) and account.role >= steward_role)
+  has_seat = state.seats.count_by(it => it.member, id) > 0
+  belongs(has_seat, () => accounts.get(id)?.role else no_role)
+}
+
+// The test for membership. Finding a role may mean reading an account, so it's left until needed.
+fn belongs(has_seat: Bool, find_role: fn() -> Int) -> Bool {
+  has_seat or find_role() >= steward_role
 }
 
 fn admit(state: State, id: Str, role: Int) -> Member {
   groups = state.groups_of(id)
-  if groups.is_empty() and role < steward_role {
+  if not belongs(not groups.is_empty(), () => role) {
     fail error.forbidden("ask a steward to add you to a group", code: "not_a_member")
   }
 

@@ -57,14 +57,14 @@ fn view(state: State, name: Str) -> GroupView {
 
 fn list(caller: SignedIn<Text>, request: Request) -> GroupNames {
   database.read(request, state => {
-    _ = access.reader(state, caller)
+    _ = access.viewer(state, caller)
     GroupNames { groups: state.groups.all().keys() }
   })
 }
 
 fn show(caller: SignedIn<Text>, request: Request, group: Str) -> GroupView {
   database.read(request, state => {
-    _ = access.reader(state, caller)
+    _ = access.viewer(state, caller)
     view(state, group)
   })
 }
@@ -158,7 +158,7 @@ fn list_changes(
   wanted: SizedPage,
 ) -> ChangePage {
   database.read(request, state => {
-    _ = access.reader(state, caller)
+    _ = access.viewer(state, caller)
     if not state.groups.has(group) { fail error.not_found() }
     page = state.group_changes.all()
       .under(group)

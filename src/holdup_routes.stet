@@ -56,7 +56,7 @@ HoldupPage is Json { writes_null = true }
 fn list(caller: SignedIn<Text>, request: Request, id: Str, wanted: FixedPage) -> HoldupPage {
   accounts = database.members()
   database.read(request, state => {
-    _ = access.reader(state, caller)
+    _ = access.viewer(state, caller)
     proposal = error.found(state.proposals.get(id))
     survey = Survey(state, accounts, [Text(id)])
     page = in_order(survey.holdups(id, proposal))

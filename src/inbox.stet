@@ -30,7 +30,7 @@ Item is Json { writes_null = true }
 data Inbox is Json { items: List<Item> }
 
 fn show(caller: SignedIn<Text>, request: Request) -> Inbox {
-  database.read(request, state => inbox_of(state, access.reader(state, caller)))
+  database.read(request, state => inbox_of(state, access.viewer(state, caller)))
 }
 
 // This reads each proposal where it is, since copies of them all may not fit in a request's memory.

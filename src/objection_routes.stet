@@ -81,7 +81,7 @@ ObjectionPage is Json { writes_null = true }
 
 fn list(caller: SignedIn<Text>, request: Request, id: Str, wanted: FixedPage) -> ObjectionPage {
   database.read(request, state => {
-    _ = access.reader(state, caller)
+    _ = access.viewer(state, caller)
     if not state.proposals.has(id) { fail error.not_found() }
     page = state.objections.all()
       .under(id)
@@ -191,7 +191,7 @@ fn list_replies(
   wanted: FixedPage,
 ) -> ReplyPage {
   database.read(request, state => {
-    _ = access.reader(state, caller)
+    _ = access.viewer(state, caller)
     if not state.objections.has((id, objection_id)) { fail error.not_found() }
     page = state.replies.all()
       .under((id, objection_id))

@@ -41,7 +41,7 @@ fn list(
   wanted: SizedPage,
 ) -> ProposalPage {
   database.read(request, state => {
-    _ = access.reader(state, caller)
+    _ = access.viewer(state, caller)
     newest_first = state.proposals.all_with_key(it => it.status, filter.status.name).reversed()
     page =
       newest_first.page(wanted.from, wanted.limit, (id, proposal) => summary(state, id, proposal))
@@ -51,7 +51,7 @@ fn list(
 
 fn show(caller: SignedIn<Text>, request: Request, id: Str) -> ProposalView {
   database.read(request, state => {
-    _ = access.reader(state, caller)
+    _ = access.viewer(state, caller)
     view(state, id)
   })
 }
@@ -118,7 +118,7 @@ data VersionView is Json { version: Int, at: Moment, wording: Wording, clocks_st
 
 fn show_version(caller: SignedIn<Text>, request: Request, id: Str, number: Int) -> VersionView {
   database.read(request, state => {
-    _ = access.reader(state, caller)
+    _ = access.viewer(state, caller)
     Version { wording, at, clocks_started } = error.found(state.versions.get((id, number)))
     VersionView { version: number, at, wording, clocks_started }
   })

@@ -46,7 +46,7 @@ data Todo is Json { items: List<Item> }
 fn show(caller: SignedIn<Text>, request: Request) -> Todo {
   accounts = database.members()
   database.read(request, state => {
-    member = access.reader(state, caller)
+    member = access.viewer(state, caller)
     ids = state.open_proposal_ids()
     todo_of(TodoList(state, accounts, ids, member), ids)
   })
