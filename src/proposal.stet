@@ -412,6 +412,13 @@ pub fn Proposal.revise(
 
   claim every name, _ in @reviews { @is_fresh_for(name, sheet) or @has_review_of(old self, name) }
 
+  // So each clock has either started on this version, or shows what it did.
+  claim every name, review in @reviews {
+    (review.since_version == @version and @time_had(name, sheet) == 0s)
+      or ((old @reviews).get(name)?.since_version == review.since_version
+        and @time_had(name, sheet) == (old self).time_had(name, sheet))
+  }
+
   @check_open()
   @version += 1
   @parts = parts
@@ -438,7 +445,7 @@ fn Proposal.restart_affected(edit self, change: Change, sheet: Timesheet) {
 
 pub fn Proposal.add_objection(edit self, id: Str, sheet: Timesheet) {
   claim if (old @status) is :open { succeeds and @objections.has(id) }
-  claim @has_clocks_of(old self, sheet)
+  claim @has_clocks_of(old self, sheet) and @has_no_new_start(old self)
 
   @check_open()
   @settle(sheet)

@@ -241,6 +241,8 @@ pub fn State.tick(edit self, now: Moment) {
 // Takes a proposal out of the backlog, brings in the groups as they are now, and adopts it if it's
 // ready. Nothing else adopts one.
 pub fn State.attend_to(edit self, id: Str, now: Moment) {
+  claim if (old self).hours_fit_the_dates() and old @timesheet.at <= now { @hours_fit_the_dates() }
+
   @catch_up(now)
   @backlog.remove(id)
   var proposal = @proposals.get(id) else panic("proposals are never removed")
