@@ -95,6 +95,12 @@ There are none.
 - Accounts and groups can't be renamed or removed, since the record names them. To retire a group,
   a steward empties its interests.
 
+### Holdups
+- An unread member is in the group now, isn't the author, and doesn't count as its reader. They're
+  listed by name. A group's holdups show even during a pause, and a decided proposal has none.
+- Groups' holdups come first, by group name and then in the order of README.md's table. Objections'
+  follow, oldest first. A to-do item's `kinds` are in the table's order too.
+
 ### Skips
 - A skip lasts until it's taken back or the proposal gets a new version, even one that only adds
   blanks. Nothing else ends it: not saving identical words, confirming, objecting or ruling, nor
@@ -110,6 +116,8 @@ There are none.
 - Someone's silence counts when the proposal can first be adopted, which is when the last affected
   group's hours end, since anyone can object until then. While its hours still run, confirming
   lowers it in the inbox only in a tie.
+- `earliest_adoption` supposes that each group that's short of readers gets them now, and so allows
+  for that group's last hour. A group's `hours_end_at` includes a last hour only once it has begun.
 - "Two years", for a time that's shown or a `calendar` holdup, is 730 days.
 
 ### Repeats
