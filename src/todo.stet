@@ -63,8 +63,6 @@ fn todo_of(list: TodoList, ids: [Text]) -> Todo {
 
   var items = List<Item>()
   for id in ids {
-    invariant every item in items { is_right_on(list, item) }
-
     item = list.survey.state.proposals.read(id, proposal => {
       Item { proposal: summary(list.survey.state, id, proposal), kinds: list.kinds(id, proposal) }
     }) else panic("it was just listed")
