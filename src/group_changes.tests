@@ -1,10 +1,9 @@
 // What a group's members may change without a steward, and the record of its changes.
 import json
-import tasks
 import server/scenarios { Reply, TestClient, kill, move_clock, start, wait }
 import ./calendar { Calendar, Holiday, Shift }
 import ./samples { february_holiday, holiday, march_holiday, nairobi_calendar, shift, with_holiday }
-import ./scenes { confirm, group_json, pass, propose, put_calendar, with_forum, wording_json }
+import ./scenes { confirm, group_json, pass, propose, put_calendar, race, with_forum, wording_json }
 
 with scenarios
 
@@ -119,13 +118,9 @@ test "other refusals come before the one that asks for a steward" {
 
 test "of two members who each add an interest at once, neither drops the other's" {
   with_forum(forum => {
-    (first, second) = simulate(
-      only: [],
-      () => tasks.all(
-        () => put_interests(forum.ann, ["labs", "billing"]),
-        () => put_interests(forum.bo, ["labs", "pharmacy"]),
-      ),
-    )
+    (members, added) = ([forum.ann, forum.bo], ["billing", "pharmacy"])
+    replies = race(2, i => put_interests(members[i], ["labs", added[i]]))
+    (first, second) = (replies[0], replies[1])
     (kept, refused) = if first.status() == 200 { (first, second) } else { (second, first) }
     expect needs_steward(refused, "interest")
     expect forum.cruz.get("/groups/nairobi").json_at("interests") == kept.json_at("interests")

@@ -3,7 +3,7 @@ import tasks
 import server/scenarios { Reply, TestClient, checkpoint, wait }
 import ./samples { short_reason }
 import ./scenes {
-  confirm, object_to, object_with, pass, propose, refer, reply_to, rewrite, rule_on, seated,
+  confirm, object_to, object_with, pass, propose, race, refer, reply_to, rewrite, rule_on, seated,
   with_forum,
 }
 
@@ -19,7 +19,7 @@ test "an objection that races with adoption either stops it or is refused" {
     expect forum.bo.get("/inbox").text_at("items.0.silence") == "about_to_count"
 
     // The proposal is ready, and the next tick is on the minute.
-    wait(1m - Duration.from_ms(checkpoint().at % 60_000) - 20ms + each(0ms, 20ms, 2s))
+    wait(1m - Duration.from_ms(checkpoint().at % 60_000) - 20ms + each(0ms, 10ms, 20ms, 2s))
     reply = simulate(only: [], () => object_with(forum.luz, path, short_reason))
     pass(2m)
     if reply.status() == 201 {
@@ -36,7 +36,7 @@ test "readers who confirm at the same time leave the group one last hour" {
     readers = [forum.bo, forum.cruz, seated(forum.olga, "eve", "nairobi")]
     path = propose(forum.ann, ["labs"])
     wait(1m)
-    _ = simulate(only: [], () => tasks.map_index(3, i => confirm(readers[i], path)))
+    _ = race(3, i => confirm(readers[i], path))
     expect forum.bo.get(path).text_at("earliest_adoption").starts_with("2027-03-01T07:01")
   })
 }
@@ -44,10 +44,7 @@ test "readers who confirm at the same time leave the group one last hour" {
 test "a confirmation that races with an edit never counts for the new text" {
   with_forum(forum => {
     path = propose(forum.ann, ["labs"])
-    _ = simulate(
-      only: [],
-      () => tasks.all(() => confirm(forum.bo, path), () => rewrite(forum.ann, path)),
-    )
+    _ = race(2, i => if i == 0 { confirm(forum.bo, path) } else { rewrite(forum.ann, path) })
     shown = forum.bo.get(path)
     expect shown.int_at("version") == 2 and shown.json_at("groups.nairobi.readers") == "[]"
   })
@@ -57,14 +54,14 @@ test "when a withdrawal races with a ruling, one is recorded, and another object
   with_forum(forum => {
     path = propose(forum.ann, ["labs"])
     objection = object_to(forum.bo, path)
-    (withdrawal, ruling, _) = simulate(
-      only: [],
-      () => tasks.all(
-        () => forum.bo.post("{objection}/withdrawal", ""),
-        () => rule_on(forum.olga, objection, "overruled"),
-        () => object_to(forum.luz, path),
-      ),
-    )
+    replies = race(3, i => match i {
+      0 => forum.bo.post("{objection}/withdrawal", "")
+      1 => rule_on(forum.olga, objection, "overruled")
+      else => object_with(forum.luz, path, short_reason)
+    })
+
+    (withdrawal, ruling) = (replies[0], replies[1])
+    expect replies[2].status() == 201
     expect (withdrawal.status(), ruling.status()) is (200, 409) | (409, 200)
     was_ruled = forum.bo.get("{path}/objections").json_at("objections.0.ruling") != "null"
     expect was_ruled == (ruling.status() == 200)
@@ -76,7 +73,7 @@ test "when both parties refer at once, both are told of the one referral that's 
   with_forum(forum => {
     path = propose(forum.ann, ["labs"])
     (objection, parties) = (object_to(forum.bo, path), [forum.ann, forum.bo])
-    answers = simulate(only: [], () => tasks.map_index(2, i => refer(parties[i], objection)))
+    answers = race(2, i => refer(parties[i], objection))
     kept = forum.luz.get("{path}/objections").json_at("objections.0")
     for answer in answers { expect answer.body == kept }
   })
@@ -86,14 +83,13 @@ test "a reply or a referral that races with a withdrawal is kept or refused, and
   with_forum(forum => {
     path = propose(forum.ann, ["labs"])
     objection = object_to(forum.bo, path)
-    (reply, referral, withdrawal) = simulate(
-      only: [],
-      () => tasks.all(
-        () => reply_to(forum.ann, objection),
-        () => refer(forum.ann, objection),
-        () => forum.bo.post("{objection}/withdrawal", ""),
-      ),
-    )
+    replies = race(3, i => match i {
+      0 => reply_to(forum.ann, objection)
+      1 => refer(forum.ann, objection)
+      else => forum.bo.post("{objection}/withdrawal", "")
+    })
+
+    (reply, referral, withdrawal) = (replies[0], replies[1], replies[2])
     kept = forum.luz.get("{path}/objections")
     expect kept.json_at("objections.0") == withdrawal.body
     expect (referral.status(), withdrawal.json_at("referral") == "null") is (200, false)

@@ -1,6 +1,7 @@
 // Steps for the tests that run the real server on a simulated network, disk and clock. Most scenes
 // begin `with_forum`.
 import json
+import tasks
 import time
 import server/scenarios { Reply, TestClient, anonymous, as_user, move_clock, wait }
 import ./calendar { Calendar }
@@ -247,7 +248,15 @@ pub fn skip(member: TestClient, proposal: Str) -> Reply { member.put("{proposal}
 
 pub fn unskip(member: TestClient, proposal: Str) -> Reply { member.delete("{proposal}/skip") }
 
-// ## Errors
+// ## Races and errors
+
+// Sends `count` requests at once, and returns their replies. A simulation only tries so many orders
+// of a long scene, so this runs one for each request that could be sent first.
+pub fn race(count: Int, send: concurrent fn(Int) -> Reply) -> List<Reply> {
+  first = each(0..count)
+  replies = simulate(only: [], () => tasks.map_index(count, i => send((first + i) % count)))
+  List.filled_by(count, i => replies[(i - first).floor_mod(count)])
+}
 
 // The status and the code of an error, as in "403 not_a_party".
 pub fn refusal(reply: Reply) -> Text { "{reply.status()} {reply.text_at("error")}" }

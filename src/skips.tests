@@ -1,9 +1,8 @@
 // Skipping a proposal on one's to-do list. Times are Nairobi's.
-import tasks
 import server/scenarios { TestClient, kill, start }
 import ./scenes {
-  Forum, confirm, go_away, object_to, pass, propose, refer, refusal, reply_to, rewrite, rule_on,
-  sign_up, skip, unskip, with_forum,
+  Forum, confirm, go_away, object_to, pass, propose, race, refer, refusal, reply_to, rewrite,
+  rule_on, sign_up, skip, unskip, with_forum,
 }
 
 with scenarios
@@ -258,7 +257,7 @@ test "members who all skip at once don't leave it on nobody's list" {
   with_forum(forum => {
     path = forum.propose_to_three()
     readers = [forum.bo, forum.cruz, forum.dee]
-    replies = simulate(only: [], () => tasks.map_index(3, i => skip(readers[i], path)))
+    replies = race(3, i => skip(readers[i], path))
     expect replies.all(reply => reply.status() == 204)
     expect forum.lists(path) == "bo: readers; cruz: readers; dee: readers"
     _ = unskip(forum.bo, path)
